@@ -1,12 +1,25 @@
-// Who is calling. Managers and developers send tokens that the server is started with.
+// Who is calling. Managers and developers send tokens that the server is started with, and
+// each phone sends the key that it was registered with.
+import codec
 import server/auth
 import server/config
 import server/http
+import ./state { database }
 
 pub const developer_role = 0
 pub const manager_role = 1
 
 pub type Manager = http.Staff<Text>
+pub type Person = http.SignedIn<Text>
+
+// A phone's key works only on routes with these options, and people's tokens only on the others.
+pub const phones_only: http.Options = http.Options { caller_kinds: ["phone"] }
+
+pub type PhoneCaller = http.SignedIn<Text>
+
+pub fn phone_name(caller: PhoneCaller) -> Text {
+  caller.id.strip_prefix("phone:") else panic("only a phone reaches a `phones_only` route")
+}
 
 pub type People { managers: config.Tokens, developers: config.Tokens }
 
@@ -22,5 +35,14 @@ pub fn sign_in(people: People, request: http.SignInRequest) -> auth.SignIn<Text>
     return auth.by_proof(proof, manager_role)
   }
 
-  auth.by_proof(auth.verify_token(request.bearer(), people.developers), developer_role)
+  if auth.verify_token(request.bearer(), people.developers) is some(proof) {
+    return auth.by_proof(proof, developer_role)
+  }
+
+  phone = auth.by_hash(request.bearer(), hash => {
+    name = database.state().phone_with_key(codec.hex(hash)) else return :unknown
+    :found("phone:{name}", 0)
+  })
+
+  auth.restrict_to_routes_of_kind("phone", phone)
 }

@@ -9,10 +9,12 @@ import server/http
 import server/saved_state
 import ./access
 import ./phone_routes
+import ./work_routes
 import ./state { database }
 
 fn add_routes(edit router: http.Router<Text>) {
   phone_routes.add_routes(edit router)
+  work_routes.add_routes(edit router)
   router.health("/healthz", () => true)
 }
 

@@ -1,33 +1,99 @@
 // The routes by which people manage the lab's phones.
+import codec
 import error
 import json { Json }
+import server/auth
 import server/http { Request, Response }
 import server/verbs { Verbs }
-import ./access { Manager }
-import ./phones { Inches, Name, Phone, Specs }
-import ./state { database }
+import ./access { Manager, Person }
+import ./phones { Celsius, Inches, Name, Phone, Specs }
+import ./state { database, State }
 import ./versions { Version }
 
-pub fn add_routes(edit router: http.Router<Text>) { router.write("POST /phones", register) }
+pub fn add_routes(edit router: http.Router<Text>) {
+  router.read("GET /phones", list)
+  router.read("GET /phones/:name", show)
+  router.write("POST /phones", register)
+  router.write("POST /phones/:name/key", replace_key)
+  router.write("DELETE /phones/:name", retire)
+}
 
-data PhoneView is Json { name: Text, system: Text, model: Text, screen: Inches, version: Version }
+data ReadingView { at: Moment, battery: Int, temperature: Celsius }
 
-fn view(name: Str, phone: Phone) -> PhoneView {
+data PhoneView is Json {
+  name: Text,
+  system: Text,
+  model: Text,
+  screen: Inches,
+  version: Version,
+  offered_versions: List<Version>,
+  is_online: Bool,
+  reading: ReadingView?,
+}
+
+fn view(name: Str, phone: Phone, now: Moment) -> PhoneView {
   Specs { system, model, screen, version } = phone.specs
-  PhoneView { name, system, model, screen, version }
+  reading = phone.reading.map(last => {
+    ReadingView { at: last.at, battery: last.battery, temperature: last.temperature }
+  })
+
+  PhoneView {
+    name,
+    system,
+    model,
+    screen,
+    version,
+    offered_versions: phone.offered,
+    is_online: phone.is_online(now),
+    reading,
+  }
+}
+
+data PhoneList is Json { phones: List<PhoneView> }
+
+fn list(_: Person, request: Request) -> PhoneList {
+  now = Clock.now()
+  database.read(request, state => {
+    PhoneList { phones: state.phones.all().map(row => view(row.key(), row.value(), now)) }
+  })
+}
+
+fn show(_: Person, request: Request, name: Str) -> PhoneView {
+  now = Clock.now()
+  database.read(request, state => view(name, state.phone(name), now))
+}
+
+// Gives the phone a new key in place of any that it had. This reply is the only time it's shown.
+fn issue_key(edit state: State, name: Str, now: Moment) -> Response {
+  token = auth.new_token()
+  state.keys.put(name, codec.hex(token.hash))
+  http.json_of(201, view(name, state.phone(name), now)).with_token("key", token)
 }
 
 data NewPhone is Json { name: Name, system: Name, model: Name, screen: Inches, version: Version }
 
 fn register(manager: Manager, request: Request, new: NewPhone) -> Response {
   NewPhone { name, system, model, screen, version } = new
-  database.write(request, manager, (state, _) => {
+  database.write(request, manager, (state, tx) => {
     if state.phones.has(name) {
       fail error.conflict("A phone has that name.", code: "name_taken")
     }
 
-    phone = Phone { specs: Specs { system, model, screen, version } }
-    state.phones.insert(name, phone)
-    http.json_of(201, view(name, phone))
+    state.phones.insert(name, Phone { specs: Specs { system, model, screen, version } })
+    issue_key(edit state, name, tx.now)
+  })
+}
+
+fn replace_key(manager: Manager, request: Request, name: Str) -> Response {
+  database.write(request, manager, (state, tx) => issue_key(edit state, name, tx.now))
+}
+
+// A phone that's broken or lost is gone whatever depends on it, so nothing blocks this.
+fn retire(manager: Manager, request: Request, name: Str) -> Response {
+  database.write(request, manager, (state, _) => {
+    _ = state.phone(name)
+    state.phones.remove(name)
+    state.keys.remove(name)
+    http.empty(204)
   })
 }

@@ -14,4 +14,23 @@ pub type Inches = Decimal(2) where 0 < it < 100
 // Only the version ever changes.
 pub data Specs { system: Name, model: Name, screen: Inches, version: Version }
 
-pub data Phone { specs: Specs }
+pub type Percent = Int where 0 <= it <= 100
+pub type Celsius = Decimal(1) where -50 <= it <= 150
+
+// A phone's battery and heat, as it reported them.
+pub data Reading { at: Moment, battery: Percent, temperature: Celsius }
+
+pub type Versions = List<Version> where it.size <= 20
+
+pub data Phone {
+  specs: Specs,
+  offered: Versions = [],  // the versions that it says it could install
+  reading: Reading? = none,
+}
+
+// A phone that has been silent for this long may be broken or unplugged.
+const silence_limit = 15m
+
+pub fn Phone.is_online(self, now: Moment) -> Bool {
+  @reading is some(reading) and now - reading.at < silence_limit
+}

@@ -1,19 +1,42 @@
 // The stored data, and the rules that every change has to follow.
+import error
 import server/saved_state { Tx }
 import server/store
 import ./phones { Phone }
 
+pub data KeyIndexes { hash: store.Index<Text> }
+
+pub KeyIndexes is store.Indexes<Text, Text> {
+  fn add_keys(edit self, _phone: Text, hash: Text) { @hash.add_unique(hash) }
+}
+
 pub type State {
   pub phones: store.Table<Text, Phone> = store.Table(),  // by name
+
+  // The hash of each phone's key, by the phone's name.
+  pub keys: store.Table<Text, Text, store.InMemory, KeyIndexes> = store.Table(),
 }
 
 pub State is store.Tables
 
 pub const database = saved_state.Database<State>.new()
 
+pub fn State.phone(self, name: Str) -> Phone { error.found(@phones.get(name)) }
+
+pub fn State.phone_with_key(self, hash: Str) -> Text? {
+  (name, _) = try @keys.find(it => it.hash, hash)
+  name
+}
+
 pub State is saved_state.Stored {
+  // A phone's key may be replaced while its request is under way.
+  fn check_caller(self, user: saved_state.AppUser, _now: Moment) {
+    hash = user.key_hash else return
+    if @phone_with_key(hash) is none { fail error.new(401, code: "key_revoked") }
+  }
+
   fn rules(before: State, after: State, edit tx: Tx) {
-    State { phones } = after  // A new table won't compile until it's listed here.
+    State { phones, keys: _ } = after  // A new table won't compile until it's listed here.
 
     only_forward = phones.all_changes(before.phones, (name, _, phone) => {
       earlier = before.phones.get(name) else return true
