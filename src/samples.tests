@@ -1,9 +1,20 @@
 // Values that the tests share.
-import ./phones { Name, Phone, Specs }
-import ./versions { Part, Version }
+import ./matching { Kind }
+import ./phones { Celsius, Name, Percent, Phone, Reading, Specs }
+import ./versions { Ceiling, Part, Version }
+
+pub fn now() -> Moment { Moment.epoch() + 1000h }
 
 pub fn specs(model: Name, major: Part) -> Specs {
   Specs { system: "android", model, screen: 6.2, version: Version { major } }
 }
 
-pub fn phone(model: Name, major: Part) -> Phone { Phone { specs: specs(model, major) } }
+// A phone that has just reported.
+pub fn phone(model: Name, major: Part, battery: Percent = 90, temperature: Celsius = 25) -> Phone {
+  Phone { specs: specs(model, major), reading: Reading { at: now(), battery, temperature } }
+}
+
+// Any phone with a version from `oldest` to `newest`.
+pub fn between(oldest: Part, newest: Part) -> Kind {
+  Kind { min_version: Version { major: oldest }, max_version: Ceiling.read("{newest}") }
+}

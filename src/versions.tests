@@ -12,3 +12,7 @@ test "other text isn't a version" {
 test "a version reads back as it's written" (version: Version) {
   expect Version.read("{version}") == version
 }
+
+test "a ceiling reads back as it's written" (ceiling: Ceiling) {
+  expect Ceiling.read("{ceiling}") == ceiling
+}

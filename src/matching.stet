@@ -1,0 +1,73 @@
+// Which phones meet a job's conditions.
+import json { Json }
+import ./phones { Celsius, Inches, Name, Percent, Phone, Specs }
+import ./versions { Ceiling, Version }
+
+pub type Models = List<Name> where it.size <= 10
+
+// A kind of phone. Whatever is left out may be anything, and each range includes its ends.
+pub data Kind is Json {
+  system: Name? = none,
+  models: Models = [],
+  min_version: Version? = none,
+  max_version: Ceiling? = none,
+  min_screen: Inches? = none,
+  max_screen: Inches? = none,
+}
+
+// The claims use this. It's written apart from the code, so that a slip in either fails the proof.
+pub spec fn is_of_kind(specs: Specs, kind: Kind) -> Bool {
+  not (kind.system is some(system) and specs.system != system)
+    and not (kind.models.size > 0 and not kind.models.has(specs.model))
+    and not (kind.min_version is some(oldest) and specs.version < oldest)
+    and not (kind.max_version is some(ceiling) and specs.version > ceiling.newest)
+    and not (kind.min_screen is some(smallest) and specs.screen < smallest)
+    and not (kind.max_screen is some(largest) and specs.screen > largest)
+}
+
+pub fn Kind.includes(self, specs: Specs) -> Bool {
+  claim result == is_of_kind(specs, self)
+
+  @includes_version(specs.version) and @includes_hardware(specs)
+}
+
+fn Kind.includes_version(self, version: Version) -> Bool {
+  (@min_version else version) <= version <= (@max_version?.newest else version)
+}
+
+fn Kind.includes_hardware(self, specs: Specs) -> Bool {
+  (@min_screen else specs.screen) <= specs.screen <= (@max_screen else specs.screen)
+    and (@system is none or @system == specs.system)
+    and (@models.is_empty() or @models.has(specs.model))
+}
+
+// No phone works with less charge or more heat than this, whatever a job would accept.
+pub const lab_min_battery: Percent = 20
+pub const lab_max_temperature: Celsius = 45
+
+pub data Conditions {
+  kind: Kind,
+  min_battery: Percent = lab_min_battery,
+  max_temperature: Celsius = lab_max_temperature,
+}
+
+pub spec fn meets(phone: Phone, conditions: Conditions, now: Moment) -> Bool {
+  is_of_kind(phone.specs, conditions.kind)
+    and phone.reading is some(reading)
+    and now - reading.at < 15m
+    and reading.battery >= conditions.min_battery
+    and reading.battery >= 20
+    and reading.temperature <= conditions.max_temperature
+    and reading.temperature <= 45
+}
+
+// Whether the phone is of the right kind, online, and charged and cool enough by its last report.
+pub fn Conditions.are_met_by(self, phone: Phone, now: Moment) -> Bool {
+  claim result == meets(phone, self, now)
+
+  reading = phone.reading else return false
+  @kind.includes(phone.specs)
+    and phone.is_online(now)
+    and reading.battery >= max(@min_battery, lab_min_battery)
+    and reading.temperature <= min(@max_temperature, lab_max_temperature)
+}
