@@ -4,6 +4,8 @@ import codec
 import server/auth
 import server/config
 import server/http
+import server/saved_state { Tx }
+import ./queue { Job }
 import ./state { database }
 
 pub const developer_role = 0
@@ -20,6 +22,8 @@ pub type PhoneCaller = http.SignedIn<Text>
 pub fn phone_name(caller: PhoneCaller) -> Text {
   caller.id.strip_prefix("phone:") else panic("only a phone reaches a `phones_only` route")
 }
+
+pub fn may_cancel(tx: Tx, job: Job) -> Bool { job.owner == tx.user_id or tx.role >= manager_role }
 
 pub type People { managers: config.Tokens, developers: config.Tokens }
 

@@ -6,16 +6,26 @@ import settings
 import system
 import server/config
 import server/http
+import server/jobs
 import server/saved_state
 import ./access
+import ./job_routes
 import ./phone_routes
 import ./work_routes
 import ./state { database }
 
 fn add_routes(edit router: http.Router<Text>) {
   phone_routes.add_routes(edit router)
+  job_routes.add_routes(edit router)
   work_routes.add_routes(edit router)
   router.health("/healthz", () => true)
+  router.background(() => {
+    jobs.when_due(
+      database,
+      state => state.history.times(it => it.expires),
+      (state, _, id) => state.history.remove(id),
+    )
+  })
 }
 
 fn main() {

@@ -1,5 +1,7 @@
 // These tests run the real server on a simulated network, disk and clock.
-import server/scenarios { Reply, TestClient, anonymous, as_user, kill, move_clock, start }
+import server/scenarios {
+  Reply, TestClient, anonymous, as_user, day, kill, move_clock, start, wait,
+}
 
 with scenarios
 
@@ -117,5 +119,58 @@ test "a key works only for a phone's own routes, until it's replaced or the phon
     expect manager().get("/phones/a").status() == 404
     _ = add_phone("a")
     expect renewed.report().status() == 401
+  })
+}
+
+// ## Jobs
+
+fn job_json(needs: Str = `{}`) -> Text { "\{\"test\":\"smoke\",\"needs\":{needs}}" }
+
+// Submits a job, and returns its id. No two are submitted at the same moment.
+fn submit(needs: Str = `{}`) -> Text {
+  wait(1ms)
+  developer().post("/jobs", job_json(needs)).text_at("id")
+}
+
+fn status_of(id: Str) -> Text { developer().get("/jobs/{id}").text_at("status") }
+
+test "jobs are listed in pages, oldest first" {
+  with_server(() => {
+    ids = [submit(), submit(`{"max_version":"14"}`), submit()]
+    first = developer().get("/jobs?limit=2")
+    expect first.text_at("jobs.0.id") == ids[0] and first.text_at("jobs.1.id") == ids[1]
+    expect first.text_at("jobs.1.needs.max_version") == "14"
+    second = developer().get("/jobs?from={first.text_at("next")}")
+    expect second.int_at("jobs.size") == 1 and second.text_at("jobs.0.id") == ids[2]
+  })
+}
+
+test "a backward range or a misspelled condition is refused" {
+  with_server(() => {
+    versions = developer().post("/jobs", job_json(`{"min_version":"15","max_version":"14"}`))
+    expect versions.status() == 400 and versions.contains("min_version above its max_version")
+    screens = developer().post("/jobs", job_json(`{"min_screen":7,"max_screen":6}`))
+    expect screens.status() == 400 and screens.contains("min_screen above its max_screen")
+    expect developer().post("/jobs", job_json(`{"model":"pixel-8"}`)).status() == 400
+  })
+}
+
+test "a job's owner or a manager cancels it, and it's remembered for 30 days" {
+  with_server(() => {
+    (first, second) = (submit(), submit())
+    expect is_refusal(person("dot").post("/jobs/{first}/cancel", ""), 403, "not_your_job")
+    expect manager().post("/jobs/{second}/cancel", "").status() == 200
+    wait(1s)
+    expect developer().post("/jobs/{first}/cancel", "").status() == 200
+    expect is_refusal(developer().post("/jobs/{first}/cancel", ""), 409, "job_ended")
+    expect developer().get("/jobs").int_at("jobs.size") == 0
+    expect developer().get("/history").text_at("jobs.0.id") == first
+
+    move_clock(day * 29)
+    wait(5s)
+    expect status_of(first) == "canceled"
+    move_clock(day)
+    wait(5s)
+    expect developer().get("/jobs/{first}").status() == 404
   })
 }

@@ -14,6 +14,10 @@ pub data Kind is Json {
   min_screen: Inches? = none,
   max_screen: Inches? = none,
 }
+  where not (min_version is some(oldest) and max_version is some(top) and oldest > top.newest),
+    "has a min_version above its max_version",
+    not (min_screen is some(smallest) and max_screen is some(largest) and smallest > largest),
+    "has a min_screen above its max_screen"
 
 // The claims use this. It's written apart from the code, so that a slip in either fails the proof.
 pub spec fn is_of_kind(specs: Specs, kind: Kind) -> Bool {

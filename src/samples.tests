@@ -1,6 +1,7 @@
 // Values that the tests share.
-import ./matching { Kind }
+import ./matching { Conditions, Kind }
 import ./phones { Celsius, Name, Percent, Phone, Reading, Specs }
+import ./queue { Job }
 import ./versions { Ceiling, Part, Version }
 
 pub fn now() -> Moment { Moment.epoch() + 1000h }
@@ -17,4 +18,8 @@ pub fn phone(model: Name, major: Part, battery: Percent = 90, temperature: Celsi
 // Any phone with a version from `oldest` to `newest`.
 pub fn between(oldest: Part, newest: Part) -> Kind {
   Kind { min_version: Version { major: oldest }, max_version: Ceiling.read("{newest}") }
+}
+
+pub fn job(kind: Kind = Kind {}, age: Duration = 0s) -> Job {
+  Job { owner: "dev", test: "smoke", conditions: Conditions { kind }, submitted_at: now() - age }
 }

@@ -3,6 +3,7 @@ import error
 import server/saved_state { Tx }
 import server/store
 import ./phones { Phone }
+import ./queue { EndedJob, Job }
 
 pub data KeyIndexes { hash: store.Index<Text> }
 
@@ -10,11 +11,29 @@ pub KeyIndexes is store.Indexes<Text, Text> {
   fn add_keys(edit self, _phone: Text, hash: Text) { @hash.add_unique(hash) }
 }
 
+pub data JobIndexes { owner: store.Index<Text> }
+
+pub JobIndexes is store.Indexes<Text, Job> {
+  fn add_keys(edit self, _id: Text, job: Job) { @owner.add(job.owner) }
+}
+
+pub data HistoryIndexes { expires: store.Due }
+
+pub HistoryIndexes is store.Indexes<Text, EndedJob> {
+  fn add_keys(edit self, _id: Text, ended: EndedJob) {
+    @expires.add(ended.ended_at + queue.history_length)
+  }
+}
+
 pub type State {
   pub phones: store.Table<Text, Phone> = store.Table(),  // by name
 
   // The hash of each phone's key, by the phone's name.
   pub keys: store.Table<Text, Text, store.InMemory, KeyIndexes> = store.Table(),
+
+  // A job is here while it's open, and then moves to `history` under the same id.
+  pub jobs: store.Table<Text, Job, store.InMemory, JobIndexes> = store.Table(),
+  pub history: store.Table<Text, EndedJob, store.InMemory, HistoryIndexes> = store.Table(),
 }
 
 pub State is store.Tables
@@ -28,6 +47,11 @@ pub fn State.phone_with_key(self, hash: Str) -> Text? {
   name
 }
 
+pub fn State.end_job(edit self, id: Str, take ended: EndedJob) {
+  @jobs.remove(id)
+  @history.insert(id, ended)
+}
+
 pub State is saved_state.Stored {
   // A phone's key may be replaced while its request is under way.
   fn check_caller(self, user: saved_state.AppUser, _now: Moment) {
@@ -36,7 +60,8 @@ pub State is saved_state.Stored {
   }
 
   fn rules(before: State, after: State, edit tx: Tx) {
-    State { phones, keys: _ } = after  // A new table won't compile until it's listed here.
+    // A new table won't compile until it's listed here.
+    State { phones, keys: _, jobs, history } = after
 
     only_forward = phones.all_changes(before.phones, (name, _, phone) => {
       earlier = before.phones.get(name) else return true
@@ -46,6 +71,16 @@ pub State is saved_state.Stored {
 
     kept_only_forward = tx.keeps_rule("a phone never goes back to an older version", only_forward)
     proved require kept_only_forward
+
+    none_lost = jobs.all_changes(before.jobs, (id, _, _) => jobs.has(id) or history.has(id))
+    kept_none_lost = tx.keeps_rule("a job leaves the queue only for the history", none_lost)
+    proved require kept_none_lost
+
+    tx.guard_rule(
+      "the queue has at most 5,000 jobs, and 2,500 from one person",
+      jobs.size() <= 5000 and jobs.count_by(it => it.owner, tx.user_id) <= 2500,
+      message: "Too many jobs are waiting.",
+    )
 
     tx.guard_rule(
       "the lab has at most 200 phones",

@@ -1,12 +1,13 @@
 // These tests break each rule on purpose. The routes never do, so nothing else would notice if a
 // rule were weakened.
-import ./samples { phone }
+import ./samples { job, now, phone }
 
-// Returns whether the rules allow this edit, in a lab whose one phone is a pixel at version 14.
+// Returns whether the rules allow this edit, in a lab with a pixel at version 14 and a waiting job.
 fn is_allowed(make_edit: fn(edit State)) -> Bool {
   var before = State {}
   before.phones.put("a", phone("pixel", 14))
-  var after = copy before, tx = saved_state.fake_tx("mia", Moment.epoch())
+  before.jobs.put("j", job())
+  var after = copy before, tx = saved_state.fake_tx("dev", now())
   make_edit(edit after)
   saved_state.run_rules(before, after, edit tx)
   tx.broken_rule is none
@@ -20,4 +21,21 @@ test "a phone never goes back to an older version" {
 test "the lab has at most 200 phones" {
   expect is_allowed(state => for i in 1..200 { state.phones.put("{i}", phone("pixel", 14)) })
   expect not is_allowed(state => for i in 0..200 { state.phones.put("{i}", phone("pixel", 14)) })
+}
+
+test "a job leaves the queue only for the history" {
+  ended = EndedJob { job: job(), outcome: :canceled, ended_at: now() }
+  expect is_allowed(state => state.end_job("j", ended))
+  expect not is_allowed(state => state.jobs.remove("j"))
+}
+
+fn add_jobs(edit state: State, owner: Str, count: Int) {
+  for i in 0..count { state.jobs.put("{owner}-{i}", Job { ..job(), owner }) }
+}
+
+test "the queue has at most 5,000 jobs, and 2,500 from one person" {
+  expect is_allowed(state => add_jobs(edit state, "dev", 2499))
+  expect not is_allowed(state => add_jobs(edit state, "dev", 2500))
+  expect is_allowed(state => add_jobs(edit state, "others", 4999))
+  expect not is_allowed(state => add_jobs(edit state, "others", 5000))
 }

@@ -1,0 +1,107 @@
+// The routes by which developers submit and follow jobs.
+import error
+import json { Json }
+import server/http { Request, Response }
+import server/verbs { Verbs }
+import ./access { Person }
+import ./matching { Conditions, Kind }
+import ./phones { Celsius, Percent }
+import ./queue { EndedJob, Job, Test }
+import ./state { database }
+
+pub fn add_routes(edit router: http.Router<Text>) {
+  router.read("GET /jobs", list_open)
+  router.read("GET /history", list_ended)
+  router.read("GET /jobs/:id", show)
+  router.write("POST /jobs", submit)
+  router.write("POST /jobs/:id/cancel", cancel)
+}
+
+data JobView is Json {
+  id: Text,
+  status: Text,
+  owner: Text,
+  test: Text,
+  needs: Kind,
+  min_battery: Int,
+  max_temperature: Celsius,
+  submitted_at: Moment,
+  ended_at: Moment? = none,
+}
+
+fn basic_view(id: Str, job: Job, status: Str) -> JobView {
+  JobView {
+    id,
+    status,
+    owner: job.owner,
+    test: job.test,
+    needs: job.conditions.kind,
+    min_battery: job.conditions.min_battery,
+    max_temperature: job.conditions.max_temperature,
+    submitted_at: job.submitted_at,
+  }
+}
+
+fn open_view(id: Str, job: Job) -> JobView { basic_view(id, job, "waiting") }
+
+fn ended_view(id: Str, ended: EndedJob) -> JobView {
+  JobView { ..basic_view(id, ended.job, ended.outcome.name), ended_at: ended.ended_at }
+}
+
+type PageSize = Int where 1 <= it <= 200
+data Wanted is http.Query { from: Text = "", limit: PageSize = 50 }
+data JobList is Json { jobs: List<JobView>, next: Text? }
+
+fn list_open(_: Person, request: Request, wanted: Wanted) -> JobList {
+  database.read(request, state => {
+    page = state.jobs.all().page(wanted.from, wanted.limit, (id, job) => open_view(id, job))
+    JobList { jobs: page.items, next: page.next }
+  })
+}
+
+fn list_ended(_: Person, request: Request, wanted: Wanted) -> JobList {
+  database.read(request, state => {
+    latest_first = state.history.all_by(it => it.expires.index).reversed()
+    page = latest_first.page(wanted.from, wanted.limit, (id, ended) => ended_view(id, ended))
+    JobList { jobs: page.items, next: page.next }
+  })
+}
+
+fn show(_: Person, request: Request, id: Str) -> JobView {
+  database.read(request, state => {
+    if state.jobs.get(id) is some(job) { return open_view(id, job) }
+    ended_view(id, error.found(state.history.get(id)))
+  })
+}
+
+data NewJob is Json {
+  test: Test,
+  needs: Kind = Kind {},
+  min_battery: Percent = matching.lab_min_battery,
+  max_temperature: Celsius = matching.lab_max_temperature,
+}
+
+fn submit(person: Person, request: Request, new: NewJob) -> Response {
+  NewJob { test, needs, min_battery, max_temperature } = new
+  conditions = Conditions { kind: needs, min_battery, max_temperature }
+  database.write(request, person, (state, tx) => {
+    id = tx.new_id()
+    job = Job { owner: tx.user_id, test, conditions, submitted_at: tx.now }
+    state.jobs.insert(id, job)
+    http.json_of(201, open_view(id, job))
+  })
+}
+
+fn cancel(person: Person, request: Request, id: Str) -> Response {
+  database.write(request, person, (state, tx) => {
+    if state.history.has(id) {
+      fail error.conflict("That job has ended.", code: "job_ended")
+    }
+
+    job = error.found(state.jobs.get(id))
+    if not access.may_cancel(tx, job) { fail error.forbidden(code: "not_your_job") }
+    ended = EndedJob { job, outcome: :canceled, ended_at: tx.now }
+    state.end_job(id, ended)
+    http.json_of(200, ended_view(id, ended))
+  })
+}
