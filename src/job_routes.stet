@@ -4,8 +4,9 @@ import json { Json }
 import server/http { Request, Response }
 import server/verbs { Verbs }
 import ./access { Person }
-import ./matching { Conditions, Kind }
-import ./phones { Celsius, Percent }
+import ./clashes
+import ./matching { Condition, Conditions, Kind }
+import ./phones { Celsius, Percent, Phone }
 import ./queue { EndedJob, Job, Test }
 import ./state { database }
 
@@ -17,6 +18,9 @@ pub fn add_routes(edit router: http.Router<Text>) {
   router.write("POST /jobs/:id/cancel", cancel)
 }
 
+// How many phones are of a job's kind, and how many of those meet all of its conditions just now.
+data PhoneCounts { matching: Int, ready: Int }
+
 data JobView is Json {
   id: Text,
   status: Text,
@@ -26,6 +30,8 @@ data JobView is Json {
   min_battery: Int,
   max_temperature: Celsius,
   submitted_at: Moment,
+  phones: PhoneCounts? = none,
+  clashes: List<List<Condition>>? = none,  // left out if some phone could run the job
   ended_at: Moment? = none,
 }
 
@@ -42,7 +48,19 @@ fn basic_view(id: Str, job: Job, status: Str) -> JobView {
   }
 }
 
-fn open_view(id: Str, job: Job) -> JobView { basic_view(id, job, "waiting") }
+fn open_view(id: Str, job: Job, phones: [Phone], now: Moment) -> JobView {
+  kind = job.conditions.kind
+  fleet = phones.map(phone => phone.specs)
+  found = clashes.find(kind, fleet)
+  JobView {
+    ..basic_view(id, job, "waiting"),
+    phones: PhoneCounts {
+      matching: fleet.count(specs => kind.includes(specs)),
+      ready: phones.count(phone => job.conditions.are_met_by(phone, now)),
+    },
+    clashes: if found.is_empty() { none } else { found.map(clash => clash.list()) },
+  }
+}
 
 fn ended_view(id: Str, ended: EndedJob) -> JobView {
   JobView { ..basic_view(id, ended.job, ended.outcome.name), ended_at: ended.ended_at }
@@ -53,8 +71,12 @@ data Wanted is http.Query { from: Text = "", limit: PageSize = 50 }
 data JobList is Json { jobs: List<JobView>, next: Text? }
 
 fn list_open(_: Person, request: Request, wanted: Wanted) -> JobList {
+  now = Clock.now()
   database.read(request, state => {
-    page = state.jobs.all().page(wanted.from, wanted.limit, (id, job) => open_view(id, job))
+    phones = state.phones.all().values()
+    oldest_first = state.jobs.all()
+    page =
+      oldest_first.page(wanted.from, wanted.limit, (id, job) => open_view(id, job, phones, now))
     JobList { jobs: page.items, next: page.next }
   })
 }
@@ -68,9 +90,10 @@ fn list_ended(_: Person, request: Request, wanted: Wanted) -> JobList {
 }
 
 fn show(_: Person, request: Request, id: Str) -> JobView {
+  now = Clock.now()
   database.read(request, state => {
-    if state.jobs.get(id) is some(job) { return open_view(id, job) }
-    ended_view(id, error.found(state.history.get(id)))
+    if state.history.get(id) is some(ended) { return ended_view(id, ended) }
+    open_view(id, error.found(state.jobs.get(id)), state.phones.all().values(), now)
   })
 }
 
@@ -81,6 +104,7 @@ data NewJob is Json {
   max_temperature: Celsius = matching.lab_max_temperature,
 }
 
+// A job that no phone could run is queued too, since it's the demand that leads to an upgrade.
 fn submit(person: Person, request: Request, new: NewJob) -> Response {
   NewJob { test, needs, min_battery, max_temperature } = new
   conditions = Conditions { kind: needs, min_battery, max_temperature }
@@ -88,7 +112,7 @@ fn submit(person: Person, request: Request, new: NewJob) -> Response {
     id = tx.new_id()
     job = Job { owner: tx.user_id, test, conditions, submitted_at: tx.now }
     state.jobs.insert(id, job)
-    http.json_of(201, open_view(id, job))
+    http.json_of(201, open_view(id, job, state.phones.all().values(), tx.now))
   })
 }
 

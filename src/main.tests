@@ -174,3 +174,17 @@ test "a job's owner or a manager cancels it, and it's remembered for 30 days" {
     expect developer().get("/jobs/{first}").status() == 404
   })
 }
+
+test "a job that no phone could run is told which conditions clash, until one could" {
+  with_server(() => {
+    pixel = add_phone("a", "pixel-8", "14")
+    _ = add_phone("b", "galaxy", "15")
+    needs = `{"system":"android","models":["pixel-8"],"min_version":"15"}`
+    job = developer().post("/jobs", job_json(needs))
+    expect job.status() == 201 and job.json_at("clashes") == `[["model","version"]]`
+
+    _ = pixel.at("15").report(battery: 5)
+    shown = developer().get("/jobs/{job.text_at("id")}")
+    expect not shown.contains("clashes") and shown.json_at("phones") == `{"matching":1,"ready":0}`
+  })
+}

@@ -19,30 +19,46 @@ pub data Kind is Json {
     not (min_screen is some(smallest) and max_screen is some(largest) and smallest > largest),
     "has a min_screen above its max_screen"
 
+pub type Condition = system | model | version | screen
+
 // The claims use this. It's written apart from the code, so that a slip in either fails the proof.
+pub spec fn satisfies(specs: Specs, kind: Kind, condition: Condition) -> Bool {
+  match condition {
+    :system => not (kind.system is some(system) and specs.system != system)
+    :model => not (kind.models.size > 0 and not kind.models.has(specs.model))
+    :version => not (kind.min_version is some(oldest) and specs.version < oldest)
+      and not (kind.max_version is some(ceiling) and specs.version > ceiling.newest)
+    :screen => not (kind.min_screen is some(smallest) and specs.screen < smallest)
+      and not (kind.max_screen is some(largest) and specs.screen > largest)
+  }
+}
+
 pub spec fn is_of_kind(specs: Specs, kind: Kind) -> Bool {
-  not (kind.system is some(system) and specs.system != system)
-    and not (kind.models.size > 0 and not kind.models.has(specs.model))
-    and not (kind.min_version is some(oldest) and specs.version < oldest)
-    and not (kind.max_version is some(ceiling) and specs.version > ceiling.newest)
-    and not (kind.min_screen is some(smallest) and specs.screen < smallest)
-    and not (kind.max_screen is some(largest) and specs.screen > largest)
+  satisfies(specs, kind, :system)
+    and satisfies(specs, kind, :model)
+    and satisfies(specs, kind, :version)
+    and satisfies(specs, kind, :screen)
+}
+
+pub fn Kind.allows(self, specs: Specs, condition: Condition) -> Bool {
+  claim result == satisfies(specs, self, condition)
+
+  Specs { system, model, screen, version } = specs
+  match condition {
+    :system => @system is none or @system == system
+    :model => @models.is_empty() or @models.has(model)
+    :version => (@min_version else version) <= version <= (@max_version?.newest else version)
+    :screen => (@min_screen else screen) <= screen <= (@max_screen else screen)
+  }
 }
 
 pub fn Kind.includes(self, specs: Specs) -> Bool {
   claim result == is_of_kind(specs, self)
 
-  @includes_version(specs.version) and @includes_hardware(specs)
-}
-
-fn Kind.includes_version(self, version: Version) -> Bool {
-  (@min_version else version) <= version <= (@max_version?.newest else version)
-}
-
-fn Kind.includes_hardware(self, specs: Specs) -> Bool {
-  (@min_screen else specs.screen) <= specs.screen <= (@max_screen else specs.screen)
-    and (@system is none or @system == specs.system)
-    and (@models.is_empty() or @models.has(specs.model))
+  @allows(specs, :version)
+    and @allows(specs, :screen)
+    and @allows(specs, :system)
+    and @allows(specs, :model)
 }
 
 // No phone works with less charge or more heat than this, whatever a job would accept.
