@@ -9,6 +9,7 @@ import ./matching { Condition, Conditions, Kind }
 import ./phones { Celsius, Percent, Phone }
 import ./queue { EndedJob, Job, Test }
 import ./state { database }
+import ./versions { Version }
 
 pub fn add_routes(edit router: http.Router<Text>) {
   router.read("GET /jobs", list_open)
@@ -21,6 +22,8 @@ pub fn add_routes(edit router: http.Router<Text>) {
 // How many phones are of a job's kind, and how many of those meet all of its conditions just now.
 data PhoneCounts { matching: Int, ready: Int }
 
+data RunView { phone: Text, version: Version, started_at: Moment }
+
 data JobView is Json {
   id: Text,
   status: Text,
@@ -30,9 +33,11 @@ data JobView is Json {
   min_battery: Int,
   max_temperature: Celsius,
   submitted_at: Moment,
+  run: RunView?,
   phones: PhoneCounts? = none,
   clashes: List<List<Condition>>? = none,  // left out if some phone could run the job
   ended_at: Moment? = none,
+  summary: Text? = none,
 }
 
 fn basic_view(id: Str, job: Job, status: Str) -> JobView {
@@ -45,10 +50,15 @@ fn basic_view(id: Str, job: Job, status: Str) -> JobView {
     min_battery: job.conditions.min_battery,
     max_temperature: job.conditions.max_temperature,
     submitted_at: job.submitted_at,
+    run: job.run.map(run => {
+      RunView { phone: run.phone, version: run.version, started_at: run.started_at }
+    }),
   }
 }
 
 fn open_view(id: Str, job: Job, phones: [Phone], now: Moment) -> JobView {
+  if job.run is not none { return basic_view(id, job, "running") }
+
   kind = job.conditions.kind
   fleet = phones.map(phone => phone.specs)
   found = clashes.find(kind, fleet)
@@ -63,7 +73,11 @@ fn open_view(id: Str, job: Job, phones: [Phone], now: Moment) -> JobView {
 }
 
 fn ended_view(id: Str, ended: EndedJob) -> JobView {
-  JobView { ..basic_view(id, ended.job, ended.outcome.name), ended_at: ended.ended_at }
+  JobView {
+    ..basic_view(id, ended.job, ended.outcome.name),
+    ended_at: ended.ended_at,
+    summary: ended.summary,
+  }
 }
 
 type PageSize = Int where 1 <= it <= 200

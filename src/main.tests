@@ -1,6 +1,7 @@
 // These tests run the real server on a simulated network, disk and clock.
+import tasks
 import server/scenarios {
-  Reply, TestClient, anonymous, as_user, day, kill, move_clock, start, wait,
+  Reply, TestClient, anonymous, as_user, day, kill, move_clock, power_loss, start, wait,
 }
 
 with scenarios
@@ -186,5 +187,84 @@ test "a job that no phone could run is told which conditions clash, until one co
     _ = pixel.at("15").report(battery: 5)
     shown = developer().get("/jobs/{job.text_at("id")}")
     expect not shown.contains("clashes") and shown.json_at("phones") == `{"matching":1,"ready":0}`
+  })
+}
+
+// ## Running jobs
+
+// Claims work, and returns the job's id, or else the action.
+fn Handset.ask(self, battery: Int = 90, temperature: Str = "25") -> Text {
+  order = @client.post("/phone/claim", @report_json(battery, temperature))
+  action = order.text_at("action")
+  if action == "run_job" { order.text_at("job") } else { action }
+}
+
+fn Handset.finish(self, id: Str, passed: Bool = true) -> Reply {
+  @client.post("/phone/jobs/{id}/result", "\{\"passed\":{passed},\"summary\":\"3 tests\"}")
+}
+
+test "a phone runs the jobs that it meets, oldest first, and their results are kept" {
+  with_server(() => {
+    phone = add_phone("a")
+    (too_new, first, second) = (submit(`{"min_version":"15"}`), submit(), submit())
+    expect phone.ask() == first and status_of(first) == "running"
+    expect phone.finish(first).status() == 204
+    expect phone.ask() == second
+    expect phone.finish(second, passed: false).status() == 204
+    expect phone.ask() == "wait"
+
+    power_loss()
+    start([])
+    expect [too_new, first, second].map(id => status_of(id)) == ["waiting", "passed", "failed"]
+    ended = developer().get("/jobs/{first}")
+    expect ended.text_at("summary") == "3 tests" and ended.text_at("run.version") == "14"
+  })
+}
+
+test "a job waits for a phone to charge and cool, and is taken back from one that hasn't" {
+  with_server(() => {
+    phone = add_phone("a")
+    id = developer()
+      .post("/jobs", `{"test":"t","min_battery":80,"max_temperature":30}`)
+      .text_at("id")
+    expect phone.ask(79, "30") == "wait" and phone.ask(80, "30.1") == "wait"
+    expect phone.ask(80, "30") == id and phone.ask(80, "30") == id
+    expect phone.report(battery: 60).text_at("job") == id
+    expect phone.ask(battery: 60) == "wait" and status_of(id) == "waiting"
+  })
+}
+
+test "only the phone that holds a job can end it, and it can't change its answer" {
+  with_server(() => {
+    (holder, other, id) = (add_phone("a"), add_phone("b"), submit())
+    expect holder.ask() == id
+    expect is_refusal(other.finish(id), 409, "not_your_job")
+    expect holder.finish(id).status() == 204 and holder.finish(id).status() == 204
+    expect holder.finish(id, passed: false).status() == 409 and other.finish(id).status() == 409
+  })
+}
+
+test "a phone loses its job if that's canceled, or if the phone changes version or is retired" {
+  with_server(() => {
+    (phone, canceled, id) = (add_phone("a"), submit(), submit())
+    expect phone.ask() == canceled
+    _ = developer().post("/jobs/{canceled}/cancel", "")
+    expect phone.report().body == "\{}" and phone.finish(canceled).status() == 409
+
+    expect phone.ask() == id
+    expect phone.at("14.1").report().body == "\{}" and status_of(id) == "waiting"
+
+    expect phone.at("14.1").ask() == id
+    _ = manager().delete("/phones/a")
+    expect status_of(id) == "waiting"
+  })
+}
+
+test "phones that claim at the same time never share a job" {
+  with_server(() => {
+    phones = ["a", "b", "c"].map(name => add_phone(name))
+    ids = [submit(), submit()]
+    orders = simulate(only: [], () => tasks.map_index(3, i => phones[i].ask()))
+    expect orders.sorted() == [ids[0], ids[1], "wait"].sorted()
   })
 }

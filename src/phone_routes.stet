@@ -92,6 +92,7 @@ fn replace_key(manager: Manager, request: Request, name: Str) -> Response {
 fn retire(manager: Manager, request: Request, name: Str) -> Response {
   database.write(request, manager, (state, _) => {
     _ = state.phone(name)
+    state.take_job_from(name)
     state.phones.remove(name)
     state.keys.remove(name)
     http.empty(204)

@@ -1,14 +1,26 @@
 // A job, from when it's submitted until it's forgotten.
 import ./matching { Conditions }
+import ./versions { Version }
 
 // What the phone should run, such as a suite's name or a link. The lab doesn't look inside it.
 pub type Test = Text where 1 <= it.size <= 1000
 
-// A job that hasn't ended.
-pub data Job { owner: Text, test: Test, conditions: Conditions, submitted_at: Moment }
+// A job's time on a phone.
+pub data Run { phone: Text, version: Version, started_at: Moment }
 
-pub type Outcome = canceled
+// A job that hasn't ended. It's waiting unless it has a run.
+pub data Job {
+  owner: Text,
+  test: Test,
+  conditions: Conditions,
+  submitted_at: Moment,
+  run: Run? = none,
+}
 
-pub data EndedJob { job: Job, outcome: Outcome, ended_at: Moment }
+pub type Outcome = passed | failed | canceled
+pub type Summary = Text where it.size <= 2000
+
+// `job.run` is the run that it ended in, if any.
+pub data EndedJob { job: Job, outcome: Outcome, ended_at: Moment, summary: Summary? = none }
 
 pub const history_length = 24h * 30

@@ -11,10 +11,13 @@ pub KeyIndexes is store.Indexes<Text, Text> {
   fn add_keys(edit self, _phone: Text, hash: Text) { @hash.add_unique(hash) }
 }
 
-pub data JobIndexes { owner: store.Index<Text> }
+pub data JobIndexes { owner: store.Index<Text>, phone: store.Index<Text> }
 
 pub JobIndexes is store.Indexes<Text, Job> {
-  fn add_keys(edit self, _id: Text, job: Job) { @owner.add(job.owner) }
+  fn add_keys(edit self, _id: Text, job: Job) {
+    @owner.add(job.owner)
+    if job.run is some(run) { @phone.add_unique(run.phone) }  // A phone holds one job at a time.
+  }
 }
 
 pub data HistoryIndexes { expires: store.Due }
@@ -47,6 +50,14 @@ pub fn State.phone_with_key(self, hash: Str) -> Text? {
   name
 }
 
+pub fn State.job_held_by(self, phone: Str) -> (Text, Job)? { @jobs.find(it => it.phone, phone) }
+
+// Puts the phone's job, if it has one, back in its old place in the queue.
+pub fn State.take_job_from(edit self, phone: Str) {
+  (id, job) = @job_held_by(phone) else return
+  @jobs.put(id, Job { ..job, run: none })
+}
+
 pub fn State.end_job(edit self, id: Str, take ended: EndedJob) {
   @jobs.remove(id)
   @history.insert(id, ended)
@@ -71,6 +82,17 @@ pub State is saved_state.Stored {
 
     kept_only_forward = tx.keeps_rule("a phone never goes back to an older version", only_forward)
     proved require kept_only_forward
+
+    well_matched = jobs.all_changes(before.jobs, (id, was, _) => {
+      job = jobs.get(id) else return true
+      run = job.run else return true
+      was?.run == job.run
+        or (phones.get(run.phone) is some(phone) and job.conditions.are_met_by(phone, tx.now))
+    })
+
+    kept_well_matched =
+      tx.keeps_rule("a job starts only on a phone that meets its conditions", well_matched)
+    proved require kept_well_matched
 
     none_lost = jobs.all_changes(before.jobs, (id, _, _) => jobs.has(id) or history.has(id))
     kept_none_lost = tx.keeps_rule("a job leaves the queue only for the history", none_lost)

@@ -1,6 +1,8 @@
 // These tests break each rule on purpose. The routes never do, so nothing else would notice if a
 // rule were weakened.
-import ./samples { job, now, phone }
+import ./queue { Run }
+import ./samples { between, job, now, phone }
+import ./versions { Version }
 
 // Returns whether the rules allow this edit, in a lab with a pixel at version 14 and a waiting job.
 fn is_allowed(make_edit: fn(edit State)) -> Bool {
@@ -38,4 +40,14 @@ test "the queue has at most 5,000 jobs, and 2,500 from one person" {
   expect not is_allowed(state => add_jobs(edit state, "dev", 2500))
   expect is_allowed(state => add_jobs(edit state, "others", 4999))
   expect not is_allowed(state => add_jobs(edit state, "others", 5000))
+}
+
+fn running_on(name: Str, take waiting: Job) -> Job {
+  Job { ..waiting, run: Run { phone: name, version: Version { major: 14 }, started_at: now() } }
+}
+
+test "a job starts only on a phone that meets its conditions" {
+  expect is_allowed(state => state.jobs.put("j", running_on("a", job(between(14, 14)))))
+  expect not is_allowed(state => state.jobs.put("j", running_on("a", job(between(15, 15)))))
+  expect not is_allowed(state => state.jobs.put("j", running_on("nobody", job())))
 }

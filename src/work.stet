@@ -1,7 +1,10 @@
 // What happens when a phone gets in touch.
 import error
 import json { Json }
+import ./dispatch
+import ./matching { meets }
 import ./phones { Celsius, Percent, Reading, Versions }
+import ./queue { EndedJob, Job, Outcome, Run, Summary }
 import ./state { State }
 import ./versions { Version }
 
@@ -19,8 +22,54 @@ pub fn record_report(edit state: State, name: Str, report: Report, now: Moment) 
     fail error.conflict("This phone is known to have a newer version.", code: "cannot_go_back")
   }
 
+  // A run that spans two versions says nothing about either.
+  if report.version != phone.specs.version { state.take_job_from(name) }
+
   phone.specs.version = report.version
   phone.offered = report.offered_versions.filter(version => version > report.version)
   phone.reading = Reading { at: now, battery: report.battery, temperature: report.temperature }
   state.phones.put(name, phone)
+}
+
+pub type Order = run_job(Text, Job) | wait
+
+// Says what a phone that's free should do next.
+pub fn next_order(edit state: State, name: Str, now: Moment) -> Order {
+  // This covers a job that's sent a second time, which the store's rule doesn't see.
+  claim if succeeds and result is :run_job(id, job) {
+    state.jobs.row(id) == job
+      and state.phones.row(name) is some(phone)
+      and meets(phone, job.conditions, now)
+  }
+
+  phone = state.phone(name)
+
+  // A phone that asks again has lost our reply or restarted, so it gets the same job if it still
+  // may.
+  if state.job_held_by(name) is some((id, job)) {
+    if job.conditions.are_met_by(phone, now) { return :run_job(id, job) }
+    state.take_job_from(name)
+  }
+
+  jobs = state.jobs.all().to_map()
+  id = dispatch.choose(phone, jobs, now) else return :wait
+  job = Job { ..jobs[id], run: Run { phone: name, version: phone.specs.version, started_at: now } }
+  state.jobs.put(id, job)
+  :run_job(id, job)
+}
+
+pub data TestResult is Json { passed: Bool, summary: Summary? = none }
+
+pub fn record_result(edit state: State, name: Str, id: Str, sent: TestResult, now: Moment) {
+  outcome: Outcome = if sent.passed { :passed } else { :failed }
+  is_repeat = state.history.get(id) is some(ended)
+    and ended.job.run?.phone == name
+    and ended.outcome == outcome
+  if is_repeat { return }
+
+  if state.jobs.get(id) is some(job) and job.run?.phone == name {
+    return state.end_job(id, EndedJob { job, outcome, ended_at: now, summary: sent.summary })
+  }
+
+  fail error.conflict("This phone doesn't hold that job.", code: "not_your_job")
 }

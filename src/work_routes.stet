@@ -1,13 +1,18 @@
 // The routes that phones call.
+import json { Json }
 import server/http { Request, Response }
 import server/rules
 import server/verbs { Verbs }
 import ./access { PhoneCaller }
 import ./state { database }
-import ./work { Report }
+import ./work { Order, Report, TestResult }
 
 pub fn add_routes(edit router: http.Router<Text>) {
-  router.with(access.phones_only, group => { group.write("POST /phone/report", report) })
+  router.with(access.phones_only, group => {
+    group.write("POST /phone/report", report)
+    group.write("POST /phone/claim", claim_work)
+    group.write("POST /phone/jobs/:id/result", finish_job)
+  })
 }
 
 // Each of these routes is safe to repeat, and a stored reply could be an order that's out of date.
@@ -15,10 +20,42 @@ fn always_afresh(caller: PhoneCaller) -> rules.Actor<Text> {
   rules.caller(caller).ignore_idempotency_key()
 }
 
+// The job that the phone still holds. If it's running any other, it should stop.
+data Held is Json { job: Text? }
+
 fn report(caller: PhoneCaller, request: Request, sent: Report) -> Response {
   name = access.phone_name(caller)
   database.write(request, always_afresh(caller), (state, tx) => {
     work.record_report(edit state, name, sent, tx.now)
-    http.json(200, "\{}")
+    http.json_of(200, Held { job: state.job_held_by(name).map(((id, _)) => id) })
+  })
+}
+
+data JobOrder { job: Text, test: Text }
+
+type OrderView = run_job(JobOrder) | wait
+OrderView is Json { tag = :member("action") }
+
+fn view(order: Order) -> OrderView {
+  match order {
+    :run_job(id, job) => :run_job(JobOrder { job: id, test: job.test })
+    :wait => :wait
+  }
+}
+
+// The report is part of the claim, so that work is matched to the phone as it is now.
+fn claim_work(caller: PhoneCaller, request: Request, sent: Report) -> Response {
+  name = access.phone_name(caller)
+  database.write(request, always_afresh(caller), (state, tx) => {
+    work.record_report(edit state, name, sent, tx.now)
+    http.json_of(200, view(work.next_order(edit state, name, tx.now)))
+  })
+}
+
+fn finish_job(caller: PhoneCaller, request: Request, id: Str, sent: TestResult) -> Response {
+  name = access.phone_name(caller)
+  database.write(request, always_afresh(caller), (state, tx) => {
+    work.record_result(edit state, name, id, sent, tx.now)
+    http.empty(204)
   })
 }
