@@ -7,7 +7,7 @@ import ./access { Person }
 import ./clashes
 import ./matching { Condition, Conditions, Kind }
 import ./phones { Celsius, Percent, Phone }
-import ./queue { EndedJob, Job, Test }
+import ./queue { EndedJob, Job, Minutes, Test }
 import ./state { database }
 import ./versions { Version }
 
@@ -32,7 +32,9 @@ data JobView is Json {
   needs: Kind,
   min_battery: Int,
   max_temperature: Celsius,
+  time_limit_minutes: Int,
   submitted_at: Moment,
+  timeouts: Int,
   run: RunView?,
   phones: PhoneCounts? = none,
   clashes: List<List<Condition>>? = none,  // left out if some phone could run the job
@@ -49,7 +51,9 @@ fn basic_view(id: Str, job: Job, status: Str) -> JobView {
     needs: job.conditions.kind,
     min_battery: job.conditions.min_battery,
     max_temperature: job.conditions.max_temperature,
+    time_limit_minutes: job.time_limit_minutes,
     submitted_at: job.submitted_at,
+    timeouts: job.timeouts,
     run: job.run.map(run => {
       RunView { phone: run.phone, version: run.version, started_at: run.started_at }
     }),
@@ -116,15 +120,16 @@ data NewJob is Json {
   needs: Kind = Kind {},
   min_battery: Percent = matching.lab_min_battery,
   max_temperature: Celsius = matching.lab_max_temperature,
+  time_limit_minutes: Minutes = 30,
 }
 
 // A job that no phone could run is queued too, since it's the demand that leads to an upgrade.
 fn submit(person: Person, request: Request, new: NewJob) -> Response {
-  NewJob { test, needs, min_battery, max_temperature } = new
+  NewJob { test, needs, min_battery, max_temperature, time_limit_minutes } = new
   conditions = Conditions { kind: needs, min_battery, max_temperature }
   database.write(request, person, (state, tx) => {
     id = tx.new_id()
-    job = Job { owner: tx.user_id, test, conditions, submitted_at: tx.now }
+    job = Job { owner: tx.user_id, test, conditions, submitted_at: tx.now, time_limit_minutes }
     state.jobs.insert(id, job)
     http.json_of(201, open_view(id, job, state.phones.all().values(), tx.now))
   })

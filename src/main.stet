@@ -11,6 +11,7 @@ import server/saved_state
 import ./access
 import ./job_routes
 import ./phone_routes
+import ./work
 import ./work_routes
 import ./state { database }
 
@@ -19,6 +20,14 @@ fn add_routes(edit router: http.Router<Text>) {
   job_routes.add_routes(edit router)
   work_routes.add_routes(edit router)
   router.health("/healthz", () => true)
+  router.background(() => {
+    jobs.when_due(
+      database,
+      state => state.jobs.times(it => it.deadline),
+      (state, tx, id) => work.time_out(edit state, id, tx.now),
+    )
+  })
+
   router.background(() => {
     jobs.when_due(
       database,

@@ -268,3 +268,19 @@ test "phones that claim at the same time never share a job" {
     expect orders.sorted() == [ids[0], ids[1], "wait"].sorted()
   })
 }
+
+test "a job that overruns goes back in the queue, and is given up the third time" {
+  with_server(() => {
+    phone = add_phone("a")
+    id = developer().post("/jobs", `{"test":"t","time_limit_minutes":1}`).text_at("id")
+    for afterward in ["waiting", "waiting", "timed_out"] {
+      expect phone.ask() == id
+      wait(55s)
+      expect phone.ask() == id  // Asking again doesn't move the deadline.
+      kill()
+      start([])
+      wait(10s)
+      expect status_of(id) == afterward and phone.finish(id).status() == 409
+    }
+  })
+}

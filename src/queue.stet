@@ -5,6 +5,11 @@ import ./versions { Version }
 // What the phone should run, such as a suite's name or a link. The lab doesn't look inside it.
 pub type Test = Text where 1 <= it.size <= 1000
 
+pub type Minutes = Int where 1 <= it <= 1440
+
+// A job that overruns this often is given up, since it may be what hangs the phones.
+pub const max_timeouts = 3
+
 // A job's time on a phone.
 pub data Run { phone: Text, version: Version, started_at: Moment }
 
@@ -14,10 +19,14 @@ pub data Job {
   test: Test,
   conditions: Conditions,
   submitted_at: Moment,
+  time_limit_minutes: Minutes,
+  timeouts: Size = 0,
   run: Run? = none,
 }
 
-pub type Outcome = passed | failed | canceled
+pub fn Job.deadline(self) -> Moment? { @run.map(run => run.started_at + 1m * @time_limit_minutes) }
+
+pub type Outcome = passed | failed | canceled | timed_out
 pub type Summary = Text where it.size <= 2000
 
 // `job.run` is the run that it ended in, if any.

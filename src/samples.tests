@@ -21,5 +21,11 @@ pub fn between(oldest: Part, newest: Part) -> Kind {
 }
 
 pub fn job(kind: Kind = Kind {}, age: Duration = 0s) -> Job {
-  Job { owner: "dev", test: "smoke", conditions: Conditions { kind }, submitted_at: now() - age }
+  Job {
+    owner: "dev",
+    test: "smoke",
+    conditions: Conditions { kind },
+    submitted_at: now() - age,
+    time_limit_minutes: 30,
+  }
 }

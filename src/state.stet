@@ -11,11 +11,12 @@ pub KeyIndexes is store.Indexes<Text, Text> {
   fn add_keys(edit self, _phone: Text, hash: Text) { @hash.add_unique(hash) }
 }
 
-pub data JobIndexes { owner: store.Index<Text>, phone: store.Index<Text> }
+pub data JobIndexes { owner: store.Index<Text>, phone: store.Index<Text>, deadline: store.Due }
 
 pub JobIndexes is store.Indexes<Text, Job> {
   fn add_keys(edit self, _id: Text, job: Job) {
     @owner.add(job.owner)
+    @deadline.add(job.deadline())
     if job.run is some(run) { @phone.add_unique(run.phone) }  // A phone holds one job at a time.
   }
 }

@@ -1,4 +1,4 @@
-// What happens when a phone gets in touch.
+// What happens when a phone gets in touch, or fails to.
 import error
 import json { Json }
 import ./dispatch
@@ -72,4 +72,15 @@ pub fn record_result(edit state: State, name: Str, id: Str, sent: TestResult, no
   }
 
   fail error.conflict("This phone doesn't hold that job.", code: "not_your_job")
+}
+
+// Takes back a job whose deadline has passed with no result.
+pub fn time_out(edit state: State, id: Str, now: Moment) {
+  var job = state.jobs.get(id) else panic("a row that's due is there")
+  job.timeouts += 1
+  if job.timeouts < queue.max_timeouts {
+    state.jobs.put(id, Job { ..job, run: none })
+  } else {
+    state.end_job(id, EndedJob { job, outcome: :timed_out, ended_at: now })
+  }
 }

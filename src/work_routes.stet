@@ -31,14 +31,14 @@ fn report(caller: PhoneCaller, request: Request, sent: Report) -> Response {
   })
 }
 
-data JobOrder { job: Text, test: Text }
+data JobOrder { job: Text, test: Text, deadline: Moment? }
 
 type OrderView = run_job(JobOrder) | wait
 OrderView is Json { tag = :member("action") }
 
 fn view(order: Order) -> OrderView {
   match order {
-    :run_job(id, job) => :run_job(JobOrder { job: id, test: job.test })
+    :run_job(id, job) => :run_job(JobOrder { job: id, test: job.test, deadline: job.deadline() })
     :wait => :wait
   }
 }
