@@ -1,17 +1,103 @@
-// Which job a free phone takes.
+// Which job a free phone takes. Rare phones are saved in two ways: a phone takes the job that the
+// fewest phones could run, and for a while it leaves a job to any commoner phone that could run it.
 import ./matching { meets }
-import ./phones { Phone }
+import ./phones { Phone, Specs }
 import ./queue { Job }
 
-// Returns the id of the oldest waiting job that the phone meets.
-pub fn choose(phone: Phone, jobs: Map<Text, Job>, now: Moment) -> Text? {
+// Counts of phones stop here, so that jobs with plenty to choose from go in their order of arrival.
+const plenty = 4
+
+// How long a job may be kept from a free phone, for a commoner one to take it.
+const patience = 5m
+
+// How many phones could run the job now.
+fn choices(job: Job, fleet: [Phone], now: Moment) -> Int {
+  claim result == min(fleet.count(phone => meets(phone, job.conditions, now)), 4)
+
+  min(fleet.count(phone => job.conditions.are_met_by(phone, now)), plenty)
+}
+
+// How many phones that are online have exactly these specs.
+fn copies(specs: Specs, fleet: [Phone], now: Moment) -> Int {
+  claim result == min(4, fleet.count(phone => phone.is_online(now) and specs == phone.specs))
+
+  min(fleet.count(phone => phone.specs == specs and phone.is_online(now)), plenty)
+}
+
+spec fn could_take(phone: Phone, job: Job, now: Moment) -> Bool {
+  job.run is none and meets(phone, job.conditions, now)
+}
+
+spec fn is_left_to_others(phone: Phone, job: Job, fleet: [Phone], now: Moment) -> Bool {
+  0s <= now - job.submitted_at < 5m and any other in fleet {
+    meets(other, job.conditions, now)
+      and copies(other.specs, fleet, now) > copies(phone.specs, fleet, now)
+  }
+}
+
+spec fn is_on_offer(phone: Phone, job: Job, fleet: [Phone], now: Moment) -> Bool {
+  could_take(phone, job, now) and not is_left_to_others(phone, job, fleet, now)
+}
+
+// Returns the id of the job for this phone, which is one of `fleet`.
+pub fn choose(phone: Phone, fleet: [Phone], jobs: Map<Text, Job>, now: Moment) -> Text? {
   claim if result is some(id) {
-    jobs.get(id) is some(job) and job.run is none and meets(phone, job.conditions, now)
+    jobs.get(id) is some(job) and is_on_offer(phone, job, fleet, now)
   }
 
+  // No job that's on offer has fewer phones to choose from, or as few and has waited longer.
+  claim every _, job in jobs {
+    if is_on_offer(phone, job, fleet, now) {
+      result is some(id) and rank(jobs[id], fleet, now) <= rank(job, fleet, now)
+    }
+  }
+
+  // Saving a phone never leaves it idle beside a job that has waited five minutes.
+  claim every _, job in jobs {
+    if could_take(phone, job, now) and now - job.submitted_at >= 5m { result is not none }
+  }
+
+  // A job that has only this phone is never passed over for one that has others.
+  claim every _, job in jobs {
+    if could_take(phone, job, now) and choices(job, fleet, now) == 1 and fleet.has(phone) {
+      result is some(id) and choices(jobs[id], fleet, now) == 1
+    }
+  }
+
+  own_copies = copies(phone.specs, fleet, now)
+  commoner = fleet.filter(other => copies(other.specs, fleet, now) > own_copies)
+  var best: (Text, (Int, Moment))? = none
   for id, job in jobs {
-    if job.run is none and job.conditions.are_met_by(phone, now) { return id }
+    invariant if best is some((best_id, best_rank)) {
+      jobs.get(best_id) is some(leader)
+        and is_on_offer(phone, leader, fleet, now)
+        and best_rank == rank(leader, fleet, now)
+    }
+
+    invariant every seen_id, seen in jobs {
+      if not _rest.has(seen_id) and is_on_offer(phone, seen, fleet, now) {
+        best is some((_, best_rank)) and best_rank <= rank(seen, fleet, now)
+      }
+    }
+
+    if job.run is not none or not job.conditions.are_met_by(phone, now) { continue }
+    is_left = is_fresh(job, now) and commoner.any(other => job.conditions.are_met_by(other, now))
+    prove is_left == is_left_to_others(phone, job, fleet, now)
+    if is_left { continue }
+
+    place = rank(job, fleet, now)
+    if best is some((_, best_place)) and best_place <= place { continue }
+    best = (id, place)
   }
 
-  none
+  best.map(((id, _)) => id)
+}
+
+// A job from the future, as after the clock is set back, isn't kept waiting for the clock.
+fn is_fresh(job: Job, now: Moment) -> Bool { 0s <= now - job.submitted_at < patience }
+
+fn rank(job: Job, fleet: [Phone], now: Moment) -> (Int, Moment) {
+  claim result == (choices(job, fleet, now), job.submitted_at)
+
+  (choices(job, fleet, now), job.submitted_at)
 }

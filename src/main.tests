@@ -284,3 +284,17 @@ test "a job that overruns goes back in the queue, and is given up the third time
     }
   })
 }
+
+test "a rare phone is saved for the job that needs it" {
+  with_server(() => {
+    rare = add_phone("rare", version: "9")
+    _ = ["a", "b"].map(name => add_phone(name))
+    for_any = submit()
+    expect rare.ask() == "wait"
+
+    wait(5m)
+    for_rare = submit(`{"max_version":"9"}`)
+    expect rare.ask() == for_rare and rare.finish(for_rare).status() == 204
+    expect rare.ask() == for_any
+  })
+}

@@ -32,5 +32,7 @@ pub data Phone {
 const silence_limit = 15m
 
 pub fn Phone.is_online(self, now: Moment) -> Bool {
+  claim result == (@reading is some(last) and now - last.at < 15m)
+
   @reading is some(reading) and now - reading.at < silence_limit
 }

@@ -52,7 +52,7 @@ pub fn next_order(edit state: State, name: Str, now: Moment) -> Order {
   }
 
   jobs = state.jobs.all().to_map()
-  id = dispatch.choose(phone, jobs, now) else return :wait
+  id = dispatch.choose(phone, state.phones.all().values(), jobs, now) else return :wait
   job = Job { ..jobs[id], run: Run { phone: name, version: phone.specs.version, started_at: now } }
   state.jobs.put(id, job)
   :run_job(id, job)
