@@ -23,7 +23,8 @@ pub fn phone_name(caller: PhoneCaller) -> Text {
   caller.id.strip_prefix("phone:") else panic("only a phone reaches a `phones_only` route")
 }
 
-pub fn may_cancel(tx: Tx, job: Job) -> Bool { job.owner == tx.user_id or tx.role >= manager_role }
+pub fn is_manager(tx: Tx) -> Bool { tx.role >= manager_role }
+pub fn may_cancel(tx: Tx, job: Job) -> Bool { job.owner == tx.user_id or is_manager(tx) }
 
 pub type People { managers: config.Tokens, developers: config.Tokens }
 

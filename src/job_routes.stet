@@ -15,6 +15,8 @@ pub fn add_routes(edit router: http.Router<Text>) {
   router.read("GET /jobs", list_open)
   router.read("GET /history", list_ended)
   router.read("GET /jobs/:id", show)
+
+  // allow(mass-assignment): every field of a Kind is the sender's to choose.
   router.write("POST /jobs", submit)
   router.write("POST /jobs/:id/cancel", cancel)
 }

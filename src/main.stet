@@ -10,6 +10,7 @@ import server/jobs
 import server/saved_state
 import ./access
 import ./job_routes
+import ./kind_routes
 import ./phone_routes
 import ./work
 import ./work_routes
@@ -18,6 +19,7 @@ import ./state { database }
 fn add_routes(edit router: http.Router<Text>) {
   phone_routes.add_routes(edit router)
   job_routes.add_routes(edit router)
+  kind_routes.add_routes(edit router)
   work_routes.add_routes(edit router)
   router.health("/healthz", () => true)
   router.background(() => {

@@ -298,3 +298,22 @@ test "a rare phone is saved for the job that needs it" {
     expect rare.ask() == for_any
   })
 }
+
+// ## Upgrades
+
+fn protect(name: Str, kind: Str) {
+  expect manager().put("/protected-kinds/{name}", kind).status() == 200
+}
+
+test "a manager protects a kind, which is listed with its phones" {
+  with_server(() => {
+    _ = (add_phone("a"), add_phone("b", version: "15"))
+    expect developer().put("/protected-kinds/old", `{}`).status() == 403
+    protect("old", `{"max_version":"14"}`)
+    expect developer().get("/protected-kinds").json_at("kinds.0.phones") == `["a"]`
+
+    expect developer().delete("/protected-kinds/old").status() == 403
+    expect manager().delete("/protected-kinds/old").status() == 204
+    expect manager().delete("/protected-kinds/old").status() == 404
+  })
+}

@@ -2,6 +2,8 @@
 import error
 import server/saved_state { Tx }
 import server/store
+import ./access
+import ./matching { Kind }
 import ./phones { Phone }
 import ./queue { EndedJob, Job }
 
@@ -38,6 +40,8 @@ pub type State {
   // A job is here while it's open, and then moves to `history` under the same id.
   pub jobs: store.Table<Text, Job, store.InMemory, JobIndexes> = store.Table(),
   pub history: store.Table<Text, EndedJob, store.InMemory, HistoryIndexes> = store.Table(),
+
+  pub protected: store.Table<Text, Kind> = store.Table(),  // by name
 }
 
 pub State is store.Tables
@@ -73,7 +77,7 @@ pub State is saved_state.Stored {
 
   fn rules(before: State, after: State, edit tx: Tx) {
     // A new table won't compile until it's listed here.
-    State { phones, keys: _, jobs, history } = after
+    State { phones, keys: _, jobs, history, protected } = after
 
     only_forward = phones.all_changes(before.phones, (name, _, phone) => {
       earlier = before.phones.get(name) else return true
@@ -95,6 +99,11 @@ pub State is saved_state.Stored {
       tx.keeps_rule("a job starts only on a phone that meets its conditions", well_matched)
     proved require kept_well_matched
 
+    tx.guard_rule(
+      "only a manager changes what's protected",
+      access.is_manager(tx) or protected.all_changes(before.protected, (_, _, _) => false),
+    )
+
     none_lost = jobs.all_changes(before.jobs, (id, _, _) => jobs.has(id) or history.has(id))
     kept_none_lost = tx.keeps_rule("a job leaves the queue only for the history", none_lost)
     proved require kept_none_lost
@@ -109,6 +118,12 @@ pub State is saved_state.Stored {
       "the lab has at most 200 phones",
       phones.size() <= 200,
       message: "The lab has too many phones.",
+    )
+
+    tx.guard_rule(
+      "at most 200 kinds are protected",
+      protected.size() <= 200,
+      message: "Too many kinds are protected.",
     )
   }
 }

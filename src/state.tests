@@ -5,11 +5,11 @@ import ./samples { between, job, now, phone }
 import ./versions { Version }
 
 // Returns whether the rules allow this edit, in a lab with a pixel at version 14 and a waiting job.
-fn is_allowed(make_edit: fn(edit State)) -> Bool {
+fn is_allowed(role: Int = access.manager_role, make_edit: fn(edit State)) -> Bool {
   var before = State {}
   before.phones.put("a", phone("pixel", 14))
   before.jobs.put("j", job())
-  var after = copy before, tx = saved_state.fake_tx("dev", now())
+  var after = copy before, tx = saved_state.fake_tx("dev", now(), role)
   make_edit(edit after)
   saved_state.run_rules(before, after, edit tx)
   tx.broken_rule is none
@@ -50,4 +50,10 @@ test "a job starts only on a phone that meets its conditions" {
   expect is_allowed(state => state.jobs.put("j", running_on("a", job(between(14, 14)))))
   expect not is_allowed(state => state.jobs.put("j", running_on("a", job(between(15, 15)))))
   expect not is_allowed(state => state.jobs.put("j", running_on("nobody", job())))
+}
+
+test "only a manager changes what's protected, up to 200 kinds" {
+  expect not is_allowed(access.developer_role, state => state.protected.put("any", Kind {}))
+  expect is_allowed(state => for i in 0..200 { state.protected.put("{i}", Kind {}) })
+  expect not is_allowed(state => for i in 0..201 { state.protected.put("{i}", Kind {}) })
 }
