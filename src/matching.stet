@@ -43,11 +43,11 @@ pub spec fn is_of_kind(specs: Specs, kind: Kind) -> Bool {
 pub fn Kind.allows(self, specs: Specs, condition: Condition) -> Bool {
   claim result == satisfies(specs, self, condition)
 
-  Specs { system, model, screen, version } = specs
+  Specs { system, model, screen, .. } = specs
   match condition {
     :system => @system is none or @system == system
     :model => @models.is_empty() or @models.has(model)
-    :version => (@min_version else version) <= version <= (@max_version?.newest else version)
+    :version => @includes_version(specs.version)
     :screen => (@min_screen else screen) <= screen <= (@max_screen else screen)
   }
 }
@@ -55,10 +55,16 @@ pub fn Kind.allows(self, specs: Specs, condition: Condition) -> Bool {
 pub fn Kind.includes(self, specs: Specs) -> Bool {
   claim result == is_of_kind(specs, self)
 
-  @allows(specs, :version)
-    and @allows(specs, :screen)
-    and @allows(specs, :system)
-    and @allows(specs, :model)
+  @includes_version(specs.version) and @includes_hardware(specs)
+}
+
+pub fn Kind.includes_version(self, version: Version) -> Bool {
+  (@min_version else version) <= version <= (@max_version?.newest else version)
+}
+
+// Whether the phone would be of this kind if it had the right version.
+pub fn Kind.includes_hardware(self, specs: Specs) -> Bool {
+  @allows(specs, :screen) and @allows(specs, :system) and @allows(specs, :model)
 }
 
 // No phone works with less charge or more heat than this, whatever a job would accept.

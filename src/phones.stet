@@ -14,6 +14,13 @@ pub type Inches = Decimal(2) where 0 < it < 100
 // Only the version ever changes.
 pub data Specs { system: Name, model: Name, screen: Inches, version: Version }
 
+pub fn Specs.at(self, version: Version) -> Specs {
+  claim result.system == @system and result.model == @model and result.screen == @screen
+  claim result.version == version
+
+  Specs { ..self, version }
+}
+
 pub type Percent = Int where 0 <= it <= 100
 pub type Celsius = Decimal(1) where -50 <= it <= 150
 
@@ -22,10 +29,23 @@ pub data Reading { at: Moment, battery: Percent, temperature: Celsius }
 
 pub type Versions = List<Version> where it.size <= 20
 
+// An upgrade that has been approved, and hasn't finished.
+pub data Upgrade { to: Version, approved_by: Text }
+
 pub data Phone {
   specs: Specs,
   offered: Versions = [],  // the versions that it says it could install
   reading: Reading? = none,
+  upgrade: Upgrade? = none,
+}
+
+// The version that the phone will have if its upgrade, if any, goes through.
+pub fn Phone.planned_version(self) -> Version { @upgrade?.to else @specs.version }
+
+pub fn Phone.planned_specs(self) -> Specs {
+  claim result == if @upgrade is some(upgrade) { @specs.at(upgrade.to) } else { @specs }
+
+  @specs.at(@planned_version())
 }
 
 // A phone that has been silent for this long may be broken or unplugged.

@@ -1,7 +1,8 @@
 // Values that the tests share.
 import ./matching { Conditions, Kind }
-import ./phones { Celsius, Name, Percent, Phone, Reading, Specs }
+import ./phones { Celsius, Name, Percent, Phone, Reading, Specs, Upgrade }
 import ./queue { Job }
+import ./safety { Lab }
 import ./versions { Ceiling, Part, Version }
 
 pub fn now() -> Moment { Moment.epoch() + 1000h }
@@ -10,9 +11,17 @@ pub fn specs(model: Name, major: Part) -> Specs {
   Specs { system: "android", model, screen: 6.2, version: Version { major } }
 }
 
-// A phone that has just reported.
+// A phone that has just reported, and offers the next two major versions.
 pub fn phone(model: Name, major: Part, battery: Percent = 90, temperature: Celsius = 25) -> Phone {
-  Phone { specs: specs(model, major), reading: Reading { at: now(), battery, temperature } }
+  Phone {
+    specs: specs(model, major),
+    offered: [Version { major: major + 1 }, Version { major: major + 2 }],
+    reading: Reading { at: now(), battery, temperature },
+  }
+}
+
+pub fn upgrading(take from: Phone, major: Part) -> Phone {
+  Phone { ..from, upgrade: Upgrade { to: Version { major }, approved_by: "mia" } }
 }
 
 // Any phone with a version from `oldest` to `newest`.
@@ -28,4 +37,15 @@ pub fn job(kind: Kind = Kind {}, age: Duration = 0s) -> Job {
     submitted_at: now() - age,
     time_limit_minutes: 30,
   }
+}
+
+// Names the phones p0, p1 and so on, the jobs j0, and the protected kinds k0.
+pub fn lab_of(phones: List<Phone>, jobs: List<Job>, kinds: List<Kind> = []) -> Lab {
+  Lab { phones: named("p", phones), jobs: named("j", jobs), protected: named("k", kinds) }
+}
+
+fn named<T: Copy + Owned>(prefix: Str, items: [T]) -> Map<Text, T> {
+  var by_name = Map<Text, T>()
+  for i, item in items { by_name["{prefix}{i}"] = item }
+  by_name
 }

@@ -1,0 +1,163 @@
+// Whether an upgrade is safe to make.
+import ./matching { Conditions, Kind, is_of_kind, meets }
+import ./phones { Phone }
+import ./queue { Job }
+import ./versions { Version }
+
+// What an upgrade is judged against. `jobs` includes running jobs, which may yet have to wait
+// again.
+pub data Lab { phones: Map<Text, Phone>, jobs: Map<Text, Job>, protected: Map<Text, Kind> }
+
+// Moving the phone that has this name to the version `to`.
+pub data Move { name: Text, phone: Phone, to: Version }
+
+// ## The rules, as the claims use them
+
+// The phone is of this kind, and wouldn't be afterward.
+pub spec fn leaves(move: Move, kind: Kind) -> Bool {
+  is_of_kind(move.phone.specs, kind) and not is_of_kind(move.phone.specs.at(move.to), kind)
+}
+
+// The phone isn't of this kind before or after, but would be at a version that it's jumping over.
+pub spec fn skips(move: Move, kind: Kind) -> Bool {
+  specs = move.phone.specs
+  not is_of_kind(specs, kind)
+    and not is_of_kind(specs.at(move.to), kind)
+    and any version in move.phone.offered {
+      specs.version < version < move.to and is_of_kind(specs.at(version), kind)
+    }
+}
+
+// The phone meets the conditions, and is still of their kind if its own upgrade goes through.
+pub spec fn stands_in(phone: Phone, conditions: Conditions, now: Moment) -> Bool {
+  meets(phone, conditions, now)
+    and not (phone.upgrade is some(next)
+      and not is_of_kind(phone.specs.at(next.to), conditions.kind))
+}
+
+// The phone is online, and is or could become one of this kind.
+pub spec fn is_a_hope(phone: Phone, kind: Kind, now: Moment) -> Bool {
+  planned = phone.planned_specs()
+  phone.is_online(now)
+    and (is_of_kind(planned, kind) or any version in phone.offered {
+      version > planned.version and is_of_kind(phone.specs.at(version), kind)
+    })
+}
+
+spec fn is_the_last(move: Move, wanted: Conditions, phones: Map<Text, Phone>, now: Moment) -> Bool {
+  leaves(move, wanted.kind)
+    and every name, other in phones { name == move.name or not stands_in(other, wanted, now) }
+}
+
+spec fn is_the_last_hope(move: Move, kind: Kind, phones: Map<Text, Phone>, now: Moment) -> Bool {
+  skips(move, kind)
+    and every name, other in phones { name == move.name or not is_a_hope(other, kind, now) }
+}
+
+// ## The code
+
+pub fn can_stand_in(phone: Phone, wanted: Conditions, now: Moment) -> Bool {
+  claim result == stands_in(phone, wanted, now)
+
+  wanted.are_met_by(phone, now) and wanted.kind.includes_version(phone.planned_version())
+}
+
+pub fn could_become(phone: Phone, kind: Kind, now: Moment) -> Bool {
+  claim result == is_a_hope(phone, kind, now)
+
+  planned = phone.planned_version()
+  phone.is_online(now)
+    and kind.includes_hardware(phone.specs)
+    and (kind.includes_version(planned)
+      or phone.offered.any(version => kind.includes_version(version) and version > planned))
+}
+
+// Whether the move takes away the only phone that can be relied on to meet these conditions.
+pub fn Move.takes_last(self, wanted: Conditions, phones: Map<Text, Phone>, now: Moment) -> Bool {
+  claim result == is_the_last(self, wanted, phones, now)
+
+  not wanted.kind.includes_version(@to)
+    and wanted.kind.includes(@phone.specs)
+    and not phones.any((name, other) => can_stand_in(other, wanted, now) and name != @name)
+}
+
+fn Move.skips_last_hope(self, kind: Kind, phones: Map<Text, Phone>, now: Moment) -> Bool {
+  claim result == is_the_last_hope(self, kind, phones, now)
+
+  current = @phone.specs.version
+  not kind.includes_version(@to)
+    and not kind.includes_version(current)
+    and kind.includes_hardware(@phone.specs)
+    and @phone.offered.any(version => kind.includes_version(version) and current < version < @to)
+    and not phones.any((name, other) => could_become(other, kind, now) and name != @name)
+}
+
+pub fn Move.strands(self, wanted: Conditions, phones: Map<Text, Phone>, now: Moment) -> Bool {
+  claim result
+    == (is_the_last(self, wanted, phones, now) or is_the_last_hope(self, wanted.kind, phones, now))
+
+  @takes_last(wanted, phones, now) or @skips_last_hope(wanted.kind, phones, now)
+}
+
+// What forbids an upgrade.
+pub data Obstacles { is_not_offered: Bool, stranded_jobs: List<Text>, protected_kinds: List<Text> }
+
+pub fn Obstacles.are_none(self) -> Bool {
+  not @is_not_offered and @stranded_jobs.is_empty() and @protected_kinds.is_empty()
+}
+
+pub fn obstacles(move: Move, lab: Lab, now: Moment) -> Obstacles {
+  claim result.is_not_offered
+    == not (move.to > move.phone.specs.version and move.phone.offered.has(move.to))
+
+  claim every id: Text {
+    result.stranded_jobs.has(id)
+      == (lab.jobs.get(id) is some(job)
+        and (is_the_last(move, job.conditions, lab.phones, now)
+          or is_the_last_hope(move, job.conditions.kind, lab.phones, now)))
+  }
+
+  claim every name: Text {
+    result.protected_kinds.has(name)
+      == (lab.protected.get(name) is some(kind)
+        and is_the_last(move, Conditions { kind }, lab.phones, now))
+  }
+
+  stranded = lab.jobs.filter((_, job) => move.strands(job.conditions, lab.phones, now))
+  lost = lab.protected.filter((_, kind) => move.takes_last(Conditions { kind }, lab.phones, now))
+  Obstacles {
+    is_not_offered: move.to <= move.phone.specs.version or not move.phone.offered.has(move.to),
+    stranded_jobs: stranded.keys(),
+    protected_kinds: lost.keys(),
+  }
+}
+
+// ## The harm that must not happen
+
+// Some phone is of this kind whichever of the pending upgrades succeed or fail.
+spec fn is_assured(kind: Kind, phones: Map<Text, Phone>) -> Bool {
+  any _, phone in phones {
+    is_of_kind(phone.specs, kind) and is_of_kind(phone.planned_specs(), kind)
+  }
+}
+
+// Adding a safe upgrade to those that are pending leaves every job and protected kind assured of a
+// phone, if it was before. So upgrades that are each safe are safe together.
+pub proof fn safe_upgrades_add_up(move: Move, before: Lab, after: Map<Text, Phone>, now: Moment) {
+  require before.phones.get(move.name) == move.phone
+  require obstacles(move, before, now).are_none()
+  require after.get(move.name) is some(moved)
+    and moved.specs == move.phone.specs
+    and moved.upgrade?.to == move.to
+  require every name: Text {
+    name == move.name or after.get(name) == before.phones.get(name)
+  }
+
+  claim every _, job in before.jobs {
+    if is_assured(job.conditions.kind, before.phones) { is_assured(job.conditions.kind, after) }
+  }
+
+  claim every _, kind in before.protected {
+    if is_assured(kind, before.phones) { is_assured(kind, after) }
+  }
+}
