@@ -12,6 +12,7 @@ import ./access
 import ./job_routes
 import ./kind_routes
 import ./phone_routes
+import ./upgrade_routes
 import ./work
 import ./work_routes
 import ./state { database }
@@ -20,6 +21,7 @@ fn add_routes(edit router: http.Router<Text>) {
   phone_routes.add_routes(edit router)
   job_routes.add_routes(edit router)
   kind_routes.add_routes(edit router)
+  upgrade_routes.add_routes(edit router)
   work_routes.add_routes(edit router)
   router.health("/healthz", () => true)
   router.background(() => {

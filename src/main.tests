@@ -317,3 +317,49 @@ test "a manager protects a kind, which is listed with its phones" {
     expect manager().delete("/protected-kinds/old").status() == 404
   })
 }
+
+fn approve(name: Str, version: Str = "15") -> Reply {
+  manager().post("/phones/{name}/upgrade", "\{\"version\":\"{version}\"}")
+}
+
+fn upgrade_of(name: Str) -> Reply { developer().get("/phones/{name}/upgrade") }
+
+test "an approval is refused, with the reasons, until the upgrade is safe" {
+  with_server(() => {
+    _ = add_phone("a")
+    id = submit(`{"max_version":"14"}`)
+    protect("old", `{"max_version":"14"}`)
+    refused = approve("a")
+    expect is_refusal(refused, 409, "upgrade_blocked") and upgrade_of("a").status() == 404
+    expect refused.text_at("obstacles.stranded_jobs.0") == id
+    expect refused.json_at("obstacles.protected_kinds") == `["old"]`
+
+    _ = add_phone("b")
+    expect approve("a", each("13", "14", "17")).json_at("obstacles.is_not_offered") == "true"
+    expect developer().post("/phones/a/upgrade", `{"version":"15"}`).status() == 403
+    expect approve("a").text_at("status") == "approved"
+    expect is_refusal(approve("a", "16"), 409, "upgrade_pending")
+    expect is_refusal(approve("b"), 409, "upgrade_blocked")
+
+    expect manager().delete("/phones/a/upgrade").status() == 204
+    expect approve("b").status() == 201
+  })
+}
+
+test "a running job blocks an upgrade too, since it may have to be run again" {
+  with_server(() => {
+    (phone, id) = (add_phone("a"), submit(`{"max_version":"14"}`))
+    expect phone.ask() == id and approve("a").status() == 409
+    _ = phone.finish(id)
+    expect approve("a").status() == 201
+  })
+}
+
+test "of two approvals at the same time for a kind's last two phones, one is refused" {
+  with_server(() => {
+    _ = (add_phone("p0"), add_phone("p1"))
+    protect("old", `{"max_version":"14"}`)
+    statuses = simulate(only: [], () => tasks.map_index(2, i => approve("p{i}").status()))
+    expect statuses.sorted() == [201, 409]
+  })
+}

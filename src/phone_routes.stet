@@ -27,6 +27,7 @@ data PhoneView is Json {
   screen: Inches,
   version: Version,
   offered_versions: List<Version>,
+  upgrading_to: Version?,
   is_online: Bool,
   reading: ReadingView?,
 }
@@ -44,6 +45,7 @@ fn view(name: Str, phone: Phone, now: Moment) -> PhoneView {
     screen,
     version,
     offered_versions: phone.offered,
+    upgrading_to: phone.upgrade?.to,
     is_online: phone.is_online(now),
     reading,
   }

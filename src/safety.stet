@@ -1,4 +1,5 @@
 // Whether an upgrade is safe to make.
+import json { Json }
 import ./matching { Conditions, Kind, is_of_kind, meets }
 import ./phones { Phone }
 import ./queue { Job }
@@ -100,7 +101,11 @@ pub fn Move.strands(self, wanted: Conditions, phones: Map<Text, Phone>, now: Mom
 }
 
 // What forbids an upgrade.
-pub data Obstacles { is_not_offered: Bool, stranded_jobs: List<Text>, protected_kinds: List<Text> }
+pub data Obstacles is Json {
+  is_not_offered: Bool,
+  stranded_jobs: List<Text>,
+  protected_kinds: List<Text>,
+}
 
 pub fn Obstacles.are_none(self) -> Bool {
   not @is_not_offered and @stranded_jobs.is_empty() and @protected_kinds.is_empty()

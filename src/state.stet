@@ -3,9 +3,10 @@ import error
 import server/saved_state { Tx }
 import server/store
 import ./access
-import ./matching { Kind }
+import ./matching { Conditions, Kind }
 import ./phones { Phone }
 import ./queue { EndedJob, Job }
+import ./safety { Lab, Move, Obstacles, is_a_hope, leaves, skips, stands_in }
 
 pub data KeyIndexes { hash: store.Index<Text> }
 
@@ -68,6 +69,54 @@ pub fn State.end_job(edit self, id: Str, take ended: EndedJob) {
   @history.insert(id, ended)
 }
 
+// The move leaves another phone for every stored job and protected kind that it affects.
+pub spec fn State.is_safe(self, move: Move, now: Moment) -> Bool {
+  move.to > move.phone.specs.version
+    and move.phone.offered.has(move.to)
+    and every id: Text {
+      if @jobs.row(id) is some(job) {
+        (not leaves(move, job.conditions.kind) or @has_stand_in(move.name, job.conditions, now))
+          and (not skips(move, job.conditions.kind)
+            or @has_hope(move.name, job.conditions.kind, now))
+      }
+    }
+    and every name: Text {
+      if @protected.row(name) is some(kind) and leaves(move, kind) {
+        @has_stand_in(move.name, Conditions { kind }, now)
+      }
+    }
+}
+
+spec fn State.has_stand_in(self, besides: Str, wanted: Conditions, now: Moment) -> Bool {
+  any name: Text {
+    name != besides and @phones.row(name) is some(other) and stands_in(other, wanted, now)
+  }
+}
+
+spec fn State.has_hope(self, besides: Str, kind: Kind, now: Moment) -> Bool {
+  any name: Text {
+    name != besides and @phones.row(name) is some(other) and is_a_hope(other, kind, now)
+  }
+}
+
+pub fn State.lab(self) -> Lab {
+  claim every key: Text { result.phones.get(key) == @phones.row(key) }
+  claim every key: Text { result.jobs.get(key) == @jobs.row(key) }
+  claim every key: Text { result.protected.get(key) == @protected.row(key) }
+
+  Lab {
+    phones: @phones.all().to_map(),
+    jobs: @jobs.all().to_map(),
+    protected: @protected.all().to_map(),
+  }
+}
+
+pub fn State.obstacles(self, move: Move, now: Moment) -> Obstacles {
+  claim result.are_none() == @is_safe(move, now)
+
+  safety.obstacles(move, @lab(), now)
+}
+
 pub State is saved_state.Stored {
   // A phone's key may be replaced while its request is under way.
   fn check_caller(self, user: saved_state.AppUser, _now: Moment) {
@@ -87,6 +136,13 @@ pub State is saved_state.Stored {
 
     kept_only_forward = tx.keeps_rule("a phone never goes back to an older version", only_forward)
     proved require kept_only_forward
+
+    only_approved = phones.all_changes(before.phones, (name, was, _) => {
+      upgrade = phones.get(name)?.upgrade else return true
+      was?.upgrade?.to == upgrade.to or access.is_manager(tx)
+    })
+
+    tx.guard_rule("only a manager approves an upgrade", only_approved)
 
     well_matched = jobs.all_changes(before.jobs, (id, was, _) => {
       job = jobs.get(id) else return true

@@ -1,7 +1,7 @@
 // These tests break each rule on purpose. The routes never do, so nothing else would notice if a
 // rule were weakened.
 import ./queue { Run }
-import ./samples { between, job, now, phone }
+import ./samples { between, job, now, phone, upgrading }
 import ./versions { Version }
 
 // Returns whether the rules allow this edit, in a lab with a pixel at version 14 and a waiting job.
@@ -56,4 +56,10 @@ test "only a manager changes what's protected, up to 200 kinds" {
   expect not is_allowed(access.developer_role, state => state.protected.put("any", Kind {}))
   expect is_allowed(state => for i in 0..200 { state.protected.put("{i}", Kind {}) })
   expect not is_allowed(state => for i in 0..201 { state.protected.put("{i}", Kind {}) })
+}
+
+test "only a manager approves an upgrade" {
+  approved = upgrading(phone("pixel", 14), 15)
+  expect is_allowed(state => state.phones.put("a", approved))
+  expect not is_allowed(access.developer_role, state => state.phones.put("a", approved))
 }

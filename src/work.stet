@@ -25,6 +25,7 @@ pub fn record_report(edit state: State, name: Str, report: Report, now: Moment) 
   // A run that spans two versions says nothing about either.
   if report.version != phone.specs.version { state.take_job_from(name) }
 
+  if phone.planned_version() <= report.version { phone.upgrade = none }
   phone.specs.version = report.version
   phone.offered = report.offered_versions.filter(version => version > report.version)
   phone.reading = Reading { at: now, battery: report.battery, temperature: report.temperature }

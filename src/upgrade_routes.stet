@@ -1,0 +1,72 @@
+// The routes by which a manager decides on upgrades.
+import error
+import json { Json }
+import server/http { Request, Response }
+import server/verbs { Verbs }
+import ./access { Manager, Person }
+import ./phones { Phone, Upgrade }
+import ./safety { Move, Obstacles }
+import ./state { database, State }
+import ./versions { Version }
+
+pub fn add_routes(edit router: http.Router<Text>) {
+  router.read("GET /phones/:name/upgrade", show)
+  router.write("POST /phones/:name/upgrade", approve)
+  router.write("DELETE /phones/:name/upgrade", withdraw)
+}
+
+type Status = approved | held
+
+data UpgradeView is Json {
+  phone: Text,
+  from: Version,
+  to: Version,
+  approved_by: Text,
+  status: Status,
+  obstacles: Obstacles? = none,  // only if it's held
+}
+
+fn view(state: State, name: Str, now: Moment) -> UpgradeView {
+  phone = state.phone(name)
+  Upgrade { to, approved_by } = error.found(phone.upgrade)
+  shown = UpgradeView { phone: name, from: phone.specs.version, to, approved_by, status: :approved }
+
+  obstacles = state.obstacles(Move { name, phone, to }, now)
+  if obstacles.are_none() { shown } else { UpgradeView { ..shown, status: :held, obstacles } }
+}
+
+fn show(_: Person, request: Request, name: Str) -> UpgradeView {
+  now = Clock.now()
+  database.read(request, state => view(state, name, now))
+}
+
+data Approval is Json { version: Version }
+data Refusal is Json { error: Text, message: Text, obstacles: Obstacles }
+
+fn approve(manager: Manager, request: Request, name: Str, sent: Approval) -> Response {
+  database.write(request, manager, (state, tx) => {
+    phone = state.phone(name)
+    if phone.upgrade is not none {
+      fail error.conflict("This phone already has an upgrade.", code: "upgrade_pending")
+    }
+
+    obstacles = state.obstacles(Move { name, phone, to: sent.version }, tx.now)
+    if not obstacles.are_none() {
+      refusal = Refusal { error: "upgrade_blocked", message: "That upgrade isn't safe.", obstacles }
+      return http.json(409, json.encode(refusal))
+    }
+
+    upgrade = Upgrade { to: sent.version, approved_by: tx.user_id }
+    state.phones.put(name, Phone { ..phone, upgrade })
+    http.json_of(201, view(state, name, tx.now))
+  })
+}
+
+fn withdraw(manager: Manager, request: Request, name: Str) -> Response {
+  database.write(request, manager, (state, _) => {
+    phone = state.phone(name)
+    _ = error.found(phone.upgrade)
+    state.phones.put(name, Phone { ..phone, upgrade: none })
+    http.empty(204)
+  })
+}
