@@ -66,13 +66,18 @@ fn open_view(id: Str, job: Job, phones: [Phone], now: Moment) -> JobView {
   if job.run is not none { return basic_view(id, job, "running") }
 
   kind = job.conditions.kind
-  fleet = phones.map(phone => phone.specs)
+
+  // A phone that has been told to upgrade is as good as gone from its old version.
+  fleet =
+    phones.map(phone => if phone.is_upgrading() { phone.planned_specs() } else { phone.specs })
   found = clashes.find(kind, fleet)
   JobView {
     ..basic_view(id, job, "waiting"),
     phones: PhoneCounts {
       matching: fleet.count(specs => kind.includes(specs)),
-      ready: phones.count(phone => job.conditions.are_met_by(phone, now)),
+      ready: phones.count(
+        phone => not phone.is_upgrading() and job.conditions.are_met_by(phone, now)
+      ),
     },
     clashes: if found.is_empty() { none } else { found.map(clash => clash.list()) },
   }

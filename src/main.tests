@@ -363,3 +363,73 @@ test "of two approvals at the same time for a kind's last two phones, one is ref
     expect statuses.sorted() == [201, 409]
   })
 }
+
+test "an approved upgrade is issued once the phone is free, charged and cool" {
+  with_server(() => {
+    (phone, first, second) = (add_phone("a"), submit(), submit())
+    expect phone.ask() == first and approve("a").status() == 201
+    expect phone.ask() == first and phone.finish(first).status() == 204
+    expect phone.ask(49, "40") == "wait" and phone.ask(50, "40.1") == "wait"
+    order = phone.client.post("/phone/claim", phone.report_json(50, "40"))
+    expect order.body == `{"action":"upgrade","version":"15"}`
+
+    expect phone.report().status() == 200 and upgrade_of("a").text_at("status") == "issued"
+    expect is_refusal(manager().delete("/phones/a/upgrade"), 409, "upgrade_issued")
+    expect phone.at("15").ask() == second and upgrade_of("a").status() == 404
+  })
+}
+
+test "a job that comes after the approval holds the upgrade until it has run" {
+  with_server(() => {
+    phone = add_phone("a")
+    expect approve("a").status() == 201
+    id = submit(`{"max_version":"14"}`)
+    expect upgrade_of("a").text_at("status") == "held"
+    expect upgrade_of("a").text_at("obstacles.stranded_jobs.0") == id
+    expect phone.ask() == id and phone.finish(id).status() == 204
+    expect phone.ask() == "upgrade"
+  })
+}
+
+type Loss = retired | silent | updated_itself
+
+test "an upgrade is held if the phone that it relied on is lost after the approval" {
+  with_server(() => {
+    (phone, spare) = (add_phone("a"), add_phone("b"))
+    protect("old", `{"max_version":"14"}`)
+    expect approve("a").status() == 201
+    match each(Loss.all) {
+      :retired => _ = manager().delete("/phones/b")
+      :silent => move_clock(15m)
+      :updated_itself => _ = spare.at("15").report()
+    }
+
+    expect phone.ask() == "wait"
+    expect upgrade_of("a").json_at("obstacles.protected_kinds") == `["old"]`
+  })
+}
+
+test "an order that the phone missed is sent again only if it's still safe" {
+  with_server(() => {
+    phone = add_phone("a")
+    expect approve("a").status() == 201
+    expect phone.ask() == "upgrade" and phone.ask() == "upgrade"
+    id = submit(`{"max_version":"14"}`)
+    expect developer().get("/jobs/{id}").json_at("clashes") == `[["version"]]`
+    expect phone.ask() == id and upgrade_of("a").text_at("status") == "held"
+  })
+}
+
+test "a failed upgrade isn't tried again without a new approval" {
+  with_server(() => {
+    phone = add_phone("a")
+    expect approve("a").status() == 201 and phone.ask() == "upgrade"
+    expect phone.client.post("/phone/upgrade-failure", `{"version":"16"}`).status() == 409
+    for _ in 0..2 {
+      expect phone.client.post("/phone/upgrade-failure", `{"version":"15"}`).status() == 204
+    }
+
+    expect phone.ask() == "wait" and developer().get("/phones/a").text_at("failed_upgrade") == "15"
+    expect approve("a").status() == 201 and phone.ask() == "upgrade"
+  })
+}

@@ -28,6 +28,7 @@ data PhoneView is Json {
   version: Version,
   offered_versions: List<Version>,
   upgrading_to: Version?,
+  failed_upgrade: Version?,
   is_online: Bool,
   reading: ReadingView?,
 }
@@ -46,6 +47,7 @@ fn view(name: Str, phone: Phone, now: Moment) -> PhoneView {
     version,
     offered_versions: phone.offered,
     upgrading_to: phone.upgrade?.to,
+    failed_upgrade: phone.failed_upgrade,
     is_online: phone.is_online(now),
     reading,
   }

@@ -29,14 +29,23 @@ pub data Reading { at: Moment, battery: Percent, temperature: Celsius }
 
 pub type Versions = List<Version> where it.size <= 20
 
-// An upgrade that has been approved, and hasn't finished.
-pub data Upgrade { to: Version, approved_by: Text }
+// An upgrade that has been approved, and hasn't finished. Once it's issued, the phone has been told
+// to install it, and it can't be withdrawn.
+pub data Upgrade { to: Version, approved_by: Text, is_issued: Bool = false }
 
 pub data Phone {
   specs: Specs,
   offered: Versions = [],  // the versions that it says it could install
   reading: Reading? = none,
   upgrade: Upgrade? = none,
+  failed_upgrade: Version? = none,  // the last version that it tried and failed to install
+}
+
+pub fn Phone.is_upgrading(self) -> Bool { @upgrade is some(upgrade) and upgrade.is_issued }
+
+// Installing drains and heats a phone, and one that dies partway may never start again.
+pub fn Phone.is_fit_to_upgrade(self) -> Bool {
+  @reading is some(reading) and reading.battery >= 50 and reading.temperature <= 40
 }
 
 // The version that the phone will have if its upgrade, if any, goes through.

@@ -144,6 +144,17 @@ pub State is saved_state.Stored {
 
     tx.guard_rule("only a manager approves an upgrade", only_approved)
 
+    issued_safely = phones.all_changes(before.phones, (name, was, _) => {
+      phone = phones.get(name) else return true
+      upgrade = phone.upgrade else return true
+      not upgrade.is_issued
+        or was?.upgrade == phone.upgrade
+        or after.obstacles(Move { name, phone, to: upgrade.to }, tx.now).are_none()
+    })
+
+    kept_issued_safely = tx.keeps_rule("an upgrade is only issued if it's safe", issued_safely)
+    proved require kept_issued_safely
+
     well_matched = jobs.all_changes(before.jobs, (id, was, _) => {
       job = jobs.get(id) else return true
       run = job.run else return true

@@ -1,5 +1,6 @@
 // These tests break each rule on purpose. The routes never do, so nothing else would notice if a
 // rule were weakened.
+import ./phones { Upgrade }
 import ./queue { Run }
 import ./samples { between, job, now, phone, upgrading }
 import ./versions { Version }
@@ -62,4 +63,22 @@ test "only a manager approves an upgrade" {
   approved = upgrading(phone("pixel", 14), 15)
   expect is_allowed(state => state.phones.put("a", approved))
   expect not is_allowed(access.developer_role, state => state.phones.put("a", approved))
+}
+
+fn issue_upgrade(edit state: State) {
+  upgrade = Upgrade { to: Version { major: 15 }, approved_by: "mia", is_issued: true }
+  state.phones.put("a", Phone { ..phone("pixel", 14), upgrade })
+}
+
+test "an upgrade is only issued if it's safe" {
+  expect is_allowed(state => issue_upgrade(edit state))
+  expect not is_allowed(state => {
+    state.jobs.put("k", job(between(14, 14)))
+    issue_upgrade(edit state)
+  })
+
+  expect not is_allowed(state => {
+    state.protected.put("old", between(14, 14))
+    issue_upgrade(edit state)
+  })
 }

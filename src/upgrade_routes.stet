@@ -15,7 +15,7 @@ pub fn add_routes(edit router: http.Router<Text>) {
   router.write("DELETE /phones/:name/upgrade", withdraw)
 }
 
-type Status = approved | held
+type Status = approved | held | issued
 
 data UpgradeView is Json {
   phone: Text,
@@ -28,8 +28,9 @@ data UpgradeView is Json {
 
 fn view(state: State, name: Str, now: Moment) -> UpgradeView {
   phone = state.phone(name)
-  Upgrade { to, approved_by } = error.found(phone.upgrade)
+  Upgrade { to, approved_by, is_issued } = error.found(phone.upgrade)
   shown = UpgradeView { phone: name, from: phone.specs.version, to, approved_by, status: :approved }
+  if is_issued { return UpgradeView { ..shown, status: :issued } }
 
   obstacles = state.obstacles(Move { name, phone, to }, now)
   if obstacles.are_none() { shown } else { UpgradeView { ..shown, status: :held, obstacles } }
@@ -65,7 +66,10 @@ fn approve(manager: Manager, request: Request, name: Str, sent: Approval) -> Res
 fn withdraw(manager: Manager, request: Request, name: Str) -> Response {
   database.write(request, manager, (state, _) => {
     phone = state.phone(name)
-    _ = error.found(phone.upgrade)
+    if error.found(phone.upgrade).is_issued {
+      fail error.conflict("The phone has been told to upgrade.", code: "upgrade_issued")
+    }
+
     state.phones.put(name, Phone { ..phone, upgrade: none })
     http.empty(204)
   })

@@ -3,8 +3,9 @@ import error
 import json { Json }
 import ./dispatch
 import ./matching { meets }
-import ./phones { Celsius, Percent, Reading, Versions }
+import ./phones { Celsius, Percent, Phone, Reading, Upgrade, Versions }
 import ./queue { EndedJob, Job, Outcome, Run, Summary }
+import ./safety { Move }
 import ./state { State }
 import ./versions { Version }
 
@@ -32,15 +33,24 @@ pub fn record_report(edit state: State, name: Str, report: Report, now: Moment) 
   state.phones.put(name, phone)
 }
 
-pub type Order = run_job(Text, Job) | wait
+pub type Order = run_job(Text, Job) | upgrade(Version) | wait
 
-// Says what a phone that's free should do next.
+// Says what a phone should do next. By asking, it says that it's neither testing nor installing.
 pub fn next_order(edit state: State, name: Str, now: Moment) -> Order {
-  // This covers a job that's sent a second time, which the store's rule doesn't see.
+  // These cover an order that's sent a second time, which the store's rules don't see.
   claim if succeeds and result is :run_job(id, job) {
     state.jobs.row(id) == job
       and state.phones.row(name) is some(phone)
       and meets(phone, job.conditions, now)
+  }
+
+  claim if succeeds and result is :upgrade(to) {
+    (old state).phones.row(name) is some(phone)
+      and phone.upgrade?.to == to
+      and (old state).is_safe(Move { name, phone, to }, now)
+      and phone.reading is some(reading)
+      and reading.battery >= 50
+      and reading.temperature <= 40
   }
 
   phone = state.phone(name)
@@ -52,11 +62,32 @@ pub fn next_order(edit state: State, name: Str, now: Moment) -> Order {
     state.take_job_from(name)
   }
 
+  // The lab may have changed since the approval, so an upgrade is judged again each time it's sent.
+  // While it's unsafe the phone goes on with jobs, which may be what holds it up.
+  if phone.upgrade is some(upgrade) {
+    is_safe = state.obstacles(Move { name, phone, to: upgrade.to }, now).are_none()
+    is_issued = is_safe and phone.is_fit_to_upgrade()
+    state.phones.put(name, Phone { ..phone, upgrade: Upgrade { ..upgrade, is_issued } })
+    if is_issued { return :upgrade(upgrade.to) }
+    if is_safe { return :wait }  // It rests, to charge or cool.
+  }
+
   jobs = state.jobs.all().to_map()
-  id = dispatch.choose(phone, state.phones.all().values(), jobs, now) else return :wait
+  fleet = state.phones.all().values().filter(other => not other.is_upgrading())
+  id = dispatch.choose(phone, fleet, jobs, now) else return :wait
   job = Job { ..jobs[id], run: Run { phone: name, version: phone.specs.version, started_at: now } }
   state.jobs.put(id, job)
   :run_job(id, job)
+}
+
+// Drops the phone's upgrade, which then needs a new approval.
+pub fn record_failed_upgrade(edit state: State, name: Str, version: Version) {
+  phone = state.phone(name)
+  if phone.upgrade?.to == version {
+    state.phones.put(name, Phone { ..phone, upgrade: none, failed_upgrade: version })
+  } else if phone.failed_upgrade != version {
+    fail error.conflict("This phone has no upgrade to that version.", code: "no_such_upgrade")
+  }
 }
 
 pub data TestResult is Json { passed: Bool, summary: Summary? = none }

@@ -5,6 +5,7 @@ import server/rules
 import server/verbs { Verbs }
 import ./access { PhoneCaller }
 import ./state { database }
+import ./versions { Version }
 import ./work { Order, Report, TestResult }
 
 pub fn add_routes(edit router: http.Router<Text>) {
@@ -12,6 +13,7 @@ pub fn add_routes(edit router: http.Router<Text>) {
     group.write("POST /phone/report", report)
     group.write("POST /phone/claim", claim_work)
     group.write("POST /phone/jobs/:id/result", finish_job)
+    group.write("POST /phone/upgrade-failure", fail_upgrade)
   })
 }
 
@@ -32,13 +34,15 @@ fn report(caller: PhoneCaller, request: Request, sent: Report) -> Response {
 }
 
 data JobOrder { job: Text, test: Text, deadline: Moment? }
+data Target is Json { version: Version }
 
-type OrderView = run_job(JobOrder) | wait
+type OrderView = run_job(JobOrder) | upgrade(Target) | wait
 OrderView is Json { tag = :member("action") }
 
 fn view(order: Order) -> OrderView {
   match order {
     :run_job(id, job) => :run_job(JobOrder { job: id, test: job.test, deadline: job.deadline() })
+    :upgrade(version) => :upgrade(Target { version })
     :wait => :wait
   }
 }
@@ -56,6 +60,15 @@ fn finish_job(caller: PhoneCaller, request: Request, id: Str, sent: TestResult) 
   name = access.phone_name(caller)
   database.write(request, always_afresh(caller), (state, tx) => {
     work.record_result(edit state, name, id, sent, tx.now)
+    http.empty(204)
+  })
+}
+
+// A success needs no route, since the phone's next report has its new version.
+fn fail_upgrade(caller: PhoneCaller, request: Request, sent: Target) -> Response {
+  name = access.phone_name(caller)
+  database.write(request, always_afresh(caller), (state, _) => {
+    work.record_failed_upgrade(edit state, name, sent.version)
     http.empty(204)
   })
 }
