@@ -433,3 +433,19 @@ test "a failed upgrade isn't tried again without a new approval" {
     expect approve("a").status() == 201 and phone.ask() == "upgrade"
   })
 }
+
+test "a manager is shown what an upgrade would gain and lose" {
+  with_server(() => {
+    phone = add_phone("a")
+    (ran, canceled) = (submit(`{"max_version":"14"}`), submit(`{"max_version":"14"}`))
+    expect phone.ask() == ran and phone.finish(ran, passed: false).status() == 204
+    _ = developer().post("/jobs/{canceled}/cancel", "")
+    waiting = submit(`{"min_version":"15"}`)
+
+    shown = manager().get("/phones/a/what-if?version=15")
+    expect shown.text_at("verdict") == "too_little_demand"
+      and shown.text_at("gained_jobs.0") == waiting
+    expect shown.json_at("losses")
+      == `{"recent_jobs":1,"is_last_of_version":true,"is_last_of_model":true}`
+  })
+}

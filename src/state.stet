@@ -111,6 +111,18 @@ pub fn State.lab(self) -> Lab {
   }
 }
 
+// The kinds that the last 10,000 jobs to get a result asked for, as far back as the history goes.
+pub fn State.recent_kinds(self) -> List<Kind> {
+  var kinds = List<Kind>()
+  for row in @history.all_by(it => it.expires.index).reversed() {
+    ended = row.value()
+    if ended.outcome is :passed | :failed { kinds.push(ended.job.conditions.kind) }
+    if kinds.size == 10_000 { break }
+  }
+
+  kinds
+}
+
 pub fn State.obstacles(self, move: Move, now: Moment) -> Obstacles {
   claim result.are_none() == @is_safe(move, now)
 

@@ -8,11 +8,23 @@ import ./phones { Phone, Upgrade }
 import ./safety { Move, Obstacles }
 import ./state { database, State }
 import ./versions { Version }
+import ./worth { Assessment }
 
 pub fn add_routes(edit router: http.Router<Text>) {
+  router.read("GET /phones/:name/what-if", what_if)
   router.read("GET /phones/:name/upgrade", show)
   router.write("POST /phones/:name/upgrade", approve)
   router.write("DELETE /phones/:name/upgrade", withdraw)
+}
+
+data Question is http.Query { version: Version }
+
+fn what_if(_: Manager, request: Request, name: Str, question: Question) -> Assessment {
+  now = Clock.now()
+  database.read(request, state => {
+    move = Move { name, phone: state.phone(name), to: question.version }
+    worth.assess(move, state.lab(), state.recent_kinds(), now)
+  })
 }
 
 type Status = approved | held | issued

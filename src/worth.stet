@@ -1,0 +1,82 @@
+// What an upgrade would gain and lose, and whether it's worth making.
+import json { Json }
+import ./matching { Conditions, Kind }
+import ./phones { Phone }
+import ./queue { Job }
+import ./safety { Lab, Move, Obstacles }
+import ./versions { Ceiling, Version }
+
+// Demand has piled up once this many jobs wait for a version that the lab lacks.
+pub const pile = 3
+
+// From best to worst.
+pub type Verdict = worthwhile | costly | too_little_demand | blocked
+
+pub fn verdict(is_safe: Bool, gained: Int, lost: Int) -> Verdict {
+  claim (result == :blocked) == not is_safe
+  claim (result == :worthwhile) == (is_safe and gained >= 3 and gained > lost)
+
+  if not is_safe { return :blocked }
+  if gained < pile { return :too_little_demand }
+  if gained > lost { :worthwhile } else { :costly }
+}
+
+pub data Losses {
+  recent_jobs: Int,  // jobs that were run lately, and would have no phone if they came again
+  is_last_of_version: Bool,  // No other phone has this system at this version.
+  is_last_of_model: Bool,  // No other phone of this model has this version.
+}
+
+pub data Assessment is Json {
+  phone: Text,
+  from: Version,
+  to: Version,
+  verdict: Verdict,
+  gained_jobs: List<Text>,
+  losses: Losses,
+  obstacles: Obstacles,
+}
+
+// `recent` has the kind that each recent job asked for.
+pub fn assess(move: Move, lab: Lab, recent: [Kind], now: Moment) -> Assessment {
+  obstacles = safety.obstacles(move, lab, now)
+  upgraded = move.phone.specs.at(move.to)
+  gained =
+    lab.jobs.filter((_, job) => job.conditions.kind.includes(upgraded) and is_unmet(job, lab))
+  lost = recent.count(kind => move.takes_last(Conditions { kind }, lab.phones, now))
+  Assessment {
+    phone: move.name,
+    from: move.phone.specs.version,
+    to: move.to,
+    verdict: verdict(obstacles.are_none(), gained.size, lost),
+    gained_jobs: gained.keys(),
+    losses: losses(move, lost, lab.phones, now),
+    obstacles,
+  }
+}
+
+// No phone could run the job, now or after the upgrades that have been approved.
+pub fn is_unmet(job: Job, lab: Lab) -> Bool {
+  kind = job.conditions.kind
+  not lab.phones.any((_, phone) => {
+    has_version = kind.includes_version(phone.planned_version())
+      or (kind.includes_version(phone.specs.version) and not phone.is_upgrading())
+    has_version and kind.includes_hardware(phone.specs)
+  })
+}
+
+pub fn losses(move: Move, recent_jobs: Int, phones: Map<Text, Phone>, now: Moment) -> Losses {
+  specs = move.phone.specs
+  same_version = Kind {
+    system: specs.system,
+    min_version: specs.version,
+    max_version: Ceiling { newest: specs.version },
+  }
+
+  same_model = Kind { ..same_version, models: [specs.model] }
+  Losses {
+    recent_jobs,
+    is_last_of_version: move.takes_last(Conditions { kind: same_version }, phones, now),
+    is_last_of_model: move.takes_last(Conditions { kind: same_model }, phones, now),
+  }
+}

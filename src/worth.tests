@@ -1,0 +1,38 @@
+import ./samples { between, job, lab_of, now, phone, upgrading }
+
+fn jobs_for_15(count: Size) -> List<Job> { List.filled(count, job(between(15, 15))) }
+
+// Assesses moving a pixel from 14 to 15, in a lab that also has these phones.
+fn assessed(others: List<Phone>, jobs: List<Job>, recent: List<Kind> = []) -> Assessment {
+  move = Move { name: "p0", phone: phone("pixel", 14), to: Version { major: 15 } }
+  assess(move, lab_of([move.phone] + others, jobs), recent, now())
+}
+
+expect assessed([], jobs_for_15(2)).verdict == :too_little_demand
+expect assessed([], jobs_for_15(3)).verdict == :worthwhile
+expect assessed([], jobs_for_15(3) + [job(between(14, 14))]).verdict == :blocked
+
+test "only a job that has no phone, and none on the way, is a gain" {
+  jobs = [job(), job(between(15, 15)), job(between(16, 16))]
+  expect assessed([], jobs).gained_jobs == ["j1"]
+  expect assessed([phone("galaxy", 15)], jobs).gained_jobs.is_empty()
+  expect assessed([upgrading(phone("galaxy", 14), 15)], jobs).gained_jobs.is_empty()
+}
+
+test "an upgrade is costly if the lab would lose as many recent jobs as it gains" {
+  recent = [between(14, 14), between(9, 14), between(14, 15), between(9, 9)]
+  expect assessed([], jobs_for_15(3), recent).losses.recent_jobs == 2
+  expect assessed([], jobs_for_15(3), recent).verdict == :worthwhile
+  expect assessed([], jobs_for_15(3), recent + [between(14, 14)]).verdict == :costly
+  expect assessed([phone("galaxy", 14)], jobs_for_15(3), recent).losses.recent_jobs == 0
+}
+
+test "it says whether the phone is the last at its version, or the last of its model there" {
+  (other, of_version, of_model) = each(
+    (phone("pixel", 13), true, true),
+    (phone("galaxy", 14), false, true),
+    (phone("pixel", 14), false, false),
+  )
+  lost = assessed([other], []).losses
+  expect lost.is_last_of_version == of_version and lost.is_last_of_model == of_model
+}
