@@ -449,3 +449,23 @@ test "a manager is shown what an upgrade would gain and lose" {
       == `{"recent_jobs":1,"is_last_of_version":true,"is_last_of_model":true}`
   })
 }
+
+test "demand for a missing version leads to a proposal, an upgrade and a run" {
+  with_server(() => {
+    _ = add_phone("galaxy", model: "galaxy")
+    (pixel, _) = (add_phone("pixel-a"), add_phone("pixel-b"))
+    (first, _) = (submit(`{"min_version":"15"}`), submit(`{"min_version":"15"}`))
+    expect manager().get("/proposals").body == `{"proposals":[],"blocked":[]}`
+
+    _ = submit(`{"min_version":"15"}`)
+    expect developer().get("/proposals").status() == 403
+    shown = manager().get("/proposals")
+    expect shown.int_at("proposals.size") == 1 and shown.int_at("proposals.0.gained_jobs.size") == 3
+    expect shown.text_at("proposals.0.phone") == "pixel-a"
+      and shown.text_at("proposals.0.to") == "15"
+
+    expect approve("pixel-a").status() == 201
+    expect manager().get("/proposals").int_at("proposals.size") == 0
+    expect pixel.ask() == "upgrade" and pixel.at("15").ask() == first
+  })
+}

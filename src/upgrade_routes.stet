@@ -5,16 +5,24 @@ import server/http { Request, Response }
 import server/verbs { Verbs }
 import ./access { Manager, Person }
 import ./phones { Phone, Upgrade }
+import ./proposals { Plan }
 import ./safety { Move, Obstacles }
 import ./state { database, State }
 import ./versions { Version }
 import ./worth { Assessment }
 
 pub fn add_routes(edit router: http.Router<Text>) {
+  router.read("GET /proposals", propose)
   router.read("GET /phones/:name/what-if", what_if)
   router.read("GET /phones/:name/upgrade", show)
   router.write("POST /phones/:name/upgrade", approve)
   router.write("DELETE /phones/:name/upgrade", withdraw)
+}
+
+// Proposals aren't stored, so they're never older than the request.
+fn propose(_: Manager, request: Request) -> Plan {
+  now = Clock.now()
+  database.read(request, state => proposals.plan(state.lab(), state.recent_kinds(), now))
 }
 
 data Question is http.Query { version: Version }

@@ -1,0 +1,95 @@
+import ./queue { Job }
+import ./samples { between, job, lab_of, now, phone, upgrading }
+import ./versions { Part }
+
+fn jobs_for(major: Part, count: Size = 3) -> List<Job> {
+  List.filled(count, job(between(major, major)))
+}
+
+fn summary(assessments: [Assessment]) -> Text {
+  assessments.map(one => "{one.phone} to {one.to} is {one.verdict}").join(", ")
+}
+
+fn proposed(phones: List<Phone>, jobs: List<Job>, recent: List<Kind> = []) -> Text {
+  summary(plan(lab_of(phones, jobs), recent, now()).proposals)
+}
+
+fn at_14() -> Phone { phone("pixel", 14) }
+
+expect proposed([], []) == ""
+expect proposed([at_14()], jobs_for(15, 2)) == ""
+expect proposed([at_14()], jobs_for(17)) == ""
+expect proposed([at_14(), at_14()], jobs_for(15, 50)) == "p0 to 15 is worthwhile"
+expect proposed([at_14(), upgrading(at_14(), 15)], jobs_for(15)) == ""
+expect proposed([at_14()], List.filled(3, job(between(15, 16)))) == "p0 to 15 is worthwhile"
+expect proposed([at_14()], jobs_for(15), List.filled(3, between(14, 14))) == "p0 to 15 is costly"
+
+test "the phone that would be missed least is proposed" {
+  expect proposed([phone("galaxy", 14), at_14(), at_14()], jobs_for(15)) == "p1 to 15 is worthwhile"
+  expect proposed([phone("pixel", 13), at_14()], jobs_for(15), [between(13, 13)])
+    == "p1 to 15 is worthwhile"
+}
+
+test "a phone that's silent, or has failed to install that version, isn't proposed" {
+  unfit = each(
+    Phone { ..at_14(), reading: none },
+    Phone { ..at_14(), failed_upgrade: Version { major: 15 } },
+  )
+  expect proposed([unfit], jobs_for(15)) == ""
+}
+
+test "two proposals don't take a protected kind's last two phones" {
+  lab = lab_of([at_14(), at_14()], jobs_for(15) + jobs_for(16, 4), [between(14, 14)])
+  found = plan(lab, [], now())
+  expect summary(found.proposals) == "p0 to 16 is worthwhile"
+  expect summary(found.blocked) == "p1 to 15 is blocked"
+  expect found.blocked[0].obstacles.protected_kinds == ["k0"]
+}
+
+// With so few models and versions, phones and jobs often overlap.
+type Major = Int where 13 <= it <= 16
+data SmallPhone { is_pixel: Bool, major: Major, is_flat: Bool, is_leaving: Bool }
+data SmallKind { is_pixel_only: Bool, oldest: Major, is_wide: Bool }
+type Phones = List<SmallPhone> where it.size <= 8
+type Kinds = List<SmallKind> where it.size <= 6
+
+fn SmallPhone.build(self) -> Phone {
+  built = phone(if @is_pixel { "pixel" } else { "galaxy" }, @major, if @is_flat { 5 } else { 90 })
+  if @is_leaving { upgrading(built, @major + 1) } else { built }
+}
+
+fn SmallKind.build(self) -> Kind {
+  versions = between(@oldest, if @is_wide { @oldest + 1 } else { @oldest })
+  if @is_pixel_only { Kind { ..versions, models: ["pixel"] } } else { versions }
+}
+
+fn rank_of(move: Move, found: Assessment) -> (Int, Int, Bool, Bool, Version) {
+  rank(move, found.obstacles.are_none(), found.gained_jobs.size, found.losses)
+}
+
+test "the search picks as good a move as assessing every one in full" (
+  phones: Phones,
+  waiting: Kinds,
+  protected: Kinds,
+  past: Kinds,
+) {
+  jobs = waiting.flat_map(kind => List.filled(3, job(kind.build())))
+  lab = lab_of(phones.map(one => one.build()), jobs, protected.map(kind => kind.build()))
+  recent = past.map(kind => kind.build())
+
+  var ranks = List<(Int, Int, Bool, Bool, Version)>()
+  for name, one in lab.phones {
+    for to in one.offered {
+      move = Move { name, phone: one, to }
+      found = worth.assess(move, lab, recent, now())
+      if one.upgrade is none and found.gained_jobs.size >= 3 { ranks.push(rank_of(move, found)) }
+    }
+  }
+
+  found = plan(lab, recent, now())
+  first = (found.proposals + found.blocked).first().map(chosen => {
+    rank_of(Move { name: chosen.phone, phone: lab.phones[chosen.phone], to: chosen.to }, chosen)
+  })
+
+  expect first == ranks.min()
+}
