@@ -1,5 +1,7 @@
 // These tests run the real server on a simulated network, disk and clock.
 import tasks
+import server/access_test { Customer }
+import server/request_search
 import server/scenarios {
   Reply, TestClient, anonymous, as_user, day, kill, move_clock, power_loss, start, wait,
 }
@@ -468,4 +470,69 @@ test "demand for a missing version leads to a proposal, an upgrade and a run" {
     expect manager().get("/proposals").int_at("proposals.size") == 0
     expect pixel.ask() == "upgrade" and pixel.at("15").ask() == first
   })
+}
+
+// ## Faults, access and generated requests
+
+test "whatever fails, an acknowledged job is kept and a retry doesn't queue it twice" {
+  with_server(() => {
+    client = developer().with_header("idempotency-key", "k")
+    first = simulate(() => client.post("/jobs", job_json()))
+    if first.end is :status(201) { expect status_of(first.text_at("id")) == "waiting" }
+    expect client.post("/jobs", job_json()).status() == 201
+    expect developer().get("/jobs").int_at("jobs.size") == 1
+  })
+}
+
+test "whatever fails, an upgrade never strands a job that arrives just as it's issued" {
+  with_server(() => {
+    phone = add_phone("a")
+    expect approve("a").status() == 201
+    replies = simulate(() => tasks.map_index(2, i => {
+      if i == 0 {
+        return phone.client.post("/phone/claim", phone.report_json())
+      }
+
+      developer().post("/jobs", job_json(`{"max_version":"14"}`))
+    }))
+
+    // If the phone got its order, that's on record, and the job was told that it came too late.
+    if replies[0].end is :status(200) and replies[0].text_at("action") == "upgrade" {
+      expect upgrade_of("a").text_at("status") == "issued"
+      if replies[1].end is :status(201) { expect replies[1].json_at("clashes") == `[["version"]]` }
+    }
+  })
+}
+
+// Everyone works in one lab, so this only gives the two tests below rows and callers to start from.
+fn set_up_lab(name: Str) -> Customer {
+  (runner, upgraded) = (add_phone("{name}-a", name), add_phone("{name}-b", name))
+  for_model = "\"models\":[\"{name}\"]"
+  protect(name, "\{{for_model},\"max_version\":\"14\"}")
+  for passed in [true, false] {
+    done = submit("\{{for_model}}")
+    expect runner.ask() == done and runner.finish(done, passed).status() == 204
+  }
+
+  for _ in 0..3 { _ = submit("\{{for_model},\"min_version\":\"16\"}") }
+  expect manager().get("/phones/{name}-b/what-if?version=16").status() == 200
+  expect approve("{name}-b").status() == 201 and upgraded.ask() == "upgrade"
+  expect upgraded.client.post("/phone/upgrade-failure", `{"version":"15"}`).status() == 204
+  expect approve("{name}-b").status() == 201
+  Customer {
+    people: [manager(), developer(), runner.client, upgraded.client],
+    refused: [
+      (developer(), "POST PUT DELETE /* except /jobs /jobs/:id/cancel"),
+      (runner.client, "/* except /phone/* /healthz"),
+    ],
+  }
+}
+
+test "strangers are kept out, and developers and phones keep to their own routes" {
+  set_time_limit(5m)
+  access_test.run(with_server, set_up_lab, [:shared("/*")])
+}
+
+test "no sequence of requests breaks a rule" (seed: request_search.Seed) {
+  request_search.run(with_server, seed, set_up_lab)
 }
