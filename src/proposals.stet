@@ -34,69 +34,78 @@ pub fn plan(given: Lab, recent: [Kind], now: Moment) -> Plan {
   found
 }
 
+// Assessing every move in full would take too long in a large lab. But a move strands whatever
+// depends on its phone just when it passes that kind's newest version, so those are found once for
+// each phone.
 fn best_move(lab: Lab, unmet: [Kind], recent: [Kind], now: Moment) -> Move? {
-  options = moves_in_demand(lab, unmet, now)
-  if options.is_empty() { return none }
+  if unmet.size < worth.pile { return none }
 
-  jobs = at_risk(lab.jobs.map((_, job) => job.conditions), lab, now)
-  protected = at_risk(lab.protected.map((_, kind) => Conditions { kind }), lab, now)
-  past = at_risk(recent.map(kind => Conditions { kind }), lab, now)
-  (best, _) = try options.min_by(((move, gained)) => {
-    is_blocked = protected.any(need => move.takes_last(need.wanted, need.phones, now))
-      or jobs.any(need => move.strands(need.wanted, need.phones, now))
-    lost = past.count(need => move.takes_last(need.wanted, need.phones, now))
-    rank(move, not is_blocked, gained, worth.losses(move, lost, lab.phones, now))
-  })
+  jobs = lab.jobs.filter_map((_, job) => need_at_risk(job.conditions, lab, now))
+  protected = lab.protected.filter_map((_, kind) => need_at_risk(Conditions { kind }, lab, now))
+  past = recent.filter_map(kind => need_at_risk(Conditions { kind }, lab, now))
 
-  best
+  var options = List<(Move, Rank)>()
+  for name, phone in lab.phones {
+    if phone.upgrade is not none or not phone.is_online(now) { continue }
+
+    within_reach = unmet.filter(kind => kind.includes_hardware(phone.specs))
+    limits = ceilings(protected, need => need.relies_on(name, phone))
+      + ceilings(jobs, need => need.relies_on(name, phone) or need.hopes_for(name))
+    missed = ceilings(past, need => need.relies_on(name, phone))
+    for to in phone.offered {
+      gained = within_reach.count(kind => kind.includes_version(to))
+      if gained < worth.pile or phone.failed_upgrade == to { continue }
+
+      move = Move { name, phone, to }
+      lost = worth.losses(move, missed.count(newest => to > newest), lab.phones, now)
+      options.push((move, rank(move, limits.all(newest => to <= newest), gained, lost)))
+    }
+  }
+
+  options.min_by(((_, place)) => place).map(((move, _)) => move)
 }
 
+type Rank = (Int, Int, Bool, Bool, Version)
+
 // Lower is better. Between equals, the older target leaves the phone more ways to go.
-fn rank(
-  move: Move,
-  is_safe: Bool,
-  gained: Int,
-  lost: worth.Losses,
-) -> (Int, Int, Bool, Bool, Version) {
+fn rank(move: Move, is_safe: Bool, gained: Int, lost: worth.Losses) -> Rank {
   verdict = worth.verdict(is_safe, gained, lost.recent_jobs)
   (Int(verdict), lost.recent_jobs - gained, lost.is_last_of_version, lost.is_last_of_model, move.to)
 }
 
-// Every move that would serve a pile of jobs, with how many it would serve.
-fn moves_in_demand(lab: Lab, unmet: [Kind], now: Moment) -> List<(Move, Int)> {
-  var found = List<(Move, Int)>()
-  for name, phone in lab.phones {
-    if phone.upgrade is not none or not phone.is_online(now) { continue }
-    within_reach = unmet.filter(kind => kind.includes_hardware(phone.specs))
-    for to in phone.offered {
-      gained = within_reach.count(kind => kind.includes_version(to))
-      if gained >= worth.pile and phone.failed_upgrade != to {
-        found.push((Move { name, phone, to }, gained))
-      }
-    }
-  }
+// A kind that one upgrade might leave with no phone. A move takes away only one, so each list of
+// names stops at two.
+data Need { kind: Kind, newest: Version, stand_ins: List<Text>, hopes: List<Text> }
 
-  found
+fn need_at_risk(wanted: Conditions, lab: Lab, now: Moment) -> Need? {
+  kind = wanted.kind
+  newest = try kind.max_version?.newest
+  stand_ins = first_two(lab, phone => safety.can_stand_in(phone, wanted, now))
+  if stand_ins.size == 2 { return none }
+  Need {
+    kind,
+    newest,
+    stand_ins,
+    hopes: first_two(lab, phone => safety.could_become(phone, kind, now)),
+  }
 }
 
-// Conditions that one upgrade might leave with no phone. A move takes away just one phone, so two
-// that could stand in and two that could become the kind give the same answers as the whole lab.
-data Need { wanted: Conditions, phones: Map<Text, Phone> }
+fn first_two(lab: Lab, is_wanted: fn(Phone) -> Bool) -> List<Text> {
+  var names = List<Text>()
+  for name, phone in lab.phones {
+    if is_wanted(phone) { names.push(name) }
+    if names.size == 2 { break }
+  }
 
-fn at_risk(all: [Conditions], lab: Lab, now: Moment) -> List<Need> {
-  all.filter_map(wanted => {
-    var phones = Map<Text, Phone>(), stand_ins = 0, hopes = 0
-    for name, phone in lab.phones {
-      if safety.can_stand_in(phone, wanted, now) {
-        stand_ins += 1
-        if stand_ins == 2 { return none }
-        phones[name] = phone
-      } else if hopes < 2 and safety.could_become(phone, wanted.kind, now) {
-        hopes += 1
-        phones[name] = phone
-      }
-    }
+  names
+}
 
-    Need { wanted, phones }
-  })
+fn Need.relies_on(self, name: Str, phone: Phone) -> Bool {
+  @stand_ins.all(other => other == name) and @kind.includes(phone.specs)
+}
+
+fn Need.hopes_for(self, name: Str) -> Bool { @hopes.size == 1 and @hopes[0] == name }
+
+fn ceilings(needs: [Need], is_wanted: fn(Need) -> Bool) -> List<Version> {
+  needs.filter_map(need => if is_wanted(need) { need.newest } else { none })
 }

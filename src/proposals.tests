@@ -63,7 +63,7 @@ fn SmallKind.build(self) -> Kind {
   if @is_pixel_only { Kind { ..versions, models: ["pixel"] } } else { versions }
 }
 
-fn rank_of(move: Move, found: Assessment) -> (Int, Int, Bool, Bool, Version) {
+fn rank_of(move: Move, found: Assessment) -> Rank {
   rank(move, found.obstacles.are_none(), found.gained_jobs.size, found.losses)
 }
 
@@ -77,7 +77,7 @@ test "the search picks as good a move as assessing every one in full" (
   lab = lab_of(phones.map(one => one.build()), jobs, protected.map(kind => kind.build()))
   recent = past.map(kind => kind.build())
 
-  var ranks = List<(Int, Int, Bool, Bool, Version)>()
+  var ranks = List<Rank>()
   for name, one in lab.phones {
     for to in one.offered {
       move = Move { name, phone: one, to }

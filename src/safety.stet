@@ -93,7 +93,7 @@ fn Move.skips_last_hope(self, kind: Kind, phones: Map<Text, Phone>, now: Moment)
     and not phones.any((name, other) => could_become(other, kind, now) and name != @name)
 }
 
-pub fn Move.strands(self, wanted: Conditions, phones: Map<Text, Phone>, now: Moment) -> Bool {
+fn Move.strands(self, wanted: Conditions, phones: Map<Text, Phone>, now: Moment) -> Bool {
   claim result
     == (is_the_last(self, wanted, phones, now) or is_the_last_hope(self, wanted.kind, phones, now))
 
