@@ -80,7 +80,7 @@ pub data Conditions {
 pub spec fn meets(phone: Phone, conditions: Conditions, now: Moment) -> Bool {
   is_of_kind(phone.specs, conditions.kind)
     and phone.reading is some(reading)
-    and now - reading.at < 15m
+    and -15m < now - reading.at < 15m
     and reading.battery >= conditions.min_battery
     and reading.battery >= 20
     and reading.temperature <= conditions.max_temperature

@@ -37,3 +37,8 @@ test "a flat, hot or silent phone meets no conditions" {
   expect not lax.are_met_by(phone("pixel", 14), now() + 15m)
   expect not lax.are_met_by(Phone { specs: specs("pixel", 14) }, now())
 }
+
+test "a report from far in the future doesn't count" {
+  expect Conditions { kind: Kind {} }.are_met_by(phone("pixel", 14), now() - 1s)
+  expect not Conditions { kind: Kind {} }.are_met_by(phone("pixel", 14), now() - 15m)
+}

@@ -60,8 +60,9 @@ pub fn Phone.planned_specs(self) -> Specs {
 // A phone that has been silent for this long may be broken or unplugged.
 const silence_limit = 15m
 
+// A report from the future, as after a fast clock is put right, mustn't keep a dead phone online.
 pub fn Phone.is_online(self, now: Moment) -> Bool {
-  claim result == (@reading is some(last) and now - last.at < 15m)
+  claim result == (@reading is some(last) and -15m < now - last.at < 15m)
 
-  @reading is some(reading) and now - reading.at < silence_limit
+  @reading is some(reading) and -silence_limit < now - reading.at < silence_limit
 }
