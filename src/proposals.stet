@@ -14,13 +14,9 @@ const max_listed = 5
 pub data Plan is Json { proposals: List<Assessment> = [], blocked: List<Assessment> = [] }
 
 pub fn plan(given: Lab, recent: [Kind], now: Moment) -> Plan {
-  var lab = copy given, found = Plan {}
-  var unmet = lab.jobs.filter_map((_, job) => {
-    if worth.is_unmet(job, lab) { job.conditions.kind } else { none }
-  })
-
+  var lab = copy given, unmet = unmet_kinds(given), found = Plan {}
   for _ in 0..max_listed {
-    move = best_move(lab, unmet, recent, now) else break
+    (move, _) = ranked_moves(lab, unmet, recent, now).min_by(((_, place)) => place) else break
     unmet.retain(kind => not kind.includes(move.phone.specs.at(move.to)))
     assessment = worth.assess(move, lab, recent, now)
     if assessment.verdict == :blocked {
@@ -34,11 +30,17 @@ pub fn plan(given: Lab, recent: [Kind], now: Moment) -> Plan {
   found
 }
 
+fn unmet_kinds(lab: Lab) -> List<Kind> {
+  lab.jobs.filter_map((_, job) => if worth.is_unmet(job, lab) { job.conditions.kind } else { none })
+}
+
+// Returns every move that would serve a pile of jobs.
+//
 // Assessing every move in full would take too long in a large lab. But a move strands whatever
 // depends on its phone just when it passes that kind's newest version, so those are found once for
 // each phone.
-fn best_move(lab: Lab, unmet: [Kind], recent: [Kind], now: Moment) -> Move? {
-  if unmet.size < worth.pile { return none }
+fn ranked_moves(lab: Lab, unmet: [Kind], recent: [Kind], now: Moment) -> List<(Move, Rank)> {
+  if unmet.size < worth.pile { return [] }
 
   jobs = lab.jobs.filter_map((_, job) => need_at_risk(job.conditions, lab, now))
   protected = lab.protected.filter_map((_, kind) => need_at_risk(Conditions { kind }, lab, now))
@@ -62,7 +64,7 @@ fn best_move(lab: Lab, unmet: [Kind], recent: [Kind], now: Moment) -> Move? {
     }
   }
 
-  options.min_by(((_, place)) => place).map(((move, _)) => move)
+  options
 }
 
 type Rank = (Int, Int, Bool, Bool, Version)

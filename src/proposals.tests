@@ -1,6 +1,6 @@
 import ./queue { Job }
 import ./samples { between, job, lab_of, now, phone, upgrading }
-import ./versions { Part }
+import ./versions { Ceiling, Part }
 
 fn jobs_for(major: Part, count: Size = 3) -> List<Job> {
   List.filled(count, job(between(major, major)))
@@ -38,6 +38,10 @@ test "a phone that's silent, or has failed to install that version, isn't propos
   expect proposed([unfit], jobs_for(15)) == ""
 }
 
+test "a phone is proposed for the version that it would otherwise jump over" {
+  expect proposed([at_14()], jobs_for(15) + jobs_for(16, 9)) == "p0 to 15 is worthwhile"
+}
+
 test "two proposals don't take a protected kind's last two phones" {
   lab = lab_of([at_14(), at_14()], jobs_for(15) + jobs_for(16, 4), [between(14, 14)])
   found = plan(lab, [], now())
@@ -59,15 +63,13 @@ fn SmallPhone.build(self) -> Phone {
 }
 
 fn SmallKind.build(self) -> Kind {
-  versions = between(@oldest, if @is_wide { @oldest + 1 } else { @oldest })
+  // The range ends exactly at a version that's offered, so that a move can land on its edge.
+  newest = Version { major: if @is_wide { @oldest + 1 } else { @oldest } }
+  versions = Kind { min_version: Version { major: @oldest }, max_version: Ceiling { newest } }
   if @is_pixel_only { Kind { ..versions, models: ["pixel"] } } else { versions }
 }
 
-fn rank_of(move: Move, found: Assessment) -> Rank {
-  rank(move, found.obstacles.are_none(), found.gained_jobs.size, found.losses)
-}
-
-test "the search picks as good a move as assessing every one in full" (
+test "the search ranks each move as a full assessment does" (
   phones: Phones,
   waiting: Kinds,
   protected: Kinds,
@@ -77,19 +79,16 @@ test "the search picks as good a move as assessing every one in full" (
   lab = lab_of(phones.map(one => one.build()), jobs, protected.map(kind => kind.build()))
   recent = past.map(kind => kind.build())
 
-  var ranks = List<Rank>()
+  var expected = List<(Move, Rank)>()
   for name, one in lab.phones {
     for to in one.offered {
       move = Move { name, phone: one, to }
-      found = worth.assess(move, lab, recent, now())
-      if one.upgrade is none and found.gained_jobs.size >= 3 { ranks.push(rank_of(move, found)) }
+      Assessment { obstacles, gained_jobs, losses, .. } = worth.assess(move, lab, recent, now())
+      if one.upgrade is none and gained_jobs.size >= 3 {
+        expected.push((move, rank(move, obstacles.are_none(), gained_jobs.size, losses)))
+      }
     }
   }
 
-  found = plan(lab, recent, now())
-  first = (found.proposals + found.blocked).first().map(chosen => {
-    rank_of(Move { name: chosen.phone, phone: lab.phones[chosen.phone], to: chosen.to }, chosen)
-  })
-
-  expect first == ranks.min()
+  expect ranked_moves(lab, unmet_kinds(lab), recent, now()) == expected
 }
