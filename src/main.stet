@@ -46,7 +46,11 @@ fn main() {
   host = settings.host("HOST") else "127.0.0.1"
   port = settings.port("PORT") else 8080
   people = access.people_from_settings()
-  http_config = http.Config { max_body: 65_536, staff_role: access.manager_role }
+  http_config = http.Config {
+    max_body: 65_536,
+    staff_role: access.manager_role,
+    logged_params: ["id", "name"],
+  }
 
   // Check the settings first, since opening the data may upgrade it, and that can't be undone.
   http_config.validate(host)
