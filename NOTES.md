@@ -17,3 +17,51 @@
 5. If no phone could run my job, I'm told which of its conditions clash, and only those.
 6. My job is never lost, and no phone is given two jobs at once.
 7. A rare phone isn't spent on a job that many phones could run while a job that needs it waits.
+
+## Other rules
+**Phones**
+- A phone is offline after 15 minutes without a report. It takes no job below 20% or above 45 °C,
+  whatever the job allows.
+- A report of a newer version is believed, and puts any job that the phone held back in the queue.
+  One of an older version gets 409. To correct a mistyped version, retire the phone and register it
+  again.
+- Retiring a phone, or one updating by itself, can leave a job or a protected kind with no phone.
+  Neither is refused, since each only records a fact.
+- Names, systems and models are up to 40 lower-case letters, digits and hyphens.
+
+**Jobs**
+- Everyone with a token sees every job. An ended job is kept for 30 days.
+- A job that no phone could run waits until one can, or it's canceled. A range that ends before it
+  starts gets 400 instead.
+- Clashes are among system, model, version and screen. Offline phones count, and one that has been
+  told to upgrade counts at its new version. With no phones at all, `clashes` is `[[]]`.
+- Charge and heat change, so they're never called a clash. A waiting job's `phones.ready` shows how
+  many phones meet them now.
+- A phone takes the job that the fewest phones could run now, and then the oldest. Four or more
+  phones count as plenty. So a job can wait for as long as all its phones have narrower jobs.
+- For a job's first five minutes, a phone leaves it to any that could run it and has more identical
+  phones online, counting up to four.
+- A job with no result in its time limit (30 minutes, or up to a day) goes back to its place in the
+  queue. The third time, it ends as `timed_out`.
+- A phone that claims while it holds a job gets that job again, with the same deadline, unless it no
+  longer meets its conditions.
+
+**Upgrades**
+- A phone can only be upgraded to a version in its latest report's `offered_versions`.
+- An upgrade is judged when it's approved, and again each time it's sent. If it has become unsafe,
+  it's held, and the phone goes on with jobs. Running jobs count as waiting.
+- Another phone is relied on only if it meets the job's conditions now, charge and heat included,
+  and would still be of that kind after any upgrade that's approved for it.
+- An upgrade is issued when the phone claims with at least 50% and at most 40 °C. Until then, a phone
+  whose upgrade is safe takes no new job, so that it can charge and cool.
+- An issued upgrade can't be withdrawn. If the phone claims again at its old version, the order is
+  taken as missed. If it reports a failure, the upgrade is dropped, and the last version to fail on
+  a phone isn't proposed for it.
+- An assessment's verdict is `blocked`, `too_little_demand`, `costly` or `worthwhile`. Only `blocked`
+  stops a manager. Its losses look at the last 10,000 jobs to pass or fail in 30 days.
+- `/proposals` lists up to five upgrades of online phones, including `costly` ones. Each is assessed
+  as if the proposals before it were approved.
+
+**Limits**
+- 200 phones, 200 protected kinds and 5,000 open jobs, of which 2,500 may be one person's. A kind
+  names up to 10 models, and a phone offers up to 20 versions.
