@@ -60,9 +60,11 @@ A phone claims only when it's neither testing nor installing, and reports or cla
 ## What's proved, and what isn't
 
 Proved, taking the store and each phone's reports on trust:
-- A job is only given to a phone that meets all of its conditions.
+- A job is only given to a phone that meets all of its conditions, by its recorded report.
 - A phone is only told to upgrade if, at that moment, no open job would be stranded and no protected
-  kind would lose its last phone. Upgrades that are each safe are safe together, whichever fail.
+  kind would lose its last phone.
+- A job or a protected kind that's sure of a phone, whichever pending upgrades succeed or fail, is
+  still sure of one once another safe upgrade is added.
 - A registered phone's version never goes down, and a job leaves the queue only for the history.
 - Given the lab's phones, the clashes that are found are exactly the smallest sets of conditions that
   no phone meets, and there's one just when no phone is of the job's kind.
@@ -72,6 +74,6 @@ Proved, taking the store and each phone's reports on trust:
 Checked on every change: only a manager approves an upgrade or changes what's protected, a phone
 holds one job at a time, and the limits on sizes.
 
-Only tested: gathering the phones for those last two proofs, reading versions and other JSON, what
-replies show, sign-in, time limits, that a safe upgrade does get issued, the gains and losses that
-are shown, the choice of proposals, and recovery from crashes and disk faults.
+Only tested: gathering the phones for those last two proofs, recording a report, reading versions and
+other JSON, what replies show, sign-in, time limits, that a safe upgrade does get issued, the gains
+and losses that are shown, the choice of proposals, and recovery from crashes and disk faults.
