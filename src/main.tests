@@ -301,6 +301,108 @@ test "a rare phone is saved for the job that needs it" {
   })
 }
 
+// ## Letting a needed phone recover
+
+const cool_bench = `{"test":"bench","needs":{"max_version":"9"},"max_temperature":30}`
+
+fn add_old_phone() -> Handset { add_phone("old", "moto", "9") }
+
+// No two are of the same model, so none leaves a new job to another for being commoner.
+fn add_new_phones() -> List<Handset> {
+  ["pixel", "galaxy", "xperia", "nord"].map(model => add_phone(model, model))
+}
+
+// Queues a benchmark and then a job that any phone could run, and returns their ids.
+fn submit_bench_and_smoke(bench: Str = cool_bench) -> (Text, Text) {
+  (developer().post("/jobs", bench).text_at("id"), submit())
+}
+
+test "a rare phone is left to cool for the job that needs it, however long others have waited" {
+  with_server(() => {
+    (old_phone, _) = (add_old_phone(), add_new_phones())
+    (bench, _) = submit_bench_and_smoke()
+    expect old_phone.ask(temperature: "30.1") == "wait"
+    wait(6m)
+    expect old_phone.ask(temperature: "30.1") == "wait"
+    expect old_phone.ask(temperature: "30") == bench
+  })
+}
+
+test "a rare phone is left to charge for the job that needs it" {
+  with_server(() => {
+    (old_phone, others) = (add_old_phone(), add_new_phones())
+    (bench, smoke) =
+      submit_bench_and_smoke(`{"test":"bench","needs":{"max_version":"9"},"min_battery":80}`)
+    expect old_phone.ask(battery: 79) == "wait"
+    expect others[0].ask() == smoke
+    expect old_phone.ask(battery: 80) == bench
+  })
+}
+
+test "a needed phone still takes a job that only it could run" {
+  with_server(() => {
+    (old_phone, _) = (add_old_phone(), add_new_phones())
+    _ = submit_bench_and_smoke()
+    legacy = submit(`{"max_version":"9"}`)
+    expect old_phone.ask(temperature: "36") == legacy
+  })
+}
+
+test "a needed phone takes a job that the others are too flat for" {
+  with_server(() => {
+    (old_phone, others) = (add_old_phone(), add_new_phones())
+    (_, smoke) = submit_bench_and_smoke()
+    for other in others { _ = other.report(battery: 10) }
+    expect old_phone.ask(temperature: "36") == smoke
+  })
+}
+
+test "a needed phone goes back to work when the job that needs it is canceled" {
+  with_server(() => {
+    (old_phone, _) = (add_old_phone(), add_new_phones())
+    (bench, smoke) = submit_bench_and_smoke()
+    expect old_phone.ask(temperature: "36") == "wait"
+    _ = developer().post("/jobs/{bench}/cancel", "")
+    expect old_phone.ask(temperature: "36") == smoke
+  })
+}
+
+test "a phone isn't needed for a job that another is ready for, or that four phones fit" {
+  with_server(() => {
+    (more_at_9, temperature, is_needed) =
+      each((1, "25", false), (1, "36", true), (2, "36", true), (3, "36", false))
+    (old_phone, _) = (add_old_phone(), add_new_phones())
+    for i in 0..more_at_9 {
+      _ = add_phone("old-{i}", "model-{i}", "9").report(90, temperature)
+    }
+
+    (_, smoke) = submit_bench_and_smoke()
+    expect old_phone.ask(temperature: "36") == if is_needed { "wait" } else { smoke }
+  })
+}
+
+test "a needed phone doesn't leave a job to another that's needed" {
+  with_server(() => {
+    (old_phone, pixel) = (add_old_phone(), add_phone("pixel", "pixel"))
+    (_, smoke) = submit_bench_and_smoke()
+    for_pixel = `{"test":"bench","needs":{"models":["pixel"]},"max_temperature":30}`
+    expect developer().post("/jobs", for_pixel).status() == 201
+    _ = pixel.report(temperature: "36")
+    expect old_phone.ask(temperature: "36") == smoke
+  })
+}
+
+test "a needed phone doesn't leave a job to one that has an approved upgrade" {
+  with_server(() => {
+    (old_phone, pixel) = (add_old_phone(), add_phone("pixel", "pixel"))
+    (_, smoke) = submit_bench_and_smoke()
+    expect old_phone.ask(temperature: "36") == "wait"
+    _ = pixel.report(battery: 30)
+    expect approve("pixel").status() == 201
+    expect old_phone.ask(temperature: "36") == smoke
+  })
+}
+
 // ## Upgrades
 
 fn protect(name: Str, kind: Str) {
