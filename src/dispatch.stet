@@ -1,6 +1,6 @@
 // Which job a free phone takes. Rare phones are saved in two ways: a phone takes the job that the
 // fewest phones could run, and for a while it leaves a job to any commoner phone that could run it.
-import ./matching { meets }
+import ./matching { is_of_kind, meets }
 import ./phones { Phone, Specs }
 import ./queue { Job }
 
@@ -26,6 +26,19 @@ fn copies(specs: Specs, fleet: [Phone], now: Moment) -> Int {
 
 spec fn could_take(phone: Phone, job: Job, now: Moment) -> Bool {
   job.run is none and meets(phone, job.conditions, now)
+}
+
+// The job is waiting for one of a few phones to charge, cool or come back.
+spec fn awaits_recovery(job: Job, fleet: [Phone], now: Moment) -> Bool {
+  job.run is none
+    and every phone in fleet { not meets(phone, job.conditions, now) }
+    and fleet.count(phone => phone.is_online(now) and is_of_kind(phone.specs, job.conditions.kind)) < 4
+}
+
+spec fn is_needed(phone: Phone, fleet: [Phone], jobs: Map<Text, Job>, now: Moment) -> Bool {
+  any _, job in jobs {
+    is_of_kind(phone.specs, job.conditions.kind) and awaits_recovery(job, fleet, now)
+  }
 }
 
 spec fn is_left_to_others(phone: Phone, job: Job, fleet: [Phone], now: Moment) -> Bool {
@@ -55,6 +68,15 @@ pub fn choose(phone: Phone, fleet: [Phone], jobs: Map<Text, Job>, now: Moment) -
   // Saving a phone never leaves it idle beside a job that has waited five minutes.
   claim every _, job in jobs {
     if could_take(phone, job, now) and now - job.submitted_at >= 5m { result is not none }
+  }
+
+  // A needed phone is never kept from recovering by work that it could have been spared.
+  claim if result is some(id) and is_needed(phone, fleet, jobs, now) {
+    every other in fleet {
+      if meets(other, jobs[id].conditions, now) {
+        is_needed(other, fleet, jobs, now) or other.upgrade is not none
+      }
+    }
   }
 
   // A job that has only this phone is never passed over for one that has others.

@@ -1,0 +1,114 @@
+// These tests draw whole labs, so they cover what dispatch's claims take as given: which of the
+// stored phones and jobs count.
+import ./matching { Conditions, Kind }
+import ./samples { between, job, now, phone }
+
+// With so few kinds, phones are often identical, and jobs often compete for them.
+type Health = fine | warm | low | flat | silent
+type Stage = approved | issued
+data SmallPhone { is_pixel: Bool, is_old: Bool, health: Health, upgrade: Stage?, is_busy: Bool }
+
+type Wants = any_phone | old_phone | a_pixel
+type Limit = easy | cool | charged
+data SmallJob { wants: Wants, limit: Limit }
+
+type Phones = List<SmallPhone> where it.size <= 7
+type Jobs = List<SmallJob> where it.size <= 4
+
+fn SmallPhone.build(self) -> Phone {
+  (model, major) = (if @is_pixel { "pixel" } else { "moto" }, if @is_old { 9 } else { 14 })
+  built = match @health {
+    :fine => phone(model, major)
+    :warm => phone(model, major, temperature: 36)
+    :low => phone(model, major, battery: 60)
+    :flat => phone(model, major, battery: 10)
+    :silent => Phone { ..phone(model, major), reading: none }
+  }
+
+  stage = @upgrade else return built
+  upgrade = Upgrade { to: built.offered[0], approved_by: "mia", is_issued: stage is :issued }
+  Phone { ..built, upgrade }
+}
+
+fn SmallJob.build(self, age: Duration) -> Job {
+  kind = match @wants {
+    :any_phone => Kind {}
+    :old_phone => between(9, 9)
+    :a_pixel => Kind { models: ["pixel"] }
+  }
+
+  conditions = match @limit {
+    :easy => Conditions { kind }
+    :cool => Conditions { kind, max_temperature: 30 }
+    :charged => Conditions { kind, min_battery: 80 }
+  }
+
+  Job { ..job(age: age), conditions }
+}
+
+// Every lab has a job that any phone could run. A busy phone is running one that needs it cool.
+fn stored(phones: Phones, jobs: Jobs, age: Duration) -> State {
+  var state = State {}
+  state.jobs.put("smoke", job(age: age))
+  for i, small in jobs { state.jobs.put("j{i}", small.build(age)) }
+  for i, small in phones {
+    built = small.build()
+    state.phones.put("p{i}", built)
+    if small.is_busy {
+      run = Run { phone: "p{i}", version: built.specs.version, started_at: now() }
+      held = SmallJob { wants: if small.is_old { :old_phone } else { :any_phone }, limit: :cool }
+      state.jobs.put("held-{i}", Job { ..held.build(age), run })
+    }
+  }
+
+  state
+}
+
+// The waiting jobs that the phone may be given, once they've waited five minutes. This is
+// NOTES.md's rule, as plainly as it can be put.
+fn open_to(name: Str, state: State) -> List<Text> {
+  claimer = state.phone(name)
+  waiting = state.jobs.all().to_map().filter((_, one) => one.run is none)
+
+  // By claiming, a phone shows that it missed any order to upgrade.
+  by_name = state.phones.all().to_map()
+  counted = by_name.filter((key, one) => key == name or not one.is_upgrading()).values()
+  wanted = waiting.values().map(one => one.conditions).filter(conditions => {
+    ready = counted.count(one => conditions.are_met_by(one, now()))
+    fitting = counted.count(one => conditions.kind.includes(one.specs) and one.is_online(now()))
+    ready == 0 and fitting < 4
+  })
+
+  needed = counted.filter(one => wanted.any(conditions => conditions.kind.includes(one.specs)))
+  spare = counted.filter(one => not needed.has(one) and one.upgrade is none)
+  waiting
+    .filter((_, one) => {
+      one.conditions.are_met_by(claimer, now())
+        and not (needed.has(claimer)
+          and spare.any(other => one.conditions.are_met_by(other, now())))
+    })
+    .keys()
+}
+
+fn has_safe_upgrade(name: Str, state: State) -> Bool {
+  one = state.phone(name)
+  one.upgrade is some(upgrade)
+    and state.obstacles(Move { name, phone: one, to: upgrade.to }, now()).are_none()
+}
+
+test "a free phone rests just when it's needed and others can do its work" (
+  phones: Phones,
+  jobs: Jobs,
+) {
+  for i, small in phones {
+    var state = stored(phones, jobs, age: 5m)
+    name = "p{i}"
+    if small.is_busy or has_safe_upgrade(name, state) { continue }
+    allowed = open_to(name, state)
+    match next_order(edit state, name, now()) {
+      :run_job(id, _) => expect allowed.has(id)
+      :wait => expect allowed == []
+      :upgrade(_) => panic("it has no safe upgrade")
+    }
+  }
+}
