@@ -17,6 +17,9 @@
 5. If no phone could run my job, I'm told which of its conditions clash, and only those.
 6. My job is never lost, and no phone is given two jobs at once.
 7. A rare phone isn't spent on a job that many phones could run while a job that needs it waits.
+8. A rare phone that's too warm or too low for a job that needs it is left to recover, when other
+   phones can do the other work.
+9. Phones never all pass over the same job because each is being saved.
 
 ## Other rules
 **Phones**
@@ -37,10 +40,16 @@
   told to upgrade counts at its new version. With no phones at all, `clashes` is `[[]]`.
 - Charge and heat change, so they're never called a clash. A waiting job's `phones.ready` shows how
   many phones meet them now.
-- A phone takes the job that the fewest phones could run now, and then the oldest. Four or more
-  phones count as plenty. So a job can wait for as long as all its phones have narrower jobs.
+- A phone is *needed* while some waiting job fits its system, model, version and screen, no phone
+  meets all of that job's conditions now, and fewer than four online phones fit it in those four
+  ways. Phones that have been told to upgrade aren't counted.
+- A needed phone passes over any job, however old, whose conditions are met now by a *spare* phone:
+  one, busy or free, that isn't needed and has no approved upgrade.
 - For a job's first five minutes, a phone leaves it to any that could run it and has more identical
-  phones online, counting up to four.
+  phones online, counting up to four. It isn't left to a needed phone that passes over it.
+- Of the jobs that remain, a phone takes the one that the fewest phones could run now, and then the
+  oldest. Four or more phones count as plenty. So a job can wait for as long as all its phones have
+  narrower jobs. If none remains, the phone is told to `wait`.
 - A job with no result in its time limit (30 minutes, or up to a day) goes back to its place in the
   queue. The third time, it ends as `timed_out`.
 - A phone that claims while it holds a job gets that job again, with the same deadline, unless it no

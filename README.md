@@ -54,6 +54,11 @@ A job's `needs` and a protected kind have any of `system`, `models`, `min_versio
 `min_screen` and `max_screen`. Ranges include their ends, and a `max_version` of "17" takes in
 17.4.1. Screens are in inches, battery in percent and heat in °C.
 
+If a job is waiting for a rare phone to charge or cool, that phone is told to `wait` and isn't given
+work that other phones can do. The lab can't know whether a phone will ever reach a job's limits. So
+**a job with an impossible `min_battery` or `max_temperature` keeps its phones from ordinary work
+until it's canceled.**
+
 A phone claims only when it's neither testing nor installing, and reports or claims at least every
 15 minutes. Its requests are safe to repeat. People's writes take an `Idempotency-Key` header.
 
@@ -68,12 +73,15 @@ Proved, taking the store and each phone's reports on trust:
 - A registered phone's version never goes down, and a job leaves the queue only for the history.
 - Given the lab's phones, the clashes that are found are exactly the smallest sets of conditions that
   no phone meets, and there's one just when no phone is of the job's kind.
-- Given the phones and jobs, a phone passes over no job that has only it for one that has others,
-  and isn't kept idle beside a job that it could run and that has waited five minutes.
+- Given the phones and jobs:
+  - A phone passes over no job that has only it for one that has others.
+  - A needed phone is given no new job that a spare phone could run. NOTES.md defines both words.
+  - Apart from that, a phone isn't kept idle beside a job that it could run and that has waited five
+    minutes.
 
 Checked on every change: only a manager approves an upgrade or changes what's protected, a phone
 holds one job at a time, and the limits on sizes.
 
-Only tested: gathering the phones for those last two proofs, recording a report, reading versions and
+Only tested: gathering the phones and jobs for those last two groups of proofs, recording a report, reading versions and
 other JSON, what replies show, sign-in, time limits, that a safe upgrade does get issued, the gains
 and losses that are shown, the choice of proposals, and recovery from crashes and disk faults.

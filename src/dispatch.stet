@@ -1,6 +1,7 @@
-// Which job a free phone takes. Rare phones are saved in two ways: a phone takes the job that the
-// fewest phones could run, and for a while it leaves a job to any commoner phone that could run it.
-import ./matching { is_of_kind, meets }
+// Which job a free phone takes. Rare phones are saved in three ways: a phone takes the job that the
+// fewest phones could run, for a while it leaves a job to any commoner phone that could run it, and
+// while a job needs it to charge or cool, it passes over whatever a spare phone could run.
+import ./matching { Kind, is_of_kind, meets }
 import ./phones { Phone, Specs }
 import ./queue { Job }
 
@@ -32,7 +33,8 @@ spec fn could_take(phone: Phone, job: Job, now: Moment) -> Bool {
 spec fn awaits_recovery(job: Job, fleet: [Phone], now: Moment) -> Bool {
   job.run is none
     and every phone in fleet { not meets(phone, job.conditions, now) }
-    and fleet.count(phone => phone.is_online(now) and is_of_kind(phone.specs, job.conditions.kind)) < 4
+    and fleet.count(phone => phone.is_online(now) and is_of_kind(phone.specs, job.conditions.kind))
+      < 4
 }
 
 spec fn is_needed(phone: Phone, fleet: [Phone], jobs: Map<Text, Job>, now: Moment) -> Bool {
@@ -41,33 +43,69 @@ spec fn is_needed(phone: Phone, fleet: [Phone], jobs: Map<Text, Job>, now: Momen
   }
 }
 
-spec fn is_left_to_others(phone: Phone, job: Job, fleet: [Phone], now: Moment) -> Bool {
-  0s <= now - job.submitted_at < 5m and any other in fleet {
+spec fn has_spare(job: Job, fleet: [Phone], jobs: Map<Text, Job>, now: Moment) -> Bool {
+  any other in fleet {
     meets(other, job.conditions, now)
-      and copies(other.specs, fleet, now) > copies(phone.specs, fleet, now)
+      and not is_needed(other, fleet, jobs, now)
+      and other.upgrade is none
   }
 }
 
-spec fn is_on_offer(phone: Phone, job: Job, fleet: [Phone], now: Moment) -> Bool {
-  could_take(phone, job, now) and not is_left_to_others(phone, job, fleet, now)
+spec fn is_spared(
+  phone: Phone,
+  job: Job,
+  fleet: [Phone],
+  jobs: Map<Text, Job>,
+  now: Moment,
+) -> Bool {
+  is_needed(phone, fleet, jobs, now) and has_spare(job, fleet, jobs, now)
+}
+
+spec fn is_left_to_others(
+  phone: Phone,
+  job: Job,
+  fleet: [Phone],
+  jobs: Map<Text, Job>,
+  now: Moment,
+) -> Bool {
+  0s <= now - job.submitted_at < 5m and any other in fleet {
+    meets(other, job.conditions, now)
+      and copies(other.specs, fleet, now) > copies(phone.specs, fleet, now)
+      and not is_spared(other, job, fleet, jobs, now)
+  }
+}
+
+spec fn is_on_offer(
+  phone: Phone,
+  job: Job,
+  fleet: [Phone],
+  jobs: Map<Text, Job>,
+  now: Moment,
+) -> Bool {
+  could_take(phone, job, now)
+    and not is_spared(phone, job, fleet, jobs, now)
+    and not is_left_to_others(phone, job, fleet, jobs, now)
 }
 
 // Returns the id of the job for this phone, which is one of `fleet`.
 pub fn choose(phone: Phone, fleet: [Phone], jobs: Map<Text, Job>, now: Moment) -> Text? {
   claim if result is some(id) {
-    jobs.get(id) is some(job) and is_on_offer(phone, job, fleet, now)
+    jobs.get(id) is some(job) and is_on_offer(phone, job, fleet, jobs, now)
   }
 
   // No job that's on offer has fewer phones to choose from, or as few and has waited longer.
   claim every _, job in jobs {
-    if is_on_offer(phone, job, fleet, now) {
+    if is_on_offer(phone, job, fleet, jobs, now) {
       result is some(id) and rank(jobs[id], fleet, now) <= rank(job, fleet, now)
     }
   }
 
-  // Saving a phone never leaves it idle beside a job that has waited five minutes.
+  // Only a needed phone is left idle beside a job that has waited five minutes, and only if a spare
+  // phone could run that job.
   claim every _, job in jobs {
-    if could_take(phone, job, now) and now - job.submitted_at >= 5m { result is not none }
+    if could_take(phone, job, now) and now - job.submitted_at >= 5m {
+      result is not none or is_spared(phone, job, fleet, jobs, now)
+    }
   }
 
   // A needed phone is never kept from recovering by work that it could have been spared.
@@ -86,25 +124,36 @@ pub fn choose(phone: Phone, fleet: [Phone], jobs: Map<Text, Job>, now: Moment) -
     }
   }
 
+  awaited = awaited_kinds(fleet, jobs, now)
+  should_rest = is_of_any(phone, awaited)
+  prove should_rest == is_needed(phone, fleet, jobs, now)
+  spares = fleet.filter(other => other.upgrade is none and not is_of_any(other, awaited))
   own_copies = copies(phone.specs, fleet, now)
   commoner = fleet.filter(other => copies(other.specs, fleet, now) > own_copies)
+  unneeded_commoner = commoner.filter(other => not is_of_any(other, awaited))
   var best: (Text, (Int, Moment))? = none
   for id, job in jobs {
     invariant if best is some((best_id, best_rank)) {
       jobs.get(best_id) is some(leader)
-        and is_on_offer(phone, leader, fleet, now)
+        and is_on_offer(phone, leader, fleet, jobs, now)
         and best_rank == rank(leader, fleet, now)
     }
 
     invariant every seen_id, seen in jobs {
-      if not _rest.has(seen_id) and is_on_offer(phone, seen, fleet, now) {
+      if not _rest.has(seen_id) and is_on_offer(phone, seen, fleet, jobs, now) {
         best is some((_, best_rank)) and best_rank <= rank(seen, fleet, now)
       }
     }
 
     if job.run is not none or not job.conditions.are_met_by(phone, now) { continue }
-    is_left = is_fresh(job, now) and commoner.any(other => job.conditions.are_met_by(other, now))
-    prove is_left == is_left_to_others(phone, job, fleet, now)
+    is_covered = any_meets(spares, job, now)
+    prove is_covered == has_spare(job, fleet, jobs, now)
+    if should_rest and is_covered { continue }
+
+    // If a job were left to a phone that passes over it, nobody would take it.
+    takers = if is_covered { unneeded_commoner[..] } else { commoner[..] }
+    is_left = is_fresh(job, now) and any_meets(takers, job, now)
+    prove is_left == is_left_to_others(phone, job, fleet, jobs, now)
     if is_left { continue }
 
     place = rank(job, fleet, now)
@@ -113,6 +162,42 @@ pub fn choose(phone: Phone, fleet: [Phone], jobs: Map<Text, Job>, now: Moment) -
   }
 
   best.map(((id, _)) => id)
+}
+
+// The kinds of phone that are needed, each listed once however many jobs wait for it.
+fn awaited_kinds(fleet: [Phone], jobs: Map<Text, Job>, now: Moment) -> List<Kind> {
+  claim every phone: Phone {
+    is_of_any(phone, result) == is_needed(phone, fleet, jobs, now)
+  }
+
+  var kinds = Set<Kind>()
+  for _, job in jobs {
+    kind = job.conditions.kind
+    if not kinds.has(kind) and is_awaiting_recovery(job, fleet, now) { kinds.add(kind) }
+  }
+
+  kinds.keys()
+}
+
+// This is asked of every job whenever a phone wants work, so it stops as soon as it can.
+fn is_awaiting_recovery(job: Job, fleet: [Phone], now: Moment) -> Bool {
+  claim result == awaits_recovery(job, fleet, now)
+
+  if job.run is not none { return false }
+  var fitting = 0
+  for phone in fleet {
+    if not job.conditions.kind.includes(phone.specs) or not phone.is_online(now) { continue }
+    fitting += 1
+    if fitting == plenty or job.conditions.are_met_by(phone, now) { return false }
+  }
+
+  true
+}
+
+fn is_of_any(phone: Phone, kinds: [Kind]) -> Bool { kinds.any(kind => kind.includes(phone.specs)) }
+
+fn any_meets(phones: [Phone], job: Job, now: Moment) -> Bool {
+  phones.any(phone => job.conditions.are_met_by(phone, now))
 }
 
 // A job from the future, as after the clock is set back, isn't kept waiting for the clock.

@@ -1,4 +1,6 @@
-import ./samples { between, job, now, phone }
+import ./matching { Conditions }
+import ./samples { between, job, now, phone, upgrading }
+import ./versions { Part }
 
 fn rare() -> Phone { phone("pixel", 9) }
 fn common() -> Phone { phone("pixel", 14) }
@@ -30,4 +32,29 @@ test "jobs with plenty of phones go oldest first, and a tie goes to the first in
   fleet = [rare(), common(), common(), common(), common()]
   expect chosen(common(), fleet, [("four", job(between(14, 14))), ("five", job(age: 1s))]) == "five"
   expect chosen(common(), fleet, [("first", job()), ("second", job())]) == "first"
+}
+
+// A job for a phone of this version that's cooler than any in these labs.
+fn benchmark(major: Part) -> Job {
+  Job { ..job(), conditions: Conditions { kind: between(major, major), max_temperature: 20 } }
+}
+
+test "a new job isn't left to commoner phones that pass over it" {
+  jobs: List<(Text, Job)> = [("bench", benchmark(14)), ("any", job())]
+  expect chosen(common(), lab(), jobs) is none
+  expect chosen(rare(), lab(), jobs) == "any"
+}
+
+test "a new job that only needed phones could run is still left to the commoner ones" {
+  jobs: List<(Text, Job)> = [("at-9", benchmark(9)), ("at-14", benchmark(14)), ("any", job())]
+  expect chosen(rare(), lab(), jobs) is none
+  expect chosen(common(), lab(), jobs) == "any"
+}
+
+test "a new job isn't passed around a ring of spare, upgrading and needed phones" {
+  (leaving, needed) = (upgrading(phone("pixel", 12), 13), common())
+  fleet = [rare(), leaving, leaving, needed, needed, needed]
+  jobs: List<(Text, Job)> = [("bench", benchmark(14)), ("any", job())]
+  expect chosen(rare(), fleet, jobs) is none and chosen(needed, fleet, jobs) is none
+  expect chosen(leaving, fleet, jobs) == "any"
 }
