@@ -78,6 +78,7 @@ Proved, taking the store and each phone's reports on trust:
   - A needed phone is given no new job that a spare phone could run. NOTES.md defines both words.
   - Apart from that, a phone isn't kept idle beside a job that it could run and that has waited five
     minutes.
+  - If any phone could run a waiting job, then at least one that could doesn't pass over it.
 
 Checked on every change: only a manager approves an upgrade or changes what's protected, a phone
 holds one job at a time, and the limits on sizes.

@@ -208,3 +208,27 @@ fn rank(job: Job, fleet: [Phone], now: Moment) -> (Int, Moment) {
 
   (choices(job, fleet, now), job.submitted_at)
 }
+
+// ## The harm that must not happen
+
+// If any phone could take a waiting job, then one that could is willing to, and so isn't told to
+// wait. Phones never all pass over a job because each is being saved.
+pub proof fn some_phone_is_willing(id: Text, fleet: [Phone], jobs: Map<Text, Job>, now: Moment) {
+  require jobs.has(id)
+  require any phone in fleet { could_take(phone, jobs[id], now) }
+
+  claim any phone in fleet {
+    is_on_offer(phone, jobs[id], fleet, jobs, now) and choose(phone, fleet, jobs, now) is not none
+  }
+
+  // Some phone isn't spared the job, and the commonest of those has nobody to leave it to.
+  job = jobs[id]
+  willing = fleet.filter(
+    phone => could_take(phone, job, now) and not is_spared(phone, job, fleet, jobs, now)
+  )
+  prove not willing.is_empty() by { cases has_spare(job, fleet, jobs, now) }
+  if willing.max_by(phone => copies(phone.specs, fleet, now)) is some(commonest) {
+    prove fleet.has(commonest) and is_on_offer(commonest, job, fleet, jobs, now)
+    prove choose(commonest, fleet, jobs, now) is not none
+  }
+}

@@ -112,3 +112,21 @@ test "a free phone rests just when it's needed and others can do its work" (
     }
   }
 }
+
+test "of the phones that could run a job, not all are told to wait" (phones: Phones, jobs: Jobs) {
+  age = each(0s, 5m)
+  all_free = phones.map(small => SmallPhone { ..small, is_busy: false })  // so that each can ask
+  lab = stored(all_free, jobs, age)
+  for _, one in lab.jobs.all().to_map() {
+    able = lab.phones.all().to_map().filter((_, other) => one.conditions.are_met_by(other, now()))
+
+    // A new job may be left for five minutes to a phone that's about to upgrade instead.
+    staying = able.filter((name, _) => not has_safe_upgrade(name, lab))
+    if staying.is_empty() or (age < 5m and staying != able) { continue }
+
+    expect staying.keys().any(name => {
+      var state = stored(all_free, jobs, age)
+      next_order(edit state, name, now()) is :run_job(_, _)
+    })
+  }
+}
