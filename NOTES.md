@@ -1,13 +1,7 @@
 # Notes
 
 ## Open questions
-- **Is a job stranded if no phone runs it yet, but an upgrade would skip the version that it
-  wants?** Taken as yes, since the skip can't be undone. The manager can upgrade to that version
-  first, or cancel the job.
-- **Does a phone that's silent, flat or overheated count as "another phone"?** Taken as no. It may be
-  broken, so an upgrade that relies on it waits until it recovers.
-- **When has demand piled up, and when is an upgrade worth it?** Taken as three waiting jobs, and as
-  more jobs gained than the jobs of the last 30 days that the lab could no longer run.
+None.
 
 ## Rules that must always hold
 1. My job only goes to a phone that meets all of its conditions.
@@ -59,13 +53,19 @@
 - A phone can only be upgraded to a version in its latest report's `offered_versions`.
 - An upgrade is judged when it's approved, and again each time it's sent. If it has become unsafe,
   it's held, and the phone goes on with jobs. Running jobs count as waiting.
+- A job that no phone runs yet is stranded too if an upgrade would skip the version that it wants,
+  and no other online phone has that version or could get it. The manager can upgrade to that version
+  first, or cancel the job.
 - Another phone is relied on only if it meets the job's conditions now, charge and heat included,
-  and would still be of that kind after any upgrade that's approved for it.
+  and would still be of that kind after any upgrade that's approved for it. So an upgrade that
+  relies on a silent, flat or overheated phone waits until that one recovers.
 - An upgrade is issued when the phone claims with at least 50% and at most 40 °C. Until then, a phone
   whose upgrade is safe takes no new job, so that it can charge and cool.
 - An issued upgrade can't be withdrawn. If the phone claims again at its old version, the order is
   taken as missed. If it reports a failure, the upgrade is dropped, and the last version to fail on
   a phone isn't proposed for it.
+- Demand has piled up at three waiting jobs. An upgrade is worthwhile if it gains more jobs than the
+  jobs of the last 30 days that the lab could no longer run.
 - An assessment's verdict is `blocked`, `too_little_demand`, `costly` or `worthwhile`. Only `blocked`
   stops a manager. Its losses look at the last 10,000 jobs to pass or fail in 30 days.
 - `/proposals` lists up to five upgrades of online phones, including `costly` ones. Each is assessed
