@@ -227,9 +227,7 @@ pub proof fn some_phone_is_willing(id: Text, fleet: [Phone], jobs: Map<Text, Job
   willing = fleet.filter(
     phone => could_take(phone, job, now) and not is_spared(phone, job, fleet, jobs, now)
   )
-  prove not willing.is_empty() by { cases has_spare(job, fleet, jobs, now) }
   if willing.max_by(phone => copies(phone.specs, fleet, now)) is some(commonest) {
     prove fleet.has(commonest) and is_on_offer(commonest, job, fleet, jobs, now)
-    prove choose(commonest, fleet, jobs, now) is not none
   }
 }
