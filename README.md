@@ -83,6 +83,7 @@ Proved, taking the store and each phone's reports on trust:
 Checked on every change: only a manager approves an upgrade or changes what's protected, a phone
 holds one job at a time, and the limits on sizes.
 
-Only tested: gathering the phones and jobs for those last two groups of proofs, recording a report, reading versions and
-other JSON, what replies show, sign-in, time limits, that a safe upgrade does get issued, the gains
-and losses that are shown, the choice of proposals, and recovery from crashes and disk faults.
+Only tested: gathering the phones and jobs for the proofs that take them as given, recording a
+report, reading versions and other JSON, what replies show, sign-in, time limits, that a safe
+upgrade does get issued, the gains and losses that are shown, the choice of proposals, and recovery
+from crashes and disk faults.
