@@ -89,7 +89,10 @@ spec fn is_on_offer(
 
 // Returns the id of the job for this phone, which is one of `fleet`.
 pub fn choose(phone: Phone, fleet: [Phone], jobs: Map<Text, Job>, now: Moment) -> Text? {
-  claim if result is some(id) { jobs.get(id) is some(job) and meets(phone, job.conditions, now) }
+  claim if result is some(id) {
+    jobs.get(id) is some(job) and meets(phone, job.conditions, now)
+  }
+
   claim if result is some(id) {
     jobs.get(id) is some(job) and is_on_offer(phone, job, fleet, jobs, now)
   }
