@@ -54,10 +54,10 @@ A job's `needs` and a protected kind have any of `system`, `models`, `min_versio
 `min_screen` and `max_screen`. Ranges include their ends, and a `max_version` of "17" takes in
 17.4.1. Screens are in inches, battery in percent and heat in °C.
 
-If a job is waiting for a rare phone to charge or cool, that phone is told to `wait` and isn't given
-work that other phones can do. The lab can't know whether a phone will ever reach a job's limits. So
-**a job with an impossible `min_battery` or `max_temperature` keeps its phones from ordinary work
-until it's canceled.**
+While a job is waiting for a rare phone to charge or cool, that phone leaves other work to phones
+that can do it, and is told to `wait` if nothing else remains. The lab can't know whether a phone
+will ever reach a job's limits. So **a job with an impossible `min_battery` or `max_temperature`
+keeps its phones from ordinary work until it's canceled.**
 
 A phone claims only when it's neither testing nor installing, and reports or claims at least every
 15 minutes. Its requests are safe to repeat. People's writes take an `Idempotency-Key` header.
