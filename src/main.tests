@@ -621,6 +621,10 @@ fn set_up_lab(name: Str) -> Customer {
   expect approve("{name}-b").status() == 201 and upgraded.ask() == "upgrade"
   expect upgraded.client.post("/phone/upgrade-failure", `{"version":"15"}`).status() == 204
   expect approve("{name}-b").status() == 201
+
+  // A result only saves anything while its job is running, so one is left for the search to end.
+  running = submit("\{{for_model}}")
+  expect runner.ask() == running
   Customer {
     people: [manager(), developer(), runner.client, upgraded.client],
     refused: [
