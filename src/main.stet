@@ -36,7 +36,7 @@ fn add_routes(edit router: http.Router<Text>) {
     jobs.when_due(
       database,
       state => state.history.times(it => it.expires),
-      (state, _, id) => state.history.remove(id),
+      (state, tx, id) => state.forget_if_expired(id, tx.now),
     )
   })
 }

@@ -26,6 +26,11 @@ pub data Job {
 
 pub fn Job.deadline(self) -> Moment? { @run.map(run => run.started_at + 1m * @time_limit_minutes) }
 
+// Whether the two differ only in their runs and timeouts, and not in what was submitted.
+pub fn Job.is_same_request(self, other: Job) -> Bool {
+  self == Job { ..other, timeouts: @timeouts, run: @run }
+}
+
 pub type Outcome = passed | failed | canceled | timed_out
 pub type Summary = Text where it.size <= 2000
 

@@ -69,6 +69,12 @@ pub fn State.end_job(edit self, id: Str, take ended: EndedJob) {
   @history.insert(id, ended)
 }
 
+// The clock may have been set back since the job came due, so this looks at the time again.
+pub fn State.forget_if_expired(edit self, id: Str, now: Moment) {
+  ended = @history.get(id) else return
+  if now - ended.ended_at >= queue.history_length { @history.remove(id) }
+}
+
 // The move leaves another phone for every stored job and protected kind that it affects.
 pub spec fn State.is_safe(self, move: Move, now: Moment) -> Bool {
   move.to > move.phone.specs.version
@@ -183,9 +189,21 @@ pub State is saved_state.Stored {
       access.is_manager(tx) or protected.all_changes(before.protected, (_, _, _) => false),
     )
 
-    none_lost = jobs.all_changes(before.jobs, (id, _, _) => jobs.has(id) or history.has(id))
-    kept_none_lost = tx.keeps_rule("a job leaves the queue only for the history", none_lost)
+    none_lost = jobs.all_changes(before.jobs, (id, _, _) => {
+      submitted = before.jobs.get(id) else return true
+      if jobs.get(id) is some(job) { return job.is_same_request(submitted) }
+      history.get(id) is some(ended)
+        and ended.job.is_same_request(submitted)
+        and ended.ended_at == tx.now
+    })
+
+    kept_none_lost =
+      tx.keeps_rule("a job stays as submitted, and leaves only for the history", none_lost)
     proved require kept_none_lost
+
+    remembered = history.all_old_rows(before.history, ended => tx.now - ended.ended_at >= 24h * 30)
+    kept_remembered = tx.keeps_rule("an ended job is kept unchanged for 30 days", remembered)
+    proved require kept_remembered
 
     tx.guard_rule(
       "the queue has at most 5,000 jobs, and 2,500 from one person",

@@ -5,11 +5,20 @@ import ./queue { Run }
 import ./samples { between, job, now, phone, upgrading }
 import ./versions { Version }
 
-// Returns whether the rules allow this edit, in a lab with a pixel at version 14 and a waiting job.
-fn is_allowed(role: Int = access.manager_role, make_edit: fn(edit State)) -> Bool {
-  var before = State {}
-  before.phones.put("a", phone("pixel", 14))
-  before.jobs.put("j", job())
+// A pixel at version 14, and a waiting job that it could run.
+fn small_lab() -> State {
+  var state = State {}
+  state.phones.put("a", phone("pixel", 14))
+  state.jobs.put("j", job())
+  state
+}
+
+// Returns whether the rules allow this edit.
+fn is_allowed(
+  role: Int = access.manager_role,
+  before: State = small_lab(),
+  make_edit: fn(edit State),
+) -> Bool {
   var after = copy before, tx = saved_state.fake_tx("dev", now(), role)
   make_edit(edit after)
   saved_state.run_rules(before, after, edit tx)
@@ -26,10 +35,34 @@ test "the lab has at most 200 phones" {
   expect not is_allowed(state => for i in 0..200 { state.phones.put("{i}", phone("pixel", 14)) })
 }
 
-test "a job leaves the queue only for the history" {
-  ended = EndedJob { job: job(), outcome: :canceled, ended_at: now() }
-  expect is_allowed(state => state.end_job("j", ended))
+fn canceled(take open: Job, ago: Duration = 0s) -> EndedJob {
+  EndedJob { job: open, outcome: :canceled, ended_at: now() - ago }
+}
+
+test "a job stays as submitted, and leaves only for the history" {
+  expect is_allowed(state => state.end_job("j", canceled(job())))
   expect not is_allowed(state => state.jobs.remove("j"))
+  expect not is_allowed(state => state.end_job("j", canceled(job(), ago: 1ms)))
+
+  altered = each(job(between(14, 14)), job(age: 1s), Job { ..job(), owner: "dot" })
+  expect not is_allowed(state => state.jobs.put("j", altered))
+  expect not is_allowed(state => state.end_job("j", canceled(altered)))
+}
+
+fn lab_with_history(ago: Duration) -> State {
+  var state = small_lab()
+  state.history.put("h", canceled(job(), ago))
+  state
+}
+
+test "an ended job is kept unchanged for 30 days" {
+  expect is_allowed(before: lab_with_history(720h), state => state.history.remove("h"))
+
+  recent = lab_with_history(each(720h - 1ms, 0s, -1000h))
+  expect not is_allowed(before: recent, state => state.history.remove("h"))
+  expect not is_allowed(before: recent, state => {
+    _ = state.history.update("h", ended => ended.outcome = :passed)
+  })
 }
 
 fn add_jobs(edit state: State, owner: Str, count: Int) {
@@ -48,8 +81,8 @@ fn running_on(name: Str, take waiting: Job) -> Job {
 }
 
 test "a job starts only on a phone that meets its conditions" {
-  expect is_allowed(state => state.jobs.put("j", running_on("a", job(between(14, 14)))))
-  expect not is_allowed(state => state.jobs.put("j", running_on("a", job(between(15, 15)))))
+  expect is_allowed(state => state.jobs.put("k", running_on("a", job(between(14, 14)))))
+  expect not is_allowed(state => state.jobs.put("k", running_on("a", job(between(15, 15)))))
   expect not is_allowed(state => state.jobs.put("j", running_on("nobody", job())))
 }
 
