@@ -19,8 +19,11 @@ pub const phones_only: http.Options = http.Options { caller_kinds: ["phone"] }
 
 pub type PhoneCaller = http.SignedIn<Text>
 
-pub fn phone_name(caller: PhoneCaller) -> Text {
-  caller.id.strip_prefix("phone:") else panic("only a phone reaches a `phones_only` route")
+// Whether the change is made by the phone that has this name.
+pub fn is_phone(tx: Tx, name: Str) -> Bool { tx.user_id.strip_prefix("phone:") == name }
+
+pub fn phone_name(tx: Tx) -> Text {
+  tx.user_id.strip_prefix("phone:") else panic("only a phone reaches a `phones_only` route")
 }
 
 pub fn is_manager(tx: Tx) -> Bool { tx.role >= manager_role }

@@ -56,12 +56,35 @@ pub fn State.phone_with_key(self, hash: Str) -> Text? {
   name
 }
 
-pub fn State.job_held_by(self, phone: Str) -> (Text, Job)? { @jobs.find(it => it.phone, phone) }
+pub spec fn State.holds(self, phone: Str, id: Str) -> Bool { @jobs.row(id)?.run?.phone == phone }
+
+pub fn State.job_held_by(self, phone: Str) -> (Text, Job)? {
+  claim if result is some((id, job)) { @holds(phone, id) and @jobs.row(id) == job }
+  claim every id: Text {
+    if @holds(phone, id) { result is some((found, _)) and found == id }
+  }
+
+  @jobs.find(it => it.phone, phone)
+}
 
 // Puts the phone's job, if it has one, back in its old place in the queue.
 pub fn State.take_job_from(edit self, phone: Str) {
+  claim @has_job_back(old self, phone)
+  claim identical(self, State { ..old self, jobs: @jobs })
+
   (id, job) = @job_held_by(phone) else return
   @jobs.put(id, Job { ..job, run: none })
+}
+
+// The jobs are those of `before`, except that any which the phone held is waiting again.
+pub spec fn State.has_job_back(self, before: State, phone: Str) -> Bool {
+  every id: Text {
+    if before.jobs.row(id) is some(job) and job.run?.phone == phone {
+      @jobs.row(id) == Job { ..job, run: none }
+    } else {
+      @jobs.row(id) == before.jobs.row(id)
+    }
+  }
 }
 
 pub fn State.end_job(edit self, id: Str, take ended: EndedJob) {
@@ -154,6 +177,27 @@ pub State is saved_state.Stored {
 
     kept_only_forward = tx.keeps_rule("a phone never goes back to an older version", only_forward)
     proved require kept_only_forward
+
+    self_reported = phones.all_changes(before.phones, (name, _, _) => {
+      later = phones.get(name) else return true
+      earlier = before.phones.get(name) else return later == Phone { specs: later.specs }
+      later.specs == earlier.specs.at(later.specs.version)
+        and (access.is_phone(tx, name) or later == Phone { ..earlier, upgrade: later.upgrade })
+    })
+
+    kept_self_reported =
+      tx.keeps_rule("only a phone reports for itself, and its hardware is fixed", self_reported)
+    proved require kept_self_reported
+
+    // Only the phone knows whether it has installed the upgrade, failed to, or missed the order.
+    not_withdrawn = phones.all_changes(before.phones, (name, _, _) => {
+      earlier = before.phones.get(name) else return true
+      later = phones.get(name) else return true
+      not earlier.is_upgrading() or later.upgrade == earlier.upgrade or access.is_phone(tx, name)
+    })
+
+    kept_not_withdrawn = tx.keeps_rule("an issued upgrade isn't withdrawn", not_withdrawn)
+    proved require kept_not_withdrawn
 
     only_approved = phones.all_changes(before.phones, (name, was, _) => {
       upgrade = phones.get(name)?.upgrade else return true

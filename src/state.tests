@@ -2,7 +2,7 @@
 // rule were weakened.
 import ./phones { Upgrade }
 import ./queue { Run }
-import ./samples { between, job, now, phone, upgrading }
+import ./samples { between, job, now, phone, specs, upgrading }
 import ./versions { Version }
 
 // A pixel at version 14, and a waiting job that it could run.
@@ -16,23 +16,41 @@ fn small_lab() -> State {
 // Returns whether the rules allow this edit.
 fn is_allowed(
   role: Int = access.manager_role,
+  by: Str = "dev",
   before: State = small_lab(),
   make_edit: fn(edit State),
 ) -> Bool {
-  var after = copy before, tx = saved_state.fake_tx("dev", now(), role)
+  var after = copy before, tx = saved_state.fake_tx(by, now(), role)
   make_edit(edit after)
   saved_state.run_rules(before, after, edit tx)
   tx.broken_rule is none
 }
 
 test "a phone never goes back to an older version" {
-  expect is_allowed(state => state.phones.put("a", phone("pixel", 15)))
-  expect not is_allowed(state => state.phones.put("a", phone("pixel", 13)))
+  expect is_allowed(by: "phone:a", state => state.phones.put("a", phone("pixel", 15)))
+  expect not is_allowed(by: "phone:a", state => state.phones.put("a", phone("pixel", 13)))
+}
+
+fn register(edit state: State, name: Str) {
+  state.phones.put(name, Phone { specs: specs("pixel", 14) })
+}
+
+test "only a phone reports for itself, and its hardware is fixed" {
+  reported = each(
+    phone("pixel", 14, battery: 50),
+    Phone { ..phone("pixel", 14), specs: specs("pixel", 15) },
+    Phone { ..phone("pixel", 14), offered: [] },
+  )
+  expect is_allowed(by: "phone:a", state => state.phones.put("a", reported))
+  expect not is_allowed(by: each("mia", "a", "phone:b"), state => state.phones.put("a", reported))
+  expect not is_allowed(by: "phone:a", state => state.phones.put("a", phone("galaxy", 14)))
+  expect is_allowed(state => register(edit state, "b"))
+  expect not is_allowed(state => state.phones.put("b", reported))
 }
 
 test "the lab has at most 200 phones" {
-  expect is_allowed(state => for i in 1..200 { state.phones.put("{i}", phone("pixel", 14)) })
-  expect not is_allowed(state => for i in 0..200 { state.phones.put("{i}", phone("pixel", 14)) })
+  expect is_allowed(state => for i in 1..200 { register(edit state, "{i}") })
+  expect not is_allowed(state => for i in 0..200 { register(edit state, "{i}") })
 }
 
 fn canceled(take open: Job, ago: Duration = 0s) -> EndedJob {
@@ -114,4 +132,17 @@ test "an upgrade is only issued if it's safe" {
     state.protected.put("old", between(14, 14))
     issue_upgrade(edit state)
   })
+}
+
+test "an issued upgrade isn't withdrawn" {
+  var issued = small_lab()
+  issue_upgrade(edit issued)
+  without =
+    each(phone("pixel", 14), upgrading(phone("pixel", 14), 15), upgrading(phone("pixel", 14), 16))
+  expect not is_allowed(by: each("mia", "phone:b"), before: issued, state => {
+    state.phones.put("a", without)
+  })
+
+  expect is_allowed(by: "phone:a", before: issued, state => state.phones.put("a", without))
+  expect is_allowed(before: issued, state => state.phones.remove("a"))
 }

@@ -26,8 +26,8 @@ fn always_afresh(caller: PhoneCaller) -> rules.Actor<Text> {
 data Held is Json { job: Text? }
 
 fn report(caller: PhoneCaller, request: Request, sent: Report) -> Response {
-  name = access.phone_name(caller)
   database.write(request, always_afresh(caller), (state, tx) => {
+    name = access.phone_name(tx)
     work.record_report(edit state, name, sent, tx.now)
     http.json_of(200, Held { job: state.job_held_by(name).map(((id, _)) => id) })
   })
@@ -49,26 +49,24 @@ fn view(order: Order) -> OrderView {
 
 // The report is part of the claim, so that work is matched to the phone as it is now.
 fn claim_work(caller: PhoneCaller, request: Request, sent: Report) -> Response {
-  name = access.phone_name(caller)
   database.write(request, always_afresh(caller), (state, tx) => {
+    name = access.phone_name(tx)
     work.record_report(edit state, name, sent, tx.now)
     http.json_of(200, view(work.next_order(edit state, name, tx.now)))
   })
 }
 
 fn finish_job(caller: PhoneCaller, request: Request, id: Str, sent: TestResult) -> Response {
-  name = access.phone_name(caller)
   database.write(request, always_afresh(caller), (state, tx) => {
-    work.record_result(edit state, name, id, sent, tx.now)
+    work.record_result(edit state, access.phone_name(tx), id, sent, tx.now)
     http.empty(204)
   })
 }
 
 // A success needs no route, since the phone's next report has its new version.
 fn fail_upgrade(caller: PhoneCaller, request: Request, sent: Target) -> Response {
-  name = access.phone_name(caller)
-  database.write(request, always_afresh(caller), (state, _) => {
-    work.record_failed_upgrade(edit state, name, sent.version)
+  database.write(request, always_afresh(caller), (state, tx) => {
+    work.record_failed_upgrade(edit state, access.phone_name(tx), sent.version)
     http.empty(204)
   })
 }
