@@ -3,7 +3,7 @@ import error
 import json { Json }
 import ./dispatch
 import ./matching { meets }
-import ./phones { Celsius, Percent, Phone, Reading, Upgrade, Versions }
+import ./phones { Celsius, Percent, Phone, Reading, Specs, Upgrade, Versions }
 import ./queue { EndedJob, Job, Outcome, Run, Summary }
 import ./safety { Move }
 import ./state { State }
@@ -16,8 +16,40 @@ pub data Report is Json {
   offered_versions: Versions = [],
 }
 
+// The phone is on record just as it has described itself. Its upgrade is over once it has that
+// version or a newer one.
+spec fn is_as_reported(phone: Phone, was: Phone, report: Report, now: Moment) -> Bool {
+  phone.specs == Specs { ..was.specs, version: report.version }
+    and phone.reading
+      == Reading { at: now, battery: report.battery, temperature: report.temperature }
+    and every version: Version {
+      phone.offered.has(version)
+        == (report.offered_versions.has(version) and version > report.version)
+    }
+    and phone.upgrade
+      == (if was.upgrade is some(next) and next.to > report.version { was.upgrade } else { none })
+    and phone.failed_upgrade == was.failed_upgrade
+}
+
 // The phone's word on its version is final if it's newer, since a phone may update by itself.
 pub fn record_report(edit state: State, name: Str, report: Report, now: Moment) {
+  claim succeeds
+    == ((old state).phones.row(name) is some(was) and was.specs.version <= report.version)
+  claim if fails { identical(state, old state) }
+  claim if succeeds {
+    (old state).phones.row(name) is some(was)
+      and state.phones.row(name) is some(phone)
+      and is_as_reported(phone, was, report, now)
+      and if report.version == was.specs.version {
+        identical(state.jobs, (old state).jobs)
+      } else {
+        state.has_job_back(old state, name)
+      }
+  }
+
+  claim if succeeds { state.phones.differs_only_at((old state).phones, name) }
+  claim identical(state, State { ..old state, phones: state.phones, jobs: state.jobs })
+
   var phone = state.phone(name)
   if report.version < phone.specs.version {
     fail error.conflict("This phone is known to have a newer version.", code: "cannot_go_back")
@@ -53,6 +85,14 @@ pub fn next_order(edit state: State, name: Str, now: Moment) -> Order {
       and reading.temperature <= 40
   }
 
+  claim if succeeds and result is :upgrade(to) {
+    state.phones.row(name) is some(phone)
+      and phone.upgrade is some(upgrade)
+      and upgrade.to == to
+      and upgrade.is_issued
+      and state.is_safe(Move { name, phone, to }, now)
+  }
+
   phone = state.phone(name)
 
   // A phone that asks again has lost our reply or restarted, so it gets the same job if it still
@@ -82,6 +122,14 @@ pub fn next_order(edit state: State, name: Str, now: Moment) -> Order {
 
 // Drops the phone's upgrade, which then needs a new approval.
 pub fn record_failed_upgrade(edit state: State, name: Str, version: Version) {
+  claim if (old state).phones.row(name) is some(was) and was.upgrade?.to == version {
+    succeeds
+      and state.phones.row(name) == Phone { ..was, upgrade: none, failed_upgrade: version }
+      and state.phones.differs_only_at((old state).phones, name)
+  } else {
+    identical(state, old state)
+  }
+
   phone = state.phone(name)
   if phone.upgrade?.to == version {
     state.phones.put(name, Phone { ..phone, upgrade: none, failed_upgrade: version })
@@ -93,6 +141,17 @@ pub fn record_failed_upgrade(edit state: State, name: Str, version: Version) {
 pub data TestResult is Json { passed: Bool, summary: Summary? = none }
 
 pub fn record_result(edit state: State, name: Str, id: Str, sent: TestResult, now: Moment) {
+  // The phone that holds a job can end it, and no other can.
+  claim if not (old state).holds(name, id) { identical(state, old state) }
+  claim if (old state).holds(name, id) and (old state).history.row(id) is none {
+    succeeds
+      and state.jobs.row(id) is none
+      and state.history.row(id) is some(ended)
+      and (old state).jobs.row(id) == ended.job
+      and ended.outcome == (if sent.passed { Outcome.passed } else { Outcome.failed })
+      and ended.summary == sent.summary
+  }
+
   outcome: Outcome = if sent.passed { :passed } else { :failed }
   is_repeat = state.history.get(id) is some(ended)
     and ended.job.run?.phone == name
@@ -108,6 +167,14 @@ pub fn record_result(edit state: State, name: Str, id: Str, sent: TestResult, no
 
 // Takes back a job whose deadline has passed with no result.
 pub fn time_out(edit state: State, id: Str, now: Moment) {
+  claim if (old state).jobs.row(id) is some(was) {
+    if was.timeouts < 2 {
+      state.jobs.row(id) == Job { ..was, timeouts: was.timeouts + 1, run: none }
+    } else {
+      state.jobs.row(id) is none and state.history.row(id)?.outcome == :timed_out
+    }
+  }
+
   var job = state.jobs.get(id) else panic("a row that's due is there")
   job.timeouts += 1
   if job.timeouts < queue.max_timeouts {
