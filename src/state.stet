@@ -128,16 +128,35 @@ spec fn State.has_hope(self, besides: Str, kind: Kind, now: Moment) -> Bool {
   }
 }
 
+// The phones that dispatch counts, which are all but those that have been told to upgrade.
+pub fn State.fleet(self) -> List<Phone> {
+  claim result == @phones.entries()
+    .map(((_, phone)) => phone)
+    .filter(phone => phone.upgrade?.is_issued != true)
+
+  claim every phone in result {
+    phone.upgrade?.is_issued != true and any name: Text { @phones.row(name) == phone }
+  }
+
+  claim every name: Text {
+    if @phones.row(name) is some(phone) and phone.upgrade?.is_issued != true { result.has(phone) }
+  }
+
+  @phones.all().values().filter(phone => not phone.is_upgrading())
+}
+
+pub fn State.open_jobs(self) -> Map<Text, Job> {
+  claim every id: Text { result.get(id) == @jobs.row(id) }
+
+  @jobs.all().to_map()
+}
+
 pub fn State.lab(self) -> Lab {
   claim every key: Text { result.phones.get(key) == @phones.row(key) }
   claim every key: Text { result.jobs.get(key) == @jobs.row(key) }
   claim every key: Text { result.protected.get(key) == @protected.row(key) }
 
-  Lab {
-    phones: @phones.all().to_map(),
-    jobs: @jobs.all().to_map(),
-    protected: @protected.all().to_map(),
-  }
+  Lab { phones: @phones.all().to_map(), jobs: @open_jobs(), protected: @protected.all().to_map() }
 }
 
 // The kinds that the last 10,000 jobs to get a result asked for, as far back as the history goes.

@@ -1,10 +1,10 @@
 // What happens when a phone gets in touch, or fails to.
 import error
 import json { Json }
-import ./dispatch
 import ./matching { meets }
+import ./orders { Order }
 import ./phones { Celsius, Percent, Phone, Reading, Specs, Upgrade, Versions }
-import ./queue { EndedJob, Job, Outcome, Run, Summary }
+import ./queue { EndedJob, Job, Outcome, Summary }
 import ./safety { Move }
 import ./state { State }
 import ./versions { Version }
@@ -65,13 +65,54 @@ pub fn record_report(edit state: State, name: Str, report: Report, now: Moment) 
   state.phones.put(name, phone)
 }
 
-pub type Order = run_job(Text, Job) | upgrade(Version) | wait
+// By asking for work, a phone says that it's neither testing nor installing. So it has missed any
+// order to upgrade, and gives up its job if it no longer meets the conditions.
+spec fn is_as_claimed(state: State, before: State, name: Text, now: Moment) -> Bool {
+  before.phones.row(name) is some(was)
+    and state.phones.row(name)
+      == Phone { ..was, upgrade: was.upgrade.map(next => Upgrade { ..next, is_issued: false }) }
+    and state.phones.differs_only_at(before.phones, name)
+    and identical(state, State { ..before, phones: state.phones, jobs: state.jobs })
+    and every id: Text {
+      if before.jobs.row(id) is some(job)
+          and job.run?.phone == name
+          and not meets(was, job.conditions, now) {
+        state.jobs.row(id) == Job { ..job, run: none }
+      } else {
+        state.jobs.row(id) == before.jobs.row(id)
+      }
+    }
+}
 
-// Says what a phone should do next. By asking, it says that it's neither testing nor installing.
+fn record_claim(edit state: State, name: Str, now: Moment) -> Phone {
+  claim succeeds == ((old state).phones.row(name) is not none)
+  claim if succeeds {
+    is_as_claimed(state, old state, name, now) and state.phones.row(name) == result
+  }
+
+  var phone = state.phone(name)
+  if edit phone.upgrade is some(upgrade) { upgrade.is_issued = false }
+  state.phones.put(name, phone)
+  if state.job_held_by(name) is some((_, job)) and not job.conditions.are_met_by(phone, now) {
+    state.take_job_from(name)
+  }
+
+  phone
+}
+
+// Says what a phone should do next, and records that it has been told.
 pub fn next_order(edit state: State, name: Str, now: Moment) -> Order {
+  // A registered phone is always given the order that's due.
+  claim succeeds == ((old state).phones.row(name) is not none)
+  claim if succeeds { last orders.due returned order and order == result }
+  claim before orders.due(lab, asking, _, at) {
+    is_as_claimed(lab, old state, name, now) and asking == name and at == now
+  }
+
   // These cover an order that's sent a second time, which the store's rules don't see.
   claim if succeeds and result is :run_job(id, job) {
     state.jobs.row(id) == job
+      and every other: Text { state.holds(name, other) == (other == id) }
       and state.phones.row(name) is some(phone)
       and meets(phone, job.conditions, now)
   }
@@ -93,31 +134,18 @@ pub fn next_order(edit state: State, name: Str, now: Moment) -> Order {
       and state.is_safe(Move { name, phone, to }, now)
   }
 
-  phone = state.phone(name)
-
-  // A phone that asks again has lost our reply or restarted, so it gets the same job if it still
-  // may.
-  if state.job_held_by(name) is some((id, job)) {
-    if job.conditions.are_met_by(phone, now) { return :run_job(id, job) }
-    state.take_job_from(name)
+  var phone = record_claim(edit state, name, now)
+  order = orders.due(state, name, phone, now)
+  match order {
+    :run_job(id, job) => state.jobs.put(id, job)
+    :upgrade(_) => {
+      if edit phone.upgrade is some(upgrade) { upgrade.is_issued = true }
+      state.phones.put(name, phone)
+    }
+    :wait => {}
   }
 
-  // The lab may have changed since the approval, so an upgrade is judged again each time it's sent.
-  // While it's unsafe the phone goes on with jobs, which may be what holds it up.
-  if phone.upgrade is some(upgrade) {
-    is_safe = state.obstacles(Move { name, phone, to: upgrade.to }, now).are_none()
-    is_issued = is_safe and phone.is_fit_to_upgrade()
-    state.phones.put(name, Phone { ..phone, upgrade: Upgrade { ..upgrade, is_issued } })
-    if is_issued { return :upgrade(upgrade.to) }
-    if is_safe { return :wait }  // It rests, to charge or cool.
-  }
-
-  jobs = state.jobs.all().to_map()
-  fleet = state.phones.all().values().filter(other => not other.is_upgrading())
-  id = dispatch.choose(phone, fleet, jobs, now) else return :wait
-  job = Job { ..jobs[id], run: Run { phone: name, version: phone.specs.version, started_at: now } }
-  state.jobs.put(id, job)
-  :run_job(id, job)
+  order
 }
 
 // Drops the phone's upgrade, which then needs a new approval.

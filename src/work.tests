@@ -1,6 +1,7 @@
 // These tests draw whole labs, so they cover what dispatch's claims take as given: which of the
 // stored phones and jobs count.
 import ./matching { Conditions, Kind }
+import ./queue { Run }
 import ./samples { between, job, now, phone }
 
 // With so few kinds, phones are often identical, and jobs often compete for them.

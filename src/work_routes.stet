@@ -4,9 +4,10 @@ import server/http { Request, Response }
 import server/rules
 import server/verbs { Verbs }
 import ./access { PhoneCaller }
+import ./orders { Order }
 import ./state { database }
 import ./versions { Version }
-import ./work { Order, Report, TestResult }
+import ./work { Report, TestResult }
 
 pub fn add_routes(edit router: http.Router<Text>) {
   router.with(access.phones_only, group => {
@@ -27,6 +28,13 @@ data Held is Json { job: Text? }
 
 fn report(caller: PhoneCaller, request: Request, sent: Report) -> Response {
   database.write(request, always_afresh(caller), (state, tx) => {
+    claim if succeeds {
+      last work.record_report(_, phone, recorded, at) returned _
+        and access.is_phone(tx, phone)
+        and recorded == sent
+        and at == tx.now
+    }
+
     name = access.phone_name(tx)
     work.record_report(edit state, name, sent, tx.now)
     http.json_of(200, Held { job: state.job_held_by(name).map(((id, _)) => id) })
@@ -40,6 +48,12 @@ type OrderView = run_job(JobOrder) | upgrade(Target) | wait
 OrderView is Json { tag = :member("action") }
 
 fn view(order: Order) -> OrderView {
+  claim match order {
+    :run_job(id, job) => result is :run_job(shown) and shown.job == id and shown.test == job.test
+    :upgrade(to) => result is :upgrade(shown) and shown.version == to
+    :wait => result is :wait
+  }
+
   match order {
     :run_job(id, job) => :run_job(JobOrder { job: id, test: job.test, deadline: job.deadline() })
     :upgrade(version) => :upgrade(Target { version })
@@ -50,6 +64,16 @@ fn view(order: Order) -> OrderView {
 // The report is part of the claim, so that work is matched to the phone as it is now.
 fn claim_work(caller: PhoneCaller, request: Request, sent: Report) -> Response {
   database.write(request, always_afresh(caller), (state, tx) => {
+    claim before work.next_order(_, asking, at) {
+      access.is_phone(old tx, asking)
+        and at == old tx.now
+        and work.record_report(_, asking, sent, at) returned _
+    }
+
+    claim if succeeds {
+      last work.next_order returned order and identical(result, http.json_of(200, view(order)))
+    }
+
     name = access.phone_name(tx)
     work.record_report(edit state, name, sent, tx.now)
     http.json_of(200, view(work.next_order(edit state, name, tx.now)))
