@@ -78,7 +78,9 @@ Proved, taking the store and each phone's reports on trust:
   - A needed phone is given no new job that a spare phone could run. NOTES.md defines both words.
   - Apart from that, a phone isn't kept idle beside a job that it could run and that has waited five
     minutes.
-  - If any phone could run a waiting job, then at least one that could doesn't pass over it.
+- If a phone with no safe upgrade could run a waiting job, then some phone that could run it doesn't
+  pass over it. That phone may be busy. **For the job's first five minutes, it may also be one that
+  is resting for an upgrade, so every phone may be told to `wait`.**
 
 Checked on every change: only a manager approves an upgrade or changes what's protected, a phone
 holds one job at a time, and the limits on sizes.

@@ -75,7 +75,7 @@ spec fn is_left_to_others(
   }
 }
 
-spec fn is_on_offer(
+pub spec fn is_on_offer(
   phone: Phone,
   job: Job,
   fleet: [Phone],
@@ -215,8 +215,9 @@ fn rank(job: Job, fleet: [Phone], now: Moment) -> (Int, Moment) {
 
 // ## The harm that must not happen
 
-// If any phone could take a waiting job, then one that could is willing to, and so isn't told to
-// wait. Phones never all pass over a job because each is being saved.
+// If any phone could take a waiting job, then one that could is willing to. Phones never all pass
+// over a job because each is being saved. That one may be busy, or resting for an upgrade, which
+// `orders.some_phone_goes_to_work` allows for.
 pub proof fn some_phone_is_willing(id: Text, fleet: [Phone], jobs: Map<Text, Job>, now: Moment) {
   require jobs.has(id)
   require any phone in fleet { could_take(phone, jobs[id], now) }

@@ -483,6 +483,20 @@ test "an approved upgrade is issued once the phone is free, charged and cool" {
   })
 }
 
+test "a new job may be left to phones that rest for an upgrade, but only for five minutes" {
+  with_server(() => {
+    idle = add_phone("idle", "moto")
+    resting = ["a", "b"].map(name => add_phone(name))
+    expect approve("a").status() == 201 and approve("b").status() == 201
+    id = submit()
+    expect resting.all(phone => phone.ask(battery: 30) == "wait") and idle.ask() == "wait"
+    wait(299s)
+    expect idle.ask() == "wait"
+    wait(1s)
+    expect resting.all(phone => phone.ask(battery: 30) == "wait") and idle.ask() == id
+  })
+}
+
 test "a job that comes after the approval holds the upgrade until it has run" {
   with_server(() => {
     phone = add_phone("a")

@@ -1,5 +1,6 @@
 // What a phone that asks for work is told to do, given the stored lab.
 import ./dispatch
+import ./matching { meets }
 import ./phones { Phone }
 import ./queue { Job, Run }
 import ./safety { Move }
@@ -60,4 +61,107 @@ pub fn due(state: State, name: Text, phone: Phone, now: Moment) -> Order {
   id = dispatch.choose(phone, state.fleet(), jobs, now) else return :wait
   run = Run { phone: name, version: phone.specs.version, started_at: now }
   :run_job(id, Job { ..jobs[id], run })
+}
+
+// ## The harm that must not happen
+
+// Say that a phone with no safe upgrade could run a waiting job. Then some phone that could run it
+// doesn't pass over it, and is told to run a job, which is its own if it's busy. But for the job's
+// first five minutes, that phone may be one that has a safe upgrade, and so takes no new job.
+pub proof fn some_phone_goes_to_work(state: State, id: Text, job: Job, able: Text, now: Moment) {
+  require state.jobs.row(id) == job and job.run is none
+  require state.phones.row(able) is some(phone)
+    and meets(phone, job.conditions, now)
+    and not phone.is_upgrading()
+  require not has_safe_upgrade(state, able, now)
+  require state.fleet() returns _ and state.open_jobs() returns _
+
+  claim any name: Text {
+    state.phones.row(name) is some(phone)
+      and dispatch.is_on_offer(phone, job, state.fleet(), state.open_jobs(), now)
+      and if has_safe_upgrade(state, name, now) {
+        0s <= now - job.submitted_at < 5m
+      } else {
+        if due(state, name, phone, now) returns order { order is :run_job(_, _) }
+      }
+  }
+
+  (fleet, jobs) = (state.fleet(), state.open_jobs())
+  dispatch.some_phone_is_willing(id, fleet, jobs, now)
+  prove any name: Text {
+    state.phones.row(name) is some(phone)
+      and dispatch.is_on_offer(phone, job, fleet, jobs, now)
+      and (0s <= now - job.submitted_at < 5m or name == able or phone.upgrade is none)
+  } by {
+    cases 0s <= now - job.submitted_at < 5m
+  }
+
+  prove every name: Text {
+    if state.phones.row(name) is some(phone)
+        and dispatch.is_on_offer(phone, job, fleet, jobs, now)
+        and not has_safe_upgrade(state, name, now) {
+      if due(state, name, phone, now) returns order { order is :run_job(_, _) }
+    }
+  }
+}
+
+spec fn has_another_phone(state: State, besides: Text, job: Job, now: Moment) -> Bool {
+  any name: Text {
+    name != besides
+      and state.phones.row(name) is some(other)
+      and not other.is_upgrading()
+      and meets(other, job.conditions, now)
+  }
+}
+
+// While a job waits that only one phone could run, that phone is neither left idle nor spent on a
+// job that another could run, unless it has a safe upgrade.
+pub proof fn rare_phone_is_not_wasted(
+  state: State,
+  name: Text,
+  phone: Phone,
+  id: Text,
+  job: Job,
+  now: Moment,
+) {
+  require state.phones.row(name) == phone and not phone.is_upgrading()
+  require is_free(state, name) and not has_safe_upgrade(state, name, now)
+  require state.jobs.row(id) == job and job.run is none and meets(phone, job.conditions, now)
+  require not has_another_phone(state, name, job, now)
+
+  claim due(state, name, phone, now) is :run_job(_, given)
+    and not has_another_phone(state, name, given, now)
+
+  counts_as_only_phone(state, name, job, now)
+  if dispatch.choose(phone, state.fleet(), state.open_jobs(), now) is some(chosen)
+      and state.jobs.row(chosen) is some(given) {
+    counts_as_only_phone(state, name, given, now)
+  }
+}
+
+proof fn counts_as_only_phone(state: State, name: Text, job: Job, now: Moment) {
+  require state.phones.row(name) is some(phone)
+    and not phone.is_upgrading()
+    and meets(phone, job.conditions, now)
+
+  claim (state.fleet().count(phone => meets(phone, job.conditions, now)) == 1)
+    == not has_another_phone(state, name, job, now)
+
+  rows = state.phones.entries()
+  able = rows.filter(
+    ((_, phone)) => phone.upgrade?.is_issued != true and meets(phone, job.conditions, now)
+  )
+  prove state.fleet().count(phone => meets(phone, job.conditions, now)) == able.size
+  prove every j in 0..able.size {
+    every i in 0..j { able[i].0 != able[j].0 }
+  }
+
+  prove any row in able { row.0 == name }
+  prove if able.size >= 2 {
+    (able[0].0 != name or able[1].0 != name) and has_another_phone(state, name, job, now)
+  }
+
+  prove if has_another_phone(state, name, job, now) {
+    any row in able { row.0 != name }
+  }
 }
