@@ -223,7 +223,18 @@ pub State is saved_state.Stored {
       was?.upgrade?.to == upgrade.to or access.is_manager(tx)
     })
 
-    tx.guard_rule("only a manager approves an upgrade", only_approved)
+    kept_only_approved = tx.keeps_rule("only a manager approves an upgrade", only_approved)
+    proved require kept_only_approved
+
+    approved_safely = phones.all_changes(before.phones, (name, was, _) => {
+      phone = phones.get(name) else return true
+      to = phone.upgrade?.to else return true
+      was?.upgrade?.to == to or after.obstacles(Move { name, phone, to }, tx.now).are_none()
+    })
+
+    kept_approved_safely =
+      tx.keeps_rule("an upgrade is only approved if it's safe", approved_safely)
+    proved require kept_approved_safely
 
     issued_safely = phones.all_changes(before.phones, (name, was, _) => {
       phone = phones.get(name) else return true

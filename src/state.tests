@@ -121,15 +121,31 @@ fn issue_upgrade(edit state: State) {
   state.phones.put("a", Phone { ..phone("pixel", 14), upgrade })
 }
 
-test "an upgrade is only issued if it's safe" {
-  expect is_allowed(state => issue_upgrade(edit state))
-  expect not is_allowed(state => {
+// Adds a job or a protected kind that needs the pixel to stay at version 14.
+fn add_obstacle(edit state: State) {
+  if each(true, false) {
     state.jobs.put("k", job(between(14, 14)))
-    issue_upgrade(edit state)
-  })
-
-  expect not is_allowed(state => {
+  } else {
     state.protected.put("old", between(14, 14))
+  }
+}
+
+test "an upgrade is only approved if it's safe" {
+  var lab = small_lab()
+  expect not is_allowed(state => state.phones.put("a", upgrading(phone("pixel", 14), 17)))
+  add_obstacle(edit lab)
+  expect not is_allowed(
+    before: lab,
+    state => state.phones.put("a", upgrading(phone("pixel", 14), 15)),
+  )
+}
+
+test "an upgrade is only issued if it's safe" {
+  var approved = small_lab()
+  approved.phones.put("a", upgrading(phone("pixel", 14), 15))
+  expect is_allowed(before: approved, state => issue_upgrade(edit state))
+  expect not is_allowed(before: approved, state => {
+    add_obstacle(edit state)
     issue_upgrade(edit state)
   })
 }

@@ -4,7 +4,8 @@ import json { Json }
 import server/http { Request, Response }
 import server/verbs { Verbs }
 import ./access { Manager, Person }
-import ./phones { Phone, Upgrade }
+import ./approvals
+import ./phones { Upgrade }
 import ./proposals { Plan }
 import ./safety { Move, Obstacles }
 import ./state { database, State }
@@ -66,31 +67,27 @@ data Refusal is Json { error: Text, message: Text, obstacles: Obstacles }
 
 fn approve(manager: Manager, request: Request, name: Str, sent: Approval) -> Response {
   database.write(request, manager, (state, tx) => {
-    phone = state.phone(name)
-    if phone.upgrade is not none {
-      fail error.conflict("This phone already has an upgrade.", code: "upgrade_pending")
+    claim if succeeds {
+      last approvals.approve(_, phone, to, _, at) returned obstacles
+        and phone == name
+        and to == sent.version
+        and at == tx.now
+        and result.status == if obstacles.are_none() { 201 } else { 409 }
     }
 
-    obstacles = state.obstacles(Move { name, phone, to: sent.version }, tx.now)
+    obstacles = approvals.approve(edit state, name, sent.version, tx.user_id, tx.now)
     if not obstacles.are_none() {
       refusal = Refusal { error: "upgrade_blocked", message: "That upgrade isn't safe.", obstacles }
       return http.json(409, json.encode(refusal))
     }
 
-    upgrade = Upgrade { to: sent.version, approved_by: tx.user_id }
-    state.phones.put(name, Phone { ..phone, upgrade })
     http.json_of(201, view(state, name, tx.now))
   })
 }
 
 fn withdraw(manager: Manager, request: Request, name: Str) -> Response {
   database.write(request, manager, (state, _) => {
-    phone = state.phone(name)
-    if error.found(phone.upgrade).is_issued {
-      fail error.conflict("The phone has been told to upgrade.", code: "upgrade_issued")
-    }
-
-    state.phones.put(name, Phone { ..phone, upgrade: none })
+    approvals.withdraw(edit state, name)
     http.empty(204)
   })
 }

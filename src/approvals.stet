@@ -1,0 +1,52 @@
+// A manager's approval of an upgrade, which the phone is told of when it next claims.
+import error
+import ./phones { Phone, Upgrade }
+import ./safety { Move, Obstacles }
+import ./state { State }
+import ./versions { Version }
+
+// Approves the upgrade if it's safe. Otherwise it changes nothing, and returns what forbids it.
+pub fn approve(
+  edit state: State,
+  name: Text,
+  to: Version,
+  manager: Text,
+  now: Moment,
+) -> Obstacles {
+  claim succeeds == ((old state).phones.row(name) is some(phone) and phone.upgrade is none)
+  claim if succeeds and (old state).phones.row(name) is some(phone) {
+    move = Move { name, phone, to }
+    result == (old state).obstacles(move, now)
+      and if (old state).is_safe(move, now) {
+        state.phones.row(name) == Phone { ..phone, upgrade: Upgrade { to, approved_by: manager } }
+      } else {
+        identical(state, old state)
+      }
+  }
+
+  phone = state.phone(name)
+  if phone.upgrade is not none {
+    fail error.conflict("This phone already has an upgrade.", code: "upgrade_pending")
+  }
+
+  obstacles = state.obstacles(Move { name, phone, to }, now)
+  if obstacles.are_none() {
+    state.phones.put(name, Phone { ..phone, upgrade: Upgrade { to, approved_by: manager } })
+  }
+
+  obstacles
+}
+
+pub fn withdraw(edit state: State, name: Str) {
+  claim succeeds == ((old state).phones.row(name)?.upgrade?.is_issued == false)
+  claim if succeeds {
+    state.phones.row(name) is some(phone) and phone.upgrade is none
+  }
+
+  phone = state.phone(name)
+  if error.found(phone.upgrade).is_issued {
+    fail error.conflict("The phone has been told to upgrade.", code: "upgrade_issued")
+  }
+
+  state.phones.put(name, Phone { ..phone, upgrade: none })
+}
