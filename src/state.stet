@@ -186,7 +186,7 @@ pub State is saved_state.Stored {
 
   fn rules(before: State, after: State, edit tx: Tx) {
     // A new table won't compile until it's listed here.
-    State { phones, keys: _, jobs, history, protected } = after
+    State { phones, keys, jobs, history, protected } = after
 
     only_forward = phones.all_changes(before.phones, (name, _, phone) => {
       earlier = before.phones.get(name) else return true
@@ -258,10 +258,31 @@ pub State is saved_state.Stored {
       tx.keeps_rule("a job starts only on a phone that meets its conditions", well_matched)
     proved require kept_well_matched
 
-    tx.guard_rule(
-      "only a manager changes what's protected",
-      access.is_manager(tx) or protected.all_changes(before.protected, (_, _, _) => false),
+    only_managed = access.is_manager(tx)
+      or (protected.all_changes(before.protected, (_, _, _) => false)
+        and keys.all_changes(before.keys, (_, _, _) => false)
+        and phones.all_changes(
+          before.phones,
+          (name, _, _) => phones.has(name) == before.phones.has(name),
+        ))
+
+    kept_only_managed = tx.keeps_rule(
+      "only a manager changes the lab's phones, keys or protected kinds",
+      only_managed,
     )
+    proved require kept_only_managed
+
+    // A job that's left on a phone which has gone, or has another version, is as good as lost.
+    none_stuck = phones.all_changes(before.phones, (name, _, _) => {
+      earlier = before.phones.get(name) else return true
+      (_, job) = after.job_held_by(name) else return true
+      phones.get(name) is some(later)
+        and (later.specs == earlier.specs or job.run?.version == later.specs.version)
+    })
+
+    kept_none_stuck =
+      tx.keeps_rule("a phone that's retired or updated gives its job back", none_stuck)
+    proved require kept_none_stuck
 
     none_lost = jobs.all_changes(before.jobs, (id, _, _) => {
       submitted = before.jobs.get(id) else return true

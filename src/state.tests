@@ -110,6 +110,26 @@ test "only a manager changes what's protected, up to 200 kinds" {
   expect not is_allowed(state => for i in 0..201 { state.protected.put("{i}", Kind {}) })
 }
 
+test "only a manager registers or retires a phone, or changes a key" {
+  role = each(access.manager_role, access.developer_role)
+  is_manager = role == access.manager_role
+  expect is_allowed(role, state => register(edit state, "b")) == is_manager
+  expect is_allowed(role, state => state.phones.remove("a")) == is_manager
+  expect is_allowed(role, state => state.keys.put("a", "another hash")) == is_manager
+}
+
+test "a phone that's retired or updated gives its job back" {
+  var busy = small_lab()
+  busy.jobs.put("j", running_on("a", job()))
+  (is_retired, gives_back) = (each(true, false), each(true, false))
+  allowed = is_allowed(by: "phone:a", before: busy, state => {
+    if gives_back { state.take_job_from("a") }
+    if is_retired { state.phones.remove("a") } else { state.phones.put("a", phone("pixel", 15)) }
+  })
+
+  expect allowed == gives_back
+}
+
 test "only a manager approves an upgrade" {
   approved = upgrading(phone("pixel", 14), 15)
   expect is_allowed(state => state.phones.put("a", approved))
