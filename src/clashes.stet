@@ -14,7 +14,12 @@ fn Subset.has(self, condition: Condition) -> Bool {
   }
 }
 
-pub fn Subset.list(self) -> List<Condition> { Condition.all.filter(condition => @has(condition)) }
+pub fn Subset.list(self) -> List<Condition> {
+  claim result.has(:system) == @system and result.has(:model) == @model
+  claim result.has(:version) == @version and result.has(:screen) == @screen
+
+  Condition.all.filter(condition => @has(condition))
+}
 
 // Whether any one phone meets all of these conditions.
 spec fn can_be_met(subset: Subset, kind: Kind, fleet: [Specs]) -> Bool {

@@ -5,10 +5,10 @@ import server/http { Request, Response }
 import server/verbs { Verbs }
 import ./access { Person }
 import ./clashes
-import ./matching { Condition, Conditions, Kind }
-import ./phones { Celsius, Percent, Phone }
+import ./matching { Condition, Conditions, Kind, is_of_kind }
+import ./phones { Celsius, Percent }
 import ./queue { EndedJob, Job, Minutes, Test }
-import ./state { database }
+import ./state { database, Roster }
 import ./versions { Version }
 
 pub fn add_routes(edit router: http.Router<Text>) {
@@ -62,22 +62,25 @@ fn basic_view(id: Str, job: Job, status: Str) -> JobView {
   }
 }
 
-fn open_view(id: Str, job: Job, phones: [Phone], now: Moment) -> JobView {
+fn open_view(id: Str, job: Job, roster: Roster, now: Moment) -> JobView {
+  // A waiting job is told of clashes just when no phone is of its kind, and is told of them all.
+  claim (result.clashes is not none)
+    == (job.run is none
+      and every specs in roster.specs { not is_of_kind(specs, job.conditions.kind) })
+
+  claim if result.clashes is some(shown) {
+    shown == clashes.find(job.conditions.kind, roster.specs).map(clash => clash.list())
+  }
+
   if job.run is not none { return basic_view(id, job, "running") }
 
   kind = job.conditions.kind
-
-  // A phone that has been told to upgrade is as good as gone from its old version.
-  fleet =
-    phones.map(phone => if phone.is_upgrading() { phone.planned_specs() } else { phone.specs })
-  found = clashes.find(kind, fleet)
+  found = clashes.find(kind, roster.specs)
   JobView {
     ..basic_view(id, job, "waiting"),
     phones: PhoneCounts {
-      matching: fleet.count(specs => kind.includes(specs)),
-      ready: phones.count(
-        phone => not phone.is_upgrading() and job.conditions.are_met_by(phone, now)
-      ),
+      matching: roster.specs.count(specs => kind.includes(specs)),
+      ready: roster.fleet.count(phone => job.conditions.are_met_by(phone, now)),
     },
     clashes: if found.is_empty() { none } else { found.map(clash => clash.list()) },
   }
@@ -98,10 +101,10 @@ data JobList is Json { jobs: List<JobView>, next: Text? }
 fn list_open(_: Person, request: Request, wanted: Wanted) -> JobList {
   now = Clock.now()
   database.read(request, state => {
-    phones = state.phones.all().values()
+    roster = state.roster()
     oldest_first = state.jobs.all()
     page =
-      oldest_first.page(wanted.from, wanted.limit, (id, job) => open_view(id, job, phones, now))
+      oldest_first.page(wanted.from, wanted.limit, (id, job) => open_view(id, job, roster, now))
     JobList { jobs: page.items, next: page.next }
   })
 }
@@ -118,7 +121,7 @@ fn show(_: Person, request: Request, id: Str) -> JobView {
   now = Clock.now()
   database.read(request, state => {
     if state.history.get(id) is some(ended) { return ended_view(id, ended) }
-    open_view(id, error.found(state.jobs.get(id)), state.phones.all().values(), now)
+    open_view(id, error.found(state.jobs.get(id)), state.roster(), now)
   })
 }
 
@@ -138,7 +141,7 @@ fn submit(person: Person, request: Request, new: NewJob) -> Response {
     id = tx.new_id()
     job = Job { owner: tx.user_id, test, conditions, submitted_at: tx.now, time_limit_minutes }
     state.jobs.insert(id, job)
-    http.json_of(201, open_view(id, job, state.phones.all().values(), tx.now))
+    http.json_of(201, open_view(id, job, state.roster(), tx.now))
   })
 }
 

@@ -192,6 +192,21 @@ test "a job that no phone could run is told which conditions clash, until one co
   })
 }
 
+test "an offline phone counts against a clash, and one counts as upgraded once it's told to" {
+  with_server(() => {
+    phone = add_phone("a")
+    id = submit(`{"min_version":"15"}`)
+    expect approve("a").status() == 201
+    expect developer().get("/jobs").json_at("jobs.0.clashes") == `[["version"]]`
+
+    expect phone.ask() == "upgrade"
+    move_clock(each(0s, 1h))
+    listed = developer().get("/jobs")
+    expect listed.text_at("jobs.0.id") == id and not listed.contains("clashes")
+    expect listed.json_at("jobs.0.phones") == `{"matching":1,"ready":0}`
+  })
+}
+
 // ## Running jobs
 
 // Claims work, and returns the job's id, or else the action.

@@ -4,7 +4,7 @@ import server/saved_state { Tx }
 import server/store
 import ./access
 import ./matching { Conditions, Kind }
-import ./phones { Phone }
+import ./phones { Phone, Specs }
 import ./queue { EndedJob, Job }
 import ./safety { Lab, Move, Obstacles, is_a_hope, leaves, skips, stands_in }
 
@@ -143,6 +143,33 @@ pub fn State.fleet(self) -> List<Phone> {
   }
 
   @phones.all().values().filter(phone => not phone.is_upgrading())
+}
+
+// The phones that a waiting job is compared with. Only `State.roster` makes one, so a route can't
+// leave a phone out.
+pub type Roster {
+  pub readonly specs: List<Specs>,  // of every phone, online or not
+  pub readonly fleet: List<Phone>,
+}
+
+pub fn State.roster(self) -> Roster {
+  // A phone that has been told to upgrade is as good as gone from its old version.
+  claim every specs: Specs {
+    result.specs.has(specs) == any name: Text {
+      @phones.row(name) is some(phone)
+        and specs
+          == if phone.upgrade is some(next) and next.is_issued {
+            phone.specs.at(next.to)
+          } else {
+            phone.specs
+          }
+    }
+  }
+
+  phones = @phones.all().values()
+  specs =
+    phones.map(phone => if phone.is_upgrading() { phone.planned_specs() } else { phone.specs })
+  Roster { specs, fleet: @fleet() }
 }
 
 pub fn State.open_jobs(self) -> Map<Text, Job> {
