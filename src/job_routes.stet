@@ -135,9 +135,20 @@ data NewJob is Json {
 
 // A job that no phone could run is queued too, since it's the demand that leads to an upgrade.
 fn submit(person: Person, request: Request, new: NewJob) -> Response {
-  NewJob { test, needs, min_battery, max_temperature, time_limit_minutes } = new
-  conditions = Conditions { kind: needs, min_battery, max_temperature }
   database.write(request, person, (state, tx) => {
+    claim succeeds and result.status == 201
+    claim any id: Text {
+      (old state).jobs.row(id) is none
+        and state.jobs.row(id) is some(job)
+        and job.test == new.test
+        and job.conditions.kind == new.needs
+        and job.conditions.min_battery == new.min_battery
+        and job.conditions.max_temperature == new.max_temperature
+        and job.run is none
+    }
+
+    NewJob { test, needs, min_battery, max_temperature, time_limit_minutes } = new
+    conditions = Conditions { kind: needs, min_battery, max_temperature }
     id = tx.new_id()
     job = Job { owner: tx.user_id, test, conditions, submitted_at: tx.now, time_limit_minutes }
     state.jobs.insert(id, job)

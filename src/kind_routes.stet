@@ -33,6 +33,8 @@ fn list(_: Person, request: Request) -> KindList {
 
 fn protect(manager: Manager, request: Request, name: Name, kind: Kind) -> Response {
   database.write(request, manager, (state, _) => {
+    claim succeeds and state.protected.row(name) == kind
+
     state.protected.put(name, kind)
     http.json_of(200, view(state, name, kind))
   })

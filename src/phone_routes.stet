@@ -77,8 +77,14 @@ fn issue_key(edit state: State, name: Str, now: Moment) -> Response {
 data NewPhone is Json { name: Name, system: Name, model: Name, screen: Inches, version: Version }
 
 fn register(manager: Manager, request: Request, new: NewPhone) -> Response {
-  NewPhone { name, system, model, screen, version } = new
   database.write(request, manager, (state, tx) => {
+    claim succeeds == ((old state).phones.row(new.name) is none)
+    claim if succeeds {
+      state.phones.row(new.name)?.specs
+        == Specs { system: new.system, model: new.model, screen: new.screen, version: new.version }
+    }
+
+    NewPhone { name, system, model, screen, version } = new
     if state.phones.has(name) {
       fail error.conflict("A phone has that name.", code: "name_taken")
     }
