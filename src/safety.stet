@@ -45,7 +45,12 @@ pub spec fn is_a_hope(phone: Phone, kind: Kind, now: Moment) -> Bool {
     })
 }
 
-spec fn is_the_last(move: Move, wanted: Conditions, phones: Map<Text, Phone>, now: Moment) -> Bool {
+pub spec fn is_the_last(
+  move: Move,
+  wanted: Conditions,
+  phones: Map<Text, Phone>,
+  now: Moment,
+) -> Bool {
   leaves(move, wanted.kind)
     and every name, other in phones { name == move.name or not stands_in(other, wanted, now) }
 }

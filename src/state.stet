@@ -186,10 +186,29 @@ pub fn State.lab(self) -> Lab {
   Lab { phones: @phones.all().to_map(), jobs: @open_jobs(), protected: @protected.all().to_map() }
 }
 
+spec fn State.has_run(self, kind: Kind) -> Bool {
+  any id: Text {
+    @history.row(id) is some(ended)
+      and ended.outcome is :passed | :failed
+      and ended.job.conditions.kind == kind
+  }
+}
+
 // The kinds that the last 10,000 jobs to get a result asked for, as far back as the history goes.
 pub fn State.recent_kinds(self) -> List<Kind> {
+  claim every kind in result { @has_run(kind) }
+  claim result.size == 10_000 or every kind: Kind {
+    if @has_run(kind) { result.has(kind) }
+  }
+
   var kinds = List<Kind>()
   for row in @history.all_by(it => it.expires.index).reversed() {
+    invariant every id: Text {
+      if @history.row(id) is some(seen) and seen.outcome is :passed | :failed {
+        _rest.rows_left().has(id) or kinds.has(seen.job.conditions.kind)
+      }
+    }
+
     ended = row.value()
     if ended.outcome is :passed | :failed { kinds.push(ended.job.conditions.kind) }
     if kinds.size == 10_000 { break }

@@ -182,3 +182,21 @@ test "an issued upgrade isn't withdrawn" {
   expect is_allowed(by: "phone:a", before: issued, state => state.phones.put("a", without))
   expect is_allowed(before: issued, state => state.phones.remove("a"))
 }
+
+test "losses look at the last 10,000 jobs to pass or fail" {
+  set_time_limit(120s)
+  var state = State {}
+  state.history.put("oldest", EndedJob {
+    ..canceled(job(between(8, 8)), ago: 3h),
+    outcome: :passed,
+  })
+
+  state.history.put("older", EndedJob { ..canceled(job(between(9, 9)), ago: 2h), outcome: :failed })
+  for i in 0..9999 {
+    state.history.put("{i}", EndedJob { ..canceled(job(), ago: 1h), outcome: :passed })
+  }
+
+  state.history.put("canceled", canceled(job()))
+  state.history.put("hung", EndedJob { ..canceled(job()), outcome: :timed_out })
+  expect state.recent_kinds() == List.filled(9999, Kind {}) + [between(9, 9)]
+}

@@ -1,9 +1,9 @@
 // What an upgrade would gain and lose, and whether it's worth making.
 import json { Json }
-import ./matching { Conditions, Kind }
-import ./phones { Phone }
+import ./matching { Conditions, Kind, is_of_kind, meets }
+import ./phones { Phone, Specs }
 import ./queue { Job }
-import ./safety { Lab, Move, Obstacles }
+import ./safety { Lab, Move, Obstacles, is_the_last }
 import ./versions { Ceiling, Version }
 
 // Demand has piled up once this many jobs wait for a version that the lab lacks.
@@ -15,6 +15,7 @@ pub type Verdict = worthwhile | costly | too_little_demand | blocked
 pub fn verdict(is_safe: Bool, gained: Int, lost: Int) -> Verdict {
   claim (result == :blocked) == not is_safe
   claim (result == :worthwhile) == (is_safe and gained >= 3 and gained > lost)
+  claim (result == :too_little_demand) == (is_safe and gained < 3)
 
   if not is_safe { return :blocked }
   if gained < pile { return :too_little_demand }
@@ -39,6 +40,24 @@ pub data Assessment is Json {
 
 // `recent` has the kind that each recent job asked for.
 pub fn assess(move: Move, lab: Lab, recent: [Kind], now: Moment) -> Assessment {
+  claim result.phone == move.name
+    and result.from == move.phone.specs.version
+    and result.to == move.to
+  claim result.obstacles == safety.obstacles(move, lab, now)
+  claim every id: Text {
+    result.gained_jobs.has(id)
+      == (lab.jobs.get(id) is some(job)
+        and is_of_kind(move.phone.specs.at(move.to), job.conditions.kind)
+        and has_no_phone(job.conditions.kind, lab))
+  }
+
+  claim result.losses.recent_jobs
+    == recent.count(kind => is_the_last(move, Conditions { kind }, lab.phones, now))
+
+  claim result.losses == losses(move, result.losses.recent_jobs, lab.phones, now)
+  claim result.verdict
+    == verdict(result.obstacles.are_none(), result.gained_jobs.size, result.losses.recent_jobs)
+
   obstacles = safety.obstacles(move, lab, now)
   upgraded = move.phone.specs.at(move.to)
   gained =
@@ -55,8 +74,17 @@ pub fn assess(move: Move, lab: Lab, recent: [Kind], now: Moment) -> Assessment {
   }
 }
 
-// No phone could run the job, now or after the upgrades that have been approved.
+// No phone is of this kind, now or after the upgrades that have been approved.
+spec fn has_no_phone(kind: Kind, lab: Lab) -> Bool {
+  every _, phone in lab.phones {
+    not is_of_kind(phone.planned_specs(), kind)
+      and (phone.upgrade?.is_issued == true or not is_of_kind(phone.specs, kind))
+  }
+}
+
 pub fn is_unmet(job: Job, lab: Lab) -> Bool {
+  claim result == has_no_phone(job.conditions.kind, lab)
+
   kind = job.conditions.kind
   not lab.phones.any((_, phone) => {
     has_version = kind.includes_version(phone.planned_version())
@@ -65,7 +93,28 @@ pub fn is_unmet(job: Job, lab: Lab) -> Bool {
   })
 }
 
+// The other phone is fit for work, has this system and version, and is to keep them.
+spec fn keeps_version(other: Phone, specs: Specs, now: Moment) -> Bool {
+  meets(other, Conditions { kind: Kind {} }, now)
+    and other.specs.system == specs.system
+    and other.specs.version == specs.version
+    and not (other.upgrade is some(next) and next.to != specs.version)
+}
+
 pub fn losses(move: Move, recent_jobs: Int, phones: Map<Text, Phone>, now: Moment) -> Losses {
+  claim result.recent_jobs == recent_jobs
+  claim result.is_last_of_version
+    == (move.to != move.phone.specs.version and every name, other in phones {
+      name == move.name or not keeps_version(other, move.phone.specs, now)
+    })
+
+  claim result.is_last_of_model
+    == (move.to != move.phone.specs.version and every name, other in phones {
+      name == move.name
+        or other.specs.model != move.phone.specs.model
+        or not keeps_version(other, move.phone.specs, now)
+    })
+
   specs = move.phone.specs
   same_version = Kind {
     system: specs.system,
