@@ -2,7 +2,7 @@
 import json { Json }
 import ./matching { Conditions, Kind }
 import ./phones { Phone, Upgrade }
-import ./safety { Lab, Move }
+import ./safety { Lab, Move, is_approved, is_safe }
 import ./versions { Version }
 import ./worth { Assessment }
 
@@ -13,21 +13,91 @@ const max_listed = 5
 // `blocked` has the best upgrade for each pile that no safe one would serve.
 pub data Plan is Json { proposals: List<Assessment> = [], blocked: List<Assessment> = [] }
 
+// The proposal is for a phone that has no upgrade yet, and is safe beside these phones.
+spec fn is_safe_among(
+  phones: Map<Text, Phone>,
+  proposal: Assessment,
+  given: Lab,
+  now: Moment,
+) -> Bool {
+  given.phones.get(proposal.phone) is some(phone)
+    and phone.upgrade is none
+    and is_safe(Move { name: proposal.phone, phone, to: proposal.to }, Lab { ..given, phones }, now)
+}
+
+// These are the given phones once some of the proposals have been approved, or all, or none.
+spec fn follows_some(phones: Map<Text, Phone>, proposals: [Assessment], given: Lab) -> Bool {
+  every name: Text {
+    phones.get(name) == given.phones.get(name)
+      or any proposal in proposals { proposal.phone == name and follows(phones, proposal, given) }
+  }
+}
+
+spec fn follows(phones: Map<Text, Phone>, proposal: Assessment, given: Lab) -> Bool {
+  given.phones.get(proposal.phone) is some(phone)
+    and phones.get(proposal.phone) is some(moved)
+    and is_approved(moved, Move { name: proposal.phone, phone, to: proposal.to })
+}
+
 pub fn plan(given: Lab, recent: [Kind], now: Moment) -> Plan {
+  // Each proposal is safe whichever of the others a manager approves, in any order.
+  claim every phones: Map<Text, Phone> {
+    if follows_some(phones, result.proposals, given) {
+      every proposal in result.proposals { is_safe_among(phones, proposal, given, now) }
+    }
+  }
+
   var lab = copy given, unmet = unmet_kinds(given), found = Plan {}
   for _ in 0..max_listed {
+    invariant identical(lab, Lab { ..given, phones: lab.phones })
+    invariant follows_some(lab.phones, found.proposals, given)
+    invariant every proposal in found.proposals { follows(lab.phones, proposal, given) }
+    invariant every proposal in found.proposals { is_safe_among(lab.phones, proposal, given, now) }
+
     (move, _) = ranked_moves(lab, unmet, recent, now).min_by(((_, place)) => place) else break
     unmet.retain(kind => not kind.includes(move.phone.specs.at(move.to)))
     assessment = worth.assess(move, lab, recent, now)
     if assessment.verdict == :blocked {
       found.blocked.push(assessment)
     } else {
-      found.proposals.push(assessment)
+      spec before = lab
       lab.phones[move.name].upgrade = Upgrade { to: move.to, approved_by: "" }
+      prove every earlier in found.proposals { is_safe_among(lab.phones, earlier, given, now) } by {
+        first = Move { name: earlier.phone, phone: given.phones[earlier.phone], to: earlier.to }
+        safety.stays_safe(first, move, before, lab.phones, now)
+      }
+
+      found.proposals.push(assessment)
     }
   }
 
+  prove every phones: Map<Text, Phone> {
+    if follows_some(phones, found.proposals, given) {
+      every proposal in found.proposals { is_safe_among(phones, proposal, given, now) }
+    }
+  } by {
+    any_may_be_left_out(phones, found.proposals, lab, given, now)
+  }
+
   found
+}
+
+proof fn any_may_be_left_out(
+  phones: Map<Text, Phone>,
+  proposals: [Assessment],
+  lab: Lab,
+  given: Lab,
+  now: Moment,
+) {
+  require follows_some(phones, proposals, given) and follows_some(lab.phones, proposals, given)
+  require every proposal in proposals {
+    follows(lab.phones, proposal, given) and is_safe_among(lab.phones, proposal, given, now)
+  }
+
+  claim every proposal in proposals { is_safe_among(phones, proposal, given, now) } by {
+    move = Move { name: proposal.phone, phone: given.phones[proposal.phone], to: proposal.to }
+    safety.needs_no_other_upgrade(move, Lab { ..given, phones: lab.phones }, phones, now)
+  }
 }
 
 fn unmet_kinds(lab: Lab) -> List<Kind> {
@@ -40,6 +110,10 @@ fn unmet_kinds(lab: Lab) -> List<Kind> {
 // depends on its phone just when it passes that kind's newest version, so those are found once for
 // each phone.
 fn ranked_moves(lab: Lab, unmet: [Kind], recent: [Kind], now: Moment) -> List<(Move, Rank)> {
+  claim every (move, _) in result {
+    lab.phones.get(move.name) == move.phone and move.phone.upgrade is none
+  }
+
   if unmet.size < worth.pile { return [] }
 
   jobs = lab.jobs.filter_map((_, job) => need_at_risk(job.conditions, lab, now))
@@ -70,8 +144,8 @@ fn ranked_moves(lab: Lab, unmet: [Kind], recent: [Kind], now: Moment) -> List<(M
 type Rank = (Int, Int, Bool, Bool, Version)
 
 // Lower is better. Between equals, the older target leaves the phone more ways to go.
-fn rank(move: Move, is_safe: Bool, gained: Int, lost: worth.Losses) -> Rank {
-  verdict = worth.verdict(is_safe, gained, lost.recent_jobs)
+fn rank(move: Move, is_allowed: Bool, gained: Int, lost: worth.Losses) -> Rank {
+  verdict = worth.verdict(is_allowed, gained, lost.recent_jobs)
   (Int(verdict), lost.recent_jobs - gained, lost.is_last_of_version, lost.is_last_of_model, move.to)
 }
 

@@ -50,6 +50,13 @@ test "two proposals don't take a protected kind's last two phones" {
   expect found.blocked[0].obstacles.protected_kinds == ["k0"]
 }
 
+test "at most five upgrades are proposed, those that gain most first" {
+  phones = List.filled_by(6, i => phone("pixel", 10 * (i + 1)))
+  jobs = List.filled_by(6, i => jobs_for(10 * (i + 1) + 1, 3 + i)).flat_map(pile => pile)
+  found = plan(lab_of(phones, jobs), [], now())
+  expect found.proposals.map(one => one.phone) == ["p5", "p4", "p3", "p2", "p1"]
+}
+
 // With so few models and versions, phones and jobs often overlap.
 type Major = Int where 13 <= it <= 16
 data SmallPhone { is_pixel: Bool, major: Major, is_flat: Bool, is_leaving: Bool }

@@ -60,6 +60,18 @@ spec fn is_the_last_hope(move: Move, kind: Kind, phones: Map<Text, Phone>, now: 
     and every name, other in phones { name == move.name or not is_a_hope(other, kind, now) }
 }
 
+pub spec fn is_safe(move: Move, lab: Lab, now: Moment) -> Bool {
+  move.to > move.phone.specs.version
+    and move.phone.offered.has(move.to)
+    and every _, job in lab.jobs {
+      not is_the_last(move, job.conditions, lab.phones, now)
+        and not is_the_last_hope(move, job.conditions.kind, lab.phones, now)
+    }
+    and every _, kind in lab.protected {
+      not is_the_last(move, Conditions { kind }, lab.phones, now)
+    }
+}
+
 // ## The code
 
 pub fn can_stand_in(phone: Phone, wanted: Conditions, now: Moment) -> Bool {
@@ -133,6 +145,8 @@ pub fn obstacles(move: Move, lab: Lab, now: Moment) -> Obstacles {
         and is_the_last(move, Conditions { kind }, lab.phones, now))
   }
 
+  claim result.are_none() == is_safe(move, lab, now)
+
   stranded = lab.jobs.filter((_, job) => move.strands(job.conditions, lab.phones, now))
   lost = lab.protected.filter((_, kind) => move.takes_last(Conditions { kind }, lab.phones, now))
   Obstacles {
@@ -170,4 +184,44 @@ pub proof fn safe_upgrades_add_up(move: Move, before: Lab, after: Map<Text, Phon
   claim every _, kind in before.protected {
     if is_assured(kind, before.phones) { is_assured(kind, after) }
   }
+}
+
+// `moved` is the move's phone once the move has been approved.
+pub spec fn is_approved(moved: Phone, move: Move) -> Bool {
+  moved == Phone { ..move.phone, upgrade: moved.upgrade } and moved.upgrade?.to == move.to
+}
+
+// An approved upgrade that's safe isn't made unsafe by approving another safe one.
+pub proof fn stays_safe(
+  first: Move,
+  second: Move,
+  before: Lab,
+  after: Map<Text, Phone>,
+  now: Moment,
+) {
+  require before.phones.get(first.name) is some(moved) and is_approved(moved, first)
+  require before.phones.get(second.name) == second.phone and second.phone.upgrade is none
+  require is_safe(first, before, now) and is_safe(second, before, now)
+  require after.get(second.name) is some(moved) and is_approved(moved, second)
+  require every name: Text {
+    name == second.name or after.get(name) == before.phones.get(name)
+  }
+
+  claim is_safe(first, Lab { ..before, phones: after }, now)
+}
+
+// Nor is it made unsafe by leaving other upgrades unapproved.
+pub proof fn needs_no_other_upgrade(move: Move, lab: Lab, fewer: Map<Text, Phone>, now: Moment) {
+  require is_safe(move, lab, now)
+  require every name, phone in lab.phones {
+    fewer.get(name) is some(other)
+      and other == Phone { ..phone, upgrade: other.upgrade }
+      and (other.upgrade?.to == phone.upgrade?.to
+        or (other.upgrade is none
+          and phone.upgrade is some(next)
+          and next.to > phone.specs.version
+          and phone.offered.has(next.to)))
+  }
+
+  claim is_safe(move, Lab { ..lab, phones: fewer }, now)
 }
