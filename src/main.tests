@@ -125,6 +125,50 @@ test "a key works only for a phone's own routes, until it's replaced or the phon
   })
 }
 
+test "a phone's key is shown once, and is neither saved nor logged" {
+  with_server(() => {
+    since = scenarios.checkpoint()
+    repeating = manager().with_header("idempotency-key", "k")
+    added = repeating.post("/phones", phone_json("shelf-1"))
+    key = added.text_at("key")
+    phone = Handset { client: with_key("shelf-1", added), version: "14" }
+    [stored] = scenarios.stored_rows("keys") else panic("there's one phone")
+    hash = stored.value.trim_chars("\"")
+    expect hash.size == 64
+
+    later = [
+      repeating.post("/phones", phone_json("shelf-1")),
+      manager().post("/phones", phone_json("shelf-1")),
+      manager().get("/phones"),
+      manager().get("/phones/shelf-1"),
+      phone.report(),
+      phone.at("13").report(),
+      phone.client.get("/phones"),
+      approve("shelf-1"),  // This logs the name, which shows that the log is being searched.
+    ]
+    expect later.all(reply => not reply.contains(key) and not reply.contains(hash))
+
+    wait(5s)
+    expect since.was_logged("shelf-1") and since.places_reached(key) == []
+    expect scenarios.count_writes_containing(hash) > 0
+    expect scenarios.count_writes_containing(key) == 0
+  })
+}
+
+test "a report that's under way when its key is replaced is refused" {
+  with_server(() => {
+    phone = add_phone("a")
+    slow = Handset { ..phone, client: phone.client.with_slow_body(2s) }
+    statuses = tasks.map_index(2, i => {
+      if i == 0 { return slow.at("15").report().status() }
+      wait(1s)
+      manager().post("/phones/a/key", "").status()
+    })
+
+    expect statuses == [401, 201] and developer().get("/phones/a").text_at("version") == "14"
+  })
+}
+
 // ## Jobs
 
 fn job_json(needs: Str = `{}`) -> Text { "\{\"test\":\"smoke\",\"needs\":{needs}}" }

@@ -70,7 +70,7 @@ fn show(_: Person, request: Request, name: Str) -> PhoneView {
 // Gives the phone a new key in place of any that it had. This reply is the only time it's shown.
 fn issue_key(edit state: State, name: Str, now: Moment) -> Response {
   token = auth.new_token()
-  state.keys.put(name, codec.hex(token.hash))
+  state.set_key(name, codec.hex(token.hash))
   http.json_of(201, view(name, state.phone(name), now)).with_token("key", token)
 }
 
@@ -102,9 +102,7 @@ fn replace_key(manager: Manager, request: Request, name: Str) -> Response {
 fn retire(manager: Manager, request: Request, name: Str) -> Response {
   database.write(request, manager, (state, _) => {
     _ = state.phone(name)
-    state.take_job_from(name)
-    state.phones.remove(name)
-    state.keys.remove(name)
+    state.retire(name)
     http.empty(204)
   })
 }

@@ -35,8 +35,8 @@ pub HistoryIndexes is store.Indexes<Text, EndedJob> {
 pub type State {
   pub phones: store.Table<Text, Phone> = store.Table(),  // by name
 
-  // The hash of each phone's key, by the phone's name.
-  pub keys: store.Table<Text, Text, store.InMemory, KeyIndexes> = store.Table(),
+  // The hash of each phone's key, by the phone's name. It's private, so that no reply can show one.
+  keys: store.Table<Text, Text, store.InMemory, KeyIndexes> = store.Table(),
 
   // A job is here while it's open, and then moves to `history` under the same id.
   pub jobs: store.Table<Text, Job, store.InMemory, JobIndexes> = store.Table(),
@@ -47,6 +47,8 @@ pub type State {
 
 pub State is store.Tables
 
+pub fn State.empty() -> State { State {} }
+
 pub const database = saved_state.Database<State>.new()
 
 pub fn State.phone(self, name: Str) -> Phone { error.found(@phones.get(name)) }
@@ -54,6 +56,19 @@ pub fn State.phone(self, name: Str) -> Phone { error.found(@phones.get(name)) }
 pub fn State.phone_with_key(self, hash: Str) -> Text? {
   (name, _) = try @keys.find(it => it.hash, hash)
   name
+}
+
+pub fn State.set_key(edit self, phone: Str, take hash: Text) { @keys.put(phone, hash) }
+
+pub fn State.retire(edit self, phone: Str) {
+  @take_job_from(phone)
+  @phones.remove(phone)
+  @keys.remove(phone)
+}
+
+// Nothing has changed but phones and open jobs.
+pub spec fn State.differs_only_in_work(self, before: State) -> Bool {
+  identical(self, State { ..before, phones: @phones, jobs: @jobs })
 }
 
 pub spec fn State.holds(self, phone: Str, id: Str) -> Bool { @jobs.row(id)?.run?.phone == phone }

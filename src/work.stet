@@ -48,7 +48,7 @@ pub fn record_report(edit state: State, name: Str, report: Report, now: Moment) 
   }
 
   claim if succeeds { state.phones.differs_only_at((old state).phones, name) }
-  claim identical(state, State { ..old state, phones: state.phones, jobs: state.jobs })
+  claim state.differs_only_in_work(old state)
 
   var phone = state.phone(name)
   if report.version < phone.specs.version {
@@ -72,7 +72,7 @@ spec fn is_as_claimed(state: State, before: State, name: Text, now: Moment) -> B
     and state.phones.row(name)
       == Phone { ..was, upgrade: was.upgrade.map(next => Upgrade { ..next, is_issued: false }) }
     and state.phones.differs_only_at(before.phones, name)
-    and identical(state, State { ..before, phones: state.phones, jobs: state.jobs })
+    and state.differs_only_in_work(before)
     and every id: Text {
       if before.jobs.row(id) is some(job)
           and job.run?.phone == name

@@ -49,7 +49,7 @@ fn SmallJob.build(self, age: Duration) -> Job {
 
 // Every lab has a job that any phone could run. A busy phone is running one that needs it cool.
 fn stored(phones: Phones, jobs: Jobs, age: Duration) -> State {
-  var state = State {}
+  var state = State.empty()
   state.jobs.put("smoke", job(age: age))
   for i, small in jobs { state.jobs.put("j{i}", small.build(age)) }
   for i, small in phones {
