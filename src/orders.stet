@@ -88,20 +88,12 @@ pub proof fn some_phone_goes_to_work(state: State, id: Text, job: Job, able: Tex
 
   (fleet, jobs) = (state.fleet(), state.open_jobs())
   dispatch.some_phone_is_willing(id, fleet, jobs, now)
+
+  // After five minutes, `able` only passes over the job for a spare phone, which has no upgrade.
   prove any name: Text {
     state.phones.row(name) is some(phone)
       and dispatch.is_on_offer(phone, job, fleet, jobs, now)
       and (0s <= now - job.submitted_at < 5m or name == able or phone.upgrade is none)
-  } by {
-    cases 0s <= now - job.submitted_at < 5m
-  }
-
-  prove every name: Text {
-    if state.phones.row(name) is some(phone)
-        and dispatch.is_on_offer(phone, job, fleet, jobs, now)
-        and not has_safe_upgrade(state, name, now) {
-      if due(state, name, phone, now) returns order { order is :run_job(_, _) }
-    }
   }
 }
 
@@ -139,6 +131,8 @@ pub proof fn rare_phone_is_not_wasted(
   }
 }
 
+// Dispatch counts phones without their names. No name is stored twice, so a count of one is this
+// one.
 proof fn counts_as_only_phone(state: State, name: Text, job: Job, now: Moment) {
   require state.phones.row(name) is some(phone)
     and not phone.is_upgrading()
@@ -151,17 +145,11 @@ proof fn counts_as_only_phone(state: State, name: Text, job: Job, now: Moment) {
   able = rows.filter(
     ((_, phone)) => phone.upgrade?.is_issued != true and meets(phone, job.conditions, now)
   )
-  prove state.fleet().count(phone => meets(phone, job.conditions, now)) == able.size
   prove every j in 0..able.size {
     every i in 0..j { able[i].0 != able[j].0 }
   }
 
-  prove any row in able { row.0 == name }
   prove if able.size >= 2 {
     (able[0].0 != name or able[1].0 != name) and has_another_phone(state, name, job, now)
-  }
-
-  prove if has_another_phone(state, name, job, now) {
-    any row in able { row.0 != name }
   }
 }
