@@ -51,6 +51,7 @@ pub fn assess(move: Move, lab: Lab, recent: [Kind], now: Moment) -> Assessment {
         and has_no_phone(job.conditions.kind, lab))
   }
 
+  claim every id in result.gained_jobs { result.gained_jobs.count_of(id) == 1 }
   claim result.losses.recent_jobs
     == recent.count(kind => is_the_last(move, Conditions { kind }, lab.phones, now))
 
