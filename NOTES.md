@@ -8,8 +8,10 @@ None.
 2. No upgrade takes away the last phone that could run my waiting job.
 3. No upgrade takes away the last phone of a kind that I've protected.
 4. A phone never goes back to an older version, and is only told to upgrade if a manager approved.
+   Once it has been told, nobody can withdraw that.
 5. If no phone could run my job, I'm told which of its conditions clash, and only those.
-6. My job is never lost, and no phone is given two jobs at once.
+6. My job is never lost or altered, and is kept for 30 days after it ends. No phone is given two
+   jobs at once.
 7. A rare phone isn't spent on a job that many phones could run while a job that needs it waits.
 8. A rare phone that's too warm or too low for a job that needs it is left to recover, when other
    phones can do the other work.
@@ -27,7 +29,7 @@ None.
 - Names, systems and models are up to 40 lower-case letters, digits and hyphens.
 
 **Jobs**
-- Everyone with a token sees every job. An ended job is kept for 30 days.
+- Everyone with a token sees every job.
 - A job that no phone could run waits until one can, or it's canceled. A range that ends before it
   starts gets 400 instead.
 - Clashes are among system, model, version and screen. Offline phones count, and one that has been
@@ -40,7 +42,8 @@ None.
 - A needed phone passes over any job, however old, whose conditions are met now by a *spare* phone:
   one, busy or free, that isn't needed and has no approved upgrade.
 - For a job's first five minutes, a phone leaves it to any that could run it and has more identical
-  phones online, counting up to four. It isn't left to a needed phone that passes over it.
+  phones online, counting up to four. It isn't left to a needed phone that passes over it, but it
+  may be left to one that's busy or resting for an upgrade.
 - Of the jobs that remain, a phone takes the one that the fewest phones could run now, and then the
   oldest. Four or more phones count as plenty. So a job can wait for as long as all its phones have
   narrower jobs. If none remains, the phone is told to `wait`.
@@ -61,9 +64,9 @@ None.
   relies on a silent, flat or overheated phone waits until that one recovers.
 - An upgrade is issued when the phone claims with at least 50% and at most 40 °C. Until then, a phone
   whose upgrade is safe takes no new job, so that it can charge and cool.
-- An issued upgrade can't be withdrawn. If the phone claims again at its old version, the order is
-  taken as missed. If it reports a failure, the upgrade is dropped, and the last version to fail on
-  a phone isn't proposed for it.
+- If a phone that has been told to upgrade claims again at its old version, the order is taken as
+  missed. If it reports a failure, the upgrade is dropped, and the last version to fail on a phone
+  isn't proposed for it.
 - Demand has piled up at three waiting jobs. An upgrade is worthwhile if it gains more jobs than the
   jobs of the last 30 days that the lab could no longer run.
 - An assessment's verdict is `blocked`, `too_little_demand`, `costly` or `worthwhile`. Only `blocked`

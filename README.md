@@ -64,28 +64,62 @@ A phone claims only when it's neither testing nor installing, and reports or cla
 
 ## What's proved, and what isn't
 
-Proved, taking the store and each phone's reports on trust:
-- A job is only given to a phone that meets all of its conditions, by its recorded report.
-- A phone is only told to upgrade if, at that moment, no open job would be stranded and no protected
-  kind would lose its last phone.
-- A job or a protected kind that's sure of a phone, whichever pending upgrades succeed or fail, is
-  still sure of one once another safe upgrade is added.
-- A registered phone's version never goes down, and a job leaves the queue only for the history.
-- Given the lab's phones, the clashes that are found are exactly the smallest sets of conditions that
-  no phone meets, and there's one just when no phone is of the job's kind.
-- Given the phones and jobs:
-  - A phone passes over no job that has only it for one that has others.
+The proofs take the store, the clock and each phone's word on trust. They start once a request has
+been read and its caller is known, and stop where a reply is turned into JSON. They say nothing of a
+request that panics or that the disk fails.
+
+**Proved of every route and background task,** and also checked on every change:
+- A job starts only on a phone that meets all of its conditions, by its recorded report.
+- An upgrade is only approved, and only issued, if at that moment no open job would be stranded and
+  no protected kind would lose its last phone.
+- Only a manager approves an upgrade, registers or retires a phone, or changes a key or what's
+  protected.
+- Only a phone reports for itself. Its version never goes down, and its hardware never changes.
+- An issued upgrade isn't withdrawn. Only the phone itself, or retiring it, can end one.
+- A job stays as it was submitted, and leaves the queue only for the history. It's kept there
+  unchanged for 30 days.
+- A phone that's retired, or that changes version, doesn't keep its job.
+
+**Proved of a phone's requests:**
+- A report is recorded as it was sent, less any offered version that isn't newer. One of an older
+  version changes nothing.
+- A claim records its report first, and is then answered from all of the stored phones and jobs:
+  1. A phone gets the job that it holds again, if it still meets the conditions.
+  2. Or, if its upgrade is safe, it's told to upgrade, or to wait until it's charged and cool.
+  3. Or else it gets the job that NOTES.md's rules choose, and waits only if there's none.
+- In that third case:
+  - A job that has only this phone is never passed over for one that has others, or for nothing.
   - A needed phone is given no new job that a spare phone could run. NOTES.md defines both words.
   - Apart from that, a phone isn't kept idle beside a job that it could run and that has waited five
     minutes.
-- If a phone with no safe upgrade could run a waiting job, then some phone that could run it doesn't
-  pass over it. That phone may be busy. **For the job's first five minutes, it may also be one that
-  is resting for an upgrade, so every phone may be told to `wait`.**
+- Say that a waiting job could be run by a phone that has no safe or issued upgrade. Then some phone
+  that could run it doesn't pass over it. That phone may be busy, or may take another job first.
+  **For the job's first five minutes, it may also be one that's resting for an upgrade, so every
+  phone may be told to `wait`.** Nothing bounds how long a job waits.
+- What a result, a failed upgrade and a timeout record, and that only a job's phone can give its
+  result. That their routes and the timer pass on the right values is only tested.
 
-Checked on every change: only a manager approves an upgrade or changes what's protected, a phone
-holds one job at a time, and the limits on sizes.
+**Proved of people's requests:**
+- Within the limits on sizes, a valid job is queued with the conditions that were sent, and a new
+  phone or a protected kind is stored as it was sent.
+- A waiting job is shown clashes just when no stored phone is of its kind. They're exactly the
+  smallest sets of its conditions that no phone meets.
+- For a phone that has no upgrade yet, a safe approval is saved and gets 201, and an unsafe one gets
+  409 and changes nothing.
+- An assessment's obstacles, gained jobs, losses and verdict follow NOTES.md, given the recent jobs.
+  Those are jobs in the history that passed or failed. That they're the latest 10,000, each counted
+  once, is only tested.
+- Each proposal is safe, whichever of the others are approved and in whatever order, while the lab
+  is otherwise unchanged. That the best are proposed, or any at all, is only tested.
+- A job or a protected kind that's sure of a phone, whichever pending upgrades succeed or fail, is
+  still sure of one once another safe upgrade is added.
 
-Only tested: gathering the phones and jobs for the proofs that take them as given, recording a
-report, reading versions and other JSON, what replies show, sign-in, time limits, that a safe
-upgrade does get issued, the gains and losses that are shown, the choice of proposals, and recovery
-from crashes and disk faults.
+**Only checked on every change:** the limits on sizes, and that a phone holds one job at a time.
+
+**Only tested:**
+- Sign-in, and so who counts as a manager or as a phone, and who may read or cancel what.
+- That a key is shown once, and is neither saved nor logged. Only src/state.stet can read its hash.
+- Reading versions and other JSON, the rest of what replies show, and that the routes for jobs,
+  what-ifs and proposals show what the proved functions return.
+- That timeouts and expiry happen on time, requests that overlap, and recovery from crashes and disk
+  faults.

@@ -1,5 +1,5 @@
-// These tests draw whole labs, so they cover what dispatch's claims take as given: which of the
-// stored phones and jobs count.
+// These tests draw whole labs, and compare each order with a plain reading of NOTES.md that's
+// written apart from the claims.
 import ./matching { Conditions, Kind }
 import ./queue { Run }
 import ./samples { between, job, now, phone }
