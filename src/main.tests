@@ -55,6 +55,12 @@ fn Handset.report(self, battery: Int = 90, temperature: Str = "25") -> Reply {
   @client.post("/phone/report", @report_json(battery, temperature))
 }
 
+// Reports that the phone could install just these versions, which are a JSON list.
+fn Handset.offer(self, versions: Str) {
+  report = @report_json().replace(`["15","16"]`, versions)
+  expect @client.post("/phone/report", report).status() == 200
+}
+
 fn Handset.at(self, version: Str) -> Handset { Handset { client: @client, version } }
 
 fn is_refusal(reply: Reply, status: Int, code: Str) -> Bool {
@@ -583,6 +589,19 @@ test "an upgrade is held if the phone that it relied on is lost after the approv
 
     expect phone.ask() == "wait"
     expect upgrade_of("a").json_at("obstacles.protected_kinds") == `["old"]`
+  })
+}
+
+test "a job's version isn't skipped on the strength of an approval that can't be carried out" {
+  with_server(() => {
+    (phone, other) = (add_phone("a"), add_phone("b"))
+    id = submit(`{"min_version":"15","max_version":"15"}`)
+    expect approve("b").status() == 201 and approve("a", "16").status() == 201
+    other.offer(`["16"]`)
+    expect phone.ask() == "wait" and upgrade_of("a").text_at("obstacles.stranded_jobs.0") == id
+
+    other.offer(`["15","16"]`)
+    expect phone.ask() == "upgrade"
   })
 }
 
