@@ -186,6 +186,32 @@ pub proof fn safe_upgrades_add_up(move: Move, before: Lab, after: Map<Text, Phon
   }
 }
 
+// The phone is of this kind, has been told to become one, or says that it could install a version
+// that would make it one. An approval alone is worth nothing here.
+spec fn can_reach(phone: Phone, kind: Kind) -> Bool {
+  is_of_kind(phone.specs, kind)
+    or (phone.upgrade is some(next)
+      and next.is_issued
+      and is_of_kind(phone.specs.at(next.to), kind))
+    or any version in phone.offered {
+      version > phone.specs.version and is_of_kind(phone.specs.at(version), kind)
+    }
+}
+
+// A safe upgrade never puts a job out of the lab's reach, even if no phone could run it yet.
+pub proof fn jobs_stay_within_reach(move: Move, lab: Lab, now: Moment) {
+  require obstacles(move, lab, now).are_none() and move.phone.upgrade?.is_issued != true
+  require every _, phone in lab.phones { phone.planned_version() >= phone.specs.version }
+
+  claim every _, job in lab.jobs {
+    kind = job.conditions.kind
+    if can_reach(move.phone, kind) {
+      can_reach(Phone { ..move.phone, specs: move.phone.specs.at(move.to) }, kind)
+        or any name, other in lab.phones { name != move.name and can_reach(other, kind) }
+    }
+  }
+}
+
 // `moved` is the move's phone once the move has been approved.
 pub spec fn is_approved(moved: Phone, move: Move) -> Bool {
   moved == Phone { ..move.phone, upgrade: moved.upgrade } and moved.upgrade?.to == move.to
