@@ -57,8 +57,9 @@ None.
 - An upgrade is judged when it's approved, and again each time it's sent. If it has become unsafe,
   it's held, and the phone goes on with jobs. Running jobs count as waiting.
 - A job that no phone runs yet is stranded too if an upgrade would skip the version that it wants,
-  and no other online phone has that version or could get it. The manager can upgrade to that version
-  first, or cancel the job.
+  and no other online phone has that version or could get it. A phone could get a version that it
+  offers now or has been told to install. The manager can upgrade to that version first, or cancel
+  the job.
 - Another phone is relied on only if it meets the job's conditions now, charge and heat included,
   and would still be of that kind after any upgrade that's approved for it. So an upgrade that
   relies on a silent, flat or overheated phone waits until that one recovers.

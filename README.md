@@ -113,6 +113,9 @@ request that panics or that the disk fails.
   is otherwise unchanged. That the best are proposed, or any at all, is only tested.
 - A job or a protected kind that's sure of a phone, whichever pending upgrades succeed or fail, is
   still sure of one once another safe upgrade is added.
+- If a phone has or offers a version that a job could run on, then after a safe upgrade some phone
+  still has or offers one, or has been told to install it. **That phone may be protected, or may
+  fail to install it.**
 
 **Only checked on every change:** the limits on sizes, and that a phone holds one job at a time.
 

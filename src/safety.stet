@@ -36,13 +36,16 @@ pub spec fn stands_in(phone: Phone, conditions: Conditions, now: Moment) -> Bool
       and not is_of_kind(phone.specs.at(next.to), conditions.kind))
 }
 
-// The phone is online, and is or could become one of this kind.
+// The phone is online, and is or could become one of this kind. An upgrade that's only approved
+// won't happen unless its version is still offered.
 pub spec fn is_a_hope(phone: Phone, kind: Kind, now: Moment) -> Bool {
   planned = phone.planned_specs()
   phone.is_online(now)
-    and (is_of_kind(planned, kind) or any version in phone.offered {
-      version > planned.version and is_of_kind(phone.specs.at(version), kind)
-    })
+    and ((is_of_kind(planned, kind)
+        and (is_of_kind(phone.specs, kind) or phone.upgrade?.is_issued == true))
+      or any version in phone.offered {
+        version >= planned.version and is_of_kind(phone.specs.at(version), kind)
+      })
 }
 
 pub spec fn is_the_last(
@@ -84,10 +87,12 @@ pub fn could_become(phone: Phone, kind: Kind, now: Moment) -> Bool {
   claim result == is_a_hope(phone, kind, now)
 
   planned = phone.planned_version()
+  needs_no_offer = kind.includes_version(planned)
+    and (kind.includes_version(phone.specs.version) or phone.is_upgrading())
   phone.is_online(now)
     and kind.includes_hardware(phone.specs)
-    and (kind.includes_version(planned)
-      or phone.offered.any(version => kind.includes_version(version) and version > planned))
+    and (needs_no_offer
+      or phone.offered.any(version => kind.includes_version(version) and version >= planned))
 }
 
 // Whether the move takes away the only phone that can be relied on to meet these conditions.
@@ -242,9 +247,9 @@ pub proof fn needs_no_other_upgrade(move: Move, lab: Lab, fewer: Map<Text, Phone
   require every name, phone in lab.phones {
     fewer.get(name) is some(other)
       and other == Phone { ..phone, upgrade: other.upgrade }
-      and (other.upgrade?.to == phone.upgrade?.to
-        or (other.upgrade is none
-          and phone.upgrade is some(next)
+      and (other.upgrade == phone.upgrade
+        or (phone.upgrade is some(next)
+          and (other.upgrade is none or other.upgrade?.to == next.to)
           and next.to > phone.specs.version
           and phone.offered.has(next.to)))
   }

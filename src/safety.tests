@@ -55,3 +55,10 @@ test "jumping over a job's version strands it, unless another phone could still 
   expect against(16, [at_14(), at_14()], jobs).are_none()
   expect against(15, [at_14()], [job(between(16, 16))]).are_none()
 }
+
+test "a phone that no longer offers its approved version counts only once it's told to install it" {
+  is_issued = each(true, false)
+  upgrade = phones.Upgrade { to: Version { major: 15 }, approved_by: "mia", is_issued }
+  other = Phone { ..at_14(), offered: [], upgrade }
+  expect against(16, [at_14(), other], [job(between(15, 15))]).are_none() == is_issued
+}
