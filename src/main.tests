@@ -666,6 +666,26 @@ test "demand for a missing version leads to a proposal, an upgrade and a run" {
   })
 }
 
+type Stall = protected | no_longer_offered | silent
+
+test "an approval that's going nowhere doesn't hide the demand that it was meant for" {
+  with_server(() => {
+    (moto, pixel) = (add_phone("moto", "moto"), add_phone("pixel"))
+    for _ in 0..3 { _ = submit(`{"min_version":"15"}`) }
+    expect approve("moto").status() == 201
+    match each(Stall.all) {
+      :protected => protect("old-moto", `{"models":["moto"],"max_version":"14"}`)
+      :no_longer_offered => moto.offer(`["15.1"]`)
+      :silent => move_clock(15m)
+    }
+
+    _ = pixel.report()
+    shown = manager().get("/proposals")
+    expect shown.int_at("proposals.size") == 1 and shown.text_at("proposals.0.phone") == "pixel"
+    expect manager().get("/phones/pixel/what-if?version=15").text_at("verdict") == "worthwhile"
+  })
+}
+
 // ## Faults, access and generated requests
 
 test "whatever fails, an acknowledged job is kept and a retry doesn't queue it twice" {
