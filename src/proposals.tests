@@ -99,3 +99,32 @@ test "the search ranks each move as a full assessment does" (
 
   expect ranked_moves(lab, unmet_kinds(lab), recent, now()) == expected
 }
+
+fn is_safe_for(name: Text, to: Version, lab: Lab) -> Bool {
+  safety.obstacles(Move { name, phone: lab.phones[name], to }, lab, now()).are_none()
+}
+
+test "something is proposed just when a safe upgrade would serve a pile that nothing else will" (
+  phones: Phones,
+  waiting: Kinds,
+  protected: Kinds,
+) {
+  jobs = waiting.flat_map(kind => List.filled(3, job(kind.build())))
+  lab = lab_of(phones.map(one => one.build()), jobs, protected.map(kind => kind.build()))
+
+  // The phones that the lab would have if it were left to itself.
+  var coming = lab.phones.map((_, one) => one.specs)
+  for name, one in lab.phones {
+    if one.upgrade?.to is some(to) and is_safe_for(name, to, lab) { coming.push(one.specs.at(to)) }
+  }
+
+  piles =
+    waiting.map(kind => kind.build()).filter(kind => not coming.any(one => kind.includes(one)))
+  could_be_served = lab.phones.any((name, one) => {
+    one.upgrade is none and one.offered.any(to => {
+      is_safe_for(name, to, lab) and piles.any(kind => kind.includes(one.specs.at(to)))
+    })
+  })
+
+  expect plan(lab, [], now()).proposals.is_empty() == not could_be_served
+}

@@ -48,7 +48,7 @@ pub fn assess(move: Move, lab: Lab, recent: [Kind], now: Moment) -> Assessment {
     result.gained_jobs.has(id)
       == (lab.jobs.get(id) is some(job)
         and is_of_kind(move.phone.specs.at(move.to), job.conditions.kind)
-        and has_no_phone(job.conditions.kind, lab))
+        and has_no_phone(job.conditions.kind, lab, now))
   }
 
   claim every id in result.gained_jobs { result.gained_jobs.count_of(id) == 1 }
@@ -75,17 +75,22 @@ pub fn assess(move: Move, lab: Lab, recent: [Kind], now: Moment) -> Assessment {
   }
 }
 
-// No phone is of this kind, now or after the upgrades that have been approved.
-spec fn has_no_phone(kind: Kind, lab: Lab) -> Bool {
-  every _, phone in lab.phones {
-    not is_of_kind(phone.planned_specs(), kind)
-      and (phone.upgrade?.is_issued == true or not is_of_kind(phone.specs, kind))
+// The phone has been told to upgrade, or is online and will be told once it's fit to.
+spec fn is_on_its_way(name: Text, phone: Phone, lab: Lab, now: Moment) -> Bool {
+  phone.upgrade is some(next)
+    and (next.is_issued
+      or (phone.is_online(now) and safety.is_safe(Move { name, phone, to: next.to }, lab, now)))
+}
+
+// No phone is of this kind, or is on its way to being one.
+spec fn has_no_phone(kind: Kind, lab: Lab, now: Moment) -> Bool {
+  every name, phone in lab.phones {
+    (phone.upgrade?.is_issued == true or not is_of_kind(phone.specs, kind))
+      and not (is_of_kind(phone.planned_specs(), kind) and is_on_its_way(name, phone, lab, now))
   }
 }
 
 pub fn is_unmet(job: Job, lab: Lab) -> Bool {
-  claim result == has_no_phone(job.conditions.kind, lab)
-
   kind = job.conditions.kind
   not lab.phones.any((_, phone) => {
     has_version = kind.includes_version(phone.planned_version())
