@@ -70,10 +70,14 @@ None.
   isn't proposed for it.
 - Demand has piled up at three waiting jobs. An upgrade is worthwhile if it gains more jobs than the
   jobs of the last 30 days that the lab could no longer run.
+- An upgrade gains the jobs that its phone could then run, and that no phone could run now or is on
+  its way to running. A phone is on its way once it's told to upgrade, or while it's online with a
+  safe approved upgrade.
 - An assessment's verdict is `blocked`, `too_little_demand`, `costly` or `worthwhile`. Only `blocked`
   stops a manager. Its losses look at the last 10,000 jobs to pass or fail in 30 days.
 - `/proposals` lists up to five upgrades of online phones, including `costly` ones. Each is assessed
-  as if the proposals before it were approved.
+  as if the proposals before it were approved. Its `stalled` names any phones that are approved for
+  jobs with no phone, but are held or offline. Those approvals stand until they're withdrawn.
 
 **Limits**
 - 200 phones, 200 protected kinds and 5,000 open jobs, of which 2,500 may be one person's. A kind

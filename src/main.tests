@@ -682,6 +682,7 @@ test "an approval that's going nowhere doesn't hide the demand that it was meant
     _ = pixel.report()
     shown = manager().get("/proposals")
     expect shown.int_at("proposals.size") == 1 and shown.text_at("proposals.0.phone") == "pixel"
+    expect shown.json_at("stalled") == `["moto"]`
     expect manager().get("/phones/pixel/what-if?version=15").text_at("verdict") == "worthwhile"
   })
 }

@@ -11,7 +11,14 @@ const max_listed = 5
 
 // Each is assessed as if the proposals before it had been approved, so they're safe together.
 // `blocked` has the best upgrade for each pile that no safe one would serve.
-pub data Plan is Json { proposals: List<Assessment> = [], blocked: List<Assessment> = [] }
+pub data Plan is Json {
+  proposals: List<Assessment> = [],
+  blocked: List<Assessment> = [],
+
+  // The phones, if any, that were approved for waiting jobs but are held or offline. They may yet
+  // upgrade, so a manager has to know of them before spending another phone on the same jobs.
+  stalled: List<Text>?,
+}
 
 // The proposal is for a phone that has no upgrade yet, and is safe beside these phones.
 spec fn is_safe_among(
@@ -47,7 +54,8 @@ pub fn plan(given: Lab, recent: [Kind], now: Moment) -> Plan {
     }
   }
 
-  var lab = copy given, unmet = unmet_kinds(given), found = Plan {}
+  var lab = copy given, unmet = unmet_kinds(given, now)
+  var found = Plan { stalled: stalled_phones(given, unmet) }
   for _ in 0..max_listed {
     invariant identical(lab, Lab { ..given, phones: lab.phones })
     invariant follows_some(lab.phones, found.proposals, given)
@@ -100,8 +108,17 @@ proof fn any_may_be_left_out(
   }
 }
 
-fn unmet_kinds(lab: Lab) -> List<Kind> {
-  lab.jobs.filter_map((_, job) => if worth.is_unmet(job, lab) { job.conditions.kind } else { none })
+fn unmet_kinds(lab: Lab, now: Moment) -> List<Kind> {
+  worth.unmet_jobs(lab, now).map((_, job) => job.conditions.kind)
+}
+
+// An upgrade that a job with no phone is waiting for can't be on its way.
+fn stalled_phones(lab: Lab, unmet: [Kind]) -> List<Text>? {
+  stalled = lab.phones.filter((_, phone) => {
+    phone.upgrade is not none and unmet.any(kind => kind.includes(phone.planned_specs()))
+  })
+
+  if stalled.is_empty() { none } else { stalled.keys() }
 }
 
 // Returns every move that would serve a pile of jobs.

@@ -50,6 +50,19 @@ test "two proposals don't take a protected kind's last two phones" {
   expect found.blocked[0].obstacles.protected_kinds == ["k0"]
 }
 
+test "a stalled approval is named, even if there's no other phone to propose" {
+  held = Phone { ..upgrading(at_14(), 15), offered: [] }
+  expect plan(lab_of([held], jobs_for(15)), [], now()).stalled == ["p0"]
+  expect plan(lab_of([held], jobs_for(16)), [], now()).stalled is none
+  expect plan(lab_of([held, upgrading(at_14(), 15)], jobs_for(15)), [], now()).stalled is none
+}
+
+test "a phone that's silent while it installs is still on its way" {
+  upgrade = Upgrade { to: Version { major: 15 }, approved_by: "mia", is_issued: true }
+  installing = Phone { ..at_14(), offered: [], reading: none, upgrade }
+  expect plan(lab_of([installing, at_14()], jobs_for(15)), [], now()) == Plan { stalled: none }
+}
+
 test "at most five upgrades are proposed, those that gain most first" {
   phones = List.filled_by(6, i => phone("pixel", 10 * (i + 1)))
   jobs = List.filled_by(6, i => jobs_for(10 * (i + 1) + 1, 3 + i)).flat_map(pile => pile)
@@ -97,7 +110,7 @@ test "the search ranks each move as a full assessment does" (
     }
   }
 
-  expect ranked_moves(lab, unmet_kinds(lab), recent, now()) == expected
+  expect ranked_moves(lab, unmet_kinds(lab, now()), recent, now()) == expected
 }
 
 fn is_safe_for(name: Text, to: Version, lab: Lab) -> Bool {

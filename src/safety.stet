@@ -122,6 +122,16 @@ fn Move.strands(self, wanted: Conditions, phones: Map<Text, Phone>, now: Moment)
   @takes_last(wanted, phones, now) or @skips_last_hope(wanted.kind, phones, now)
 }
 
+// Unlike `obstacles`, this stops at the first.
+pub fn Move.is_allowed(self, lab: Lab, now: Moment) -> Bool {
+  claim result == is_safe(self, lab, now)
+
+  @to > @phone.specs.version
+    and @phone.offered.has(@to)
+    and not lab.protected.any((_, kind) => @takes_last(Conditions { kind }, lab.phones, now))
+    and not lab.jobs.any((_, job) => @strands(job.conditions, lab.phones, now))
+}
+
 // What forbids an upgrade.
 pub data Obstacles is Json {
   is_not_offered: Bool,

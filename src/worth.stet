@@ -61,8 +61,7 @@ pub fn assess(move: Move, lab: Lab, recent: [Kind], now: Moment) -> Assessment {
 
   obstacles = safety.obstacles(move, lab, now)
   upgraded = move.phone.specs.at(move.to)
-  gained =
-    lab.jobs.filter((_, job) => job.conditions.kind.includes(upgraded) and is_unmet(job, lab))
+  gained = unmet_jobs(lab, now).filter((_, job) => job.conditions.kind.includes(upgraded))
   lost = recent.count(kind => move.takes_last(Conditions { kind }, lab.phones, now))
   Assessment {
     phone: move.name,
@@ -75,28 +74,65 @@ pub fn assess(move: Move, lab: Lab, recent: [Kind], now: Moment) -> Assessment {
   }
 }
 
-// The phone has been told to upgrade, or is online and will be told once it's fit to.
-spec fn is_on_its_way(name: Text, phone: Phone, lab: Lab, now: Moment) -> Bool {
+spec fn is_already(phone: Phone, kind: Kind) -> Bool {
+  is_of_kind(phone.specs, kind) and phone.upgrade?.is_issued != true
+}
+
+// The phone has been told to become one of this kind, or is online and will be told once it's fit.
+spec fn is_on_its_way(name: Text, phone: Phone, kind: Kind, lab: Lab, now: Moment) -> Bool {
   phone.upgrade is some(next)
+    and is_of_kind(phone.specs.at(next.to), kind)
     and (next.is_issued
       or (phone.is_online(now) and safety.is_safe(Move { name, phone, to: next.to }, lab, now)))
 }
 
-// No phone is of this kind, or is on its way to being one.
 spec fn has_no_phone(kind: Kind, lab: Lab, now: Moment) -> Bool {
   every name, phone in lab.phones {
-    (phone.upgrade?.is_issued == true or not is_of_kind(phone.specs, kind))
-      and not (is_of_kind(phone.planned_specs(), kind) and is_on_its_way(name, phone, lab, now))
+    not is_already(phone, kind) and not is_on_its_way(name, phone, kind, lab, now)
   }
 }
 
-pub fn is_unmet(job: Job, lab: Lab) -> Bool {
-  kind = job.conditions.kind
-  not lab.phones.any((_, phone) => {
-    has_version = kind.includes_version(phone.planned_version())
-      or (kind.includes_version(phone.specs.version) and not phone.is_upgrading())
-    has_version and kind.includes_hardware(phone.specs)
+// The jobs that no phone could run, now or after the upgrades that are on their way.
+pub fn unmet_jobs(lab: Lab, now: Moment) -> Map<Text, Job> {
+  claim every id, job in result {
+    lab.jobs.get(id) == job and has_no_phone(job.conditions.kind, lab, now)
+  }
+
+  claim every id, job in lab.jobs {
+    if has_no_phone(job.conditions.kind, lab, now) { result.has(id) }
+  }
+
+  var unmet = lab.jobs.filter((_, job) => {
+    not lab.phones.any(
+      (_, phone) => job.conditions.kind.includes(phone.specs) and not phone.is_upgrading()
+    )
   })
+
+  for name, phone in lab.phones {
+    invariant every id, job in unmet {
+      kind = job.conditions.kind
+      lab.jobs.get(id) == job and every seen_name, seen in lab.phones {
+        not is_already(seen, kind)
+          and (_rest.has(seen_name) or not is_on_its_way(seen_name, seen, kind, lab, now))
+      }
+    }
+
+    invariant every id, job in lab.jobs {
+      if has_no_phone(job.conditions.kind, lab, now) { unmet.has(id) }
+    }
+
+    upgrade = phone.upgrade else continue
+    planned = phone.planned_specs()
+
+    // Judging an upgrade is slow in a large lab, so it's only done for one that matters.
+    if not unmet.any((_, job) => job.conditions.kind.includes(planned)) { continue }
+    move = Move { name, phone, to: upgrade.to }
+    if upgrade.is_issued or (phone.is_online(now) and move.is_allowed(lab, now)) {
+      unmet.retain((_, job) => not job.conditions.kind.includes(planned))
+    }
+  }
+
+  unmet
 }
 
 // The other phone is fit for work, has this system and version, and is to keep them.
