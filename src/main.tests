@@ -646,6 +646,21 @@ test "a manager is shown what an upgrade would gain and lose" {
   })
 }
 
+test "an upgrade is assessed the same after it's approved, and after it's issued" {
+  with_server(() => {
+    phone = add_phone("a")
+    for _ in 0..3 { _ = submit(`{"min_version":"15"}`) }
+    _ = submit()
+    path = "/phones/a/what-if?version={each("15", "16")}"
+    before = manager().get(path)
+    expect before.text_at("verdict") == "worthwhile" and before.int_at("gained_jobs.size") == 3
+
+    expect approve("a").status() == 201 and manager().get(path).body == before.body
+    expect phone.ask() == "upgrade" and manager().get(path).body == before.body
+    expect upgrade_of("a").text_at("status") == "issued"
+  })
+}
+
 test "demand for a missing version leads to a proposal, an upgrade and a run" {
   with_server(() => {
     _ = add_phone("galaxy", model: "galaxy")
