@@ -40,6 +40,9 @@ pub data Assessment is Json {
 
 // `recent` has the kind that each recent job asked for.
 pub fn assess(move: Move, lab: Lab, recent: [Kind], now: Moment) -> Assessment {
+  // An upgrade that the phone already had would be credited with this one's gains.
+  proved require lab.phones.get(move.name) == move.phone and move.phone.upgrade is none
+
   claim result.phone == move.name
     and result.from == move.phone.specs.version
     and result.to == move.to
