@@ -43,7 +43,7 @@ Each of those settings is a comma-separated list of `name:token`. It listens on 
 | | `POST /phones/:name/key` | Replaces its key |
 | | `PUT`, `DELETE /protected-kinds/:name` | Protects the kind in the body, or stops |
 | | `GET /proposals` | Lists safe upgrades that are in demand, best first, those that are `blocked`, and any approvals that have `stalled` |
-| | `GET /phones/:name/what-if?version=` | Assesses any one upgrade |
+| | `GET /phones/:name/what-if?version=` | Assesses any one upgrade, in place of any that the phone has |
 | | `POST`, `DELETE /phones/:name/upgrade` | Approves `{version}`, or withdraws that. An unsafe one gets 409 and its `obstacles` |
 | A phone | `POST /phone/claim` | Reports `{version, battery, temperature, offered_versions?}`, and gets an `action`: `run_job`, `upgrade` or `wait` |
 | | `POST /phone/report` | Reports the same while it's busy, and gets the `job` that it still holds, if any |

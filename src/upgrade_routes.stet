@@ -5,7 +5,7 @@ import server/http { Request, Response }
 import server/verbs { Verbs }
 import ./access { Manager, Person }
 import ./approvals
-import ./phones { Upgrade }
+import ./phones { Phone, Upgrade }
 import ./proposals { Plan }
 import ./safety { Move, Obstacles }
 import ./state { database, State }
@@ -31,8 +31,11 @@ data Question is http.Query { version: Version }
 fn what_if(_: Manager, request: Request, name: Str, question: Question) -> Assessment {
   now = Clock.now()
   database.read(request, state => {
-    move = Move { name, phone: state.phone(name), to: question.version }
-    worth.assess(move, state.lab(), state.recent_kinds(), now)
+    // The upgrade in question takes the place of any that the phone has.
+    phone = Phone { ..state.phone(name), upgrade: none }
+    var lab = state.lab()
+    lab.phones[name] = phone
+    worth.assess(Move { name, phone, to: question.version }, lab, state.recent_kinds(), now)
   })
 }
 
