@@ -616,17 +616,31 @@ test "an order that the phone missed is sent again only if it's still safe" {
   })
 }
 
+fn Handset.fail_to_install(self, version: Str) -> Reply {
+  @client.post("/phone/upgrade-failure", "\{\"version\":\"{version}\"}")
+}
+
 test "a failed upgrade isn't tried again without a new approval" {
   with_server(() => {
     phone = add_phone("a")
     expect approve("a").status() == 201 and phone.ask() == "upgrade"
-    expect phone.client.post("/phone/upgrade-failure", `{"version":"16"}`).status() == 409
-    for _ in 0..2 {
-      expect phone.client.post("/phone/upgrade-failure", `{"version":"15"}`).status() == 204
-    }
+    expect phone.fail_to_install("16").status() == 409
+    for _ in 0..2 { expect phone.fail_to_install("15").status() == 204 }
 
     expect phone.ask() == "wait" and developer().get("/phones/a").text_at("failed_upgrade") == "15"
     expect approve("a").status() == 201 and phone.ask() == "upgrade"
+  })
+}
+
+test "a failure that's reported twice doesn't drop an approval that came in between" {
+  with_server(() => {
+    phone = add_phone("a")
+    expect approve("a").status() == 201 and phone.ask() == "upgrade"
+    expect phone.fail_to_install("15").status() == 204 and approve("a").status() == 201
+    expect phone.fail_to_install("15").status() == 204 and phone.ask() == "upgrade"
+
+    // Now it has been told again, so this failure is a new one.
+    expect phone.fail_to_install("15").status() == 204 and upgrade_of("a").status() == 404
   })
 }
 
@@ -747,7 +761,7 @@ fn set_up_lab(name: Str) -> Customer {
   for _ in 0..3 { _ = submit("\{{for_model},\"min_version\":\"16\"}") }
   expect manager().get("/phones/{name}-b/what-if?version=16").status() == 200
   expect approve("{name}-b").status() == 201 and upgraded.ask() == "upgrade"
-  expect upgraded.client.post("/phone/upgrade-failure", `{"version":"15"}`).status() == 204
+  expect upgraded.fail_to_install("15").status() == 204
   expect approve("{name}-b").status() == 201
 
   // A result only saves anything while its job is running, so one is left for the search to end.
