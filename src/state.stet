@@ -279,6 +279,24 @@ pub State is saved_state.Stored {
     kept_not_withdrawn = tx.keeps_rule("an issued upgrade isn't withdrawn", not_withdrawn)
     proved require kept_not_withdrawn
 
+    approval_stands = phones.all_changes(before.phones, (name, _, _) => {
+      earlier = before.phones.get(name) else return true
+      later = phones.get(name) else return true
+      upgrade = earlier.upgrade else return true
+      is_new_failure = later.failed_upgrade == upgrade.to
+        and (upgrade.is_issued or earlier.failed_upgrade != upgrade.to)
+      later.upgrade?.to == upgrade.to
+        or access.is_manager(tx)
+        or later.specs.version >= upgrade.to
+        or is_new_failure
+    })
+
+    kept_approval_stands = tx.keeps_rule(
+      "an approval stands until it's withdrawn, installed or newly failed",
+      approval_stands,
+    )
+    proved require kept_approval_stands
+
     only_approved = phones.all_changes(before.phones, (name, was, _) => {
       upgrade = phones.get(name)?.upgrade else return true
       was?.upgrade?.to == upgrade.to or access.is_manager(tx)

@@ -183,6 +183,27 @@ test "an issued upgrade isn't withdrawn" {
   expect is_allowed(before: issued, state => state.phones.remove("a"))
 }
 
+test "an approval stands until it's withdrawn, installed or newly failed" {
+  (has_failed_before, is_issued) = (each(true, false), each(true, false))
+  failed = Phone { ..phone("pixel", 14), failed_upgrade: Version { major: 15 } }
+  unapproved = if has_failed_before { failed } else { phone("pixel", 14) }
+  upgrade = Upgrade { to: Version { major: 15 }, approved_by: "mia", is_issued }
+  var lab = small_lab()
+  lab.phones.put("a", Phone { ..unapproved, upgrade })
+
+  role = access.developer_role
+  expect is_allowed(before: lab, state => state.phones.put("a", unapproved)) == not is_issued
+  expect not is_allowed(
+    role,
+    each("dev", "phone:a"),
+    lab,
+    state => state.phones.put("a", phone("pixel", 14)),
+  )
+  expect is_allowed(role, "phone:a", lab, state => state.phones.put("a", phone("pixel", 15)))
+  expect is_allowed(role, "phone:a", lab, state => state.phones.put("a", failed))
+    == (is_issued or not has_failed_before)
+}
+
 test "losses look at the last 10,000 jobs to pass or fail" {
   set_time_limit(120s)
   var state = State {}
