@@ -67,7 +67,8 @@ None.
   whose upgrade is safe takes no new job, so that it can charge and cool.
 - If a phone that has been told to upgrade claims again at its old version, the order is taken as
   missed. If it reports a failure, the upgrade is dropped, and the last version to fail on a phone
-  isn't proposed for it.
+  isn't proposed for it. Reporting that failure again changes nothing, unless the phone has been told
+  to try again and hasn't claimed since.
 - Demand has piled up at three waiting jobs. An upgrade is worthwhile if it gains more jobs than the
   jobs of the last 30 days that the lab could no longer run.
 - An upgrade gains the jobs that its phone could then run, and that no phone could run now or is on

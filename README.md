@@ -76,6 +76,8 @@ request that panics or that the disk fails.
   protected.
 - Only a phone reports for itself. Its version never goes down, and its hardware never changes.
 - An issued upgrade isn't withdrawn. Only the phone itself, or retiring it, can end one.
+- An approval stands until a manager withdraws it, or the phone is retired, reaches that version or
+  reports a new failure.
 - A job stays as it was submitted, and leaves the queue only for the history. It's kept there
   unchanged for 30 days.
 - A phone that's retired, or that changes version, doesn't keep its job.

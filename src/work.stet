@@ -150,7 +150,10 @@ pub fn next_order(edit state: State, name: Str, now: Moment) -> Order {
 
 // Drops the phone's upgrade, which then needs a new approval.
 pub fn record_failed_upgrade(edit state: State, name: Str, version: Version) {
-  claim if (old state).phones.row(name) is some(was) and was.upgrade?.to == version {
+  claim if (old state).phones.row(name) is some(was)
+      and was.upgrade is some(next)
+      and next.to == version
+      and (next.is_issued or was.failed_upgrade != version) {
     succeeds
       and state.phones.row(name) == Phone { ..was, upgrade: none, failed_upgrade: version }
       and state.phones.differs_only_at((old state).phones, name)
@@ -159,11 +162,16 @@ pub fn record_failed_upgrade(edit state: State, name: Str, version: Version) {
   }
 
   phone = state.phone(name)
-  if phone.upgrade?.to == version {
-    state.phones.put(name, Phone { ..phone, upgrade: none, failed_upgrade: version })
-  } else if phone.failed_upgrade != version {
+  is_told = phone.is_upgrading() and phone.planned_version() == version
+
+  // A failure that's on record is only being repeated, unless the phone has been told to try again.
+  if phone.failed_upgrade == version and not is_told { return }
+
+  if phone.upgrade?.to != version {
     fail error.conflict("This phone has no upgrade to that version.", code: "no_such_upgrade")
   }
+
+  state.phones.put(name, Phone { ..phone, upgrade: none, failed_upgrade: version })
 }
 
 pub data TestResult is Json { passed: Bool, summary: Summary? = none }
