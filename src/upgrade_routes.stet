@@ -70,6 +70,11 @@ data Refusal is Json { error: Text, message: Text, obstacles: Obstacles }
 
 fn approve(manager: Manager, request: Request, name: Str, sent: Approval) -> Response {
   database.write(request, manager, (state, tx) => {
+    claim succeeds == ((old state).phones.row(name) is some(phone) and phone.upgrade is none)
+    claim if succeeds and result.status == 201 {
+      state.phones.row(name)?.upgrade?.to == sent.version
+    }
+
     claim if succeeds {
       last approvals.approve(_, phone, to, _, at) returned obstacles
         and phone == name

@@ -18,7 +18,7 @@ pub data Report is Json {
 
 // The phone is on record just as it has described itself. Its upgrade is over once it has that
 // version or a newer one.
-spec fn is_as_reported(phone: Phone, was: Phone, report: Report, now: Moment) -> Bool {
+pub spec fn is_as_reported(phone: Phone, was: Phone, report: Report, now: Moment) -> Bool {
   phone.specs == Specs { ..was.specs, version: report.version }
     and phone.reading
       == Reading { at: now, battery: report.battery, temperature: report.temperature }

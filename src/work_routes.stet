@@ -2,10 +2,11 @@
 import json { Json }
 import server/http { Request, Response }
 import server/rules
+import server/saved_state { Tx }
 import server/verbs { Verbs }
 import ./access { PhoneCaller }
 import ./orders { Order }
-import ./state { database }
+import ./state { database, State }
 import ./versions { Version }
 import ./work { Report, TestResult }
 
@@ -23,16 +24,29 @@ fn always_afresh(caller: PhoneCaller) -> rules.Actor<Text> {
   rules.caller(caller).ignore_idempotency_key()
 }
 
+// The caller is a registered phone, and doesn't say that it has gone back to an older version.
+spec fn is_acceptable(sent: Report, state: State, tx: Tx) -> Bool {
+  any name: Text {
+    access.is_phone(tx, name)
+      and state.phones.row(name) is some(was)
+      and was.specs.version <= sent.version
+  }
+}
+
 // The job that the phone still holds. If it's running any other, it should stop.
 data Held is Json { job: Text? }
 
 fn report(caller: PhoneCaller, request: Request, sent: Report) -> Response {
   database.write(request, always_afresh(caller), (state, tx) => {
+    claim succeeds == is_acceptable(sent, old state, old tx)
     claim if succeeds {
       last work.record_report(_, phone, recorded, at) returned _
         and access.is_phone(tx, phone)
         and recorded == sent
         and at == tx.now
+        and (old state).phones.row(phone) is some(was)
+        and state.phones.row(phone) is some(saved)
+        and work.is_as_reported(saved, was, sent, tx.now)
     }
 
     name = access.phone_name(tx)
@@ -64,6 +78,7 @@ fn view(order: Order) -> OrderView {
 // The report is part of the claim, so that work is matched to the phone as it is now.
 fn claim_work(caller: PhoneCaller, request: Request, sent: Report) -> Response {
   database.write(request, always_afresh(caller), (state, tx) => {
+    claim succeeds == is_acceptable(sent, old state, old tx)
     claim before work.next_order(_, asking, at) {
       access.is_phone(old tx, asking)
         and at == old tx.now
@@ -72,6 +87,16 @@ fn claim_work(caller: PhoneCaller, request: Request, sent: Report) -> Response {
 
     claim if succeeds {
       last work.next_order returned order and identical(result, http.json_of(200, view(order)))
+    }
+
+    // What the phone is told is on record.
+    claim if succeeds {
+      last work.next_order(_, asking, _) returned order and match order {
+        :run_job(id, job) => state.jobs.row(id) == job and state.holds(asking, id)
+        :upgrade(to) =>
+          state.phones.row(asking)?.upgrade is some(next) and next.to == to and next.is_issued
+        :wait => true
+      }
     }
 
     name = access.phone_name(tx)
