@@ -80,6 +80,7 @@ request that panics or that the disk fails.
   reports a new failure.
 - A job stays as it was submitted, and leaves the queue only for the history. It's kept there
   unchanged for 30 days.
+- Only the phone that holds a job gives its result, and only its owner or a manager cancels it.
 - A phone that's retired, or that changes version, doesn't keep its job.
 
 **Proved of a phone's requests:**
@@ -98,8 +99,8 @@ request that panics or that the disk fails.
   that could run it doesn't pass over it. That phone may be busy, or may take another job first.
   **For the job's first five minutes, it may also be one that's resting for an upgrade, so every
   phone may be told to `wait`.** Nothing bounds how long a job waits.
-- What a result, a failed upgrade and a timeout record, and that only a job's phone can give its
-  result. That their routes and the timer pass on the right values is only tested.
+- What a result, a failed upgrade and a timeout record. That their routes and the timer pass on the
+  right values is only tested.
 
 **Proved of people's requests:**
 - Within the limits on sizes, a valid job is queued with the conditions that were sent, and a new
@@ -122,7 +123,7 @@ request that panics or that the disk fails.
 **Only checked on every change:** the limits on sizes, and that a phone holds one job at a time.
 
 **Only tested:**
-- Sign-in, and so who counts as a manager or as a phone, and who may read or cancel what.
+- Sign-in, and so who counts as a manager or as a phone, and who may read what.
 - That a key is shown once, and is neither saved nor logged. Only src/state.stet can read its hash.
 - Reading versions and other JSON, the rest of what replies show, and that the routes for jobs,
   what-ifs and proposals show what the proved functions return.

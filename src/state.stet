@@ -375,6 +375,23 @@ pub State is saved_state.Stored {
       tx.keeps_rule("a job stays as submitted, and leaves only for the history", none_lost)
     proved require kept_none_lost
 
+    rightly_ended = history.all_changes(before.history, (id, _, _) => {
+      ended = history.get(id) else return true
+      if before.history.has(id) { return true }
+      job = before.jobs.get(id) else return false
+      match ended.outcome {
+        :passed | :failed => job.run is some(run) and access.is_phone(tx, run.phone)
+        :canceled => job.owner == tx.user_id or access.is_manager(tx)
+        :timed_out => job.timeouts >= 2
+      }
+    })
+
+    kept_rightly_ended = tx.keeps_rule(
+      "a job is only ended by its phone, its owner, a manager or a third timeout",
+      rightly_ended,
+    )
+    proved require kept_rightly_ended
+
     remembered = history.all_old_rows(before.history, ended => tx.now - ended.ended_at >= 24h * 30)
     kept_remembered = tx.keeps_rule("an ended job is kept unchanged for 30 days", remembered)
     proved require kept_remembered

@@ -104,6 +104,24 @@ test "a job starts only on a phone that meets its conditions" {
   expect not is_allowed(state => state.jobs.put("j", running_on("nobody", job())))
 }
 
+test "a job is only ended by its phone, its owner, a manager or a third timeout" {
+  (by, outcome, timeouts) =
+    (each("mia", "dev", "dot", "phone:a", "phone:b"), each(queue.Outcome.all), each(1, 2))
+  running = running_on("a", Job { ..job(), timeouts })
+  var busy = small_lab()
+  busy.jobs.put("j", running)
+
+  role = if by == "mia" { access.manager_role } else { access.developer_role }
+  ended = EndedJob { job: running, outcome, ended_at: now() }
+  expect is_allowed(role, by, busy, state => state.end_job("j", ended)) == match outcome {
+    :passed | :failed => by == "phone:a"
+    :canceled => by == "mia" or by == "dev"
+    :timed_out => timeouts == 2
+  }
+
+  expect not is_allowed(role, by, busy, state => state.history.put("never-queued", ended))
+}
+
 test "only a manager changes what's protected, up to 200 kinds" {
   expect not is_allowed(access.developer_role, state => state.protected.put("any", Kind {}))
   expect is_allowed(state => for i in 0..200 { state.protected.put("{i}", Kind {}) })
