@@ -1,14 +1,32 @@
 # Notes
 
 ## Open questions
-None.
+- **Should anything limit the history?** Nothing does. It's in memory, and no job leaves it for 30
+  days. One developer who submits and cancels in a loop can fill it, and then everyone's new jobs
+  and results get 507. The alternatives are a quota for each person, which could refuse a busy build
+  system, or a table on disk, which is experimental and hard to undo.
+- **May a job's version be skipped on the strength of a phone that's protected, or that has failed
+  to install it?** Taken as yes, since a manager can lift the protection or try again. If neither
+  happens, the job never runs. The alternative is to block the skip.
+- **Should a phone that rests for an upgrade count as able to run a job?** Taken as yes. So a new
+  job can wait five minutes beside an idle phone, and one that three resting phones fit loses its
+  priority on the fourth. A phone that never reaches 50% rests until its upgrade is withdrawn, even
+  if a job has no other. The alternative is to leave such phones out, and to limit the rest.
+- **Should a job's wait be bounded?** It isn't. A steady supply of narrower jobs keeps it waiting.
+  The alternative is to put a job first after some hours, even on a rare phone.
+- **Does the lab lack a version that only an offline phone has?** Taken as no. Its jobs get no clash
+  and no proposal until that phone is retired. The alternative is to stop counting it after some
+  days.
+- **Can a claim arrive after the phone's own retry of it?** Taken as no. A late one would be read as
+  a missed order, so the upgrade could be withdrawn while it's being installed. The alternative is
+  for phones to number their claims.
 
 ## Rules that must always hold
 1. My job only goes to a phone that meets all of its conditions.
 2. No upgrade takes away the last phone that could run my waiting job.
 3. No upgrade takes away the last phone of a kind that I've protected.
 4. A phone never goes back to an older version, and is only told to upgrade if a manager approved.
-   Once it has been told, nobody can withdraw that.
+   Once it has been told, nobody can withdraw that, unless it shows that it missed the order.
 5. If no phone could run my job, I'm told which of its conditions clash, and only those.
 6. My job is never lost or altered, and is kept for 30 days after it ends. No phone is given two
    jobs at once.
@@ -26,6 +44,9 @@ None.
   again.
 - Retiring a phone, or one updating by itself, can leave a job or a protected kind with no phone.
   Neither is refused, since each only records a fact.
+- A protected kind lists its phones at their recorded versions. So it shows one that has already
+  been told to upgrade, though protecting it then is too late.
+- A temperature has at most one decimal place, and a screen two. More gets 400.
 - Names, systems and models are up to 40 lower-case letters, digits and hyphens.
 
 **Jobs**
@@ -63,19 +84,19 @@ None.
 - Another phone is relied on only if it meets the job's conditions now, charge and heat included,
   and would still be of that kind after any upgrade that's approved for it. So an upgrade that
   relies on a silent, flat or overheated phone waits until that one recovers.
-- An upgrade is issued when the phone claims with at least 50% and at most 40 °C. Until then, a phone
-  whose upgrade is safe takes no new job, so that it can charge and cool.
+- An upgrade is issued when the phone claims with at least 50% and at most 40 °C. Until then, a
+  phone whose upgrade is safe takes no new job, so that it can charge and cool.
 - If a phone that has been told to upgrade claims again at its old version, the order is taken as
   missed. If it reports a failure, the upgrade is dropped, and the last version to fail on a phone
-  isn't proposed for it. Reporting that failure again changes nothing, unless the phone has been told
-  to try again and hasn't claimed since.
+  isn't proposed for it. Reporting that failure again changes nothing, unless the phone has been
+  told to try again and hasn't claimed since.
 - Demand has piled up at three waiting jobs. An upgrade is worthwhile if it gains more jobs than the
   jobs of the last 30 days that the lab could no longer run.
 - An upgrade gains the jobs that its phone could then run, and that no phone could run now or is on
   its way to running. A phone is on its way once it's told to upgrade, or while it's online with a
   safe approved upgrade.
-- An assessment's verdict is `blocked`, `too_little_demand`, `costly` or `worthwhile`. Only `blocked`
-  stops a manager. Its losses look at the last 10,000 jobs to pass or fail in 30 days.
+- An assessment's verdict is `blocked`, `too_little_demand`, `costly` or `worthwhile`. Only
+  `blocked` stops a manager. Its losses look at the last 10,000 jobs to pass or fail in 30 days.
 - `/proposals` lists up to five upgrades of online phones, including `costly` ones. Each is assessed
   as if the proposals before it were approved. Its `stalled` names any phones that are approved for
   jobs with no phone, but are held or offline. Those approvals stand until they're withdrawn.

@@ -11,7 +11,8 @@ upgrade can't be undone. NOTES.md has the exact rules and thresholds.
     MANAGER_TOKENS=mia:change-this-manager-token DEVELOPER_TOKENS=dev:change-this-developer-token tmp/main
 
 Each of those settings is a comma-separated list of `name:token`. It listens on `HOST`:`PORT`
-(127.0.0.1:8080), and keeps its data in the folder `DATA` (data/). In another shell:
+(127.0.0.1:8080), and keeps its data in the folder `DATA` (data/). That all has to fit in
+memory, where each job of the last 30 days takes up to a few KB. In another shell:
 
     as() { curl -s -w '\n' -H "Authorization: Bearer $1" "127.0.0.1:8080$2" "${@:3}"; }
     MIA=change-this-manager-token DEV=change-this-developer-token
@@ -85,7 +86,7 @@ request that panics or that the disk fails.
 
 **Proved of a phone's requests:**
 - A report is recorded as it was sent, less any offered version that isn't newer. One of an older
-  version changes nothing.
+  version changes nothing, and no other report or claim is refused.
 - A claim records its report first, and is then answered from all of the stored phones and jobs:
   1. A phone gets the job that it holds again, if it still meets the conditions.
   2. Or, if its upgrade is safe, it's told to upgrade, or to wait until it's charged and cool.
