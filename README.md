@@ -67,7 +67,7 @@ A phone claims only when it's neither testing nor installing, and reports or cla
 
 The proofs take the store, the clock and each phone's word on trust. They start once a request has
 been read and its caller is known, and stop where a reply is turned into JSON. They say nothing of a
-request that panics or that the disk fails.
+request that panics, that the disk fails or that finds the store full.
 
 **Proved of every route and background task,** and also checked on every change:
 - A job starts only on a phone that meets all of its conditions, by its recorded report.
