@@ -228,6 +228,38 @@ test "a job's owner or a manager cancels it, and it's remembered for 30 days" {
   })
 }
 
+fn cancel(id: Str, by: TestClient = developer()) {
+  expect by.post("/jobs/{id}/cancel", "").status() == 200
+}
+
+fn is_cut_off(client: TestClient) -> Bool {
+  is_refusal(client.post("/jobs", job_json()), 409, "too_many_canceled")
+}
+
+test "someone with too many canceled jobs can't submit another until those are forgotten" {
+  with_server(() => {
+    start(["MAX_CANCELED_JOBS=2"])
+    ids = List.filled_by(4, _ => submit())
+    cancel(ids[0])
+    expect developer().post("/jobs", job_json()).status() == 201
+
+    cancel(ids[1], by: manager())
+    expect is_cut_off(developer())
+    kill()
+    start([])
+    expect is_cut_off(developer()) and developer().get("/jobs").int_at("jobs.size") == 3
+    expect person("dot").post("/jobs", job_json()).status() == 201
+    cancel(ids[2])
+
+    move_clock(day * 29)
+    wait(5s)
+    expect is_cut_off(developer())
+    move_clock(day)
+    wait(5s)
+    expect developer().post("/jobs", job_json()).status() == 201
+  })
+}
+
 test "a job that no phone could run is told which conditions clash, until one could" {
   with_server(() => {
     pixel = add_phone("a", "pixel-8", "14")
