@@ -12,6 +12,7 @@ import ./access
 import ./job_routes
 import ./kind_routes
 import ./phone_routes
+import ./queue
 import ./upgrade_routes
 import ./work
 import ./work_routes
@@ -46,6 +47,7 @@ fn main() {
   host = settings.host("HOST") else "127.0.0.1"
   port = settings.port("PORT") else 8080
   people = access.people_from_settings()
+  quota = queue.quota_from_settings()
   http_config = http.Config {
     max_body: 65_536,
     staff_role: access.manager_role,
@@ -54,7 +56,7 @@ fn main() {
 
   // Check the settings first, since opening the data may upgrade it, and that can't be undone.
   http_config.validate(host)
-  with saved_state.Store = database.open() {
+  with saved_state.Store = database.open(), settings.Given = settings.give(quota) {
     cores.each(config.core_count(port), _ => {
       http.serve(
         host,

@@ -1,4 +1,5 @@
 // A job, from when it's submitted until it's forgotten.
+import settings
 import ./matching { Conditions }
 import ./versions { Version }
 
@@ -38,3 +39,13 @@ pub type Summary = Text where it.size <= 2000
 pub data EndedJob { job: Job, outcome: Outcome, ended_at: Moment, summary: Summary? = none }
 
 pub const history_length = 24h * 30
+
+// The history is in memory, and a script can submit and cancel jobs without waiting for a phone. So
+// someone who has this many canceled jobs in it may submit no more.
+pub data Quota { max_canceled_jobs: Int } where max_canceled_jobs >= 1
+
+pub fn quota_from_settings() -> Quota {
+  Quota { max_canceled_jobs: settings.int("MAX_CANCELED_JOBS", min: 1) else 10_000 }
+}
+
+pub fn max_canceled_jobs() -> Int { settings.Given<Quota>.get().max_canceled_jobs }

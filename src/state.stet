@@ -24,11 +24,12 @@ pub JobIndexes is store.Indexes<Text, Job> {
   }
 }
 
-pub data HistoryIndexes { expires: store.Due }
+pub data HistoryIndexes { expires: store.Due, owner_if_canceled: store.Index<Text> }
 
 pub HistoryIndexes is store.Indexes<Text, EndedJob> {
   fn add_keys(edit self, _id: Text, ended: EndedJob) {
     @expires.add(ended.ended_at + queue.history_length)
+    if ended.outcome is :canceled { @owner_if_canceled.add(ended.job.owner) }
   }
 }
 
@@ -105,6 +106,20 @@ pub spec fn State.has_job_back(self, before: State, phone: Str) -> Bool {
 pub fn State.end_job(edit self, id: Str, take ended: EndedJob) {
   @jobs.remove(id)
   @history.insert(id, ended)
+}
+
+// How many of this person's jobs are in the history as canceled, whoever canceled them.
+pub fn State.canceled_count(self, owner: Str) -> Int {
+  spec counted = @history.rows_with(it => it.owner_if_canceled, owner)
+  claim result == min(counted.size(), 1 << 50)
+  claim every id: Text {
+    counted.has(id)
+      == (@history.row(id) is some(ended)
+        and ended.outcome is :canceled
+        and ended.job.owner == owner)
+  }
+
+  @history.count_by(it => it.owner_if_canceled, owner)
 }
 
 // The clock may have been set back since the job came due, so this looks at the time again.
@@ -395,6 +410,15 @@ pub State is saved_state.Stored {
     remembered = history.all_old_rows(before.history, ended => tx.now - ended.ended_at >= 24h * 30)
     kept_remembered = tx.keeps_rule("an ended job is kept unchanged for 30 days", remembered)
     proved require kept_remembered
+
+    within_quota = jobs.all_changes(before.jobs, (id, _, _) => {
+      job = jobs.get(id) else return true
+      before.jobs.has(id) or after.canceled_count(job.owner) < queue.max_canceled_jobs()
+    })
+
+    kept_within_quota =
+      tx.keeps_rule("no job is accepted from someone who has too many canceled", within_quota)
+    proved require kept_within_quota
 
     tx.guard_rule(
       "the queue has at most 5,000 jobs, and 2,500 from one person",

@@ -1,9 +1,12 @@
 // These tests break each rule on purpose. The routes never do, so nothing else would notice if a
 // rule were weakened.
+import settings
 import ./phones { Upgrade }
 import ./queue { Run }
 import ./samples { between, job, now, phone, specs, upgrading }
 import ./versions { Version }
+
+with settings.Given = settings.give(queue.Quota { max_canceled_jobs: 2 })
 
 // A pixel at version 14, and a waiting job that it could run.
 fn small_lab() -> State {
@@ -92,6 +95,28 @@ test "the queue has at most 5,000 jobs, and 2,500 from one person" {
   expect not is_allowed(state => add_jobs(edit state, "dev", 2500))
   expect is_allowed(state => add_jobs(edit state, "others", 4999))
   expect not is_allowed(state => add_jobs(edit state, "others", 5000))
+}
+
+test "no job is accepted from someone who has too many canceled" {
+  (owner, outcome, count) = (each("dev", "dot"), each(queue.Outcome.all), each(1, 2, 3))
+  var lab = small_lab()
+  for i in 0..count {
+    lab.history.put("h{i}", EndedJob { ..canceled(Job { ..job(), owner }), outcome })
+  }
+
+  is_over = owner == "dev" and outcome == :canceled and count >= 2
+  expect is_allowed(before: lab, state => state.jobs.put("k", job())) == not is_over
+  expect is_allowed(before: lab, state => state.jobs.put("j", running_on("a", job())))
+  expect is_allowed(before: lab, state => state.end_job("j", canceled(job())))
+}
+
+test "whenever a job is accepted, its owner's open and canceled jobs are within the two limits" {
+  var lab = State {}
+  for i in 0..each(0, 1, 3, 2500) { lab.history.put("h{i}", canceled(job())) }
+  add_jobs(edit lab, "dev", each(0, 2499, 2500))
+  if is_allowed(before: lab, state => state.jobs.put("new", job())) {
+    expect lab.jobs.size() + 1 + lab.history.size() <= 2 + 2500
+  }
 }
 
 fn running_on(name: Str, take waiting: Job) -> Job {
