@@ -1,10 +1,6 @@
 # Notes
 
 ## Open questions
-- **Should anything limit the history?** Nothing does. It's in memory, and no job leaves it for 30
-  days. One developer who submits and cancels in a loop can fill it, and then everyone's new jobs
-  and results get 507. The alternatives are a quota for each person, which could refuse a busy build
-  system, or a table on disk, which is experimental and hard to undo.
 - **May a job's version be skipped on the strength of a phone that's protected, or that has failed
   to install it?** Taken as yes, since a manager can lift the protection or try again. If neither
   happens, the job never runs. The alternative is to block the skip.
@@ -34,6 +30,8 @@
 8. A rare phone that's too warm or too low for a job that needs it is left to recover, when other
    phones can do the other work.
 9. Phones never all pass over the same job because each is being saved.
+10. Whenever my job is accepted, my open and canceled jobs total at most `MAX_CANCELED_JOBS` plus
+    2,500.
 
 ## Other rules
 **Phones**
@@ -104,3 +102,6 @@
 **Limits**
 - 200 phones, 200 protected kinds and 5,000 open jobs, of which 2,500 may be one person's. A kind
   names up to 10 models, and a phone offers up to 20 versions.
+- A canceled job counts against its owner's `MAX_CANCELED_JOBS` until it leaves the history, whoever
+  canceled it, and even if the owner is a manager. Cancels and results are never refused for this.
+  Jobs that passed, failed or timed out don't count, and nothing limits how many of those are kept.

@@ -12,7 +12,11 @@ upgrade can't be undone. NOTES.md has the exact rules and thresholds.
 
 Each of those settings is a comma-separated list of `name:token`. It listens on `HOST`:`PORT`
 (127.0.0.1:8080), and keeps its data in the folder `DATA` (data/). That all has to fit in
-memory, where each job of the last 30 days takes up to a few KB. In another shell:
+memory, where each job of the last 30 days takes up to a few KB. So while `MAX_CANCELED_JOBS`
+(10,000) or more of a person's jobs are in the history as canceled, their `POST /jobs` gets 409
+`too_many_canceled`. Any value but a positive whole number stops the server from starting.
+
+In another shell:
 
     as() { curl -s -w '\n' -H "Authorization: Bearer $1" "127.0.0.1:8080$2" "${@:3}"; }
     MIA=change-this-manager-token DEV=change-this-developer-token
@@ -81,6 +85,7 @@ request that panics, that the disk fails or that finds the store full.
   reports a new failure.
 - A job stays as it was submitted, and leaves the queue only for the history. It's kept there
   unchanged for 30 days.
+- No job is accepted from someone who has `MAX_CANCELED_JOBS` or more canceled jobs in the history.
 - Only the phone that holds a job gives its result, and only its owner or a manager cancels it.
 - A phone that's retired, or that changes version, doesn't keep its job.
 
@@ -104,8 +109,8 @@ request that panics, that the disk fails or that finds the store full.
   right values is only tested.
 
 **Proved of people's requests:**
-- Within the limits on sizes, a valid job is queued with the conditions that were sent, and a new
-  phone or a protected kind is stored as it was sent.
+- Within the limits on sizes and on canceled jobs, a valid job is queued with the conditions that
+  were sent, and a new phone or a protected kind is stored as it was sent.
 - A waiting job is shown clashes just when no stored phone is of its kind. They're exactly the
   smallest sets of its conditions that no phone meets.
 - For a phone that has no upgrade yet, a safe approval is saved and gets 201, and an unsafe one gets
@@ -122,11 +127,12 @@ request that panics, that the disk fails or that finds the store full.
   fail to install it.**
 
 **Only checked on every change:** the limits on sizes, and that a phone holds one job at a time.
+The bound on a person's open and canceled jobs together rests on one of those, the 2,500 open jobs.
 
 **Only tested:**
 - Sign-in, and so who counts as a manager or as a phone, and who may read what.
 - That a key is shown once, and is neither saved nor logged. Only src/state.stet can read its hash.
-- Reading versions and other JSON, the rest of what replies show, and that the routes for jobs,
+- Reading settings, versions and other JSON, the rest of what replies show, and that the routes for jobs,
   what-ifs and proposals show what the proved functions return.
 - That timeouts and expiry happen on time, requests that overlap, and recovery from crashes and disk
   faults.

@@ -136,15 +136,24 @@ data NewJob is Json {
 // A job that no phone could run is queued too, since it's the demand that leads to an upgrade.
 fn submit(person: Person, request: Request, new: NewJob) -> Response {
   database.write(request, person, (state, tx) => {
-    claim succeeds and result.status == 201
-    claim any id: Text {
-      (old state).jobs.row(id) is none
-        and state.jobs.row(id) is some(job)
-        and job.test == new.test
-        and job.conditions.kind == new.needs
-        and job.conditions.min_battery == new.min_battery
-        and job.conditions.max_temperature == new.max_temperature
-        and job.run is none
+    claim last queue.max_canceled_jobs returned limit
+      and succeeds == ((old state).canceled_count((old tx).user_id) < limit)
+    claim if fails { identical(state, old state) }
+    claim if succeeds {
+      result.status == 201 and any id: Text {
+        (old state).jobs.row(id) is none
+          and state.jobs.row(id) is some(job)
+          and job.owner == tx.user_id
+          and job.test == new.test
+          and job.conditions.kind == new.needs
+          and job.conditions.min_battery == new.min_battery
+          and job.conditions.max_temperature == new.max_temperature
+          and job.run is none
+      }
+    }
+
+    if state.canceled_count(tx.user_id) >= queue.max_canceled_jobs() {
+      fail error.conflict("Too many of your jobs have been canceled.", code: "too_many_canceled")
     }
 
     NewJob { test, needs, min_battery, max_temperature, time_limit_minutes } = new

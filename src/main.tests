@@ -260,6 +260,42 @@ test "someone with too many canceled jobs can't submit another until those are f
   })
 }
 
+test "the limit on canceled jobs holds for a manager too, and a repeat still gets its first reply" {
+  with_server(() => {
+    start(["MAX_CANCELED_JOBS=1"])
+    repeating = manager().with_header("idempotency-key", "k")
+    id = repeating.post("/jobs", job_json()).text_at("id")
+    cancel(id, by: manager())
+    expect is_cut_off(manager()) and repeating.post("/jobs", job_json()).text_at("id") == id
+    expect developer().get("/jobs").int_at("jobs.size") == 0
+  })
+}
+
+test "a job that's sent along with the last cancel allowed is either queued or refused whole" {
+  with_server(() => {
+    start(["MAX_CANCELED_JOBS=1"])
+    id = submit()
+    replies = simulate(only: [], () => tasks.map_index(3, i => {
+      if i > 0 { return developer().post("/jobs", job_json()) }
+      developer().post("/jobs/{id}/cancel", "")
+    }))
+
+    refused = replies.count(reply => is_refusal(reply, 409, "too_many_canceled"))
+    queued = replies.count(reply => reply.status() == 201)
+    expect replies[0].status() == 200 and queued + refused == 2
+    expect developer().get("/jobs").int_at("jobs.size") == queued and is_cut_off(developer())
+  })
+}
+
+test "the server doesn't start unless the limit on canceled jobs is a positive whole number" {
+  with_server(() => {
+    kill()
+    since = scenarios.checkpoint()
+    start(["MAX_CANCELED_JOBS={each("0", "-1", "2.5", "many", " ")}"])
+    expect since.exit_codes() == [2] and since.was_logged("MAX_CANCELED_JOBS")
+  })
+}
+
 test "a job that no phone could run is told which conditions clash, until one could" {
   with_server(() => {
     pixel = add_phone("a", "pixel-8", "14")
@@ -381,6 +417,32 @@ test "a job that overruns goes back in the queue, and is given up the third time
       wait(10s)
       expect status_of(id) == afterward and phone.finish(id).status() == 409
     }
+  })
+}
+
+test "jobs that passed, failed or timed out don't count as canceled, and no result is refused" {
+  with_server(() => {
+    start(["MAX_CANCELED_JOBS=2"])
+    phone = add_phone("a")
+    for passed in [true, true, false, false] {
+      id = submit()
+      expect phone.ask() == id and phone.finish(id, passed).status() == 204
+    }
+
+    for _ in 0..2 {
+      id = developer().post("/jobs", `{"test":"t","time_limit_minutes":1}`).text_at("id")
+      for _ in 0..3 {
+        expect phone.ask() == id
+        wait(65s)
+      }
+
+      expect status_of(id) == "timed_out"
+    }
+
+    ids = [submit(), submit(), submit()]
+    for id in ids[1..] { cancel(id) }
+    expect is_cut_off(developer())
+    expect phone.ask() == ids[0] and phone.finish(ids[0]).status() == 204
   })
 }
 

@@ -45,6 +45,11 @@ pub const history_length = 24h * 30
 pub data Quota { max_canceled_jobs: Int } where max_canceled_jobs >= 1
 
 pub fn quota_from_settings() -> Quota {
+  // `settings` would take an empty value as unset.
+  if Env.get("MAX_CANCELED_JOBS") is some(given) and given.is_empty() {
+    fail settings.invalid("MAX_CANCELED_JOBS", "must be a positive whole number")
+  }
+
   Quota { max_canceled_jobs: settings.int("MAX_CANCELED_JOBS", min: 1) else 10_000 }
 }
 
