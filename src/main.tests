@@ -738,6 +738,42 @@ test "a failure that's reported twice doesn't drop an approval that came in betw
   })
 }
 
+const only_15 = `{"min_version":"15","max_version":"15"}`
+
+fn strands(reply: Reply, id: Str) -> Bool {
+  is_refusal(reply, 409, "upgrade_blocked")
+    and reply.json_at("obstacles.stranded_jobs") == "[\"{id}\"]"
+    and reply.json_at("obstacles.protected_kinds") == "[]"
+}
+
+test "a job's version isn't skipped on the strength of a phone that's protected from it" {
+  with_server(() => {
+    (pixel, _) = (add_phone("a", "pixel"), add_phone("b", "moto"))
+    old_moto = `{"models":["moto"],"max_version":"14"}`
+    protect("old-moto", old_moto)
+    id = submit(only_15)
+    expect strands(approve("a", "16"), id)
+    expect manager().get("/phones/a/what-if?version=16").text_at("verdict") == "blocked"
+
+    expect manager().delete("/protected-kinds/old-moto").status() == 204
+    expect approve("a", "16").status() == 201
+    protect("old-moto", old_moto)
+    expect upgrade_of("a").text_at("status") == "held" and pixel.ask() == "wait"
+  })
+}
+
+test "a job's version isn't skipped on the strength of a phone that has failed to install it" {
+  with_server(() => {
+    (_, moto) = (add_phone("a", "pixel"), add_phone("b", "moto"))
+    expect approve("b").status() == 201 and moto.ask() == "upgrade"
+    expect moto.fail_to_install("15").status() == 204
+    id = submit(only_15)
+    expect strands(approve("a", "16"), id)
+    expect approve("b").status() == 201 and strands(approve("a", "16"), id)
+    expect moto.ask() == "upgrade" and approve("a", "16").status() == 201
+  })
+}
+
 test "a manager is shown what an upgrade would gain and lose" {
   with_server(() => {
     phone = add_phone("a")
