@@ -72,13 +72,15 @@ test "at most five upgrades are proposed, those that gain most first" {
 
 // With so few models and versions, phones and jobs often overlap.
 type Major = Int where 13 <= it <= 16
-data SmallPhone { is_pixel: Bool, major: Major, is_flat: Bool, is_leaving: Bool }
+data SmallPhone { is_pixel: Bool, major: Major, is_flat: Bool, is_leaving: Bool, has_failed: Bool }
 data SmallKind { is_pixel_only: Bool, oldest: Major, is_wide: Bool }
 type Phones = List<SmallPhone> where it.size <= 8
 type Kinds = List<SmallKind> where it.size <= 6
 
 fn SmallPhone.build(self) -> Phone {
-  built = phone(if @is_pixel { "pixel" } else { "galaxy" }, @major, if @is_flat { 5 } else { 90 })
+  var built =
+    phone(if @is_pixel { "pixel" } else { "galaxy" }, @major, if @is_flat { 5 } else { 90 })
+  if @has_failed { built.failed_upgrade = built.offered[0] }
   if @is_leaving { upgrading(built, @major + 1) } else { built }
 }
 
@@ -104,7 +106,7 @@ test "the search ranks each move as a full assessment does" (
     for to in one.offered {
       move = Move { name, phone: one, to }
       Assessment { obstacles, gained_jobs, losses, .. } = worth.assess(move, lab, recent, now())
-      if one.upgrade is none and gained_jobs.size >= 3 {
+      if one.upgrade is none and one.failed_upgrade != to and gained_jobs.size >= 3 {
         expected.push((move, rank(move, obstacles.are_none(), gained_jobs.size, losses)))
       }
     }
@@ -135,7 +137,9 @@ test "something is proposed just when a safe upgrade would serve a pile that not
     waiting.map(kind => kind.build()).filter(kind => not coming.any(one => kind.includes(one)))
   could_be_served = lab.phones.any((name, one) => {
     one.upgrade is none and one.offered.any(to => {
-      is_safe_for(name, to, lab) and piles.any(kind => kind.includes(one.specs.at(to)))
+      one.failed_upgrade != to
+        and is_safe_for(name, to, lab)
+        and piles.any(kind => kind.includes(one.specs.at(to)))
     })
   })
 

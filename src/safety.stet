@@ -213,7 +213,24 @@ spec fn can_reach(phone: Phone, kind: Kind) -> Bool {
     }
 }
 
-// A safe upgrade never puts a job out of the lab's reach, even if no phone could run it yet.
+// The same, but with no offer that the phone last failed to install or is protected from.
+spec fn is_free_to_reach(phone: Phone, kind: Kind, protected: Map<Text, Kind>) -> Bool {
+  is_of_kind(phone.specs, kind)
+    or (phone.upgrade is some(next)
+      and next.is_issued
+      and is_of_kind(phone.specs.at(next.to), kind))
+    or any version in phone.offered {
+      version > phone.specs.version
+        and phone.failed_upgrade != version
+        and is_of_kind(phone.specs.at(version), kind)
+        and every _, kept in protected {
+          if is_of_kind(phone.specs, kept) { is_of_kind(phone.specs.at(version), kept) }
+        }
+    }
+}
+
+// A safe upgrade never puts a job out of the lab's reach, even if no phone could run it yet. If it
+// leaves the job to another phone, nothing that's on record stands in that one's way.
 pub proof fn jobs_stay_within_reach(move: Move, lab: Lab, now: Moment) {
   require obstacles(move, lab, now).are_none() and move.phone.upgrade?.is_issued != true
   require every _, phone in lab.phones { phone.planned_version() >= phone.specs.version }
@@ -222,7 +239,7 @@ pub proof fn jobs_stay_within_reach(move: Move, lab: Lab, now: Moment) {
     kind = job.conditions.kind
     if can_reach(move.phone, kind) {
       can_reach(Phone { ..move.phone, specs: move.phone.specs.at(move.to) }, kind)
-        or any name, other in lab.phones { name != move.name and can_reach(other, kind) }
+        or any name, other in lab.phones { name != move.name and is_free_to_reach(other, kind, lab.protected) }
     }
   }
 }
