@@ -1,9 +1,6 @@
 # Notes
 
 ## Open questions
-- **May a job's version be skipped on the strength of a phone that's protected, or that has failed
-  to install it?** Taken as yes, since a manager can lift the protection or try again. If neither
-  happens, the job never runs. The alternative is to block the skip.
 - **Should a phone that rests for an upgrade count as able to run a job?** Taken as yes. So a new
   job can wait five minutes beside an idle phone, and one that three resting phones fit loses its
   priority on the fourth. A phone that never reaches 50% rests until its upgrade is withdrawn, even
@@ -32,6 +29,8 @@
 9. Phones never all pass over the same job because each is being saved.
 10. Whenever my job is accepted, my open and canceled jobs total at most `MAX_CANCELED_JOBS` plus
     2,500.
+11. No skip of my job's version relies on a phone's offer of a version that it's protected from or
+    last failed to install.
 
 ## Other rules
 **Phones**
@@ -76,9 +75,12 @@
 - An upgrade is judged when it's approved, and again each time it's sent. If it has become unsafe,
   it's held, and the phone goes on with jobs. Running jobs count as waiting.
 - A job that no phone runs yet is stranded too if an upgrade would skip the version that it wants,
-  and no other online phone has that version or could get it. A phone could get a version that it
-  offers now or has been told to install. The manager can upgrade to that version first, or cancel
-  the job.
+  and no other online phone has that version or could get it. The manager can upgrade to that
+  version first, or cancel the job.
+- A phone could get a version that it has been told to install. It could also get one that it offers
+  now, unless that's the last version to have failed on it, or would take it out of a protected kind
+  that it's in at its recorded version, however many phones that kind has. An approval that hasn't
+  been issued doesn't lift either exception.
 - Another phone is relied on only if it meets the job's conditions now, charge and heat included,
   and would still be of that kind after any upgrade that's approved for it. So an upgrade that
   relies on a silent, flat or overheated phone waits until that one recovers.
@@ -98,6 +100,9 @@
 - `/proposals` lists up to five upgrades of online phones, including `costly` ones. Each is assessed
   as if the proposals before it were approved. Its `stalled` names any phones that are approved for
   jobs with no phone, but are held or offline. Those approvals stand until they're withdrawn.
+- Approving a phone for a version that it's protected from, or last failed to install, can hold a
+  skip that relied on its offer of an earlier one, until it's told to upgrade. A manager may do
+  that, but the two aren't proposed together.
 
 **Limits**
 - 200 phones, 200 protected kinds and 5,000 open jobs, of which 2,500 may be one person's. A kind

@@ -64,6 +64,12 @@ that can do it, and is told to `wait` if nothing else remains. The lab can't kno
 will ever reach a job's limits. So **a job with an impossible `min_battery` or `max_temperature`
 keeps its phones from ordinary work until it's canceled.**
 
+An upgrade may skip the version that a job wants only if another online phone has such a version,
+has been told to install one, or offers one. An offer doesn't count if it's the last version to have
+failed on that phone, or would take the phone out of a protected kind, however many phones that kind
+has. **This blocks some skips that would have been harmless.** The manager can upgrade a phone to
+the wanted version first.
+
 A phone claims only when it's neither testing nor installing, and reports or claims at least every
 15 minutes. Its requests are safe to repeat. People's writes take an `Idempotency-Key` header.
 
@@ -123,8 +129,9 @@ request that panics, that the disk fails or that finds the store full.
 - A job or a protected kind that's sure of a phone, whichever pending upgrades succeed or fail, is
   still sure of one once another safe upgrade is added.
 - If a phone has or offers a version that a job could run on, then after a safe upgrade some phone
-  still has or offers one, or has been told to install it. **That phone may be protected, or may
-  fail to install it.**
+  still has or offers one, or has been told to install it. If that's another phone's offer, it isn't
+  of a version that the phone is protected from or last failed to install. **The phone may still be
+  protected later, or fail when it tries.**
 
 **Only checked on every change:** the limits on sizes, and that a phone holds one job at a time.
 The bound on a person's open and canceled jobs together rests on one of those, the 2,500 open jobs.

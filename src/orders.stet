@@ -14,6 +14,7 @@ pub spec fn is_free(state: State, name: Str) -> Bool {
 }
 
 pub spec fn has_safe_upgrade(state: State, name: Text, now: Moment) -> Bool {
+  opaque
   state.phones.row(name) is some(phone)
     and phone.upgrade is some(upgrade)
     and state.is_safe(Move { name, phone, to: upgrade.to }, now)

@@ -2,7 +2,7 @@
 import json { Json }
 import ./matching { Conditions, Kind }
 import ./phones { Phone, Upgrade }
-import ./safety { Lab, Move, is_approved, is_safe }
+import ./safety { Lab, Move, Prospects, is_approved, is_safe }
 import ./versions { Version }
 import ./worth { Assessment }
 
@@ -60,19 +60,31 @@ pub fn plan(given: Lab, recent: [Kind], now: Moment) -> Plan {
     invariant identical(lab, Lab { ..given, phones: lab.phones })
     invariant follows_some(lab.phones, found.proposals, given)
     invariant every proposal in found.proposals { follows(lab.phones, proposal, given) }
+    invariant every proposal in found.proposals { not lab.phones[proposal.phone].is_upgrading() }
     invariant every proposal in found.proposals { is_safe_among(lab.phones, proposal, given, now) }
 
-    (move, _) = ranked_moves(lab, unmet, recent, now).min_by(((_, place)) => place) else break
+    options = ranked_moves(lab, unmet, recent, now)
+    move = best_move(options, found.proposals, lab, given, now) else break
     unmet.retain(kind => not kind.includes(move.phone.specs.at(move.to)))
     assessment = worth.assess(move, lab, recent, now)
     if assessment.verdict == :blocked {
       found.blocked.push(assessment)
     } else {
+      prove is_safe(move, lab, now)
+      prove given.phones.get(move.name) == move.phone
       spec before = lab
-      lab.phones[move.name].upgrade = Upgrade { to: move.to, approved_by: "" }
-      prove every earlier in found.proposals { is_safe_among(lab.phones, earlier, given, now) } by {
-        first = Move { name: earlier.phone, phone: given.phones[earlier.phone], to: earlier.to }
-        safety.stays_safe(first, move, before, lab.phones, now)
+      lab = with_approved(lab, move)
+      prove lab.phones.get(move.name) is some(moved) and is_approved(moved, move)
+      prove every name: Text {
+        name == move.name or lab.phones.get(name) == before.phones.get(name)
+      }
+
+      prove assessment.phone == move.name and assessment.to == move.to
+      prove every earlier in found.proposals { is_safe_among(lab.phones, earlier, given, now) }
+      prove follows(lab.phones, assessment, given)
+      prove every earlier in found.proposals { follows(lab.phones, earlier, given) }
+      prove is_safe_among(lab.phones, assessment, given, now) by {
+        safety.survives_its_approval(move_of(assessment, given), before, lab.phones, now)
       }
 
       found.proposals.push(assessment)
@@ -90,6 +102,91 @@ pub fn plan(given: Lab, recent: [Kind], now: Moment) -> Plan {
   found
 }
 
+fn with_approved(take lab: Lab, move: Move) -> Lab {
+  proved require lab.phones.get(move.name) == move.phone
+  claim identical(result, Lab { ..old lab, phones: result.phones })
+  claim result.phones.get(move.name) is some(moved)
+    and is_approved(moved, move)
+    and not moved.is_upgrading()
+  claim every name: Text {
+    name == move.name or result.phones.get(name) == (old lab).phones.get(name)
+  }
+
+  lab.phones[move.name].upgrade = Upgrade { to: move.to, approved_by: "" }
+  lab
+}
+
+// The best of the options that wouldn't hold an earlier proposal, which `lab` has as approved.
+//
+// One of those may skip a version because another phone offers it. If that phone were approved for
+// a later version that it's protected from, it would count for neither until it was told to
+// upgrade.
+fn best_move(
+  take options: List<(Move, Rank)>,
+  earlier: [Assessment],
+  lab: Lab,
+  given: Lab,
+  now: Moment,
+) -> Move? {
+  proved require identical(lab, Lab { ..given, phones: lab.phones })
+  proved require every (move, _) in options {
+    lab.phones.get(move.name) == move.phone and move.phone.upgrade is none
+  }
+
+  proved require every proposal in earlier {
+    follows(lab.phones, proposal, given) and is_safe_among(lab.phones, proposal, given, now)
+  }
+
+  claim if result is some(move) {
+    lab.phones.get(move.name) == move.phone and move.phone.upgrade is none
+  }
+
+  claim if result is some(move) and is_safe(move, lab, now) {
+    every proposal in earlier {
+      is_safe_among(with_approved(lab, move).phones, proposal, given, now)
+    }
+  }
+
+  prospects = lab.prospects()
+  var relied_on = Set<Text>()  // so that a phone isn't judged again for each version
+  options.sort_by(((_, place)) => place)
+  for (move, _) in options {
+    if prospects[move.name].firm_offers.has(move.to) {
+      spec after = with_approved(lab, move).phones
+      prove every proposal in earlier {
+        if is_safe(move, lab, now) { is_safe_among(after, proposal, given, now) }
+      } by {
+        if is_safe(move, lab, now) {
+          safety.stays_safe(move_of(proposal, given), move, lab, after, now)
+        }
+      }
+
+      return move
+    }
+
+    if relied_on.has(move.name) { continue }
+
+    // One that's unsafe itself will only be listed as blocked.
+    if not move.is_allowed(lab, prospects, now) { return move }
+    if are_all_allowed(earlier, with_approved(copy lab, move), given, now) { return move }
+    relied_on.add(move.name)
+  }
+
+  none
+}
+
+fn are_all_allowed(proposals: [Assessment], lab: Lab, given: Lab, now: Moment) -> Bool {
+  proved require every proposal in proposals { given.phones.has(proposal.phone) }
+  claim result == every proposal in proposals { is_safe(move_of(proposal, given), lab, now) }
+
+  prospects = lab.prospects()
+  proposals.all(proposal => move_of(proposal, given).is_allowed(lab, prospects, now))
+}
+
+fn move_of(proposal: Assessment, given: Lab) -> Move {
+  Move { name: proposal.phone, phone: given.phones[proposal.phone], to: proposal.to }
+}
+
 proof fn any_may_be_left_out(
   phones: Map<Text, Phone>,
   proposals: [Assessment],
@@ -99,11 +196,13 @@ proof fn any_may_be_left_out(
 ) {
   require follows_some(phones, proposals, given) and follows_some(lab.phones, proposals, given)
   require every proposal in proposals {
-    follows(lab.phones, proposal, given) and is_safe_among(lab.phones, proposal, given, now)
+    follows(lab.phones, proposal, given)
+      and not lab.phones[proposal.phone].is_upgrading()
+      and is_safe_among(lab.phones, proposal, given, now)
   }
 
   claim every proposal in proposals { is_safe_among(phones, proposal, given, now) } by {
-    move = Move { name: proposal.phone, phone: given.phones[proposal.phone], to: proposal.to }
+    move = move_of(proposal, given)
     safety.needs_no_other_upgrade(move, Lab { ..given, phones: lab.phones }, phones, now)
   }
 }
@@ -133,9 +232,11 @@ fn ranked_moves(lab: Lab, unmet: [Kind], recent: [Kind], now: Moment) -> List<(M
 
   if unmet.size < worth.pile { return [] }
 
-  jobs = lab.jobs.filter_map((_, job) => need_at_risk(job.conditions, lab, now))
-  protected = lab.protected.filter_map((_, kind) => need_at_risk(Conditions { kind }, lab, now))
-  past = recent.filter_map(kind => need_at_risk(Conditions { kind }, lab, now))
+  prospects = lab.prospects()
+  jobs = lab.jobs.filter_map((_, job) => need_at_risk(job.conditions, lab, prospects, now))
+  protected =
+    lab.protected.filter_map((_, kind) => need_at_risk(Conditions { kind }, lab, prospects, now))
+  past = recent.filter_map(kind => need_at_risk(Conditions { kind }, lab, prospects, now))
 
   var options = List<(Move, Rank)>()
   for name, phone in lab.phones {
@@ -143,7 +244,7 @@ fn ranked_moves(lab: Lab, unmet: [Kind], recent: [Kind], now: Moment) -> List<(M
 
     within_reach = unmet.filter(kind => kind.includes_hardware(phone.specs))
     limits = ceilings(protected, need => need.relies_on(name, phone))
-      + ceilings(jobs, need => need.relies_on(name, phone) or need.hopes_for(name))
+      + ceilings(jobs, need => need.relies_on(name, phone) or need.hopes_for(name, phone))
     missed = ceilings(past, need => need.relies_on(name, phone))
     for to in phone.offered {
       gained = within_reach.count(kind => kind.includes_version(to))
@@ -170,22 +271,22 @@ fn rank(move: Move, is_allowed: Bool, gained: Int, lost: worth.Losses) -> Rank {
 // names stops at two.
 data Need { kind: Kind, newest: Version, stand_ins: List<Text>, hopes: List<Text> }
 
-fn need_at_risk(wanted: Conditions, lab: Lab, now: Moment) -> Need? {
+fn need_at_risk(wanted: Conditions, lab: Lab, prospects: Prospects, now: Moment) -> Need? {
   kind = wanted.kind
   newest = try kind.max_version?.newest
-  stand_ins = first_two(lab, phone => safety.can_stand_in(phone, wanted, now))
+  stand_ins = first_two(lab.phones, phone => safety.can_stand_in(phone, wanted, now))
   if stand_ins.size == 2 { return none }
   Need {
     kind,
     newest,
     stand_ins,
-    hopes: first_two(lab, phone => safety.could_become(phone, kind, now)),
+    hopes: first_two(prospects, prospect => prospect.could_become(kind, now)),
   }
 }
 
-fn first_two(lab: Lab, is_wanted: fn(Phone) -> Bool) -> List<Text> {
+fn first_two<T>(phones: Map<Text, T>, is_wanted: fn(T) -> Bool) -> List<Text> {
   var names = List<Text>()
-  for name, phone in lab.phones {
+  for name, phone in phones {
     if is_wanted(phone) { names.push(name) }
     if names.size == 2 { break }
   }
@@ -197,7 +298,12 @@ fn Need.relies_on(self, name: Str, phone: Phone) -> Bool {
   @stand_ins.all(other => other == name) and @kind.includes(phone.specs)
 }
 
-fn Need.hopes_for(self, name: Str) -> Bool { @hopes.size == 1 and @hopes[0] == name }
+// The phone mustn't skip this kind if no other is a hope, even if it isn't one itself.
+fn Need.hopes_for(self, name: Str, phone: Phone) -> Bool {
+  @hopes.all(other => other == name)
+    and @kind.includes_hardware(phone.specs)
+    and phone.offered.any(version => @kind.includes_version(version))
+}
 
 fn ceilings(needs: [Need], is_wanted: fn(Need) -> Bool) -> List<Version> {
   needs.filter_map(need => if is_wanted(need) { need.newest } else { none })

@@ -45,9 +45,35 @@ test "a phone is proposed for the version that it would otherwise jump over" {
 test "two proposals don't take a protected kind's last two phones" {
   lab = lab_of([at_14(), at_14()], jobs_for(15) + jobs_for(16, 4), [between(14, 14)])
   found = plan(lab, [], now())
-  expect summary(found.proposals) == "p0 to 16 is worthwhile"
-  expect summary(found.blocked) == "p1 to 15 is blocked"
+  expect summary(found.proposals) == "p0 to 15 is worthwhile"
+  expect summary(found.blocked) == "p1 to 16 is blocked"
   expect found.blocked[0].obstacles.protected_kinds == ["k0"]
+}
+
+test "a skip is ranked as blocked even if its own phone has failed to install the wanted version" {
+  failed = Phone { ..at_14(), failed_upgrade: Version { major: 15 } }
+  newer = Phone { ..phone("pixel", 13), offered: [Version { major: 16 }] }
+  expect proposed([failed, newer], jobs_for(15, 1) + jobs_for(16)) == "p1 to 16 is worthwhile"
+}
+
+// p0 may skip 15 because p1 offers it. But p1 is protected from 15.5, so once it was approved for
+// that, it would count for neither until it had been told to upgrade.
+test "an upgrade isn't proposed if approving it would hold an earlier proposal" {
+  later = Version { major: 15, minor: 5 }
+  moto = Phone { ..phone("moto", 14), offered: [Version { major: 15 }, later] }
+  keeper = Phone { ..phone("moto", 14), offered: [] }
+  kept = Kind { models: ["moto"], max_version: Ceiling { newest: Version { major: 15 } } }
+  for_later = job(Kind { ..between(15, 15), min_version: later })
+  skipped = job(Kind { ..between(15, 15), models: ["pixel", "moto"] })
+  jobs = [skipped] + jobs_for(16, 9) + List.filled(3, for_later)
+
+  found = plan(lab_of([at_14(), moto, keeper], jobs, [kept]), [], now())
+  expect summary(found.proposals) == "p0 to 16 is worthwhile" and found.blocked.is_empty()
+
+  // Another phone is proposed in its place, though that one is the last of its model.
+  spare = Phone { ..phone("nord", 14), offered: [later] }
+  with_spare = plan(lab_of([at_14(), moto, keeper, spare], jobs, [kept]), [], now())
+  expect summary(with_spare.proposals) == "p0 to 16 is worthwhile, p3 to 15.5 is worthwhile"
 }
 
 test "a stalled approval is named, even if there's no other phone to propose" {

@@ -36,15 +36,25 @@ pub spec fn stands_in(phone: Phone, conditions: Conditions, now: Moment) -> Bool
       and not is_of_kind(phone.specs.at(next.to), conditions.kind))
 }
 
+// The phone can be counted on to get this version, if it offers it. How many other phones a
+// protected kind has makes no difference.
+pub spec fn is_firm(phone: Phone, version: Version, protected: Map<Text, Kind>) -> Bool {
+  version > phone.specs.version and phone.failed_upgrade != version and every _, kind in protected {
+    not is_of_kind(phone.specs, kind) or is_of_kind(phone.specs.at(version), kind)
+  }
+}
+
 // The phone is online, and is or could become one of this kind. An upgrade that's only approved
-// won't happen unless its version is still offered.
-pub spec fn is_a_hope(phone: Phone, kind: Kind, now: Moment) -> Bool {
+// counts for no more than the offer of its version.
+pub spec fn is_a_hope(phone: Phone, kind: Kind, protected: Map<Text, Kind>, now: Moment) -> Bool {
   planned = phone.planned_specs()
   phone.is_online(now)
     and ((is_of_kind(planned, kind)
         and (is_of_kind(phone.specs, kind) or phone.upgrade?.is_issued == true))
       or any version in phone.offered {
-        version >= planned.version and is_of_kind(phone.specs.at(version), kind)
+        version >= planned.version
+          and is_of_kind(phone.specs.at(version), kind)
+          and is_firm(phone, version, protected)
       })
 }
 
@@ -58,9 +68,10 @@ pub spec fn is_the_last(
     and every name, other in phones { name == move.name or not stands_in(other, wanted, now) }
 }
 
-spec fn is_the_last_hope(move: Move, kind: Kind, phones: Map<Text, Phone>, now: Moment) -> Bool {
-  skips(move, kind)
-    and every name, other in phones { name == move.name or not is_a_hope(other, kind, now) }
+spec fn is_the_last_hope(move: Move, kind: Kind, lab: Lab, now: Moment) -> Bool {
+  skips(move, kind) and every name, other in lab.phones {
+    name == move.name or not is_a_hope(other, kind, lab.protected, now)
+  }
 }
 
 pub spec fn is_safe(move: Move, lab: Lab, now: Moment) -> Bool {
@@ -68,7 +79,7 @@ pub spec fn is_safe(move: Move, lab: Lab, now: Moment) -> Bool {
     and move.phone.offered.has(move.to)
     and every _, job in lab.jobs {
       not is_the_last(move, job.conditions, lab.phones, now)
-        and not is_the_last_hope(move, job.conditions.kind, lab.phones, now)
+        and not is_the_last_hope(move, job.conditions.kind, lab, now)
     }
     and every _, kind in lab.protected {
       not is_the_last(move, Conditions { kind }, lab.phones, now)
@@ -83,16 +94,61 @@ pub fn can_stand_in(phone: Phone, wanted: Conditions, now: Moment) -> Bool {
   wanted.are_met_by(phone, now) and wanted.kind.includes_version(phone.planned_version())
 }
 
-pub fn could_become(phone: Phone, kind: Kind, now: Moment) -> Bool {
-  claim result == is_a_hope(phone, kind, now)
+// A phone, and the versions that it can be counted on to get. Those are worked out beforehand,
+// since going through the protected kinds for each job and each phone would be too slow.
+pub type Prospect { phone: Phone, pub readonly firm_offers: List<Version> }
+pub type Prospects = Map<Text, Prospect>
 
-  planned = phone.planned_version()
+spec fn Prospect.describes(self, phone: Phone, protected: Map<Text, Kind>) -> Bool {
+  @phone == phone and every version: Version {
+    @firm_offers.has(version) == (phone.offered.has(version) and is_firm(phone, version, protected))
+  }
+}
+
+pub spec fn Lab.has_prospects(self, prospects: Prospects) -> Bool {
+  every name, phone in @phones {
+    prospects.get(name) is some(prospect) and prospect.describes(phone, @protected)
+  } and every name, _ in prospects { @phones.has(name) }
+}
+
+fn Prospect.new(phone: Phone, protected: Map<Text, Kind>) -> Prospect {
+  claim result.describes(phone, protected)
+
+  ceilings = protected.filter_map((_, kind) => if kind.includes(phone.specs) {
+    kind.max_version?.newest
+  } else {
+    none
+  })
+
+  firm_offers = phone.offered.filter(version => {
+    version > phone.specs.version
+      and phone.failed_upgrade != version
+      and ceilings.all(newest => version <= newest)
+  })
+
+  Prospect { phone, firm_offers }
+}
+
+pub fn Lab.prospects(self) -> Prospects {
+  claim @has_prospects(result)
+
+  var prospects = Prospects()
+  for name, phone in @phones { prospects[name] = Prospect(phone, @protected) }
+  prospects
+}
+
+pub fn Prospect.could_become(self, kind: Kind, now: Moment) -> Bool {
+  claim every protected: Map<Text, Kind> {
+    if @describes(@phone, protected) { result == is_a_hope(@phone, kind, protected, now) }
+  }
+
+  planned = @phone.planned_version()
   needs_no_offer = kind.includes_version(planned)
-    and (kind.includes_version(phone.specs.version) or phone.is_upgrading())
-  phone.is_online(now)
-    and kind.includes_hardware(phone.specs)
+    and (kind.includes_version(@phone.specs.version) or @phone.is_upgrading())
+  @phone.is_online(now)
+    and kind.includes_hardware(@phone.specs)
     and (needs_no_offer
-      or phone.offered.any(version => kind.includes_version(version) and version >= planned))
+      or @firm_offers.any(version => kind.includes_version(version) and version >= planned))
 }
 
 // Whether the move takes away the only phone that can be relied on to meet these conditions.
@@ -104,32 +160,38 @@ pub fn Move.takes_last(self, wanted: Conditions, phones: Map<Text, Phone>, now: 
     and not phones.any((name, other) => can_stand_in(other, wanted, now) and name != @name)
 }
 
-fn Move.skips_last_hope(self, kind: Kind, phones: Map<Text, Phone>, now: Moment) -> Bool {
-  claim result == is_the_last_hope(self, kind, phones, now)
+fn Move.skips_last_hope(self, kind: Kind, prospects: Prospects, now: Moment) -> Bool {
+  claim every lab: Lab {
+    if lab.has_prospects(prospects) { result == is_the_last_hope(self, kind, lab, now) }
+  }
 
   current = @phone.specs.version
   not kind.includes_version(@to)
     and not kind.includes_version(current)
     and kind.includes_hardware(@phone.specs)
     and @phone.offered.any(version => kind.includes_version(version) and current < version < @to)
-    and not phones.any((name, other) => could_become(other, kind, now) and name != @name)
+    and not prospects.any((name, other) => other.could_become(kind, now) and name != @name)
 }
 
-fn Move.strands(self, wanted: Conditions, phones: Map<Text, Phone>, now: Moment) -> Bool {
-  claim result
-    == (is_the_last(self, wanted, phones, now) or is_the_last_hope(self, wanted.kind, phones, now))
+fn Move.strands(self, wanted: Conditions, lab: Lab, prospects: Prospects, now: Moment) -> Bool {
+  claim if lab.has_prospects(prospects) {
+    result
+      == (is_the_last(self, wanted, lab.phones, now)
+        or is_the_last_hope(self, wanted.kind, lab, now))
+  }
 
-  @takes_last(wanted, phones, now) or @skips_last_hope(wanted.kind, phones, now)
+  @takes_last(wanted, lab.phones, now) or @skips_last_hope(wanted.kind, prospects, now)
 }
 
 // Unlike `obstacles`, this stops at the first.
-pub fn Move.is_allowed(self, lab: Lab, now: Moment) -> Bool {
+pub fn Move.is_allowed(self, lab: Lab, prospects: Prospects, now: Moment) -> Bool {
+  proved require lab.has_prospects(prospects)
   claim result == is_safe(self, lab, now)
 
   @to > @phone.specs.version
     and @phone.offered.has(@to)
     and not lab.protected.any((_, kind) => @takes_last(Conditions { kind }, lab.phones, now))
-    and not lab.jobs.any((_, job) => @strands(job.conditions, lab.phones, now))
+    and not lab.jobs.any((_, job) => @strands(job.conditions, lab, prospects, now))
 }
 
 // What forbids an upgrade.
@@ -151,7 +213,7 @@ pub fn obstacles(move: Move, lab: Lab, now: Moment) -> Obstacles {
     result.stranded_jobs.has(id)
       == (lab.jobs.get(id) is some(job)
         and (is_the_last(move, job.conditions, lab.phones, now)
-          or is_the_last_hope(move, job.conditions.kind, lab.phones, now)))
+          or is_the_last_hope(move, job.conditions.kind, lab, now)))
   }
 
   claim every name: Text {
@@ -162,7 +224,8 @@ pub fn obstacles(move: Move, lab: Lab, now: Moment) -> Obstacles {
 
   claim result.are_none() == is_safe(move, lab, now)
 
-  stranded = lab.jobs.filter((_, job) => move.strands(job.conditions, lab.phones, now))
+  prospects = lab.prospects()
+  stranded = lab.jobs.filter((_, job) => move.strands(job.conditions, lab, prospects, now))
   lost = lab.protected.filter((_, kind) => move.takes_last(Conditions { kind }, lab.phones, now))
   Obstacles {
     is_not_offered: move.to <= move.phone.specs.version or not move.phone.offered.has(move.to),
@@ -239,7 +302,9 @@ pub proof fn jobs_stay_within_reach(move: Move, lab: Lab, now: Moment) {
     kind = job.conditions.kind
     if can_reach(move.phone, kind) {
       can_reach(Phone { ..move.phone, specs: move.phone.specs.at(move.to) }, kind)
-        or any name, other in lab.phones { name != move.name and is_free_to_reach(other, kind, lab.protected) }
+        or any name, other in lab.phones {
+          name != move.name and is_free_to_reach(other, kind, lab.protected)
+        }
     }
   }
 }
@@ -249,7 +314,18 @@ pub spec fn is_approved(moved: Phone, move: Move) -> Bool {
   moved == Phone { ..move.phone, upgrade: moved.upgrade } and moved.upgrade?.to == move.to
 }
 
-// An approved upgrade that's safe isn't made unsafe by approving another safe one.
+// An upgrade is judged by the other phones, so its own approval makes no difference.
+pub proof fn survives_its_approval(move: Move, before: Lab, after: Map<Text, Phone>, now: Moment) {
+  require is_safe(move, before, now)
+  require every name: Text {
+    name == move.name or after.get(name) == before.phones.get(name)
+  }
+
+  claim is_safe(move, Lab { ..before, phones: after }, now)
+}
+
+// An approved upgrade that's safe isn't made unsafe by approving another safe one, so long as that
+// is to a version that its phone can be counted on to get.
 pub proof fn stays_safe(
   first: Move,
   second: Move,
@@ -260,6 +336,7 @@ pub proof fn stays_safe(
   require before.phones.get(first.name) is some(moved) and is_approved(moved, first)
   require before.phones.get(second.name) == second.phone and second.phone.upgrade is none
   require is_safe(first, before, now) and is_safe(second, before, now)
+  require is_firm(second.phone, second.to, before.protected)
   require after.get(second.name) is some(moved) and is_approved(moved, second)
   require every name: Text {
     name == second.name or after.get(name) == before.phones.get(name)
@@ -268,7 +345,7 @@ pub proof fn stays_safe(
   claim is_safe(first, Lab { ..before, phones: after }, now)
 }
 
-// Nor is it made unsafe by leaving other upgrades unapproved.
+// Nor is it made unsafe by issuing other approved upgrades, or by leaving them unapproved.
 pub proof fn needs_no_other_upgrade(move: Move, lab: Lab, fewer: Map<Text, Phone>, now: Moment) {
   require is_safe(move, lab, now)
   require every name, phone in lab.phones {
@@ -276,6 +353,7 @@ pub proof fn needs_no_other_upgrade(move: Move, lab: Lab, fewer: Map<Text, Phone
       and other == Phone { ..phone, upgrade: other.upgrade }
       and (other.upgrade == phone.upgrade
         or (phone.upgrade is some(next)
+          and not next.is_issued
           and (other.upgrade is none or other.upgrade?.to == next.to)
           and next.to > phone.specs.version
           and phone.offered.has(next.to)))

@@ -62,3 +62,32 @@ test "a phone that no longer offers its approved version counts only once it's t
   other = Phone { ..at_14(), offered: [], upgrade }
   expect against(16, [at_14(), other], [job(between(15, 15))]).are_none() == is_issued
 }
+
+test "another phone's offer doesn't count if it last failed, or would leave a protected kind" {
+  (jobs, moto) = ([job(between(15, 15))], phone("moto", 14))
+  failed = each(15, 16)
+  with_failure = Phone { ..moto, failed_upgrade: Version { major: failed } }
+  expect against(16, [at_14(), with_failure], jobs).are_none() == (failed == 16)
+
+  // The kind has plenty of phones, and only stops one that's in it now and wouldn't be at 15.
+  (kind, is_left) = each((between(14, 14), true), (between(14, 15), false), (between(9, 13), false))
+  found = against(16, [at_14(), moto, moto, moto], jobs, [kind])
+  expect found.stranded_jobs.is_empty() == not is_left and found.protected_kinds.is_empty()
+}
+
+test "a phone that's protected, or has failed, counts if it offers another version that would do" {
+  other = Phone { ..phone("moto", 13), failed_upgrade: Version { major: each(14, 15) } }
+  first = Phone { ..phone("pixel", 13), offered: other.offered + [Version { major: 16 }] }
+  jobs = [job(between(14, 15))]
+  expect against(16, [first, other], jobs).are_none()
+  expect against(16, [first, other], jobs, [Kind { ..between(9, 14), models: ["moto"] }]).are_none()
+    == (other.failed_upgrade == Version { major: 15 })
+}
+
+test "a phone that has the version, or has been told to install it, counts whatever is protected" {
+  upgrade = phones.Upgrade { to: Version { major: 15 }, approved_by: "mia", is_issued: true }
+  told = Phone { ..phone("moto", 14), upgrade, failed_upgrade: upgrade.to }
+  other = each(told, Phone { ..phone("moto", 15), failed_upgrade: upgrade.to })
+  kinds = [Kind { ..between(14, 14), models: ["moto"] }, between(15, 15)]
+  expect against(16, [at_14(), other], [job(between(15, 15))], kinds).are_none()
+}

@@ -154,7 +154,9 @@ spec fn State.has_stand_in(self, besides: Str, wanted: Conditions, now: Moment) 
 
 spec fn State.has_hope(self, besides: Str, kind: Kind, now: Moment) -> Bool {
   any name: Text {
-    name != besides and @phones.row(name) is some(other) and is_a_hope(other, kind, now)
+    name != besides
+      and @phones.row(name) is some(other)
+      and is_a_hope(other, kind, @protected.all().to_map(), now)
   }
 }
 

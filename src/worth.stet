@@ -111,6 +111,7 @@ pub fn unmet_jobs(lab: Lab, now: Moment) -> Map<Text, Job> {
     )
   })
 
+  prospects = lab.prospects()
   for name, phone in lab.phones {
     invariant every id, job in unmet {
       kind = job.conditions.kind
@@ -130,7 +131,7 @@ pub fn unmet_jobs(lab: Lab, now: Moment) -> Map<Text, Job> {
     // Judging an upgrade is slow in a large lab, so it's only done for one that matters.
     if not unmet.any((_, job) => job.conditions.kind.includes(planned)) { continue }
     move = Move { name, phone, to: upgrade.to }
-    if upgrade.is_issued or (phone.is_online(now) and move.is_allowed(lab, now)) {
+    if upgrade.is_issued or (phone.is_online(now) and move.is_allowed(lab, prospects, now)) {
       unmet.retain((_, job) => not job.conditions.kind.includes(planned))
     }
   }
