@@ -642,16 +642,31 @@ test "an approved upgrade is issued once the phone is free, charged and cool" {
   })
 }
 
-test "a new job may be left to phones that rest for an upgrade, but only for five minutes" {
+// Registers a phone that's approved for 15, and too low to install it.
+fn add_resting_phone(name: Str, model: Str = "pixel") -> Handset {
+  phone = add_phone(name, model)
+  expect phone.report(battery: 30).status() == 200 and approve(name).status() == 201
+  phone
+}
+
+test "a job's only working phone takes it first, however many resting phones fit it" {
+  with_server(() => {
+    for i in 0..3 {
+      _ = (add_phone("moto-{i}", "moto"), add_resting_phone("resting-{i}"))
+    }
+
+    working = add_phone("working", "pixel")
+    for _ in 0..100 { _ = submit() }
+    for_pixel = submit(`{"models":["pixel"]}`)
+    expect working.ask() == for_pixel
+  })
+}
+
+test "a new job isn't left to phones that rest for an upgrade" {
   with_server(() => {
     idle = add_phone("idle", "moto")
-    resting = ["a", "b"].map(name => add_phone(name))
-    expect approve("a").status() == 201 and approve("b").status() == 201
+    resting = ["a", "b"].map(name => add_resting_phone(name))
     id = submit()
-    expect resting.all(phone => phone.ask(battery: 30) == "wait") and idle.ask() == "wait"
-    wait(299s)
-    expect idle.ask() == "wait"
-    wait(1s)
     expect resting.all(phone => phone.ask(battery: 30) == "wait") and idle.ask() == id
   })
 }
