@@ -66,9 +66,9 @@ pub fn due(state: State, name: Text, phone: Phone, now: Moment) -> Order {
 
 // ## The harm that must not happen
 
-// Say that a phone with no safe upgrade could run a waiting job. Then some phone that could run it
-// doesn't pass over it, and is told to run a job, which is its own if it's busy. But for the job's
-// first five minutes, that phone may be one that has a safe upgrade, and so takes no new job.
+// Say that a phone with no safe upgrade could run a waiting job. Then some such phone doesn't pass
+// over it, and is told to run a job, which is its own if it's busy. So a job is never left to a
+// phone that's resting.
 pub proof fn some_phone_goes_to_work(state: State, id: Text, job: Job, able: Text, now: Moment) {
   require state.jobs.row(id) == job and job.run is none
   require state.phones.row(able) is some(phone)
@@ -80,21 +80,18 @@ pub proof fn some_phone_goes_to_work(state: State, id: Text, job: Job, able: Tex
   claim any name: Text {
     state.phones.row(name) is some(phone)
       and dispatch.is_on_offer(phone, job, state.fleet(), state.open_jobs(), now)
-      and if has_safe_upgrade(state, name, now) {
-        0s <= now - job.submitted_at < 5m
-      } else {
-        if due(state, name, phone, now) returns order { order is :run_job(_, _) }
-      }
+      and not has_safe_upgrade(state, name, now)
+      and if due(state, name, phone, now) returns order { order is :run_job(_, _) }
   }
 
   (fleet, jobs) = (state.fleet(), state.open_jobs())
   dispatch.some_phone_is_willing(id, fleet, jobs, now)
 
-  // After five minutes, `able` only passes over the job for a spare phone, which has no upgrade.
+  // `able` only passes over the job for a phone that has no upgrade.
   prove any name: Text {
     state.phones.row(name) is some(phone)
       and dispatch.is_on_offer(phone, job, fleet, jobs, now)
-      and (0s <= now - job.submitted_at < 5m or name == able or phone.upgrade is none)
+      and (name == able or phone.upgrade is none)
   }
 }
 

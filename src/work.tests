@@ -51,7 +51,7 @@ fn SmallJob.build(self, age: Duration) -> Job {
 fn stored(phones: Phones, jobs: Jobs, age: Duration) -> State {
   var state = State.empty()
   state.jobs.put("smoke", job(age: age))
-  for i, small in jobs { state.jobs.put("j{i}", small.build(age)) }
+  for i, small in jobs { state.jobs.put("j{i}", small.build(age + 1s * i)) }
   for i, small in phones {
     built = small.build()
     state.phones.put("p{i}", built)
@@ -65,8 +65,8 @@ fn stored(phones: Phones, jobs: Jobs, age: Duration) -> State {
   state
 }
 
-// The waiting jobs that the phone may be given, once they've waited five minutes. This is
-// NOTES.md's rule, as plainly as it can be put.
+// The waiting jobs that the phone may be given. This is NOTES.md's rule, as plainly as it can be
+// put.
 fn open_to(name: Str, state: State) -> List<Text> {
   claimer = state.phone(name)
   waiting = state.jobs.all().to_map().filter((_, one) => one.run is none)
@@ -84,11 +84,35 @@ fn open_to(name: Str, state: State) -> List<Text> {
   spare = counted.filter(one => not needed.has(one) and one.upgrade is none)
   waiting
     .filter((_, one) => {
+      has_spare = spare.any(other => one.conditions.are_met_by(other, now()))
+      is_left = now() - one.submitted_at < 5m and counted.any(other => {
+        one.conditions.are_met_by(other, now())
+          and other.upgrade is none
+          and not (needed.has(other) and has_spare)
+          and identical_to(other, counted) > identical_to(claimer, counted)
+      })
+
       one.conditions.are_met_by(claimer, now())
-        and not (needed.has(claimer)
-          and spare.any(other => one.conditions.are_met_by(other, now())))
+        and not (needed.has(claimer) and has_spare)
+        and not is_left
     })
     .keys()
+}
+
+fn identical_to(one: Phone, counted: [Phone]) -> Int {
+  min(4, counted.count(other => other.specs == one.specs and other.is_online(now())))
+}
+
+// Of these jobs, the one that NOTES.md says the phone takes.
+fn first_choice(name: Str, ids: [Text], state: State) -> Text? {
+  (by_name, jobs) = (state.phones.all().to_map(), state.open_jobs())
+  ids.min_by(id => {
+    others =
+      by_name.filter((key, one) => key != name and jobs[id].conditions.are_met_by(one, now()))
+    working = 1 + others.count((_, one) => one.upgrade is none)
+    not_told = 1 + others.count((_, one) => not one.is_upgrading())
+    (min(working, 4), min(not_told, 4), jobs[id].submitted_at)
+  })
 }
 
 fn has_safe_upgrade(name: Str, state: State) -> Bool {
@@ -97,18 +121,19 @@ fn has_safe_upgrade(name: Str, state: State) -> Bool {
     and state.obstacles(Move { name, phone: one, to: upgrade.to }, now()).are_none()
 }
 
-test "a free phone rests just when it's needed and others can do its work" (
+test "a free phone takes the narrowest job that it doesn't leave to others, or else waits" (
   phones: Phones,
   jobs: Jobs,
 ) {
+  age = each(0s, 5m)
   for i, small in phones {
-    var state = stored(phones, jobs, age: 5m)
+    var state = stored(phones, jobs, age)
     name = "p{i}"
     if small.is_busy or has_safe_upgrade(name, state) { continue }
-    allowed = open_to(name, state)
+    expected = first_choice(name, open_to(name, state), state)
     match next_order(edit state, name, now()) {
-      :run_job(id, _) => expect allowed.has(id)
-      :wait => expect allowed == []
+      :run_job(id, _) => expect expected == id
+      :wait => expect expected is none
       :upgrade(_) => panic("it has no safe upgrade")
     }
   }
@@ -121,9 +146,8 @@ test "of the phones that could run a job, not all are told to wait" (phones: Pho
   for _, one in lab.jobs.all().to_map() {
     able = lab.phones.all().to_map().filter((_, other) => one.conditions.are_met_by(other, now()))
 
-    // A new job may be left for five minutes to a phone that's about to upgrade instead.
     staying = able.filter((name, _) => not has_safe_upgrade(name, lab))
-    if staying.is_empty() or (age < 5m and staying != able) { continue }
+    if staying.is_empty() { continue }
 
     expect staying.keys().any(name => {
       var state = stored(all_free, jobs, age)
