@@ -1,10 +1,9 @@
 # Notes
 
 ## Open questions
-- **Should a phone that rests for an upgrade count as able to run a job?** Taken as yes. So a new
-  job can wait five minutes beside an idle phone, and one that three resting phones fit loses its
-  priority on the fourth. A phone that never reaches 50% rests until its upgrade is withdrawn, even
-  if a job has no other. The alternative is to leave such phones out, and to limit the rest.
+- **Should a resting phone stop another from being *needed*?** Taken as yes, as before. If a resting
+  phone meets a job's conditions, a working phone that's too warm or too low for it isn't left to
+  recover. The alternative is to leave phones with an approved upgrade out of that definition too.
 - **Should a job's wait be bounded?** It isn't. A steady supply of narrower jobs keeps it waiting.
   The alternative is to put a job first after some hours, even on a rare phone.
 - **Does the lab lack a version that only an offline phone has?** Taken as no. Its jobs get no clash
@@ -24,6 +23,7 @@
 6. My job is never lost or altered, and is kept for 30 days after it ends. No phone is given two
    jobs at once.
 7. A rare phone isn't spent on a job that many phones could run while a job that needs it waits.
+   Other phones that have an approved upgrade don't count toward the many.
 8. A rare phone that's too warm or too low for a job that needs it is left to recover, when other
    phones can do the other work.
 9. Phones never all pass over the same job because each is being saved.
@@ -31,6 +31,7 @@
     2,500.
 11. No skip of my job's version relies on a phone's offer of a version that it's protected from or
     last failed to install.
+12. My job is never left to a phone that's resting.
 
 ## Other rules
 **Phones**
@@ -60,11 +61,12 @@
 - A needed phone passes over any job, however old, whose conditions are met now by a *spare* phone:
   one, busy or free, that isn't needed and has no approved upgrade.
 - For a job's first five minutes, a phone leaves it to any that could run it and has more identical
-  phones online, counting up to four. It isn't left to a needed phone that passes over it, but it
-  may be left to one that's busy or resting for an upgrade.
-- Of the jobs that remain, a phone takes the one that the fewest phones could run now, and then the
-  oldest. Four or more phones count as plenty. So a job can wait for as long as all its phones have
-  narrower jobs. If none remains, the phone is told to `wait`.
+  phones online, counting up to four. It may be left to a busy phone, but not to a needed one that
+  passes over it, or to one that has an approved upgrade, held or not. That one still counts among
+  the identical phones until it's told to upgrade.
+- Of the jobs that remain, a phone takes the one that the fewest phones could run now, counting
+  itself but no other that has an approved upgrade. Ties go by the same count with those included,
+  and then to the oldest. Both counts stop at four. If no job remains, the phone is told to `wait`.
 - A job with no result in its time limit (30 minutes, or up to a day) goes back to its place in the
   queue. The third time, it ends as `timed_out`.
 - A phone that claims while it holds a job gets that job again, with the same deadline, unless it no

@@ -104,13 +104,13 @@ request that panics, that the disk fails or that finds the store full.
   3. Or else it gets the job that NOTES.md's rules choose, and waits only if there's none.
 - In that third case:
   - A job that has only this phone is never passed over for one that has others, or for nothing.
+    That also holds if other phones with an approved upgrade are left out of the count.
   - A needed phone is given no new job that a spare phone could run. NOTES.md defines both words.
   - Apart from that, a phone isn't kept idle beside a job that it could run and that has waited five
     minutes.
-- Say that a waiting job could be run by a phone that has no safe or issued upgrade. Then some phone
-  that could run it doesn't pass over it. That phone may be busy, or may take another job first.
-  **For the job's first five minutes, it may also be one that's resting for an upgrade, so every
-  phone may be told to `wait`.** Nothing bounds how long a job waits.
+- Say that a waiting job could be run by a phone that has no safe or issued upgrade. Then some such
+  phone doesn't pass over it, so the job is never left to one that's resting for an upgrade. That
+  phone may be busy, or may take another job first. Nothing bounds how long a job waits.
 - What a result, a failed upgrade and a timeout record. That their routes and the timer pass on the
   right values is only tested.
 

@@ -1,6 +1,7 @@
 // Which job a free phone takes. Rare phones are saved in three ways: a phone takes the job that the
 // fewest phones could run, for a while it leaves a job to any commoner phone that could run it, and
-// while a job needs it to charge or cool, it passes over whatever a spare phone could run.
+// while a job needs it to charge or cool, it passes over whatever a spare phone could run. Another
+// phone that has an approved upgrade may be resting for it, so no job is left to that one.
 import ./matching { Kind, is_of_kind, meets }
 import ./phones { Phone, Specs }
 import ./queue { Job }
@@ -12,10 +13,14 @@ const plenty = 4
 const patience = 5m
 
 // How many phones could run the job now.
-fn choices(job: Job, fleet: [Phone], now: Moment) -> Int {
-  claim result == min(fleet.count(phone => meets(phone, job.conditions, now)), 4)
+spec fn choices(job: Job, fleet: [Phone], now: Moment) -> Int {
+  min(fleet.count(phone => meets(phone, job.conditions, now)), 4)
+}
 
-  min(fleet.count(phone => job.conditions.are_met_by(phone, now)), plenty)
+// The same for a job that this phone could run, counting no other that has an approved upgrade.
+pub spec fn working_choices(phone: Phone, job: Job, fleet: [Phone], now: Moment) -> Int {
+  working = fleet.count(other => other.upgrade is none and meets(other, job.conditions, now))
+  min(if phone.upgrade is none { working } else { working + 1 }, 4)
 }
 
 // How many phones that are online have exactly these specs.
@@ -70,6 +75,7 @@ spec fn is_left_to_others(
 ) -> Bool {
   0s <= now - job.submitted_at < 5m and any other in fleet {
     meets(other, job.conditions, now)
+      and other.upgrade is none
       and copies(other.specs, fleet, now) > copies(phone.specs, fleet, now)
       and not is_spared(other, job, fleet, jobs, now)
   }
@@ -97,10 +103,10 @@ pub fn choose(phone: Phone, fleet: [Phone], jobs: Map<Text, Job>, now: Moment) -
     jobs.get(id) is some(job) and is_on_offer(phone, job, fleet, jobs, now)
   }
 
-  // No job that's on offer has fewer phones to choose from, or as few and has waited longer.
+  // No job that's on offer ranks ahead of it.
   claim every _, job in jobs {
     if is_on_offer(phone, job, fleet, jobs, now) {
-      result is some(id) and rank(jobs[id], fleet, now) <= rank(job, fleet, now)
+      result is some(id) and rank(phone, jobs[id], fleet, now) <= rank(phone, job, fleet, now)
     }
   }
 
@@ -128,24 +134,34 @@ pub fn choose(phone: Phone, fleet: [Phone], jobs: Map<Text, Job>, now: Moment) -
     }
   }
 
+  // Nor is one whose other phones all have approved upgrades, for one that has a working phone.
+  claim every _, job in jobs {
+    if could_take(phone, job, now)
+        and working_choices(phone, job, fleet, now) == 1
+        and fleet.has(phone) {
+      result is some(id) and working_choices(phone, jobs[id], fleet, now) == 1
+    }
+  }
+
   awaited = awaited_kinds(fleet, jobs, now)
   should_rest = is_of_any(phone, awaited)
   prove should_rest == is_needed(phone, fleet, jobs, now)
   spares = fleet.filter(other => other.upgrade is none and not is_of_any(other, awaited))
   own_copies = copies(phone.specs, fleet, now)
-  commoner = fleet.filter(other => copies(other.specs, fleet, now) > own_copies)
+  commoner =
+    fleet.filter(other => other.upgrade is none and copies(other.specs, fleet, now) > own_copies)
   unneeded_commoner = commoner.filter(other => not is_of_any(other, awaited))
-  var best: (Text, (Int, Moment))? = none
+  var best: (Text, Rank)? = none
   for id, job in jobs {
     invariant if best is some((best_id, best_rank)) {
       jobs.get(best_id) is some(leader)
         and is_on_offer(phone, leader, fleet, jobs, now)
-        and best_rank == rank(leader, fleet, now)
+        and best_rank == rank(phone, leader, fleet, now)
     }
 
     invariant every seen_id, seen in jobs {
       if not _rest.has(seen_id) and is_on_offer(phone, seen, fleet, jobs, now) {
-        best is some((_, best_rank)) and best_rank <= rank(seen, fleet, now)
+        best is some((_, best_rank)) and best_rank <= rank(phone, seen, fleet, now)
       }
     }
 
@@ -160,7 +176,7 @@ pub fn choose(phone: Phone, fleet: [Phone], jobs: Map<Text, Job>, now: Moment) -
     prove is_left == is_left_to_others(phone, job, fleet, jobs, now)
     if is_left { continue }
 
-    place = rank(job, fleet, now)
+    place = rank(phone, job, fleet, now)
     if best is some((_, best_place)) and best_place <= place { continue }
     best = (id, place)
   }
@@ -207,17 +223,26 @@ fn any_meets(phones: [Phone], job: Job, now: Moment) -> Bool {
 // A job from the future, as after the clock is set back, isn't kept waiting for the clock.
 fn is_fresh(job: Job, now: Moment) -> Bool { 0s <= now - job.submitted_at < patience }
 
-fn rank(job: Job, fleet: [Phone], now: Moment) -> (Int, Moment) {
-  claim result == (choices(job, fleet, now), job.submitted_at)
+type Rank = (Int, Int, Moment)
 
-  (choices(job, fleet, now), job.submitted_at)
+// Lower goes first. The job is one that this phone could run.
+fn rank(phone: Phone, job: Job, fleet: [Phone], now: Moment) -> Rank {
+  claim result.0 == working_choices(phone, job, fleet, now)
+  claim result.1 == choices(job, fleet, now) and result.2 == job.submitted_at
+  claim if fleet.has(phone) and meets(phone, job.conditions, now) { 1 <= result.0 <= result.1 }
+
+  working = fleet.count(other => other.upgrade is none and job.conditions.are_met_by(other, now))
+  approved =
+    fleet.count(other => other.upgrade is not none and job.conditions.are_met_by(other, now))
+  with_self = if phone.upgrade is none { working } else { working + 1 }
+  (min(with_self, plenty), min(working + approved, plenty), job.submitted_at)
 }
 
 // ## The harm that must not happen
 
 // If any phone could take a waiting job, then one that could is willing to. Phones never all pass
-// over a job because each is being saved. That one may be busy, or resting for an upgrade, which
-// `orders.some_phone_goes_to_work` allows for.
+// over a job because each is being saved. That one may be busy, but it has no upgrade to rest for
+// unless they all do.
 pub proof fn some_phone_is_willing(id: Text, fleet: [Phone], jobs: Map<Text, Job>, now: Moment) {
   require jobs.has(id)
   require any phone in fleet { could_take(phone, jobs[id], now) }
@@ -226,10 +251,18 @@ pub proof fn some_phone_is_willing(id: Text, fleet: [Phone], jobs: Map<Text, Job
     is_on_offer(phone, jobs[id], fleet, jobs, now) and choose(phone, fleet, jobs, now) is not none
   }
 
+  claim if any phone in fleet { phone.upgrade is none and could_take(phone, jobs[id], now) } {
+    any phone in fleet {
+      phone.upgrade is none and is_on_offer(phone, jobs[id], fleet, jobs, now)
+    }
+  }
+
   // Some phone isn't spared the job, and the commonest of those has nobody to leave it to.
   job = jobs[id]
   willing = fleet.filter(
-    phone => could_take(phone, job, now) and not is_spared(phone, job, fleet, jobs, now)
+    phone => phone.upgrade is none
+      and could_take(phone, job, now)
+      and not is_spared(phone, job, fleet, jobs, now)
   )
   if willing.max_by(phone => copies(phone.specs, fleet, now)) is some(commonest) {
     prove fleet.has(commonest) and is_on_offer(commonest, job, fleet, jobs, now)

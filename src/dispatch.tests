@@ -55,6 +55,26 @@ test "a new job isn't passed around a ring of spare, upgrading and needed phones
   (leaving, needed) = (upgrading(phone("pixel", 12), 13), common())
   fleet = [rare(), leaving, leaving, needed, needed, needed]
   jobs: List<(Text, Job)> = [("bench", benchmark(14)), ("any", job())]
-  expect chosen(rare(), fleet, jobs) is none and chosen(needed, fleet, jobs) is none
+  expect chosen(rare(), fleet, jobs) == "any" and chosen(needed, fleet, jobs) is none
   expect chosen(leaving, fleet, jobs) == "any"
+}
+
+test "a phone with an upgrade still counts as a copy of an identical one that has none" {
+  leaving = upgrading(common(), 15)
+  expect chosen(rare(), [rare(), common(), leaving], [("any", job())]) is none
+  expect chosen(rare(), [rare(), leaving, leaving], [("any", job())]) == "any"
+}
+
+test "a job that has as few working phones as an older one goes first if it has fewer others" {
+  fleet = [rare(), upgrading(common(), 15)]
+  jobs: List<(Text, Job)> = [("any", job(age: 1h)), ("old", job(between(9, 9)))]
+  expect chosen(rare(), fleet, jobs) == "old"
+}
+
+test "a phone with an upgrade counts itself, so three working phones make plenty" {
+  held = upgrading(common(), 15)
+  fleet = [held, rare(), common(), common(), common()]
+  jobs: List<(Text, Job)> = [("four", job(between(14, 14), age: 1h)), ("five", job(age: 2h))]
+  expect chosen(held, fleet, jobs) == "five"
+  expect chosen(common(), fleet, jobs) == "four"
 }

@@ -129,6 +129,64 @@ pub proof fn rare_phone_is_not_wasted(
   }
 }
 
+spec fn has_another_working_phone(state: State, besides: Text, job: Job, now: Moment) -> Bool {
+  any name: Text {
+    name != besides
+      and state.phones.row(name) is some(other)
+      and other.upgrade is none
+      and meets(other, job.conditions, now)
+  }
+}
+
+// The same holds if the job's other phones all have upgrades, and so may be resting.
+pub proof fn only_working_phone_is_not_wasted(
+  state: State,
+  name: Text,
+  phone: Phone,
+  id: Text,
+  job: Job,
+  now: Moment,
+) {
+  require state.phones.row(name) == phone and not phone.is_upgrading()
+  require is_free(state, name) and not has_safe_upgrade(state, name, now)
+  require state.jobs.row(id) == job and job.run is none and meets(phone, job.conditions, now)
+  require not has_another_working_phone(state, name, job, now)
+
+  claim due(state, name, phone, now) is :run_job(_, given)
+    and not has_another_working_phone(state, name, given, now)
+
+  counts_as_only_working_phone(state, name, phone, job, now)
+  if dispatch.choose(phone, state.fleet(), state.open_jobs(), now) is some(chosen)
+      and state.jobs.row(chosen) is some(given) {
+    counts_as_only_working_phone(state, name, phone, given, now)
+  }
+}
+
+proof fn counts_as_only_working_phone(
+  state: State,
+  name: Text,
+  phone: Phone,
+  job: Job,
+  now: Moment,
+) {
+  require state.phones.row(name) == phone and meets(phone, job.conditions, now)
+
+  claim (dispatch.working_choices(phone, job, state.fleet(), now) == 1)
+    == not has_another_working_phone(state, name, job, now)
+
+  rows = state.phones.entries()
+  able = rows.filter(((_, other)) => other.upgrade is none and meets(other, job.conditions, now))
+  prove state.fleet().count(other => other.upgrade is none and meets(other, job.conditions, now))
+    == able.size
+  prove every j in 0..able.size {
+    every i in 0..j { able[i].0 != able[j].0 }
+  }
+
+  prove if able.size >= 2 {
+    (able[0].0 != name or able[1].0 != name) and has_another_working_phone(state, name, job, now)
+  }
+}
+
 // Dispatch counts phones without their names. No name is stored twice, so a count of one is this
 // one.
 proof fn counts_as_only_phone(state: State, name: Text, job: Job, now: Moment) {
