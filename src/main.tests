@@ -671,6 +671,37 @@ test "a new job isn't left to phones that rest for an upgrade" {
   })
 }
 
+test "a resting phone takes a job that has waited 30 minutes, unless it's fit to upgrade" {
+  with_server(() => {
+    phone = add_resting_phone("a")
+    id = submit()
+    move_clock(29m)
+    expect phone.ask(battery: 45) == "wait"
+    move_clock(1m)
+    if each(true, false) {
+      expect phone.ask(battery: 50) == "upgrade"
+    } else {
+      expect phone.ask(battery: 45) == id and upgrade_of("a").text_at("status") == "approved"
+      expect phone.finish(id).status() == 204 and phone.ask(battery: 50) == "upgrade"
+    }
+  })
+}
+
+test "a resting phone goes on resting while a phone with no upgrade, busy or free, meets the job" {
+  with_server(() => {
+    (phone, other) = (add_resting_phone("a"), add_phone("b"))
+    if each(false, true) {
+      long = developer().post("/jobs", `{"test":"t","time_limit_minutes":60}`).text_at("id")
+      expect other.ask() == long
+    }
+
+    id = submit()
+    move_clock(30m)
+    expect other.report().status() == 200 and phone.ask(battery: 45) == "wait"
+    expect other.report(battery: 10).status() == 200 and phone.ask(battery: 45) == id
+  })
+}
+
 test "a job that comes after the approval holds the upgrade until it has run" {
   with_server(() => {
     phone = add_phone("a")
