@@ -95,6 +95,22 @@ pub proof fn some_phone_goes_to_work(state: State, id: Text, job: Job, able: Tex
   }
 }
 
+// Once a job has waited 30 minutes, the phones that could run it aren't all kept idle, whatever
+// upgrades they have. One is told to run a job or to upgrade.
+pub proof fn no_job_waits_on_idle_phones(state: State, id: Text, job: Job, able: Text, now: Moment) {
+  require state.jobs.row(id) == job and job.run is none and now - job.submitted_at >= 30m
+  require state.phones.row(able) is some(phone)
+    and meets(phone, job.conditions, now)
+    and not phone.is_upgrading()
+  require state.fleet() returns _ and state.open_jobs() returns _
+
+  claim any name: Text {
+    state.phones.row(name) is some(phone)
+      and meets(phone, job.conditions, now)
+      and if due(state, name, phone, now) returns order { order is not :wait }
+  }
+}
+
 spec fn has_another_phone(state: State, besides: Text, job: Job, now: Moment) -> Bool {
   any name: Text {
     name != besides

@@ -155,3 +155,33 @@ test "of the phones that could run a job, not all are told to wait" (phones: Pho
     })
   }
 }
+
+test "a resting phone takes just the jobs that have waited 30 minutes and have no working phone" (
+  phones: Phones,
+  jobs: Jobs,
+) {
+  age = each(30m - 2s, 30m)  // Each drawn job is a second older than the one before it.
+  for i, small in phones {
+    var state = stored(phones, jobs, age)
+    name = "p{i}"
+    if small.is_busy or not has_safe_upgrade(name, state) { continue }
+    var claimer = state.phone(name)
+    if edit claimer.reading is some(reading) { reading.battery = min(reading.battery, 45) }
+    state.phones.put(name, claimer)
+
+    working = state.phones.all().values().filter(one => one.upgrade is none)
+    overdue = state.open_jobs().filter((_, one) => {
+      one.run is none
+        and now() - one.submitted_at >= 30m
+        and one.conditions.are_met_by(claimer, now())
+        and not working.any(other => one.conditions.are_met_by(other, now()))
+    })
+
+    expected = first_choice(name, overdue.keys(), state)
+    match next_order(edit state, name, now()) {
+      :run_job(id, _) => expect expected == id
+      :wait => expect expected is none
+      :upgrade(_) => panic("it's too low to upgrade")
+    }
+  }
+}
