@@ -3,15 +3,8 @@
 ## Open questions
 - **Should a resting phone stop another from being *needed*?** Taken as yes, as before. If a resting
   phone meets a job's conditions, a working phone that's too warm or too low for it isn't left to
-  recover. The alternative is to leave phones with an approved upgrade out of that definition too.
-- **Should a job's wait be bounded?** It isn't. A steady supply of narrower jobs keeps it waiting.
-  The alternative is to put a job first after some hours, even on a rare phone.
-- **Does the lab lack a version that only an offline phone has?** Taken as no. Its jobs get no clash
-  and no proposal until that phone is retired. The alternative is to stop counting it after some
-  days.
-- **Can a claim arrive after the phone's own retry of it?** Taken as no. A late one would be read as
-  a missed order, so the upgrade could be withdrawn while it's being installed. The alternative is
-  for phones to number their claims.
+  recover, and the job waits its 30 minutes for the resting one. The alternative is to leave phones
+  with an approved upgrade out of that definition too.
 
 ## Rules that must always hold
 1. My job only goes to a phone that meets all of its conditions.
@@ -86,8 +79,11 @@
 - Another phone is relied on only if it meets the job's conditions now, charge and heat included,
   and would still be of that kind after any upgrade that's approved for it. So an upgrade that
   relies on a silent, flat or overheated phone waits until that one recovers.
-- An upgrade is issued when the phone claims with at least 50% and at most 40 °C. Until then, a
-  phone whose upgrade is safe takes no new job, so that it can charge and cool.
+- An upgrade is issued when the phone claims with at least 50% and at most 40 °C, ahead of any new
+  job. Until then, a phone whose upgrade is safe is *resting*, so that it can charge and cool.
+- A resting phone takes only a job that was submitted at least 30 minutes ago, and whose conditions
+  it meets and no phone without an approved upgrade, busy or free, meets now. Among several, it
+  chooses as any phone does. Its upgrade stays approved.
 - If a phone that has been told to upgrade claims again at its old version, the order is taken as
   missed. If it reports a failure, the upgrade is dropped, and the last version to fail on a phone
   isn't proposed for it. Reporting that failure again changes nothing, unless the phone has been
@@ -112,3 +108,8 @@
 - A canceled job counts against its owner's `MAX_CANCELED_JOBS` until it leaves the history, whoever
   canceled it, and even if the owner is a manager. Cancels and results are never refused for this.
   Jobs that passed, failed or timed out don't count, and nothing limits how many of those are kept.
+- A job's wait has no bound. A steady supply of narrower jobs keeps it waiting.
+- The lab doesn't lack a version that only an offline phone has. Its jobs get no clash and no
+  proposal until that phone is retired.
+- A claim is taken never to arrive after the phone's own retry of it. A late one would be read as a
+  missed order, so the upgrade could be withdrawn while it's being installed.

@@ -64,6 +64,10 @@ that can do it, and is told to `wait` if nothing else remains. The lab can't kno
 will ever reach a job's limits. So **a job with an impossible `min_battery` or `max_temperature`
 keeps its phones from ordinary work until it's canceled.**
 
+A phone whose upgrade is approved and safe rests until it has 50% and is at most 40 °C. No job is
+left to it meanwhile, but it takes one that has waited 30 minutes if no phone without an approved
+upgrade meets that job's conditions.
+
 An upgrade may skip the version that a job wants only if another online phone has such a version,
 has been told to install one, or offers one. An offer doesn't count if it's the last version to have
 failed on that phone, or would take the phone out of a protected kind, however many phones that kind
@@ -100,7 +104,9 @@ request that panics, that the disk fails or that finds the store full.
   version changes nothing, and no other report or claim is refused.
 - A claim records its report first, and is then answered from all of the stored phones and jobs:
   1. A phone gets the job that it holds again, if it still meets the conditions.
-  2. Or, if its upgrade is safe, it's told to upgrade, or to wait until it's charged and cool.
+  2. Or, if its upgrade is safe, it's told to upgrade once it's charged and cool. Until then it
+     gets only a job that has waited 30 minutes and that no phone without an upgrade could run now,
+     and waits if it could run none of those.
   3. Or else it gets the job that NOTES.md's rules choose, and waits only if there's none.
 - In that third case:
   - A job that has only this phone is never passed over for one that has others, or for nothing.
@@ -111,6 +117,8 @@ request that panics, that the disk fails or that finds the store full.
 - Say that a waiting job could be run by a phone that has no safe or issued upgrade. Then some such
   phone doesn't pass over it, so the job is never left to one that's resting for an upgrade. That
   phone may be busy, or may take another job first. Nothing bounds how long a job waits.
+- Once a job has waited 30 minutes, the phones that could run it aren't all kept idle, whatever
+  upgrades are approved for them. One is told to run a job, perhaps another, or to upgrade.
 - What a result, a failed upgrade and a timeout record. That their routes and the timer pass on the
   right values is only tested.
 

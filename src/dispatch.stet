@@ -12,6 +12,9 @@ const plenty = 4
 // How long a job may be kept from a free phone, for a commoner one to take it.
 const patience = 5m
 
+// How long a job that has no working phone waits before a resting one takes it.
+const max_wait_for_rest = 30m
+
 // How many phones could run the job now.
 spec fn choices(job: Job, fleet: [Phone], now: Moment) -> Int {
   min(fleet.count(phone => meets(phone, job.conditions, now)), 4)
@@ -182,6 +185,41 @@ pub fn choose(phone: Phone, fleet: [Phone], jobs: Map<Text, Job>, now: Moment) -
   }
 
   best.map(((id, _)) => id)
+}
+
+// The job has waited 30 minutes, and no phone without an upgrade, busy or free, could run it now.
+pub spec fn is_overdue(job: Job, fleet: [Phone], now: Moment) -> Bool {
+  now - job.submitted_at >= 30m and every other in fleet {
+    other.upgrade is not none or not meets(other, job.conditions, now)
+  }
+}
+
+// Like `choose`, for a phone that's resting until it's fit to upgrade. It may never be, so it still
+// takes a job that's overdue.
+pub fn choose_while_resting(
+  phone: Phone,
+  fleet: [Phone],
+  jobs: Map<Text, Job>,
+  now: Moment,
+) -> Text? {
+  claim if result is some(id) {
+    jobs.get(id) is some(job) and could_take(phone, job, now) and is_overdue(job, fleet, now)
+  }
+
+  claim every _, job in jobs {
+    if could_take(phone, job, now) and is_overdue(job, fleet, now) {
+      result is some(id) and rank(phone, jobs[id], fleet, now) <= rank(phone, job, fleet, now)
+    }
+  }
+
+  working = fleet.filter(other => other.upgrade is none)
+  overdue = jobs.filter((_, job) => {
+    now - job.submitted_at >= max_wait_for_rest
+      and job.conditions.are_met_by(phone, now)
+      and not any_meets(working, job, now)
+  })
+
+  choose(phone, fleet, overdue, now)
 }
 
 // The kinds of phone that are needed, each listed once however many jobs wait for it.

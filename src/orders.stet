@@ -20,8 +20,16 @@ pub spec fn has_safe_upgrade(state: State, name: Text, now: Moment) -> Bool {
     and state.is_safe(Move { name, phone, to: upgrade.to }, now)
 }
 
+// The order is to start the chosen job, or to wait if there's none.
+spec fn starts(order: Order, chosen: Text?, state: State, run: Run) -> Bool {
+  id = chosen else return order is :wait
+  state.jobs.row(id) is some(waiting) and order == :run_job(id, Job { ..waiting, run })
+}
+
 pub fn due(state: State, name: Text, phone: Phone, now: Moment) -> Order {
   proved require state.phones.row(name) == phone
+
+  spec new_run = Run { phone: name, version: phone.specs.version, started_at: now }
 
   // A phone that asks again has lost our reply or restarted, so it gets the same job.
   claim every id: Text {
@@ -30,36 +38,42 @@ pub fn due(state: State, name: Text, phone: Phone, now: Moment) -> Order {
     }
   }
 
-  // A safe upgrade comes before any new job, and the phone rests until it's fit to install it.
+  // A safe upgrade comes before any new job. Until the phone is fit to install it, it rests, unless
+  // dispatch finds it a job that's overdue.
   claim if is_free(state, name) and has_safe_upgrade(state, name, now) {
     if phone.reading is some(reading) and reading.battery >= 50 and reading.temperature <= 40 {
       result is :upgrade(to) and phone.upgrade?.to == to
     } else {
-      result is :wait
+      chosen = dispatch.choose_while_resting(phone, state.fleet(), state.open_jobs(), now)
+      starts(result, chosen, state, new_run)
     }
   }
 
   // Otherwise it gets what dispatch chooses, so all of that function's claims hold of the stored
   // lab.
   claim if is_free(state, name) and not has_safe_upgrade(state, name, now) {
-    if dispatch.choose(phone, state.fleet(), state.open_jobs(), now) is some(id) {
-      run = Run { phone: name, version: phone.specs.version, started_at: now }
-      state.jobs.row(id) is some(waiting) and result == :run_job(id, Job { ..waiting, run })
-    } else {
-      result is :wait
-    }
+    chosen = dispatch.choose(phone, state.fleet(), state.open_jobs(), now)
+    starts(result, chosen, state, new_run)
   }
 
   if state.job_held_by(name) is some((id, job)) { return :run_job(id, job) }
 
   // The lab may have changed since the approval, so an upgrade is judged again each time it's sent.
   // While it's unsafe the phone goes on with jobs, which may be what holds it up.
+  var is_resting = false
   if phone.upgrade?.to is some(to) and state.obstacles(Move { name, phone, to }, now).are_none() {
-    return if phone.is_fit_to_upgrade() { :upgrade(to) } else { :wait }
+    if phone.is_fit_to_upgrade() { return :upgrade(to) }
+    is_resting = true
   }
 
-  jobs = state.open_jobs()
-  id = dispatch.choose(phone, state.fleet(), jobs, now) else return :wait
+  (fleet, jobs) = (state.fleet(), state.open_jobs())
+  chosen = if is_resting {
+    dispatch.choose_while_resting(phone, fleet, jobs, now)
+  } else {
+    dispatch.choose(phone, fleet, jobs, now)
+  }
+
+  id = chosen else return :wait
   run = Run { phone: name, version: phone.specs.version, started_at: now }
   :run_job(id, Job { ..jobs[id], run })
 }
@@ -97,7 +111,13 @@ pub proof fn some_phone_goes_to_work(state: State, id: Text, job: Job, able: Tex
 
 // Once a job has waited 30 minutes, the phones that could run it aren't all kept idle, whatever
 // upgrades they have. One is told to run a job or to upgrade.
-pub proof fn no_job_waits_on_idle_phones(state: State, id: Text, job: Job, able: Text, now: Moment) {
+pub proof fn no_job_waits_on_idle_phones(
+  state: State,
+  id: Text,
+  job: Job,
+  able: Text,
+  now: Moment,
+) {
   require state.jobs.row(id) == job and job.run is none and now - job.submitted_at >= 30m
   require state.phones.row(able) is some(phone)
     and meets(phone, job.conditions, now)
@@ -108,6 +128,19 @@ pub proof fn no_job_waits_on_idle_phones(state: State, id: Text, job: Job, able:
     state.phones.row(name) is some(phone)
       and meets(phone, job.conditions, now)
       and if due(state, name, phone, now) returns order { order is not :wait }
+  }
+
+  // Either some phone with no upgrade could run the job, or it's overdue and `able` won't rest.
+  rows = state.phones.entries()
+  if rows.first_where(((_, other)) => other.upgrade is none and meets(other, job.conditions, now))
+      is some((working, _)) {
+    some_phone_goes_to_work(state, id, job, working, now)
+  } else if not has_safe_upgrade(state, able, now) {
+    some_phone_goes_to_work(state, id, job, able, now)
+  } else {
+    prove dispatch.is_overdue(job, state.fleet(), now)
+    prove state.phones.row(able) is some(phone)
+      and if due(state, able, phone, now) returns order { order is not :wait }
   }
 }
 
