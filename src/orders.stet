@@ -139,8 +139,6 @@ pub proof fn no_job_waits_on_idle_phones(
     some_phone_goes_to_work(state, id, job, able, now)
   } else {
     prove dispatch.is_overdue(job, state.fleet(), now)
-    prove state.phones.row(able) is some(phone)
-      and if due(state, able, phone, now) returns order { order is not :wait }
   }
 }
 

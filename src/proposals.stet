@@ -70,19 +70,8 @@ pub fn plan(given: Lab, recent: [Kind], now: Moment) -> Plan {
     if assessment.verdict == :blocked {
       found.blocked.push(assessment)
     } else {
-      prove is_safe(move, lab, now)
-      prove given.phones.get(move.name) == move.phone
       spec before = lab
       lab = with_approved(lab, move)
-      prove lab.phones.get(move.name) is some(moved) and is_approved(moved, move)
-      prove every name: Text {
-        name == move.name or lab.phones.get(name) == before.phones.get(name)
-      }
-
-      prove assessment.phone == move.name and assessment.to == move.to
-      prove every earlier in found.proposals { is_safe_among(lab.phones, earlier, given, now) }
-      prove follows(lab.phones, assessment, given)
-      prove every earlier in found.proposals { follows(lab.phones, earlier, given) }
       prove is_safe_among(lab.phones, assessment, given, now) by {
         safety.survives_its_approval(move_of(assessment, given), before, lab.phones, now)
       }
