@@ -142,12 +142,13 @@ request that panics, that the disk fails or that finds the store full.
   protected later, or fail when it tries.**
 
 **Only checked on every change:** the limits on sizes, and that a phone holds one job at a time.
-The bound on a person's open and canceled jobs together rests on one of those, the 2,500 open jobs.
+So whenever a job is accepted, its owner's open and canceled jobs total at most `MAX_CANCELED_JOBS`
+plus 2,500, but the 2,500 is checked and not proved.
 
 **Only tested:**
 - Sign-in, and so who counts as a manager or as a phone, and who may read what.
 - That a key is shown once, and is neither saved nor logged. Only src/state.stet can read its hash.
-- Reading settings, versions and other JSON, the rest of what replies show, and that the routes for jobs,
-  what-ifs and proposals show what the proved functions return.
+- Reading settings, versions and other JSON, the rest of what replies show, and that the routes for
+  jobs, what-ifs and proposals show what the proved functions return.
 - That timeouts and expiry happen on time, requests that overlap, and recovery from crashes and disk
   faults.
