@@ -1,10 +1,7 @@
 # Notes
 
 ## Open questions
-- **Should a resting phone stop another from being *needed*?** Taken as yes, as before. If a resting
-  phone meets a job's conditions, a working phone that's too warm or too low for it isn't left to
-  recover, and the job waits its 30 minutes for the resting one. The alternative is to leave phones
-  with an approved upgrade out of that definition too.
+None.
 
 ## Rules that must always hold
 1. My job only goes to a phone that meets all of its conditions.
@@ -25,6 +22,11 @@
 11. No skip of my job's version relies on a phone's offer of a version that it's protected from or
     last failed to install.
 12. My job is never left to a phone that's resting.
+13. A benched phone holds no job and is never told to upgrade, and no upgrade is approved or issued
+    by relying on it.
+14. My job's second run is never on the phone that failed it, and no upgrade takes away the last
+    other phone that could run it.
+15. Only a manager or a fifth strike benches a phone, and only a manager returns it.
 
 ## Other rules
 **Phones**
@@ -40,6 +42,15 @@
 - A temperature has at most one decimal place, and a screen two. More gets 400.
 - Names, systems and models are up to 40 lower-case letters, digits and hyphens.
 
+**The bench**
+- Nothing blocks benching a phone. Its job goes back to its place in the queue, with no timeout
+  counted. Benching it again replaces `reason` and `by`, but not `since`.
+- A benched phone's reports and claims are recorded, and any upgrade stays, but every claim gets
+  `wait`. So a claim at its old version still shows that it missed an order to upgrade.
+- Every rule here that asks whether a phone is online takes a benched one as offline, so it meets no
+  job's conditions. Only its `is_online` goes by its reports alone.
+- Returning a phone that isn't benched changes nothing, not even its strikes.
+
 **Jobs**
 - Everyone with a token sees every job.
 - A job that no phone could run waits until one can, or it's canceled. A range that ends before it
@@ -50,7 +61,8 @@
   many phones meet them now.
 - A phone is *needed* while some waiting job fits its system, model, version and screen, no phone
   meets all of that job's conditions now, and fewer than four online phones fit it in those four
-  ways. Phones that have been told to upgrade aren't counted.
+  ways. Phones that have been told to upgrade aren't counted. Resting ones are, so one that meets a
+  job's conditions stops another from being needed for it.
 - A needed phone passes over any job, however old, whose conditions are met now by a *spare* phone:
   one, busy or free, that isn't needed and has no approved upgrade.
 - For a job's first five minutes, a phone leaves it to any that could run it and has more identical
@@ -64,6 +76,22 @@
   queue. The third time, it ends as `timed_out`.
 - A phone that claims while it holds a job gets that job again, with the same deadline, unless it no
   longer meets its conditions.
+
+**Second runs and strikes**
+- When a job with `rerun_failure` first fails, it goes back to its place in the queue, with its
+  timeouts, if another phone fits its system, model, version and screen, and is online, in service
+  and not told to upgrade. That phone may be busy, flat or hot. Otherwise the job ends as `failed`.
+- While it's open, the phone of that name never counts as fitting it, at any version, even if it's
+  retired and registered again. That goes for every rule here, and for the job's `phones` and
+  `clashes`. The phone still counts among another's identical phones, which isn't about any one job.
+- If the other phones go away, it waits like any job. Its second result ends it.
+- Another failure of it from the first phone is a repeat, whatever its summary. It gets 204 and
+  changes nothing, however the job has ended since.
+- When a second run passes, the phone that failed it gets a strike, unless that phone is benched, or
+  has passed a job, been returned to service or been retired since that failure. That goes by the
+  order of events, and not by the clock.
+- Passing a job or returning to service clears a phone's strikes. Repeating a pass doesn't.
+- The fifth strike benches a phone, with no `by`. Failures alone never do.
 
 **Upgrades**
 - A phone can only be upgraded to a version in its latest report's `offered_versions`.
@@ -109,7 +137,7 @@
   canceled it, and even if the owner is a manager. Cancels and results are never refused for this.
   Jobs that passed, failed or timed out don't count, and nothing limits how many of those are kept.
 - A job's wait has no bound. A steady supply of narrower jobs keeps it waiting.
-- The lab doesn't lack a version that only an offline phone has. Its jobs get no clash and no
-  proposal until that phone is retired.
+- The lab doesn't lack a version that only an offline or benched phone has. Its jobs get no clash
+  and no proposal until that phone is retired.
 - A claim is taken never to arrive after the phone's own retry of it. A late one would be read as a
   missed order, so the upgrade could be withdrawn while it's being installed.
