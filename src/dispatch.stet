@@ -26,11 +26,11 @@ pub spec fn working_choices(phone: Phone, job: Job, fleet: [Phone], now: Moment)
   min(if phone.upgrade is none { working } else { working + 1 }, 4)
 }
 
-// How many phones that are online have exactly these specs.
+// How many phones that are available have exactly these specs.
 fn copies(specs: Specs, fleet: [Phone], now: Moment) -> Int {
-  claim result == min(4, fleet.count(phone => phone.is_online(now) and specs == phone.specs))
+  claim result == min(4, fleet.count(phone => phone.is_available(now) and specs == phone.specs))
 
-  min(fleet.count(phone => phone.specs == specs and phone.is_online(now)), plenty)
+  min(fleet.count(phone => phone.specs == specs and phone.is_available(now)), plenty)
 }
 
 spec fn could_take(phone: Phone, job: Job, now: Moment) -> Bool {
@@ -41,8 +41,9 @@ spec fn could_take(phone: Phone, job: Job, now: Moment) -> Bool {
 spec fn awaits_recovery(job: Job, fleet: [Phone], now: Moment) -> Bool {
   job.run is none
     and every phone in fleet { not meets(phone, job.conditions, now) }
-    and fleet.count(phone => phone.is_online(now) and is_of_kind(phone.specs, job.conditions.kind))
-      < 4
+    and fleet.count(
+      phone => phone.is_available(now) and is_of_kind(phone.specs, job.conditions.kind)
+    ) < 4
 }
 
 spec fn is_needed(phone: Phone, fleet: [Phone], jobs: Map<Text, Job>, now: Moment) -> Bool {
@@ -244,7 +245,7 @@ fn is_awaiting_recovery(job: Job, fleet: [Phone], now: Moment) -> Bool {
   if job.run is not none { return false }
   var fitting = 0
   for phone in fleet {
-    if not job.conditions.kind.includes(phone.specs) or not phone.is_online(now) { continue }
+    if not job.conditions.kind.includes(phone.specs) or not phone.is_available(now) { continue }
     fitting += 1
     if fitting == plenty or job.conditions.are_met_by(phone, now) { return false }
   }

@@ -1,5 +1,5 @@
 import ./matching { Conditions }
-import ./samples { between, job, now, phone, upgrading }
+import ./samples { benched, between, job, now, phone, upgrading }
 import ./versions { Part }
 
 fn rare() -> Phone { phone("pixel", 9) }
@@ -28,6 +28,11 @@ test "a job isn't left to phones that are flat, silent or just as rare" {
   expect chosen(rare(), [rare(), common()], [("any", job())]) == "any"
 }
 
+test "a job isn't left to benched phones, and they don't make another phone common" {
+  other = each(common(), benched(common()))
+  expect chosen(rare(), [rare(), other, benched(common())], [("any", job())]) == "any"
+}
+
 test "jobs with plenty of phones go oldest first, and a tie goes to the first in the queue" {
   fleet = [rare(), common(), common(), common(), common()]
   expect chosen(common(), fleet, [("four", job(between(14, 14))), ("five", job(age: 1s))]) == "five"
@@ -43,6 +48,12 @@ test "a new job isn't left to commoner phones that pass over it" {
   jobs: List<(Text, Job)> = [("bench", benchmark(14)), ("any", job())]
   expect chosen(common(), lab(), jobs) is none
   expect chosen(rare(), lab(), jobs) == "any"
+}
+
+test "a benched phone isn't one of the four that stop a phone from being needed" {
+  jobs: List<(Text, Job)> = [("bench", benchmark(14)), ("any", job(age: 1h))]
+  expect chosen(common(), lab() + [common(), common()], jobs) == "any"
+  expect chosen(common(), lab() + [common(), benched(common())], jobs) is none
 }
 
 test "a new job that only needed phones could run is still left to the commoner ones" {

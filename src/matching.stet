@@ -79,6 +79,7 @@ pub data Conditions {
 
 pub spec fn meets(phone: Phone, conditions: Conditions, now: Moment) -> Bool {
   is_of_kind(phone.specs, conditions.kind)
+    and phone.bench is none
     and phone.reading is some(reading)
     and -15m < now - reading.at < 15m
     and reading.battery >= conditions.min_battery
@@ -87,13 +88,14 @@ pub spec fn meets(phone: Phone, conditions: Conditions, now: Moment) -> Bool {
     and reading.temperature <= 45
 }
 
-// Whether the phone is of the right kind, online, and charged and cool enough by its last report.
+// Whether the phone is of the right kind, available, and charged and cool enough by its last
+// report.
 pub fn Conditions.are_met_by(self, phone: Phone, now: Moment) -> Bool {
   claim result == meets(phone, self, now)
 
   reading = phone.reading else return false
   @kind.includes(phone.specs)
-    and phone.is_online(now)
+    and phone.is_available(now)
     and reading.battery >= max(@min_battery, lab_min_battery)
     and reading.temperature <= min(@max_temperature, lab_max_temperature)
 }

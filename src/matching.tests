@@ -1,4 +1,4 @@
-import ./samples { now, phone, specs }
+import ./samples { benched, now, phone, specs }
 
 fn kind(text: Str) -> Kind { json.decode<Kind>(text) }
 
@@ -29,13 +29,14 @@ test "a job's limits on battery and heat include their ends" {
   expect not wanted.are_met_by(phone("pixel", 14, 80, 30.1), now())
 }
 
-test "a flat, hot or silent phone meets no conditions" {
+test "a flat, hot, silent or benched phone meets no conditions" {
   lax = Conditions { kind: Kind {}, min_battery: 0, max_temperature: 100 }
   expect lax.are_met_by(phone("pixel", 14, 20, 45), now())
   expect not lax.are_met_by(phone("pixel", 14, 19, 45), now())
   expect not lax.are_met_by(phone("pixel", 14, 20, 45.1), now())
   expect not lax.are_met_by(phone("pixel", 14), now() + 15m)
   expect not lax.are_met_by(Phone { specs: specs("pixel", 14) }, now())
+  expect not lax.are_met_by(benched(phone("pixel", 14)), now())
 }
 
 test "a report from far in the future doesn't count" {

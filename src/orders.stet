@@ -31,16 +31,18 @@ pub fn due(state: State, name: Text, phone: Phone, now: Moment) -> Order {
 
   spec new_run = Run { phone: name, version: phone.specs.version, started_at: now }
 
+  claim if phone.bench is not none { result is :wait }
+
   // A phone that asks again has lost our reply or restarted, so it gets the same job.
   claim every id: Text {
-    if state.holds(name, id) {
+    if phone.bench is none and state.holds(name, id) {
       result is :run_job(given, job) and given == id and state.jobs.row(id) == job
     }
   }
 
   // A safe upgrade comes before any new job. Until the phone is fit to install it, it rests, unless
   // dispatch finds it a job that's overdue.
-  claim if is_free(state, name) and has_safe_upgrade(state, name, now) {
+  claim if phone.bench is none and is_free(state, name) and has_safe_upgrade(state, name, now) {
     if phone.reading is some(reading) and reading.battery >= 50 and reading.temperature <= 40 {
       result is :upgrade(to) and phone.upgrade?.to == to
     } else {
@@ -56,6 +58,7 @@ pub fn due(state: State, name: Text, phone: Phone, now: Moment) -> Order {
     starts(result, chosen, state, new_run)
   }
 
+  if phone.bench is not none { return :wait }
   if state.job_held_by(name) is some((id, job)) { return :run_job(id, job) }
 
   // The lab may have changed since the approval, so an upgrade is judged again each time it's sent.

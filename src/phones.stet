@@ -33,12 +33,18 @@ pub type Versions = List<Version> where it.size <= 20
 // to install it, and it can't be withdrawn.
 pub data Upgrade { to: Version, approved_by: Text, is_issued: Bool = false }
 
+pub type Reason = Text where 1 <= it.char_count() <= 200
+
+// Why a phone is out of service, and which manager, if any, last said so.
+pub data Bench { reason: Reason, by: Text?, since: Moment }
+
 pub data Phone {
   specs: Specs,
   offered: Versions = [],  // the versions that it says it could install
   reading: Reading? = none,
   upgrade: Upgrade? = none,
   failed_upgrade: Version? = none,  // the last version that it tried and failed to install
+  bench: Bench? = none,
 }
 
 pub fn Phone.is_upgrading(self) -> Bool { @upgrade is some(upgrade) and upgrade.is_issued }
@@ -65,4 +71,11 @@ pub fn Phone.is_online(self, now: Moment) -> Bool {
   claim result == (@reading is some(last) and -15m < now - last.at < 15m)
 
   @reading is some(reading) and -silence_limit < now - reading.at < silence_limit
+}
+
+// Online and in service. The lab's rules ask this, so they take a benched phone as offline.
+pub fn Phone.is_available(self, now: Moment) -> Bool {
+  claim result == (@bench is none and @is_online(now))
+
+  @bench is none and @is_online(now)
 }

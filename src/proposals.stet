@@ -229,7 +229,7 @@ fn ranked_moves(lab: Lab, unmet: [Kind], recent: [Kind], now: Moment) -> List<(M
 
   var options = List<(Move, Rank)>()
   for name, phone in lab.phones {
-    if phone.upgrade is not none or not phone.is_online(now) { continue }
+    if phone.upgrade is not none or not phone.is_available(now) { continue }
 
     within_reach = unmet.filter(kind => kind.includes_hardware(phone.specs))
     limits = ceilings(protected, need => need.relies_on(name, phone))

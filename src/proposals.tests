@@ -1,5 +1,5 @@
 import ./queue { Job }
-import ./samples { between, job, lab_of, now, phone, upgrading }
+import ./samples { benched, between, job, lab_of, now, phone, upgrading }
 import ./versions { Ceiling, Part }
 
 fn jobs_for(major: Part, count: Size = 3) -> List<Job> {
@@ -30,11 +30,12 @@ test "the phone that would be missed least is proposed" {
     == "p1 to 15 is worthwhile"
 }
 
-test "a phone that's silent, or has failed to install that version, isn't proposed" {
-  unfit = each(
-    Phone { ..at_14(), reading: none },
-    Phone { ..at_14(), failed_upgrade: Version { major: 15 } },
-  )
+test "a phone that's silent or benched, or has failed to install that version, isn't proposed" {
+  unfit = each(Phone { ..at_14(), reading: none }, benched(at_14()), Phone {
+    ..at_14(),
+    failed_upgrade: Version { major: 15 },
+  })
+
   expect proposed([unfit], jobs_for(15)) == ""
 }
 
@@ -98,14 +99,16 @@ test "at most five upgrades are proposed, those that gain most first" {
 
 // With so few models and versions, phones and jobs often overlap.
 type Major = Int where 13 <= it <= 16
-data SmallPhone { is_pixel: Bool, major: Major, is_flat: Bool, is_leaving: Bool, has_failed: Bool }
+type Health = fine | flat | benched
+data SmallPhone { is_pixel: Bool, major: Major, health: Health, is_leaving: Bool, has_failed: Bool }
 data SmallKind { is_pixel_only: Bool, oldest: Major, is_wide: Bool }
 type Phones = List<SmallPhone> where it.size <= 8
 type Kinds = List<SmallKind> where it.size <= 6
 
 fn SmallPhone.build(self) -> Phone {
-  var built =
-    phone(if @is_pixel { "pixel" } else { "galaxy" }, @major, if @is_flat { 5 } else { 90 })
+  battery = if @health is :flat { 5 } else { 90 }
+  var built = phone(if @is_pixel { "pixel" } else { "galaxy" }, @major, battery)
+  if @health is :benched { built = benched(built) }
   if @has_failed { built.failed_upgrade = built.offered[0] }
   if @is_leaving { upgrading(built, @major + 1) } else { built }
 }
@@ -132,7 +135,8 @@ test "the search ranks each move as a full assessment does" (
     for to in one.offered {
       move = Move { name, phone: one, to }
       Assessment { obstacles, gained_jobs, losses, .. } = worth.assess(move, lab, recent, now())
-      if one.upgrade is none and one.failed_upgrade != to and gained_jobs.size >= 3 {
+      is_free = one.upgrade is none and one.bench is none
+      if is_free and one.failed_upgrade != to and gained_jobs.size >= 3 {
         expected.push((move, rank(move, obstacles.are_none(), gained_jobs.size, losses)))
       }
     }
@@ -156,13 +160,14 @@ test "something is proposed just when a safe upgrade would serve a pile that not
   // The phones that the lab would have if it were left to itself.
   var coming = lab.phones.map((_, one) => one.specs)
   for name, one in lab.phones {
+    if one.bench is not none { continue }
     if one.upgrade?.to is some(to) and is_safe_for(name, to, lab) { coming.push(one.specs.at(to)) }
   }
 
   piles =
     waiting.map(kind => kind.build()).filter(kind => not coming.any(one => kind.includes(one)))
   could_be_served = lab.phones.any((name, one) => {
-    one.upgrade is none and one.offered.any(to => {
+    one.upgrade is none and one.bench is none and one.offered.any(to => {
       one.failed_upgrade != to
         and is_safe_for(name, to, lab)
         and piles.any(kind => kind.includes(one.specs.at(to)))

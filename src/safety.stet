@@ -44,11 +44,11 @@ pub spec fn is_firm(phone: Phone, version: Version, protected: Map<Text, Kind>) 
   }
 }
 
-// The phone is online, and is or could become one of this kind. An upgrade that's only approved
+// The phone is available, and is or could become one of this kind. An upgrade that's only approved
 // counts for no more than the offer of its version.
 pub spec fn is_a_hope(phone: Phone, kind: Kind, protected: Map<Text, Kind>, now: Moment) -> Bool {
   planned = phone.planned_specs()
-  phone.is_online(now)
+  phone.is_available(now)
     and ((is_of_kind(planned, kind)
         and (is_of_kind(phone.specs, kind) or phone.upgrade?.is_issued == true))
       or any version in phone.offered {
@@ -145,7 +145,7 @@ pub fn Prospect.could_become(self, kind: Kind, now: Moment) -> Bool {
   planned = @phone.planned_version()
   needs_no_offer = kind.includes_version(planned)
     and (kind.includes_version(@phone.specs.version) or @phone.is_upgrading())
-  @phone.is_online(now)
+  @phone.is_available(now)
     and kind.includes_hardware(@phone.specs)
     and (needs_no_offer
       or @firm_offers.any(version => kind.includes_version(version) and version >= planned))
@@ -307,6 +307,14 @@ pub proof fn jobs_stay_within_reach(move: Move, lab: Lab, now: Moment) {
         }
     }
   }
+}
+
+// A safe upgrade relies on no benched phone. It would be just as safe if they were all gone.
+pub proof fn needs_no_benched_phone(move: Move, lab: Lab, fewer: Map<Text, Phone>, now: Moment) {
+  require obstacles(move, lab, now).are_none()
+  require every name, phone in lab.phones { phone.bench is not none or fewer.get(name) == phone }
+
+  claim is_safe(move, Lab { ..lab, phones: fewer }, now)
 }
 
 // `moved` is the move's phone once the move has been approved.

@@ -1,4 +1,4 @@
-import ./samples { between, job, lab_of, now, phone, upgrading }
+import ./samples { benched, between, job, lab_of, now, phone, upgrading }
 
 // The obstacles to moving the first phone to this version.
 fn against(
@@ -30,9 +30,10 @@ test "the last phone of a protected kind stays, unless it's still of that kind" 
   expect against(15, [at_14(), at_14()], [], kinds).are_none()
 }
 
-test "a phone that's silent, flat, hot, leaving or yet to arrive isn't relied on" {
+test "a phone that's silent, benched, flat, hot, leaving or yet to arrive isn't relied on" {
   other = each(
     Phone { ..at_14(), reading: none },
+    benched(at_14()),
     phone("pixel", 14, battery: 19),
     phone("pixel", 14, temperature: 46),
     upgrading(at_14(), 15),
@@ -54,6 +55,11 @@ test "jumping over a job's version strands it, unless another phone could still 
   expect against(16, [at_14(), upgrading(at_14(), 16)], jobs).stranded_jobs == ["j0"]
   expect against(16, [at_14(), at_14()], jobs).are_none()
   expect against(15, [at_14()], [job(between(16, 16))]).are_none()
+}
+
+test "a job's version isn't skipped on the strength of a benched phone" {
+  other = benched(phone("moto", each(14, 15)))
+  expect against(16, [at_14(), other], [job(between(15, 15))]).stranded_jobs == ["j0"]
 }
 
 test "a phone that no longer offers its approved version counts only once it's told to install it" {

@@ -1,6 +1,6 @@
 // Values that the tests share.
 import ./matching { Conditions, Kind }
-import ./phones { Celsius, Name, Percent, Phone, Reading, Specs, Upgrade }
+import ./phones { Bench, Celsius, Name, Percent, Phone, Reading, Specs, Upgrade }
 import ./queue { Job }
 import ./safety { Lab }
 import ./versions { Ceiling, Part, Version }
@@ -22,6 +22,10 @@ pub fn phone(model: Name, major: Part, battery: Percent = 90, temperature: Celsi
 
 pub fn upgrading(take from: Phone, major: Part) -> Phone {
   Phone { ..from, upgrade: Upgrade { to: Version { major }, approved_by: "mia" } }
+}
+
+pub fn benched(take from: Phone) -> Phone {
+  Phone { ..from, bench: Bench { reason: "cracked", by: "mia", since: now() } }
 }
 
 // Any phone with a version from `oldest` to `newest`.

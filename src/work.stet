@@ -29,6 +29,7 @@ pub spec fn is_as_reported(phone: Phone, was: Phone, report: Report, now: Moment
     and phone.upgrade
       == (if was.upgrade is some(next) and next.to > report.version { was.upgrade } else { none })
     and phone.failed_upgrade == was.failed_upgrade
+    and phone.bench == was.bench
 }
 
 // The phone's word on its version is final if it's newer, since a phone may update by itself.
@@ -110,6 +111,10 @@ pub fn next_order(edit state: State, name: Str, now: Moment) -> Order {
   }
 
   // These cover an order that's sent a second time, which the store's rules don't see.
+  claim if succeeds and (old state).phones.row(name)?.bench is not none {
+    result is :wait and orders.is_free(state, name)
+  }
+
   claim if succeeds and result is :run_job(id, job) {
     state.jobs.row(id) == job
       and every other: Text { state.holds(name, other) == (other == id) }

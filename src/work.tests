@@ -2,10 +2,10 @@
 // written apart from the claims.
 import ./matching { Conditions, Kind }
 import ./queue { Run }
-import ./samples { between, job, now, phone }
+import ./samples { benched, between, job, now, phone }
 
 // With so few kinds, phones are often identical, and jobs often compete for them.
-type Health = fine | warm | low | flat | silent
+type Health = fine | warm | low | flat | silent | benched
 type Stage = approved | issued
 data SmallPhone { is_pixel: Bool, is_old: Bool, health: Health, upgrade: Stage?, is_busy: Bool }
 
@@ -24,6 +24,7 @@ fn SmallPhone.build(self) -> Phone {
     :low => phone(model, major, battery: 60)
     :flat => phone(model, major, battery: 10)
     :silent => Phone { ..phone(model, major), reading: none }
+    :benched => benched(phone(model, major))
   }
 
   stage = @upgrade else return built
@@ -73,7 +74,8 @@ fn open_to(name: Str, state: State) -> List<Text> {
 
   // By claiming, a phone shows that it missed any order to upgrade.
   by_name = state.phones.all().to_map()
-  counted = by_name.filter((key, one) => key == name or not one.is_upgrading()).values()
+  in_service = by_name.filter((_, one) => one.bench is none)
+  counted = in_service.filter((key, one) => key == name or not one.is_upgrading()).values()
   wanted = waiting.values().map(one => one.conditions).filter(conditions => {
     ready = counted.count(one => conditions.are_met_by(one, now()))
     fitting = counted.count(one => conditions.kind.includes(one.specs) and one.is_online(now()))
@@ -183,5 +185,16 @@ test "a resting phone takes just the jobs that have waited 30 minutes and have n
       :wait => expect expected is none
       :upgrade(_) => panic("it's too low to upgrade")
     }
+  }
+}
+
+test "a benched phone is told to wait, and keeps its upgrade" (phones: Phones, jobs: Jobs) {
+  for i, _ in phones {
+    var state = stored(phones, jobs, 1h)
+    name = "p{i}"
+    claimer = benched(state.phone(name))
+    state.phones.put(name, claimer)
+    expect next_order(edit state, name, now()) is :wait and state.job_held_by(name) is none
+    expect state.phone(name).upgrade?.to == claimer.upgrade?.to
   }
 }

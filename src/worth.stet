@@ -81,12 +81,13 @@ spec fn is_already(phone: Phone, kind: Kind) -> Bool {
   is_of_kind(phone.specs, kind) and phone.upgrade?.is_issued != true
 }
 
-// The phone has been told to become one of this kind, or is online and will be told once it's fit.
+// The phone has been told to become one of this kind, or is available and will be told once
+// it's fit.
 spec fn is_on_its_way(name: Text, phone: Phone, kind: Kind, lab: Lab, now: Moment) -> Bool {
   phone.upgrade is some(next)
     and is_of_kind(phone.specs.at(next.to), kind)
     and (next.is_issued
-      or (phone.is_online(now) and safety.is_safe(Move { name, phone, to: next.to }, lab, now)))
+      or (phone.is_available(now) and safety.is_safe(Move { name, phone, to: next.to }, lab, now)))
 }
 
 spec fn has_no_phone(kind: Kind, lab: Lab, now: Moment) -> Bool {
@@ -131,7 +132,7 @@ pub fn unmet_jobs(lab: Lab, now: Moment) -> Map<Text, Job> {
     // Judging an upgrade is slow in a large lab, so it's only done for one that matters.
     if not unmet.any((_, job) => job.conditions.kind.includes(planned)) { continue }
     move = Move { name, phone, to: upgrade.to }
-    if upgrade.is_issued or (phone.is_online(now) and move.is_allowed(lab, prospects, now)) {
+    if upgrade.is_issued or (phone.is_available(now) and move.is_allowed(lab, prospects, now)) {
       unmet.retain((_, job) => not job.conditions.kind.includes(planned))
     }
   }

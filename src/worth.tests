@@ -1,4 +1,4 @@
-import ./samples { between, job, lab_of, now, phone, upgrading }
+import ./samples { benched, between, job, lab_of, now, phone, upgrading }
 
 fn jobs_for_15(count: Size) -> List<Job> { List.filled(count, job(between(15, 15))) }
 
@@ -19,6 +19,12 @@ test "only a job that has no phone, and none on the way, is a gain" {
   expect assessed([upgrading(phone("galaxy", 14), 15)], jobs).gained_jobs.is_empty()
 }
 
+test "a benched phone has its version, but isn't on its way to another" {
+  jobs = jobs_for_15(1)
+  expect assessed([benched(phone("galaxy", 15))], jobs).gained_jobs.is_empty()
+  expect assessed([benched(upgrading(phone("galaxy", 14), 15))], jobs).gained_jobs == ["j0"]
+}
+
 test "an upgrade is costly if the lab would lose as many recent jobs as it gains" {
   recent = [between(14, 14), between(9, 14), between(14, 15), between(9, 9)]
   expect assessed([], jobs_for_15(3), recent).losses.recent_jobs == 2
@@ -30,6 +36,7 @@ test "an upgrade is costly if the lab would lose as many recent jobs as it gains
 test "it says whether the phone is the last at its version, or the last of its model there" {
   (other, of_version, of_model) = each(
     (phone("pixel", 13), true, true),
+    (benched(phone("pixel", 14)), true, true),
     (phone("galaxy", 14), false, true),
     (phone("pixel", 14), false, false),
   )
