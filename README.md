@@ -46,6 +46,7 @@ In another shell:
 | | `GET /phones/:name/upgrade` | Says if its upgrade is `approved`, `held` (and by what) or `issued` |
 | A manager | `POST /phones`, `DELETE /phones/:name` | Registers `{name, system, model, screen, version}`, or retires a phone |
 | | `POST /phones/:name/key` | Replaces its key |
+| | `PUT`, `DELETE /phones/:name/bench` | Takes a phone out of service with `{reason}`, or returns it |
 | | `PUT`, `DELETE /protected-kinds/:name` | Protects the kind in the body, or stops |
 | | `GET /proposals` | Lists safe upgrades that are in demand, best first, those that are `blocked`, and any approvals that have `stalled` |
 | | `GET /phones/:name/what-if?version=` | Assesses any one upgrade, in place of any that the phone has |
@@ -73,6 +74,10 @@ has been told to install one, or offers one. An offer doesn't count if it's the 
 failed on that phone, or would take the phone out of a protected kind, however many phones that kind
 has. **This blocks some skips that would have been harmless.** The manager can upgrade a phone to
 the wanted version first.
+
+A benched phone gives its job back, and every claim gets `wait` until a manager returns it. It counts
+as offline, so no job or upgrade relies on it. Unlike retiring it, that doesn't make the lab propose
+an upgrade to replace it.
 
 A phone claims only when it's neither testing nor installing, and reports or claims at least every
 15 minutes. Its requests are safe to repeat. People's writes take an `Idempotency-Key` header.

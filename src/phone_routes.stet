@@ -6,7 +6,8 @@ import server/auth
 import server/http { Request, Response }
 import server/verbs { Verbs }
 import ./access { Manager, Person }
-import ./phones { Celsius, Inches, Name, Phone, Specs }
+import ./bench
+import ./phones { Celsius, Inches, Name, Phone, Reason, Specs }
 import ./state { database, State }
 import ./versions { Version }
 
@@ -16,9 +17,12 @@ pub fn add_routes(edit router: http.Router<Text>) {
   router.write("POST /phones", register)
   router.write("POST /phones/:name/key", replace_key)
   router.write("DELETE /phones/:name", retire)
+  router.write("PUT /phones/:name/bench", put_on_bench)
+  router.write("DELETE /phones/:name/bench", return_to_service)
 }
 
 data ReadingView { at: Moment, battery: Int, temperature: Celsius }
+data BenchView { reason: Text, by: Text?, since: Moment }
 
 data PhoneView is Json {
   name: Text,
@@ -31,6 +35,7 @@ data PhoneView is Json {
   failed_upgrade: Version?,
   is_online: Bool,
   reading: ReadingView?,
+  bench: BenchView?,
 }
 
 fn view(name: Str, phone: Phone, now: Moment) -> PhoneView {
@@ -50,6 +55,7 @@ fn view(name: Str, phone: Phone, now: Moment) -> PhoneView {
     failed_upgrade: phone.failed_upgrade,
     is_online: phone.is_online(now),
     reading,
+    bench: phone.bench.map(it => BenchView { reason: it.reason, by: it.by, since: it.since }),
   }
 }
 
@@ -103,6 +109,30 @@ fn retire(manager: Manager, request: Request, name: Str) -> Response {
   database.write(request, manager, (state, _) => {
     _ = state.phone(name)
     state.retire(name)
+    http.empty(204)
+  })
+}
+
+data Benching is Json { reason: Reason }
+
+fn put_on_bench(manager: Manager, request: Request, name: Str, sent: Benching) -> Response {
+  database.write(request, manager, (state, tx) => {
+    claim succeeds == ((old state).phones.row(name) is not none)
+    claim if succeeds {
+      result.status == 200
+        and state.phones.row(name)?.bench is some(saved)
+        and saved.reason == sent.reason
+        and saved.by == tx.user_id
+    }
+
+    bench.put_on(edit state, name, sent.reason, tx.user_id, tx.now)
+    http.json_of(200, view(name, state.phone(name), tx.now))
+  })
+}
+
+fn return_to_service(manager: Manager, request: Request, name: Str) -> Response {
+  database.write(request, manager, (state, _) => {
+    bench.return_to_service(edit state, name)
     http.empty(204)
   })
 }

@@ -279,7 +279,8 @@ pub State is saved_state.Stored {
       later = phones.get(name) else return true
       earlier = before.phones.get(name) else return later == Phone { specs: later.specs }
       later.specs == earlier.specs.at(later.specs.version)
-        and (access.is_phone(tx, name) or later == Phone { ..earlier, upgrade: later.upgrade })
+        and (access.is_phone(tx, name)
+          or later == Phone { ..earlier, upgrade: later.upgrade, bench: later.bench })
     })
 
     kept_self_reported =
@@ -342,6 +343,28 @@ pub State is saved_state.Stored {
 
     kept_issued_safely = tx.keeps_rule("an upgrade is only issued if it's safe", issued_safely)
     proved require kept_issued_safely
+
+    rightly_benched = phones.all_changes(before.phones, (name, _, _) => {
+      earlier = before.phones.get(name) else return true
+      later = phones.get(name) else return true
+      later.bench == earlier.bench or access.is_manager(tx)
+    })
+
+    kept_rightly_benched =
+      tx.keeps_rule("only a manager benches a phone or returns it", rightly_benched)
+    proved require kept_rightly_benched
+
+    // A benched phone meets no conditions, so `well_matched` keeps it from getting another job.
+    idle_on_bench = phones.all_changes(before.phones, (name, was, _) => {
+      phone = phones.get(name) else return true
+      phone.bench is none
+        or ((was?.bench is not none or after.job_held_by(name) is none)
+          and (not phone.is_upgrading() or was?.upgrade == phone.upgrade))
+    })
+
+    kept_idle_on_bench =
+      tx.keeps_rule("a benched phone gives its job back, and isn't told to upgrade", idle_on_bench)
+    proved require kept_idle_on_bench
 
     well_matched = jobs.all_changes(before.jobs, (id, was, _) => {
       job = jobs.get(id) else return true

@@ -3,7 +3,7 @@
 import settings
 import ./phones { Upgrade }
 import ./queue { Run }
-import ./samples { between, job, now, phone, specs, upgrading }
+import ./samples { benched, between, job, now, phone, specs, upgrading }
 import ./versions { Version }
 
 with settings.Given = settings.give(queue.Quota { max_canceled_jobs: 2 })
@@ -245,6 +245,45 @@ test "an approval stands until it's withdrawn, installed or newly failed" {
   expect is_allowed(role, "phone:a", lab, state => state.phones.put("a", phone("pixel", 15)))
   expect is_allowed(role, "phone:a", lab, state => state.phones.put("a", failed))
     == (is_issued or not has_failed_before)
+}
+
+fn bench_phone(edit state: State) { state.phones.put("a", benched(state.phone("a"))) }
+
+test "only a manager benches a phone or returns it" {
+  by = each("mia", "dev", "phone:a", "phone:b")
+  role = if by == "mia" { access.manager_role } else { access.developer_role }
+  expect is_allowed(role, by, state => bench_phone(edit state)) == (by == "mia")
+
+  var lab = small_lab()
+  bench_phone(edit lab)
+  expect is_allowed(role, by, lab, state => state.phones.put("a", phone("pixel", 14)))
+    == (by == "mia")
+}
+
+test "a benched phone gives its job back, and is given no other" {
+  var lab = small_lab()
+  lab.jobs.put("j", running_on("a", job()))
+  expect not is_allowed(before: lab, state => bench_phone(edit state))
+  expect is_allowed(before: lab, state => {
+    state.take_job_from("a")
+    bench_phone(edit state)
+  })
+
+  lab.take_job_from("a")
+  bench_phone(edit lab)
+  expect not is_allowed(before: lab, state => state.jobs.put("j", running_on("a", job())))
+}
+
+test "a benched phone isn't told to upgrade, but one that has been told can be benched" {
+  var approved = small_lab(), issued = small_lab()
+  approved.phones.put("a", benched(upgrading(phone("pixel", 14), 15)))
+  expect not is_allowed(before: approved, state => {
+    issue_upgrade(edit state)
+    bench_phone(edit state)
+  })
+
+  issue_upgrade(edit issued)
+  expect is_allowed(before: issued, state => bench_phone(edit state))
 }
 
 test "losses look at the last 10,000 jobs to pass or fail" {
