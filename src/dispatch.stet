@@ -2,9 +2,9 @@
 // fewest phones could run, for a while it leaves a job to any commoner phone that could run it, and
 // while a job needs it to charge or cool, it passes over whatever a spare phone could run. Another
 // phone that has an approved upgrade may be resting for it, so no job is left to that one.
-import ./matching { Kind, is_of_kind, meets }
-import ./phones { Phone, Specs }
-import ./queue { Job }
+import ./matching { Pool }
+import ./phones { Member, Specs }
+import ./queue { Job, could_run, fits }
 
 // Counts of phones stop here, so that jobs with plenty to choose from go in their order of arrival.
 const plenty = 4
@@ -15,172 +15,176 @@ const patience = 5m
 // How long a job that has no working phone waits before a resting one takes it.
 const max_wait_for_rest = 30m
 
+pub spec fn is_able(member: Member, job: Job, now: Moment) -> Bool {
+  could_run(member.name, member.phone, job, now)
+}
+
 // How many phones could run the job now.
-spec fn choices(job: Job, fleet: [Phone], now: Moment) -> Int {
-  min(fleet.count(phone => meets(phone, job.conditions, now)), 4)
+spec fn choices(job: Job, fleet: [Member], now: Moment) -> Int {
+  min(fleet.count(member => is_able(member, job, now)), 4)
 }
 
 // The same for a job that this phone could run, counting no other that has an approved upgrade.
-pub spec fn working_choices(phone: Phone, job: Job, fleet: [Phone], now: Moment) -> Int {
-  working = fleet.count(other => other.upgrade is none and meets(other, job.conditions, now))
-  min(if phone.upgrade is none { working } else { working + 1 }, 4)
+pub spec fn working_choices(member: Member, job: Job, fleet: [Member], now: Moment) -> Int {
+  working = fleet.count(other => other.phone.upgrade is none and is_able(other, job, now))
+  min(if member.phone.upgrade is none { working } else { working + 1 }, 4)
 }
 
 // How many phones that are available have exactly these specs.
-fn copies(specs: Specs, fleet: [Phone], now: Moment) -> Int {
-  claim result == min(4, fleet.count(phone => phone.is_available(now) and specs == phone.specs))
+fn copies(specs: Specs, fleet: [Member], now: Moment) -> Int {
+  claim result
+    == min(4, fleet.count(member => member.phone.is_available(now) and specs == member.phone.specs))
 
-  min(fleet.count(phone => phone.specs == specs and phone.is_available(now)), plenty)
+  min(fleet.count(member => member.phone.specs == specs and member.phone.is_available(now)), plenty)
 }
 
-spec fn could_take(phone: Phone, job: Job, now: Moment) -> Bool {
-  job.run is none and meets(phone, job.conditions, now)
+spec fn could_take(member: Member, job: Job, now: Moment) -> Bool {
+  job.run is none and is_able(member, job, now)
 }
 
 // The job is waiting for one of a few phones to charge, cool or come back.
-spec fn awaits_recovery(job: Job, fleet: [Phone], now: Moment) -> Bool {
+spec fn awaits_recovery(job: Job, fleet: [Member], now: Moment) -> Bool {
   job.run is none
-    and every phone in fleet { not meets(phone, job.conditions, now) }
+    and every member in fleet { not is_able(member, job, now) }
     and fleet.count(
-      phone => phone.is_available(now) and is_of_kind(phone.specs, job.conditions.kind)
+      member => member.phone.is_available(now) and fits(member.name, member.phone.specs, job)
     ) < 4
 }
 
-spec fn is_needed(phone: Phone, fleet: [Phone], jobs: Map<Text, Job>, now: Moment) -> Bool {
+spec fn is_needed(member: Member, fleet: [Member], jobs: Map<Text, Job>, now: Moment) -> Bool {
   any _, job in jobs {
-    is_of_kind(phone.specs, job.conditions.kind) and awaits_recovery(job, fleet, now)
+    fits(member.name, member.phone.specs, job) and awaits_recovery(job, fleet, now)
   }
 }
 
-spec fn has_spare(job: Job, fleet: [Phone], jobs: Map<Text, Job>, now: Moment) -> Bool {
+spec fn has_spare(job: Job, fleet: [Member], jobs: Map<Text, Job>, now: Moment) -> Bool {
   any other in fleet {
-    meets(other, job.conditions, now)
+    is_able(other, job, now)
       and not is_needed(other, fleet, jobs, now)
-      and other.upgrade is none
+      and other.phone.upgrade is none
   }
 }
 
 spec fn is_spared(
-  phone: Phone,
+  member: Member,
   job: Job,
-  fleet: [Phone],
+  fleet: [Member],
   jobs: Map<Text, Job>,
   now: Moment,
 ) -> Bool {
-  is_needed(phone, fleet, jobs, now) and has_spare(job, fleet, jobs, now)
+  is_needed(member, fleet, jobs, now) and has_spare(job, fleet, jobs, now)
 }
 
 spec fn is_left_to_others(
-  phone: Phone,
+  member: Member,
   job: Job,
-  fleet: [Phone],
+  fleet: [Member],
   jobs: Map<Text, Job>,
   now: Moment,
 ) -> Bool {
   0s <= now - job.submitted_at < 5m and any other in fleet {
-    meets(other, job.conditions, now)
-      and other.upgrade is none
-      and copies(other.specs, fleet, now) > copies(phone.specs, fleet, now)
+    is_able(other, job, now)
+      and other.phone.upgrade is none
+      and copies(other.phone.specs, fleet, now) > copies(member.phone.specs, fleet, now)
       and not is_spared(other, job, fleet, jobs, now)
   }
 }
 
 pub spec fn is_on_offer(
-  phone: Phone,
+  member: Member,
   job: Job,
-  fleet: [Phone],
+  fleet: [Member],
   jobs: Map<Text, Job>,
   now: Moment,
 ) -> Bool {
-  could_take(phone, job, now)
-    and not is_spared(phone, job, fleet, jobs, now)
-    and not is_left_to_others(phone, job, fleet, jobs, now)
+  could_take(member, job, now)
+    and not is_spared(member, job, fleet, jobs, now)
+    and not is_left_to_others(member, job, fleet, jobs, now)
 }
 
 // Returns the id of the job for this phone, which is one of `fleet`.
-pub fn choose(phone: Phone, fleet: [Phone], jobs: Map<Text, Job>, now: Moment) -> Text? {
-  claim if result is some(id) {
-    jobs.get(id) is some(job) and meets(phone, job.conditions, now)
-  }
+pub fn choose(member: Member, fleet: [Member], jobs: Map<Text, Job>, now: Moment) -> Text? {
+  claim if result is some(id) { jobs.get(id) is some(job) and is_able(member, job, now) }
 
   claim if result is some(id) {
-    jobs.get(id) is some(job) and is_on_offer(phone, job, fleet, jobs, now)
+    jobs.get(id) is some(job) and is_on_offer(member, job, fleet, jobs, now)
   }
 
   // No job that's on offer ranks ahead of it.
   claim every _, job in jobs {
-    if is_on_offer(phone, job, fleet, jobs, now) {
-      result is some(id) and rank(phone, jobs[id], fleet, now) <= rank(phone, job, fleet, now)
+    if is_on_offer(member, job, fleet, jobs, now) {
+      result is some(id) and rank(member, jobs[id], fleet, now) <= rank(member, job, fleet, now)
     }
   }
 
   // Only a needed phone is left idle beside a job that has waited five minutes, and only if a spare
   // phone could run that job.
   claim every _, job in jobs {
-    if could_take(phone, job, now) and now - job.submitted_at >= 5m {
-      result is not none or is_spared(phone, job, fleet, jobs, now)
+    if could_take(member, job, now) and now - job.submitted_at >= 5m {
+      result is not none or is_spared(member, job, fleet, jobs, now)
     }
   }
 
   // A needed phone is never kept from recovering by work that it could have been spared.
-  claim if result is some(id) and is_needed(phone, fleet, jobs, now) {
+  claim if result is some(id) and is_needed(member, fleet, jobs, now) {
     every other in fleet {
-      if meets(other, jobs[id].conditions, now) {
-        is_needed(other, fleet, jobs, now) or other.upgrade is not none
+      if is_able(other, jobs[id], now) {
+        is_needed(other, fleet, jobs, now) or other.phone.upgrade is not none
       }
     }
   }
 
   // A job that has only this phone is never passed over for one that has others.
   claim every _, job in jobs {
-    if could_take(phone, job, now) and choices(job, fleet, now) == 1 and fleet.has(phone) {
+    if could_take(member, job, now) and choices(job, fleet, now) == 1 and fleet.has(member) {
       result is some(id) and choices(jobs[id], fleet, now) == 1
     }
   }
 
   // Nor is one whose other phones all have approved upgrades, for one that has a working phone.
   claim every _, job in jobs {
-    if could_take(phone, job, now)
-        and working_choices(phone, job, fleet, now) == 1
-        and fleet.has(phone) {
-      result is some(id) and working_choices(phone, jobs[id], fleet, now) == 1
+    if could_take(member, job, now)
+        and working_choices(member, job, fleet, now) == 1
+        and fleet.has(member) {
+      result is some(id) and working_choices(member, jobs[id], fleet, now) == 1
     }
   }
 
-  awaited = awaited_kinds(fleet, jobs, now)
-  should_rest = is_of_any(phone, awaited)
-  prove should_rest == is_needed(phone, fleet, jobs, now)
-  spares = fleet.filter(other => other.upgrade is none and not is_of_any(other, awaited))
-  own_copies = copies(phone.specs, fleet, now)
-  commoner =
-    fleet.filter(other => other.upgrade is none and copies(other.specs, fleet, now) > own_copies)
-  unneeded_commoner = commoner.filter(other => not is_of_any(other, awaited))
+  awaited = awaited_pools(fleet, jobs, now)
+  should_rest = is_in_any(member, awaited)
+  prove should_rest == is_needed(member, fleet, jobs, now)
+  spares = fleet.filter(other => other.phone.upgrade is none and not is_in_any(other, awaited))
+  own_copies = copies(member.phone.specs, fleet, now)
+  commoner = fleet.filter(
+    other => other.phone.upgrade is none and copies(other.phone.specs, fleet, now) > own_copies
+  )
+  unneeded_commoner = commoner.filter(other => not is_in_any(other, awaited))
   var best: (Text, Rank)? = none
   for id, job in jobs {
     invariant if best is some((best_id, best_rank)) {
       jobs.get(best_id) is some(leader)
-        and is_on_offer(phone, leader, fleet, jobs, now)
-        and best_rank == rank(phone, leader, fleet, now)
+        and is_on_offer(member, leader, fleet, jobs, now)
+        and best_rank == rank(member, leader, fleet, now)
     }
 
     invariant every seen_id, seen in jobs {
-      if not _rest.has(seen_id) and is_on_offer(phone, seen, fleet, jobs, now) {
-        best is some((_, best_rank)) and best_rank <= rank(phone, seen, fleet, now)
+      if not _rest.has(seen_id) and is_on_offer(member, seen, fleet, jobs, now) {
+        best is some((_, best_rank)) and best_rank <= rank(member, seen, fleet, now)
       }
     }
 
-    if job.run is not none or not job.conditions.are_met_by(phone, now) { continue }
-    is_covered = any_meets(spares, job, now)
+    if job.run is not none or not can_run(member, job, now) { continue }
+    is_covered = any_can_run(spares, job, now)
     prove is_covered == has_spare(job, fleet, jobs, now)
     if should_rest and is_covered { continue }
 
     // If a job were left to a phone that passes over it, nobody would take it.
     takers = if is_covered { unneeded_commoner[..] } else { commoner[..] }
-    is_left = is_fresh(job, now) and any_meets(takers, job, now)
-    prove is_left == is_left_to_others(phone, job, fleet, jobs, now)
+    is_left = is_fresh(job, now) and any_can_run(takers, job, now)
+    prove is_left == is_left_to_others(member, job, fleet, jobs, now)
     if is_left { continue }
 
-    place = rank(phone, job, fleet, now)
+    place = rank(member, job, fleet, now)
     if best is some((_, best_place)) and best_place <= place { continue }
     best = (id, place)
   }
@@ -189,74 +193,81 @@ pub fn choose(phone: Phone, fleet: [Phone], jobs: Map<Text, Job>, now: Moment) -
 }
 
 // The job has waited 30 minutes, and no phone without an upgrade, busy or free, could run it now.
-pub spec fn is_overdue(job: Job, fleet: [Phone], now: Moment) -> Bool {
+pub spec fn is_overdue(job: Job, fleet: [Member], now: Moment) -> Bool {
   now - job.submitted_at >= 30m and every other in fleet {
-    other.upgrade is not none or not meets(other, job.conditions, now)
+    other.phone.upgrade is not none or not is_able(other, job, now)
   }
 }
 
 // Like `choose`, for a phone that's resting until it's fit to upgrade. It may never be, so it still
 // takes a job that's overdue.
 pub fn choose_while_resting(
-  phone: Phone,
-  fleet: [Phone],
+  member: Member,
+  fleet: [Member],
   jobs: Map<Text, Job>,
   now: Moment,
 ) -> Text? {
   claim if result is some(id) {
-    jobs.get(id) is some(job) and could_take(phone, job, now) and is_overdue(job, fleet, now)
+    jobs.get(id) is some(job) and could_take(member, job, now) and is_overdue(job, fleet, now)
   }
 
   claim every _, job in jobs {
-    if could_take(phone, job, now) and is_overdue(job, fleet, now) {
-      result is some(id) and rank(phone, jobs[id], fleet, now) <= rank(phone, job, fleet, now)
+    if could_take(member, job, now) and is_overdue(job, fleet, now) {
+      result is some(id) and rank(member, jobs[id], fleet, now) <= rank(member, job, fleet, now)
     }
   }
 
-  working = fleet.filter(other => other.upgrade is none)
+  working = fleet.filter(other => other.phone.upgrade is none)
   overdue = jobs.filter((_, job) => {
     now - job.submitted_at >= max_wait_for_rest
-      and job.conditions.are_met_by(phone, now)
-      and not any_meets(working, job, now)
+      and can_run(member, job, now)
+      and not any_can_run(working, job, now)
   })
 
-  choose(phone, fleet, overdue, now)
+  choose(member, fleet, overdue, now)
 }
 
-// The kinds of phone that are needed, each listed once however many jobs wait for it.
-fn awaited_kinds(fleet: [Phone], jobs: Map<Text, Job>, now: Moment) -> List<Kind> {
-  claim every phone: Phone {
-    is_of_any(phone, result) == is_needed(phone, fleet, jobs, now)
+// The pools of phones that are needed, each listed once however many jobs wait for it.
+fn awaited_pools(fleet: [Member], jobs: Map<Text, Job>, now: Moment) -> List<Pool> {
+  claim every member: Member {
+    is_in_any(member, result) == is_needed(member, fleet, jobs, now)
   }
 
-  var kinds = Set<Kind>()
+  var pools = Set<Pool>()
   for _, job in jobs {
-    kind = job.conditions.kind
-    if not kinds.has(kind) and is_awaiting_recovery(job, fleet, now) { kinds.add(kind) }
+    pool = job.pool()
+    if not pools.has(pool) and is_awaiting_recovery(job, fleet, now) { pools.add(pool) }
   }
 
-  kinds.keys()
+  pools.keys()
 }
 
 // This is asked of every job whenever a phone wants work, so it stops as soon as it can.
-fn is_awaiting_recovery(job: Job, fleet: [Phone], now: Moment) -> Bool {
+fn is_awaiting_recovery(job: Job, fleet: [Member], now: Moment) -> Bool {
   claim result == awaits_recovery(job, fleet, now)
 
   if job.run is not none { return false }
   var fitting = 0
-  for phone in fleet {
-    if not job.conditions.kind.includes(phone.specs) or not phone.is_available(now) { continue }
+  for member in fleet {
+    Member { name, phone } = member
+    if not job.is_fitted_by(name, phone.specs) or not phone.is_available(now) { continue }
     fitting += 1
-    if fitting == plenty or job.conditions.are_met_by(phone, now) { return false }
+    if fitting == plenty or can_run(member, job, now) { return false }
   }
 
   true
 }
 
-fn is_of_any(phone: Phone, kinds: [Kind]) -> Bool { kinds.any(kind => kind.includes(phone.specs)) }
+fn is_in_any(member: Member, pools: [Pool]) -> Bool {
+  pools.any(pool => pool.includes(member.name, member.phone.specs))
+}
 
-fn any_meets(phones: [Phone], job: Job, now: Moment) -> Bool {
-  phones.any(phone => job.conditions.are_met_by(phone, now))
+fn can_run(member: Member, job: Job, now: Moment) -> Bool {
+  job.can_run_on(member.name, member.phone, now)
+}
+
+fn any_can_run(members: [Member], job: Job, now: Moment) -> Bool {
+  members.any(member => can_run(member, job, now))
 }
 
 // A job from the future, as after the clock is set back, isn't kept waiting for the clock.
@@ -265,15 +276,14 @@ fn is_fresh(job: Job, now: Moment) -> Bool { 0s <= now - job.submitted_at < pati
 type Rank = (Int, Int, Moment)
 
 // Lower goes first. The job is one that this phone could run.
-fn rank(phone: Phone, job: Job, fleet: [Phone], now: Moment) -> Rank {
-  claim result.0 == working_choices(phone, job, fleet, now)
+fn rank(member: Member, job: Job, fleet: [Member], now: Moment) -> Rank {
+  claim result.0 == working_choices(member, job, fleet, now)
   claim result.1 == choices(job, fleet, now) and result.2 == job.submitted_at
-  claim if fleet.has(phone) and meets(phone, job.conditions, now) { 1 <= result.0 <= result.1 }
+  claim if fleet.has(member) and is_able(member, job, now) { 1 <= result.0 <= result.1 }
 
-  working = fleet.count(other => other.upgrade is none and job.conditions.are_met_by(other, now))
-  approved =
-    fleet.count(other => other.upgrade is not none and job.conditions.are_met_by(other, now))
-  with_self = if phone.upgrade is none { working } else { working + 1 }
+  working = fleet.count(other => other.phone.upgrade is none and can_run(other, job, now))
+  approved = fleet.count(other => other.phone.upgrade is not none and can_run(other, job, now))
+  with_self = if member.phone.upgrade is none { working } else { working + 1 }
   (min(with_self, plenty), min(working + approved, plenty), job.submitted_at)
 }
 
@@ -282,28 +292,30 @@ fn rank(phone: Phone, job: Job, fleet: [Phone], now: Moment) -> Rank {
 // If any phone could take a waiting job, then one that could is willing to. Phones never all pass
 // over a job because each is being saved. That one may be busy, but it has no upgrade to rest for
 // unless they all do.
-pub proof fn some_phone_is_willing(id: Text, fleet: [Phone], jobs: Map<Text, Job>, now: Moment) {
+pub proof fn some_phone_is_willing(id: Text, fleet: [Member], jobs: Map<Text, Job>, now: Moment) {
   require jobs.has(id)
-  require any phone in fleet { could_take(phone, jobs[id], now) }
+  require any member in fleet { could_take(member, jobs[id], now) }
 
-  claim any phone in fleet {
-    is_on_offer(phone, jobs[id], fleet, jobs, now) and choose(phone, fleet, jobs, now) is not none
+  claim any member in fleet {
+    is_on_offer(member, jobs[id], fleet, jobs, now) and choose(member, fleet, jobs, now) is not none
   }
 
-  claim if any phone in fleet { phone.upgrade is none and could_take(phone, jobs[id], now) } {
-    any phone in fleet {
-      phone.upgrade is none and is_on_offer(phone, jobs[id], fleet, jobs, now)
+  claim if any member in fleet {
+    member.phone.upgrade is none and could_take(member, jobs[id], now)
+  } {
+    any member in fleet {
+      member.phone.upgrade is none and is_on_offer(member, jobs[id], fleet, jobs, now)
     }
   }
 
   // Some phone isn't spared the job, and the commonest of those has nobody to leave it to.
   job = jobs[id]
   willing = fleet.filter(
-    phone => phone.upgrade is none
-      and could_take(phone, job, now)
-      and not is_spared(phone, job, fleet, jobs, now)
+    member => member.phone.upgrade is none
+      and could_take(member, job, now)
+      and not is_spared(member, job, fleet, jobs, now)
   )
-  if willing.max_by(phone => copies(phone.specs, fleet, now)) is some(commonest) {
+  if willing.max_by(member => copies(member.phone.specs, fleet, now)) is some(commonest) {
     prove fleet.has(commonest) and is_on_offer(commonest, job, fleet, jobs, now)
   }
 }

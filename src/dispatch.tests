@@ -1,13 +1,17 @@
 import ./matching { Conditions }
-import ./samples { benched, between, job, now, phone, upgrading }
+import ./phones { Phone }
+import ./samples { benched, between, failed_on, job, now, phone, upgrading }
 import ./versions { Part }
 
 fn rare() -> Phone { phone("pixel", 9) }
 fn common() -> Phone { phone("pixel", 14) }
 fn lab() -> List<Phone> { [rare(), common(), common()] }
 
+// The phones are named p0, p1 and so on, and the first that equals `by` is the one that claims.
 fn chosen(by: Phone, fleet: [Phone], jobs: List<(Text, Job)>) -> Text? {
-  choose(by, fleet, Map.of_pairs(jobs), now())
+  members = List.filled_by(fleet.size, i => Member { name: "p{i}", phone: fleet[i] })
+  claimer = members.first_where(member => member.phone == by) else panic("it's one of the fleet")
+  choose(claimer, members, Map.of_pairs(jobs), now())
 }
 
 test "a rare phone takes the job that needs it ahead of an older one" {
@@ -88,4 +92,24 @@ test "a phone with an upgrade counts itself, so three working phones make plenty
   jobs: List<(Text, Job)> = [("four", job(between(14, 14), age: 1h)), ("five", job(age: 2h))]
   expect chosen(held, fleet, jobs) == "five"
   expect chosen(common(), fleet, jobs) == "four"
+}
+
+test "a job isn't given or left to the phone that failed it" {
+  expect chosen(rare(), lab(), [("again", failed_on("p0", job(age: 1h)))]) is none
+
+  flat = phone("pixel", 14, battery: 5)
+  expect chosen(rare(), [rare(), common(), flat], [("any", job())]) is none
+  expect chosen(rare(), [rare(), common(), flat], [("again", failed_on("p1", job()))]) == "again"
+}
+
+test "the phone that failed a job isn't counted among that job's phones" {
+  jobs: List<(Text, Job)> = [("any", job(age: 1h)), ("again", failed_on("p0", job()))]
+  expect chosen(common(), lab(), jobs) == "again"
+}
+
+test "a phone isn't needed for a job that it failed, unless another of that kind needs it" {
+  again = ("again", failed_on("p0", benchmark(9)))
+  smoke = ("any", job(age: 1h))
+  expect chosen(rare(), lab(), [again, smoke]) == "any"
+  expect chosen(rare(), lab(), [again, ("bench", benchmark(9)), smoke]) is none
 }

@@ -5,9 +5,9 @@ import server/http { Request, Response }
 import server/verbs { Verbs }
 import ./access { Person }
 import ./clashes
-import ./matching { Condition, Conditions, Kind, is_of_kind }
+import ./matching { Condition, Conditions, Kind }
 import ./phones { Celsius, Percent }
-import ./queue { EndedJob, Job, Minutes, Test }
+import ./queue { EndedJob, Job, Minutes, Test, fits }
 import ./state { database, Roster }
 import ./versions { Version }
 
@@ -21,7 +21,7 @@ pub fn add_routes(edit router: http.Router<Text>) {
   router.write("POST /jobs/:id/cancel", cancel)
 }
 
-// How many phones are of a job's kind, and how many of those meet all of its conditions just now.
+// How many phones fit a job, and how many of those meet all of its conditions just now.
 data PhoneCounts { matching: Int, ready: Int }
 
 data RunView { phone: Text, version: Version, started_at: Moment }
@@ -63,25 +63,22 @@ fn basic_view(id: Str, job: Job, status: Str) -> JobView {
 }
 
 fn open_view(id: Str, job: Job, roster: Roster, now: Moment) -> JobView {
-  // A waiting job is told of clashes just when no phone is of its kind, and is told of them all.
+  // A waiting job is told of clashes just when no phone fits it, and is told of them all.
   claim (result.clashes is not none)
-    == (job.run is none
-      and every specs in roster.specs { not is_of_kind(specs, job.conditions.kind) })
+    == (job.run is none and every (name, specs) in roster.specs { not fits(name, specs, job) })
 
   claim if result.clashes is some(shown) {
-    shown == clashes.find(job.conditions.kind, roster.specs).map(clash => clash.list())
+    shown == clashes.find(job.conditions.kind, roster.specs_for(job)).map(clash => clash.list())
   }
 
   if job.run is not none { return basic_view(id, job, "running") }
 
-  kind = job.conditions.kind
-  found = clashes.find(kind, roster.specs)
+  fitting = roster.specs.count(((name, specs)) => job.is_fitted_by(name, specs))
+  ready = roster.fleet.count(member => job.can_run_on(member.name, member.phone, now))
+  found = if fitting > 0 { [] } else { clashes.find(job.conditions.kind, roster.specs_for(job)) }
   JobView {
     ..basic_view(id, job, "waiting"),
-    phones: PhoneCounts {
-      matching: roster.specs.count(specs => kind.includes(specs)),
-      ready: roster.fleet.count(phone => job.conditions.are_met_by(phone, now)),
-    },
+    phones: PhoneCounts { matching: fitting, ready },
     clashes: if found.is_empty() { none } else { found.map(clash => clash.list()) },
   }
 }

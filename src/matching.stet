@@ -67,6 +67,15 @@ pub fn Kind.includes_hardware(self, specs: Specs) -> Bool {
   @allows(specs, :screen) and @allows(specs, :system) and @allows(specs, :model)
 }
 
+// The phones of a kind, less the one, if any, that's barred by name.
+pub data Pool { kind: Kind, barred: Text? = none }
+
+pub fn Pool.includes(self, name: Str, specs: Specs) -> Bool {
+  claim result == (is_of_kind(specs, @kind) and @barred != name)
+
+  @kind.includes(specs) and @barred != name
+}
+
 // No phone works with less charge or more heat than this, whatever a job would accept.
 pub const lab_min_battery: Percent = 20
 pub const lab_max_temperature: Celsius = 45

@@ -1,8 +1,7 @@
 // What a phone that asks for work is told to do, given the stored lab.
 import ./dispatch
-import ./matching { meets }
-import ./phones { Phone }
-import ./queue { Job, Run }
+import ./phones { Member, Phone }
+import ./queue { Job, Run, could_run }
 import ./safety { Move }
 import ./state { State }
 import ./versions { Version }
@@ -46,7 +45,8 @@ pub fn due(state: State, name: Text, phone: Phone, now: Moment) -> Order {
     if phone.reading is some(reading) and reading.battery >= 50 and reading.temperature <= 40 {
       result is :upgrade(to) and phone.upgrade?.to == to
     } else {
-      chosen = dispatch.choose_while_resting(phone, state.fleet(), state.open_jobs(), now)
+      chosen =
+        dispatch.choose_while_resting(Member { name, phone }, state.fleet(), state.open_jobs(), now)
       starts(result, chosen, state, new_run)
     }
   }
@@ -54,7 +54,7 @@ pub fn due(state: State, name: Text, phone: Phone, now: Moment) -> Order {
   // Otherwise it gets what dispatch chooses, so all of that function's claims hold of the stored
   // lab.
   claim if is_free(state, name) and not has_safe_upgrade(state, name, now) {
-    chosen = dispatch.choose(phone, state.fleet(), state.open_jobs(), now)
+    chosen = dispatch.choose(Member { name, phone }, state.fleet(), state.open_jobs(), now)
     starts(result, chosen, state, new_run)
   }
 
@@ -69,11 +69,11 @@ pub fn due(state: State, name: Text, phone: Phone, now: Moment) -> Order {
     is_resting = true
   }
 
-  (fleet, jobs) = (state.fleet(), state.open_jobs())
+  (member, fleet, jobs) = (Member { name, phone }, state.fleet(), state.open_jobs())
   chosen = if is_resting {
-    dispatch.choose_while_resting(phone, fleet, jobs, now)
+    dispatch.choose_while_resting(member, fleet, jobs, now)
   } else {
-    dispatch.choose(phone, fleet, jobs, now)
+    dispatch.choose(member, fleet, jobs, now)
   }
 
   id = chosen else return :wait
@@ -89,14 +89,14 @@ pub fn due(state: State, name: Text, phone: Phone, now: Moment) -> Order {
 pub proof fn some_phone_goes_to_work(state: State, id: Text, job: Job, able: Text, now: Moment) {
   require state.jobs.row(id) == job and job.run is none
   require state.phones.row(able) is some(phone)
-    and meets(phone, job.conditions, now)
+    and could_run(able, phone, job, now)
     and not phone.is_upgrading()
   require not has_safe_upgrade(state, able, now)
   require state.fleet() returns _ and state.open_jobs() returns _
 
   claim any name: Text {
     state.phones.row(name) is some(phone)
-      and dispatch.is_on_offer(phone, job, state.fleet(), state.open_jobs(), now)
+      and dispatch.is_on_offer(Member { name, phone }, job, state.fleet(), state.open_jobs(), now)
       and not has_safe_upgrade(state, name, now)
       and if due(state, name, phone, now) returns order { order is :run_job(_, _) }
   }
@@ -107,7 +107,7 @@ pub proof fn some_phone_goes_to_work(state: State, id: Text, job: Job, able: Tex
   // `able` only passes over the job for a phone that has no upgrade.
   prove any name: Text {
     state.phones.row(name) is some(phone)
-      and dispatch.is_on_offer(phone, job, fleet, jobs, now)
+      and dispatch.is_on_offer(Member { name, phone }, job, fleet, jobs, now)
       and (name == able or phone.upgrade is none)
   }
 }
@@ -123,19 +123,19 @@ pub proof fn no_job_waits_on_idle_phones(
 ) {
   require state.jobs.row(id) == job and job.run is none and now - job.submitted_at >= 30m
   require state.phones.row(able) is some(phone)
-    and meets(phone, job.conditions, now)
+    and could_run(able, phone, job, now)
     and not phone.is_upgrading()
   require state.fleet() returns _ and state.open_jobs() returns _
 
   claim any name: Text {
     state.phones.row(name) is some(phone)
-      and meets(phone, job.conditions, now)
+      and could_run(name, phone, job, now)
       and if due(state, name, phone, now) returns order { order is not :wait }
   }
 
   // Either some phone with no upgrade could run the job, or it's overdue and `able` won't rest.
   rows = state.phones.entries()
-  if rows.first_where(((_, other)) => other.upgrade is none and meets(other, job.conditions, now))
+  if rows.first_where(((name, other)) => other.upgrade is none and could_run(name, other, job, now))
       is some((working, _)) {
     some_phone_goes_to_work(state, id, job, working, now)
   } else if not has_safe_upgrade(state, able, now) {
@@ -150,7 +150,7 @@ spec fn has_another_phone(state: State, besides: Text, job: Job, now: Moment) ->
     name != besides
       and state.phones.row(name) is some(other)
       and not other.is_upgrading()
-      and meets(other, job.conditions, now)
+      and could_run(name, other, job, now)
   }
 }
 
@@ -166,14 +166,14 @@ pub proof fn rare_phone_is_not_wasted(
 ) {
   require state.phones.row(name) == phone and not phone.is_upgrading()
   require is_free(state, name) and not has_safe_upgrade(state, name, now)
-  require state.jobs.row(id) == job and job.run is none and meets(phone, job.conditions, now)
+  require state.jobs.row(id) == job and job.run is none and could_run(name, phone, job, now)
   require not has_another_phone(state, name, job, now)
 
   claim due(state, name, phone, now) is :run_job(_, given)
     and not has_another_phone(state, name, given, now)
 
   counts_as_only_phone(state, name, job, now)
-  if dispatch.choose(phone, state.fleet(), state.open_jobs(), now) is some(chosen)
+  if dispatch.choose(Member { name, phone }, state.fleet(), state.open_jobs(), now) is some(chosen)
       and state.jobs.row(chosen) is some(given) {
     counts_as_only_phone(state, name, given, now)
   }
@@ -184,7 +184,7 @@ spec fn has_another_working_phone(state: State, besides: Text, job: Job, now: Mo
     name != besides
       and state.phones.row(name) is some(other)
       and other.upgrade is none
-      and meets(other, job.conditions, now)
+      and could_run(name, other, job, now)
   }
 }
 
@@ -199,14 +199,14 @@ pub proof fn only_working_phone_is_not_wasted(
 ) {
   require state.phones.row(name) == phone and not phone.is_upgrading()
   require is_free(state, name) and not has_safe_upgrade(state, name, now)
-  require state.jobs.row(id) == job and job.run is none and meets(phone, job.conditions, now)
+  require state.jobs.row(id) == job and job.run is none and could_run(name, phone, job, now)
   require not has_another_working_phone(state, name, job, now)
 
   claim due(state, name, phone, now) is :run_job(_, given)
     and not has_another_working_phone(state, name, given, now)
 
   counts_as_only_working_phone(state, name, phone, job, now)
-  if dispatch.choose(phone, state.fleet(), state.open_jobs(), now) is some(chosen)
+  if dispatch.choose(Member { name, phone }, state.fleet(), state.open_jobs(), now) is some(chosen)
       and state.jobs.row(chosen) is some(given) {
     counts_as_only_working_phone(state, name, phone, given, now)
   }
@@ -219,14 +219,15 @@ proof fn counts_as_only_working_phone(
   job: Job,
   now: Moment,
 ) {
-  require state.phones.row(name) == phone and meets(phone, job.conditions, now)
+  require state.phones.row(name) == phone and could_run(name, phone, job, now)
 
-  claim (dispatch.working_choices(phone, job, state.fleet(), now) == 1)
+  claim (dispatch.working_choices(Member { name, phone }, job, state.fleet(), now) == 1)
     == not has_another_working_phone(state, name, job, now)
 
   rows = state.phones.entries()
-  able = rows.filter(((_, other)) => other.upgrade is none and meets(other, job.conditions, now))
-  prove state.fleet().count(other => other.upgrade is none and meets(other, job.conditions, now))
+  able = rows.filter(((key, other)) => other.upgrade is none and could_run(key, other, job, now))
+  prove state.fleet()
+      .count(other => other.phone.upgrade is none and dispatch.is_able(other, job, now))
     == able.size
   prove every j in 0..able.size {
     every i in 0..j { able[i].0 != able[j].0 }
@@ -237,19 +238,18 @@ proof fn counts_as_only_working_phone(
   }
 }
 
-// Dispatch counts phones without their names. No name is stored twice, so a count of one is this
-// one.
+// No name is stored twice, so a count of one phone is this one.
 proof fn counts_as_only_phone(state: State, name: Text, job: Job, now: Moment) {
   require state.phones.row(name) is some(phone)
     and not phone.is_upgrading()
-    and meets(phone, job.conditions, now)
+    and could_run(name, phone, job, now)
 
-  claim (state.fleet().count(phone => meets(phone, job.conditions, now)) == 1)
+  claim (state.fleet().count(member => dispatch.is_able(member, job, now)) == 1)
     == not has_another_phone(state, name, job, now)
 
   rows = state.phones.entries()
   able = rows.filter(
-    ((_, phone)) => phone.upgrade?.is_issued != true and meets(phone, job.conditions, now)
+    ((key, phone)) => phone.upgrade?.is_issued != true and could_run(key, phone, job, now)
   )
   prove every j in 0..able.size {
     every i in 0..j { able[i].0 != able[j].0 }

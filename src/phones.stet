@@ -79,3 +79,6 @@ pub fn Phone.is_available(self, now: Moment) -> Bool {
 
   @bench is none and @is_online(now)
 }
+
+// A phone and the name that it's stored under.
+pub data Member { name: Text, phone: Phone }

@@ -1,6 +1,7 @@
 // A job, from when it's submitted until it's forgotten.
 import settings
-import ./matching { Conditions }
+import ./matching { Conditions, Pool, is_of_kind, meets }
+import ./phones { Phone, Specs }
 import ./versions { Version }
 
 // What the phone should run, such as a suite's name or a link. The lab doesn't look inside it.
@@ -14,6 +15,9 @@ pub const max_timeouts = 3
 // A job's time on a phone.
 pub data Run { phone: Text, version: Version, started_at: Moment }
 
+// A failed run after which the job was left open, to be run on another phone.
+pub data Failure { phone: Text, version: Version, at: Moment, summary: Summary? }
+
 // A job that hasn't ended. It's waiting unless it has a run.
 pub data Job {
   owner: Text,
@@ -23,6 +27,35 @@ pub data Job {
   time_limit_minutes: Minutes,
   timeouts: Size = 0,
   run: Run? = none,
+  first_failure: Failure? = none,
+}
+
+// The phone is of the job's kind, and isn't the one that failed it.
+pub spec fn fits(name: Str, specs: Specs, job: Job) -> Bool {
+  is_of_kind(specs, job.conditions.kind) and job.first_failure?.phone != name
+}
+
+pub spec fn could_run(name: Str, phone: Phone, job: Job, now: Moment) -> Bool {
+  meets(phone, job.conditions, now) and job.first_failure?.phone != name
+}
+
+// The name of the phone that never counts as fitting this job.
+pub fn Job.barred(self) -> Str? {
+  if @first_failure is some(failure) { failure.phone } else { none }
+}
+
+pub fn Job.pool(self) -> Pool { Pool { kind: @conditions.kind, barred: @barred() } }
+
+pub fn Job.is_fitted_by(self, name: Str, specs: Specs) -> Bool {
+  claim result == fits(name, specs, self)
+
+  @conditions.kind.includes(specs) and @barred() != name
+}
+
+pub fn Job.can_run_on(self, name: Str, phone: Phone, now: Moment) -> Bool {
+  claim result == could_run(name, phone, self, now)
+
+  @conditions.are_met_by(phone, now) and @barred() != name
 }
 
 pub fn Job.deadline(self) -> Moment? { @run.map(run => run.started_at + 1m * @time_limit_minutes) }

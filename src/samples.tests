@@ -1,7 +1,7 @@
 // Values that the tests share.
 import ./matching { Conditions, Kind }
 import ./phones { Bench, Celsius, Name, Percent, Phone, Reading, Specs, Upgrade }
-import ./queue { Job }
+import ./queue { Failure, Job }
 import ./safety { Lab }
 import ./versions { Ceiling, Part, Version }
 
@@ -41,6 +41,12 @@ pub fn job(kind: Kind = Kind {}, age: Duration = 0s) -> Job {
     submitted_at: now() - age,
     time_limit_minutes: 30,
   }
+}
+
+// The job once the phone of this name has failed it.
+pub fn failed_on(name: Str, take open: Job) -> Job {
+  failure = Failure { phone: name, version: Version { major: 14 }, at: now(), summary: none }
+  Job { ..open, first_failure: failure }
 }
 
 // Names the phones p0, p1 and so on, the jobs j0, and the protected kinds k0.

@@ -4,7 +4,7 @@ import server/saved_state { Tx }
 import server/store
 import ./access
 import ./matching { Conditions, Kind }
-import ./phones { Phone, Specs }
+import ./phones { Member, Phone, Specs }
 import ./queue { EndedJob, Job }
 import ./safety { Lab, Move, Obstacles, is_a_hope, leaves, skips, stands_in }
 
@@ -161,47 +161,60 @@ spec fn State.has_hope(self, besides: Str, kind: Kind, now: Moment) -> Bool {
 }
 
 // The phones that dispatch counts, which are all but those that have been told to upgrade.
-pub fn State.fleet(self) -> List<Phone> {
+pub fn State.fleet(self) -> List<Member> {
   claim result == @phones.entries()
-    .map(((_, phone)) => phone)
-    .filter(phone => phone.upgrade?.is_issued != true)
+    .map(((name, phone)) => Member { name, phone })
+    .filter(member => member.phone.upgrade?.is_issued != true)
 
-  claim every phone in result {
-    phone.upgrade?.is_issued != true and any name: Text { @phones.row(name) == phone }
+  claim every member in result {
+    member.phone.upgrade?.is_issued != true and @phones.row(member.name) == member.phone
   }
 
   claim every name: Text {
-    if @phones.row(name) is some(phone) and phone.upgrade?.is_issued != true { result.has(phone) }
+    if @phones.row(name) is some(phone) and phone.upgrade?.is_issued != true {
+      result.has(Member { name, phone })
+    }
   }
 
-  @phones.all().values().filter(phone => not phone.is_upgrading())
+  members = @phones.all().to_list().map(((name, phone)) => Member { name, phone })
+  members.filter(member => not member.phone.is_upgrading())
 }
 
 // The phones that a waiting job is compared with. Only `State.roster` makes one, so a route can't
 // leave a phone out.
 pub type Roster {
-  pub readonly specs: List<Specs>,  // of every phone, online or not
-  pub readonly fleet: List<Phone>,
+  pub readonly specs: List<(Text, Specs)>,  // of every phone, available or not, with its name
+  pub readonly fleet: List<Member>,
 }
 
 pub fn State.roster(self) -> Roster {
   // A phone that has been told to upgrade is as good as gone from its old version.
-  claim every specs: Specs {
-    result.specs.has(specs) == any name: Text {
-      @phones.row(name) is some(phone)
+  claim every name: Text, specs: Specs {
+    result.specs.has((name, specs))
+      == (@phones.row(name) is some(phone)
         and specs
           == if phone.upgrade is some(next) and next.is_issued {
             phone.specs.at(next.to)
           } else {
             phone.specs
-          }
-    }
+          })
   }
 
-  phones = @phones.all().values()
-  specs =
-    phones.map(phone => if phone.is_upgrading() { phone.planned_specs() } else { phone.specs })
+  specs = @phones.all().to_list().map(((name, phone)) => {
+    (name, if phone.is_upgrading() { phone.planned_specs() } else { phone.specs })
+  })
+
   Roster { specs, fleet: @fleet() }
+}
+
+// The specs that a job's clashes are worked out among.
+pub fn Roster.specs_for(self, job: Job) -> List<Specs> {
+  claim every specs: Specs {
+    result.has(specs)
+      == any (name, listed) in @specs { listed == specs and job.first_failure?.phone != name }
+  }
+
+  @specs.filter_map(((name, specs)) => if job.barred() == name { none } else { specs })
 }
 
 pub fn State.open_jobs(self) -> Map<Text, Job> {
@@ -376,6 +389,16 @@ pub State is saved_state.Stored {
     kept_well_matched =
       tx.keeps_rule("a job starts only on a phone that meets its conditions", well_matched)
     proved require kept_well_matched
+
+    run_elsewhere = jobs.all_changes(before.jobs, (id, _, _) => {
+      job = jobs.get(id) else return true
+      failure = job.first_failure else return true
+      job.run?.phone != failure.phone
+    })
+
+    kept_run_elsewhere =
+      tx.keeps_rule("a second run is never on the phone that failed the first", run_elsewhere)
+    proved require kept_run_elsewhere
 
     only_managed = access.is_manager(tx)
       or (protected.all_changes(before.protected, (_, _, _) => false)

@@ -3,7 +3,7 @@
 import settings
 import ./phones { Upgrade }
 import ./queue { Run }
-import ./samples { benched, between, job, now, phone, specs, upgrading }
+import ./samples { benched, between, failed_on, job, now, phone, specs, upgrading }
 import ./versions { Version }
 
 with settings.Given = settings.give(queue.Quota { max_canceled_jobs: 2 })
@@ -127,6 +127,15 @@ test "a job starts only on a phone that meets its conditions" {
   expect is_allowed(state => state.jobs.put("k", running_on("a", job(between(14, 14)))))
   expect not is_allowed(state => state.jobs.put("k", running_on("a", job(between(15, 15)))))
   expect not is_allowed(state => state.jobs.put("j", running_on("nobody", job())))
+}
+
+test "a second run is never on the phone that failed the first" {
+  failed_by = each("a", "b")
+  again = failed_on(failed_by, job())
+  var lab = small_lab()
+  lab.jobs.put("j", again)
+  expect is_allowed(before: lab, state => state.jobs.put("j", running_on("a", again)))
+    == (failed_by == "b")
 }
 
 test "a job is only ended by its phone, its owner, a manager or a third timeout" {

@@ -1,10 +1,9 @@
 // What happens when a phone gets in touch, or fails to.
 import error
 import json { Json }
-import ./matching { meets }
 import ./orders { Order }
 import ./phones { Celsius, Percent, Phone, Reading, Specs, Upgrade, Versions }
-import ./queue { EndedJob, Job, Outcome, Summary }
+import ./queue { EndedJob, Job, Outcome, Summary, could_run }
 import ./safety { Move }
 import ./state { State }
 import ./versions { Version }
@@ -77,7 +76,7 @@ spec fn is_as_claimed(state: State, before: State, name: Text, now: Moment) -> B
     and every id: Text {
       if before.jobs.row(id) is some(job)
           and job.run?.phone == name
-          and not meets(was, job.conditions, now) {
+          and not could_run(name, was, job, now) {
         state.jobs.row(id) == Job { ..job, run: none }
       } else {
         state.jobs.row(id) == before.jobs.row(id)
@@ -94,7 +93,7 @@ fn record_claim(edit state: State, name: Str, now: Moment) -> Phone {
   var phone = state.phone(name)
   if edit phone.upgrade is some(upgrade) { upgrade.is_issued = false }
   state.phones.put(name, phone)
-  if state.job_held_by(name) is some((_, job)) and not job.conditions.are_met_by(phone, now) {
+  if state.job_held_by(name) is some((_, job)) and not job.can_run_on(name, phone, now) {
     state.take_job_from(name)
   }
 
@@ -119,7 +118,7 @@ pub fn next_order(edit state: State, name: Str, now: Moment) -> Order {
     state.jobs.row(id) == job
       and every other: Text { state.holds(name, other) == (other == id) }
       and state.phones.row(name) is some(phone)
-      and meets(phone, job.conditions, now)
+      and could_run(name, phone, job, now)
   }
 
   claim if succeeds and result is :upgrade(to) {

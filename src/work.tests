@@ -2,7 +2,7 @@
 // written apart from the claims.
 import ./matching { Conditions, Kind }
 import ./queue { Run }
-import ./samples { benched, between, job, now, phone }
+import ./samples { benched, between, failed_on, job, now, phone }
 
 // With so few kinds, phones are often identical, and jobs often compete for them.
 type Health = fine | warm | low | flat | silent | benched
@@ -11,7 +11,8 @@ data SmallPhone { is_pixel: Bool, is_old: Bool, health: Health, upgrade: Stage?,
 
 type Wants = any_phone | old_phone | a_pixel
 type Limit = easy | cool | charged
-data SmallJob { wants: Wants, limit: Limit }
+type Place = Int where 0 <= it <= 2
+data SmallJob { wants: Wants, limit: Limit, failed_by: Place? = none }
 
 type Phones = List<SmallPhone> where it.size <= 7
 type Jobs = List<SmallJob> where it.size <= 4
@@ -45,7 +46,17 @@ fn SmallJob.build(self, age: Duration) -> Job {
     :charged => Conditions { kind, min_battery: 80 }
   }
 
-  Job { ..job(age: age), conditions }
+  built = Job { ..job(age: age), conditions }
+  if @failed_by is some(i) { failed_on("p{i}", built) } else { built }
+}
+
+// Those of these phones that the job counts, which are all but one that has failed it.
+fn left_for(one: Job, phones: Map<Text, Phone>) -> Map<Text, Phone> {
+  phones.filter((name, _) => one.first_failure?.phone != name)
+}
+
+fn able_for(one: Job, phones: Map<Text, Phone>) -> Map<Text, Phone> {
+  left_for(one, phones).filter((_, other) => one.conditions.are_met_by(other, now()))
 }
 
 // Every lab has a job that any phone could run. A busy phone is running one that needs it cool.
@@ -75,28 +86,25 @@ fn open_to(name: Str, state: State) -> List<Text> {
   // By claiming, a phone shows that it missed any order to upgrade.
   by_name = state.phones.all().to_map()
   in_service = by_name.filter((_, one) => one.bench is none)
-  counted = in_service.filter((key, one) => key == name or not one.is_upgrading()).values()
-  wanted = waiting.values().map(one => one.conditions).filter(conditions => {
-    ready = counted.count(one => conditions.are_met_by(one, now()))
-    fitting = counted.count(one => conditions.kind.includes(one.specs) and one.is_online(now()))
-    ready == 0 and fitting < 4
+  counted = in_service.filter((key, one) => key == name or not one.is_upgrading())
+  needed = waiting.values().flat_map(one => {
+    fitting = left_for(one, counted).filter((_, other) => one.conditions.kind.includes(other.specs))
+    is_awaited =
+      able_for(one, counted).is_empty() and fitting.count((_, other) => other.is_online(now())) < 4
+    if is_awaited { fitting.keys() } else { List<Text>() }
   })
 
-  needed = counted.filter(one => wanted.any(conditions => conditions.kind.includes(one.specs)))
-  spare = counted.filter(one => not needed.has(one) and one.upgrade is none)
   waiting
     .filter((_, one) => {
-      has_spare = spare.any(other => one.conditions.are_met_by(other, now()))
-      is_left = now() - one.submitted_at < 5m and counted.any(other => {
-        one.conditions.are_met_by(other, now())
-          and other.upgrade is none
-          and not (needed.has(other) and has_spare)
-          and identical_to(other, counted) > identical_to(claimer, counted)
+      able = able_for(one, counted)
+      has_spare = able.any((key, other) => not needed.has(key) and other.upgrade is none)
+      is_left = now() - one.submitted_at < 5m and able.any((key, other) => {
+        other.upgrade is none
+          and not (needed.has(key) and has_spare)
+          and identical_to(other, counted.values()) > identical_to(claimer, counted.values())
       })
 
-      one.conditions.are_met_by(claimer, now())
-        and not (needed.has(claimer) and has_spare)
-        and not is_left
+      able.has(name) and not (needed.has(name) and has_spare) and not is_left
     })
     .keys()
 }
@@ -109,8 +117,7 @@ fn identical_to(one: Phone, counted: [Phone]) -> Int {
 fn first_choice(name: Str, ids: [Text], state: State) -> Text? {
   (by_name, jobs) = (state.phones.all().to_map(), state.open_jobs())
   ids.min_by(id => {
-    others =
-      by_name.filter((key, one) => key != name and jobs[id].conditions.are_met_by(one, now()))
+    others = able_for(jobs[id], by_name).filter((key, _) => key != name)
     working = 1 + others.count((_, one) => one.upgrade is none)
     not_told = 1 + others.count((_, one) => not one.is_upgrading())
     (min(working, 4), min(not_told, 4), jobs[id].submitted_at)
@@ -146,7 +153,7 @@ test "of the phones that could run a job, not all are told to wait" (phones: Pho
   all_free = phones.map(small => SmallPhone { ..small, is_busy: false })  // so that each can ask
   lab = stored(all_free, jobs, age)
   for _, one in lab.jobs.all().to_map() {
-    able = lab.phones.all().to_map().filter((_, other) => one.conditions.are_met_by(other, now()))
+    able = able_for(one, lab.phones.all().to_map())
 
     staying = able.filter((name, _) => not has_safe_upgrade(name, lab))
     if staying.is_empty() { continue }
@@ -171,12 +178,12 @@ test "a resting phone takes just the jobs that have waited 30 minutes and have n
     if edit claimer.reading is some(reading) { reading.battery = min(reading.battery, 45) }
     state.phones.put(name, claimer)
 
-    working = state.phones.all().values().filter(one => one.upgrade is none)
     overdue = state.open_jobs().filter((_, one) => {
+      able = able_for(one, state.phones.all().to_map())
       one.run is none
         and now() - one.submitted_at >= 30m
-        and one.conditions.are_met_by(claimer, now())
-        and not working.any(other => one.conditions.are_met_by(other, now()))
+        and able.has(name)
+        and able.all((_, other) => other.upgrade is not none)
     })
 
     expected = first_choice(name, overdue.keys(), state)
