@@ -1,6 +1,6 @@
 // Which upgrades to propose, when jobs pile up for versions that the lab lacks.
 import json { Json }
-import ./matching { Conditions, Kind }
+import ./matching { Conditions, Kind, Pool }
 import ./phones { Phone, Upgrade }
 import ./safety { Lab, Move, Prospects, is_approved, is_safe }
 import ./versions { Version }
@@ -54,7 +54,7 @@ pub fn plan(given: Lab, recent: [Kind], now: Moment) -> Plan {
     }
   }
 
-  var lab = copy given, unmet = unmet_kinds(given, now)
+  var lab = copy given, unmet = unmet_pools(given, now)
   var found = Plan { stalled: stalled_phones(given, unmet) }
   for _ in 0..max_listed {
     invariant identical(lab, Lab { ..given, phones: lab.phones })
@@ -65,7 +65,7 @@ pub fn plan(given: Lab, recent: [Kind], now: Moment) -> Plan {
 
     options = ranked_moves(lab, unmet, recent, now)
     move = best_move(options, found.proposals, lab, given, now) else break
-    unmet.retain(kind => not kind.includes(move.phone.specs.at(move.to)))
+    unmet.retain(pool => not pool.includes(move.name, move.phone.specs.at(move.to)))
     assessment = worth.assess(move, lab, recent, now)
     if assessment.verdict == :blocked {
       found.blocked.push(assessment)
@@ -196,14 +196,14 @@ proof fn any_may_be_left_out(
   }
 }
 
-fn unmet_kinds(lab: Lab, now: Moment) -> List<Kind> {
-  worth.unmet_jobs(lab, now).map((_, job) => job.conditions.kind)
+fn unmet_pools(lab: Lab, now: Moment) -> List<Pool> {
+  worth.unmet_jobs(lab, now).map((_, job) => job.pool())
 }
 
 // An upgrade that a job with no phone is waiting for can't be on its way.
-fn stalled_phones(lab: Lab, unmet: [Kind]) -> List<Text>? {
-  stalled = lab.phones.filter((_, phone) => {
-    phone.upgrade is not none and unmet.any(kind => kind.includes(phone.planned_specs()))
+fn stalled_phones(lab: Lab, unmet: [Pool]) -> List<Text>? {
+  stalled = lab.phones.filter((name, phone) => {
+    phone.upgrade is not none and unmet.any(pool => pool.includes(name, phone.planned_specs()))
   })
 
   if stalled.is_empty() { none } else { stalled.keys() }
@@ -214,7 +214,7 @@ fn stalled_phones(lab: Lab, unmet: [Kind]) -> List<Text>? {
 // Assessing every move in full would take too long in a large lab. But a move strands whatever
 // depends on its phone just when it passes that kind's newest version, so those are found once for
 // each phone.
-fn ranked_moves(lab: Lab, unmet: [Kind], recent: [Kind], now: Moment) -> List<(Move, Rank)> {
+fn ranked_moves(lab: Lab, unmet: [Pool], recent: [Kind], now: Moment) -> List<(Move, Rank)> {
   claim every (move, _) in result {
     lab.phones.get(move.name) == move.phone and move.phone.upgrade is none
   }
@@ -222,21 +222,24 @@ fn ranked_moves(lab: Lab, unmet: [Kind], recent: [Kind], now: Moment) -> List<(M
   if unmet.size < worth.pile { return [] }
 
   prospects = lab.prospects()
-  jobs = lab.jobs.filter_map((_, job) => need_at_risk(job.conditions, lab, prospects, now))
-  protected =
-    lab.protected.filter_map((_, kind) => need_at_risk(Conditions { kind }, lab, prospects, now))
-  past = recent.filter_map(kind => need_at_risk(Conditions { kind }, lab, prospects, now))
+  jobs =
+    lab.jobs.filter_map((_, job) => need_at_risk(job.conditions, lab, prospects, job.barred(), now))
+  protected = lab.protected.filter_map(
+    (_, kind) => need_at_risk(Conditions { kind }, lab, prospects, none, now)
+  )
+  past = recent.filter_map(kind => need_at_risk(Conditions { kind }, lab, prospects, none, now))
 
   var options = List<(Move, Rank)>()
   for name, phone in lab.phones {
     if phone.upgrade is not none or not phone.is_available(now) { continue }
 
-    within_reach = unmet.filter(kind => kind.includes_hardware(phone.specs))
+    within_reach =
+      unmet.filter(pool => pool.kind.includes_hardware(phone.specs) and pool.barred != name)
     limits = ceilings(protected, need => need.relies_on(name, phone))
       + ceilings(jobs, need => need.relies_on(name, phone) or need.hopes_for(name, phone))
     missed = ceilings(past, need => need.relies_on(name, phone))
     for to in phone.offered {
-      gained = within_reach.count(kind => kind.includes_version(to))
+      gained = within_reach.count(pool => pool.kind.includes_version(to))
       if gained < worth.pile or phone.failed_upgrade == to { continue }
 
       move = Move { name, phone, to }
@@ -256,27 +259,33 @@ fn rank(move: Move, is_allowed: Bool, gained: Int, lost: worth.Losses) -> Rank {
   (Int(verdict), lost.recent_jobs - gained, lost.is_last_of_version, lost.is_last_of_model, move.to)
 }
 
-// A kind that one upgrade might leave with no phone. A move takes away only one, so each list of
+// A pool that one upgrade might leave with no phone. A move takes away only one, so each list of
 // names stops at two.
-data Need { kind: Kind, newest: Version, stand_ins: List<Text>, hopes: List<Text> }
+data Need { pool: Pool, newest: Version, stand_ins: List<Text>, hopes: List<Text> }
 
-fn need_at_risk(wanted: Conditions, lab: Lab, prospects: Prospects, now: Moment) -> Need? {
+fn need_at_risk(
+  wanted: Conditions,
+  lab: Lab,
+  prospects: Prospects,
+  barred: Str?,
+  now: Moment,
+) -> Need? {
   kind = wanted.kind
   newest = try kind.max_version?.newest
-  stand_ins = first_two(lab.phones, phone => safety.can_stand_in(phone, wanted, now))
+  stand_ins = first_two(lab.phones, barred, phone => safety.can_stand_in(phone, wanted, now))
   if stand_ins.size == 2 { return none }
   Need {
-    kind,
+    pool: Pool { kind, barred },
     newest,
     stand_ins,
-    hopes: first_two(prospects, prospect => prospect.could_become(kind, now)),
+    hopes: first_two(prospects, barred, prospect => prospect.could_become(kind, now)),
   }
 }
 
-fn first_two<T>(phones: Map<Text, T>, is_wanted: fn(T) -> Bool) -> List<Text> {
+fn first_two<T>(phones: Map<Text, T>, barred: Str?, is_wanted: fn(T) -> Bool) -> List<Text> {
   var names = List<Text>()
   for name, phone in phones {
-    if is_wanted(phone) { names.push(name) }
+    if is_wanted(phone) and barred != name { names.push(name) }
     if names.size == 2 { break }
   }
 
@@ -284,14 +293,15 @@ fn first_two<T>(phones: Map<Text, T>, is_wanted: fn(T) -> Bool) -> List<Text> {
 }
 
 fn Need.relies_on(self, name: Str, phone: Phone) -> Bool {
-  @stand_ins.all(other => other == name) and @kind.includes(phone.specs)
+  @stand_ins.all(other => other == name) and @pool.includes(name, phone.specs)
 }
 
 // The phone mustn't skip this kind if no other is a hope, even if it isn't one itself.
 fn Need.hopes_for(self, name: Str, phone: Phone) -> Bool {
   @hopes.all(other => other == name)
-    and @kind.includes_hardware(phone.specs)
-    and phone.offered.any(version => @kind.includes_version(version))
+    and @pool.barred != name
+    and @pool.kind.includes_hardware(phone.specs)
+    and phone.offered.any(version => @pool.kind.includes_version(version))
 }
 
 fn ceilings(needs: [Need], is_wanted: fn(Need) -> Bool) -> List<Version> {

@@ -1,5 +1,5 @@
 import ./queue { Job }
-import ./samples { benched, between, job, lab_of, now, phone, upgrading }
+import ./samples { benched, between, failed_on, job, lab_of, now, phone, upgrading }
 import ./versions { Ceiling, Part }
 
 fn jobs_for(major: Part, count: Size = 3) -> List<Job> {
@@ -37,6 +37,20 @@ test "a phone that's silent or benched, or has failed to install that version, i
   })
 
   expect proposed([unfit], jobs_for(15)) == ""
+}
+
+test "another phone is proposed for jobs that one has failed, and that one isn't called stalled" {
+  jobs = jobs_for(15).map(one => failed_on("p0", one))
+  first = each(at_14(), phone("pixel", 15), upgrading(at_14(), 15))
+  expect proposed([first], jobs) == ""
+  expect proposed([first, at_14()], jobs) == "p1 to 15 is worthwhile"
+  expect plan(lab_of([first], jobs), [], now()).stalled is none
+}
+
+test "a proposal doesn't serve the pile that its own phone has failed" {
+  jobs =
+    jobs_for(15, 4).map(one => failed_on("p1", one)) + jobs_for(15).map(one => failed_on("p0", one))
+  expect proposed([at_14(), at_14()], jobs) == "p0 to 15 is worthwhile, p1 to 15 is worthwhile"
 }
 
 test "a phone is proposed for the version that it would otherwise jump over" {
@@ -105,6 +119,10 @@ data SmallKind { is_pixel_only: Bool, oldest: Major, is_wide: Bool }
 type Phones = List<SmallPhone> where it.size <= 8
 type Kinds = List<SmallKind> where it.size <= 6
 
+type Place = Int where 0 <= it <= 2
+data SmallPile { kind: SmallKind, failed_by: Place? }
+type Piles = List<SmallPile> where it.size <= 6
+
 fn SmallPhone.build(self) -> Phone {
   battery = if @health is :flat { 5 } else { 90 }
   var built = phone(if @is_pixel { "pixel" } else { "galaxy" }, @major, battery)
@@ -120,13 +138,22 @@ fn SmallKind.build(self) -> Kind {
   if @is_pixel_only { Kind { ..versions, models: ["pixel"] } } else { versions }
 }
 
+fn SmallPile.build(self) -> List<Job> {
+  one = job(@kind.build())
+  List.filled(3, if @failed_by is some(i) { failed_on("p{i}", one) } else { one })
+}
+
+fn would_fit(name: Str, specs: phones.Specs, one: Job) -> Bool {
+  one.conditions.kind.includes(specs) and one.first_failure?.phone != name
+}
+
 test "the search ranks each move as a full assessment does" (
   phones: Phones,
-  waiting: Kinds,
+  waiting: Piles,
   protected: Kinds,
   past: Kinds,
 ) {
-  jobs = waiting.flat_map(kind => List.filled(3, job(kind.build())))
+  jobs = waiting.flat_map(pile => pile.build())
   lab = lab_of(phones.map(one => one.build()), jobs, protected.map(kind => kind.build()))
   recent = past.map(kind => kind.build())
 
@@ -142,7 +169,7 @@ test "the search ranks each move as a full assessment does" (
     }
   }
 
-  expect ranked_moves(lab, unmet_kinds(lab, now()), recent, now()) == expected
+  expect ranked_moves(lab, unmet_pools(lab, now()), recent, now()) == expected
 }
 
 fn is_safe_for(name: Text, to: Version, lab: Lab) -> Bool {
@@ -151,26 +178,27 @@ fn is_safe_for(name: Text, to: Version, lab: Lab) -> Bool {
 
 test "something is proposed just when a safe upgrade would serve a pile that nothing else will" (
   phones: Phones,
-  waiting: Kinds,
+  waiting: Piles,
   protected: Kinds,
 ) {
-  jobs = waiting.flat_map(kind => List.filled(3, job(kind.build())))
+  jobs = waiting.flat_map(pile => pile.build())
   lab = lab_of(phones.map(one => one.build()), jobs, protected.map(kind => kind.build()))
 
   // The phones that the lab would have if it were left to itself.
-  var coming = lab.phones.map((_, one) => one.specs)
+  var coming = lab.phones.map((name, one) => (name, one.specs))
   for name, one in lab.phones {
     if one.bench is not none { continue }
-    if one.upgrade?.to is some(to) and is_safe_for(name, to, lab) { coming.push(one.specs.at(to)) }
+    if one.upgrade?.to is some(to) and is_safe_for(name, to, lab) {
+      coming.push((name, one.specs.at(to)))
+    }
   }
 
-  piles =
-    waiting.map(kind => kind.build()).filter(kind => not coming.any(one => kind.includes(one)))
+  unserved = jobs.filter(one => not coming.any(((name, specs)) => would_fit(name, specs, one)))
   could_be_served = lab.phones.any((name, one) => {
     one.upgrade is none and one.bench is none and one.offered.any(to => {
       one.failed_upgrade != to
         and is_safe_for(name, to, lab)
-        and piles.any(kind => kind.includes(one.specs.at(to)))
+        and unserved.any(wanting => would_fit(name, one.specs.at(to), wanting))
     })
   })
 

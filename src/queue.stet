@@ -41,6 +41,8 @@ pub spec fn could_run(name: Str, phone: Phone, job: Job, now: Moment) -> Bool {
 
 // The name of the phone that never counts as fitting this job.
 pub fn Job.barred(self) -> Str? {
+  claim result == @first_failure?.phone
+
   if @first_failure is some(failure) { failure.phone } else { none }
 }
 

@@ -2,7 +2,7 @@
 import json { Json }
 import ./matching { Conditions, Kind, is_of_kind, meets }
 import ./phones { Phone }
-import ./queue { Job }
+import ./queue { Job, could_run, fits }
 import ./versions { Version }
 
 // What an upgrade is judged against. `jobs` includes running jobs, which may yet have to wait
@@ -58,31 +58,36 @@ pub spec fn is_a_hope(phone: Phone, kind: Kind, protected: Map<Text, Kind>, now:
       })
 }
 
+// The phone that's `barred` is neither lost nor relied on.
 pub spec fn is_the_last(
   move: Move,
   wanted: Conditions,
   phones: Map<Text, Phone>,
+  barred: Str?,
   now: Moment,
 ) -> Bool {
-  leaves(move, wanted.kind)
-    and every name, other in phones { name == move.name or not stands_in(other, wanted, now) }
+  leaves(move, wanted.kind) and barred != move.name and every name, other in phones {
+    name == move.name or barred == name or not stands_in(other, wanted, now)
+  }
 }
 
-spec fn is_the_last_hope(move: Move, kind: Kind, lab: Lab, now: Moment) -> Bool {
-  skips(move, kind) and every name, other in lab.phones {
-    name == move.name or not is_a_hope(other, kind, lab.protected, now)
+spec fn is_the_last_hope(move: Move, kind: Kind, lab: Lab, barred: Str?, now: Moment) -> Bool {
+  skips(move, kind) and barred != move.name and every name, other in lab.phones {
+    name == move.name or barred == name or not is_a_hope(other, kind, lab.protected, now)
   }
+}
+
+spec fn is_stranded(job: Job, move: Move, lab: Lab, now: Moment) -> Bool {
+  is_the_last(move, job.conditions, lab.phones, job.barred(), now)
+    or is_the_last_hope(move, job.conditions.kind, lab, job.barred(), now)
 }
 
 pub spec fn is_safe(move: Move, lab: Lab, now: Moment) -> Bool {
   move.to > move.phone.specs.version
     and move.phone.offered.has(move.to)
-    and every _, job in lab.jobs {
-      not is_the_last(move, job.conditions, lab.phones, now)
-        and not is_the_last_hope(move, job.conditions.kind, lab, now)
-    }
+    and every _, job in lab.jobs { not is_stranded(job, move, lab, now) }
     and every _, kind in lab.protected {
-      not is_the_last(move, Conditions { kind }, lab.phones, now)
+      not is_the_last(move, Conditions { kind }, lab.phones, none, now)
     }
 }
 
@@ -152,17 +157,26 @@ pub fn Prospect.could_become(self, kind: Kind, now: Moment) -> Bool {
 }
 
 // Whether the move takes away the only phone that can be relied on to meet these conditions.
-pub fn Move.takes_last(self, wanted: Conditions, phones: Map<Text, Phone>, now: Moment) -> Bool {
-  claim result == is_the_last(self, wanted, phones, now)
+pub fn Move.takes_last(
+  self,
+  wanted: Conditions,
+  phones: Map<Text, Phone>,
+  barred: Str?,
+  now: Moment,
+) -> Bool {
+  claim result == is_the_last(self, wanted, phones, barred, now)
 
   not wanted.kind.includes_version(@to)
     and wanted.kind.includes(@phone.specs)
-    and not phones.any((name, other) => can_stand_in(other, wanted, now) and name != @name)
+    and barred != @name
+    and not phones.any((name, other) => {
+      can_stand_in(other, wanted, now) and name != @name and barred != name
+    })
 }
 
-fn Move.skips_last_hope(self, kind: Kind, prospects: Prospects, now: Moment) -> Bool {
+fn Move.skips_last_hope(self, kind: Kind, prospects: Prospects, barred: Str?, now: Moment) -> Bool {
   claim every lab: Lab {
-    if lab.has_prospects(prospects) { result == is_the_last_hope(self, kind, lab, now) }
+    if lab.has_prospects(prospects) { result == is_the_last_hope(self, kind, lab, barred, now) }
   }
 
   current = @phone.specs.version
@@ -170,17 +184,17 @@ fn Move.skips_last_hope(self, kind: Kind, prospects: Prospects, now: Moment) -> 
     and not kind.includes_version(current)
     and kind.includes_hardware(@phone.specs)
     and @phone.offered.any(version => kind.includes_version(version) and current < version < @to)
-    and not prospects.any((name, other) => other.could_become(kind, now) and name != @name)
+    and barred != @name
+    and not prospects.any((name, other) => {
+      other.could_become(kind, now) and name != @name and barred != name
+    })
 }
 
-fn Move.strands(self, wanted: Conditions, lab: Lab, prospects: Prospects, now: Moment) -> Bool {
-  claim if lab.has_prospects(prospects) {
-    result
-      == (is_the_last(self, wanted, lab.phones, now)
-        or is_the_last_hope(self, wanted.kind, lab, now))
-  }
+fn Move.strands(self, job: Job, lab: Lab, prospects: Prospects, now: Moment) -> Bool {
+  claim if lab.has_prospects(prospects) { result == is_stranded(job, self, lab, now) }
 
-  @takes_last(wanted, lab.phones, now) or @skips_last_hope(wanted.kind, prospects, now)
+  @takes_last(job.conditions, lab.phones, job.barred(), now)
+    or @skips_last_hope(job.conditions.kind, prospects, job.barred(), now)
 }
 
 // Unlike `obstacles`, this stops at the first.
@@ -190,8 +204,8 @@ pub fn Move.is_allowed(self, lab: Lab, prospects: Prospects, now: Moment) -> Boo
 
   @to > @phone.specs.version
     and @phone.offered.has(@to)
-    and not lab.protected.any((_, kind) => @takes_last(Conditions { kind }, lab.phones, now))
-    and not lab.jobs.any((_, job) => @strands(job.conditions, lab, prospects, now))
+    and not lab.protected.any((_, kind) => @takes_last(Conditions { kind }, lab.phones, none, now))
+    and not lab.jobs.any((_, job) => @strands(job, lab, prospects, now))
 }
 
 // What forbids an upgrade.
@@ -211,22 +225,21 @@ pub fn obstacles(move: Move, lab: Lab, now: Moment) -> Obstacles {
 
   claim every id: Text {
     result.stranded_jobs.has(id)
-      == (lab.jobs.get(id) is some(job)
-        and (is_the_last(move, job.conditions, lab.phones, now)
-          or is_the_last_hope(move, job.conditions.kind, lab, now)))
+      == (lab.jobs.get(id) is some(job) and is_stranded(job, move, lab, now))
   }
 
   claim every name: Text {
     result.protected_kinds.has(name)
       == (lab.protected.get(name) is some(kind)
-        and is_the_last(move, Conditions { kind }, lab.phones, now))
+        and is_the_last(move, Conditions { kind }, lab.phones, none, now))
   }
 
   claim result.are_none() == is_safe(move, lab, now)
 
   prospects = lab.prospects()
-  stranded = lab.jobs.filter((_, job) => move.strands(job.conditions, lab, prospects, now))
-  lost = lab.protected.filter((_, kind) => move.takes_last(Conditions { kind }, lab.phones, now))
+  stranded = lab.jobs.filter((_, job) => move.strands(job, lab, prospects, now))
+  lost =
+    lab.protected.filter((_, kind) => move.takes_last(Conditions { kind }, lab.phones, none, now))
   Obstacles {
     is_not_offered: move.to <= move.phone.specs.version or not move.phone.offered.has(move.to),
     stranded_jobs: stranded.keys(),
@@ -243,6 +256,13 @@ spec fn is_assured(kind: Kind, phones: Map<Text, Phone>) -> Bool {
   }
 }
 
+// The same for a job, which can't count on a phone that has failed it.
+spec fn is_job_assured(job: Job, phones: Map<Text, Phone>) -> Bool {
+  any name, phone in phones {
+    fits(name, phone.specs, job) and fits(name, phone.planned_specs(), job)
+  }
+}
+
 // Adding a safe upgrade to those that are pending leaves every job and protected kind assured of a
 // phone, if it was before. So upgrades that are each safe are safe together.
 pub proof fn safe_upgrades_add_up(move: Move, before: Lab, after: Map<Text, Phone>, now: Moment) {
@@ -256,7 +276,7 @@ pub proof fn safe_upgrades_add_up(move: Move, before: Lab, after: Map<Text, Phon
   }
 
   claim every _, job in before.jobs {
-    if is_assured(job.conditions.kind, before.phones) { is_assured(job.conditions.kind, after) }
+    if is_job_assured(job, before.phones) { is_job_assured(job, after) }
   }
 
   claim every _, kind in before.protected {
@@ -300,12 +320,27 @@ pub proof fn jobs_stay_within_reach(move: Move, lab: Lab, now: Moment) {
 
   claim every _, job in lab.jobs {
     kind = job.conditions.kind
-    if can_reach(move.phone, kind) {
+    if can_reach(move.phone, kind) and job.first_failure?.phone != move.name {
       can_reach(Phone { ..move.phone, specs: move.phone.specs.at(move.to) }, kind)
         or any name, other in lab.phones {
-          name != move.name and is_free_to_reach(other, kind, lab.protected)
+          name != move.name
+            and job.first_failure?.phone != name
+            and is_free_to_reach(other, kind, lab.protected)
         }
     }
+  }
+}
+
+// A safe upgrade leaves a job that's open for a second run with a phone that could run it now and
+// hasn't failed it, if it had one.
+pub proof fn second_run_keeps_a_phone(move: Move, lab: Lab, job: Job, id: Text, now: Moment) {
+  require obstacles(move, lab, now).are_none() and lab.jobs.get(id) == job
+  require could_run(move.name, move.phone, job, now)
+
+  claim fits(move.name, move.phone.specs.at(move.to), job) or any name, other in lab.phones {
+    name != move.name
+      and could_run(name, other, job, now)
+      and fits(name, other.planned_specs(), job)
   }
 }
 

@@ -1,4 +1,4 @@
-import ./samples { benched, between, job, lab_of, now, phone, upgrading }
+import ./samples { benched, between, failed_on, job, lab_of, now, phone, upgrading }
 
 // The obstacles to moving the first phone to this version.
 fn against(
@@ -96,4 +96,12 @@ test "a phone that has the version, or has been told to install it, counts whate
   other = each(told, Phone { ..phone("moto", 15), failed_upgrade: upgrade.to })
   kinds = [Kind { ..between(14, 14), models: ["moto"] }, between(15, 15)]
   expect against(16, [at_14(), other], [job(between(15, 15))], kinds).are_none()
+}
+
+test "the phone that failed a job is neither relied on for it nor kept for it" {
+  (wanted, target) = each((14, 15), (15, 16))  // The move leaves the job's version, or skips it.
+  one = job(between(wanted, wanted))
+  expect against(target, [at_14(), at_14()], [failed_on("p1", one)]).stranded_jobs == ["j0"]
+  expect against(target, [at_14(), at_14(), at_14()], [failed_on("p1", one)]).are_none()
+  expect against(target, [at_14()], [failed_on("p0", one)]).are_none()
 }

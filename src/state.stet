@@ -133,28 +133,39 @@ pub spec fn State.is_safe(self, move: Move, now: Moment) -> Bool {
   move.to > move.phone.specs.version
     and move.phone.offered.has(move.to)
     and every id: Text {
-      if @jobs.row(id) is some(job) {
-        (not leaves(move, job.conditions.kind) or @has_stand_in(move.name, job.conditions, now))
+      if @jobs.row(id) is some(job) and job.barred() != move.name {
+        (not leaves(move, job.conditions.kind)
+            or @has_stand_in(move.name, job.barred(), job.conditions, now))
           and (not skips(move, job.conditions.kind)
-            or @has_hope(move.name, job.conditions.kind, now))
+            or @has_hope(move.name, job.barred(), job.conditions.kind, now))
       }
     }
     and every name: Text {
       if @protected.row(name) is some(kind) and leaves(move, kind) {
-        @has_stand_in(move.name, Conditions { kind }, now)
+        @has_stand_in(move.name, none, Conditions { kind }, now)
       }
     }
 }
 
-spec fn State.has_stand_in(self, besides: Str, wanted: Conditions, now: Moment) -> Bool {
+spec fn State.has_stand_in(
+  self,
+  besides: Str,
+  barred: Str?,
+  wanted: Conditions,
+  now: Moment,
+) -> Bool {
   any name: Text {
-    name != besides and @phones.row(name) is some(other) and stands_in(other, wanted, now)
+    name != besides
+      and barred != name
+      and @phones.row(name) is some(other)
+      and stands_in(other, wanted, now)
   }
 }
 
-spec fn State.has_hope(self, besides: Str, kind: Kind, now: Moment) -> Bool {
+spec fn State.has_hope(self, besides: Str, barred: Str?, kind: Kind, now: Moment) -> Bool {
   any name: Text {
     name != besides
+      and barred != name
       and @phones.row(name) is some(other)
       and is_a_hope(other, kind, @protected.all().to_map(), now)
   }

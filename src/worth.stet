@@ -1,8 +1,8 @@
 // What an upgrade would gain and lose, and whether it's worth making.
 import json { Json }
-import ./matching { Conditions, Kind, is_of_kind, meets }
+import ./matching { Conditions, Kind, meets }
 import ./phones { Phone, Specs }
-import ./queue { Job }
+import ./queue { Job, fits }
 import ./safety { Lab, Move, Obstacles, is_the_last }
 import ./versions { Ceiling, Version }
 
@@ -50,13 +50,13 @@ pub fn assess(move: Move, lab: Lab, recent: [Kind], now: Moment) -> Assessment {
   claim every id: Text {
     result.gained_jobs.has(id)
       == (lab.jobs.get(id) is some(job)
-        and is_of_kind(move.phone.specs.at(move.to), job.conditions.kind)
-        and has_no_phone(job.conditions.kind, lab, now))
+        and fits(move.name, move.phone.specs.at(move.to), job)
+        and has_no_phone(job, lab, now))
   }
 
   claim every id in result.gained_jobs { result.gained_jobs.count_of(id) == 1 }
   claim result.losses.recent_jobs
-    == recent.count(kind => is_the_last(move, Conditions { kind }, lab.phones, now))
+    == recent.count(kind => is_the_last(move, Conditions { kind }, lab.phones, none, now))
 
   claim result.losses == losses(move, result.losses.recent_jobs, lab.phones, now)
   claim result.verdict
@@ -64,8 +64,8 @@ pub fn assess(move: Move, lab: Lab, recent: [Kind], now: Moment) -> Assessment {
 
   obstacles = safety.obstacles(move, lab, now)
   upgraded = move.phone.specs.at(move.to)
-  gained = unmet_jobs(lab, now).filter((_, job) => job.conditions.kind.includes(upgraded))
-  lost = recent.count(kind => move.takes_last(Conditions { kind }, lab.phones, now))
+  gained = unmet_jobs(lab, now).filter((_, job) => job.is_fitted_by(move.name, upgraded))
+  lost = recent.count(kind => move.takes_last(Conditions { kind }, lab.phones, none, now))
   Assessment {
     phone: move.name,
     from: move.phone.specs.version,
@@ -77,63 +77,60 @@ pub fn assess(move: Move, lab: Lab, recent: [Kind], now: Moment) -> Assessment {
   }
 }
 
-spec fn is_already(phone: Phone, kind: Kind) -> Bool {
-  is_of_kind(phone.specs, kind) and phone.upgrade?.is_issued != true
+spec fn is_already(name: Text, phone: Phone, job: Job) -> Bool {
+  fits(name, phone.specs, job) and phone.upgrade?.is_issued != true
 }
 
-// The phone has been told to become one of this kind, or is available and will be told once
-// it's fit.
-spec fn is_on_its_way(name: Text, phone: Phone, kind: Kind, lab: Lab, now: Moment) -> Bool {
+// The phone has been told to become one that fits the job, or is available and will be told once
+// it's charged and cool.
+spec fn is_on_its_way(name: Text, phone: Phone, job: Job, lab: Lab, now: Moment) -> Bool {
   phone.upgrade is some(next)
-    and is_of_kind(phone.specs.at(next.to), kind)
+    and fits(name, phone.specs.at(next.to), job)
     and (next.is_issued
       or (phone.is_available(now) and safety.is_safe(Move { name, phone, to: next.to }, lab, now)))
 }
 
-spec fn has_no_phone(kind: Kind, lab: Lab, now: Moment) -> Bool {
+spec fn has_no_phone(job: Job, lab: Lab, now: Moment) -> Bool {
   every name, phone in lab.phones {
-    not is_already(phone, kind) and not is_on_its_way(name, phone, kind, lab, now)
+    not is_already(name, phone, job) and not is_on_its_way(name, phone, job, lab, now)
   }
 }
 
 // The jobs that no phone could run, now or after the upgrades that are on their way.
 pub fn unmet_jobs(lab: Lab, now: Moment) -> Map<Text, Job> {
-  claim every id, job in result {
-    lab.jobs.get(id) == job and has_no_phone(job.conditions.kind, lab, now)
-  }
+  claim every id, job in result { lab.jobs.get(id) == job and has_no_phone(job, lab, now) }
 
   claim every id, job in lab.jobs {
-    if has_no_phone(job.conditions.kind, lab, now) { result.has(id) }
+    if has_no_phone(job, lab, now) { result.has(id) }
   }
 
   var unmet = lab.jobs.filter((_, job) => {
     not lab.phones.any(
-      (_, phone) => job.conditions.kind.includes(phone.specs) and not phone.is_upgrading()
+      (name, phone) => job.is_fitted_by(name, phone.specs) and not phone.is_upgrading()
     )
   })
 
   prospects = lab.prospects()
   for name, phone in lab.phones {
     invariant every id, job in unmet {
-      kind = job.conditions.kind
       lab.jobs.get(id) == job and every seen_name, seen in lab.phones {
-        not is_already(seen, kind)
-          and (_rest.has(seen_name) or not is_on_its_way(seen_name, seen, kind, lab, now))
+        not is_already(seen_name, seen, job)
+          and (_rest.has(seen_name) or not is_on_its_way(seen_name, seen, job, lab, now))
       }
     }
 
     invariant every id, job in lab.jobs {
-      if has_no_phone(job.conditions.kind, lab, now) { unmet.has(id) }
+      if has_no_phone(job, lab, now) { unmet.has(id) }
     }
 
     upgrade = phone.upgrade else continue
     planned = phone.planned_specs()
 
     // Judging an upgrade is slow in a large lab, so it's only done for one that matters.
-    if not unmet.any((_, job) => job.conditions.kind.includes(planned)) { continue }
+    if not unmet.any((_, job) => job.is_fitted_by(name, planned)) { continue }
     move = Move { name, phone, to: upgrade.to }
     if upgrade.is_issued or (phone.is_available(now) and move.is_allowed(lab, prospects, now)) {
-      unmet.retain((_, job) => not job.conditions.kind.includes(planned))
+      unmet.retain((_, job) => not job.is_fitted_by(name, planned))
     }
   }
 
@@ -172,7 +169,7 @@ pub fn losses(move: Move, recent_jobs: Int, phones: Map<Text, Phone>, now: Momen
   same_model = Kind { ..same_version, models: [specs.model] }
   Losses {
     recent_jobs,
-    is_last_of_version: move.takes_last(Conditions { kind: same_version }, phones, now),
-    is_last_of_model: move.takes_last(Conditions { kind: same_model }, phones, now),
+    is_last_of_version: move.takes_last(Conditions { kind: same_version }, phones, none, now),
+    is_last_of_model: move.takes_last(Conditions { kind: same_model }, phones, none, now),
   }
 }

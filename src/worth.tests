@@ -1,4 +1,4 @@
-import ./samples { benched, between, job, lab_of, now, phone, upgrading }
+import ./samples { benched, between, failed_on, job, lab_of, now, phone, upgrading }
 
 fn jobs_for_15(count: Size) -> List<Job> { List.filled(count, job(between(15, 15))) }
 
@@ -23,6 +23,13 @@ test "a benched phone has its version, but isn't on its way to another" {
   jobs = jobs_for_15(1)
   expect assessed([benched(phone("galaxy", 15))], jobs).gained_jobs.is_empty()
   expect assessed([benched(upgrading(phone("galaxy", 14), 15))], jobs).gained_jobs == ["j0"]
+}
+
+test "a job gains nothing from the phone that failed it, whatever version that has or will have" {
+  jobs = ["p0", "p1"].map(name => failed_on(name, job(between(15, 15))))
+  other = each(phone("galaxy", 15), upgrading(phone("galaxy", 14), 15))
+  expect assessed([], jobs).gained_jobs == ["j1"]
+  expect assessed([other], jobs).gained_jobs == ["j1"]
 }
 
 test "an upgrade is costly if the lab would lose as many recent jobs as it gains" {
