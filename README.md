@@ -39,7 +39,7 @@ In another shell:
 
 | Who | Route | What it does |
 |-|-|-|
-| Any person | `POST /jobs` | Queues `{test, needs?, min_battery?, max_temperature?, time_limit_minutes?}` |
+| Any person | `POST /jobs` | Queues `{test, needs?, min_battery?, max_temperature?, time_limit_minutes?, rerun_failure?}` |
 | | `GET /jobs`, `/history`, `/jobs/:id` | Shows open jobs, ended jobs or one job. Lists take `?limit=`, and `?from=` with the last page's `next` |
 | | `POST /jobs/:id/cancel` | Cancels their own job, or anyone's for a manager |
 | | `GET /phones`, `/phones/:name`, `/protected-kinds` | Shows the lab |
@@ -53,7 +53,7 @@ In another shell:
 | | `POST`, `DELETE /phones/:name/upgrade` | Approves `{version}`, or withdraws that. An unsafe one gets 409 and its `obstacles` |
 | A phone | `POST /phone/claim` | Reports `{version, battery, temperature, offered_versions?}`, and gets an `action`: `run_job`, `upgrade` or `wait` |
 | | `POST /phone/report` | Reports the same while it's busy, and gets the `job` that it still holds, if any |
-| | `POST /phone/jobs/:id/result` | Ends its job with `{passed, summary?}` |
+| | `POST /phone/jobs/:id/result` | Gives its job's result, as `{passed, summary?}` |
 | | `POST /phone/upgrade-failure` | Says that it couldn't install `{version}` |
 
 A job's `needs` and a protected kind have any of `system`, `models`, `min_version`, `max_version`,
@@ -78,6 +78,10 @@ the wanted version first.
 A benched phone gives its job back, and every claim gets `wait` until a manager returns it. It counts
 as offline, so no job or upgrade relies on it. Unlike retiring it, that doesn't make the lab propose
 an upgrade to replace it.
+
+When a job with `rerun_failure` fails, it goes back in the queue for one more run, if another phone of
+its kind is online, in service and not told to upgrade. It then shows its `first_failure`, and the
+phone that failed it no longer counts as fitting it.
 
 A phone claims only when it's neither testing nor installing, and reports or claims at least every
 15 minutes. Its requests are safe to repeat. People's writes take an `Idempotency-Key` header.

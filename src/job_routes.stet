@@ -25,6 +25,7 @@ pub fn add_routes(edit router: http.Router<Text>) {
 data PhoneCounts { matching: Int, ready: Int }
 
 data RunView { phone: Text, version: Version, started_at: Moment }
+data FailureView { phone: Text, version: Version, at: Moment, summary: Text? }
 
 data JobView is Json {
   id: Text,
@@ -35,9 +36,11 @@ data JobView is Json {
   min_battery: Int,
   max_temperature: Celsius,
   time_limit_minutes: Int,
+  rerun_failure: Bool,
   submitted_at: Moment,
   timeouts: Int,
   run: RunView?,
+  first_failure: FailureView?,
   phones: PhoneCounts? = none,
   clashes: List<List<Condition>>? = none,  // left out if some phone could run the job
   ended_at: Moment? = none,
@@ -54,10 +57,19 @@ fn basic_view(id: Str, job: Job, status: Str) -> JobView {
     min_battery: job.conditions.min_battery,
     max_temperature: job.conditions.max_temperature,
     time_limit_minutes: job.time_limit_minutes,
+    rerun_failure: job.rerun_failure,
     submitted_at: job.submitted_at,
     timeouts: job.timeouts,
     run: job.run.map(run => {
       RunView { phone: run.phone, version: run.version, started_at: run.started_at }
+    }),
+    first_failure: job.first_failure.map(first => {
+      FailureView {
+        phone: first.phone,
+        version: first.version,
+        at: first.at,
+        summary: first.summary,
+      }
     }),
   }
 }
@@ -128,6 +140,7 @@ data NewJob is Json {
   min_battery: Percent = matching.lab_min_battery,
   max_temperature: Celsius = matching.lab_max_temperature,
   time_limit_minutes: Minutes = 30,
+  rerun_failure: Bool = false,
 }
 
 // A job that no phone could run is queued too, since it's the demand that leads to an upgrade.
@@ -145,7 +158,9 @@ fn submit(person: Person, request: Request, new: NewJob) -> Response {
           and job.conditions.kind == new.needs
           and job.conditions.min_battery == new.min_battery
           and job.conditions.max_temperature == new.max_temperature
+          and job.rerun_failure == new.rerun_failure
           and job.run is none
+          and job.first_failure is none
       }
     }
 
@@ -153,10 +168,18 @@ fn submit(person: Person, request: Request, new: NewJob) -> Response {
       fail error.conflict("Too many of your jobs have been canceled.", code: "too_many_canceled")
     }
 
-    NewJob { test, needs, min_battery, max_temperature, time_limit_minutes } = new
+    NewJob { test, needs, min_battery, max_temperature, time_limit_minutes, rerun_failure } = new
     conditions = Conditions { kind: needs, min_battery, max_temperature }
     id = tx.new_id()
-    job = Job { owner: tx.user_id, test, conditions, submitted_at: tx.now, time_limit_minutes }
+    job = Job {
+      owner: tx.user_id,
+      test,
+      conditions,
+      submitted_at: tx.now,
+      time_limit_minutes,
+      rerun_failure,
+    }
+
     state.jobs.insert(id, job)
     http.json_of(201, open_view(id, job, state.roster(), tx.now))
   })

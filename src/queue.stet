@@ -27,6 +27,7 @@ pub data Job {
   time_limit_minutes: Minutes,
   timeouts: Size = 0,
   run: Run? = none,
+  rerun_failure: Bool = false,
   first_failure: Failure? = none,
 }
 
@@ -62,9 +63,9 @@ pub fn Job.can_run_on(self, name: Str, phone: Phone, now: Moment) -> Bool {
 
 pub fn Job.deadline(self) -> Moment? { @run.map(run => run.started_at + 1m * @time_limit_minutes) }
 
-// Whether the two differ only in their runs and timeouts, and not in what was submitted.
+// Whether the two differ only in what has happened to them, and not in what was submitted.
 pub fn Job.is_same_request(self, other: Job) -> Bool {
-  self == Job { ..other, timeouts: @timeouts, run: @run }
+  self == Job { ..other, timeouts: @timeouts, run: @run, first_failure: @first_failure }
 }
 
 pub type Outcome = passed | failed | canceled | timed_out

@@ -46,7 +46,7 @@ pub fn job(kind: Kind = Kind {}, age: Duration = 0s) -> Job {
 // The job once the phone of this name has failed it.
 pub fn failed_on(name: Str, take open: Job) -> Job {
   failure = Failure { phone: name, version: Version { major: 14 }, at: now(), summary: none }
-  Job { ..open, first_failure: failure }
+  Job { ..open, rerun_failure: true, first_failure: failure }
 }
 
 // Names the phones p0, p1 and so on, the jobs j0, and the protected kinds k0.

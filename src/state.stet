@@ -411,6 +411,23 @@ pub State is saved_state.Stored {
       tx.keeps_rule("a second run is never on the phone that failed the first", run_elsewhere)
     proved require kept_run_elsewhere
 
+    failed_once = jobs.all_changes(before.jobs, (id, _, _) => {
+      earlier = before.jobs.get(id) else return jobs.get(id)?.first_failure is none
+      later = (jobs.get(id) else history.get(id)?.job) else return true
+      if later.first_failure == earlier.first_failure { return true }
+      earlier.rerun_failure
+        and earlier.first_failure is none
+        and earlier.run is some(run)
+        and later.first_failure?.phone == run.phone
+        and access.is_phone(tx, run.phone)
+    })
+
+    kept_failed_once = tx.keeps_rule(
+      "a first failure is recorded once, by the job's phone, if the job asked for a second run",
+      failed_once,
+    )
+    proved require kept_failed_once
+
     only_managed = access.is_manager(tx)
       or (protected.all_changes(before.protected, (_, _, _) => false)
         and keys.all_changes(before.keys, (_, _, _) => false)

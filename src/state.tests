@@ -65,7 +65,12 @@ test "a job stays as submitted, and leaves only for the history" {
   expect not is_allowed(state => state.jobs.remove("j"))
   expect not is_allowed(state => state.end_job("j", canceled(job(), ago: 1ms)))
 
-  altered = each(job(between(14, 14)), job(age: 1s), Job { ..job(), owner: "dot" })
+  altered = each(
+    job(between(14, 14)),
+    job(age: 1s),
+    Job { ..job(), owner: "dot" },
+    Job { ..job(), rerun_failure: true },
+  )
   expect not is_allowed(state => state.jobs.put("j", altered))
   expect not is_allowed(state => state.end_job("j", canceled(altered)))
 }
@@ -136,6 +141,26 @@ test "a second run is never on the phone that failed the first" {
   lab.jobs.put("j", again)
   expect is_allowed(before: lab, state => state.jobs.put("j", running_on("a", again)))
     == (failed_by == "b")
+}
+
+test "a first failure is recorded once, by the job's phone, if the job asked for a second run" {
+  (by, named, rerun_failure) =
+    (each("mia", "phone:a", "phone:b"), each("a", "b"), each(true, false))
+  failed = Job { ..failed_on(named, job()), rerun_failure }
+  var lab = small_lab()
+  lab.jobs.put("j", running_on("a", Job { ..job(), rerun_failure }))
+  expect is_allowed(by: by, before: lab, state => state.jobs.put("j", failed))
+    == (by == "phone:a" and named == "a" and rerun_failure)
+  expect not is_allowed(by: by, state => state.jobs.put("new", failed))
+}
+
+test "a first failure is neither replaced nor dropped, even as the job ends" {
+  var lab = small_lab()
+  lab.jobs.put("j", running_on("a", failed_on("b", job())))
+  altered = each(failed_on("a", job()), Job { ..job(), rerun_failure: true })
+  expect not is_allowed(by: "phone:a", before: lab, state => state.jobs.put("j", altered))
+  expect not is_allowed(before: lab, state => state.end_job("j", canceled(altered)))
+  expect is_allowed(before: lab, state => state.end_job("j", canceled(failed_on("b", job()))))
 }
 
 test "a job is only ended by its phone, its owner, a manager or a third timeout" {

@@ -3,7 +3,7 @@ import error
 import json { Json }
 import ./orders { Order }
 import ./phones { Celsius, Percent, Phone, Reading, Specs, Upgrade, Versions }
-import ./queue { EndedJob, Job, Outcome, Summary, could_run }
+import ./queue { EndedJob, Job, could_run }
 import ./safety { Move }
 import ./state { State }
 import ./versions { Version }
@@ -176,33 +176,6 @@ pub fn record_failed_upgrade(edit state: State, name: Str, version: Version) {
   }
 
   state.phones.put(name, Phone { ..phone, upgrade: none, failed_upgrade: version })
-}
-
-pub data TestResult is Json { passed: Bool, summary: Summary? = none }
-
-pub fn record_result(edit state: State, name: Str, id: Str, sent: TestResult, now: Moment) {
-  // The phone that holds a job can end it, and no other can.
-  claim if not (old state).holds(name, id) { identical(state, old state) }
-  claim if (old state).holds(name, id) and (old state).history.row(id) is none {
-    succeeds
-      and state.jobs.row(id) is none
-      and state.history.row(id) is some(ended)
-      and (old state).jobs.row(id) == ended.job
-      and ended.outcome == (if sent.passed { Outcome.passed } else { Outcome.failed })
-      and ended.summary == sent.summary
-  }
-
-  outcome: Outcome = if sent.passed { :passed } else { :failed }
-  is_repeat = state.history.get(id) is some(ended)
-    and ended.job.run?.phone == name
-    and ended.outcome == outcome
-  if is_repeat { return }
-
-  if state.jobs.get(id) is some(job) and job.run?.phone == name {
-    return state.end_job(id, EndedJob { job, outcome, ended_at: now, summary: sent.summary })
-  }
-
-  fail error.conflict("This phone doesn't hold that job.", code: "not_your_job")
 }
 
 // Takes back a job whose deadline has passed with no result.

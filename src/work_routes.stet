@@ -6,9 +6,10 @@ import server/saved_state { Tx }
 import server/verbs { Verbs }
 import ./access { PhoneCaller }
 import ./orders { Order }
+import ./results { TestResult }
 import ./state { database, State }
 import ./versions { Version }
-import ./work { Report, TestResult }
+import ./work { Report }
 
 pub fn add_routes(edit router: http.Router<Text>) {
   router.with(access.phones_only, group => {
@@ -107,7 +108,7 @@ fn claim_work(caller: PhoneCaller, request: Request, sent: Report) -> Response {
 
 fn finish_job(caller: PhoneCaller, request: Request, id: Str, sent: TestResult) -> Response {
   database.write(request, always_afresh(caller), (state, tx) => {
-    work.record_result(edit state, access.phone_name(tx), id, sent, tx.now)
+    results.record(edit state, access.phone_name(tx), id, sent, tx.now)
     http.empty(204)
   })
 }
