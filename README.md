@@ -83,6 +83,11 @@ When a job with `rerun_failure` fails, it goes back in the queue for one more ru
 its kind is online, in service and not told to upgrade. It then shows its `first_failure`, and the
 phone that failed it no longer counts as fitting it.
 
+If the second run passes, the phone that failed it gets one of its `strikes`, and the fifth benches
+it. Passing a job or returning to service clears them, and the phone's earlier failures then earn no
+more. Failures alone never bench a phone, since a bad build fails everywhere. But **a real bug that
+only one phone shows can bench it,** so read its jobs' `first_failure` before blaming the phone.
+
 A phone claims only when it's neither testing nor installing, and reports or claims at least every
 15 minutes. Its requests are safe to repeat. People's writes take an `Idempotency-Key` header.
 

@@ -36,6 +36,7 @@ data PhoneView is Json {
   is_online: Bool,
   reading: ReadingView?,
   bench: BenchView?,
+  strikes: Int,
 }
 
 fn view(name: Str, phone: Phone, now: Moment) -> PhoneView {
@@ -56,6 +57,7 @@ fn view(name: Str, phone: Phone, now: Moment) -> PhoneView {
     is_online: phone.is_online(now),
     reading,
     bench: phone.bench.map(it => BenchView { reason: it.reason, by: it.by, since: it.since }),
+    strikes: phone.strikes,
   }
 }
 

@@ -45,7 +45,16 @@ pub data Phone {
   upgrade: Upgrade? = none,
   failed_upgrade: Version? = none,  // the last version that it tried and failed to install
   bench: Bench? = none,
+  strikes: Size = 0,
+
+  // Its failures since it last passed a job, was returned to service or was registered. They're
+  // known by the id of the first one's job, which is never used again, where times can tie or go
+  // back.
+  streak: Text? = none,
 }
+
+// None of the phone's failures so far counts against it, now or when its second run passes.
+pub fn Phone.cleared(self) -> Phone { Phone { ..self, strikes: 0, streak: none } }
 
 pub fn Phone.is_upgrading(self) -> Bool { @upgrade is some(upgrade) and upgrade.is_issued }
 

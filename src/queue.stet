@@ -16,7 +16,13 @@ pub const max_timeouts = 3
 pub data Run { phone: Text, version: Version, started_at: Moment }
 
 // A failed run after which the job was left open, to be run on another phone.
-pub data Failure { phone: Text, version: Version, at: Moment, summary: Summary? }
+pub data Failure {
+  phone: Text,
+  version: Version,
+  at: Moment,
+  summary: Summary?,
+  streak: Text,  // It can earn a strike only while this is still the phone's `streak`.
+}
 
 // A job that hasn't ended. It's waiting unless it has a run.
 pub data Job {

@@ -1,8 +1,10 @@
-// What a phone's result does to its job.
+// What a phone's result does to its job, and to the phones that have run it.
 import error
 import json { Json }
+import ./bench
 import ./matching { is_of_kind }
-import ./queue { EndedJob, Failure, Job, Outcome, Summary }
+import ./phones { Phone }
+import ./queue { EndedJob, Failure, Job, Outcome, Run, Summary }
 import ./state { State }
 
 pub data TestResult is Json { passed: Bool, summary: Summary? = none }
@@ -39,6 +41,23 @@ fn is_repeat(state: State, name: Str, id: Str, outcome: Outcome) -> Bool {
   state.jobs.get(id) is some(job) and job.barred() == name and outcome is :failed
 }
 
+// Sends the job back to the queue for its second run.
+fn reopen(edit state: State, id: Str, job: Job, run: Run, summary: Summary?, now: Moment) {
+  var phone = state.phones.get(run.phone) else panic("a phone that holds a job is registered")
+  streak: Text = phone.streak else id
+  failure = Failure { phone: run.phone, version: run.version, at: now, summary, streak }
+  state.jobs.put(id, Job { ..job, run: none, first_failure: failure })
+  phone.streak = streak
+  state.phones.put(run.phone, phone)
+}
+
+// A pass clears its own phone, and counts against any that failed the job first.
+fn credit_pass(edit state: State, name: Str, job: Job, now: Moment) {
+  phone = state.phones.get(name) else panic("a phone that holds a job is registered")
+  if job.first_failure is some(failure) { bench.strike(edit state, failure, now) }
+  state.phones.put(name, phone.cleared())
+}
+
 pub fn record(edit state: State, name: Str, id: Str, sent: TestResult, now: Moment) {
   // The phone that holds a job can end it or send it back for a second run, and no other can.
   claim if not (old state).holds(name, id) { identical(state, old state) }
@@ -48,8 +67,19 @@ pub fn record(edit state: State, name: Str, id: Str, sent: TestResult, now: Mome
       and (old state).history.row(id) is none {
     succeeds
       and if not sent.passed and is_owed_a_rerun(job, name, old state, now) {
-        failure = Failure { phone: name, version: run.version, at: now, summary: sent.summary }
-        state.jobs.row(id) == Job { ..job, run: none, first_failure: failure }
+        state.phones.row(name)?.streak is some(streak)
+          and streak == ((old state).phones.row(name)?.streak else id)
+          and state.jobs.row(id) == Job {
+            ..job,
+            run: none,
+            first_failure: Failure {
+              phone: name,
+              version: run.version,
+              at: now,
+              summary: sent.summary,
+              streak,
+            },
+          }
           and state.history.row(id) is none
       } else {
         state.jobs.row(id) is none
@@ -65,17 +95,41 @@ pub fn record(edit state: State, name: Str, id: Str, sent: TestResult, now: Mome
     if not sent.passed and job.first_failure?.phone == name { succeeds }
   }
 
+  // A pass clears the phone's strikes, and strikes no other but the one that failed this job.
+  claim if sent.passed and (old state).holds(name, id) {
+    every key: Text {
+      if (old state).phones.row(key) is some(was) {
+        state.phones.row(key) is some(phone)
+          and if key == name {
+            phone == Phone { ..was, strikes: 0, streak: none }
+          } else if (old state).jobs.row(id)?.first_failure is some(failure)
+              and failure.phone == key
+              and bench.counts_against(failure, was) {
+                bench.is_struck(phone, was, now)
+              } else {
+                phone == was
+              }
+      }
+    }
+  }
+
+  // A bad build fails everywhere, so a failure neither strikes nor benches any phone.
+  claim if not sent.passed {
+    every key: Text {
+      state.phones.row(key)?.strikes == (old state).phones.row(key)?.strikes
+        and state.phones.row(key)?.bench == (old state).phones.row(key)?.bench
+    }
+  }
+
   outcome: Outcome = if sent.passed { :passed } else { :failed }
   if state.jobs.get(id) is some(job) and job.run is some(run) and run.phone == name {
     if not sent.passed and should_rerun(job, name, state, now) {
-      failure = Failure { phone: name, version: run.version, at: now, summary: sent.summary }
-      return state.jobs.put(id, Job { ..job, run: none, first_failure: failure })
+      return reopen(edit state, id, job, run, sent.summary, now)
     }
 
-    return state.end_job(id, EndedJob { job, outcome, ended_at: now, summary: sent.summary })
-  }
-
-  if not is_repeat(state, name, id, outcome) {
+    state.end_job(id, EndedJob { job, outcome, ended_at: now, summary: sent.summary })
+    if sent.passed { credit_pass(edit state, name, job, now) }
+  } else if not is_repeat(state, name, id, outcome) {
     fail error.conflict("This phone doesn't hold that job.", code: "not_your_job")
   }
 }

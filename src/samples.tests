@@ -45,7 +45,14 @@ pub fn job(kind: Kind = Kind {}, age: Duration = 0s) -> Job {
 
 // The job once the phone of this name has failed it.
 pub fn failed_on(name: Str, take open: Job) -> Job {
-  failure = Failure { phone: name, version: Version { major: 14 }, at: now(), summary: none }
+  failure = Failure {
+    phone: name,
+    version: Version { major: 14 },
+    at: now(),
+    summary: none,
+    streak: "j",
+  }
+
   Job { ..open, rerun_failure: true, first_failure: failure }
 }
 

@@ -279,6 +279,14 @@ pub fn State.obstacles(self, move: Move, now: Moment) -> Obstacles {
   safety.obstacles(move, @lab(), now)
 }
 
+// Whether a job that this phone had failed has passed, in the change that began at `before`.
+fn State.passed_a_failure_of(self, phone: Str, before: State) -> Bool {
+  not @history.all_changes(before.history, (id, _, _) => {
+    ended = @history.get(id) else return true
+    ended.outcome is not :passed or ended.job.barred() != phone
+  })
+}
+
 pub State is saved_state.Stored {
   // A phone's key may be replaced while its request is under way.
   fn check_caller(self, user: saved_state.AppUser, _now: Moment) {
@@ -302,9 +310,10 @@ pub State is saved_state.Stored {
     self_reported = phones.all_changes(before.phones, (name, _, _) => {
       later = phones.get(name) else return true
       earlier = before.phones.get(name) else return later == Phone { specs: later.specs }
+      Phone { upgrade, bench, strikes, streak, .. } = later  // These have rules of their own.
       later.specs == earlier.specs.at(later.specs.version)
         and (access.is_phone(tx, name)
-          or later == Phone { ..earlier, upgrade: later.upgrade, bench: later.bench })
+          or later == Phone { ..earlier, upgrade, bench, strikes, streak })
     })
 
     kept_self_reported =
@@ -371,12 +380,42 @@ pub State is saved_state.Stored {
     rightly_benched = phones.all_changes(before.phones, (name, _, _) => {
       earlier = before.phones.get(name) else return true
       later = phones.get(name) else return true
-      later.bench == earlier.bench or access.is_manager(tx)
+      is_fifth_strike = earlier.strikes == 4 and later.strikes == 5 and later.bench is not none
+      later.bench == earlier.bench or access.is_manager(tx) or is_fifth_strike
     })
 
-    kept_rightly_benched =
-      tx.keeps_rule("only a manager benches a phone or returns it", rightly_benched)
+    kept_rightly_benched = tx.keeps_rule(
+      "only a manager or a fifth strike benches a phone, and only a manager returns it",
+      rightly_benched,
+    )
     proved require kept_rightly_benched
+
+    rightly_struck = phones.all_changes(before.phones, (name, _, _) => {
+      earlier = before.phones.get(name) else return true
+      later = phones.get(name) else return true
+      later.strikes <= earlier.strikes
+        or (later.strikes - 1 == earlier.strikes
+          and earlier.bench is none
+          and after.passed_a_failure_of(name, before))
+    })
+
+    kept_rightly_struck = tx.keeps_rule(
+      "a phone in service gets a strike only as a job that it failed passes",
+      rightly_struck,
+    )
+    proved require kept_rightly_struck
+
+    rightly_cleared = phones.all_changes(before.phones, (name, _, _) => {
+      earlier = before.phones.get(name) else return true
+      later = phones.get(name) else return true
+      (later.strikes >= earlier.strikes and later.streak == earlier.streak)
+        or access.is_phone(tx, name)
+        or access.is_manager(tx)
+    })
+
+    kept_rightly_cleared =
+      tx.keeps_rule("only a phone itself or a manager clears its strikes", rightly_cleared)
+    proved require kept_rightly_cleared
 
     // A benched phone meets no conditions, so `well_matched` keeps it from getting another job.
     idle_on_bench = phones.all_changes(before.phones, (name, was, _) => {

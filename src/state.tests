@@ -283,7 +283,7 @@ test "an approval stands until it's withdrawn, installed or newly failed" {
 
 fn bench_phone(edit state: State) { state.phones.put("a", benched(state.phone("a"))) }
 
-test "only a manager benches a phone or returns it" {
+test "without a strike, only a manager benches a phone or returns it" {
   by = each("mia", "dev", "phone:a", "phone:b")
   role = if by == "mia" { access.manager_role } else { access.developer_role }
   expect is_allowed(role, by, state => bench_phone(edit state)) == (by == "mia")
@@ -292,6 +292,48 @@ test "only a manager benches a phone or returns it" {
   bench_phone(edit lab)
   expect is_allowed(role, by, lab, state => state.phones.put("a", phone("pixel", 14)))
     == (by == "mia")
+}
+
+// Phone a has these strikes, and b is running a job that the phone `failed_by` has failed.
+fn lab_with_strikes(strikes: Size, failed_by: Str = "a") -> State {
+  var state = small_lab()
+  state.phones.put("a", Phone { ..phone("pixel", 14), strikes, streak: "j" })
+  state.phones.put("b", phone("pixel", 14))
+  state.jobs.put("j", running_on("b", failed_on(failed_by, job())))
+  state
+}
+
+fn end_and_strike(edit state: State, outcome: queue.Outcome = :passed, strikes: Size = 1) {
+  state.end_job("j", EndedJob { job: state.open_jobs()["j"], outcome, ended_at: now() })
+  _ = state.phones.update("a", struck => struck.strikes += strikes)
+}
+
+test "a phone in service gets a strike only as a job that it failed passes" {
+  (failed_by, passed, strikes) = (each("a", "c"), each(true, false), each(1, 2))
+  var lab = lab_with_strikes(0, failed_by)
+  expect is_allowed(by: "phone:b", before: lab, state => {
+    end_and_strike(edit state, if passed { :passed } else { :failed }, strikes)
+  }) == (failed_by == "a" and passed and strikes == 1)
+
+  expect not is_allowed(before: lab, state => _ = state.phones.update("a", one => one.strikes = 1))
+  bench_phone(edit lab)
+  expect not is_allowed(by: "phone:b", before: lab, state => end_and_strike(edit state))
+}
+
+test "only the fifth strike benches a phone" {
+  strikes = each(0, 3, 4)
+  expect is_allowed(access.developer_role, "phone:b", lab_with_strikes(strikes), state => {
+    end_and_strike(edit state)
+    bench_phone(edit state)
+  }) == (strikes == 4)
+}
+
+test "only a phone itself or a manager clears its strikes" {
+  (by, lab) = (each("mia", "dev", "phone:a", "phone:b"), lab_with_strikes(3))
+  role = if by == "mia" { access.manager_role } else { access.developer_role }
+  cleared = each(Phone { ..lab.phone("a"), strikes: 0 }, Phone { ..lab.phone("a"), streak: none })
+  expect is_allowed(role, by, lab, state => state.phones.put("a", cleared))
+    == (by == "mia" or by == "phone:a")
 }
 
 test "a benched phone gives its job back, and is given no other" {

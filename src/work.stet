@@ -29,6 +29,8 @@ pub spec fn is_as_reported(phone: Phone, was: Phone, report: Report, now: Moment
       == (if was.upgrade is some(next) and next.to > report.version { was.upgrade } else { none })
     and phone.failed_upgrade == was.failed_upgrade
     and phone.bench == was.bench
+    and phone.strikes == was.strikes
+    and phone.streak == was.streak
 }
 
 // The phone's word on its version is final if it's newer, since a phone may update by itself.
