@@ -53,7 +53,7 @@ pub fn due(state: State, name: Text, phone: Phone, now: Moment) -> Order {
 
   // Otherwise it gets what dispatch chooses, so all of that function's claims hold of the stored
   // lab.
-  claim if is_free(state, name) and not has_safe_upgrade(state, name, now) {
+  claim if phone.bench is none and is_free(state, name) and not has_safe_upgrade(state, name, now) {
     chosen = dispatch.choose(Member { name, phone }, state.fleet(), state.open_jobs(), now)
     starts(result, chosen, state, new_run)
   }

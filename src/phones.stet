@@ -84,7 +84,7 @@ pub fn Phone.is_online(self, now: Moment) -> Bool {
 
 // Online and in service. The lab's rules ask this, so they take a benched phone as offline.
 pub fn Phone.is_available(self, now: Moment) -> Bool {
-  claim result == (@bench is none and @is_online(now))
+  claim result == (@bench is none and @reading is some(last) and -15m < now - last.at < 15m)
 
   @bench is none and @is_online(now)
 }
