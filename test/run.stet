@@ -1,5 +1,6 @@
 // Fills the built server to its limits, kills it, and takes one pile of jobs from a proposal to a
-// run. Behavior, races and faults are tested in src/main.tests.
+// run. Then one phone fails jobs until it's benched. Behavior, races and faults are tested in
+// src/main.tests.
 import exec
 import json { Json }
 import settings
@@ -14,6 +15,8 @@ data Job is Json { id: Text, status: Text }
 data Proposal is Json { phone: Text, to: Text, gained_jobs: List<Text> }
 data Plan is Json { proposals: List<Proposal> }
 data Order is Json { action: Text, job: Text? }
+data Bench is Json { reason: Text }
+data Phone is Json { strikes: Int, bench: Bench? }
 
 // Starts the server, and waits until it says that it's ready.
 fn start() -> exec.Child {
@@ -66,9 +69,28 @@ fn add_job(number: Int) {
     .put("models", List.filled_by(10, i => "model-{i}"))
     .put("min_version", version)
     .put("max_version", version)
-  job = json.object().put("test", "t".repeat(1000)).object("needs", needs)
+  job = json.object()
+    .put("test", "t".repeat(1000))
+    .put("rerun_failure", true)
+    .object("needs", needs)
   token = if number < 2500 { developer_token } else { manager_token }
   _ = client(token).post_json<Job>("/jobs", job.finish())
+}
+
+fn run_a_job(key: Str, passed: Bool) {
+  id = claim_work(key, 14).job else panic("a phone got no job")
+  result = json.object().put("passed", passed).put("summary", "s".repeat(2000))
+  _ = client(key).post("/phone/jobs/{id}/result", :json(result.finish()))
+}
+
+fn bench_by_strikes(broken: Int, keys: [Text]) {
+  for _ in 0..5 { run_a_job(keys[broken], passed: false) }
+  for i in 1..=5 { run_a_job(keys[(broken + i) % keys.size], passed: true) }
+
+  manager = client(manager_token)
+  shown = manager.get_json<Phone>("/phones/{broken}")
+  if shown.strikes != 5 or shown.bench is none { panic("five strikes didn't bench the phone") }
+  if claim_work(keys[broken], 14).action != "wait" { panic("a benched phone was given work") }
 }
 
 fn main() {
@@ -84,13 +106,16 @@ fn main() {
   if proposal.to != "15" or proposal.gained_jobs.size != 2500 { panic("jobs were lost") }
 
   _ = manager.post("/phones/{proposal.phone}/upgrade", :json(`{"version":"15"}`))
-  key = keys[proposal.phone.to_int() else panic("phones are named by number")]
+  upgraded = proposal.phone.to_int() else panic("phones are named by number")
+  key = keys[upgraded]
   if claim_work(key, 14).action != "upgrade" { panic("the upgrade wasn't issued") }
 
   id = claim_work(key, 15).job else panic("the upgraded phone got no job")
   if not proposal.gained_jobs.has(id) { panic("the upgraded phone got a job for its old version") }
   _ = client(key).post("/phone/jobs/{id}/result", :json(`{"passed":true}`))
   if manager.get_json<Job>("/jobs/{id}").status != "passed" { panic("the result is lost") }
+
+  bench_by_strikes((upgraded + 1) % keys.size, keys)
 
   if exec.stop(server, :term, 10s) is not :exited(0) { panic("the server didn't stop cleanly") }
 }
