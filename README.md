@@ -75,13 +75,13 @@ failed on that phone, or would take the phone out of a protected kind, however m
 has. **This blocks some skips that would have been harmless.** The manager can upgrade a phone to
 the wanted version first.
 
-A benched phone gives its job back, and every claim gets `wait` until a manager returns it. It counts
-as offline, so no job or upgrade relies on it. Unlike retiring it, that doesn't make the lab propose
-an upgrade to replace it.
+A benched phone gives its job back, and every claim gets `wait` until a manager returns it. It
+counts as offline, so no job or upgrade relies on it. Unlike retiring it, that doesn't make the lab
+propose an upgrade to replace it.
 
-When a job with `rerun_failure` fails, it goes back in the queue for one more run, if another phone of
-its kind is online, in service and not told to upgrade. It then shows its `first_failure`, and the
-phone that failed it no longer counts as fitting it.
+When a job with `rerun_failure` fails, it goes back in the queue for one more run, if another phone
+of its kind is online, in service and not told to upgrade. It then shows its `first_failure`, and
+the phone that failed it no longer counts as fitting it.
 
 If the second run passes, the phone that failed it gets one of its `strikes`, and the fifth benches
 it. Passing a job or returning to service clears them, and the phone's earlier failures then earn no
@@ -95,12 +95,15 @@ A phone claims only when it's neither testing nor installing, and reports or cla
 
 The proofs take the store, the clock and each phone's word on trust. They start once a request has
 been read and its caller is known, and stop where a reply is turned into JSON. They say nothing of a
-request that panics, that the disk fails or that finds the store full.
+request that panics, that the disk fails or that finds the store full. Wherever they speak of a
+job's phones, they leave out the one that has failed it.
 
 **Proved of every route and background task,** and also checked on every change:
-- A job starts only on a phone that meets all of its conditions, by its recorded report.
+- A job starts only on a phone that's in service and meets all of its conditions, by its recorded
+  report. A second run is never on the phone that failed the first.
 - An upgrade is only approved, and only issued, if at that moment no open job would be stranded and
-  no protected kind would lose its last phone.
+  no protected kind would lose its last phone. That never relies on a benched phone, or for a job,
+  on the phone that failed it.
 - Only a manager approves an upgrade, registers or retires a phone, or changes a key or what's
   protected.
 - Only a phone reports for itself. Its version never goes down, and its hardware never changes.
@@ -111,12 +114,18 @@ request that panics, that the disk fails or that finds the store full.
   unchanged for 30 days.
 - No job is accepted from someone who has `MAX_CANCELED_JOBS` or more canceled jobs in the history.
 - Only the phone that holds a job gives its result, and only its owner or a manager cancels it.
-- A phone that's retired, or that changes version, doesn't keep its job.
+- A phone that's retired or benched, or that changes version, doesn't keep its job. No upgrade is
+  issued to a benched phone.
+- Only a manager or a fifth strike benches a phone, and only a manager returns it.
+- A phone gets a strike only while it's in service, and as a job that it failed passes.
+- A job gets at most one first failure, from the phone that held it, and only if it asked for a
+  second run.
 
 **Proved of a phone's requests:**
 - A report is recorded as it was sent, less any offered version that isn't newer. One of an older
   version changes nothing, and no other report or claim is refused.
-- A claim records its report first, and is then answered from all of the stored phones and jobs:
+- A claim records its report first. A benched phone is then told to wait, and any other is answered
+  from all of the stored phones and jobs:
   1. A phone gets the job that it holds again, if it still meets the conditions.
   2. Or, if its upgrade is safe, it's told to upgrade once it's charged and cool. Until then it
      gets only a job that has waited 30 minutes and that no phone without an upgrade could run now,
@@ -135,12 +144,18 @@ request that panics, that the disk fails or that finds the store full.
   upgrades are approved for them. One is told to run a job, perhaps another, or to upgrade.
 - What a result, a failed upgrade and a timeout record. That their routes and the timer pass on the
   right values is only tested.
+  - A failure leaves its job open just when NOTES.md says so, and repeating that one isn't refused
+    and changes nothing. No failure strikes or benches a phone.
+  - A pass clears its own phone's strikes. It strikes the phone that failed the job just if that one
+    is in service and still on the same streak of failures, and the fifth strike benches it. That a
+    streak lasts just until the phone passes a job, is returned or is retired is only tested.
 
 **Proved of people's requests:**
 - Within the limits on sizes and on canceled jobs, a valid job is queued with the conditions that
   were sent, and a new phone or a protected kind is stored as it was sent.
 - A waiting job is shown clashes just when no stored phone is of its kind. They're exactly the
   smallest sets of its conditions that no phone meets.
+- Any registered phone can be benched, with the reason that was sent.
 - For a phone that has no upgrade yet, a safe approval is saved and gets 201, and an unsafe one gets
   409 and changes nothing.
 - An assessment's obstacles, gained jobs, losses and verdict follow NOTES.md, given the recent jobs.
