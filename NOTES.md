@@ -1,7 +1,11 @@
 # Notes
 
 ## Open questions
-None.
+- **Should an urgent job outrank rules 7 and 8?** Its ticket has a free phone take it ahead of
+  ordinary jobs, but doesn't name those rules, so they hold. An ordinary job's only working phone
+  takes that job ahead of an urgent one that has another working phone, and a needed phone passes
+  over an urgent job that a spare could run. So if those other phones are busy, the urgent job waits
+  for one. If each of its phones has a batch that only it can run, it waits for a whole batch.
 
 ## Rules that must always hold
 1. My job only goes to a phone that meets all of its conditions.
@@ -27,6 +31,10 @@ None.
 14. My job's second run is never on the phone that failed it, and no upgrade takes away the last
     other phone that could run it.
 15. Only a manager or a fifth strike benches a phone, and only a manager returns it.
+16. My running job is never interrupted for an urgent one.
+17. Nobody has more than five open urgent jobs.
+18. While no urgent job is open, every phone is given just what it would be if the lab had no such
+    thing as an urgent job.
 
 ## Other rules
 **Phones**
@@ -63,15 +71,18 @@ None.
   meets all of that job's conditions now, and fewer than four online phones fit it in those four
   ways. Phones that have been told to upgrade aren't counted. Resting ones are, so one that meets a
   job's conditions stops another from being needed for it.
-- A needed phone passes over any job, however old, whose conditions are met now by a *spare* phone:
-  one, busy or free, that isn't needed and has no approved upgrade.
-- For a job's first five minutes, a phone leaves it to any that could run it and has more identical
-  phones online, counting up to four. It may be left to a busy phone, but not to a needed one that
-  passes over it, or to one that has an approved upgrade, held or not. That one still counts among
-  the identical phones until it's told to upgrade.
-- Of the jobs that remain, a phone takes the one that the fewest phones could run now, counting
-  itself but no other that has an approved upgrade. Ties go by the same count with those included,
-  and then to the oldest. Both counts stop at four. If no job remains, the phone is told to `wait`.
+- A needed phone passes over any job, however old or urgent, whose conditions are met now by a
+  *spare* phone: one, busy or free, that isn't needed and has no approved upgrade.
+- For an ordinary job's first five minutes, a phone leaves it to any that could run it and has more
+  identical phones online, counting up to four. It may be left to a busy phone, but not to a needed
+  one that passes over it, or to one that has an approved upgrade, held or not. That one still counts
+  among the identical phones until it's told to upgrade.
+- Of the jobs that remain, a phone looks first at any whose *only working phone* it is: no other
+  without an approved upgrade, busy or free, could run them now. Among those, or else among them all,
+  urgent jobs go ahead of ordinary ones.
+- Then it takes the one that the fewest phones could run now, counting itself but no other that has
+  an approved upgrade. Ties go by the same count with those included, and then to the oldest. Both
+  counts stop at four. If no job remains, the phone is told to `wait`.
 - A job with no result in its time limit (30 minutes, or up to a day) goes back to its place in the
   queue. The third time, it ends as `timed_out`.
 - A phone that claims while it holds a job gets that job again, with the same deadline, unless it no
@@ -136,7 +147,9 @@ None.
 - A canceled job counts against its owner's `MAX_CANCELED_JOBS` until it leaves the history, whoever
   canceled it, and even if the owner is a manager. Cancels and results are never refused for this.
   Jobs that passed, failed or timed out don't count, and nothing limits how many of those are kept.
-- A job's wait has no bound. A steady supply of narrower jobs keeps it waiting.
+- An urgent job counts among its owner's five until it ends, even if no phone could run it. Someone
+  who also has too many canceled jobs gets `too_many_canceled`.
+- A job's wait has no bound. A steady supply of narrower or urgent jobs keeps it waiting.
 - The lab doesn't lack a version that only an offline or benched phone has. Its jobs get no clash
   and no proposal until that phone is retired.
 - A claim is taken never to arrive after the phone's own retry of it. A late one would be read as a
