@@ -37,6 +37,7 @@ data JobView is Json {
   max_temperature: Celsius,
   time_limit_minutes: Int,
   rerun_failure: Bool,
+  urgent: Bool,
   submitted_at: Moment,
   timeouts: Int,
   run: RunView?,
@@ -58,6 +59,7 @@ fn basic_view(id: Str, job: Job, status: Str) -> JobView {
     max_temperature: job.conditions.max_temperature,
     time_limit_minutes: job.time_limit_minutes,
     rerun_failure: job.rerun_failure,
+    urgent: job.urgent,
     submitted_at: job.submitted_at,
     timeouts: job.timeouts,
     run: job.run.map(run => {
@@ -141,6 +143,7 @@ data NewJob is Json {
   max_temperature: Celsius = matching.lab_max_temperature,
   time_limit_minutes: Minutes = 30,
   rerun_failure: Bool = false,
+  urgent: Bool = false,
 }
 
 // A job that no phone could run is queued too, since it's the demand that leads to an upgrade.
@@ -159,6 +162,7 @@ fn submit(person: Person, request: Request, new: NewJob) -> Response {
           and job.conditions.min_battery == new.min_battery
           and job.conditions.max_temperature == new.max_temperature
           and job.rerun_failure == new.rerun_failure
+          and job.urgent == new.urgent
           and job.run is none
           and job.first_failure is none
       }
@@ -168,7 +172,16 @@ fn submit(person: Person, request: Request, new: NewJob) -> Response {
       fail error.conflict("Too many of your jobs have been canceled.", code: "too_many_canceled")
     }
 
-    NewJob { test, needs, min_battery, max_temperature, time_limit_minutes, rerun_failure } = new
+    NewJob {
+      test,
+      needs,
+      min_battery,
+      max_temperature,
+      time_limit_minutes,
+      rerun_failure,
+      urgent,
+    } = new
+
     conditions = Conditions { kind: needs, min_battery, max_temperature }
     id = tx.new_id()
     job = Job {
@@ -178,6 +191,7 @@ fn submit(person: Person, request: Request, new: NewJob) -> Response {
       submitted_at: tx.now,
       time_limit_minutes,
       rerun_failure,
+      urgent,
     }
 
     state.jobs.insert(id, job)

@@ -1253,6 +1253,41 @@ test "second runs that pass at the same time give five strikes and no more" {
   })
 }
 
+// ## Urgent jobs
+
+// Sends an urgent job. `fields` has any more of its JSON, after a comma.
+fn send_urgent(fields: Str = "", by: TestClient = developer()) -> Reply {
+  wait(1ms)
+  by.post("/jobs", "\{\"test\":\"t\",\"urgent\":true{fields}}")
+}
+
+fn submit_urgent(fields: Str = "", by: TestClient = developer()) -> Text {
+  send_urgent(fields, by).text_at("id")
+}
+
+// Whether each job that's listed at this path shows that it's urgent.
+fn urgency_in(path: Str) -> List<Text> {
+  listed = developer().get(path)
+  List.filled_by(listed.int_at("jobs.size"), i => listed.json_at("jobs.{i}.urgent"))
+}
+
+test "every job shows whether it's urgent, and an urgent one keeps its place in the list" {
+  with_server(() => {
+    ordinary = List.filled_by(3, _ => submit())
+    added = send_urgent(by: person("dot"))
+    id = added.text_at("id")
+    expect added.json_at("urgent") == "true" and job_of(id).json_at("urgent") == "true"
+    expect developer().post("/jobs", `{"test":"t","urgent":"yes"}`).status() == 400
+    expect urgency_in("/jobs") == ["false", "false", "false", "true"]
+    expect developer().get("/jobs").text_at("jobs.3.id") == id
+
+    cancel(id, by: person("dot"))
+    wait(1s)
+    cancel(ordinary[0])
+    expect urgency_in("/history") == ["false", "true"]
+  })
+}
+
 // ## Faults, access and generated requests
 
 test "whatever fails, an acknowledged job is kept and a retry doesn't queue it twice" {

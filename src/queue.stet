@@ -35,6 +35,7 @@ pub data Job {
   run: Run? = none,
   rerun_failure: Bool = false,
   first_failure: Failure? = none,
+  urgent: Bool = false,
 }
 
 // The phone is of the job's kind, and isn't the one that failed it.

@@ -43,6 +43,8 @@ pub fn job(kind: Kind = Kind {}, age: Duration = 0s) -> Job {
   }
 }
 
+pub fn urgent(take open: Job) -> Job { Job { ..open, urgent: true } }
+
 // The job once the phone of this name has failed it.
 pub fn failed_on(name: Str, take open: Job) -> Job {
   failure = Failure {

@@ -3,7 +3,7 @@
 import settings
 import ./phones { Upgrade }
 import ./queue { Run }
-import ./samples { benched, between, failed_on, job, now, phone, specs, upgrading }
+import ./samples { benched, between, failed_on, job, now, phone, specs, upgrading, urgent }
 import ./versions { Version }
 
 with settings.Given = settings.give(queue.Quota { max_canceled_jobs: 2 })
@@ -70,6 +70,7 @@ test "a job stays as submitted, and leaves only for the history" {
     job(age: 1s),
     Job { ..job(), owner: "dot" },
     Job { ..job(), rerun_failure: true },
+    urgent(job()),
   )
   expect not is_allowed(state => state.jobs.put("j", altered))
   expect not is_allowed(state => state.end_job("j", canceled(altered)))
