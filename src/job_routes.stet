@@ -150,7 +150,9 @@ data NewJob is Json {
 fn submit(person: Person, request: Request, new: NewJob) -> Response {
   database.write(request, person, (state, tx) => {
     claim last queue.max_canceled_jobs returned limit
-      and succeeds == ((old state).canceled_count((old tx).user_id) < limit)
+      and succeeds
+        == ((old state).canceled_count((old tx).user_id) < limit
+          and (not new.urgent or (old state).urgent_count((old tx).user_id) < 5))
     claim if fails { identical(state, old state) }
     claim if succeeds {
       result.status == 201 and any id: Text {
@@ -170,6 +172,10 @@ fn submit(person: Person, request: Request, new: NewJob) -> Response {
 
     if state.canceled_count(tx.user_id) >= queue.max_canceled_jobs() {
       fail error.conflict("Too many of your jobs have been canceled.", code: "too_many_canceled")
+    }
+
+    if new.urgent and state.urgent_count(tx.user_id) >= queue.max_urgent_jobs {
+      fail error.conflict("You have too many open urgent jobs.", code: "too_many_urgent")
     }
 
     NewJob {

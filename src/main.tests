@@ -1288,6 +1288,48 @@ test "every job shows whether it's urgent, and an urgent one keeps its place in 
   })
 }
 
+fn is_out_of_urgent_jobs(client: TestClient = developer()) -> Bool {
+  is_refusal(send_urgent(by: client), 409, "too_many_urgent")
+}
+
+test "a person may have five open urgent jobs, waiting or running" {
+  with_server(() => {
+    (a, _) = two_pixels()
+    ids = List.filled_by(5, _ => submit_urgent())
+    expect a.ask() == ids[0]
+    expect is_out_of_urgent_jobs() and developer().get("/jobs").int_at("jobs.size") == 5
+    expect developer().post("/jobs", job_json()).status() == 201
+    expect send_urgent(by: person("dot")).status() == 201
+
+    expect a.finish(ids[0]).status() == 204
+    expect send_urgent().status() == 201 and is_out_of_urgent_jobs()
+    cancel(ids[1])
+    expect send_urgent().status() == 201
+    kill()
+    start([])
+    expect is_out_of_urgent_jobs()
+  })
+}
+
+test "the limit on urgent jobs holds for a manager too, and a repeat still gets its first reply" {
+  with_server(() => {
+    repeating = manager().with_header("idempotency-key", "k")
+    for _ in 0..4 { _ = submit_urgent(by: manager()) }
+    fifth = submit_urgent(by: repeating)
+    expect is_out_of_urgent_jobs(manager()) and submit_urgent(by: repeating) == fifth
+    expect developer().get("/jobs").int_at("jobs.size") == 5
+  })
+}
+
+test "of urgent jobs that are sent at the same time, just one becomes the fifth" {
+  with_server(() => {
+    for _ in 0..4 { _ = submit_urgent() }
+    statuses = simulate(only: [], () => tasks.map_index(3, _ => send_urgent().status()))
+    expect statuses.sorted() == [201, 409, 409]
+    expect developer().get("/jobs").int_at("jobs.size") == 5
+  })
+}
+
 // ## Faults, access and generated requests
 
 test "whatever fails, an acknowledged job is kept and a retry doesn't queue it twice" {

@@ -12,6 +12,9 @@ pub type Minutes = Int where 1 <= it <= 1440
 // A job that overruns this often is given up, since it may be what hangs the phones.
 pub const max_timeouts = 3
 
+// How many open urgent jobs one person may have, so that not everything becomes urgent.
+pub const max_urgent_jobs = 5
+
 // A job's time on a phone.
 pub data Run { phone: Text, version: Version, started_at: Moment }
 

@@ -14,11 +14,17 @@ pub KeyIndexes is store.Indexes<Text, Text> {
   fn add_keys(edit self, _phone: Text, hash: Text) { @hash.add_unique(hash) }
 }
 
-pub data JobIndexes { owner: store.Index<Text>, phone: store.Index<Text>, deadline: store.Due }
+pub data JobIndexes {
+  owner: store.Index<Text>,
+  owner_if_urgent: store.Index<Text>,
+  phone: store.Index<Text>,
+  deadline: store.Due,
+}
 
 pub JobIndexes is store.Indexes<Text, Job> {
   fn add_keys(edit self, _id: Text, job: Job) {
     @owner.add(job.owner)
+    if job.urgent { @owner_if_urgent.add(job.owner) }
     @deadline.add(job.deadline())
     if job.run is some(run) { @phone.add_unique(run.phone) }  // A phone holds one job at a time.
   }
@@ -120,6 +126,17 @@ pub fn State.canceled_count(self, owner: Str) -> Int {
   }
 
   @history.count_by(it => it.owner_if_canceled, owner)
+}
+
+// How many of this person's open jobs, waiting or running, are urgent.
+pub fn State.urgent_count(self, owner: Str) -> Int {
+  spec counted = @jobs.rows_with(it => it.owner_if_urgent, owner)
+  claim result == min(counted.size(), 1 << 50)
+  claim every id: Text {
+    counted.has(id) == (@jobs.row(id) is some(job) and job.urgent and job.owner == owner)
+  }
+
+  @jobs.count_by(it => it.owner_if_urgent, owner)
 }
 
 // The clock may have been set back since the job came due, so this looks at the time again.
@@ -534,6 +551,15 @@ pub State is saved_state.Stored {
     kept_within_quota =
       tx.keeps_rule("no job is accepted from someone who has too many canceled", within_quota)
     proved require kept_within_quota
+
+    // A job stays as submitted, so only a new one can add to the count.
+    few_urgent = jobs.all_changes(before.jobs, (id, _, _) => {
+      job = jobs.get(id) else return true
+      before.jobs.has(id) or not job.urgent or after.urgent_count(job.owner) <= 5
+    })
+
+    kept_few_urgent = tx.keeps_rule("nobody has more than five open urgent jobs", few_urgent)
+    proved require kept_few_urgent
 
     tx.guard_rule(
       "the queue has at most 5,000 jobs, and 2,500 from one person",

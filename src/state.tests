@@ -129,6 +129,19 @@ fn running_on(name: Str, take waiting: Job) -> Job {
   Job { ..waiting, run: Run { phone: name, version: Version { major: 14 }, started_at: now() } }
 }
 
+test "nobody has more than five open urgent jobs" {
+  (owner, count) = (each("dev", "dot"), each(4, 5))
+  var lab = small_lab()
+  lab.jobs.put("running", running_on("a", urgent(Job { ..job(), owner })))
+  for i in 1..count { lab.jobs.put("u{i}", urgent(Job { ..job(), owner })) }
+  lab.history.put("ended", canceled(urgent(job())))
+
+  is_full = owner == "dev" and count == 5
+  by = each("dev", "mia")
+  expect is_allowed(by: by, before: lab, state => state.jobs.put("k", urgent(job()))) == not is_full
+  expect is_allowed(by: by, before: lab, state => state.jobs.put("k", job()))
+}
+
 test "a job starts only on a phone that meets its conditions" {
   expect is_allowed(state => state.jobs.put("k", running_on("a", job(between(14, 14)))))
   expect not is_allowed(state => state.jobs.put("k", running_on("a", job(between(15, 15)))))
