@@ -75,11 +75,11 @@
   *spare* phone: one, busy or free, that isn't needed and has no approved upgrade.
 - For an ordinary job's first five minutes, a phone leaves it to any that could run it and has more
   identical phones online, counting up to four. It may be left to a busy phone, but not to a needed
-  one that passes over it, or to one that has an approved upgrade, held or not. That one still counts
-  among the identical phones until it's told to upgrade.
+  one that passes over it, or to one that has an approved upgrade, held or not. That one still
+  counts among the identical phones until it's told to upgrade.
 - Of the jobs that remain, a phone looks first at any whose *only working phone* it is: no other
-  without an approved upgrade, busy or free, could run them now. Among those, or else among them all,
-  urgent jobs go ahead of ordinary ones.
+  without an approved upgrade, busy or free, could run them now. Among those, or else among them
+  all, urgent jobs go ahead of ordinary ones.
 - Then it takes the one that the fewest phones could run now, counting itself but no other that has
   an approved upgrade. Ties go by the same count with those included, and then to the oldest. Both
   counts stop at four. If no job remains, the phone is told to `wait`.

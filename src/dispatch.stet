@@ -2,6 +2,9 @@
 // fewest phones could run, for a while it leaves a job to any commoner phone that could run it, and
 // while a job needs it to charge or cool, it passes over whatever a spare phone could run. Another
 // phone that has an approved upgrade may be resting for it, so no job is left to that one.
+//
+// An urgent job isn't left to a commoner phone, and goes ahead of ordinary ones. But it doesn't
+// keep a phone from recovering, or take another job's only working phone if it has others itself.
 import ./matching { Pool }
 import ./phones { Member, Specs }
 import ./queue { Job, could_run, fits }
@@ -9,7 +12,7 @@ import ./queue { Job, could_run, fits }
 // Counts of phones stop here, so that jobs with plenty to choose from go in their order of arrival.
 const plenty = 4
 
-// How long a job may be kept from a free phone, for a commoner one to take it.
+// How long an ordinary job may be kept from a free phone, for a commoner one to take it.
 const patience = 5m
 
 // How long a job that has no working phone waits before a resting one takes it.
@@ -82,7 +85,7 @@ spec fn is_left_to_others(
   jobs: Map<Text, Job>,
   now: Moment,
 ) -> Bool {
-  0s <= now - job.submitted_at < 5m and any other in fleet {
+  not job.urgent and 0s <= now - job.submitted_at < 5m and any other in fleet {
     is_able(other, job, now)
       and other.phone.upgrade is none
       and copies(other.phone.specs, fleet, now) > copies(member.phone.specs, fleet, now)
@@ -102,6 +105,11 @@ pub spec fn is_on_offer(
     and not is_left_to_others(member, job, fleet, jobs, now)
 }
 
+// The order among urgent jobs, and among ordinary ones. Lower goes first.
+spec fn standing(member: Member, job: Job, fleet: [Member], now: Moment) -> (Int, Int, Moment) {
+  (working_choices(member, job, fleet, now), choices(job, fleet, now), job.submitted_at)
+}
+
 // Returns the id of the job for this phone, which is one of `fleet`.
 pub fn choose(member: Member, fleet: [Member], jobs: Map<Text, Job>, now: Moment) -> Text? {
   claim if result is some(id) { jobs.get(id) is some(job) and is_able(member, job, now) }
@@ -117,10 +125,33 @@ pub fn choose(member: Member, fleet: [Member], jobs: Map<Text, Job>, now: Moment
     }
   }
 
-  // Only a needed phone is left idle beside a job that has waited five minutes, and only if a spare
-  // phone could run that job.
+  // An ordinary job goes ahead of an urgent one only if it has no other working phone, and the
+  // urgent one has.
   claim every _, job in jobs {
-    if could_take(member, job, now) and now - job.submitted_at >= 5m {
+    if job.urgent
+        and could_take(member, job, now)
+        and not is_spared(member, job, fleet, jobs, now) {
+      result is some(id)
+        and (jobs[id].urgent
+          or working_choices(member, jobs[id], fleet, now)
+            <= 1
+            < working_choices(member, job, fleet, now))
+    }
+  }
+
+  // Urgency changes nothing among jobs that are alike in it, as they all are while none is urgent.
+  claim every _, job in jobs {
+    if result is some(id)
+        and jobs[id].urgent == job.urgent
+        and is_on_offer(member, job, fleet, jobs, now) {
+      standing(member, jobs[id], fleet, now) <= standing(member, job, fleet, now)
+    }
+  }
+
+  // Only a needed phone is left idle beside a job that's urgent or has waited five minutes, and
+  // only if a spare phone could run that job.
+  claim every _, job in jobs {
+    if could_take(member, job, now) and (job.urgent or now - job.submitted_at >= 5m) {
       result is not none or is_spared(member, job, fleet, jobs, now)
     }
   }
@@ -134,14 +165,20 @@ pub fn choose(member: Member, fleet: [Member], jobs: Map<Text, Job>, now: Moment
     }
   }
 
-  // A job that has only this phone is never passed over for one that has others.
+  // A job that has only this phone is never passed over for one that has others, unless that one is
+  // urgent and its others all have approved upgrades.
   claim every _, job in jobs {
     if could_take(member, job, now) and choices(job, fleet, now) == 1 and fleet.has(member) {
-      result is some(id) and choices(jobs[id], fleet, now) == 1
+      result is some(id)
+        and (choices(jobs[id], fleet, now) == 1
+          or (jobs[id].urgent
+            and not job.urgent
+            and working_choices(member, jobs[id], fleet, now) == 1))
     }
   }
 
-  // Nor is one whose other phones all have approved upgrades, for one that has a working phone.
+  // A job that has no other working phone is never passed over for one that has, even if it's
+  // urgent.
   claim every _, job in jobs {
     if could_take(member, job, now)
         and working_choices(member, job, fleet, now) == 1
@@ -180,7 +217,7 @@ pub fn choose(member: Member, fleet: [Member], jobs: Map<Text, Job>, now: Moment
 
     // If a job were left to a phone that passes over it, nobody would take it.
     takers = if is_covered { unneeded_commoner[..] } else { commoner[..] }
-    is_left = is_fresh(job, now) and any_can_run(takers, job, now)
+    is_left = not job.urgent and is_fresh(job, now) and any_can_run(takers, job, now)
     prove is_left == is_left_to_others(member, job, fleet, jobs, now)
     if is_left { continue }
 
@@ -273,18 +310,25 @@ fn any_can_run(members: [Member], job: Job, now: Moment) -> Bool {
 // A job from the future, as after the clock is set back, isn't kept waiting for the clock.
 fn is_fresh(job: Job, now: Moment) -> Bool { 0s <= now - job.submitted_at < patience }
 
-type Rank = (Int, Int, Moment)
+// Whether the job has another working phone, whether it's ordinary, and then its `standing`.
+type Rank = (Bool, Bool, Int, Int, Moment)
 
 // Lower goes first. The job is one that this phone could run.
 fn rank(member: Member, job: Job, fleet: [Member], now: Moment) -> Rank {
-  claim result.0 == working_choices(member, job, fleet, now)
-  claim result.1 == choices(job, fleet, now) and result.2 == job.submitted_at
-  claim if fleet.has(member) and is_able(member, job, now) { 1 <= result.0 <= result.1 }
+  claim result.0 == (working_choices(member, job, fleet, now) > 1) and result.1 == not job.urgent
+  claim (result.2, result.3, result.4) == standing(member, job, fleet, now)
+  claim if fleet.has(member) and is_able(member, job, now) { 1 <= result.2 <= result.3 }
 
   working = fleet.count(other => other.phone.upgrade is none and can_run(other, job, now))
   approved = fleet.count(other => other.phone.upgrade is not none and can_run(other, job, now))
   with_self = if member.phone.upgrade is none { working } else { working + 1 }
-  (min(with_self, plenty), min(working + approved, plenty), job.submitted_at)
+  (
+    with_self > 1,
+    not job.urgent,
+    min(with_self, plenty),
+    min(working + approved, plenty),
+    job.submitted_at,
+  )
 }
 
 // ## The harm that must not happen

@@ -1,6 +1,6 @@
 import ./matching { Conditions }
 import ./phones { Phone }
-import ./samples { benched, between, failed_on, job, now, phone, upgrading }
+import ./samples { benched, between, failed_on, job, now, phone, upgrading, urgent }
 import ./versions { Part }
 
 fn rare() -> Phone { phone("pixel", 9) }
@@ -112,4 +112,35 @@ test "a phone isn't needed for a job that it failed, unless another of that kind
   smoke = ("any", job(age: 1h))
   expect chosen(rare(), lab(), [again, smoke]) == "any"
   expect chosen(rare(), lab(), [again, ("bench", benchmark(9)), smoke]) is none
+}
+
+test "an urgent job goes ahead of an older and narrower one, and isn't left to commoner phones" {
+  jobs: List<(Text, Job)> = [("two", job(between(14, 14), age: 10h)), ("hotfix", urgent(job()))]
+  expect chosen(each(common(), rare()), lab(), jobs) == "hotfix"
+}
+
+test "among urgent jobs, the narrowest goes first, then the oldest, then the first in the queue" {
+  first = ("first", urgent(job()))
+  older = ("older", urgent(job(age: 1s)))
+  expect chosen(common(), lab(), [older, ("two", urgent(job(between(14, 14))))]) == "two"
+  expect chosen(common(), lab(), [first, older]) == "older"
+  expect chosen(common(), lab(), [first, ("second", urgent(job()))]) == "first"
+}
+
+test "a job's only working phone isn't spent on an urgent job that has another" {
+  jobs: List<(Text, Job)> = [("hotfix", urgent(job(age: 1h))), ("old", job(between(9, 9)))]
+  expect chosen(rare(), [rare(), common()], jobs) == "old"
+  expect chosen(rare(), lab() + [upgrading(rare(), 10)], jobs) == "old"
+}
+
+test "an urgent job goes first on its only working phone, even ahead of one that has no other" {
+  jobs: List<(Text, Job)> = [("old", job(between(9, 9), age: 1h)), ("hotfix", urgent(job()))]
+  other = each(upgrading(common(), 15), benched(common()), phone("pixel", 14, battery: 5))
+  expect chosen(rare(), [rare(), other], jobs) == "hotfix"
+}
+
+test "a needed phone passes over an urgent job only if a spare phone could run it" {
+  jobs: List<(Text, Job)> = [("bench", benchmark(9)), ("hotfix", urgent(job()))]
+  expect chosen(rare(), lab(), jobs) is none and chosen(common(), lab(), jobs) == "hotfix"
+  expect chosen(rare(), lab(), jobs + [("at-14", benchmark(14))]) == "hotfix"
 }

@@ -1288,6 +1288,110 @@ test "every job shows whether it's urgent, and an urgent one keeps its place in 
   })
 }
 
+test "an urgent job goes ahead of another person's batch" {
+  with_server(() => {
+    (a, b) = two_pixels()
+    batch = List.filled_by(3, _ => submit())
+    id = submit_urgent(by: person("dot"))
+    expect a.ask() == id and b.ask() == batch[0]
+  })
+}
+
+test "urgent jobs go first after a restart, oldest first" {
+  with_server(() => {
+    (a, _) = two_pixels()
+    (ordinary, older, newer) = (submit(), submit_urgent(), submit_urgent())
+    kill()
+    start([])
+    for id in [older, newer, ordinary] {
+      wait(1s)
+      a.run(id)
+    }
+
+    expect urgency_in("/history") == ["false", "true", "true"]  // It lists the latest first.
+  })
+}
+
+test "an urgent job interrupts no running job" {
+  with_server(() => {
+    ((a, _), first, _) = (two_pixels(), submit(), submit())
+    order = a.client.post("/phone/claim", a.report_json())
+    expect order.text_at("job") == first
+    id = submit_urgent()
+    wait(1m)
+    expect a.client.post("/phone/claim", a.report_json()).body == order.body
+    expect a.finish(first).status() == 204 and a.ask() == id
+  })
+}
+
+test "an urgent job isn't left to commoner phones" {
+  with_server(() => {
+    (_, moto, _) = (two_pixels(), add_phone("moto", "moto"), submit())
+    expect moto.ask() == "wait"
+    id = submit_urgent()
+    expect moto.ask() == id
+  })
+}
+
+test "an urgent job that no phone could run holds nothing up, and is one job in proposals" {
+  with_server(() => {
+    ((a, _), ordinary) = (two_pixels(), submit())
+    id = submit_urgent(`,"needs":{"min_version":"15"}`)
+    expect job_of(id).json_at("clashes") == `[["version"]]`
+    expect manager().get("/proposals").body == `{"proposals":[],"blocked":[]}`
+    expect a.ask() == ordinary
+
+    for _ in 0..2 { _ = submit(`{"min_version":"15"}`) }
+    expect manager().get("/proposals").int_at("proposals.0.gained_jobs.size") == 3
+  })
+}
+
+type Setback = benched | timed_out | failed
+
+test "an urgent job still goes first when it's back in the queue" {
+  with_server(() => {
+    ((a, b), _) = (two_pixels(), submit())
+    id = submit_urgent(`,"rerun_failure":true,"time_limit_minutes":1`)
+    expect a.ask() == id
+    match each(Setback.all) {
+      :benched => expect bench("a").status() == 200
+      :timed_out => wait(65s)
+      :failed => expect a.finish(id, passed: false).status() == 204
+    }
+
+    expect status_of(id) == "waiting" and job_of(id).json_at("urgent") == "true"
+    expect b.ask() == id
+  })
+}
+
+test "an upgrade, and the rest before it, come ahead of an urgent job" {
+  with_server(() => {
+    (a, b) = two_pixels()
+    expect approve("a").status() == 201
+    id = submit_urgent()
+    expect a.ask(battery: 45) == "wait" and a.ask() == "upgrade" and b.ask() == id
+  })
+}
+
+test "a resting phone takes an urgent job only once it has waited 30 minutes, and then first" {
+  with_server(() => {
+    (phone, _, id) = (add_resting_phone("a"), submit(), submit_urgent())
+    move_clock(29m)
+    expect phone.ask(battery: 45) == "wait"
+    move_clock(1m)
+    expect phone.ask(battery: 45) == id
+  })
+}
+
+test "a rare phone is still saved from an urgent job that others could run" {
+  with_server(() => {
+    (old_phone, others) = (add_old_phone(), add_new_phones())
+    (cool, id) = (developer().post("/jobs", cool_bench).text_at("id"), submit_urgent())
+    expect old_phone.ask(temperature: "36") == "wait" and old_phone.ask() == cool
+    expect others[0].ask() == id
+  })
+}
+
 fn is_out_of_urgent_jobs(client: TestClient = developer()) -> Bool {
   is_refusal(send_urgent(by: client), 409, "too_many_urgent")
 }

@@ -155,7 +155,8 @@ spec fn has_another_phone(state: State, besides: Text, job: Job, now: Moment) ->
 }
 
 // While a job waits that only one phone could run, that phone is neither left idle nor spent on a
-// job that another could run, unless it has a safe upgrade.
+// job that another could run, unless it has a safe upgrade. For an urgent job that goes ahead of an
+// ordinary one, other phones that have upgrades don't count.
 pub proof fn rare_phone_is_not_wasted(
   state: State,
   name: Text,
@@ -170,12 +171,17 @@ pub proof fn rare_phone_is_not_wasted(
   require not has_another_phone(state, name, job, now)
 
   claim due(state, name, phone, now) is :run_job(_, given)
-    and not has_another_phone(state, name, given, now)
+    and if given.urgent and not job.urgent {
+      not has_another_working_phone(state, name, given, now)
+    } else {
+      not has_another_phone(state, name, given, now)
+    }
 
   counts_as_only_phone(state, name, job, now)
   if dispatch.choose(Member { name, phone }, state.fleet(), state.open_jobs(), now) is some(chosen)
       and state.jobs.row(chosen) is some(given) {
     counts_as_only_phone(state, name, given, now)
+    counts_as_only_working_phone(state, name, phone, given, now)
   }
 }
 
@@ -188,7 +194,8 @@ spec fn has_another_working_phone(state: State, besides: Text, job: Job, now: Mo
   }
 }
 
-// The same holds if the job's other phones all have upgrades, and so may be resting.
+// A job's only working phone isn't spent on one that has another, even if that one is urgent.
+// Phones that have upgrades aren't working ones, since they may be resting.
 pub proof fn only_working_phone_is_not_wasted(
   state: State,
   name: Text,

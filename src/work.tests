@@ -12,7 +12,7 @@ data SmallPhone { is_pixel: Bool, is_old: Bool, health: Health, upgrade: Stage?,
 type Wants = any_phone | old_phone | a_pixel
 type Limit = easy | cool | charged
 type Place = Int where 0 <= it <= 2
-data SmallJob { wants: Wants, limit: Limit, failed_by: Place? = none }
+data SmallJob { wants: Wants, limit: Limit, failed_by: Place? = none, urgent: Bool = false }
 
 type Phones = List<SmallPhone> where it.size <= 7
 type Jobs = List<SmallJob> where it.size <= 4
@@ -46,8 +46,13 @@ fn SmallJob.build(self, age: Duration) -> Job {
     :charged => Conditions { kind, min_battery: 80 }
   }
 
-  built = Job { ..job(age: age), conditions }
+  built = Job { ..job(age: age), conditions, urgent: @urgent }
   if @failed_by is some(i) { failed_on("p{i}", built) } else { built }
+}
+
+// Few drawn labs have no urgent job, so each is also tried with none.
+fn with_and_without_urgency(jobs: Jobs) -> Jobs {
+  if each(true, false) { jobs } else { jobs.map(small => SmallJob { ..small, urgent: false }) }
 }
 
 // Those of these phones that the job counts, which are all but one that has failed it.
@@ -98,7 +103,7 @@ fn open_to(name: Str, state: State) -> List<Text> {
     .filter((_, one) => {
       able = able_for(one, counted)
       has_spare = able.any((key, other) => not needed.has(key) and other.upgrade is none)
-      is_left = now() - one.submitted_at < 5m and able.any((key, other) => {
+      is_left = not one.urgent and now() - one.submitted_at < 5m and able.any((key, other) => {
         other.upgrade is none
           and not (needed.has(key) and has_spare)
           and identical_to(other, counted.values()) > identical_to(claimer, counted.values())
@@ -116,6 +121,16 @@ fn identical_to(one: Phone, counted: [Phone]) -> Int {
 // Of these jobs, the one that NOTES.md says the phone takes.
 fn first_choice(name: Str, ids: [Text], state: State) -> Text? {
   (by_name, jobs) = (state.phones.all().to_map(), state.open_jobs())
+  needing = ids.filter(id => {
+    able_for(jobs[id], by_name).all((key, other) => key == name or other.upgrade is not none)
+  })
+
+  urgent = ids.filter(id => jobs[id].urgent and (needing.is_empty() or needing.has(id)))
+  narrowest(name, urgent, state) else narrowest(name, ids, state)
+}
+
+fn narrowest(name: Str, ids: [Text], state: State) -> Text? {
+  (by_name, jobs) = (state.phones.all().to_map(), state.open_jobs())
   ids.min_by(id => {
     others = able_for(jobs[id], by_name).filter((key, _) => key != name)
     working = 1 + others.count((_, one) => one.upgrade is none)
@@ -130,10 +145,11 @@ fn has_safe_upgrade(name: Str, state: State) -> Bool {
     and state.obstacles(Move { name, phone: one, to: upgrade.to }, now()).are_none()
 }
 
-test "a free phone takes the narrowest job that it doesn't leave to others, or else waits" (
+test "a free phone takes its first choice of the jobs that it doesn't leave to others, or waits" (
   phones: Phones,
-  jobs: Jobs,
+  drawn: Jobs,
 ) {
+  jobs = with_and_without_urgency(drawn)
   age = each(0s, 5m)
   for i, small in phones {
     var state = stored(phones, jobs, age)
@@ -148,7 +164,8 @@ test "a free phone takes the narrowest job that it doesn't leave to others, or e
   }
 }
 
-test "of the phones that could run a job, not all are told to wait" (phones: Phones, jobs: Jobs) {
+test "of the phones that could run a job, not all are told to wait" (phones: Phones, drawn: Jobs) {
+  jobs = with_and_without_urgency(drawn)
   age = each(0s, 5m)
   all_free = phones.map(small => SmallPhone { ..small, is_busy: false })  // so that each can ask
   lab = stored(all_free, jobs, age)
@@ -167,8 +184,9 @@ test "of the phones that could run a job, not all are told to wait" (phones: Pho
 
 test "a resting phone takes just the jobs that have waited 30 minutes and have no working phone" (
   phones: Phones,
-  jobs: Jobs,
+  drawn: Jobs,
 ) {
+  jobs = with_and_without_urgency(drawn)
   age = each(30m - 2s, 30m)  // Each drawn job is a second older than the one before it.
   for i, small in phones {
     var state = stored(phones, jobs, age)
