@@ -510,6 +510,23 @@ pub State is saved_state.Stored {
       tx.keeps_rule("a phone that's retired or updated gives its job back", none_stuck)
     proved require kept_none_stuck
 
+    // So neither a new job nor another phone's claim can interrupt a run.
+    uninterrupted = jobs.all_changes(before.jobs, (id, _, _) => {
+      earlier = before.jobs.get(id) else return true
+      later = jobs.get(id) else return true
+      run = earlier.run else return true
+      later.run == earlier.run
+        or access.is_phone(tx, run.phone)
+        or later.timeouts > earlier.timeouts
+        or not (phones.get(run.phone) is some(phone) and phone.bench is none)
+    })
+
+    kept_uninterrupted = tx.keeps_rule(
+      "a run is only cut short by its own phone, a timeout, the bench or retirement",
+      uninterrupted,
+    )
+    proved require kept_uninterrupted
+
     none_lost = jobs.all_changes(before.jobs, (id, _, _) => {
       submitted = before.jobs.get(id) else return true
       if jobs.get(id) is some(job) { return job.is_same_request(submitted) }

@@ -166,6 +166,12 @@ test "a first failure is recorded once, by the job's phone, if the job asked for
   expect is_allowed(by: by, before: lab, state => state.jobs.put("j", failed))
     == (by == "phone:a" and named == "a" and rerun_failure)
   expect not is_allowed(by: by, state => state.jobs.put("new", failed))
+
+  // A timeout lets anyone end the run, so here no other rule refuses the wrong caller.
+  expect is_allowed(by: by, before: lab, state => state.jobs.put("j", Job {
+    ..failed,
+    timeouts: 1,
+  })) == (by == "phone:a" and named == "a" and rerun_failure)
 }
 
 test "a first failure is neither replaced nor dropped, even as the job ends" {
@@ -219,6 +225,26 @@ test "a phone that's retired or updated gives its job back" {
   })
 
   expect allowed == gives_back
+}
+
+type Cause = nothing | timeout | benching | retirement
+
+test "a run is only cut short by its own phone, a timeout, the bench or retirement" {
+  (by, cause) = (each("mia", "dev", "phone:a", "phone:b"), each(Cause.all))
+  var busy = small_lab()
+  busy.jobs.put("j", running_on("a", job()))
+  busy.jobs.put("hotfix", urgent(job()))
+  allowed = is_allowed(by: by, before: busy, state => {
+    state.take_job_from("a")
+    match cause {
+      :nothing => state.jobs.put("hotfix", running_on("a", urgent(job())))
+      :timeout => state.jobs.put("j", Job { ..job(), timeouts: 1 })
+      :benching => bench_phone(edit state)
+      :retirement => state.phones.remove("a")
+    }
+  })
+
+  expect allowed == (by == "phone:a" or cause is not :nothing)
 }
 
 test "only a manager approves an upgrade" {

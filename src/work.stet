@@ -111,6 +111,16 @@ pub fn next_order(edit state: State, name: Str, now: Moment) -> Order {
     is_as_claimed(lab, old state, name, now) and asking == name and at == now
   }
 
+  // A phone goes on with its job for as long as it meets the conditions, whatever else is waiting.
+  claim every id: Text {
+    if (old state).jobs.row(id) is some(job)
+        and job.run?.phone == name
+        and (old state).phones.row(name) is some(phone)
+        and could_run(name, phone, job, now) {
+      succeeds and result == :run_job(id, job) and state.jobs.row(id) == job
+    }
+  }
+
   // These cover an order that's sent a second time, which the store's rules don't see.
   claim if succeeds and (old state).phones.row(name)?.bench is not none {
     result is :wait and orders.is_free(state, name)
