@@ -1,6 +1,6 @@
 // Fills the built server to its limits, kills it, and takes one pile of jobs from a proposal to a
-// run. Then one phone fails jobs until it's benched. Behavior, races and faults are tested in
-// src/main.tests.
+// run. Then the urgent jobs go first, and one phone fails jobs until it's benched. Behavior, races
+// and faults are tested in src/main.tests.
 import exec
 import json { Json }
 import settings
@@ -11,7 +11,7 @@ const manager_token: Literal = "the-manager-token-for-this-script"
 const developer_token: Literal = "the-developer-token-for-this-script"
 
 data Registered is Json { key: Text }
-data Job is Json { id: Text, status: Text }
+data Job is Json { id: Text, status: Text, urgent: Bool }
 data Proposal is Json { phone: Text, to: Text, gained_jobs: List<Text> }
 data Plan is Json { proposals: List<Proposal> }
 data Order is Json { action: Text, job: Text? }
@@ -62,7 +62,8 @@ fn add_phone(number: Int) -> Text {
   key
 }
 
-// Half of the jobs need version 14, and the other half version 15.
+// Half of the jobs need version 14, and the other half version 15. Each person's last five are
+// urgent.
 fn add_job(number: Int) {
   version = "{14 + number % 2}"
   needs = json.object()
@@ -72,20 +73,30 @@ fn add_job(number: Int) {
   job = json.object()
     .put("test", "t".repeat(1000))
     .put("rerun_failure", true)
+    .put("urgent", number % 2500 >= 2495)
     .object("needs", needs)
   token = if number < 2500 { developer_token } else { manager_token }
   _ = client(token).post_json<Job>("/jobs", job.finish())
 }
 
-fn run_a_job(key: Str, passed: Bool) {
+fn run_a_job(key: Str, passed: Bool) -> Text {
   id = claim_work(key, 14).job else panic("a phone got no job")
   result = json.object().put("passed", passed).put("summary", "s".repeat(2000))
   _ = client(key).post("/phone/jobs/{id}/result", :json(result.finish()))
+  id
+}
+
+// Four of the urgent jobs need version 14.
+fn run_urgent_jobs(key: Str) {
+  for turn in 0..5 {
+    ran = client(manager_token).get_json<Job>("/jobs/{run_a_job(key, passed: true)}")
+    if ran.urgent != (turn < 4) { panic("the urgent jobs didn't go first") }
+  }
 }
 
 fn bench_by_strikes(broken: Int, keys: [Text]) {
-  for _ in 0..5 { run_a_job(keys[broken], passed: false) }
-  for i in 1..=5 { run_a_job(keys[(broken + i) % keys.size], passed: true) }
+  for _ in 0..5 { _ = run_a_job(keys[broken], passed: false) }
+  for i in 1..=5 { _ = run_a_job(keys[(broken + i) % keys.size], passed: true) }
 
   manager = client(manager_token)
   shown = manager.get_json<Phone>("/phones/{broken}")
@@ -115,6 +126,7 @@ fn main() {
   _ = client(key).post("/phone/jobs/{id}/result", :json(`{"passed":true}`))
   if manager.get_json<Job>("/jobs/{id}").status != "passed" { panic("the result is lost") }
 
+  run_urgent_jobs(keys[(upgraded + 1) % keys.size])
   bench_by_strikes((upgraded + 1) % keys.size, keys)
 
   if exec.stop(server, :term, 10s) is not :exited(0) { panic("the server didn't stop cleanly") }
