@@ -39,7 +39,7 @@ In another shell:
 
 | Who | Route | What it does |
 |-|-|-|
-| Any person | `POST /jobs` | Queues `{test, needs?, min_battery?, max_temperature?, time_limit_minutes?, rerun_failure?}` |
+| Any person | `POST /jobs` | Queues `{test, needs?, min_battery?, max_temperature?, time_limit_minutes?, rerun_failure?, urgent?}` |
 | | `GET /jobs`, `/history`, `/jobs/:id` | Shows open jobs, ended jobs or one job. Lists take `?limit=`, and `?from=` with the last page's `next` |
 | | `POST /jobs/:id/cancel` | Cancels their own job, or anyone's for a manager |
 | | `GET /phones`, `/phones/:name`, `/protected-kinds` | Shows the lab |
@@ -59,6 +59,12 @@ In another shell:
 A job's `needs` and a protected kind have any of `system`, `models`, `min_version`, `max_version`,
 `min_screen` and `max_screen`. Ranges include their ends, and a `max_version` of "17" takes in
 17.4.1. Screens are in inches, battery in percent and heat in °C.
+
+A free phone takes an `urgent` job ahead of ordinary ones, and doesn't leave it to a commoner phone.
+It interrupts no running job, and an upgrade that's due still comes first. A person may have five
+open urgent jobs, and another gets 409 `too_many_urgent`. **Rare phones are still saved from an
+urgent job that other phones could run,** even busy ones: a phone first takes any job that has no
+other phone to rely on, and is still left to charge or cool for a job that needs it.
 
 While a job is waiting for a rare phone to charge or cool, that phone leaves other work to phones
 that can do it, and is told to `wait` if nothing else remains. The lab can't know whether a phone
@@ -113,6 +119,9 @@ job's phones, they leave out the one that has failed it.
 - A job stays as it was submitted, and leaves the queue only for the history. It's kept there
   unchanged for 30 days.
 - No job is accepted from someone who has `MAX_CANCELED_JOBS` or more canceled jobs in the history.
+- Nobody gets a sixth open urgent job, and a job never becomes urgent or stops being so.
+- A running job only goes back to the queue by its own phone's request, with a timeout counted, or
+  as its phone is benched or retired. So no new job or other phone's claim interrupts it.
 - Only the phone that holds a job gives its result, and only its owner or a manager cancels it.
 - A phone that's retired or benched, or that changes version, doesn't keep its job. No upgrade is
   issued to a benched phone.
@@ -126,17 +135,23 @@ job's phones, they leave out the one that has failed it.
   version changes nothing, and no other report or claim is refused.
 - A claim records its report first. A benched phone is then told to wait, and any other is answered
   from all of the stored phones and jobs:
-  1. A phone gets the job that it holds again, if it still meets the conditions.
+  1. A phone gets the job that it holds again, if it still meets the conditions, whatever urgent
+     jobs are waiting.
   2. Or, if its upgrade is safe, it's told to upgrade once it's charged and cool. Until then it
      gets only a job that has waited 30 minutes and that no phone without an upgrade could run now,
      and waits if it could run none of those.
   3. Or else it gets the job that NOTES.md's rules choose, and waits only if there's none.
 - In that third case:
-  - A job that has only this phone is never passed over for one that has others, or for nothing.
-    That also holds if other phones with an approved upgrade are left out of the count.
+  - A job that has only this phone is never passed over for one that has others, even an urgent one,
+    or for nothing. Other phones with an approved upgrade are left out of that count. It also holds
+    with them counted, except that an ordinary job may then go behind an urgent one.
   - A needed phone is given no new job that a spare phone could run. NOTES.md defines both words.
-  - Apart from that, a phone isn't kept idle beside a job that it could run and that has waited five
-    minutes.
+  - Apart from that, a phone isn't kept idle beside a job that it could run and that's urgent or has
+    waited five minutes.
+  - Apart from those two rules, no ordinary job is taken ahead of an urgent one that it could run.
+  - Urgency doesn't change the order among urgent jobs or among ordinary ones, or which ordinary
+    jobs are left to other phones. So while none is urgent, it changes nothing. That an exact tie
+    goes to the first in the queue is only tested.
 - Say that a waiting job could be run by a phone that has no safe or issued upgrade. Then some such
   phone doesn't pass over it, so the job is never left to one that's resting for an upgrade. That
   phone may be busy, or may take another job first. Nothing bounds how long a job waits.
@@ -151,8 +166,9 @@ job's phones, they leave out the one that has failed it.
     streak lasts just until the phone passes a job, is returned or is retired is only tested.
 
 **Proved of people's requests:**
-- Within the limits on sizes and on canceled jobs, a valid job is queued with the conditions that
-  were sent, and a new phone or a protected kind is stored as it was sent.
+- Within the limits on sizes, canceled jobs and urgent jobs, a valid job is queued with the
+  conditions and urgency that were sent, and a new phone or a protected kind is stored as it was
+  sent.
 - A waiting job is shown clashes just when no stored phone is of its kind. They're exactly the
   smallest sets of its conditions that no phone meets.
 - Any registered phone can be benched, with the reason that was sent.
