@@ -75,11 +75,12 @@ A phone whose upgrade is approved and safe rests until it has 50% and is at most
 left to it meanwhile, but it takes one that has waited 30 minutes if no phone without an approved
 upgrade meets that job's conditions.
 
-An upgrade may skip the version that a job wants only if another online phone has such a version,
-has been told to install one, or offers one. An offer doesn't count if it's the last version to have
-failed on that phone, or would take the phone out of a protected kind, however many phones that kind
-has. **This blocks some skips that would have been harmless.** The manager can upgrade a phone to
-the wanted version first.
+If a phone offers a version that a job wants, its upgrade may skip that version only if another
+online phone has such a version, has been told to install one, or offers one. That offer doesn't
+count if it's the last version to have failed on that phone, or would take the phone out of a
+protected kind, however many phones that kind has. **This blocks some skips that would have been
+harmless.** The manager can upgrade a phone to the wanted version first. Nothing stops a phone from
+skipping a version that its latest report doesn't offer.
 
 A benched phone gives its job back, and every claim gets `wait` until a manager returns it. It
 counts as offline, so no job or upgrade relies on it. Unlike retiring it, that doesn't make the lab
@@ -108,8 +109,8 @@ job's phones, they leave out the one that has failed it.
 - A job starts only on a phone that's in service and meets all of its conditions, by its recorded
   report. A second run is never on the phone that failed the first.
 - An upgrade is only approved, and only issued, if at that moment no open job would be stranded and
-  no protected kind would lose its last phone. That never relies on a benched phone, or for a job,
-  on the phone that failed it.
+  no protected kind would lose its last phone. That never relies on a benched phone. Skipping a
+  job's version counts as stranding it only if the phone offers that version.
 - Only a manager approves an upgrade, registers or retires a phone, or changes a key or what's
   protected.
 - Only a phone reports for itself. Its version never goes down, and its hardware never changes.
@@ -120,8 +121,9 @@ job's phones, they leave out the one that has failed it.
   unchanged for 30 days.
 - No job is accepted from someone who has `MAX_CANCELED_JOBS` or more canceled jobs in the history.
 - Nobody gets a sixth open urgent job, and a job never becomes urgent or stops being so.
-- A running job only goes back to the queue by its own phone's request, with a timeout counted, or
-  as its phone is benched or retired. So no new job or other phone's claim interrupts it.
+- A running job goes back to the queue only on a request from its own phone, on a timeout, or when
+  its phone is benched or retired. There's no exception for an urgent job. That nothing times a job
+  out before its deadline is only tested.
 - Only the phone that holds a job gives its result, and only its owner or a manager cancels it.
 - A phone that's retired or benched, or that changes version, doesn't keep its job. No upgrade is
   issued to a benched phone.
@@ -142,35 +144,38 @@ job's phones, they leave out the one that has failed it.
      and waits if it could run none of those.
   3. Or else it gets the job that NOTES.md's rules choose, and waits only if there's none.
 - In that third case:
-  - A job that has only this phone is never passed over for one that has others, even an urgent one,
-    or for nothing. Other phones with an approved upgrade are left out of that count. It also holds
-    with them counted, except that an ordinary job may then go behind an urgent one.
+  - If any waiting jobs can rely only on this phone, it takes one of them, even ahead of an urgent
+    job that has another phone. No other phone with an approved upgrade is relied on. Among those
+    jobs, urgent ones go first, and then any that no other phone could run now.
   - A needed phone is given no new job that a spare phone could run. NOTES.md defines both words.
   - Apart from that, a phone isn't kept idle beside a job that it could run and that's urgent or has
     waited five minutes.
   - Apart from those two rules, no ordinary job is taken ahead of an urgent one that it could run.
-  - Urgency doesn't change the order among urgent jobs or among ordinary ones, or which ordinary
-    jobs are left to other phones. So while none is urgent, it changes nothing. That an exact tie
-    goes to the first in the queue is only tested.
-- Say that a waiting job could be run by a phone that has no safe or issued upgrade. Then some such
-  phone doesn't pass over it, so the job is never left to one that's resting for an upgrade. That
-  phone may be busy, or may take another job first. Nothing bounds how long a job waits.
+  - Urgent jobs are ordered among themselves by the same rules as ordinary ones. While no job is
+    urgent, a phone chooses as if there were no such thing. That an exact tie goes to the first in
+    the queue is only tested.
+- If phones with no safe or issued upgrade could run a waiting job, at least one of them keeps it
+  among its choices. So they never leave it to a phone that's resting. But the one that keeps it may
+  be busy, or take any number of other jobs first. **Nothing bounds how long a job waits, and even
+  an urgent one can wait behind a whole batch while another phone is left idle to charge or cool.**
 - Once a job has waited 30 minutes, the phones that could run it aren't all kept idle, whatever
   upgrades are approved for them. One is told to run a job, perhaps another, or to upgrade.
-- What a result, a failed upgrade and a timeout record. That their routes and the timer pass on the
-  right values is only tested.
-  - A failure leaves its job open just when NOTES.md says so, and repeating that one isn't refused
-    and changes nothing. No failure strikes or benches a phone.
-  - A pass clears its own phone's strikes. It strikes the phone that failed the job just if that one
-    is in service and still on the same streak of failures, and the fifth strike benches it. That a
-    streak lasts just until the phone passes a job, is returned or is retired is only tested.
+- A result, a failed upgrade and a timeout are each recorded as NOTES.md says. That their routes and
+  the timer pass on the right values is only tested.
+  - A failed job gets a second run just when NOTES.md says so. Repeating its first failure isn't
+    refused, and changes nothing. No failure strikes or benches a phone.
+  - A pass clears its own phone's strikes. If it's a second run, the phone that failed the first
+    gets a strike, unless it's benched or that failure has been forgiven. The fifth strike benches
+    it. That failures are forgiven just when the phone passes a job, is returned or is retired is
+    only tested.
 
 **Proved of people's requests:**
 - Within the limits on sizes, canceled jobs and urgent jobs, a valid job is queued with the
   conditions and urgency that were sent, and a new phone or a protected kind is stored as it was
-  sent.
-- A waiting job is shown clashes just when no stored phone is of its kind. They're exactly the
-  smallest sets of its conditions that no phone meets.
+  sent. That a job gets the right time limit and time of submission is only tested.
+- A waiting job is shown clashes just when no phone fits its system, model, version and screen.
+  They're exactly the smallest sets of those four that no phone meets. Offline and benched phones
+  count, and charge and heat never clash, so a job with no clashes may still never run.
 - Any registered phone can be benched, with the reason that was sent.
 - For a phone that has no upgrade yet, a safe approval is saved and gets 201, and an unsafe one gets
   409 and changes nothing.
@@ -179,8 +184,8 @@ job's phones, they leave out the one that has failed it.
   once, is only tested.
 - Each proposal is safe, whichever of the others are approved and in whatever order, while the lab
   is otherwise unchanged. That the best are proposed, or any at all, is only tested.
-- A job or a protected kind that's sure of a phone, whichever pending upgrades succeed or fail, is
-  still sure of one once another safe upgrade is added.
+- Safe upgrades are safe together. If a job or a protected kind would keep a phone whichever pending
+  upgrades succeed or fail, it still would once another safe one is approved.
 - If a phone has or offers a version that a job could run on, then after a safe upgrade some phone
   still has or offers one, or has been told to install it. If that's another phone's offer, it isn't
   of a version that the phone is protected from or last failed to install. **The phone may still be
