@@ -65,3 +65,69 @@ Each of these was seen, and may be deliberate.
 - 200 phones, 200 protected kinds, nearly 5,000 open jobs and 10,000 ended ones. A claim took about
   20 ms, and `/proposals` under 2 s. In a lab with 150 held approvals that took 9 s, and a claim was
   still answered meanwhile.
+
+## 2027-01-09, second review, at 6a9fdf9
+
+The code is as it was for the review above, so this one looks elsewhere. Phones are again android
+pixels at version 14 that report 90% and 25 °C, and they offer 15 unless a case says otherwise.
+
+### Bug: a held approval hides a pile of jobs from `/proposals`
+
+**Input.** The lab has one phone, a, which offers 15 and 16.
+1. mia approves a for 16, and gets 201.
+2. Before a next claims, dev submits 30 jobs with `"needs":{"min_version":"15","max_version":"15"}`.
+3. a claims, and gets `wait`. Its upgrade is now rightly `held`, since it would skip those jobs.
+4. mia asks for `GET /proposals`.
+
+**Right answer.** The reply tells mia of the pile, by proposing 15 for a, or at least by naming a as
+stalled. SPEC.md says that when demand piles up for a missing version, the service proposes an
+upgrade. README.md says that this route lists safe upgrades that are in demand, and any approvals
+that have stalled. The lab's own what-if for a at 15 says `worthwhile`, with 30 jobs gained.
+
+**What happened.** It got `{"proposals":[],"blocked":[]}`, as if no job lacked a phone. The jobs
+hold the upgrade and the upgrade hides the jobs, so the phone stands idle. With three such jobs,
+nothing had changed after 20 simulated days. `GET /phones/a/upgrade` does show the hold, if mia thinks
+to look, and 15 was proposed as soon as she withdrew the approval.
+
+The reply was just as empty when a was approved for 15, then offered 15.1 in its place, and three
+jobs wanted at least 15.1. That approval can't be issued unless 15 is offered again.
+
+### For the owner to decide
+
+Each of these was seen, and may be deliberate.
+
+1. **How long is a phone "on its way"?** Three jobs wanted 15, and a was told to upgrade and never
+   came back. After 20 days, with b idle and offering 15, `/proposals` was empty, with nothing
+   `stalled`. The jobs showed no clash, and b's what-if said `too_little_demand`. Benching a gave the
+   same answers. NOTES.md allows this, but it's just what a phone that dies while installing does.
+2. **Should a phone that's too warm to upgrade be proposed, and then waited for without end?** With
+   a steady at 42 °C and b at 25 °C, a was proposed and approved. It rested for 20 days while the
+   three jobs waited. Again nothing was `stalled`, and b wasn't proposed.
+3. **Should a job that overheats its phone ever be given up?** The only phone took a job, claimed
+   again at 46 °C as it might after a shutdown, cooled, and got the same job. After 50 rounds in 25
+   hours the job had no timeouts, and the job behind it had never started.
+4. **Should a full store refuse results, but go on handing out jobs?** README.md names this gap.
+   With `STET_MEMORY=128M`, it filled at about 25,000 passed jobs with the longest texts. Results
+   and new jobs then got 507, while each claim got 200 and the finished job to run again, and
+   `/healthz` said `ok`. No route clears the history before its 30 days are up.
+5. **Should the server's own downtime count against a job?** When it was down over a job's deadline,
+   the phone's result got 409 three seconds after the restart, and a timeout was counted. After 16
+   minutes down, a failure that came before the other phone's first report ended a job with
+   `rerun_failure` as `failed`, with no second run.
+6. **Should one token be allowed in both settings?** With dev given mia's token, the server started,
+   and took its holder as mia, a manager. A token that's repeated within one setting stops the start.
+
+### What was tried, with no other fault found
+
+- 2,400 plans in 300 random labs, against the what-if of every phone and version. No plan was empty
+  while a phone with no approval had a safe upgrade in demand. All 93 proposals were accepted in a
+  random order, and none held another. Eight plans showed the bug above.
+- In scenes on a simulated clock, the two rules that the first review only read: the 30 minutes' wait
+  for a resting phone, across a power loss, and the 30 days of history, across restarts and a clock
+  that was set back. Also a result sent to a full disk, and then again.
+- Paging through `/jobs` and `/history` while jobs were canceled. None was missed or listed twice.
+- A kill with the store full, after which every acknowledged result was there.
+- Idempotency keys on registering, replacing a key, retiring and a refused approval, and one key used
+  by two people. Odd protected kinds, control characters and emoji in `test`, and odd token settings.
+- 200 phones claiming at once, with 5,000 jobs and nearly 200 approvals. Every claim got 200. The
+  slowest round, of 199 upgrades that each skipped the jobs' version, took 27 s in all.
