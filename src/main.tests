@@ -29,8 +29,8 @@ fn phone_json(name: Str, model: Str = "pixel-8", version: Str = "14") -> Text {
     """
 }
 
-// A phone's own client. It remembers the version to report.
-data Handset { client: TestClient, version: Text }
+// A phone's own client. It remembers the version to report, and the JSON list of those to offer.
+data Handset { client: TestClient, version: Text, offers: Text = `["15","16"]` }
 
 fn with_key(name: Str, reply: Reply) -> TestClient {
   as_user(name).with_login(reply, token_at: "key")
@@ -47,7 +47,7 @@ fn add_phone(name: Str, model: Str = "pixel-8", version: Str = "14") -> Handset 
 fn Handset.report_json(self, battery: Int = 90, temperature: Str = "25") -> Text {
   """
     \{"version":"{@version}","battery":{battery},"temperature":{temperature},
-      "offered_versions":["15","16"]}
+      "offered_versions":{@offers}}
     """
 }
 
@@ -55,13 +55,14 @@ fn Handset.report(self, battery: Int = 90, temperature: Str = "25") -> Reply {
   @client.post("/phone/report", @report_json(battery, temperature))
 }
 
-// Reports that the phone could install just these versions, which are a JSON list.
-fn Handset.offer(self, versions: Str) {
-  report = @report_json().replace(`["15","16"]`, versions)
-  expect @client.post("/phone/report", report).status() == 200
+// Reports that the phone could install just these versions, and returns one that goes on saying so.
+fn Handset.offer(self, offers: Str) -> Handset {
+  phone = Handset { ..self, offers }
+  expect phone.report().status() == 200
+  phone
 }
 
-fn Handset.at(self, version: Str) -> Handset { Handset { client: @client, version } }
+fn Handset.at(self, version: Str) -> Handset { Handset { ..self, version } }
 
 fn is_refusal(reply: Reply, status: Int, code: Str) -> Bool {
   reply.status() == status and reply.text_at("error") == code
@@ -737,10 +738,10 @@ test "a job's version isn't skipped on the strength of an approval that can't be
     (phone, other) = (add_phone("a"), add_phone("b"))
     id = submit(`{"min_version":"15","max_version":"15"}`)
     expect approve("b").status() == 201 and approve("a", "16").status() == 201
-    other.offer(`["16"]`)
+    _ = other.offer(`["16"]`)
     expect phone.ask() == "wait" and upgrade_of("a").text_at("obstacles.stranded_jobs.0") == id
 
-    other.offer(`["15","16"]`)
+    _ = other.offer(`["15","16"]`)
     expect phone.ask() == "upgrade"
   })
 }
@@ -790,6 +791,31 @@ fn strands(reply: Reply, id: Str) -> Bool {
   is_refusal(reply, 409, "upgrade_blocked")
     and reply.json_at("obstacles.stranded_jobs") == "[\"{id}\"]"
     and reply.json_at("obstacles.protected_kinds") == "[]"
+}
+
+test "an upgrade stays held for a job's version when the phone stops offering that version" {
+  with_server(() => {
+    phone = add_phone("a")
+    expect approve("a", "16").status() == 201
+    id = submit(only_15)
+    without_15 = Handset { ..phone, offers: `["16"]` }
+    expect without_15.ask() == "wait" and upgrade_of("a").text_at("status") == "held"
+    expect upgrade_of("a").json_at("obstacles.stranded_jobs") == "[\"{id}\"]"
+    cancel(id)
+    expect without_15.ask() == "upgrade"
+  })
+}
+
+test "a version that the phone doesn't offer is only skipped once another phone could get it" {
+  with_server(() => {
+    _ = add_phone("a", "pixel").offer(`["16"]`)
+    id = submit(only_15)
+    _ = submit(`{"models":["moto"],"min_version":"15","max_version":"15"}`)
+    _ = submit(`{"max_version":"13"}`)
+    expect strands(approve("a", "16"), id)
+    _ = add_phone("b", "pixel").offer(`["15"]`)
+    expect approve("a", "16").status() == 201
+  })
 }
 
 test "a job's version isn't skipped on the strength of a phone that's protected from it" {
@@ -880,7 +906,7 @@ test "an approval that's going nowhere doesn't hide the demand that it was meant
     expect approve("moto").status() == 201
     match each(Stall.all) {
       :protected => protect("old-moto", `{"models":["moto"],"max_version":"14"}`)
-      :no_longer_offered => moto.offer(`["15.1"]`)
+      :no_longer_offered => _ = moto.offer(`["15.1"]`)
       :silent => move_clock(15m)
     }
 
