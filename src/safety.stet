@@ -331,6 +331,24 @@ pub proof fn jobs_stay_within_reach(move: Move, lab: Lab, now: Moment) {
   }
 }
 
+// Say that a safe upgrade passes a version at which its phone would have fitted a job, offered or
+// not. Then the phone fits that job afterward, or another that's online does or could come to.
+pub proof fn no_wanted_version_is_lost(move: Move, lab: Lab, version: Version, now: Moment) {
+  require obstacles(move, lab, now).are_none() and move.phone.specs.version <= version < move.to
+  require every _, phone in lab.phones { phone.planned_version() >= phone.specs.version }
+
+  claim every _, job in lab.jobs {
+    if fits(move.name, move.phone.specs.at(version), job) {
+      fits(move.name, move.phone.specs.at(move.to), job) or any name, other in lab.phones {
+        name != move.name
+          and job.first_failure?.phone != name
+          and other.is_available(now)
+          and is_free_to_reach(other, job.conditions.kind, lab.protected)
+      }
+    }
+  }
+}
+
 // A safe upgrade leaves a job that's open for a second run with a phone that could run it now and
 // hasn't failed it, if it had one.
 pub proof fn second_run_keeps_a_phone(move: Move, lab: Lab, job: Job, id: Text, now: Moment) {
