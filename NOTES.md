@@ -9,7 +9,8 @@
 
 ## Rules that must always hold
 1. My job only goes to a phone that meets all of its conditions.
-2. No upgrade takes away the last phone that could run my waiting job.
+2. No upgrade takes away the last phone that could run my waiting job. Nor does one skip its
+   version, unless another online phone has that or could get it.
 3. No upgrade takes away the last phone of a kind that I've protected.
 4. A phone never goes back to an older version, and is only told to upgrade if a manager approved.
    Once it has been told, nobody can withdraw that, unless it shows that it missed the order.
@@ -108,9 +109,9 @@
 - A phone can only be upgraded to a version in its latest report's `offered_versions`.
 - An upgrade is judged when it's approved, and again each time it's sent. If it has become unsafe,
   it's held, and the phone goes on with jobs. Running jobs count as waiting.
-- A job that no phone runs yet is stranded too if an upgrade would skip the version that it wants,
-  and no other online phone has that version or could get it. The manager can upgrade to that
-  version first, or cancel the job.
+- An upgrade *skips* a job if its phone fits the job in all but version, and the job's whole range
+  lies between the phone's version and the target, whatever the phone offers. That strands the job
+  unless another online phone has a version that it wants, or could get one.
 - A phone could get a version that it has been told to install. It could also get one that it offers
   now, unless that's the last version to have failed on it, or would take it out of a protected kind
   that it's in at its recorded version, however many phones that kind has. An approval that hasn't

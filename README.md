@@ -75,12 +75,12 @@ A phone whose upgrade is approved and safe rests until it has 50% and is at most
 left to it meanwhile, but it takes one that has waited 30 minutes if no phone without an approved
 upgrade meets that job's conditions.
 
-If a phone offers a version that a job wants, its upgrade may skip that version only if another
-online phone has such a version, has been told to install one, or offers one. That offer doesn't
-count if it's the last version to have failed on that phone, or would take the phone out of a
-protected kind, however many phones that kind has. **This blocks some skips that would have been
-harmless.** The manager can upgrade a phone to the wanted version first. Nothing stops a phone from
-skipping a version that its latest report doesn't offer.
+A phone's upgrade may skip the versions that a job wants only if another online phone has such a
+version, has been told to install one, or offers one. That offer doesn't count if it's the last
+version to have failed on that phone, or would take the phone out of a protected kind, however many
+phones that kind has. This blocks some skips that would have been harmless. The manager can upgrade
+a phone to the wanted version first. It makes no difference whether the skipping phone offers that
+version, so **a job for a version that nobody can get blocks upgrades past it until it's canceled.**
 
 A benched phone gives its job back, and every claim gets `wait` until a manager returns it. It
 counts as offline, so no job or upgrade relies on it. Unlike retiring it, that doesn't make the lab
@@ -109,8 +109,7 @@ job's phones, they leave out the one that has failed it.
 - A job starts only on a phone that's in service and meets all of its conditions, by its recorded
   report. A second run is never on the phone that failed the first.
 - An upgrade is only approved, and only issued, if at that moment no open job would be stranded and
-  no protected kind would lose its last phone. That never relies on a benched phone. Skipping a
-  job's version counts as stranding it only if the phone offers that version.
+  no protected kind would lose its last phone. That never relies on a benched phone.
 - Only a manager approves an upgrade, registers or retires a phone, or changes a key or what's
   protected.
 - Only a phone reports for itself. Its version never goes down, and its hardware never changes.
@@ -186,6 +185,8 @@ job's phones, they leave out the one that has failed it.
   is otherwise unchanged. That the best are proposed, or any at all, is only tested.
 - Safe upgrades are safe together. If a job or a protected kind would keep a phone whichever pending
   upgrades succeed or fail, it still would once another safe one is approved.
+- If a safe upgrade takes a phone past every version at which it would fit a job, offered or not,
+  then another online phone has such a version, has been told to install one, or offers one.
 - If a phone has or offers a version that a job could run on, then after a safe upgrade some phone
   still has or offers one, or has been told to install it. If that's another phone's offer, it isn't
   of a version that the phone is protected from or last failed to install. **The phone may still be

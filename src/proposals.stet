@@ -299,9 +299,9 @@ fn Need.relies_on(self, name: Str, phone: Phone) -> Bool {
 // The phone mustn't skip this kind if no other is a hope, even if it isn't one itself.
 fn Need.hopes_for(self, name: Str, phone: Phone) -> Bool {
   @hopes.all(other => other == name)
-    and @pool.barred != name
-    and @pool.kind.includes_hardware(phone.specs)
-    and phone.offered.any(version => @pool.kind.includes_version(version))
+    and @pool.kind.min_version is some(oldest)
+    and phone.specs.version < oldest
+    and @pool.includes(name, phone.specs.at(oldest))
 }
 
 fn ceilings(needs: [Need], is_wanted: fn(Need) -> Bool) -> List<Version> {

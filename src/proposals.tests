@@ -57,6 +57,18 @@ test "a phone is proposed for the version that it would otherwise jump over" {
   expect proposed([at_14()], jobs_for(15) + jobs_for(16, 9)) == "p0 to 15 is worthwhile"
 }
 
+test "a skip is listed as blocked even if no phone offers the skipped version" {
+  jumper = Phone { ..at_14(), offered: [Version { major: 16 }] }
+  jobs = jobs_for(15, 1) + jobs_for(16)
+  found = plan(lab_of([jumper], jobs), [], now())
+  expect found.proposals.is_empty() and summary(found.blocked) == "p0 to 16 is blocked"
+
+  // The job doesn't want a moto, so that one skips nothing.
+  for_pixel = job(Kind { ..between(15, 15), models: ["pixel"] })
+  moto = Phone { ..phone("moto", 14), offered: jumper.offered }
+  expect proposed([jumper, moto], [for_pixel] + jobs_for(16)) == "p1 to 16 is worthwhile"
+}
+
 test "two proposals don't take a protected kind's last two phones" {
   lab = lab_of([at_14(), at_14()], jobs_for(15) + jobs_for(16, 4), [between(14, 14)])
   found = plan(lab, [], now())
@@ -67,8 +79,9 @@ test "two proposals don't take a protected kind's last two phones" {
 
 test "a skip is ranked as blocked even if its own phone has failed to install the wanted version" {
   failed = Phone { ..at_14(), failed_upgrade: Version { major: 15 } }
-  newer = Phone { ..phone("pixel", 13), offered: [Version { major: 16 }] }
-  expect proposed([failed, newer], jobs_for(15, 1) + jobs_for(16)) == "p1 to 16 is worthwhile"
+  moto = Phone { ..phone("moto", 13), offered: [Version { major: 16 }] }
+  for_pixel = job(Kind { ..between(15, 15), models: ["pixel"] })
+  expect proposed([failed, moto], [for_pixel] + jobs_for(16)) == "p1 to 16 is worthwhile"
 }
 
 // p0 may skip 15 because p1 offers it. But p1 is protected from 15.5, so once it was approved for
@@ -78,7 +91,7 @@ test "an upgrade isn't proposed if approving it would hold an earlier proposal" 
   moto = Phone { ..phone("moto", 14), offered: [Version { major: 15 }, later] }
   keeper = Phone { ..phone("moto", 14), offered: [] }
   kept = Kind { models: ["moto"], max_version: Ceiling { newest: Version { major: 15 } } }
-  for_later = job(Kind { ..between(15, 15), min_version: later })
+  for_later = job(Kind { ..between(15, 15), min_version: later, models: ["moto", "nord"] })
   skipped = job(Kind { ..between(15, 15), models: ["pixel", "moto"] })
   jobs = [skipped] + jobs_for(16, 9) + List.filled(3, for_later)
 
@@ -114,7 +127,16 @@ test "at most five upgrades are proposed, those that gain most first" {
 // With so few models and versions, phones and jobs often overlap.
 type Major = Int where 13 <= it <= 16
 type Health = fine | flat | benched
-data SmallPhone { is_pixel: Bool, major: Major, health: Health, is_leaving: Bool, has_failed: Bool }
+
+data SmallPhone {
+  is_pixel: Bool,
+  major: Major,
+  health: Health,
+  is_leaving: Bool,
+  has_failed: Bool,
+  omits_next: Bool,  // It offers only the version after the next.
+}
+
 data SmallKind { is_pixel_only: Bool, oldest: Major, is_wide: Bool }
 type Phones = List<SmallPhone> where it.size <= 8
 type Kinds = List<SmallKind> where it.size <= 6
@@ -128,6 +150,7 @@ fn SmallPhone.build(self) -> Phone {
   var built = phone(if @is_pixel { "pixel" } else { "galaxy" }, @major, battery)
   if @health is :benched { built = benched(built) }
   if @has_failed { built.failed_upgrade = built.offered[0] }
+  if @omits_next { built.offered = [built.offered[1]] }
   if @is_leaving { upgrading(built, @major + 1) } else { built }
 }
 

@@ -19,14 +19,15 @@ pub spec fn leaves(move: Move, kind: Kind) -> Bool {
   is_of_kind(move.phone.specs, kind) and not is_of_kind(move.phone.specs.at(move.to), kind)
 }
 
-// The phone isn't of this kind before or after, but would be at a version that it's jumping over.
+// The phone is of this kind in all but version, and jumps over the kind's whole range. What it
+// offers makes no difference, since a version may be missing from its offers only for a while.
 pub spec fn skips(move: Move, kind: Kind) -> Bool {
   specs = move.phone.specs
-  not is_of_kind(specs, kind)
-    and not is_of_kind(specs.at(move.to), kind)
-    and any version in move.phone.offered {
-      specs.version < version < move.to and is_of_kind(specs.at(version), kind)
-    }
+  kind.min_version is some(oldest)
+    and kind.max_version is some(ceiling)
+    and specs.version < oldest
+    and ceiling.newest < move.to
+    and is_of_kind(specs.at(oldest), kind)
 }
 
 // The phone meets the conditions, and is still of their kind if its own upgrade goes through.
@@ -179,11 +180,10 @@ fn Move.skips_last_hope(self, kind: Kind, prospects: Prospects, barred: Str?, no
     if lab.has_prospects(prospects) { result == is_the_last_hope(self, kind, lab, barred, now) }
   }
 
-  current = @phone.specs.version
   not kind.includes_version(@to)
-    and not kind.includes_version(current)
+    and kind.min_version is some(oldest)
+    and @phone.specs.version < oldest < @to
     and kind.includes_hardware(@phone.specs)
-    and @phone.offered.any(version => kind.includes_version(version) and current < version < @to)
     and barred != @name
     and not prospects.any((name, other) => {
       other.could_become(kind, now) and name != @name and barred != name

@@ -57,6 +57,20 @@ test "jumping over a job's version strands it, unless another phone could still 
   expect against(15, [at_14()], [job(between(16, 16))]).are_none()
 }
 
+test "a job is skipped just when its whole range lies between the two versions" {
+  (oldest, ceiling, is_skipped) = each(
+    ("14.0.1", "14", true),
+    ("15.9", "15.9.1", true),
+    ("14.5", "15", true),
+    ("15", "16.0.0", false),
+    ("13", "13", false),
+    ("16.0.1", "17", false),
+  )
+  kind = Kind { min_version: Version.read(oldest), max_version: versions.Ceiling.read(ceiling) }
+  jumper = Phone { ..at_14(), offered: [Version { major: 16 }] }
+  expect against(16, [jumper], [job(kind)]).are_none() == not is_skipped
+}
+
 test "a job's version isn't skipped on the strength of a benched phone" {
   other = benched(phone("moto", each(14, 15)))
   expect against(16, [at_14(), other], [job(between(15, 15))]).stranded_jobs == ["j0"]
