@@ -1409,12 +1409,46 @@ test "a resting phone takes an urgent job only once it has waited 30 minutes, an
   })
 }
 
-test "a rare phone is still saved from an urgent job that others could run" {
+test "a rare phone is saved from a new urgent job that others could run" {
   with_server(() => {
     (old_phone, others) = (add_old_phone(), add_new_phones())
     (cool, id) = (developer().post("/jobs", cool_bench).text_at("id"), submit_urgent())
     expect old_phone.ask(temperature: "36") == "wait" and old_phone.ask() == cool
     expect others[0].ask() == id
+  })
+}
+
+fn submit_batch(model: Str, count: Size) -> List<Text> {
+  List.filled_by(count, _ => submit("\{\"models\":[\"{model}\"]}"))
+}
+
+test "after five minutes, an urgent job goes to a phone that's needed or has a batch of its own" {
+  set_time_limit(120s)
+  with_server(() => {
+    (pixel, moto) = (add_phone("pixel", "pixel"), add_phone("moto", "moto"))
+    expect moto.report(battery: 70).status() == 200
+    batch = submit_batch("pixel", 300)
+    charged = `{"test":"t","needs":{"models":["moto"]},"min_battery":80}`
+    expect developer().post("/jobs", charged).status() == 201
+    id = submit_urgent()
+
+    move_clock(4m)
+    expect moto.ask(battery: 70) == "wait" and pixel.ask() == batch[0]
+    move_clock(1m)
+    expect pixel.finish(batch[0]).status() == 204
+    if each(true, false) { expect pixel.ask() == id } else { expect moto.ask(battery: 70) == id }
+  })
+}
+
+test "an urgent job that's five minutes old goes ahead of a new one that has only this phone" {
+  set_time_limit(120s)
+  with_server(() => {
+    (_, moto) = (add_phone("pixel", "pixel"), add_phone("moto", "moto"))
+    (_, batch) = (submit_batch("pixel", 150), submit_batch("moto", 150))
+    older = submit_urgent()
+    move_clock(5m)
+    newer = submit_urgent(`,"needs":{"models":["moto"]}`)
+    for id in [older, newer, batch[0]] { moto.run(id) }
   })
 }
 
