@@ -145,6 +145,26 @@ pub proof fn no_job_waits_on_idle_phones(
   }
 }
 
+// Once an urgent job has waited five minutes, no free phone that could run it is left idle or given
+// an ordinary job or a new urgent one, unless it has a safe upgrade.
+pub proof fn urgent_job_is_not_passed_over(
+  state: State,
+  name: Text,
+  phone: Phone,
+  id: Text,
+  job: Job,
+  now: Moment,
+) {
+  require state.phones.row(name) == phone
+  require is_free(state, name) and not has_safe_upgrade(state, name, now)
+  require state.jobs.row(id) == job and job.run is none and could_run(name, phone, job, now)
+  require job.urgent and now - job.submitted_at >= 5m
+
+  claim due(state, name, phone, now) is :run_job(_, given)
+    and given.urgent
+    and not (0s <= now - given.submitted_at < 5m)
+}
+
 spec fn has_another_phone(state: State, besides: Text, job: Job, now: Moment) -> Bool {
   any name: Text {
     name != besides

@@ -82,6 +82,8 @@ fn stored(phones: Phones, jobs: Jobs, age: Duration) -> State {
   state
 }
 
+fn is_old_and_urgent(one: Job) -> Bool { one.urgent and now() - one.submitted_at >= 5m }
+
 // The waiting jobs that the phone may be given. This is NOTES.md's rule, as plainly as it can be
 // put.
 fn open_to(name: Str, state: State) -> List<Text> {
@@ -109,7 +111,8 @@ fn open_to(name: Str, state: State) -> List<Text> {
           and identical_to(other, counted.values()) > identical_to(claimer, counted.values())
       })
 
-      able.has(name) and not (needed.has(name) and has_spare) and not is_left
+      is_passed_over = is_left or (needed.has(name) and has_spare)
+      able.has(name) and (is_old_and_urgent(one) or not is_passed_over)
     })
     .keys()
 }
@@ -120,6 +123,12 @@ fn identical_to(one: Phone, counted: [Phone]) -> Int {
 
 // Of these jobs, the one that NOTES.md says the phone takes.
 fn first_choice(name: Str, ids: [Text], state: State) -> Text? {
+  jobs = state.open_jobs()
+  usual_choice(name, ids.filter(id => is_old_and_urgent(jobs[id])), state)
+    else usual_choice(name, ids, state)
+}
+
+fn usual_choice(name: Str, ids: [Text], state: State) -> Text? {
   (by_name, jobs) = (state.phones.all().to_map(), state.open_jobs())
   needing = ids.filter(id => {
     able_for(jobs[id], by_name).all((key, other) => key == name or other.upgrade is not none)
@@ -150,7 +159,7 @@ test "a free phone takes its first choice of the jobs that it doesn't leave to o
   drawn: Jobs,
 ) {
   jobs = with_and_without_urgency(drawn)
-  age = each(0s, 5m)
+  age = each(0s, 5m - 2s, 5m)  // Each drawn job is a second older than the one before it.
   for i, small in phones {
     var state = stored(phones, jobs, age)
     name = "p{i}"
