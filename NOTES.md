@@ -1,11 +1,7 @@
 # Notes
 
 ## Open questions
-- **Should an urgent job outrank rules 7 and 8?** Its ticket has a free phone take it ahead of
-  ordinary jobs, but doesn't name those rules, so they hold. An ordinary job's only working phone
-  takes that job ahead of an urgent one that has another working phone, and a needed phone passes
-  over an urgent job that a spare could run. So if those other phones are busy, the urgent job waits
-  for one. If each of its phones has a batch that only it can run, it waits for a whole batch.
+None.
 
 ## Rules that must always hold
 1. My job only goes to a phone that meets all of its conditions.
@@ -18,9 +14,10 @@
 6. My job is never lost or altered, and is kept for 30 days after it ends. No phone is given two
    jobs at once.
 7. A rare phone isn't spent on a job that many phones could run while a job that needs it waits.
-   Other phones that have an approved upgrade don't count toward the many.
+   Other phones that have an approved upgrade don't count toward the many. This gives way to
+   rule 19.
 8. A rare phone that's too warm or too low for a job that needs it is left to recover, when other
-   phones can do the other work.
+   phones can do the other work. This gives way to rule 19.
 9. Phones never all pass over the same job because each is being saved.
 10. Whenever my job is accepted, my open and canceled jobs total at most `MAX_CANCELED_JOBS` plus
     2,500.
@@ -36,6 +33,8 @@
 17. Nobody has more than five open urgent jobs.
 18. While no urgent job is open, every phone is given just what it would be if the lab had no such
     thing as an urgent job.
+19. Once my urgent job is five minutes old, no phone that could run it, and has no safe upgrade,
+    starts an ordinary job or is told to `wait`.
 
 ## Other rules
 **Phones**
@@ -72,15 +71,18 @@
   meets all of that job's conditions now, and fewer than four online phones fit it in those four
   ways. Phones that have been told to upgrade aren't counted. Resting ones are, so one that meets a
   job's conditions stops another from being needed for it.
-- A needed phone passes over any job, however old or urgent, whose conditions are met now by a
+- An urgent job is *pressing* from five minutes after its submission, or while that time is in the
+  future, as after the clock is set back.
+- A needed phone passes over any job that isn't pressing, and whose conditions are met now by a
   *spare* phone: one, busy or free, that isn't needed and has no approved upgrade.
 - For an ordinary job's first five minutes, a phone leaves it to any that could run it and has more
   identical phones online, counting up to four. It may be left to a busy phone, but not to a needed
   one that passes over it, or to one that has an approved upgrade, held or not. That one still
   counts among the identical phones until it's told to upgrade.
-- Of the jobs that remain, a phone looks first at any whose *only working phone* it is: no other
-  without an approved upgrade, busy or free, could run them now. Among those, or else among them
-  all, urgent jobs go ahead of ordinary ones.
+- If any of the jobs that remain are pressing, a phone chooses among just those.
+- It looks first at any whose *only working phone* it is: no other without an approved upgrade, busy
+  or free, could run them now. Among those, or else among them all, urgent jobs go ahead of ordinary
+  ones.
 - Then it takes the one that the fewest phones could run now, counting itself but no other that has
   an approved upgrade. Ties go by the same count with those included, and then to the oldest. Both
   counts stop at four. If no job remains, the phone is told to `wait`.

@@ -62,9 +62,12 @@ A job's `needs` and a protected kind have any of `system`, `models`, `min_versio
 
 A free phone takes an `urgent` job ahead of ordinary ones, and doesn't leave it to a commoner phone.
 It interrupts no running job, and an upgrade that's due still comes first. A person may have five
-open urgent jobs, and another gets 409 `too_many_urgent`. **Rare phones are still saved from an
-urgent job that other phones could run,** even busy ones: a phone first takes any job that has no
-other phone to rely on, and is still left to charge or cool for a job that needs it.
+open urgent jobs, and another gets 409 `too_many_urgent`.
+
+**For its first five minutes, rare phones are still saved from an urgent job** that other phones
+could run, even busy ones: a phone first takes any job that has no other phone to rely on, and is
+still left to charge or cool for a job that needs it. From then on the job is *pressing*. Any free
+phone that could run it, and has no safe upgrade, takes it ahead of every job that isn't.
 
 While a job is waiting for a rare phone to charge or cool, that phone leaves other work to phones
 that can do it, and is told to `wait` if nothing else remains. The lab can't know whether a phone
@@ -143,20 +146,22 @@ job's phones, they leave out the one that has failed it.
      and waits if it could run none of those.
   3. Or else it gets the job that NOTES.md's rules choose, and waits only if there's none.
 - In that third case:
-  - If any waiting jobs can rely only on this phone, it takes one of them, even ahead of an urgent
-    job that has another phone. No other phone with an approved upgrade is relied on. Among those
-    jobs, urgent ones go first, and then any that no other phone could run now.
-  - A needed phone is given no new job that a spare phone could run. NOTES.md defines both words.
+  - If it could run a waiting job that's pressing, it's given such a job, whatever else needs it.
+  - Otherwise, if any waiting jobs can rely only on this phone, it takes one of them, even ahead of
+    a new urgent job that has another phone. No other phone with an approved upgrade is relied on.
+    Among those jobs, urgent ones go first, and then any that no other phone could run now.
+  - A needed phone is given no new job that a spare phone could run, unless it's pressing. NOTES.md
+    defines those words.
   - Apart from that, a phone isn't kept idle beside a job that it could run and that's urgent or has
     waited five minutes.
-  - Apart from those two rules, no ordinary job is taken ahead of an urgent one that it could run.
-  - Urgent jobs are ordered among themselves by the same rules as ordinary ones. While no job is
-    urgent, a phone chooses as if there were no such thing. That an exact tie goes to the first in
-    the queue is only tested.
+  - Apart from those rules, no ordinary job is taken ahead of an urgent one that it could run.
+  - Pressing jobs are ordered among themselves by the same rules as ordinary ones, and so are other
+    urgent jobs. While no job is urgent, a phone chooses as if there were no such thing. That an
+    exact tie goes to the first in the queue is only tested.
 - If phones with no safe or issued upgrade could run a waiting job, at least one of them keeps it
   among its choices. So they never leave it to a phone that's resting. But the one that keeps it may
-  be busy, or take any number of other jobs first. **Nothing bounds how long a job waits, and even
-  an urgent one can wait behind a whole batch while another phone is left idle to charge or cool.**
+  be busy, or take any number of other jobs first. **Nothing bounds how long a job waits.** Even a
+  pressing one waits for running jobs, upgrades and other pressing jobs.
 - Once a job has waited 30 minutes, the phones that could run it aren't all kept idle, whatever
   upgrades are approved for them. One is told to run a job, perhaps another, or to upgrade.
 - A result, a failed upgrade and a timeout are each recorded as NOTES.md says. That their routes and

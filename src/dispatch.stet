@@ -3,8 +3,9 @@
 // while a job needs it to charge or cool, it passes over whatever a spare phone could run. Another
 // phone that has an approved upgrade may be resting for it, so no job is left to that one.
 //
-// An urgent job isn't left to a commoner phone, and goes ahead of ordinary ones. But it doesn't
-// keep a phone from recovering, or take another job's only working phone if it has others itself.
+// An urgent job isn't left to a commoner phone, and goes ahead of ordinary ones. At first it
+// doesn't keep a phone from recovering, or take another job's only working phone if it has others
+// itself. After five minutes it's *pressing*, and no phone is saved from it.
 import ./matching { Pool }
 import ./phones { Member, Specs }
 import ./queue { Job, could_run, fits }
@@ -12,7 +13,8 @@ import ./queue { Job, could_run, fits }
 // Counts of phones stop here, so that jobs with plenty to choose from go in their order of arrival.
 const plenty = 4
 
-// How long an ordinary job may be kept from a free phone, for a commoner one to take it.
+// How long a job may be kept from a free phone: an ordinary one for a commoner phone to take it,
+// and an urgent one for any reason.
 const patience = 5m
 
 // How long a job that has no working phone waits before a resting one takes it.
@@ -20,6 +22,15 @@ const max_wait_for_rest = 30m
 
 pub spec fn is_able(member: Member, job: Job, now: Moment) -> Bool {
   could_run(member.name, member.phone, job, now)
+}
+
+pub spec fn is_pressing(job: Job, now: Moment) -> Bool {
+  job.urgent and not (0s <= now - job.submitted_at < 5m)
+}
+
+// The first job is pressing and the second isn't, so it makes no difference which needs the phone.
+pub spec fn overrides(first: Job, second: Job, now: Moment) -> Bool {
+  is_pressing(first, now) and not is_pressing(second, now)
 }
 
 // How many phones could run the job now.
@@ -75,7 +86,9 @@ spec fn is_spared(
   jobs: Map<Text, Job>,
   now: Moment,
 ) -> Bool {
-  is_needed(member, fleet, jobs, now) and has_spare(job, fleet, jobs, now)
+  not is_pressing(job, now)
+    and is_needed(member, fleet, jobs, now)
+    and has_spare(job, fleet, jobs, now)
 }
 
 spec fn is_left_to_others(
@@ -105,7 +118,8 @@ pub spec fn is_on_offer(
     and not is_left_to_others(member, job, fleet, jobs, now)
 }
 
-// The order among urgent jobs, and among ordinary ones. Lower goes first.
+// The order among pressing jobs, among other urgent ones, and among ordinary ones. Lower goes
+// first.
 spec fn standing(member: Member, job: Job, fleet: [Member], now: Moment) -> (Int, Int, Moment) {
   (working_choices(member, job, fleet, now), choices(job, fleet, now), job.submitted_at)
 }
@@ -122,6 +136,13 @@ pub fn choose(member: Member, fleet: [Member], jobs: Map<Text, Job>, now: Moment
   claim every _, job in jobs {
     if is_on_offer(member, job, fleet, jobs, now) {
       result is some(id) and rank(member, jobs[id], fleet, now) <= rank(member, job, fleet, now)
+    }
+  }
+
+  // Only a pressing job goes ahead of a pressing one.
+  claim every _, job in jobs {
+    if is_pressing(job, now) and could_take(member, job, now) {
+      result is some(id) and is_pressing(jobs[id], now)
     }
   }
 
@@ -143,6 +164,7 @@ pub fn choose(member: Member, fleet: [Member], jobs: Map<Text, Job>, now: Moment
   claim every _, job in jobs {
     if result is some(id)
         and jobs[id].urgent == job.urgent
+        and is_pressing(jobs[id], now) == is_pressing(job, now)
         and is_on_offer(member, job, fleet, jobs, now) {
       standing(member, jobs[id], fleet, now) <= standing(member, job, fleet, now)
     }
@@ -156,8 +178,11 @@ pub fn choose(member: Member, fleet: [Member], jobs: Map<Text, Job>, now: Moment
     }
   }
 
-  // A needed phone is never kept from recovering by work that it could have been spared.
-  claim if result is some(id) and is_needed(member, fleet, jobs, now) {
+  // Unless it's pressing, work that a needed phone could have been spared never keeps it from
+  // recovering.
+  claim if result is some(id)
+      and not is_pressing(jobs[id], now)
+      and is_needed(member, fleet, jobs, now) {
     every other in fleet {
       if is_able(other, jobs[id], now) {
         is_needed(other, fleet, jobs, now) or other.phone.upgrade is not none
@@ -165,25 +190,27 @@ pub fn choose(member: Member, fleet: [Member], jobs: Map<Text, Job>, now: Moment
     }
   }
 
-  // A job that has only this phone is never passed over for one that has others, unless that one is
-  // urgent and its others all have approved upgrades.
+  // A job that has only this phone is never passed over for one that has others, unless that one
+  // overrides it, or is urgent and its others all have approved upgrades.
   claim every _, job in jobs {
     if could_take(member, job, now) and choices(job, fleet, now) == 1 and fleet.has(member) {
       result is some(id)
         and (choices(jobs[id], fleet, now) == 1
+          or overrides(jobs[id], job, now)
           or (jobs[id].urgent
             and not job.urgent
             and working_choices(member, jobs[id], fleet, now) == 1))
     }
   }
 
-  // A job that has no other working phone is never passed over for one that has, even if it's
-  // urgent.
+  // A job that has no other working phone is never passed over for one that has, unless that one
+  // overrides it.
   claim every _, job in jobs {
     if could_take(member, job, now)
         and working_choices(member, job, fleet, now) == 1
         and fleet.has(member) {
-      result is some(id) and working_choices(member, jobs[id], fleet, now) == 1
+      result is some(id)
+        and (working_choices(member, jobs[id], fleet, now) == 1 or overrides(jobs[id], job, now))
     }
   }
 
@@ -213,7 +240,7 @@ pub fn choose(member: Member, fleet: [Member], jobs: Map<Text, Job>, now: Moment
     if job.run is not none or not can_run(member, job, now) { continue }
     is_covered = any_can_run(spares, job, now)
     prove is_covered == has_spare(job, fleet, jobs, now)
-    if should_rest and is_covered { continue }
+    if should_rest and is_covered and not is_old_and_urgent(job, now) { continue }
 
     // If a job were left to a phone that passes over it, nobody would take it.
     takers = if is_covered { unneeded_commoner[..] } else { commoner[..] }
@@ -310,19 +337,24 @@ fn any_can_run(members: [Member], job: Job, now: Moment) -> Bool {
 // A job from the future, as after the clock is set back, isn't kept waiting for the clock.
 fn is_fresh(job: Job, now: Moment) -> Bool { 0s <= now - job.submitted_at < patience }
 
-// Whether the job has another working phone, whether it's ordinary, and then its `standing`.
-type Rank = (Bool, Bool, Int, Int, Moment)
+fn is_old_and_urgent(job: Job, now: Moment) -> Bool { job.urgent and not is_fresh(job, now) }
+
+// Whether the job isn't pressing, whether it has another working phone, whether it's ordinary, and
+// then its `standing`.
+type Rank = (Bool, Bool, Bool, Int, Int, Moment)
 
 // Lower goes first. The job is one that this phone could run.
 fn rank(member: Member, job: Job, fleet: [Member], now: Moment) -> Rank {
-  claim result.0 == (working_choices(member, job, fleet, now) > 1) and result.1 == not job.urgent
-  claim (result.2, result.3, result.4) == standing(member, job, fleet, now)
-  claim if fleet.has(member) and is_able(member, job, now) { 1 <= result.2 <= result.3 }
+  claim result.0 == not is_pressing(job, now)
+  claim result.1 == (working_choices(member, job, fleet, now) > 1) and result.2 == not job.urgent
+  claim (result.3, result.4, result.5) == standing(member, job, fleet, now)
+  claim if fleet.has(member) and is_able(member, job, now) { 1 <= result.3 <= result.4 }
 
   working = fleet.count(other => other.phone.upgrade is none and can_run(other, job, now))
   approved = fleet.count(other => other.phone.upgrade is not none and can_run(other, job, now))
   with_self = if member.phone.upgrade is none { working } else { working + 1 }
   (
+    not is_old_and_urgent(job, now),
     with_self > 1,
     not job.urgent,
     min(with_self, plenty),

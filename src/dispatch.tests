@@ -127,10 +127,19 @@ test "among urgent jobs, the narrowest goes first, then the oldest, then the fir
   expect chosen(common(), lab(), [first, ("second", urgent(job()))]) == "first"
 }
 
-test "a job's only working phone isn't spent on an urgent job that has another" {
-  jobs: List<(Text, Job)> = [("hotfix", urgent(job(age: 1h))), ("old", job(between(9, 9)))]
-  expect chosen(rare(), [rare(), common()], jobs) == "old"
-  expect chosen(rare(), lab() + [upgrading(rare(), 10)], jobs) == "old"
+test "a job's only working phone is saved from an urgent job that has another, for five minutes" {
+  (age, first) = each((0s, "old"), (299s, "old"), (300s, "hotfix"), (1h, "hotfix"), (-1h, "hotfix"))
+  jobs: List<(Text, Job)> = [("hotfix", urgent(job(age: age))), ("old", job(between(9, 9)))]
+  expect chosen(rare(), [rare(), common()], jobs) == first
+  expect chosen(rare(), lab() + [upgrading(rare(), 10)], jobs) == first
+}
+
+test "among urgent jobs that are five minutes old, the narrowest goes first, and then the oldest" {
+  first = ("first", urgent(job(age: 5m)))
+  older = ("older", urgent(job(age: 1h)))
+  narrow = ("narrow", urgent(job(between(9, 9), age: 5m)))
+  expect chosen(rare(), lab(), [older, narrow]) == "narrow"
+  expect chosen(rare(), lab(), [first, older]) == "older"
 }
 
 test "an urgent job goes first on its only working phone, even ahead of one that has no other" {
@@ -139,8 +148,14 @@ test "an urgent job goes first on its only working phone, even ahead of one that
   expect chosen(rare(), [rare(), other], jobs) == "hotfix"
 }
 
-test "a needed phone passes over an urgent job only if a spare phone could run it" {
+test "a needed phone passes over a new urgent job only if a spare phone could run it" {
   jobs: List<(Text, Job)> = [("bench", benchmark(9)), ("hotfix", urgent(job()))]
   expect chosen(rare(), lab(), jobs) is none and chosen(common(), lab(), jobs) == "hotfix"
   expect chosen(rare(), lab(), jobs + [("at-14", benchmark(14))]) == "hotfix"
+}
+
+test "a needed phone takes an urgent job once that's five minutes old" {
+  bench = ("bench", benchmark(9))
+  expect chosen(rare(), lab(), [bench, ("hotfix", urgent(job(age: 299s)))]) is none
+  expect chosen(rare(), lab(), [bench, ("hotfix", urgent(job(age: 300s)))]) == "hotfix"
 }

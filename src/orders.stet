@@ -175,8 +175,8 @@ spec fn has_another_phone(state: State, besides: Text, job: Job, now: Moment) ->
 }
 
 // While a job waits that only one phone could run, that phone is neither left idle nor spent on a
-// job that another could run, unless it has a safe upgrade. For an urgent job that goes ahead of an
-// ordinary one, other phones that have upgrades don't count.
+// job that another could run, unless it has a safe upgrade or that job is pressing. For an urgent
+// job that goes ahead of an ordinary one, other phones that have upgrades don't count.
 pub proof fn rare_phone_is_not_wasted(
   state: State,
   name: Text,
@@ -191,11 +191,12 @@ pub proof fn rare_phone_is_not_wasted(
   require not has_another_phone(state, name, job, now)
 
   claim due(state, name, phone, now) is :run_job(_, given)
-    and if given.urgent and not job.urgent {
-      not has_another_working_phone(state, name, given, now)
-    } else {
-      not has_another_phone(state, name, given, now)
-    }
+    and (dispatch.overrides(given, job, now)
+      or if given.urgent and not job.urgent {
+        not has_another_working_phone(state, name, given, now)
+      } else {
+        not has_another_phone(state, name, given, now)
+      })
 
   counts_as_only_phone(state, name, job, now)
   if dispatch.choose(Member { name, phone }, state.fleet(), state.open_jobs(), now) is some(chosen)
@@ -214,7 +215,7 @@ spec fn has_another_working_phone(state: State, besides: Text, job: Job, now: Mo
   }
 }
 
-// A job's only working phone isn't spent on one that has another, even if that one is urgent.
+// A job's only working phone isn't spent on one that has another, unless that one is pressing.
 // Phones that have upgrades aren't working ones, since they may be resting.
 pub proof fn only_working_phone_is_not_wasted(
   state: State,
@@ -230,7 +231,8 @@ pub proof fn only_working_phone_is_not_wasted(
   require not has_another_working_phone(state, name, job, now)
 
   claim due(state, name, phone, now) is :run_job(_, given)
-    and not has_another_working_phone(state, name, given, now)
+    and (dispatch.overrides(given, job, now)
+      or not has_another_working_phone(state, name, given, now))
 
   counts_as_only_working_phone(state, name, phone, job, now)
   if dispatch.choose(Member { name, phone }, state.fleet(), state.open_jobs(), now) is some(chosen)
