@@ -1,4 +1,5 @@
 // These tests run the real server on a simulated network, disk and clock.
+import json
 import tasks
 import server/access_test { Customer }
 import server/request_search
@@ -882,7 +883,7 @@ test "demand for a missing version leads to a proposal, an upgrade and a run" {
     _ = add_phone("galaxy", model: "galaxy")
     (pixel, _) = (add_phone("pixel-a"), add_phone("pixel-b"))
     (first, _) = (submit(`{"min_version":"15"}`), submit(`{"min_version":"15"}`))
-    expect manager().get("/proposals").body == `{"proposals":[],"blocked":[]}`
+    expect plan_now().body == empty_plan
 
     _ = submit(`{"min_version":"15"}`)
     expect developer().get("/proposals").status() == 403
@@ -915,6 +916,74 @@ test "an approval that's going nowhere doesn't hide the demand that it was meant
     expect shown.int_at("proposals.size") == 1 and shown.text_at("proposals.0.phone") == "pixel"
     expect shown.json_at("stalled") == `["moto"]`
     expect manager().get("/phones/pixel/what-if?version=15").text_at("verdict") == "worthwhile"
+  })
+}
+
+const empty_plan = `{"proposals":[],"blocked":[]}`
+
+fn plan_now() -> Reply { manager().get("/proposals") }
+
+// Phones a and b offer 15, three jobs wait for it, and a has just been approved.
+fn approve_one_of_two() -> (Handset, Handset, List<Text>) {
+  (a, b) = (add_phone("a").offer(`["15"]`), add_phone("b").offer(`["15"]`))
+  ids = List.filled_by(3, _ => submit(`{"min_version":"15"}`))
+  expect approve("a").status() == 201
+  (a, b, ids)
+}
+
+fn expect_b_in_place_of_a(ids: [Text]) {
+  shown = plan_now()
+  expect shown.contains("stalled") and shown.json_at("stalled") == `["a"]`
+  expect shown.int_at("proposals.size") == 1
+  expect shown.text_at("proposals.0.phone") == "b" and shown.text_at("proposals.0.to") == "15"
+  expect shown.json_at("proposals.0.gained_jobs") == json.encode(ids)
+  expect manager().get("/phones/b/what-if?version=15").body == shown.json_at("proposals.0")
+  expect shown.text_at("proposals.0.verdict") == "worthwhile"
+}
+
+test "a phone that dies while installing is stalled two hours after its approval, and may finish" {
+  with_server(() => {
+    (a, b, ids) = approve_one_of_two()
+    expect a.ask() == "upgrade"
+    move_clock(119m)
+    expect b.report().status() == 200 and plan_now().body == empty_plan
+    move_clock(1m)
+    expect_b_in_place_of_a(ids)
+    kill()
+    start([])
+    expect_b_in_place_of_a(ids)
+
+    expect is_refusal(manager().delete("/phones/a/upgrade"), 409, "upgrade_issued")
+    expect a.at("15").ask() == ids[0] and plan_now().body == empty_plan
+  })
+}
+
+test "a phone that has been told to upgrade is stalled for as long as it's benched" {
+  with_server(() => {
+    (a, _, ids) = approve_one_of_two()
+    expect a.ask() == "upgrade" and bench("a").status() == 200
+    expect_b_in_place_of_a(ids)
+    unbench("a")
+    kill()
+    start([])
+    expect plan_now().body == empty_plan
+  })
+}
+
+test "a phone that's too warm to install is stalled after two hours, until it has the version" {
+  with_server(() => {
+    (a, b, ids) = approve_one_of_two()
+    for _ in 0..17 {
+      move_clock(7m)
+      expect a.ask(temperature: "42") == "wait" and b.report().status() == 200
+    }
+
+    expect plan_now().body == empty_plan
+    move_clock(1m)
+    expect_b_in_place_of_a(ids)
+    expect upgrade_of("a").text_at("status") == "approved" and a.ask() == "upgrade"
+    expect_b_in_place_of_a(ids)
+    expect a.at("15").report().status() == 200 and plan_now().body == empty_plan
   })
 }
 
@@ -1005,7 +1074,7 @@ test "the lab doesn't lack a version that only a benched phone has" {
       expect not shown.contains("clashes") and shown.json_at("phones") == `{"matching":1,"ready":0}`
     }
 
-    expect manager().get("/proposals").body == `{"proposals":[],"blocked":[]}`
+    expect plan_now().body == empty_plan
   })
 }
 
@@ -1364,7 +1433,7 @@ test "an urgent job that no phone could run holds nothing up, and is one job in 
     ((a, _), ordinary) = (two_pixels(), submit())
     id = submit_urgent(`,"needs":{"min_version":"15"}`)
     expect job_of(id).json_at("clashes") == `[["version"]]`
-    expect manager().get("/proposals").body == `{"proposals":[],"blocked":[]}`
+    expect plan_now().body == empty_plan
     expect a.ask() == ordinary
 
     for _ in 0..2 { _ = submit(`{"min_version":"15"}`) }
