@@ -18,7 +18,8 @@ pub fn approve(
     move = Move { name, phone, to }
     result == (old state).obstacles(move, now)
       and if (old state).is_safe(move, now) {
-        state.phones.row(name) == Phone { ..phone, upgrade: Upgrade { to, approved_by: manager } }
+        state.phones.row(name)
+          == Phone { ..phone, upgrade: Upgrade { to, approved_by: manager, approved_at: now } }
       } else {
         identical(state, old state)
       }
@@ -31,7 +32,8 @@ pub fn approve(
 
   obstacles = state.obstacles(Move { name, phone, to }, now)
   if obstacles.are_none() {
-    state.phones.put(name, Phone { ..phone, upgrade: Upgrade { to, approved_by: manager } })
+    upgrade = Upgrade { to, approved_by: manager, approved_at: now }
+    state.phones.put(name, Phone { ..phone, upgrade })
   }
 
   obstacles

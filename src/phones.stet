@@ -31,7 +31,12 @@ pub type Versions = List<Version> where it.size <= 20
 
 // An upgrade that has been approved, and hasn't finished. Once it's issued, the phone has been told
 // to install it, and it can't be withdrawn.
-pub data Upgrade { to: Version, approved_by: Text, is_issued: Bool = false }
+pub data Upgrade {
+  to: Version,
+  approved_by: Text,
+  is_issued: Bool = false,
+  approved_at: Moment? = none,  // none if it was saved by a build that didn't record that
+}
 
 pub type Reason = Text where 1 <= it.char_count() <= 200
 

@@ -71,7 +71,7 @@ pub fn plan(given: Lab, recent: [Kind], now: Moment) -> Plan {
       found.blocked.push(assessment)
     } else {
       spec before = lab
-      lab = with_approved(lab, move)
+      lab = with_approved(lab, move, now)
       prove is_safe_among(lab.phones, assessment, given, now) by {
         safety.survives_its_approval(move_of(assessment, given), before, lab.phones, now)
       }
@@ -91,7 +91,7 @@ pub fn plan(given: Lab, recent: [Kind], now: Moment) -> Plan {
   found
 }
 
-fn with_approved(take lab: Lab, move: Move) -> Lab {
+fn with_approved(take lab: Lab, move: Move, now: Moment) -> Lab {
   proved require lab.phones.get(move.name) == move.phone
   claim identical(result, Lab { ..old lab, phones: result.phones })
   claim result.phones.get(move.name) is some(moved)
@@ -101,7 +101,7 @@ fn with_approved(take lab: Lab, move: Move) -> Lab {
     name == move.name or result.phones.get(name) == (old lab).phones.get(name)
   }
 
-  lab.phones[move.name].upgrade = Upgrade { to: move.to, approved_by: "" }
+  lab.phones[move.name].upgrade = Upgrade { to: move.to, approved_by: "", approved_at: now }
   lab
 }
 
@@ -132,7 +132,7 @@ fn best_move(
 
   claim if result is some(move) and is_safe(move, lab, now) {
     every proposal in earlier {
-      is_safe_among(with_approved(lab, move).phones, proposal, given, now)
+      is_safe_among(with_approved(lab, move, now).phones, proposal, given, now)
     }
   }
 
@@ -141,7 +141,7 @@ fn best_move(
   options.sort_by(((_, place)) => place)
   for (move, _) in options {
     if prospects[move.name].firm_offers.has(move.to) {
-      spec after = with_approved(lab, move).phones
+      spec after = with_approved(lab, move, now).phones
       prove every proposal in earlier {
         if is_safe(move, lab, now) { is_safe_among(after, proposal, given, now) }
       } by {
@@ -157,7 +157,7 @@ fn best_move(
 
     // One that's unsafe itself will only be listed as blocked.
     if not move.is_allowed(lab, prospects, now) { return move }
-    if are_all_allowed(earlier, with_approved(copy lab, move), given, now) { return move }
+    if are_all_allowed(earlier, with_approved(copy lab, move, now), given, now) { return move }
     relied_on.add(move.name)
   }
 

@@ -112,8 +112,7 @@ test "a stalled approval is named, even if there's no other phone to propose" {
 }
 
 test "a phone that's silent while it installs is still on its way" {
-  upgrade = Upgrade { to: Version { major: 15 }, approved_by: "mia", is_issued: true }
-  installing = Phone { ..at_14(), offered: [], reading: none, upgrade }
+  installing = Phone { ..upgrading(at_14(), 15, is_issued: true), offered: [], reading: none }
   expect plan(lab_of([installing, at_14()], jobs_for(15)), [], now()) == Plan { stalled: none }
 }
 
@@ -128,11 +127,13 @@ test "at most five upgrades are proposed, those that gain most first" {
 type Major = Int where 13 <= it <= 16
 type Health = fine | flat | benched
 
+data SmallUpgrade { is_issued: Bool, is_old: Bool }
+
 data SmallPhone {
   is_pixel: Bool,
   major: Major,
   health: Health,
-  is_leaving: Bool,
+  upgrade: SmallUpgrade?,
   has_failed: Bool,
   omits_next: Bool,  // It offers only the version after the next.
 }
@@ -151,7 +152,8 @@ fn SmallPhone.build(self) -> Phone {
   if @health is :benched { built = benched(built) }
   if @has_failed { built.failed_upgrade = built.offered[0] }
   if @omits_next { built.offered = [built.offered[1]] }
-  if @is_leaving { upgrading(built, @major + 1) } else { built }
+  next = @upgrade else return built
+  upgrading(built, @major + 1, if next.is_old { 2h } else { 2h - 1ms }, next.is_issued)
 }
 
 fn SmallKind.build(self) -> Kind {
@@ -199,6 +201,24 @@ fn is_safe_for(name: Text, to: Version, lab: Lab) -> Bool {
   safety.obstacles(Move { name, phone: lab.phones[name], to }, lab, now()).are_none()
 }
 
+// Every drawn phone is online, unless it's benched.
+fn is_coming(name: Text, lab: Lab) -> Bool {
+  one = lab.phones[name]
+  one.upgrade is some(next)
+    and one.bench is none
+    and next.approved_at is some(approved_at)
+    and approved_at + 2h > now()
+    and (next.is_issued or is_safe_for(name, next.to, lab))
+}
+
+// The jobs that no phone would fit if the lab were left to itself.
+fn without_a_phone(lab: Lab) -> List<Job> {
+  lab.jobs.values().filter(wanting => not lab.phones.any((name, one) => {
+    (would_fit(name, one.specs, wanting) and not one.is_upgrading())
+      or (would_fit(name, one.planned_specs(), wanting) and is_coming(name, lab))
+  }))
+}
+
 test "something is proposed just when a safe upgrade would serve a pile that nothing else will" (
   phones: Phones,
   waiting: Piles,
@@ -207,16 +227,7 @@ test "something is proposed just when a safe upgrade would serve a pile that not
   jobs = waiting.flat_map(pile => pile.build())
   lab = lab_of(phones.map(one => one.build()), jobs, protected.map(kind => kind.build()))
 
-  // The phones that the lab would have if it were left to itself.
-  var coming = lab.phones.map((name, one) => (name, one.specs))
-  for name, one in lab.phones {
-    if one.bench is not none { continue }
-    if one.upgrade?.to is some(to) and is_safe_for(name, to, lab) {
-      coming.push((name, one.specs.at(to)))
-    }
-  }
-
-  unserved = jobs.filter(one => not coming.any(((name, specs)) => would_fit(name, specs, one)))
+  unserved = without_a_phone(lab)
   could_be_served = lab.phones.any((name, one) => {
     one.upgrade is none and one.bench is none and one.offered.any(to => {
       one.failed_upgrade != to

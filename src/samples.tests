@@ -20,8 +20,20 @@ pub fn phone(model: Name, major: Part, battery: Percent = 90, temperature: Celsi
   }
 }
 
-pub fn upgrading(take from: Phone, major: Part) -> Phone {
-  Phone { ..from, upgrade: Upgrade { to: Version { major }, approved_by: "mia" } }
+pub fn upgrading(
+  take from: Phone,
+  major: Part,
+  age: Duration = 0s,
+  is_issued: Bool = false,
+) -> Phone {
+  upgrade = Upgrade {
+    to: Version { major },
+    approved_by: "mia",
+    is_issued,
+    approved_at: now() - age,
+  }
+
+  Phone { ..from, upgrade }
 }
 
 pub fn benched(take from: Phone) -> Phone {

@@ -373,6 +373,16 @@ pub State is saved_state.Stored {
     kept_only_approved = tx.keeps_rule("only a manager approves an upgrade", only_approved)
     proved require kept_only_approved
 
+    // So nothing but a new approval, not even sending the order again, restarts its two hours.
+    rightly_dated = phones.all_changes(before.phones, (name, was, _) => {
+      upgrade = phones.get(name)?.upgrade else return true
+      if was?.upgrade?.to == upgrade.to { return was?.upgrade?.approved_at == upgrade.approved_at }
+      upgrade.approved_at == tx.now
+    })
+
+    kept_rightly_dated = tx.keeps_rule("an approval keeps the time that it was made", rightly_dated)
+    proved require kept_rightly_dated
+
     approved_safely = phones.all_changes(before.phones, (name, was, _) => {
       phone = phones.get(name) else return true
       to = phone.upgrade?.to else return true

@@ -254,8 +254,20 @@ test "only a manager approves an upgrade" {
 }
 
 fn issue_upgrade(edit state: State) {
-  upgrade = Upgrade { to: Version { major: 15 }, approved_by: "mia", is_issued: true }
-  state.phones.put("a", Phone { ..phone("pixel", 14), upgrade })
+  state.phones.put("a", upgrading(phone("pixel", 14), 15, is_issued: true))
+}
+
+test "an approval keeps the time that it was made" {
+  age = each(0s, 1h, -1h)
+  approved = upgrading(phone("pixel", 14), 15, age)
+  expect is_allowed(state => state.phones.put("a", approved)) == (age == 0s)
+
+  var lab = small_lab()
+  lab.phones.put("a", approved)
+  expect is_allowed(before: lab, state => issue_upgrade(edit state)) == (age == 0s)
+  expect is_allowed(before: lab, state => {
+    state.phones.put("a", upgrading(phone("pixel", 14), 15, age, is_issued: true))
+  })
 }
 
 // Adds a job or a protected kind that needs the pixel to stay at version 14.

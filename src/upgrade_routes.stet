@@ -52,7 +52,7 @@ data UpgradeView is Json {
 
 fn view(state: State, name: Str, now: Moment) -> UpgradeView {
   phone = state.phone(name)
-  Upgrade { to, approved_by, is_issued } = error.found(phone.upgrade)
+  Upgrade { to, approved_by, is_issued, .. } = error.found(phone.upgrade)
   shown = UpgradeView { phone: name, from: phone.specs.version, to, approved_by, status: :approved }
   if is_issued { return UpgradeView { ..shown, status: :issued } }
 
