@@ -134,12 +134,15 @@ None.
   jobs of the last 30 days that the lab could no longer run.
 - An upgrade gains the jobs that its phone could then run, and that no phone could run now or is on
   its way to running. A phone is on its way once it's told to upgrade, or while it's online with a
-  safe approved upgrade.
+  safe approved upgrade. But it isn't while it's benched, or from two hours after the approval. That
+  affects only gains, verdicts and `/proposals`.
+- Only a new approval restarts those two hours. One that was saved without its time counts as older,
+  and so does one that's two hours or more in the future, as after the clock is set back.
 - An assessment's verdict is `blocked`, `too_little_demand`, `costly` or `worthwhile`. Only
   `blocked` stops a manager. Its losses look at the last 10,000 jobs to pass or fail in 30 days.
 - `/proposals` lists up to five upgrades of online phones, including `costly` ones. Each is assessed
   as if the proposals before it were approved. Its `stalled` names any phones that are approved for
-  jobs with no phone, but are held or offline. Those approvals stand until they're withdrawn.
+  jobs with no phone, but aren't on their way. Their approvals work as any do.
 - Approving a phone for a version that it's protected from, or last failed to install, can hold a
   skip that relied on its offer of an earlier one, until it's told to upgrade. A manager may do
   that, but the two aren't proposed together.

@@ -85,9 +85,14 @@ phones that kind has. This blocks some skips that would have been harmless. The 
 a phone to the wanted version first. It makes no difference whether the skipping phone offers that
 version, so **a job for a version that nobody can get blocks upgrades past it until it's canceled.**
 
+`/proposals` waits for an approved phone for at most **two hours** from its approval, and not while
+it's benched, even if it has been told to upgrade. Jobs that waited for it then have no phone, so
+it's listed as `stalled`, and another can be proposed. Its approval still stands, so **a stalled
+phone may still finish,** and approving another can leave both on the new version.
+
 A benched phone gives its job back, and every claim gets `wait` until a manager returns it. It
 counts as offline, so no job or upgrade relies on it. Unlike retiring it, that doesn't make the lab
-propose an upgrade to replace it.
+propose an upgrade to replace the version that it has.
 
 When a job with `rerun_failure` fails, it goes back in the queue for one more run, if another phone
 of its kind is online, in service and not told to upgrade. It then shows its `first_failure`, and
@@ -119,6 +124,7 @@ job's phones, they leave out the one that has failed it.
 - An issued upgrade isn't withdrawn. Only the phone itself, or retiring it, can end one.
 - An approval stands until a manager withdraws it, or the phone is retired, reaches that version or
   reports a new failure.
+- An approval is stored with the time that it was made, and nothing changes that.
 - A job stays as it was submitted, and leaves the queue only for the history. It's kept there
   unchanged for 30 days.
 - No job is accepted from someone who has `MAX_CANCELED_JOBS` or more canceled jobs in the history.

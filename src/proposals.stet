@@ -15,7 +15,7 @@ pub data Plan is Json {
   proposals: List<Assessment> = [],
   blocked: List<Assessment> = [],
 
-  // The phones, if any, that were approved for waiting jobs but are held or offline. They may yet
+  // The phones, if any, that were approved for waiting jobs but aren't on their way. They may yet
   // upgrade, so a manager has to know of them before spending another phone on the same jobs.
   stalled: List<Text>?,
 }

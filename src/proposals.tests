@@ -116,6 +116,12 @@ test "a phone that's silent while it installs is still on its way" {
   expect plan(lab_of([installing, at_14()], jobs_for(15)), [], now()) == Plan { stalled: none }
 }
 
+test "a proposed phone is on its way, so a later proposal doesn't gain the same jobs" {
+  jobs = jobs_for(15) + jobs_for(16) + [job(between(15, 16))]
+  found = plan(lab_of([at_14(), at_14()], jobs), [], now())
+  expect found.proposals.map(one => one.gained_jobs.size) == [4, 3]
+}
+
 test "at most five upgrades are proposed, those that gain most first" {
   phones = List.filled_by(6, i => phone("pixel", 10 * (i + 1)))
   jobs = List.filled_by(6, i => jobs_for(10 * (i + 1) + 1, 3 + i)).flat_map(pile => pile)

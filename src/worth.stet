@@ -1,13 +1,17 @@
 // What an upgrade would gain and lose, and whether it's worth making.
 import json { Json }
 import ./matching { Conditions, Kind, meets }
-import ./phones { Phone, Specs }
+import ./phones { Phone, Specs, Upgrade }
 import ./queue { Job, fits }
-import ./safety { Lab, Move, Obstacles, is_the_last }
+import ./safety { Lab, Move, Obstacles, Prospects, is_the_last }
 import ./versions { Ceiling, Version }
 
 // Demand has piled up once this many jobs wait for a version that the lab lacks.
 pub const pile = 3
+
+// How long after its approval an upgrade is waited for. Its phone may have died while installing,
+// or may never be cool enough to start.
+const patience = 2h
 
 // From best to worst.
 pub type Verdict = worthwhile | costly | too_little_demand | blocked
@@ -81,19 +85,42 @@ spec fn is_already(name: Text, phone: Phone, job: Job) -> Bool {
   fits(name, phone.specs, job) and phone.upgrade?.is_issued != true
 }
 
-// The phone has been told to become one that fits the job, or is available and will be told once
-// it's charged and cool.
-spec fn is_on_its_way(name: Text, phone: Phone, job: Job, lab: Lab, now: Moment) -> Bool {
-  phone.upgrade is some(next)
-    and fits(name, phone.specs.at(next.to), job)
+// The phone is in service and was approved within two hours. It has been told to upgrade, or is
+// online and will be told once it's charged and cool.
+pub spec fn is_on_its_way(name: Text, phone: Phone, lab: Lab, now: Moment) -> Bool {
+  phone.bench is none
+    and phone.upgrade is some(next)
+    and next.approved_at is some(approved_at)
+    and -2h < now - approved_at < 2h
     and (next.is_issued
-      or (phone.is_available(now) and safety.is_safe(Move { name, phone, to: next.to }, lab, now)))
+      or (phone.is_online(now) and safety.is_safe(Move { name, phone, to: next.to }, lab, now)))
+}
+
+spec fn will_be(name: Text, phone: Phone, job: Job, lab: Lab, now: Moment) -> Bool {
+  fits(name, phone.planned_specs(), job) and is_on_its_way(name, phone, lab, now)
 }
 
 spec fn has_no_phone(job: Job, lab: Lab, now: Moment) -> Bool {
   every name, phone in lab.phones {
-    not is_already(name, phone, job) and not is_on_its_way(name, phone, job, lab, now)
+    not is_already(name, phone, job) and not will_be(name, phone, job, lab, now)
   }
+}
+
+// An approval from the future, as after a fast clock is put right, mustn't be waited for until
+// then.
+fn is_recent(upgrade: Upgrade, now: Moment) -> Bool {
+  upgrade.approved_at is some(approved_at) and -patience < now - approved_at < patience
+}
+
+// Judging an upgrade is slow in a large lab, so only ask this of one that matters.
+pub fn is_coming(name: Text, phone: Phone, lab: Lab, prospects: Prospects, now: Moment) -> Bool {
+  proved require lab.has_prospects(prospects)
+  claim result == is_on_its_way(name, phone, lab, now)
+
+  upgrade = phone.upgrade else return false
+  if phone.bench is not none or not is_recent(upgrade, now) { return false }
+  move = Move { name, phone, to: upgrade.to }
+  upgrade.is_issued or (phone.is_online(now) and move.is_allowed(lab, prospects, now))
 }
 
 // The jobs that no phone could run, now or after the upgrades that are on their way.
@@ -115,7 +142,7 @@ pub fn unmet_jobs(lab: Lab, now: Moment) -> Map<Text, Job> {
     invariant every id, job in unmet {
       lab.jobs.get(id) == job and every seen_name, seen in lab.phones {
         not is_already(seen_name, seen, job)
-          and (_rest.has(seen_name) or not is_on_its_way(seen_name, seen, job, lab, now))
+          and (_rest.has(seen_name) or not will_be(seen_name, seen, job, lab, now))
       }
     }
 
@@ -123,13 +150,10 @@ pub fn unmet_jobs(lab: Lab, now: Moment) -> Map<Text, Job> {
       if has_no_phone(job, lab, now) { unmet.has(id) }
     }
 
-    upgrade = phone.upgrade else continue
+    if phone.upgrade is none { continue }
     planned = phone.planned_specs()
-
-    // Judging an upgrade is slow in a large lab, so it's only done for one that matters.
-    if not unmet.any((_, job) => job.is_fitted_by(name, planned)) { continue }
-    move = Move { name, phone, to: upgrade.to }
-    if upgrade.is_issued or (phone.is_available(now) and move.is_allowed(lab, prospects, now)) {
+    is_awaited = unmet.any((_, job) => job.is_fitted_by(name, planned))
+    if is_awaited and is_coming(name, phone, lab, prospects, now) {
       unmet.retain((_, job) => not job.is_fitted_by(name, planned))
     }
   }

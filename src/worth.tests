@@ -22,7 +22,20 @@ test "only a job that has no phone, and none on the way, is a gain" {
 test "a benched phone has its version, but isn't on its way to another" {
   jobs = jobs_for_15(1)
   expect assessed([benched(phone("galaxy", 15))], jobs).gained_jobs.is_empty()
-  expect assessed([benched(upgrading(phone("galaxy", 14), 15))], jobs).gained_jobs == ["j0"]
+  leaving = upgrading(phone("galaxy", 14), 15, is_issued: each(true, false))
+  expect assessed([benched(leaving)], jobs).gained_jobs == ["j0"]
+}
+
+test "a phone is on its way for two hours from its approval, even if it has been told" {
+  (age, is_waited_for) = each((2h - 1ms, true), (2h, false), (-1s, true), (-24h, false))
+  other = upgrading(phone("galaxy", 14), 15, age, is_issued: each(true, false))
+  expect assessed([other], jobs_for_15(1)).gained_jobs.is_empty() == is_waited_for
+}
+
+test "an approval that was saved without its time counts as over two hours old" {
+  saved = Upgrade { to: Version { major: 15 }, approved_by: "mia", is_issued: each(true, false) }
+  other = Phone { ..phone("galaxy", 14), upgrade: saved }
+  expect assessed([other], jobs_for_15(3)).verdict == :worthwhile
 }
 
 test "a job gains nothing from the phone that failed it, whatever version that has or will have" {
