@@ -987,6 +987,34 @@ test "a phone that's too warm to install is stalled after two hours, until it ha
   })
 }
 
+const only_a_stalled = `{"proposals":[],"blocked":[],"stalled":["a"]}`
+
+test "a phone is stalled once three jobs that hold its upgrade want another version that it offers" {
+  with_server(() => {
+    _ = add_phone("a")
+    expect approve("a", "16").status() == 201
+    for _ in 0..2 { _ = submit(only_15) }
+    expect plan_now().body == empty_plan
+    _ = submit(only_15)
+    expect plan_now().body == only_a_stalled
+
+    expect manager().delete("/phones/a/upgrade").status() == 204
+    shown = plan_now()
+    expect shown.text_at("proposals.0.phone") == "a" and shown.text_at("proposals.0.to") == "15"
+    expect not shown.contains("stalled")
+  })
+}
+
+test "a phone is stalled if a pile wants the version that it offers in place of its approved one" {
+  with_server(() => {
+    phone = add_phone("a").offer(`["15"]`)
+    expect approve("a").status() == 201
+    _ = phone.offer(`["15.1"]`)
+    for _ in 0..3 { _ = submit(`{"min_version":"15.1"}`) }
+    expect plan_now().body == only_a_stalled
+  })
+}
+
 // ## The bench
 
 fn two_pixels() -> (Handset, Handset) { (add_phone("a", "pixel"), add_phone("b", "pixel")) }
