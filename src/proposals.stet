@@ -2,6 +2,7 @@
 import json { Json }
 import ./matching { Conditions, Kind, Pool }
 import ./phones { Phone, Upgrade }
+import ./queue { fits }
 import ./safety { Lab, Move, Prospects, is_approved, is_safe }
 import ./versions { Version }
 import ./worth { Assessment }
@@ -46,12 +47,31 @@ spec fn follows(phones: Map<Text, Phone>, proposal: Assessment, given: Lab) -> B
     and is_approved(moved, Move { name: proposal.phone, phone, to: proposal.to })
 }
 
+// How many jobs that have no phone this one would fit, if it had this version.
+spec fn demand(name: Text, phone: Phone, version: Version, lab: Lab, now: Moment) -> Int {
+  worth.unmet_jobs(lab, now).values().count(job => fits(name, phone.specs.at(version), job))
+}
+
+// The phone's upgrade isn't on its way. A job waits for it, or it keeps the phone from being
+// proposed for a pile.
+spec fn is_stalled(name: Text, phone: Phone, lab: Lab, now: Moment) -> Bool {
+  phone.upgrade is some(next)
+    and not worth.is_on_its_way(name, phone, lab, now)
+    and (demand(name, phone, next.to, lab, now) >= 1
+      or any version in phone.offered { demand(name, phone, version, lab, now) >= 3 })
+}
+
 pub fn plan(given: Lab, recent: [Kind], now: Moment) -> Plan {
   // Each proposal is safe whichever of the others a manager approves, in any order.
   claim every phones: Map<Text, Phone> {
     if follows_some(phones, result.proposals, given) {
       every proposal in result.proposals { is_safe_among(phones, proposal, given, now) }
     }
+  }
+
+  claim every name: Text {
+    (result.stalled is some(names) and names.has(name))
+      == (given.phones.get(name) is some(phone) and is_stalled(name, phone, given, now))
   }
 
   var lab = copy given, unmet = unmet_pools(given, now)

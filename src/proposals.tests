@@ -244,3 +244,42 @@ test "something is proposed just when a safe upgrade would serve a pile that not
 
   expect plan(lab, [], now()).proposals.is_empty() == not could_be_served
 }
+
+test "a phone that isn't on its way is stalled just when it's awaited, or could serve a pile" (
+  phones: Phones,
+  waiting: Piles,
+  protected: Kinds,
+) {
+  size = each(1, 3)  // so that piles are also made up of several kinds of job, or fall short
+  jobs = waiting.flat_map(pile => copy pile.build()[..size])
+  lab = lab_of(phones.map(one => one.build()), jobs, protected.map(kind => kind.build()))
+  unserved = without_a_phone(lab)
+  expected = lab.phones.filter((name, one) => {
+    one.upgrade is not none
+      and not is_coming(name, lab)
+      and (unserved.any(wanting => would_fit(name, one.planned_specs(), wanting))
+        or one.offered.any(to => {
+          unserved.count(wanting => would_fit(name, one.specs.at(to), wanting)) >= 3
+        }))
+  })
+
+  expect (plan(lab, [], now()).stalled else []) == expected.keys()
+}
+
+// This knows nothing of when a phone is on its way, or is stalled.
+test "approvals that are two hours old never empty a plan that would have had something in it" (
+  phones: Phones,
+  waiting: Piles,
+  protected: Kinds,
+) {
+  (jobs, kinds) = (waiting.flat_map(pile => pile.build()), protected.map(kind => kind.build()))
+  unapproved = phones.map(one => SmallPhone { ..one, upgrade: none }.build())
+  approved = phones.map(one => {
+    upgrade = one.upgrade.map(next => SmallUpgrade { ..next, is_old: true })
+    SmallPhone { ..one, upgrade }.build()
+  })
+
+  if plan(lab_of(unapproved, jobs, kinds), [], now()) != Plan { stalled: none } {
+    expect plan(lab_of(approved, jobs, kinds), [], now()) != Plan { stalled: none }
+  }
+}
