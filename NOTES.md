@@ -35,6 +35,7 @@ None.
     thing as an urgent job.
 19. Once my urgent job is five minutes old, no phone that could run it, and has no safe upgrade,
     starts an ordinary job or is told to `wait`.
+20. No approval hides a pile of jobs from `/proposals` for more than two hours.
 
 ## Other rules
 **Phones**
@@ -141,8 +142,10 @@ None.
 - An assessment's verdict is `blocked`, `too_little_demand`, `costly` or `worthwhile`. Only
   `blocked` stops a manager. Its losses look at the last 10,000 jobs to pass or fail in 30 days.
 - `/proposals` lists up to five upgrades of online phones, including `costly` ones. Each is assessed
-  as if the proposals before it were approved. Its `stalled` names any phones that are approved for
-  jobs with no phone, but aren't on their way. Their approvals work as any do.
+  as if the proposals before it were approved. A phone that has an upgrade is never proposed.
+- Its `stalled` names each phone that has an upgrade and isn't on its way, if a job with no phone
+  would fit it after that upgrade, or three would at any one other version that it offers. That may
+  be the version that last failed on it. Its approval works as any does.
 - Approving a phone for a version that it's protected from, or last failed to install, can hold a
   skip that relied on its offer of an earlier one, until it's told to upgrade. A manager may do
   that, but the two aren't proposed together.

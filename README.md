@@ -90,6 +90,10 @@ it's benched, even if it has been told to upgrade. Jobs that waited for it then 
 it's listed as `stalled`, and another can be proposed. Its approval still stands, so **a stalled
 phone may still finish,** and approving another can leave both on the new version.
 
+A phone that has an upgrade isn't proposed for another. So if it isn't on its way, and three jobs
+with no phone want some other version that it offers, it's `stalled` too. Unless it has been told
+to upgrade, the manager can withdraw its approval, and then see what's proposed.
+
 A benched phone gives its job back, and every claim gets `wait` until a manager returns it. It
 counts as offline, so no job or upgrade relies on it. Unlike retiring it, that doesn't make the lab
 propose an upgrade to replace the version that it has.
@@ -194,6 +198,9 @@ job's phones, they leave out the one that has failed it.
   once, is only tested.
 - Each proposal is safe, whichever of the others are approved and in whatever order, while the lab
   is otherwise unchanged. That the best are proposed, or any at all, is only tested.
+- A job that no phone fits counts as having none, unless a phone that's in service was approved for
+  it in the last two hours. `stalled` names just the phones that NOTES.md says. That a pile always
+  shows up in `/proposals` in one way or another, once the approvals are that old, is only tested.
 - Safe upgrades are safe together. If a job or a protected kind would keep a phone whichever pending
   upgrades succeed or fail, it still would once another safe one is approved.
 - If a safe upgrade takes a phone past every version at which it would fit a job, offered or not,

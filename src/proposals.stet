@@ -2,7 +2,7 @@
 import json { Json }
 import ./matching { Conditions, Kind, Pool }
 import ./phones { Phone, Upgrade }
-import ./queue { fits }
+import ./queue { Job, fits }
 import ./safety { Lab, Move, Prospects, is_approved, is_safe }
 import ./versions { Version }
 import ./worth { Assessment }
@@ -16,8 +16,9 @@ pub data Plan is Json {
   proposals: List<Assessment> = [],
   blocked: List<Assessment> = [],
 
-  // The phones, if any, that were approved for waiting jobs but aren't on their way. They may yet
-  // upgrade, so a manager has to know of them before spending another phone on the same jobs.
+  // The phones, if any, whose upgrades aren't on their way, and that waiting jobs need. One may yet
+  // upgrade, so a manager has to know of it before spending another phone on the same jobs. Or it
+  // could serve a pile at another version, and isn't proposed while it has an upgrade.
   stalled: List<Text>?,
 }
 
@@ -47,18 +48,15 @@ spec fn follows(phones: Map<Text, Phone>, proposal: Assessment, given: Lab) -> B
     and is_approved(moved, Move { name: proposal.phone, phone, to: proposal.to })
 }
 
-// How many jobs that have no phone this one would fit, if it had this version.
-spec fn demand(name: Text, phone: Phone, version: Version, lab: Lab, now: Moment) -> Int {
-  worth.unmet_jobs(lab, now).values().count(job => fits(name, phone.specs.at(version), job))
-}
-
-// The phone's upgrade isn't on its way. A job waits for it, or it keeps the phone from being
-// proposed for a pile.
-spec fn is_stalled(name: Text, phone: Phone, lab: Lab, now: Moment) -> Bool {
+// The phone's upgrade isn't on its way. One of the jobs that have no phone waits for it, or it
+// keeps the phone from being proposed for a pile of them.
+spec fn is_stalled(name: Text, phone: Phone, unmet: [Job], lab: Lab, now: Moment) -> Bool {
   phone.upgrade is some(next)
     and not worth.is_on_its_way(name, phone, lab, now)
-    and (demand(name, phone, next.to, lab, now) >= 1
-      or any version in phone.offered { demand(name, phone, version, lab, now) >= 3 })
+    and (unmet.any(job => fits(name, phone.specs.at(next.to), job))
+      or any version in phone.offered {
+        unmet.count(job => fits(name, phone.specs.at(version), job)) >= 3
+      })
 }
 
 pub fn plan(given: Lab, recent: [Kind], now: Moment) -> Plan {
@@ -71,11 +69,14 @@ pub fn plan(given: Lab, recent: [Kind], now: Moment) -> Plan {
 
   claim every name: Text {
     (result.stalled is some(names) and names.has(name))
-      == (given.phones.get(name) is some(phone) and is_stalled(name, phone, given, now))
+      == (given.phones.get(name) is some(phone)
+        and is_stalled(name, phone, worth.unmet_jobs(given, now).values(), given, now))
   }
 
-  var lab = copy given, unmet = unmet_pools(given, now)
-  var found = Plan { stalled: stalled_phones(given, unmet) }
+  unmet_jobs = worth.unmet_jobs(given, now)
+  stalled = stalled_phones(given, unmet_jobs.values(), now)
+  var lab = copy given, unmet = unmet_jobs.map((_, job) => job.pool())
+  var found = Plan { stalled: if stalled.is_empty() { none } else { stalled } }
   for _ in 0..max_listed {
     invariant identical(lab, Lab { ..given, phones: lab.phones })
     invariant follows_some(lab.phones, found.proposals, given)
@@ -216,17 +217,46 @@ proof fn any_may_be_left_out(
   }
 }
 
-fn unmet_pools(lab: Lab, now: Moment) -> List<Pool> {
-  worth.unmet_jobs(lab, now).map((_, job) => job.pool())
+fn stalled_phones(lab: Lab, unmet: [Job], now: Moment) -> List<Text> {
+  proved require every job in unmet { worth.has_no_phone(job, lab, now) }
+  claim every name: Text {
+    result.has(name)
+      == (lab.phones.get(name) is some(phone) and is_stalled(name, phone, unmet, lab, now))
+  }
+
+  prospects = lab.prospects()
+  var stalled = List<Text>()
+  for name, phone in lab.phones {
+    if has_stalled(name, phone, unmet, lab, prospects, now) { stalled.push(name) }
+  }
+
+  stalled
 }
 
-// An upgrade that a job with no phone is waiting for can't be on its way.
-fn stalled_phones(lab: Lab, unmet: [Pool]) -> List<Text>? {
-  stalled = lab.phones.filter((name, phone) => {
-    phone.upgrade is not none and unmet.any(pool => pool.includes(name, phone.planned_specs()))
+fn has_stalled(
+  name: Text,
+  phone: Phone,
+  unmet: [Job],
+  lab: Lab,
+  prospects: Prospects,
+  now: Moment,
+) -> Bool {
+  proved require lab.has_prospects(prospects) and lab.phones.get(name) == phone
+  proved require every job in unmet { worth.has_no_phone(job, lab, now) }
+  claim result == is_stalled(name, phone, unmet, lab, now)
+
+  if phone.upgrade is none { return false }
+
+  // An upgrade that a job with no phone is waiting for can't be on its way.
+  planned = phone.planned_specs()
+  if unmet.any(job => job.is_fitted_by(name, planned)) { return true }
+
+  could_serve_a_pile = phone.offered.any(version => {
+    specs = phone.specs.at(version)
+    unmet.count(job => job.is_fitted_by(name, specs)) >= worth.pile
   })
 
-  if stalled.is_empty() { none } else { stalled.keys() }
+  could_serve_a_pile and not worth.is_coming(name, phone, lab, prospects, now)
 }
 
 // Returns every move that would serve a pile of jobs.

@@ -1,4 +1,3 @@
-import ./queue { Job }
 import ./samples { benched, between, failed_on, job, lab_of, now, phone, upgrading }
 import ./versions { Ceiling, Part }
 
@@ -111,6 +110,19 @@ test "a stalled approval is named, even if there's no other phone to propose" {
   expect plan(lab_of([held, upgrading(at_14(), 15)], jobs_for(15)), [], now()).stalled is none
 }
 
+test "a phone that offers what another pile wants is stalled once it isn't on its way" {
+  (age, is_benched) = (each(2h - 1ms, 2h), each(true, false))
+  leaving = upgrading(at_14(), 15, age, is_issued: each(true, false))
+  found =
+    plan(lab_of([if is_benched { benched(leaving) } else { leaving }], jobs_for(16)), [], now())
+  expect (found.stalled == ["p0"]) == (is_benched or age == 2h)
+}
+
+test "jobs that want different versions of a held phone don't make a pile together" {
+  held = upgrading(at_14(), 17)
+  expect plan(lab_of([held], jobs_for(15, 2) + jobs_for(16, 2)), [], now()).stalled is none
+}
+
 test "a phone that's silent while it installs is still on its way" {
   installing = Phone { ..upgrading(at_14(), 15, is_issued: true), offered: [], reading: none }
   expect plan(lab_of([installing, at_14()], jobs_for(15)), [], now()) == Plan { stalled: none }
@@ -200,7 +212,8 @@ test "the search ranks each move as a full assessment does" (
     }
   }
 
-  expect ranked_moves(lab, unmet_pools(lab, now()), recent, now()) == expected
+  unmet = worth.unmet_jobs(lab, now()).map((_, one) => one.pool())
+  expect ranked_moves(lab, unmet, recent, now()) == expected
 }
 
 fn is_safe_for(name: Text, to: Version, lab: Lab) -> Bool {

@@ -100,7 +100,7 @@ spec fn will_be(name: Text, phone: Phone, job: Job, lab: Lab, now: Moment) -> Bo
   fits(name, phone.planned_specs(), job) and is_on_its_way(name, phone, lab, now)
 }
 
-spec fn has_no_phone(job: Job, lab: Lab, now: Moment) -> Bool {
+pub spec fn has_no_phone(job: Job, lab: Lab, now: Moment) -> Bool {
   every name, phone in lab.phones {
     not is_already(name, phone, job) and not will_be(name, phone, job, lab, now)
   }
