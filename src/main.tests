@@ -422,6 +422,65 @@ test "a job that overruns goes back in the queue, and is given up the third time
   })
 }
 
+fn timeouts_of(id: Str) -> Int { job_of(id).int_at("timeouts") }
+
+test "a job that a claim gives up for heat or charge has timed out, and the third time ends it" {
+  with_server(() => {
+    (phone, first, second) = (add_phone("a"), submit(), submit())
+    expect phone.ask() == first and phone.report(temperature: "46").text_at("job") == first
+    expect timeouts_of(first) == 0
+    for _ in 0..2 { expect phone.ask(temperature: "46") == "wait" }
+    expect status_of(first) == "waiting" and timeouts_of(first) == 1
+
+    expect phone.ask() == first and phone.ask(battery: 10) == "wait" and timeouts_of(first) == 2
+    expect phone.ask() == first and phone.ask(temperature: "46") == "wait"
+    expect status_of(first) == "timed_out" and timeouts_of(first) == 3
+    expect strikes_of("a") == 0 and phone.finish(first).status() == 409 and phone.ask() == second
+  })
+}
+
+test "a job's own limits and its deadline count toward the same three timeouts" {
+  with_server(() => {
+    phone = add_phone("a")
+    id = developer()
+      .post("/jobs", `{"test":"t","max_temperature":30,"time_limit_minutes":1}`)
+      .text_at("id")
+    other = submit()
+    expect phone.ask() == id
+    wait(65s)
+    expect phone.ask() == id and phone.ask(temperature: "31") == other
+    wait(65s)  // The deadline of the run that was given up counts for nothing.
+    expect timeouts_of(id) == 2 and phone.finish(other).status() == 204
+    expect phone.ask() == id and phone.ask(temperature: "31") == "wait"
+    expect status_of(id) == "timed_out"
+  })
+}
+
+test "a claim that's sent several times at once gives up its job with one timeout" {
+  with_server(() => {
+    (phone, id) = (add_phone("a"), submit())
+    expect phone.ask() == id
+    orders = simulate(only: [], () => tasks.map_index(3, _ => phone.ask(temperature: "46")))
+    expect orders == ["wait", "wait", "wait"] and timeouts_of(id) == 1
+  })
+}
+
+type Excuse = benched | retired | updated
+
+test "a hot phone's job has no timeout if the phone is benched, retired or at a new version" {
+  with_server(() => {
+    (phone, id) = (add_phone("a"), submit())
+    expect phone.ask() == id and phone.report(temperature: "46").status() == 200
+    match each(Excuse.all) {
+      :benched => expect bench("a").status() == 200 and phone.ask(temperature: "46") == "wait"
+      :retired => expect manager().delete("/phones/a").status() == 204
+      :updated => expect phone.at("15").ask(temperature: "46") == "wait"
+    }
+
+    expect status_of(id) == "waiting" and timeouts_of(id) == 0
+  })
+}
+
 test "jobs that passed, failed or timed out don't count as canceled, and no result is refused" {
   with_server(() => {
     start(["MAX_CANCELED_JOBS=2"])
