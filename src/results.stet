@@ -54,8 +54,8 @@ fn reopen(edit state: State, id: Str, job: Job, run: Run, summary: Summary?, now
 // A pass clears its own phone, and counts against any that failed the job first.
 fn credit_pass(edit state: State, name: Str, job: Job, now: Moment) {
   phone = state.phones.get(name) else panic("a phone that holds a job is registered")
-  if job.first_failure is some(failure) { bench.strike(edit state, failure, now) }
   state.phones.put(name, phone.cleared())
+  if job.first_failure is some(failure) { bench.strike(edit state, failure, now) }
 }
 
 pub fn record(edit state: State, name: Str, id: Str, sent: TestResult, now: Moment) {

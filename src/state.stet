@@ -520,19 +520,23 @@ pub State is saved_state.Stored {
       tx.keeps_rule("a phone that's retired or updated gives its job back", none_stuck)
     proved require kept_none_stuck
 
-    // So neither a new job nor another phone's claim can interrupt a run.
+    // So neither a new job nor another phone's claim can interrupt a run, and a job can't go round
+    // the queue without end by what it does to its phones.
     uninterrupted = jobs.all_changes(before.jobs, (id, _, _) => {
       earlier = before.jobs.get(id) else return true
       later = jobs.get(id) else return true
+      if later.timeouts != earlier.timeouts { return earlier.timeouts < later.timeouts < 3 }
       run = earlier.run else return true
+      phone = phones.get(run.phone) else return true
+      is_updated = before.phones.get(run.phone)?.specs != phone.specs
       later.run == earlier.run
-        or access.is_phone(tx, run.phone)
-        or later.timeouts > earlier.timeouts
-        or not (phones.get(run.phone) is some(phone) and phone.bench is none)
+        or phone.bench is not none
+        or (access.is_phone(tx, run.phone)
+          and (is_updated or later.first_failure != earlier.first_failure))
     })
 
     kept_uninterrupted = tx.keeps_rule(
-      "a run is only cut short by its own phone, a timeout, the bench or retirement",
+      "a run that's cut short is one of three timeouts, unless it failed or its phone has changed",
       uninterrupted,
     )
     proved require kept_uninterrupted

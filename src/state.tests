@@ -227,9 +227,9 @@ test "a phone that's retired or updated gives its job back" {
   expect allowed == gives_back
 }
 
-type Cause = nothing | timeout | benching | retirement
+type Cause = nothing | heat | timeout | benching | retirement | update
 
-test "a run is only cut short by its own phone, a timeout, the bench or retirement" {
+test "a run that's cut short is a timeout, unless its phone is benched, retired or updated" {
   (by, cause) = (each("mia", "dev", "phone:a", "phone:b"), each(Cause.all))
   var busy = small_lab()
   busy.jobs.put("j", running_on("a", job()))
@@ -238,13 +238,24 @@ test "a run is only cut short by its own phone, a timeout, the bench or retireme
     state.take_job_from("a")
     match cause {
       :nothing => state.jobs.put("hotfix", running_on("a", urgent(job())))
+      :heat => state.phones.put("a", phone("pixel", 14, temperature: 46))
+      :update => state.phones.put("a", phone("pixel", 15))
       :timeout => state.jobs.put("j", Job { ..job(), timeouts: 1 })
       :benching => bench_phone(edit state)
       :retirement => state.phones.remove("a")
     }
   })
 
-  expect allowed == (by == "phone:a" or cause is not :nothing)
+  expect allowed
+    == (cause is :timeout | :benching | :retirement or (cause is :update and by == "phone:a"))
+}
+
+test "an open job's timeouts never go down, or reach three" {
+  var lab = small_lab()
+  lab.jobs.put("j", Job { ..job(), timeouts: 1 })
+  timeouts = each(0, 1, 2, 3)
+  expect is_allowed(before: lab, state => state.jobs.put("j", Job { ..job(), timeouts }))
+    == (timeouts is 1 | 2)
 }
 
 test "only a manager approves an upgrade" {
