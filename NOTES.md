@@ -90,7 +90,11 @@ None.
 - A job with no result in its time limit (30 minutes, or up to a day) goes back to its place in the
   queue. The third time, it ends as `timed_out`.
 - A phone that claims while it holds a job gets that job again, with the same deadline, unless it no
-  longer meets its conditions.
+  longer meets its conditions. If it's too warm or too low, by the job's limits or the lab's, that's
+  one of the job's three timeouts, and no strike. The same claim may get other work, or an upgrade
+  that the job held until it ended.
+- A report gives up no job for charge or heat. A phone that's retired or has a new version gives its
+  job back with no timeout, however warm or low it is.
 
 **Second runs and strikes**
 - When a job with `rerun_failure` first fails, it goes back to its place in the queue, with its

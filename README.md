@@ -107,6 +107,9 @@ it. Passing a job or returning to service clears them, and the phone's earlier f
 more. Failures alone never bench a phone, since a bad build fails everywhere. But **a real bug that
 only one phone shows can bench it,** so read its jobs' `first_failure` before blaming the phone.
 
+A job times out if it passes its time limit, or if its phone claims again while it's too warm or too
+low for it. It goes back in the queue twice, and the third time it ends as `timed_out`.
+
 A phone claims only when it's neither testing nor installing, and reports or claims at least every
 15 minutes. Its requests are safe to repeat. People's writes take an `Idempotency-Key` header.
 
@@ -133,9 +136,10 @@ job's phones, they leave out the one that has failed it.
   unchanged for 30 days.
 - No job is accepted from someone who has `MAX_CANCELED_JOBS` or more canceled jobs in the history.
 - Nobody gets a sixth open urgent job, and a job never becomes urgent or stops being so.
-- A running job goes back to the queue only on a request from its own phone, on a timeout, or when
-  its phone is benched or retired. There's no exception for an urgent job. That nothing times a job
-  out before its deadline is only tested.
+- A running job goes back to the queue only on a timeout, on its first failure, or when its phone is
+  benched, is retired or reports a new version. There's no exception for an urgent job. Its timeouts
+  never go down, and it's never left open with a third. That only a deadline or its own phone's
+  claim times a job out is only tested.
 - Only the phone that holds a job gives its result, and only its owner or a manager cancels it.
 - A phone that's retired or benched, or that changes version, doesn't keep its job. No upgrade is
   issued to a benched phone.
@@ -150,7 +154,7 @@ job's phones, they leave out the one that has failed it.
 - A claim records its report first. A benched phone is then told to wait, and any other is answered
   from all of the stored phones and jobs:
   1. A phone gets the job that it holds again, if it still meets the conditions, whatever urgent
-     jobs are waiting.
+     jobs are waiting. If it doesn't, the job has a timeout, and the phone is free.
   2. Or, if its upgrade is safe, it's told to upgrade once it's charged and cool. Until then it
      gets only a job that has waited 30 minutes and that no phone without an upgrade could run now,
      and waits if it could run none of those.

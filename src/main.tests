@@ -775,6 +775,20 @@ test "a job that comes after the approval holds the upgrade until it has run" {
   })
 }
 
+test "a job that its phone is too warm for holds the upgrade until its third timeout" {
+  with_server(() => {
+    phone = add_phone("a")
+    expect approve("a").status() == 201
+    cool = `{"test":"t","needs":{"max_version":"14"},"max_temperature":30}`
+    id = developer().post("/jobs", cool).text_at("id")
+    for order in ["wait", "wait", "upgrade"] {
+      expect phone.ask() == id and phone.ask(temperature: "35") == order
+    }
+
+    expect status_of(id) == "timed_out"
+  })
+}
+
 type Loss = retired | silent | updated_itself
 
 test "an upgrade is held if the phone that it relied on is lost after the approval" {

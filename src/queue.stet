@@ -9,7 +9,7 @@ pub type Test = Text where 1 <= it.size <= 1000
 
 pub type Minutes = Int where 1 <= it <= 1440
 
-// A job that overruns this often is given up, since it may be what hangs the phones.
+// A job that times out this often is given up, since it may be what hangs, heats or drains phones.
 pub const max_timeouts = 3
 
 // How many open urgent jobs one person may have, so that not everything becomes urgent.

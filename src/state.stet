@@ -78,6 +78,10 @@ pub spec fn State.differs_only_in_work(self, before: State) -> Bool {
   identical(self, State { ..before, phones: @phones, jobs: @jobs })
 }
 
+pub spec fn State.differs_only_in_work_or_history(self, before: State) -> Bool {
+  identical(self, State { ..before, phones: @phones, jobs: @jobs, history: @history })
+}
+
 pub spec fn State.holds(self, phone: Str, id: Str) -> Bool { @jobs.row(id)?.run?.phone == phone }
 
 pub fn State.job_held_by(self, phone: Str) -> (Text, Job)? {

@@ -68,20 +68,21 @@ pub fn record_report(edit state: State, name: Str, report: Report, now: Moment) 
 }
 
 // By asking for work, a phone says that it's neither testing nor installing. So it has missed any
-// order to upgrade, and gives up its job if it no longer meets the conditions.
+// order to upgrade, and its job times out if it no longer meets the conditions.
 spec fn is_as_claimed(state: State, before: State, name: Text, now: Moment) -> Bool {
   before.phones.row(name) is some(was)
     and state.phones.row(name)
       == Phone { ..was, upgrade: was.upgrade.map(next => Upgrade { ..next, is_issued: false }) }
     and state.phones.differs_only_at(before.phones, name)
-    and state.differs_only_in_work(before)
+    and state.differs_only_in_work_or_history(before)
     and every id: Text {
       if before.jobs.row(id) is some(job)
           and job.run?.phone == name
           and not could_run(name, was, job, now) {
-        state.jobs.row(id) == Job { ..job, run: none }
+        has_timed_out(state, id, job)
       } else {
         state.jobs.row(id) == before.jobs.row(id)
+          and state.history.row(id) == before.history.row(id)
       }
     }
 }
@@ -95,8 +96,11 @@ fn record_claim(edit state: State, name: Str, now: Moment) -> Phone {
   var phone = state.phone(name)
   if edit phone.upgrade is some(upgrade) { upgrade.is_issued = false }
   state.phones.put(name, phone)
-  if state.job_held_by(name) is some((_, job)) and not job.can_run_on(name, phone, now) {
-    state.take_job_from(name)
+
+  // The bench and a new version have already taken any job back, so the phone is too warm or too
+  // low. The job may be the cause, so it isn't tried without end.
+  if state.job_held_by(name) is some((id, job)) and not job.can_run_on(name, phone, now) {
+    time_out(edit state, id, now)
   }
 
   phone
@@ -136,7 +140,6 @@ pub fn next_order(edit state: State, name: Str, now: Moment) -> Order {
   claim if succeeds and result is :upgrade(to) {
     (old state).phones.row(name) is some(phone)
       and phone.upgrade?.to == to
-      and (old state).is_safe(Move { name, phone, to }, now)
       and phone.reading is some(reading)
       and reading.battery >= 50
       and reading.temperature <= 40
@@ -190,17 +193,20 @@ pub fn record_failed_upgrade(edit state: State, name: Str, version: Version) {
   state.phones.put(name, Phone { ..phone, upgrade: none, failed_upgrade: version })
 }
 
-// Takes back a job whose deadline has passed with no result.
-pub fn time_out(edit state: State, id: Str, now: Moment) {
-  claim if (old state).jobs.row(id) is some(was) {
-    if was.timeouts < 2 {
-      state.jobs.row(id) == Job { ..was, timeouts: was.timeouts + 1, run: none }
-    } else {
-      state.jobs.row(id) is none and state.history.row(id)?.outcome == :timed_out
-    }
+// The job is waiting again with one more timeout, or has ended if that's its third.
+spec fn has_timed_out(state: State, id: Str, was: Job) -> Bool {
+  if was.timeouts < 2 {
+    state.jobs.row(id) == Job { ..was, timeouts: was.timeouts + 1, run: none }
+  } else {
+    state.jobs.row(id) is none and state.history.row(id)?.outcome == :timed_out
   }
+}
 
-  var job = state.jobs.get(id) else panic("a row that's due is there")
+// Takes back a job whose deadline has passed with no result, or whose phone can't go on with it.
+pub fn time_out(edit state: State, id: Str, now: Moment) {
+  claim if (old state).jobs.row(id) is some(was) { has_timed_out(state, id, was) }
+
+  var job = state.jobs.get(id) else panic("only an open job times out")
   job.timeouts += 1
   if job.timeouts < queue.max_timeouts {
     state.jobs.put(id, Job { ..job, run: none })
