@@ -97,7 +97,7 @@ pub spec fn is_safe(move: Move, lab: Lab, now: Moment) -> Bool {
 pub fn can_stand_in(phone: Phone, wanted: Conditions, now: Moment) -> Bool {
   claim result == stands_in(phone, wanted, now)
 
-  wanted.are_met_by(phone, now) and wanted.kind.includes_version(phone.planned_version())
+  wanted.kind.includes_version(phone.planned_version()) and wanted.are_met_by(phone, now)
 }
 
 // A phone, and the versions that it can be counted on to get. Those are worked out beforehand,
@@ -148,7 +148,10 @@ pub fn Prospect.could_become(self, kind: Kind, now: Moment) -> Bool {
     if @describes(@phone, protected) { result == is_a_hope(@phone, kind, protected, now) }
   }
 
+  // This may be asked of every phone and job for each approval, so the quickest test goes first.
   planned = @phone.planned_version()
+  if kind.max_version is some(ceiling) and planned > ceiling.newest { return false }
+
   needs_no_offer = kind.includes_version(planned)
     and (kind.includes_version(@phone.specs.version) or @phone.is_upgrading())
   @phone.is_available(now)

@@ -1,6 +1,6 @@
-// Fills the built server to its limits, kills it, and takes one pile of jobs from a proposal to a
-// run. Then the urgent jobs go first, and one phone fails jobs until it's benched. Behavior, races
-// and faults are tested in src/main.tests.
+// Fills the built server to its limits, kills it, stalls all of its phones but one, and takes one
+// pile of jobs from a proposal to a run. Then the urgent jobs go first, and one phone fails jobs
+// until it's benched. Behavior, races and faults are tested in src/main.tests.
 import exec
 import json { Json }
 import settings
@@ -13,7 +13,7 @@ const developer_token: Literal = "the-developer-token-for-this-script"
 data Registered is Json { key: Text }
 data Job is Json { id: Text, status: Text, urgent: Bool }
 data Proposal is Json { phone: Text, to: Text, gained_jobs: List<Text> }
-data Plan is Json { proposals: List<Proposal> }
+data Plan is Json { proposals: List<Proposal>, stalled: List<Text> = [] }
 data Order is Json { action: Text, job: Text? }
 data Bench is Json { reason: Text }
 data Phone is Json { strikes: Int, bench: Bench? }
@@ -104,6 +104,27 @@ fn bench_by_strikes(broken: Int, keys: [Text]) {
   if claim_work(keys[broken], 14).action != "wait" { panic("a benched phone was given work") }
 }
 
+// Every other phone's upgrade relies on the last, and keeps it from the jobs that need version 15.
+fn stall_all_but_one() {
+  manager = client(manager_token)
+  for i in 0..199 {
+    _ = manager.post("/phones/{i}/upgrade", :json(`{"version":"34"}`))
+  }
+
+  if not manager.get_json<Plan>("/proposals").stalled.is_empty() { panic("a safe upgrade stalled") }
+
+  _ = manager.request("/phones/199/bench", web.Request {
+    method: "PUT",
+    body: :json(`{"reason":"r"}`),
+  })
+
+  if manager.get_json<Plan>("/proposals").stalled.size != 199 { panic("a pile was hidden") }
+
+  undo = web.Request { method: "DELETE" }
+  _ = manager.request("/phones/199/bench", undo)
+  for i in 0..199 { _ = manager.request("/phones/{i}/upgrade", undo) }
+}
+
 fn main() {
   var server = start()
   keys = List.filled_by(200, number => add_phone(number))
@@ -111,6 +132,7 @@ fn main() {
 
   _ = exec.stop(server, :kill, 0s)
   server = start()
+  stall_all_but_one()
 
   manager = client(manager_token)
   [proposal] = manager.get_json<Plan>("/proposals").proposals else panic("one upgrade is enough")
