@@ -88,7 +88,7 @@ None.
   an approved upgrade. Ties go by the same count with those included, and then to the oldest. Both
   counts stop at four. If no job remains, the phone is told to `wait`.
 - A job with no result in its time limit (30 minutes, or up to a day) goes back to its place in the
-  queue. The third time, it ends as `timed_out`.
+  queue. Its third timeout ends it as `timed_out`.
 - A phone that claims while it holds a job gets that job again, with the same deadline, unless it no
   longer meets its conditions. If it's too warm or too low, by the job's limits or the lab's, that's
   one of the job's three timeouts, and no strike. The same claim may get other work, or an upgrade
@@ -110,7 +110,8 @@ None.
   has passed a job, been returned to service or been retired since that failure. That goes by the
   order of events, and not by the clock.
 - Passing a job or returning to service clears a phone's strikes. Repeating a pass doesn't.
-- The fifth strike benches a phone, with no `by`. Failures alone never do.
+- The fifth strike benches a phone, with no `by`, even the last of a protected kind. Failures alone
+  never do.
 
 **Upgrades**
 - A phone can only be upgraded to a version in its latest report's `offered_versions`.
@@ -157,6 +158,12 @@ None.
 **Limits**
 - 200 phones, 200 protected kinds and 5,000 open jobs, of which 2,500 may be one person's. A kind
   names up to 10 models, and a phone offers up to 20 versions.
+- A job's `test` has up to 1,000 bytes, and a result's `summary` up to 2,000. More gets 400, so the
+  job times out unless its phone sends a shorter one.
+- A full store refuses new jobs and results with 507, but still answers claims, and `/healthz` says
+  `ok`. Nothing clears the history before its 30 days are up.
+- Time that the server is down counts toward every deadline and wait, and as each phone's silence.
+- A token that's in both `MANAGER_TOKENS` and `DEVELOPER_TOKENS` is taken as the manager's.
 - A canceled job counts against its owner's `MAX_CANCELED_JOBS` until it leaves the history, whoever
   canceled it, and even if the owner is a manager. Cancels and results are never refused for this.
   Jobs that passed, failed or timed out don't count, and nothing limits how many of those are kept.
