@@ -200,6 +200,29 @@ test "jobs are listed in pages, oldest first" {
   })
 }
 
+fn ids_in(page: Reply) -> List<Text> {
+  List.filled_by(page.int_at("jobs.size"), i => page.text_at("jobs.{i}.id"))
+}
+
+test "the history is listed in pages, latest first, and an unknown `from` gives the first page" {
+  with_server(() => {
+    ids = [submit(), submit(), submit()]
+    for id in ids {
+      wait(1s)
+      cancel(id)
+    }
+
+    first = developer().get("/history?limit=2")
+    expect ids_in(first) == [ids[2], ids[1]]
+    second = developer().get("/history?limit=2&from={first.text_at("next")}")
+    expect ids_in(second) == [ids[0]] and not second.contains(`"next"`)
+    expect ids_in(developer().get("/history?limit=2&from=zzz")) == [ids[2], ids[1]]
+    for limit in [0, 201] {
+      expect developer().get("/history?limit={limit}").status() == 400
+    }
+  })
+}
+
 test "a backward range or a misspelled condition is refused" {
   with_server(() => {
     versions = developer().post("/jobs", job_json(`{"min_version":"15","max_version":"14"}`))
@@ -355,6 +378,39 @@ test "a phone runs the jobs that it meets, oldest first, and their results are k
     expect [too_new, first, second].map(id => status_of(id)) == ["waiting", "passed", "failed"]
     ended = developer().get("/jobs/{first}")
     expect ended.text_at("summary") == "3 tests" and ended.text_at("run.version") == "14"
+  })
+}
+
+test "a job's test has up to 1,000 bytes, and a result's summary up to 2,000" {
+  with_server(() => {
+    phone = add_phone("a")
+    for too_long in ["x".repeat(1001), "é".repeat(501)] {
+      refused = developer().post("/jobs", json.object().put("test", too_long).finish())
+      expect refused.status() == 400 and refused.text_at("field") == "test"
+    }
+
+    added = developer().post("/jobs", json.object().put("test", "é".repeat(500)).finish())
+    id = added.text_at("id")
+    expect added.status() == 201 and phone.ask() == id
+
+    wordy = phone.finish(id, summary: "x".repeat(2001))
+    expect wordy.status() == 400 and wordy.text_at("field") == "summary"
+    expect status_of(id) == "running"
+    expect phone.finish(id, summary: "x".repeat(2000)).status() == 204 and status_of(id) == "passed"
+  })
+}
+
+test "a claim with too exact a temperature, or over 20 offers, is refused and changes nothing" {
+  with_server(() => {
+    (phone, id) = (add_phone("a"), submit())
+    offering_21 = Handset { ..phone, offers: json.encode(List.filled_by(21, i => "{15 + i}")) }
+    for report in [phone.report_json(80, "25.55"), offering_21.report_json(80, "25")] {
+      expect phone.client.post("/phone/claim", report).status() == 400
+    }
+
+    expect phone_of("a").int_at("reading.battery") == 90 and status_of(id) == "waiting"
+    offering_20 = Handset { ..phone, offers: json.encode(List.filled_by(20, i => "{15 + i}")) }
+    expect offering_20.ask(80, "25.5") == id
   })
 }
 
@@ -639,6 +695,19 @@ test "a manager protects a kind, which is listed with its phones" {
     expect developer().delete("/protected-kinds/old").status() == 403
     expect manager().delete("/protected-kinds/old").status() == 204
     expect manager().delete("/protected-kinds/old").status() == 404
+  })
+}
+
+test "a kind that's protected too late lists its phone until that has the new version" {
+  with_server(() => {
+    phone = add_phone("a").offer(`["15"]`)
+    expect approve("a").status() == 201 and phone.ask() == "upgrade"
+    late = manager().put("/protected-kinds/old", `{"max_version":"14"}`)
+    expect late.status() == 200 and late.json_at("phones") == `["a"]`
+    expect upgrade_of("a").text_at("status") == "issued"
+
+    expect phone.at("15").report().status() == 200
+    expect developer().get("/protected-kinds").json_at("kinds.0.phones") == "[]"
   })
 }
 
@@ -1004,6 +1073,14 @@ fn approve_one_of_two() -> (Handset, Handset, List<Text>) {
   (a, b, ids)
 }
 
+// Phone a keeps claiming while it's too warm to install, and b keeps reporting.
+fn stay_too_warm_for_119_minutes(a: Handset, b: Handset) {
+  for _ in 0..17 {
+    move_clock(7m)
+    expect a.ask(temperature: "42") == "wait" and b.report().status() == 200
+  }
+}
+
 fn expect_b_in_place_of_a(ids: [Text]) {
   shown = plan_now()
   expect shown.contains("stalled") and shown.json_at("stalled") == `["a"]`
@@ -1046,17 +1123,30 @@ test "a phone that has been told to upgrade is stalled for as long as it's bench
 test "a phone that's too warm to install is stalled after two hours, until it has the version" {
   with_server(() => {
     (a, b, ids) = approve_one_of_two()
-    for _ in 0..17 {
-      move_clock(7m)
-      expect a.ask(temperature: "42") == "wait" and b.report().status() == 200
-    }
-
+    stay_too_warm_for_119_minutes(a, b)
     expect plan_now().body == empty_plan
     move_clock(1m)
     expect_b_in_place_of_a(ids)
     expect upgrade_of("a").text_at("status") == "approved" and a.ask() == "upgrade"
     expect_b_in_place_of_a(ids)
     expect a.at("15").report().status() == 200 and plan_now().body == empty_plan
+  })
+}
+
+test "an approval that's withdrawn and made again is waited for another two hours" {
+  with_server(() => {
+    (a, b, ids) = approve_one_of_two()
+    for round in 0..2 {
+      if round > 0 {
+        expect manager().delete("/phones/a/upgrade").status() == 204
+        expect approve("a").status() == 201 and plan_now().body == empty_plan
+      }
+
+      stay_too_warm_for_119_minutes(a, b)
+      expect plan_now().body == empty_plan
+      move_clock(1m)
+      expect_b_in_place_of_a(ids)
+    }
   })
 }
 
@@ -1387,6 +1477,24 @@ test "a phone is benched when five of its failures pass elsewhere, until a manag
   })
 }
 
+test "strikes bench even the last phone of a protected kind, which still lists it" {
+  with_server(() => {
+    (a, b) = (add_phone("a", "pixel"), add_phone("b", "moto"))
+    pixels = `{"models":["pixel"]}`
+    protect("pixels", pixels)
+    for _ in 0..5 {
+      id = submit_rerun()
+      a.run(id, passed: false)
+      b.run(id)
+    }
+
+    expect phone_of("a").contains("bench")
+    expect developer().get("/protected-kinds").json_at("kinds.0.phones") == `["a"]`
+    shown = job_of(submit(pixels))
+    expect not shown.contains("clashes") and shown.json_at("phones") == `{"matching":1,"ready":0}`
+  })
+}
+
 test "a pass clears a phone's strikes, and its earlier failures earn no more" {
   with_server(() => {
     (a, b) = two_pixels()
@@ -1655,6 +1763,16 @@ test "the limit on urgent jobs holds for a manager too, and a repeat still gets 
   })
 }
 
+test "someone who is at both limits is told of the one on canceled jobs" {
+  with_server(() => {
+    start(["MAX_CANCELED_JOBS=1"])
+    for _ in 0..5 { _ = submit_urgent() }
+    expect is_out_of_urgent_jobs()
+    cancel(submit())
+    expect is_refusal(send_urgent(), 409, "too_many_canceled")
+  })
+}
+
 test "of urgent jobs that are sent at the same time, just one becomes the fifth" {
   with_server(() => {
     for _ in 0..4 { _ = submit_urgent() }
@@ -1693,6 +1811,14 @@ test "whatever fails, an upgrade never strands a job that arrives just as it's i
       expect upgrade_of("a").text_at("status") == "issued"
       if replies[1].end is :status(201) { expect replies[1].json_at("clashes") == `[["version"]]` }
     }
+  })
+}
+
+test "a token that's both a manager's and a developer's is taken as the manager's" {
+  with_server(() => {
+    start(["DEVELOPER_TOKENS=dev:token-of-mia-for-tests"])
+    expect plan_now().status() == 200
+    expect manager().post("/jobs", job_json()).text_at("owner") == "mia"
   })
 }
 
