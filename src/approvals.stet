@@ -25,6 +25,13 @@ pub fn approve(
       }
   }
 
+  // The store's rule judges an approval in the lab that's saved, and not in the one before it.
+  claim if succeeds and result.are_none() {
+    state.phones.row(name) is some(phone)
+      and state.is_safe(Move { name, phone, to }, now)
+      and state.phones.differs_only_at((old state).phones, name)
+  }
+
   phone = state.phone(name)
   if phone.upgrade is not none {
     fail error.conflict("This phone already has an upgrade.", code: "upgrade_pending")

@@ -1,4 +1,4 @@
-// The stored data, and the rules that every change has to follow.
+// The stored data. Every change to it has to pass `State.rules`, which calls those in rules/.
 import error
 import server/saved_state { Tx }
 import server/store
@@ -6,6 +6,11 @@ import ./access
 import ./matching { Conditions, Kind }
 import ./phones { Member, Phone, Specs }
 import ./queue { EndedJob, Job }
+import ./rules/bench as bench_rules
+import ./rules/jobs as job_rules
+import ./rules/phones as phone_rules
+import ./rules/runs as run_rules
+import ./rules/upgrades as upgrade_rules
 import ./safety { Lab, Move, Obstacles, is_a_hope, leaves, skips, stands_in }
 
 pub data KeyIndexes { hash: store.Index<Text> }
@@ -300,14 +305,6 @@ pub fn State.obstacles(self, move: Move, now: Moment) -> Obstacles {
   safety.obstacles(move, @lab(), now)
 }
 
-// Whether a job that this phone had failed has passed, in the change that began at `before`.
-fn State.passed_a_failure_of(self, phone: Str, before: State) -> Bool {
-  not @history.all_changes(before.history, (id, _, _) => {
-    ended = @history.get(id) else return true
-    ended.outcome is not :passed or ended.job.barred() != phone
-  })
-}
-
 pub State is saved_state.Stored {
   // A phone's key may be replaced while its request is under way.
   fn check_caller(self, user: saved_state.AppUser, _now: Moment) {
@@ -316,188 +313,11 @@ pub State is saved_state.Stored {
   }
 
   fn rules(before: State, after: State, edit tx: Tx) {
-    // A new table won't compile until it's listed here.
-    State { phones, keys, jobs, history, protected } = after
+    // A new table won't compile until it's listed here, so that it isn't left without rules.
+    State { phones, keys, jobs: _, history: _, protected } = after
 
-    only_forward = phones.all_changes(before.phones, (name, _, phone) => {
-      earlier = before.phones.get(name) else return true
-      later = phone else return true
-      earlier.specs.version <= later.specs.version
-    })
-
-    kept_only_forward = tx.keeps_rule("a phone never goes back to an older version", only_forward)
-    proved require kept_only_forward
-
-    self_reported = phones.all_changes(before.phones, (name, _, _) => {
-      later = phones.get(name) else return true
-      earlier = before.phones.get(name) else return later == Phone { specs: later.specs }
-      Phone { upgrade, bench, strikes, streak, .. } = later  // These have rules of their own.
-      later.specs == earlier.specs.at(later.specs.version)
-        and (access.is_phone(tx, name)
-          or later == Phone { ..earlier, upgrade, bench, strikes, streak })
-    })
-
-    kept_self_reported =
-      tx.keeps_rule("only a phone reports for itself, and its hardware is fixed", self_reported)
-    proved require kept_self_reported
-
-    // Only the phone knows whether it has installed the upgrade, failed to, or missed the order.
-    not_withdrawn = phones.all_changes(before.phones, (name, _, _) => {
-      earlier = before.phones.get(name) else return true
-      later = phones.get(name) else return true
-      not earlier.is_upgrading() or later.upgrade == earlier.upgrade or access.is_phone(tx, name)
-    })
-
-    kept_not_withdrawn = tx.keeps_rule("an issued upgrade isn't withdrawn", not_withdrawn)
-    proved require kept_not_withdrawn
-
-    approval_stands = phones.all_changes(before.phones, (name, _, _) => {
-      earlier = before.phones.get(name) else return true
-      later = phones.get(name) else return true
-      upgrade = earlier.upgrade else return true
-      is_new_failure = later.failed_upgrade == upgrade.to
-        and (upgrade.is_issued or earlier.failed_upgrade != upgrade.to)
-      later.upgrade?.to == upgrade.to
-        or access.is_manager(tx)
-        or later.specs.version >= upgrade.to
-        or is_new_failure
-    })
-
-    kept_approval_stands = tx.keeps_rule(
-      "an approval stands until it's withdrawn, installed or newly failed",
-      approval_stands,
-    )
-    proved require kept_approval_stands
-
-    only_approved = phones.all_changes(before.phones, (name, was, _) => {
-      upgrade = phones.get(name)?.upgrade else return true
-      was?.upgrade?.to == upgrade.to or access.is_manager(tx)
-    })
-
-    kept_only_approved = tx.keeps_rule("only a manager approves an upgrade", only_approved)
-    proved require kept_only_approved
-
-    // So nothing but a new approval, not even sending the order again, restarts its two hours.
-    rightly_dated = phones.all_changes(before.phones, (name, was, _) => {
-      upgrade = phones.get(name)?.upgrade else return true
-      if was?.upgrade?.to == upgrade.to { return was?.upgrade?.approved_at == upgrade.approved_at }
-      upgrade.approved_at == tx.now
-    })
-
-    kept_rightly_dated = tx.keeps_rule("an approval keeps the time that it was made", rightly_dated)
-    proved require kept_rightly_dated
-
-    approved_safely = phones.all_changes(before.phones, (name, was, _) => {
-      phone = phones.get(name) else return true
-      to = phone.upgrade?.to else return true
-      was?.upgrade?.to == to or after.obstacles(Move { name, phone, to }, tx.now).are_none()
-    })
-
-    kept_approved_safely =
-      tx.keeps_rule("an upgrade is only approved if it's safe", approved_safely)
-    proved require kept_approved_safely
-
-    issued_safely = phones.all_changes(before.phones, (name, was, _) => {
-      phone = phones.get(name) else return true
-      upgrade = phone.upgrade else return true
-      not upgrade.is_issued
-        or was?.upgrade == phone.upgrade
-        or after.obstacles(Move { name, phone, to: upgrade.to }, tx.now).are_none()
-    })
-
-    kept_issued_safely = tx.keeps_rule("an upgrade is only issued if it's safe", issued_safely)
-    proved require kept_issued_safely
-
-    rightly_benched = phones.all_changes(before.phones, (name, _, _) => {
-      earlier = before.phones.get(name) else return true
-      later = phones.get(name) else return true
-      is_fifth_strike = earlier.strikes == 4 and later.strikes == 5 and later.bench is not none
-      later.bench == earlier.bench or access.is_manager(tx) or is_fifth_strike
-    })
-
-    kept_rightly_benched = tx.keeps_rule(
-      "only a manager or a fifth strike benches a phone, and only a manager returns it",
-      rightly_benched,
-    )
-    proved require kept_rightly_benched
-
-    rightly_struck = phones.all_changes(before.phones, (name, _, _) => {
-      earlier = before.phones.get(name) else return true
-      later = phones.get(name) else return true
-      later.strikes <= earlier.strikes
-        or (later.strikes - 1 == earlier.strikes
-          and earlier.bench is none
-          and after.passed_a_failure_of(name, before))
-    })
-
-    kept_rightly_struck = tx.keeps_rule(
-      "a phone in service gets a strike only as a job that it failed passes",
-      rightly_struck,
-    )
-    proved require kept_rightly_struck
-
-    rightly_cleared = phones.all_changes(before.phones, (name, _, _) => {
-      earlier = before.phones.get(name) else return true
-      later = phones.get(name) else return true
-      (later.strikes >= earlier.strikes and later.streak == earlier.streak)
-        or access.is_phone(tx, name)
-        or access.is_manager(tx)
-    })
-
-    kept_rightly_cleared =
-      tx.keeps_rule("only a phone itself or a manager clears its strikes", rightly_cleared)
-    proved require kept_rightly_cleared
-
-    // A benched phone meets no conditions, so `well_matched` keeps it from getting another job.
-    idle_on_bench = phones.all_changes(before.phones, (name, was, _) => {
-      phone = phones.get(name) else return true
-      phone.bench is none
-        or ((was?.bench is not none or after.job_held_by(name) is none)
-          and (not phone.is_upgrading() or was?.upgrade == phone.upgrade))
-    })
-
-    kept_idle_on_bench =
-      tx.keeps_rule("a benched phone gives its job back, and isn't told to upgrade", idle_on_bench)
-    proved require kept_idle_on_bench
-
-    well_matched = jobs.all_changes(before.jobs, (id, was, _) => {
-      job = jobs.get(id) else return true
-      run = job.run else return true
-      was?.run == job.run
-        or (phones.get(run.phone) is some(phone) and job.conditions.are_met_by(phone, tx.now))
-    })
-
-    kept_well_matched =
-      tx.keeps_rule("a job starts only on a phone that meets its conditions", well_matched)
-    proved require kept_well_matched
-
-    run_elsewhere = jobs.all_changes(before.jobs, (id, _, _) => {
-      job = jobs.get(id) else return true
-      failure = job.first_failure else return true
-      job.run?.phone != failure.phone
-    })
-
-    kept_run_elsewhere =
-      tx.keeps_rule("a second run is never on the phone that failed the first", run_elsewhere)
-    proved require kept_run_elsewhere
-
-    failed_once = jobs.all_changes(before.jobs, (id, _, _) => {
-      earlier = before.jobs.get(id) else return jobs.get(id)?.first_failure is none
-      later = (jobs.get(id) else history.get(id)?.job) else return true
-      if later.first_failure == earlier.first_failure { return true }
-      earlier.rerun_failure
-        and earlier.first_failure is none
-        and earlier.run is some(run)
-        and later.first_failure?.phone == run.phone
-        and access.is_phone(tx, run.phone)
-    })
-
-    kept_failed_once = tx.keeps_rule(
-      "a first failure is recorded once, by the job's phone, if the job asked for a second run",
-      failed_once,
-    )
-    proved require kept_failed_once
-
+    // This rule is here because `keys` is private. Its `proved require` is also what passes those
+    // in rules/ on to every route, so this function needs at least one of its own.
     only_managed = access.is_manager(tx)
       or (protected.all_changes(before.protected, (_, _, _) => false)
         and keys.all_changes(before.keys, (_, _, _) => false)
@@ -512,106 +332,10 @@ pub State is saved_state.Stored {
     )
     proved require kept_only_managed
 
-    // A job that's left on a phone which has gone, or has another version, is as good as lost.
-    none_stuck = phones.all_changes(before.phones, (name, _, _) => {
-      earlier = before.phones.get(name) else return true
-      (_, job) = after.job_held_by(name) else return true
-      phones.get(name) is some(later)
-        and (later.specs == earlier.specs or job.run?.version == later.specs.version)
-    })
-
-    kept_none_stuck =
-      tx.keeps_rule("a phone that's retired or updated gives its job back", none_stuck)
-    proved require kept_none_stuck
-
-    // So neither a new job nor another phone's claim can interrupt a run, and a job can't go round
-    // the queue without end by what it does to its phones.
-    uninterrupted = jobs.all_changes(before.jobs, (id, _, _) => {
-      earlier = before.jobs.get(id) else return true
-      later = jobs.get(id) else return true
-      if later.timeouts != earlier.timeouts { return earlier.timeouts < later.timeouts < 3 }
-      run = earlier.run else return true
-      phone = phones.get(run.phone) else return true
-      is_updated = before.phones.get(run.phone)?.specs != phone.specs
-      later.run == earlier.run
-        or phone.bench is not none
-        or (access.is_phone(tx, run.phone)
-          and (is_updated or later.first_failure != earlier.first_failure))
-    })
-
-    kept_uninterrupted = tx.keeps_rule(
-      "a run that's cut short is one of three timeouts, unless it failed or its phone has changed",
-      uninterrupted,
-    )
-    proved require kept_uninterrupted
-
-    none_lost = jobs.all_changes(before.jobs, (id, _, _) => {
-      submitted = before.jobs.get(id) else return true
-      if jobs.get(id) is some(job) { return job.is_same_request(submitted) }
-      history.get(id) is some(ended)
-        and ended.job.is_same_request(submitted)
-        and ended.ended_at == tx.now
-    })
-
-    kept_none_lost =
-      tx.keeps_rule("a job stays as submitted, and leaves only for the history", none_lost)
-    proved require kept_none_lost
-
-    rightly_ended = history.all_changes(before.history, (id, _, _) => {
-      ended = history.get(id) else return true
-      if before.history.has(id) { return true }
-      job = before.jobs.get(id) else return false
-      match ended.outcome {
-        :passed | :failed => job.run is some(run) and access.is_phone(tx, run.phone)
-        :canceled => job.owner == tx.user_id or access.is_manager(tx)
-        :timed_out => job.timeouts >= 2
-      }
-    })
-
-    kept_rightly_ended = tx.keeps_rule(
-      "a job is only ended by its phone, its owner, a manager or a third timeout",
-      rightly_ended,
-    )
-    proved require kept_rightly_ended
-
-    remembered = history.all_old_rows(before.history, ended => tx.now - ended.ended_at >= 24h * 30)
-    kept_remembered = tx.keeps_rule("an ended job is kept unchanged for 30 days", remembered)
-    proved require kept_remembered
-
-    within_quota = jobs.all_changes(before.jobs, (id, _, _) => {
-      job = jobs.get(id) else return true
-      before.jobs.has(id) or after.canceled_count(job.owner) < queue.max_canceled_jobs()
-    })
-
-    kept_within_quota =
-      tx.keeps_rule("no job is accepted from someone who has too many canceled", within_quota)
-    proved require kept_within_quota
-
-    // A job stays as submitted, so only a new one can add to the count.
-    few_urgent = jobs.all_changes(before.jobs, (id, _, _) => {
-      job = jobs.get(id) else return true
-      before.jobs.has(id) or not job.urgent or after.urgent_count(job.owner) <= 5
-    })
-
-    kept_few_urgent = tx.keeps_rule("nobody has more than five open urgent jobs", few_urgent)
-    proved require kept_few_urgent
-
-    tx.guard_rule(
-      "the queue has at most 5,000 jobs, and 2,500 from one person",
-      jobs.size() <= 5000 and jobs.count_by(it => it.owner, tx.user_id) <= 2500,
-      message: "Too many jobs are waiting.",
-    )
-
-    tx.guard_rule(
-      "the lab has at most 200 phones",
-      phones.size() <= 200,
-      message: "The lab has too many phones.",
-    )
-
-    tx.guard_rule(
-      "at most 200 kinds are protected",
-      protected.size() <= 200,
-      message: "Too many kinds are protected.",
-    )
+    job_rules.keep(before, after, edit tx)
+    run_rules.keep(before, after, edit tx)
+    phone_rules.keep(before, after, edit tx)
+    upgrade_rules.keep(before, after, edit tx)
+    bench_rules.keep(before, after, edit tx)
   }
 }
