@@ -17,12 +17,11 @@ pub fn keep(before: State, after: State, edit tx: Tx) {
     tx.keeps_rule("a job starts only on a phone that meets its conditions", well_matched)
   proved require kept_well_matched
 
-  // So neither a new job nor another phone's claim can interrupt a run, and a job can't go round
-  // the queue without end by what it does to its phones.
+  // So neither a new job nor another phone's claim can interrupt a run.
   uninterrupted = jobs.all_changes(before.jobs, (id, _, _) => {
     earlier = before.jobs.get(id) else return true
     later = jobs.get(id) else return true
-    if later.timeouts != earlier.timeouts { return earlier.timeouts < later.timeouts < 3 }
+    if later.timeouts != earlier.timeouts { return true }
     run = earlier.run else return true
     phone = phones.get(run.phone) else return true
     is_updated = before.phones.get(run.phone)?.specs != phone.specs
@@ -33,10 +32,21 @@ pub fn keep(before: State, after: State, edit tx: Tx) {
   })
 
   kept_uninterrupted = tx.keeps_rule(
-    "a run that's cut short is one of three timeouts, unless it failed or its phone has changed",
+    "a run that's cut short is a timeout, unless it failed or its phone has changed",
     uninterrupted,
   )
   proved require kept_uninterrupted
+
+  // With the rule above, a job can't go round the queue without end by what it does to its phones.
+  few_timeouts = jobs.all_changes(before.jobs, (id, _, _) => {
+    earlier = before.jobs.get(id) else return true
+    later = jobs.get(id) else return true
+    later.timeouts == earlier.timeouts or earlier.timeouts < later.timeouts < 3
+  })
+
+  kept_few_timeouts =
+    tx.keeps_rule("an open job's timeouts never go down, or reach three", few_timeouts)
+  proved require kept_few_timeouts
 
   // A job that's left on a phone which has gone, or has another version, is as good as lost.
   none_stuck = phones.all_changes(before.phones, (name, _, _) => {
