@@ -3,6 +3,7 @@ import error
 import ./phones { Phone, Upgrade }
 import ./safety { Move, Obstacles }
 import ./state { State }
+import ./stored_safety
 import ./versions { Version }
 
 // Approves the upgrade if it's safe. Otherwise it changes nothing, and returns what forbids it.
@@ -17,7 +18,7 @@ pub fn approve(
   claim if succeeds and (old state).phones.row(name) is some(phone) {
     move = Move { name, phone, to }
     result == (old state).obstacles(move, now)
-      and if (old state).is_safe(move, now) {
+      and if stored_safety.is_safe(old state, move, now) {
         state.phones.row(name)
           == Phone { ..phone, upgrade: Upgrade { to, approved_by: manager, approved_at: now } }
       } else {
@@ -28,7 +29,7 @@ pub fn approve(
   // The store's rule judges an approval in the lab that's saved, and not in the one before it.
   claim if succeeds and result.are_none() {
     state.phones.row(name) is some(phone)
-      and state.is_safe(Move { name, phone, to }, now)
+      and stored_safety.is_safe(state, Move { name, phone, to }, now)
       and state.phones.differs_only_at((old state).phones, name)
   }
 

@@ -8,7 +8,8 @@ import ./clashes
 import ./matching { Condition, Conditions, Kind }
 import ./phones { Celsius, Percent }
 import ./queue { EndedJob, Job, Minutes, Test, fits }
-import ./state { database, Roster }
+import ./roster { Roster }
+import ./state { database }
 import ./versions { Version }
 
 pub fn add_routes(edit router: http.Router<Text>) {
@@ -112,7 +113,7 @@ data JobList is Json { jobs: List<JobView>, next: Text? }
 fn list_open(_: Person, request: Request, wanted: Wanted) -> JobList {
   now = Clock.now()
   database.read(request, state => {
-    roster = state.roster()
+    roster = Roster(state)
     oldest_first = state.jobs.all()
     page =
       oldest_first.page(wanted.from, wanted.limit, (id, job) => open_view(id, job, roster, now))
@@ -132,7 +133,7 @@ fn show(_: Person, request: Request, id: Str) -> JobView {
   now = Clock.now()
   database.read(request, state => {
     if state.history.get(id) is some(ended) { return ended_view(id, ended) }
-    open_view(id, error.found(state.jobs.get(id)), state.roster(), now)
+    open_view(id, error.found(state.jobs.get(id)), Roster(state), now)
   })
 }
 
@@ -201,7 +202,7 @@ fn submit(person: Person, request: Request, new: NewJob) -> Response {
     }
 
     state.jobs.insert(id, job)
-    http.json_of(201, open_view(id, job, state.roster(), tx.now))
+    http.json_of(201, open_view(id, job, Roster(state), tx.now))
   })
 }
 

@@ -4,6 +4,7 @@ import ./phones { Member, Phone }
 import ./queue { Job, Run, could_run }
 import ./safety { Move }
 import ./state { State }
+import ./stored_safety
 import ./versions { Version }
 
 pub type Order = run_job(Text, Job) | upgrade(Version) | wait
@@ -16,7 +17,7 @@ pub spec fn has_safe_upgrade(state: State, name: Text, now: Moment) -> Bool {
   opaque
   state.phones.row(name) is some(phone)
     and phone.upgrade is some(upgrade)
-    and state.is_safe(Move { name, phone, to: upgrade.to }, now)
+    and stored_safety.is_safe(state, Move { name, phone, to: upgrade.to }, now)
 }
 
 // The order is to start the chosen job, or to wait if there's none.

@@ -3,15 +3,16 @@ import error
 import server/saved_state { Tx }
 import server/store
 import ./access
-import ./matching { Conditions, Kind }
-import ./phones { Member, Phone, Specs }
+import ./matching { Kind }
+import ./phones { Member, Phone }
 import ./queue { EndedJob, Job }
 import ./rules/bench as bench_rules
 import ./rules/jobs as job_rules
 import ./rules/phones as phone_rules
 import ./rules/runs as run_rules
 import ./rules/upgrades as upgrade_rules
-import ./safety { Lab, Move, Obstacles, is_a_hope, leaves, skips, stands_in }
+import ./safety { Lab, Move, Obstacles }
+import ./stored_safety
 
 pub data KeyIndexes { hash: store.Index<Text> }
 
@@ -154,49 +155,6 @@ pub fn State.forget_if_expired(edit self, id: Str, now: Moment) {
   if now - ended.ended_at >= queue.history_length { @history.remove(id) }
 }
 
-// The move leaves another phone for every stored job and protected kind that it affects.
-pub spec fn State.is_safe(self, move: Move, now: Moment) -> Bool {
-  move.to > move.phone.specs.version
-    and move.phone.offered.has(move.to)
-    and every id: Text {
-      if @jobs.row(id) is some(job) and job.barred() != move.name {
-        (not leaves(move, job.conditions.kind)
-            or @has_stand_in(move.name, job.barred(), job.conditions, now))
-          and (not skips(move, job.conditions.kind)
-            or @has_hope(move.name, job.barred(), job.conditions.kind, now))
-      }
-    }
-    and every name: Text {
-      if @protected.row(name) is some(kind) and leaves(move, kind) {
-        @has_stand_in(move.name, none, Conditions { kind }, now)
-      }
-    }
-}
-
-spec fn State.has_stand_in(
-  self,
-  besides: Str,
-  barred: Str?,
-  wanted: Conditions,
-  now: Moment,
-) -> Bool {
-  any name: Text {
-    name != besides
-      and barred != name
-      and @phones.row(name) is some(other)
-      and stands_in(other, wanted, now)
-  }
-}
-
-spec fn State.has_hope(self, besides: Str, barred: Str?, kind: Kind, now: Moment) -> Bool {
-  any name: Text {
-    name != besides
-      and barred != name
-      and @phones.row(name) is some(other)
-      and is_a_hope(other, kind, @protected.all().to_map(), now)
-  }
-}
-
 // The phones that dispatch counts, which are all but those that have been told to upgrade.
 pub fn State.fleet(self) -> List<Member> {
   claim result == @phones.entries()
@@ -215,43 +173,6 @@ pub fn State.fleet(self) -> List<Member> {
 
   members = @phones.all().to_list().map(((name, phone)) => Member { name, phone })
   members.filter(member => not member.phone.is_upgrading())
-}
-
-// The phones that a waiting job is compared with. Only `State.roster` makes one, so a route can't
-// leave a phone out.
-pub type Roster {
-  pub readonly specs: List<(Text, Specs)>,  // of every phone, available or not, with its name
-  pub readonly fleet: List<Member>,
-}
-
-pub fn State.roster(self) -> Roster {
-  // A phone that has been told to upgrade is as good as gone from its old version.
-  claim every name: Text, specs: Specs {
-    result.specs.has((name, specs))
-      == (@phones.row(name) is some(phone)
-        and specs
-          == if phone.upgrade is some(next) and next.is_issued {
-            phone.specs.at(next.to)
-          } else {
-            phone.specs
-          })
-  }
-
-  specs = @phones.all().to_list().map(((name, phone)) => {
-    (name, if phone.is_upgrading() { phone.planned_specs() } else { phone.specs })
-  })
-
-  Roster { specs, fleet: @fleet() }
-}
-
-// The specs that a job's clashes are worked out among.
-pub fn Roster.specs_for(self, job: Job) -> List<Specs> {
-  claim every specs: Specs {
-    result.has(specs)
-      == any (name, listed) in @specs { listed == specs and job.first_failure?.phone != name }
-  }
-
-  @specs.filter_map(((name, specs)) => if job.barred() == name { none } else { specs })
 }
 
 pub fn State.open_jobs(self) -> Map<Text, Job> {
@@ -300,7 +221,7 @@ pub fn State.recent_kinds(self) -> List<Kind> {
 }
 
 pub fn State.obstacles(self, move: Move, now: Moment) -> Obstacles {
-  claim result.are_none() == @is_safe(move, now)
+  claim result.are_none() == stored_safety.is_safe(self, move, now)
 
   safety.obstacles(move, @lab(), now)
 }

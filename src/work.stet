@@ -6,6 +6,7 @@ import ./phones { Celsius, Percent, Phone, Reading, Specs, Upgrade, Versions }
 import ./queue { EndedJob, Job, could_run }
 import ./safety { Move }
 import ./state { State }
+import ./stored_safety
 import ./versions { Version }
 
 pub data Report is Json {
@@ -150,7 +151,7 @@ pub fn next_order(edit state: State, name: Str, now: Moment) -> Order {
       and phone.upgrade is some(upgrade)
       and upgrade.to == to
       and upgrade.is_issued
-      and state.is_safe(Move { name, phone, to }, now)
+      and stored_safety.is_safe(state, Move { name, phone, to }, now)
   }
 
   var phone = record_claim(edit state, name, now)
