@@ -8,24 +8,19 @@
 // itself. After five minutes it's *pressing*, and no phone is saved from it.
 import ./matching { Pool }
 import ./phones { Member, Specs }
-import ./queue { Job, could_run, fits }
+import ./queue { Job, could_run, fits, is_pressing }
 
 // Counts of phones stop here, so that jobs with plenty to choose from go in their order of arrival.
 const plenty = 4
 
-// How long a job may be kept from a free phone: an ordinary one for a commoner phone to take it,
-// and an urgent one for any reason.
-const patience = 5m
+// How long an ordinary job is left for a commoner phone to take it.
+const max_wait_for_commoner = 5m
 
 // How long a job that has no working phone waits before a resting one takes it.
 const max_wait_for_rest = 30m
 
 pub spec fn is_able(member: Member, job: Job, now: Moment) -> Bool {
   could_run(member.name, member.phone, job, now)
-}
-
-pub spec fn is_pressing(job: Job, now: Moment) -> Bool {
-  job.urgent and not (0s <= now - job.submitted_at < 5m)
 }
 
 // The first job is pressing and the second isn't, so it makes no difference which needs the phone.
@@ -215,8 +210,8 @@ pub fn choose(member: Member, fleet: [Member], jobs: Map<Text, Job>, now: Moment
   }
 
   awaited = awaited_pools(fleet, jobs, now)
-  should_rest = is_in_any(member, awaited)
-  prove should_rest == is_needed(member, fleet, jobs, now)
+  needed = is_in_any(member, awaited)
+  prove needed == is_needed(member, fleet, jobs, now)
   spares = fleet.filter(other => other.phone.upgrade is none and not is_in_any(other, awaited))
   own_copies = copies(member.phone.specs, fleet, now)
   commoner = fleet.filter(
@@ -240,11 +235,11 @@ pub fn choose(member: Member, fleet: [Member], jobs: Map<Text, Job>, now: Moment
     if job.run is not none or not can_run(member, job, now) { continue }
     is_covered = any_can_run(spares, job, now)
     prove is_covered == has_spare(job, fleet, jobs, now)
-    if should_rest and is_covered and not is_old_and_urgent(job, now) { continue }
+    if needed and is_covered and not job.is_pressing(now) { continue }
 
     // If a job were left to a phone that passes over it, nobody would take it.
     takers = if is_covered { unneeded_commoner[..] } else { commoner[..] }
-    is_left = not job.urgent and is_fresh(job, now) and any_can_run(takers, job, now)
+    is_left = may_wait_for_commoner(job, now) and any_can_run(takers, job, now)
     prove is_left == is_left_to_others(member, job, fleet, jobs, now)
     if is_left { continue }
 
@@ -335,9 +330,9 @@ fn any_can_run(members: [Member], job: Job, now: Moment) -> Bool {
 }
 
 // A job from the future, as after the clock is set back, isn't kept waiting for the clock.
-fn is_fresh(job: Job, now: Moment) -> Bool { 0s <= now - job.submitted_at < patience }
-
-fn is_old_and_urgent(job: Job, now: Moment) -> Bool { job.urgent and not is_fresh(job, now) }
+fn may_wait_for_commoner(job: Job, now: Moment) -> Bool {
+  not job.urgent and 0s <= now - job.submitted_at < max_wait_for_commoner
+}
 
 // Whether the job isn't pressing, whether it has another working phone, whether it's ordinary, and
 // then its `standing`.
@@ -354,7 +349,7 @@ fn rank(member: Member, job: Job, fleet: [Member], now: Moment) -> Rank {
   approved = fleet.count(other => other.phone.upgrade is not none and can_run(other, job, now))
   with_self = if member.phone.upgrade is none { working } else { working + 1 }
   (
-    not is_old_and_urgent(job, now),
+    not job.is_pressing(now),
     with_self > 1,
     not job.urgent,
     min(with_self, plenty),

@@ -15,6 +15,9 @@ pub const max_timeouts = 3
 // How many open urgent jobs one person may have, so that not everything becomes urgent.
 pub const max_urgent_jobs = 5
 
+// An urgent job of this age is *pressing*, and no rare phone is saved from it.
+const pressing_age = 5m
+
 // A job's time on a phone.
 pub data Run { phone: Text, version: Version, started_at: Moment }
 
@@ -50,6 +53,10 @@ pub spec fn could_run(name: Str, phone: Phone, job: Job, now: Moment) -> Bool {
   meets(phone, job.conditions, now) and job.first_failure?.phone != name
 }
 
+pub spec fn is_pressing(job: Job, now: Moment) -> Bool {
+  job.urgent and not (0s <= now - job.submitted_at < 5m)
+}
+
 // The name of the phone that never counts as fitting this job.
 pub fn Job.barred(self) -> Str? {
   claim result == @first_failure?.phone
@@ -69,6 +76,13 @@ pub fn Job.can_run_on(self, name: Str, phone: Phone, now: Moment) -> Bool {
   claim result == could_run(name, phone, self, now)
 
   @conditions.are_met_by(phone, now) and @barred() != name
+}
+
+// A job from the future, as after the clock is set back, isn't kept waiting for the clock.
+pub fn Job.is_pressing(self, now: Moment) -> Bool {
+  claim result == is_pressing(self, now)
+
+  @urgent and not (0s <= now - @submitted_at < pressing_age)
 }
 
 pub fn Job.deadline(self) -> Moment? { @run.map(run => run.started_at + 1m * @time_limit_minutes) }

@@ -82,7 +82,7 @@ fn stored(phones: Phones, jobs: Jobs, age: Duration) -> State {
   state
 }
 
-fn is_old_and_urgent(one: Job) -> Bool { one.urgent and now() - one.submitted_at >= 5m }
+fn is_pressing(one: Job) -> Bool { one.urgent and now() - one.submitted_at >= 5m }
 
 // The waiting jobs that the phone may be given. This is NOTES.md's rule, as plainly as it can be
 // put.
@@ -112,7 +112,7 @@ fn open_to(name: Str, state: State) -> List<Text> {
       })
 
       is_passed_over = is_left or (needed.has(name) and has_spare)
-      able.has(name) and (is_old_and_urgent(one) or not is_passed_over)
+      able.has(name) and (is_pressing(one) or not is_passed_over)
     })
     .keys()
 }
@@ -124,7 +124,7 @@ fn identical_to(one: Phone, counted: [Phone]) -> Int {
 // Of these jobs, the one that NOTES.md says the phone takes.
 fn first_choice(name: Str, ids: [Text], state: State) -> Text? {
   jobs = state.open_jobs()
-  usual_choice(name, ids.filter(id => is_old_and_urgent(jobs[id])), state)
+  usual_choice(name, ids.filter(id => is_pressing(jobs[id])), state)
     else usual_choice(name, ids, state)
 }
 

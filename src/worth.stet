@@ -11,7 +11,7 @@ pub const pile = 3
 
 // How long after its approval an upgrade is waited for. Its phone may have died while installing,
 // or may never be cool enough to start.
-const patience = 2h
+const max_wait_for_upgrade = 2h
 
 // From best to worst.
 pub type Verdict = worthwhile | costly | too_little_demand | blocked
@@ -109,7 +109,8 @@ pub spec fn has_no_phone(job: Job, lab: Lab, now: Moment) -> Bool {
 // An approval from the future, as after a fast clock is put right, mustn't be waited for until
 // then.
 fn is_recent(upgrade: Upgrade, now: Moment) -> Bool {
-  upgrade.approved_at is some(approved_at) and -patience < now - approved_at < patience
+  upgrade.approved_at is some(approved_at)
+    and -max_wait_for_upgrade < now - approved_at < max_wait_for_upgrade
 }
 
 // Judging an upgrade is slow in a large lab, so only ask this of one that matters.
