@@ -334,28 +334,55 @@ fn may_wait_for_commoner(job: Job, now: Moment) -> Bool {
   not job.urgent and 0s <= now - job.submitted_at < max_wait_for_commoner
 }
 
-// Whether the job isn't pressing, whether it has another working phone, whether it's ordinary, and
-// then its `standing`.
-type Rank = (Bool, Bool, Bool, Int, Int, Moment)
+// The groups that jobs are taken in, from first to last. A job *relies* on the phone that's
+// choosing if it has no other working phone.
+type Tier = pressing | urgent_and_relying | ordinary_and_relying | urgent | ordinary
 
-// Lower goes first. The job is one that this phone could run.
+table tier(is_pressing: Bool, is_relying: Bool, is_urgent: Bool) -> Tier {
+  true  | _     | _     => :pressing
+  false | true  | true  => :urgent_and_relying
+  false | true  | false => :ordinary_and_relying
+  false | false | true  => :urgent
+  false | false | false => :ordinary
+}
+
+spec fn tier_of(member: Member, job: Job, fleet: [Member], now: Moment) -> Tier {
+  if is_pressing(job, now) { return :pressing }
+  if working_choices(member, job, fleet, now) > 1 {
+    return if job.urgent { :urgent } else { :ordinary }
+  }
+
+  if job.urgent { :urgent_and_relying } else { :ordinary_and_relying }
+}
+
+// A job's place among a phone's choices. The fields are compared in order, and lower goes first.
+data Rank {
+  tier: Int,            // the position of its `Tier`
+  working_phones: Int,  // this phone, and those with no approved upgrade that could run the job now
+  able_phones: Int,     // all that could run it now
+  submitted_at: Moment,
+}
+
+Rank is Ordered
+
+// The job is one that this phone could run.
 fn rank(member: Member, job: Job, fleet: [Member], now: Moment) -> Rank {
-  claim result.0 == not is_pressing(job, now)
-  claim result.1 == (working_choices(member, job, fleet, now) > 1) and result.2 == not job.urgent
-  claim (result.3, result.4, result.5) == standing(member, job, fleet, now)
-  claim if fleet.has(member) and is_able(member, job, now) { 1 <= result.3 <= result.4 }
+  claim result.tier == Int(tier_of(member, job, fleet, now))
+  claim result.working_phones == working_choices(member, job, fleet, now)
+  claim result.able_phones == choices(job, fleet, now) and result.submitted_at == job.submitted_at
+  claim if fleet.has(member) and is_able(member, job, now) {
+    1 <= result.working_phones <= result.able_phones
+  }
 
   working = fleet.count(other => other.phone.upgrade is none and can_run(other, job, now))
   approved = fleet.count(other => other.phone.upgrade is not none and can_run(other, job, now))
   with_self = if member.phone.upgrade is none { working } else { working + 1 }
-  (
-    not job.is_pressing(now),
-    with_self > 1,
-    not job.urgent,
-    min(with_self, plenty),
-    min(working + approved, plenty),
-    job.submitted_at,
-  )
+  Rank {
+    tier: Int(tier(job.is_pressing(now), is_relying: with_self <= 1, is_urgent: job.urgent)),
+    working_phones: min(with_self, plenty),
+    able_phones: min(working + approved, plenty),
+    submitted_at: job.submitted_at,
+  }
 }
 
 // ## The harm that must not happen
