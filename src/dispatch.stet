@@ -6,6 +6,8 @@
 // An urgent job isn't left to a commoner phone, and goes ahead of ordinary ones. At first it
 // doesn't keep a phone from recovering, or take another job's only working phone if it has others
 // itself. After five minutes it's *pressing*, and no phone is saved from it.
+part promises/dispatch
+
 import ./matching { Pool }
 import ./phones { Member, Specs }
 import ./queue { Job, could_run, fits, is_pressing }
@@ -19,13 +21,10 @@ const max_wait_for_commoner = 5m
 // How long a job that has no working phone waits before a resting one takes it.
 const max_wait_for_rest = 30m
 
+// ## The rules, as the claims use them
+
 pub spec fn is_able(member: Member, job: Job, now: Moment) -> Bool {
   could_run(member.name, member.phone, job, now)
-}
-
-// The first job is pressing and the second isn't, so it makes no difference which needs the phone.
-pub spec fn overrides(first: Job, second: Job, now: Moment) -> Bool {
-  is_pressing(first, now) and not is_pressing(second, now)
 }
 
 // How many phones could run the job now.
@@ -37,14 +36,6 @@ spec fn choices(job: Job, fleet: [Member], now: Moment) -> Int {
 pub spec fn working_choices(member: Member, job: Job, fleet: [Member], now: Moment) -> Int {
   working = fleet.count(other => other.phone.upgrade is none and is_able(other, job, now))
   min(if member.phone.upgrade is none { working } else { working + 1 }, 4)
-}
-
-// How many phones that are available have exactly these specs.
-fn copies(specs: Specs, fleet: [Member], now: Moment) -> Int {
-  claim result
-    == min(4, fleet.count(member => member.phone.is_available(now) and specs == member.phone.specs))
-
-  min(fleet.count(member => member.phone.specs == specs and member.phone.is_available(now)), plenty)
 }
 
 spec fn could_take(member: Member, job: Job, now: Moment) -> Bool {
@@ -113,16 +104,27 @@ pub spec fn is_on_offer(
     and not is_left_to_others(member, job, fleet, jobs, now)
 }
 
-// The order among pressing jobs, among other urgent ones, and among ordinary ones. Lower goes
-// first.
-spec fn standing(member: Member, job: Job, fleet: [Member], now: Moment) -> (Int, Int, Moment) {
-  (working_choices(member, job, fleet, now), choices(job, fleet, now), job.submitted_at)
+// The job has waited 30 minutes, and no phone without an upgrade, busy or free, could run it now.
+pub spec fn is_overdue(job: Job, fleet: [Member], now: Moment) -> Bool {
+  now - job.submitted_at >= 30m and every other in fleet {
+    other.phone.upgrade is not none or not is_able(other, job, now)
+  }
 }
 
-// Returns the id of the job for this phone, which is one of `fleet`.
-pub fn choose(member: Member, fleet: [Member], jobs: Map<Text, Job>, now: Moment) -> Text? {
-  claim if result is some(id) { jobs.get(id) is some(job) and is_able(member, job, now) }
+spec fn tier_of(member: Member, job: Job, fleet: [Member], now: Moment) -> Tier {
+  if is_pressing(job, now) { return :pressing }
+  if working_choices(member, job, fleet, now) > 1 {
+    return if job.urgent { :urgent } else { :ordinary }
+  }
 
+  if job.urgent { :urgent_and_relying } else { :ordinary_and_relying }
+}
+
+// ## The code
+
+// Returns the id of the job for this phone, which is one of `fleet`. promises/dispatch.stet proves
+// what these two claims mean for rare phones and urgent jobs.
+pub fn choose(member: Member, fleet: [Member], jobs: Map<Text, Job>, now: Moment) -> Text? {
   claim if result is some(id) {
     jobs.get(id) is some(job) and is_on_offer(member, job, fleet, jobs, now)
   }
@@ -131,81 +133,6 @@ pub fn choose(member: Member, fleet: [Member], jobs: Map<Text, Job>, now: Moment
   claim every _, job in jobs {
     if is_on_offer(member, job, fleet, jobs, now) {
       result is some(id) and rank(member, jobs[id], fleet, now) <= rank(member, job, fleet, now)
-    }
-  }
-
-  // Only a pressing job goes ahead of a pressing one.
-  claim every _, job in jobs {
-    if is_pressing(job, now) and could_take(member, job, now) {
-      result is some(id) and is_pressing(jobs[id], now)
-    }
-  }
-
-  // An ordinary job goes ahead of an urgent one only if it has no other working phone, and the
-  // urgent one has.
-  claim every _, job in jobs {
-    if job.urgent
-        and could_take(member, job, now)
-        and not is_spared(member, job, fleet, jobs, now) {
-      result is some(id)
-        and (jobs[id].urgent
-          or working_choices(member, jobs[id], fleet, now)
-            <= 1
-            < working_choices(member, job, fleet, now))
-    }
-  }
-
-  // Urgency changes nothing among jobs that are alike in it, as they all are while none is urgent.
-  claim every _, job in jobs {
-    if result is some(id)
-        and jobs[id].urgent == job.urgent
-        and is_pressing(jobs[id], now) == is_pressing(job, now)
-        and is_on_offer(member, job, fleet, jobs, now) {
-      standing(member, jobs[id], fleet, now) <= standing(member, job, fleet, now)
-    }
-  }
-
-  // Only a needed phone is left idle beside a job that's urgent or has waited five minutes, and
-  // only if a spare phone could run that job.
-  claim every _, job in jobs {
-    if could_take(member, job, now) and (job.urgent or now - job.submitted_at >= 5m) {
-      result is not none or is_spared(member, job, fleet, jobs, now)
-    }
-  }
-
-  // Unless it's pressing, work that a needed phone could have been spared never keeps it from
-  // recovering.
-  claim if result is some(id)
-      and not is_pressing(jobs[id], now)
-      and is_needed(member, fleet, jobs, now) {
-    every other in fleet {
-      if is_able(other, jobs[id], now) {
-        is_needed(other, fleet, jobs, now) or other.phone.upgrade is not none
-      }
-    }
-  }
-
-  // A job that has only this phone is never passed over for one that has others, unless that one
-  // overrides it, or is urgent and its others all have approved upgrades.
-  claim every _, job in jobs {
-    if could_take(member, job, now) and choices(job, fleet, now) == 1 and fleet.has(member) {
-      result is some(id)
-        and (choices(jobs[id], fleet, now) == 1
-          or overrides(jobs[id], job, now)
-          or (jobs[id].urgent
-            and not job.urgent
-            and working_choices(member, jobs[id], fleet, now) == 1))
-    }
-  }
-
-  // A job that has no other working phone is never passed over for one that has, unless that one
-  // overrides it.
-  claim every _, job in jobs {
-    if could_take(member, job, now)
-        and working_choices(member, job, fleet, now) == 1
-        and fleet.has(member) {
-      result is some(id)
-        and (working_choices(member, jobs[id], fleet, now) == 1 or overrides(jobs[id], job, now))
     }
   }
 
@@ -249,13 +176,6 @@ pub fn choose(member: Member, fleet: [Member], jobs: Map<Text, Job>, now: Moment
   }
 
   best.map(((id, _)) => id)
-}
-
-// The job has waited 30 minutes, and no phone without an upgrade, busy or free, could run it now.
-pub spec fn is_overdue(job: Job, fleet: [Member], now: Moment) -> Bool {
-  now - job.submitted_at >= 30m and every other in fleet {
-    other.phone.upgrade is not none or not is_able(other, job, now)
-  }
 }
 
 // Like `choose`, for a phone that's resting until it's fit to upgrade. It may never be, so it still
@@ -317,6 +237,14 @@ fn is_awaiting_recovery(job: Job, fleet: [Member], now: Moment) -> Bool {
   true
 }
 
+// How many phones that are available have exactly these specs.
+fn copies(specs: Specs, fleet: [Member], now: Moment) -> Int {
+  claim result
+    == min(4, fleet.count(member => member.phone.is_available(now) and specs == member.phone.specs))
+
+  min(fleet.count(member => member.phone.specs == specs and member.phone.is_available(now)), plenty)
+}
+
 fn is_in_any(member: Member, pools: [Pool]) -> Bool {
   pools.any(pool => pool.includes(member.name, member.phone.specs))
 }
@@ -346,15 +274,6 @@ table tier(is_pressing: Bool, is_relying: Bool, is_urgent: Bool) -> Tier {
   false | false | false => :ordinary
 }
 
-spec fn tier_of(member: Member, job: Job, fleet: [Member], now: Moment) -> Tier {
-  if is_pressing(job, now) { return :pressing }
-  if working_choices(member, job, fleet, now) > 1 {
-    return if job.urgent { :urgent } else { :ordinary }
-  }
-
-  if job.urgent { :urgent_and_relying } else { :ordinary_and_relying }
-}
-
 // A job's place among a phone's choices. The fields are compared in order, and lower goes first.
 data Rank {
   tier: Int,            // the position of its `Tier`
@@ -382,38 +301,5 @@ fn rank(member: Member, job: Job, fleet: [Member], now: Moment) -> Rank {
     working_phones: min(with_self, plenty),
     able_phones: min(working + approved, plenty),
     submitted_at: job.submitted_at,
-  }
-}
-
-// ## The harm that must not happen
-
-// If any phone could take a waiting job, then one that could is willing to. Phones never all pass
-// over a job because each is being saved. That one may be busy, but it has no upgrade to rest for
-// unless they all do.
-pub proof fn some_phone_is_willing(id: Text, fleet: [Member], jobs: Map<Text, Job>, now: Moment) {
-  require jobs.has(id)
-  require any member in fleet { could_take(member, jobs[id], now) }
-
-  claim any member in fleet {
-    is_on_offer(member, jobs[id], fleet, jobs, now) and choose(member, fleet, jobs, now) is not none
-  }
-
-  claim if any member in fleet {
-    member.phone.upgrade is none and could_take(member, jobs[id], now)
-  } {
-    any member in fleet {
-      member.phone.upgrade is none and is_on_offer(member, jobs[id], fleet, jobs, now)
-    }
-  }
-
-  // Some phone isn't spared the job, and the commonest of those has nobody to leave it to.
-  job = jobs[id]
-  willing = fleet.filter(
-    member => member.phone.upgrade is none
-      and could_take(member, job, now)
-      and not is_spared(member, job, fleet, jobs, now)
-  )
-  if willing.max_by(member => copies(member.phone.specs, fleet, now)) is some(commonest) {
-    prove fleet.has(commonest) and is_on_offer(commonest, job, fleet, jobs, now)
   }
 }

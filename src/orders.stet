@@ -52,7 +52,7 @@ pub fn due(state: State, name: Text, phone: Phone, now: Moment) -> Order {
     }
   }
 
-  // Otherwise it gets what dispatch chooses, so all of that function's claims hold of the stored
+  // Otherwise it gets what dispatch chooses, so all of that function's promises hold of the stored
   // lab.
   claim if phone.bench is none and is_free(state, name) and not has_safe_upgrade(state, name, now) {
     chosen = dispatch.choose(Member { name, phone }, state.fleet(), state.open_jobs(), now)
@@ -200,10 +200,11 @@ pub proof fn rare_phone_is_not_wasted(
       })
 
   counts_as_only_phone(state, name, job, now)
+  dispatch.only_phone_is_saved(Member { name, phone }, id, state.fleet(), state.open_jobs(), now)
+  only_working_phone_is_not_wasted(state, name, phone, id, job, now)
   if dispatch.choose(Member { name, phone }, state.fleet(), state.open_jobs(), now) is some(chosen)
       and state.jobs.row(chosen) is some(given) {
     counts_as_only_phone(state, name, given, now)
-    counts_as_only_working_phone(state, name, phone, given, now)
   }
 }
 
@@ -235,8 +236,10 @@ pub proof fn only_working_phone_is_not_wasted(
     and (dispatch.overrides(given, job, now)
       or not has_another_working_phone(state, name, given, now))
 
+  (member, fleet, jobs) = (Member { name, phone }, state.fleet(), state.open_jobs())
   counts_as_only_working_phone(state, name, phone, job, now)
-  if dispatch.choose(Member { name, phone }, state.fleet(), state.open_jobs(), now) is some(chosen)
+  dispatch.only_working_phone_is_saved(member, id, fleet, jobs, now)
+  if dispatch.choose(member, fleet, jobs, now) is some(chosen)
       and state.jobs.row(chosen) is some(given) {
     counts_as_only_working_phone(state, name, phone, given, now)
   }
