@@ -67,13 +67,19 @@ pub fn Kind.includes_hardware(self, specs: Specs) -> Bool {
   @allows(specs, :screen) and @allows(specs, :system) and @allows(specs, :model)
 }
 
-// The phones of a kind, less the one, if any, that's barred by name.
-pub data Pool { kind: Kind, barred: Text? = none }
+// The phones of a kind, less the one, if any, that's barred by name for having failed a job. A pool
+// only borrows its kind, since judging an upgrade makes one for every job.
+pub data Pool { kind: read Kind, barred: Str? = none }
 
 pub fn Pool.includes(self, name: Str, specs: Specs) -> Bool {
   claim result == (is_of_kind(specs, @kind) and @barred != name)
 
   @kind.includes(specs) and @barred != name
+}
+
+// Whether the phone would be in the pool if it had the right version.
+pub fn Pool.includes_hardware(self, name: Str, specs: Specs) -> Bool {
+  @kind.includes_hardware(specs) and @barred != name
 }
 
 // No phone works with less charge or more heat than this, whatever a job would accept.
@@ -102,9 +108,37 @@ pub spec fn meets(phone: Phone, conditions: Conditions, now: Moment) -> Bool {
 pub fn Conditions.are_met_by(self, phone: Phone, now: Moment) -> Bool {
   claim result == meets(phone, self, now)
 
+  @kind.includes(phone.specs) and is_ready(phone, @min_battery, @max_temperature, now)
+}
+
+fn is_ready(phone: Phone, min_battery: Percent, max_temperature: Celsius, now: Moment) -> Bool {
   reading = phone.reading else return false
-  @kind.includes(phone.specs)
-    and phone.is_available(now)
-    and reading.battery >= max(@min_battery, lab_min_battery)
-    and reading.temperature <= min(@max_temperature, lab_max_temperature)
+  phone.is_available(now)
+    and reading.battery >= max(min_battery, lab_min_battery)
+    and reading.temperature <= min(max_temperature, lab_max_temperature)
+}
+
+// What a job or a kind asks of any phone that it relies on.
+pub data Requirement { pool: Pool, min_battery: Percent, max_temperature: Celsius }
+
+pub spec fn Requirement.conditions(self) -> Conditions {
+  Conditions { kind: @pool.kind, min_battery: @min_battery, max_temperature: @max_temperature }
+}
+
+// A kind that isn't a job's, such as a protected one, bars no phone and has just the lab's limits.
+pub fn Kind.requirement(self) -> Requirement {
+  claim result.pool.kind == self and result.pool.barred is none
+  claim result.min_battery == 20 and result.max_temperature == 45
+
+  Requirement {
+    pool: Pool { kind: self },
+    min_battery: lab_min_battery,
+    max_temperature: lab_max_temperature,
+  }
+}
+
+pub fn Requirement.is_met_by(self, name: Str, phone: Phone, now: Moment) -> Bool {
+  claim result == (meets(phone, @conditions(), now) and @pool.barred != name)
+
+  @pool.includes(name, phone.specs) and is_ready(phone, @min_battery, @max_temperature, now)
 }

@@ -1,6 +1,6 @@
 // Which upgrades to propose, when jobs pile up for versions that the lab lacks.
 import json { Json }
-import ./matching { Conditions, Kind, Pool }
+import ./matching { Kind, Pool, Requirement }
 import ./phones { Phone, Upgrade }
 import ./queue { Job, fits }
 import ./safety { Lab, Move, Prospects, is_approved, is_safe }
@@ -272,19 +272,16 @@ fn ranked_moves(lab: Lab, unmet: [Pool], recent: [Kind], now: Moment) -> List<(M
   if unmet.size < worth.pile { return [] }
 
   prospects = lab.prospects()
-  jobs =
-    lab.jobs.filter_map((_, job) => need_at_risk(job.conditions, lab, prospects, job.barred(), now))
-  protected = lab.protected.filter_map(
-    (_, kind) => need_at_risk(Conditions { kind }, lab, prospects, none, now)
-  )
-  past = recent.filter_map(kind => need_at_risk(Conditions { kind }, lab, prospects, none, now))
+  jobs = lab.jobs.filter_map((_, job) => need_at_risk(job.requirement(), lab, prospects, now))
+  protected =
+    lab.protected.filter_map((_, kind) => need_at_risk(kind.requirement(), lab, prospects, now))
+  past = recent.filter_map(kind => need_at_risk(kind.requirement(), lab, prospects, now))
 
   var options = List<(Move, Rank)>()
   for name, phone in lab.phones {
     if phone.upgrade is not none or not phone.is_available(now) { continue }
 
-    within_reach =
-      unmet.filter(pool => pool.kind.includes_hardware(phone.specs) and pool.barred != name)
+    within_reach = unmet.filter(pool => pool.includes_hardware(name, phone.specs))
     limits = ceilings(protected, need => need.relies_on(name, phone))
       + ceilings(jobs, need => need.relies_on(name, phone) or need.hopes_for(name, phone))
     missed = ceilings(past, need => need.relies_on(name, phone))
@@ -313,29 +310,19 @@ fn rank(move: Move, is_allowed: Bool, gained: Int, lost: worth.Losses) -> Rank {
 // names stops at two.
 data Need { pool: Pool, newest: Version, stand_ins: List<Text>, hopes: List<Text> }
 
-fn need_at_risk(
-  wanted: Conditions,
-  lab: Lab,
-  prospects: Prospects,
-  barred: Str?,
-  now: Moment,
-) -> Need? {
-  kind = wanted.kind
-  newest = try kind.max_version?.newest
-  stand_ins = first_two(lab.phones, barred, phone => safety.can_stand_in(phone, wanted, now))
+fn need_at_risk(wanted: Requirement, lab: Lab, prospects: Prospects, now: Moment) -> Need? {
+  pool = wanted.pool
+  newest = try pool.kind.max_version?.newest
+  stand_ins = first_two(lab.phones, (name, phone) => safety.can_stand_in(name, phone, wanted, now))
   if stand_ins.size == 2 { return none }
-  Need {
-    pool: Pool { kind, barred },
-    newest,
-    stand_ins,
-    hopes: first_two(prospects, barred, prospect => prospect.could_become(kind, now)),
-  }
+  hopes = first_two(prospects, (name, prospect) => prospect.could_join(name, pool, now))
+  Need { pool, newest, stand_ins, hopes }
 }
 
-fn first_two<T>(phones: Map<Text, T>, barred: Str?, is_wanted: fn(T) -> Bool) -> List<Text> {
+fn first_two<T>(phones: Map<Text, T>, is_wanted: fn(Str, T) -> Bool) -> List<Text> {
   var names = List<Text>()
   for name, phone in phones {
-    if is_wanted(phone) and barred != name { names.push(name) }
+    if is_wanted(name, phone) { names.push(name) }
     if names.size == 2 { break }
   }
 

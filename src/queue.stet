@@ -1,6 +1,6 @@
 // A job, from when it's submitted until it's forgotten.
 import settings
-import ./matching { Conditions, Pool, is_of_kind, meets }
+import ./matching { Conditions, Pool, Requirement, is_of_kind, meets }
 import ./phones { Phone, Specs }
 import ./versions { Version }
 
@@ -64,7 +64,18 @@ pub fn Job.barred(self) -> Str? {
   if @first_failure is some(failure) { failure.phone } else { none }
 }
 
-pub fn Job.pool(self) -> Pool { Pool { kind: @conditions.kind, barred: @barred() } }
+pub fn Job.pool(self) -> Pool {
+  claim result.kind == @conditions.kind and result.barred == @first_failure?.phone
+
+  Pool { kind: @conditions.kind, barred: @barred() }
+}
+
+pub fn Job.requirement(self) -> Requirement {
+  claim result.pool == @pool() and result.conditions() == @conditions
+
+  Conditions { min_battery, max_temperature, .. } = @conditions
+  Requirement { pool: @pool(), min_battery, max_temperature }
+}
 
 pub fn Job.is_fitted_by(self, name: Str, specs: Specs) -> Bool {
   claim result == fits(name, specs, self)

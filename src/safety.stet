@@ -1,6 +1,6 @@
 // Whether an upgrade is safe to make.
 import json { Json }
-import ./matching { Conditions, Kind, is_of_kind, meets }
+import ./matching { Kind, Pool, Requirement, is_of_kind, meets }
 import ./phones { Phone }
 import ./queue { Job, could_run, fits }
 import ./versions { Version }
@@ -30,11 +30,12 @@ pub spec fn skips(move: Move, kind: Kind) -> Bool {
     and is_of_kind(specs.at(oldest), kind)
 }
 
-// The phone meets the conditions, and is still of their kind if its own upgrade goes through.
-pub spec fn stands_in(phone: Phone, conditions: Conditions, now: Moment) -> Bool {
-  meets(phone, conditions, now)
+// The phone meets the requirement, and is still of its kind if its own upgrade goes through.
+pub spec fn stands_in(name: Str, phone: Phone, wanted: Requirement, now: Moment) -> Bool {
+  meets(phone, wanted.conditions(), now)
+    and wanted.pool.barred != name
     and not (phone.upgrade is some(next)
-      and not is_of_kind(phone.specs.at(next.to), conditions.kind))
+      and not is_of_kind(phone.specs.at(next.to), wanted.pool.kind))
 }
 
 // The phone can be counted on to get this version, if it offers it. How many other phones a
@@ -59,28 +60,27 @@ pub spec fn is_a_hope(phone: Phone, kind: Kind, protected: Map<Text, Kind>, now:
       })
 }
 
-// The phone that's `barred` is neither lost nor relied on.
+// A phone that's barred from the pool is neither lost nor relied on, here or in `is_the_last_hope`.
 pub spec fn is_the_last(
   move: Move,
-  wanted: Conditions,
+  wanted: Requirement,
   phones: Map<Text, Phone>,
-  barred: Str?,
   now: Moment,
 ) -> Bool {
-  leaves(move, wanted.kind) and barred != move.name and every name, other in phones {
-    name == move.name or barred == name or not stands_in(other, wanted, now)
-  }
+  leaves(move, wanted.pool.kind)
+    and wanted.pool.barred != move.name
+    and every name, other in phones { name == move.name or not stands_in(name, other, wanted, now) }
 }
 
-spec fn is_the_last_hope(move: Move, kind: Kind, lab: Lab, barred: Str?, now: Moment) -> Bool {
-  skips(move, kind) and barred != move.name and every name, other in lab.phones {
-    name == move.name or barred == name or not is_a_hope(other, kind, lab.protected, now)
+spec fn is_the_last_hope(move: Move, pool: Pool, lab: Lab, now: Moment) -> Bool {
+  skips(move, pool.kind) and pool.barred != move.name and every name, other in lab.phones {
+    name == move.name or pool.barred == name or not is_a_hope(other, pool.kind, lab.protected, now)
   }
 }
 
 spec fn is_stranded(job: Job, move: Move, lab: Lab, now: Moment) -> Bool {
-  is_the_last(move, job.conditions, lab.phones, job.barred(), now)
-    or is_the_last_hope(move, job.conditions.kind, lab, job.barred(), now)
+  is_the_last(move, job.requirement(), lab.phones, now)
+    or is_the_last_hope(move, job.pool(), lab, now)
 }
 
 pub spec fn is_safe(move: Move, lab: Lab, now: Moment) -> Bool {
@@ -88,16 +88,16 @@ pub spec fn is_safe(move: Move, lab: Lab, now: Moment) -> Bool {
     and move.phone.offered.has(move.to)
     and every _, job in lab.jobs { not is_stranded(job, move, lab, now) }
     and every _, kind in lab.protected {
-      not is_the_last(move, Conditions { kind }, lab.phones, none, now)
+      not is_the_last(move, kind.requirement(), lab.phones, now)
     }
 }
 
 // ## The code
 
-pub fn can_stand_in(phone: Phone, wanted: Conditions, now: Moment) -> Bool {
-  claim result == stands_in(phone, wanted, now)
+pub fn can_stand_in(name: Str, phone: Phone, wanted: Requirement, now: Moment) -> Bool {
+  claim result == stands_in(name, phone, wanted, now)
 
-  wanted.kind.includes_version(phone.planned_version()) and wanted.are_met_by(phone, now)
+  wanted.pool.kind.includes_version(phone.planned_version()) and wanted.is_met_by(name, phone, now)
 }
 
 // A phone, and the versions that it can be counted on to get. Those are worked out beforehand,
@@ -143,61 +143,52 @@ pub fn Lab.prospects(self) -> Prospects {
   prospects
 }
 
-pub fn Prospect.could_become(self, kind: Kind, now: Moment) -> Bool {
+// Whether the phone, which has this name, is in the pool or could come to be.
+pub fn Prospect.could_join(self, name: Str, pool: Pool, now: Moment) -> Bool {
   claim every protected: Map<Text, Kind> {
-    if @describes(@phone, protected) { result == is_a_hope(@phone, kind, protected, now) }
+    if @describes(@phone, protected) {
+      result == (is_a_hope(@phone, pool.kind, protected, now) and pool.barred != name)
+    }
   }
 
   // This may be asked of every phone and job for each approval, so the quickest test goes first.
-  planned = @phone.planned_version()
+  (kind, planned) = (pool.kind, @phone.planned_version())
   if kind.max_version is some(ceiling) and planned > ceiling.newest { return false }
 
   needs_no_offer = kind.includes_version(planned)
     and (kind.includes_version(@phone.specs.version) or @phone.is_upgrading())
   @phone.is_available(now)
-    and kind.includes_hardware(@phone.specs)
+    and pool.includes_hardware(name, @phone.specs)
     and (needs_no_offer
       or @firm_offers.any(version => kind.includes_version(version) and version >= planned))
 }
 
-// Whether the move takes away the only phone that can be relied on to meet these conditions.
-pub fn Move.takes_last(
-  self,
-  wanted: Conditions,
-  phones: Map<Text, Phone>,
-  barred: Str?,
-  now: Moment,
-) -> Bool {
-  claim result == is_the_last(self, wanted, phones, barred, now)
+// Whether the move takes away the only phone that can be relied on to meet the requirement.
+pub fn Move.takes_last(self, wanted: Requirement, phones: Map<Text, Phone>, now: Moment) -> Bool {
+  claim result == is_the_last(self, wanted, phones, now)
 
-  not wanted.kind.includes_version(@to)
-    and wanted.kind.includes(@phone.specs)
-    and barred != @name
-    and not phones.any((name, other) => {
-      can_stand_in(other, wanted, now) and name != @name and barred != name
-    })
+  not wanted.pool.kind.includes_version(@to)
+    and wanted.pool.includes(@name, @phone.specs)
+    and not phones.any((name, other) => can_stand_in(name, other, wanted, now) and name != @name)
 }
 
-fn Move.skips_last_hope(self, kind: Kind, prospects: Prospects, barred: Str?, now: Moment) -> Bool {
+fn Move.skips_last_hope(self, pool: Pool, prospects: Prospects, now: Moment) -> Bool {
   claim every lab: Lab {
-    if lab.has_prospects(prospects) { result == is_the_last_hope(self, kind, lab, barred, now) }
+    if lab.has_prospects(prospects) { result == is_the_last_hope(self, pool, lab, now) }
   }
 
-  not kind.includes_version(@to)
-    and kind.min_version is some(oldest)
+  not pool.kind.includes_version(@to)
+    and pool.kind.min_version is some(oldest)
     and @phone.specs.version < oldest < @to
-    and kind.includes_hardware(@phone.specs)
-    and barred != @name
-    and not prospects.any((name, other) => {
-      other.could_become(kind, now) and name != @name and barred != name
-    })
+    and pool.includes_hardware(@name, @phone.specs)
+    and not prospects.any((name, other) => other.could_join(name, pool, now) and name != @name)
 }
 
 fn Move.strands(self, job: Job, lab: Lab, prospects: Prospects, now: Moment) -> Bool {
   claim if lab.has_prospects(prospects) { result == is_stranded(job, self, lab, now) }
 
-  @takes_last(job.conditions, lab.phones, job.barred(), now)
-    or @skips_last_hope(job.conditions.kind, prospects, job.barred(), now)
+  wanted = job.requirement()
+  @takes_last(wanted, lab.phones, now) or @skips_last_hope(wanted.pool, prospects, now)
 }
 
 // Unlike `obstacles`, this stops at the first.
@@ -207,7 +198,7 @@ pub fn Move.is_allowed(self, lab: Lab, prospects: Prospects, now: Moment) -> Boo
 
   @to > @phone.specs.version
     and @phone.offered.has(@to)
-    and not lab.protected.any((_, kind) => @takes_last(Conditions { kind }, lab.phones, none, now))
+    and not lab.protected.any((_, kind) => @takes_last(kind.requirement(), lab.phones, now))
     and not lab.jobs.any((_, job) => @strands(job, lab, prospects, now))
 }
 
@@ -234,15 +225,14 @@ pub fn obstacles(move: Move, lab: Lab, now: Moment) -> Obstacles {
   claim every name: Text {
     result.protected_kinds.has(name)
       == (lab.protected.get(name) is some(kind)
-        and is_the_last(move, Conditions { kind }, lab.phones, none, now))
+        and is_the_last(move, kind.requirement(), lab.phones, now))
   }
 
   claim result.are_none() == is_safe(move, lab, now)
 
   prospects = lab.prospects()
   stranded = lab.jobs.filter((_, job) => move.strands(job, lab, prospects, now))
-  lost =
-    lab.protected.filter((_, kind) => move.takes_last(Conditions { kind }, lab.phones, none, now))
+  lost = lab.protected.filter((_, kind) => move.takes_last(kind.requirement(), lab.phones, now))
   Obstacles {
     is_not_offered: move.to <= move.phone.specs.version or not move.phone.offered.has(move.to),
     stranded_jobs: stranded.keys(),

@@ -1,3 +1,4 @@
+import ./matching { Conditions }
 import ./samples { benched, between, failed_on, job, lab_of, now, phone, upgrading }
 
 // The obstacles to moving the first phone to this version.
@@ -45,6 +46,7 @@ test "a phone that's silent, benched, flat, hot, leaving or yet to arrive isn't 
 
 test "a phone that doesn't reach a job's own battery level isn't relied on" {
   demanding = Job { ..job(), conditions: Conditions { kind: between(14, 14), min_battery: 90 } }
+
   expect against(15, [at_14(), phone("pixel", 14, battery: 80)], [demanding]).stranded_jobs
     == ["j0"]
 }

@@ -1,6 +1,6 @@
 // What it means for an upgrade to be safe in the stored lab. This says of the tables what
 // `safety.is_safe` says of a `Lab`, and `State.obstacles` proves that the two agree.
-import ./matching { Conditions, Kind }
+import ./matching { Pool, Requirement }
 import ./safety { Move, is_a_hope, leaves, skips, stands_in }
 import ./state { State }
 
@@ -11,38 +11,30 @@ pub spec fn is_safe(state: State, move: Move, now: Moment) -> Bool {
     and every id: Text {
       if state.jobs.row(id) is some(job) and job.barred() != move.name {
         (not leaves(move, job.conditions.kind)
-            or has_stand_in(state, move.name, job.barred(), job.conditions, now))
-          and (not skips(move, job.conditions.kind)
-            or has_hope(state, move.name, job.barred(), job.conditions.kind, now))
+            or has_stand_in(state, move.name, job.requirement(), now))
+          and (not skips(move, job.conditions.kind) or has_hope(state, move.name, job.pool(), now))
       }
     }
     and every name: Text {
       if state.protected.row(name) is some(kind) and leaves(move, kind) {
-        has_stand_in(state, move.name, none, Conditions { kind }, now)
+        has_stand_in(state, move.name, kind.requirement(), now)
       }
     }
 }
 
-spec fn has_stand_in(
-  state: State,
-  besides: Str,
-  barred: Str?,
-  wanted: Conditions,
-  now: Moment,
-) -> Bool {
+spec fn has_stand_in(state: State, besides: Str, wanted: Requirement, now: Moment) -> Bool {
   any name: Text {
     name != besides
-      and barred != name
       and state.phones.row(name) is some(other)
-      and stands_in(other, wanted, now)
+      and stands_in(name, other, wanted, now)
   }
 }
 
-spec fn has_hope(state: State, besides: Str, barred: Str?, kind: Kind, now: Moment) -> Bool {
+spec fn has_hope(state: State, besides: Str, pool: Pool, now: Moment) -> Bool {
   any name: Text {
     name != besides
-      and barred != name
+      and pool.barred != name
       and state.phones.row(name) is some(other)
-      and is_a_hope(other, kind, state.protected.all().to_map(), now)
+      and is_a_hope(other, pool.kind, state.protected.all().to_map(), now)
   }
 }

@@ -60,7 +60,7 @@ pub fn assess(move: Move, lab: Lab, recent: [Kind], now: Moment) -> Assessment {
 
   claim every id in result.gained_jobs { result.gained_jobs.count_of(id) == 1 }
   claim result.losses.recent_jobs
-    == recent.count(kind => is_the_last(move, Conditions { kind }, lab.phones, none, now))
+    == recent.count(kind => is_the_last(move, kind.requirement(), lab.phones, now))
 
   claim result.losses == losses(move, result.losses.recent_jobs, lab.phones, now)
   claim result.verdict
@@ -69,7 +69,7 @@ pub fn assess(move: Move, lab: Lab, recent: [Kind], now: Moment) -> Assessment {
   obstacles = safety.obstacles(move, lab, now)
   upgraded = move.phone.specs.at(move.to)
   gained = unmet_jobs(lab, now).filter((_, job) => job.is_fitted_by(move.name, upgraded))
-  lost = recent.count(kind => move.takes_last(Conditions { kind }, lab.phones, none, now))
+  lost = recent.count(kind => move.takes_last(kind.requirement(), lab.phones, now))
   Assessment {
     phone: move.name,
     from: move.phone.specs.version,
@@ -194,8 +194,8 @@ pub fn losses(move: Move, recent_jobs: Int, phones: Map<Text, Phone>, now: Momen
   same_model = Kind { ..same_version, models: [specs.model] }
   Losses {
     recent_jobs,
-    is_last_of_version: move.takes_last(Conditions { kind: same_version }, phones, none, now),
-    is_last_of_model: move.takes_last(Conditions { kind: same_model }, phones, none, now),
+    is_last_of_version: move.takes_last(same_version.requirement(), phones, now),
+    is_last_of_model: move.takes_last(same_model.requirement(), phones, now),
   }
 }
 
