@@ -1,5 +1,10 @@
+import ./drawn_labs {
+  Kinds, Phones, Piles, SmallPhone, SmallUpgrade, drawn_lab, is_coming, is_safe_for,
+  without_a_phone, would_fit,
+}
+import ./queue { Job }
 import ./samples { benched, between, failed_on, job, lab_of, now, phone, upgrading }
-import ./versions { Ceiling, Part }
+import ./versions { Ceiling, Part, Version }
 
 fn jobs_for(major: Part, count: Size = 3) -> List<Job> {
   List.filled(count, job(between(major, major)))
@@ -141,110 +146,13 @@ test "at most five upgrades are proposed, those that gain most first" {
   expect found.proposals.map(one => one.phone) == ["p5", "p4", "p3", "p2", "p1"]
 }
 
-// With so few models and versions, phones and jobs often overlap.
-type Major = Int where 13 <= it <= 16
-type Health = fine | flat | benched
-
-data SmallUpgrade { is_issued: Bool, is_old: Bool }
-
-data SmallPhone {
-  is_pixel: Bool,
-  major: Major,
-  health: Health,
-  upgrade: SmallUpgrade?,
-  has_failed: Bool,
-  omits_next: Bool,  // It offers only the version after the next.
-}
-
-data SmallKind { is_pixel_only: Bool, oldest: Major, is_wide: Bool }
-type Phones = List<SmallPhone> where it.size <= 8
-type Kinds = List<SmallKind> where it.size <= 6
-
-type Place = Int where 0 <= it <= 2
-data SmallPile { kind: SmallKind, failed_by: Place? }
-type Piles = List<SmallPile> where it.size <= 6
-
-fn SmallPhone.build(self) -> Phone {
-  battery = if @health is :flat { 5 } else { 90 }
-  var built = phone(if @is_pixel { "pixel" } else { "galaxy" }, @major, battery)
-  if @health is :benched { built = benched(built) }
-  if @has_failed { built.failed_upgrade = built.offered[0] }
-  if @omits_next { built.offered = [built.offered[1]] }
-  next = @upgrade else return built
-  upgrading(built, @major + 1, if next.is_old { 2h } else { 2h - 1ms }, next.is_issued)
-}
-
-fn SmallKind.build(self) -> Kind {
-  // The range ends exactly at a version that's offered, so that a move can land on its edge.
-  newest = Version { major: if @is_wide { @oldest + 1 } else { @oldest } }
-  versions = Kind { min_version: Version { major: @oldest }, max_version: Ceiling { newest } }
-  if @is_pixel_only { Kind { ..versions, models: ["pixel"] } } else { versions }
-}
-
-fn SmallPile.build(self) -> List<Job> {
-  one = job(@kind.build())
-  List.filled(3, if @failed_by is some(i) { failed_on("p{i}", one) } else { one })
-}
-
-fn would_fit(name: Str, specs: phones.Specs, one: Job) -> Bool {
-  one.conditions.kind.includes(specs) and one.first_failure?.phone != name
-}
-
-test "the search ranks each move as a full assessment does" (
-  phones: Phones,
-  waiting: Piles,
-  protected: Kinds,
-  past: Kinds,
-) {
-  jobs = waiting.flat_map(pile => pile.build())
-  lab = lab_of(phones.map(one => one.build()), jobs, protected.map(kind => kind.build()))
-  recent = past.map(kind => kind.build())
-
-  var expected = List<(Move, Rank)>()
-  for name, one in lab.phones {
-    for to in one.offered {
-      move = Move { name, phone: one, to }
-      Assessment { obstacles, gained_jobs, losses, .. } = worth.assess(move, lab, recent, now())
-      is_free = one.upgrade is none and one.bench is none
-      if is_free and one.failed_upgrade != to and gained_jobs.size >= 3 {
-        expected.push((move, rank(move, obstacles.are_none(), gained_jobs.size, losses)))
-      }
-    }
-  }
-
-  unmet = worth.unmet_jobs(lab, now()).map((_, one) => one.pool())
-  expect ranked_moves(lab, unmet, recent, now()) == expected
-}
-
-fn is_safe_for(name: Text, to: Version, lab: Lab) -> Bool {
-  safety.obstacles(Move { name, phone: lab.phones[name], to }, lab, now()).are_none()
-}
-
-// Every drawn phone is online, unless it's benched.
-fn is_coming(name: Text, lab: Lab) -> Bool {
-  one = lab.phones[name]
-  one.upgrade is some(next)
-    and one.bench is none
-    and next.approved_at is some(approved_at)
-    and approved_at + 2h > now()
-    and (next.is_issued or is_safe_for(name, next.to, lab))
-}
-
-// The jobs that no phone would fit if the lab were left to itself.
-fn without_a_phone(lab: Lab) -> List<Job> {
-  lab.jobs.values().filter(wanting => not lab.phones.any((name, one) => {
-    (would_fit(name, one.specs, wanting) and not one.is_upgrading())
-      or (would_fit(name, one.planned_specs(), wanting) and is_coming(name, lab))
-  }))
-}
-
 test "something is proposed just when a safe upgrade would serve a pile that nothing else will" (
   phones: Phones,
   waiting: Piles,
   protected: Kinds,
 ) {
   jobs = waiting.flat_map(pile => pile.build())
-  lab = lab_of(phones.map(one => one.build()), jobs, protected.map(kind => kind.build()))
+  lab = drawn_lab(phones, jobs, protected)
 
   unserved = without_a_phone(lab)
   could_be_served = lab.phones.any((name, one) => {
@@ -265,7 +173,7 @@ test "a phone that isn't on its way is stalled just when it's awaited, or could 
 ) {
   size = each(1, 3)  // so that piles are also made up of several kinds of job, or fall short
   jobs = waiting.flat_map(pile => copy pile.build()[..size])
-  lab = lab_of(phones.map(one => one.build()), jobs, protected.map(kind => kind.build()))
+  lab = drawn_lab(phones, jobs, protected)
   unserved = without_a_phone(lab)
   expected = lab.phones.filter((name, one) => {
     one.upgrade is not none
