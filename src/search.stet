@@ -1,15 +1,17 @@
 // The fast search for upgrades that would serve a pile of jobs.
+//
+// Assessing every move in full would take too long in a large lab. But a move strands whatever
+// depends on its phone just when it passes that kind's newest version, so those are found once for
+// each phone. That repeats the rules of safety.stet, and search.tests checks that the two agree. A
+// slip here can't make a proposal unsafe, since the plan assesses each move that it takes.
 import ./matching { Kind, Pool, Requirement }
 import ./phones { Phone }
 import ./safety { Lab, Move, Prospects }
 import ./versions { Version }
 import ./worth
 
-// Returns every move that would serve a pile of jobs.
-//
-// Assessing every move in full would take too long in a large lab. But a move strands whatever
-// depends on its phone just when it passes that kind's newest version, so those are found once for
-// each phone.
+// Returns every move that would serve a pile of `unmet`, which has a pool for each job that has no
+// phone.
 pub fn ranked_moves(lab: Lab, unmet: [Pool], recent: [Kind], now: Moment) -> List<(Move, Rank)> {
   claim every (move, _) in result {
     lab.phones.get(move.name) == move.phone and move.phone.upgrade is none
@@ -18,19 +20,24 @@ pub fn ranked_moves(lab: Lab, unmet: [Pool], recent: [Kind], now: Moment) -> Lis
   if unmet.size < worth.pile { return [] }
 
   prospects = lab.prospects()
-  jobs = lab.jobs.filter_map((_, job) => need_at_risk(job.requirement(), lab, prospects, now))
+  jobs = lab.jobs.filter_map((_, job) => risk_to(job.requirement(), lab, prospects, now))
   protected =
-    lab.protected.filter_map((_, kind) => need_at_risk(kind.requirement(), lab, prospects, now))
-  past = recent.filter_map(kind => need_at_risk(kind.requirement(), lab, prospects, now))
+    lab.protected.filter_map((_, kind) => risk_to(kind.requirement(), lab, prospects, now))
+  past = recent.filter_map(kind => risk_to(kind.requirement(), lab, prospects, now))
 
   var options = List<(Move, Rank)>()
   for name, phone in lab.phones {
     if phone.upgrade is not none or not phone.is_available(now) { continue }
 
     within_reach = unmet.filter(pool => pool.includes_hardware(name, phone.specs))
-    limits = ceilings(protected, need => need.relies_on(name, phone))
-      + ceilings(jobs, need => need.relies_on(name, phone) or need.hopes_for(name, phone))
-    missed = ceilings(past, need => need.relies_on(name, phone))
+
+    // A move past any of `limits` is unsafe, and one past any of `missed` loses that recent job.
+    limits = newest_versions(protected, risk => risk.is_lost_if_left_by(name, phone))
+      + newest_versions(jobs, risk => {
+        risk.is_lost_if_left_by(name, phone) or risk.is_lost_if_skipped_by(name, phone)
+      })
+
+    missed = newest_versions(past, risk => risk.is_lost_if_left_by(name, phone))
     for to in phone.offered {
       gained = within_reach.count(pool => pool.kind.includes_version(to))
       if gained < worth.pile or phone.failed_upgrade == to { continue }
@@ -44,25 +51,44 @@ pub fn ranked_moves(lab: Lab, unmet: [Pool], recent: [Kind], now: Moment) -> Lis
   options
 }
 
-pub type Rank = (Int, Int, Bool, Bool, Version)
+// The fields are compared in order, and lower is better.
+pub data Rank {
+  verdict: Int,              // the position of its `Verdict`
+  net_loss: Int,             // recent jobs lost, less waiting jobs gained
+  is_last_of_version: Bool,  // A phone that isn't the last goes first, here and below.
+  is_last_of_model: Bool,
+  to: Version,  // The older target leaves the phone more ways to go.
+}
 
-// Lower is better. Between equals, the older target leaves the phone more ways to go.
+Rank is Ordered
+
 fn rank(move: Move, is_allowed: Bool, gained: Int, lost: worth.Losses) -> Rank {
-  verdict = worth.verdict(is_allowed, gained, lost.recent_jobs)
-  (Int(verdict), lost.recent_jobs - gained, lost.is_last_of_version, lost.is_last_of_model, move.to)
+  Rank {
+    verdict: Int(worth.verdict(is_allowed, gained, lost.recent_jobs)),
+    net_loss: lost.recent_jobs - gained,
+    is_last_of_version: lost.is_last_of_version,
+    is_last_of_model: lost.is_last_of_model,
+    to: move.to,
+  }
 }
 
 // A pool that one upgrade might leave with no phone. A move takes away only one, so each list of
 // names stops at two.
-data Need { pool: Pool, newest: Version, stand_ins: List<Text>, hopes: List<Text> }
+data Risk {
+  pool: Pool,
+  newest: Version,        // the last version that's in the pool
+  stand_ins: List<Text>,  // phones that can be relied on now
+  hopes: List<Text>,      // phones that are in the pool, or could come to be
+}
 
-fn need_at_risk(wanted: Requirement, lab: Lab, prospects: Prospects, now: Moment) -> Need? {
+// There's no risk if the pool has no newest version, or has two stand-ins.
+fn risk_to(wanted: Requirement, lab: Lab, prospects: Prospects, now: Moment) -> Risk? {
   pool = wanted.pool
   newest = try pool.kind.max_version?.newest
   stand_ins = first_two(lab.phones, (name, phone) => safety.can_stand_in(name, phone, wanted, now))
   if stand_ins.size == 2 { return none }
   hopes = first_two(prospects, (name, prospect) => prospect.could_join(name, pool, now))
-  Need { pool, newest, stand_ins, hopes }
+  Risk { pool, newest, stand_ins, hopes }
 }
 
 fn first_two<T>(phones: Map<Text, T>, is_wanted: fn(Str, T) -> Bool) -> List<Text> {
@@ -75,18 +101,23 @@ fn first_two<T>(phones: Map<Text, T>, is_wanted: fn(Str, T) -> Bool) -> List<Tex
   names
 }
 
-fn Need.relies_on(self, name: Str, phone: Phone) -> Bool {
-  @stand_ins.all(other => other == name) and @pool.includes(name, phone.specs)
+// What `Move.takes_last` says of any move past `newest`. The phone needn't be a stand-in itself: a
+// pool's only phone mustn't leave it just because it's flat or hot for now.
+fn Risk.is_lost_if_left_by(self, name: Str, phone: Phone) -> Bool {
+  has_no_other(@stand_ins, name) and @pool.includes(name, phone.specs)
 }
 
-// The phone mustn't skip this kind if no other is a hope, even if it isn't one itself.
-fn Need.hopes_for(self, name: Str, phone: Phone) -> Bool {
-  @hopes.all(other => other == name)
+// What `Move.skips_last_hope` says of any move past `newest`. The phone needn't be a hope itself.
+fn Risk.is_lost_if_skipped_by(self, name: Str, phone: Phone) -> Bool {
+  has_no_other(@hopes, name)
     and @pool.kind.min_version is some(oldest)
     and phone.specs.version < oldest
     and @pool.includes(name, phone.specs.at(oldest))
 }
 
-fn ceilings(needs: [Need], is_wanted: fn(Need) -> Bool) -> List<Version> {
-  needs.filter_map(need => if is_wanted(need) { need.newest } else { none })
+// The list is empty, or has just this name.
+fn has_no_other(names: [Text], name: Str) -> Bool { names.all(other => other == name) }
+
+fn newest_versions(risks: [Risk], is_wanted: fn(Risk) -> Bool) -> List<Version> {
+  risks.filter_map(risk => if is_wanted(risk) { risk.newest } else { none })
 }
