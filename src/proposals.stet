@@ -1,8 +1,11 @@
 // Which upgrades to propose, when jobs pile up for versions that the lab lacks.
+// search.stet finds the moves to choose among, and stalled.stet the approvals that have stalled.
+part plan_proof
+
 import json { Json }
 import ./matching { Kind }
 import ./phones { Phone, Upgrade }
-import ./safety { Lab, Move, is_approved, is_safe }
+import ./safety { Lab, Move, Prospects, is_approved, is_safe }
 import ./search
 import ./stalled
 import ./worth { Assessment }
@@ -67,11 +70,7 @@ pub fn plan(given: Lab, recent: [Kind], now: Moment) -> Plan {
   var lab = copy given, unmet = unmet_jobs.map((_, job) => job.pool())
   var found = Plan { stalled: if stalled_phones.is_empty() { none } else { stalled_phones } }
   for _ in 0..max_listed {
-    invariant identical(lab, Lab { ..given, phones: lab.phones })
-    invariant follows_some(lab.phones, found.proposals, given)
-    invariant every proposal in found.proposals { follows(lab.phones, proposal, given) }
-    invariant every proposal in found.proposals { not lab.phones[proposal.phone].is_upgrading() }
-    invariant every proposal in found.proposals { is_safe_among(lab.phones, proposal, given, now) }
+    invariant is_draft(lab, found.proposals, given, now)
 
     options = search.ranked_moves(lab, unmet, recent, now)
     move = best_move(options, found.proposals, lab, given, now) else break
@@ -82,25 +81,16 @@ pub fn plan(given: Lab, recent: [Kind], now: Moment) -> Plan {
     } else {
       spec before = lab
       lab = with_approved(lab, move, now)
-      prove is_safe_among(lab.phones, assessment, given, now) by {
-        safety.survives_its_approval(move_of(assessment, given), before, lab.phones, now)
-      }
-
+      proof safety.survives_its_approval(move_of(assessment, given), before, lab.phones, now)
       found.proposals.push(assessment)
     }
   }
 
-  prove every phones: Map<Text, Phone> {
-    if follows_some(phones, found.proposals, given) {
-      every proposal in found.proposals { is_safe_among(phones, proposal, given, now) }
-    }
-  } by {
-    any_may_be_left_out(phones, found.proposals, lab, given, now)
-  }
-
+  proof any_may_be_left_out(lab, found.proposals, given, now)
   found
 }
 
+// The lab as it would be if a manager approved the move now.
 fn with_approved(take lab: Lab, move: Move, now: Moment) -> Lab {
   proved require lab.phones.get(move.name) == move.phone
   claim identical(result, Lab { ..old lab, phones: result.phones })
@@ -111,6 +101,7 @@ fn with_approved(take lab: Lab, move: Move, now: Moment) -> Lab {
     name == move.name or result.phones.get(name) == (old lab).phones.get(name)
   }
 
+  // Nobody has approved it. This lab is never saved or shown, and no rule reads `approved_by`.
   lab.phones[move.name].upgrade = Upgrade { to: move.to, approved_by: "", approved_at: now }
   lab
 }
@@ -119,7 +110,7 @@ fn with_approved(take lab: Lab, move: Move, now: Moment) -> Lab {
 //
 // One of those may skip a version because another phone offers it. If that phone were approved for
 // a later version that it's protected from, it would count for neither until it was told to
-// upgrade.
+// upgrade. So only a move to a version that isn't a firm offer has to be tried.
 fn best_move(
   take options: List<(Move, search.Rank)>,
   earlier: [Assessment],
@@ -127,51 +118,46 @@ fn best_move(
   given: Lab,
   now: Moment,
 ) -> Move? {
-  proved require identical(lab, Lab { ..given, phones: lab.phones })
-  proved require every (move, _) in options {
-    lab.phones.get(move.name) == move.phone and move.phone.upgrade is none
-  }
-
-  proved require every proposal in earlier {
-    follows(lab.phones, proposal, given) and is_safe_among(lab.phones, proposal, given, now)
-  }
-
+  proved require is_draft(lab, earlier, given, now)
+  proved require every (move, _) in options { is_open(move, lab) }
   claim if result is some(move) {
-    lab.phones.get(move.name) == move.phone and move.phone.upgrade is none
-  }
-
-  claim if result is some(move) and is_safe(move, lab, now) {
-    every proposal in earlier {
-      is_safe_among(with_approved(lab, move, now).phones, proposal, given, now)
-    }
+    is_open(move, lab) and holds_none(earlier, move, lab, given, now)
   }
 
   prospects = lab.prospects()
   var relied_on = Set<Text>()  // so that a phone isn't judged again for each version
   options.sort_by(((_, place)) => place)
   for (move, _) in options {
-    if prospects[move.name].firm_offers.has(move.to) {
-      spec after = with_approved(lab, move, now).phones
-      prove every proposal in earlier {
-        if is_safe(move, lab, now) { is_safe_among(after, proposal, given, now) }
-      } by {
-        if is_safe(move, lab, now) {
-          safety.stays_safe(move_of(proposal, given), move, lab, after, now)
-        }
-      }
-
-      return move
+    is_firm = prospects[move.name].firm_offers.has(move.to)
+    if not is_firm
+        and (relied_on.has(move.name) or would_hold(earlier, move, lab, prospects, given, now)) {
+      relied_on.add(move.name)
+      continue
     }
 
-    if relied_on.has(move.name) { continue }
-
-    // One that's unsafe itself will only be listed as blocked.
-    if not move.is_allowed(lab, prospects, now) { return move }
-    if are_all_allowed(earlier, with_approved(copy lab, move, now), given, now) { return move }
-    relied_on.add(move.name)
+    proof firm_move_holds_none(earlier, move, lab, given, now)
+    return move
   }
 
   none
+}
+
+// Whether approving the move would hold one of the earlier proposals. A move that's unsafe itself
+// holds none, since it will only be listed as blocked.
+fn would_hold(
+  earlier: [Assessment],
+  move: Move,
+  lab: Lab,
+  prospects: Prospects,
+  given: Lab,
+  now: Moment,
+) -> Bool {
+  proved require is_draft(lab, earlier, given, now) and is_open(move, lab)
+  proved require lab.has_prospects(prospects)
+  claim result == not holds_none(earlier, move, lab, given, now)
+
+  move.is_allowed(lab, prospects, now)
+    and not are_all_allowed(earlier, with_approved(copy lab, move, now), given, now)
 }
 
 fn are_all_allowed(proposals: [Assessment], lab: Lab, given: Lab, now: Moment) -> Bool {
@@ -184,24 +170,4 @@ fn are_all_allowed(proposals: [Assessment], lab: Lab, given: Lab, now: Moment) -
 
 fn move_of(proposal: Assessment, given: Lab) -> Move {
   Move { name: proposal.phone, phone: given.phones[proposal.phone], to: proposal.to }
-}
-
-proof fn any_may_be_left_out(
-  phones: Map<Text, Phone>,
-  proposals: [Assessment],
-  lab: Lab,
-  given: Lab,
-  now: Moment,
-) {
-  require follows_some(phones, proposals, given) and follows_some(lab.phones, proposals, given)
-  require every proposal in proposals {
-    follows(lab.phones, proposal, given)
-      and not lab.phones[proposal.phone].is_upgrading()
-      and is_safe_among(lab.phones, proposal, given, now)
-  }
-
-  claim every proposal in proposals { is_safe_among(phones, proposal, given, now) } by {
-    move = move_of(proposal, given)
-    safety.needs_no_other_upgrade(move, Lab { ..given, phones: lab.phones }, phones, now)
-  }
 }
