@@ -40,7 +40,7 @@ proof fn firm_move_holds_none(
   if safety.is_firm(move.phone, move.to, lab.protected) and is_safe(move, lab, now) {
     after = with_approved(lab, move, now).phones
     prove every proposal in earlier { is_safe_among(after, proposal, given, now) } by {
-      safety.stays_safe(move_of(proposal, given), move, lab, after, now)
+      stays_safe(move_of(proposal, given), move, lab, after, now)
     }
   }
 }
@@ -55,7 +55,51 @@ proof fn any_may_be_left_out(lab: Lab, proposals: [Assessment], given: Lab, now:
     }
   } by {
     prove every proposal in proposals { is_safe_among(phones, proposal, given, now) } by {
-      safety.needs_no_other_upgrade(move_of(proposal, given), lab, phones, now)
+      needs_no_other_upgrade(move_of(proposal, given), lab, phones, now)
     }
   }
+}
+
+// ## How one approval bears on another
+
+// An upgrade is judged by the other phones, so its own approval makes no difference.
+proof fn survives_its_approval(move: Move, before: Lab, after: Map<Text, Phone>, now: Moment) {
+  require is_safe(move, before, now)
+  require every name: Text {
+    name == move.name or after.get(name) == before.phones.get(name)
+  }
+
+  claim is_safe(move, Lab { ..before, phones: after }, now)
+}
+
+// An approved upgrade that's safe isn't made unsafe by approving another safe one, so long as that
+// is to a version that its phone can be counted on to get.
+proof fn stays_safe(first: Move, second: Move, before: Lab, after: Map<Text, Phone>, now: Moment) {
+  require before.phones.get(first.name) is some(moved) and is_approved(moved, first)
+  require before.phones.get(second.name) == second.phone and second.phone.upgrade is none
+  require is_safe(first, before, now) and is_safe(second, before, now)
+  require safety.is_firm(second.phone, second.to, before.protected)
+  require after.get(second.name) is some(moved) and is_approved(moved, second)
+  require every name: Text {
+    name == second.name or after.get(name) == before.phones.get(name)
+  }
+
+  claim is_safe(first, Lab { ..before, phones: after }, now)
+}
+
+// Nor is it made unsafe by issuing other approved upgrades, or by leaving them unapproved.
+proof fn needs_no_other_upgrade(move: Move, lab: Lab, fewer: Map<Text, Phone>, now: Moment) {
+  require is_safe(move, lab, now)
+  require every name, phone in lab.phones {
+    fewer.get(name) is some(other)
+      and other == Phone { ..phone, upgrade: other.upgrade }
+      and (other.upgrade == phone.upgrade
+        or (phone.upgrade is some(next)
+          and not next.is_issued
+          and (other.upgrade is none or other.upgrade?.to == next.to)
+          and next.to > phone.specs.version
+          and phone.offered.has(next.to)))
+  }
+
+  claim is_safe(move, Lab { ..lab, phones: fewer }, now)
 }

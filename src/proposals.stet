@@ -5,7 +5,7 @@ part plan_proof
 import json { Json }
 import ./matching { Kind }
 import ./phones { Phone, Upgrade }
-import ./safety { Lab, Move, Prospects, is_approved, is_safe }
+import ./safety { Lab, Move, Prospects, is_safe }
 import ./search
 import ./stalled
 import ./worth { Assessment }
@@ -51,6 +51,11 @@ spec fn follows(phones: Map<Text, Phone>, proposal: Assessment, given: Lab) -> B
     and is_approved(moved, Move { name: proposal.phone, phone, to: proposal.to })
 }
 
+// `moved` is the move's phone once the move has been approved.
+spec fn is_approved(moved: Phone, move: Move) -> Bool {
+  moved == Phone { ..move.phone, upgrade: moved.upgrade } and moved.upgrade?.to == move.to
+}
+
 pub fn plan(given: Lab, recent: [Kind], now: Moment) -> Plan {
   // Each proposal is safe whichever of the others a manager approves, in any order.
   claim every phones: Map<Text, Phone> {
@@ -81,7 +86,7 @@ pub fn plan(given: Lab, recent: [Kind], now: Moment) -> Plan {
     } else {
       spec before = lab
       lab = with_approved(lab, move, now)
-      proof safety.survives_its_approval(move_of(assessment, given), before, lab.phones, now)
+      proof survives_its_approval(move_of(assessment, given), before, lab.phones, now)
       found.proposals.push(assessment)
     }
   }
