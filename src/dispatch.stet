@@ -28,7 +28,7 @@ pub spec fn is_able(member: Member, job: Job, now: Moment) -> Bool {
 }
 
 // How many phones could run the job now.
-spec fn choices(job: Job, fleet: [Member], now: Moment) -> Int {
+pub spec fn choices(job: Job, fleet: [Member], now: Moment) -> Int {
   min(fleet.count(member => is_able(member, job, now)), 4)
 }
 
