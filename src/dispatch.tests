@@ -49,13 +49,13 @@ fn benchmark(major: Part) -> Job {
 }
 
 test "a new job isn't left to commoner phones that pass over it" {
-  jobs: List<(Text, Job)> = [("bench", benchmark(14)), ("any", job())]
+  jobs: List<(Text, Job)> = [("benchmark", benchmark(14)), ("any", job())]
   expect chosen(common(), lab(), jobs) is none
   expect chosen(rare(), lab(), jobs) == "any"
 }
 
 test "a benched phone isn't one of the four that stop a phone from being needed" {
-  jobs: List<(Text, Job)> = [("bench", benchmark(14)), ("any", job(age: 1h))]
+  jobs: List<(Text, Job)> = [("benchmark", benchmark(14)), ("any", job(age: 1h))]
   expect chosen(common(), lab() + [common(), common()], jobs) == "any"
   expect chosen(common(), lab() + [common(), benched(common())], jobs) is none
 }
@@ -69,7 +69,7 @@ test "a new job that only needed phones could run is still left to the commoner 
 test "a new job isn't passed around a ring of spare, upgrading and needed phones" {
   (leaving, needed) = (upgrading(phone("pixel", 12), 13), common())
   fleet = [rare(), leaving, leaving, needed, needed, needed]
-  jobs: List<(Text, Job)> = [("bench", benchmark(14)), ("any", job())]
+  jobs: List<(Text, Job)> = [("benchmark", benchmark(14)), ("any", job())]
   expect chosen(rare(), fleet, jobs) == "any" and chosen(needed, fleet, jobs) is none
   expect chosen(leaving, fleet, jobs) == "any"
 }
@@ -111,7 +111,7 @@ test "a phone isn't needed for a job that it failed, unless another of that kind
   again = ("again", failed_on("p0", benchmark(9)))
   smoke = ("any", job(age: 1h))
   expect chosen(rare(), lab(), [again, smoke]) == "any"
-  expect chosen(rare(), lab(), [again, ("bench", benchmark(9)), smoke]) is none
+  expect chosen(rare(), lab(), [again, ("benchmark", benchmark(9)), smoke]) is none
 }
 
 test "an urgent job goes ahead of an older and narrower one, and isn't left to commoner phones" {
@@ -149,13 +149,13 @@ test "an urgent job goes first on its only working phone, even ahead of one that
 }
 
 test "a needed phone passes over a new urgent job only if a spare phone could run it" {
-  jobs: List<(Text, Job)> = [("bench", benchmark(9)), ("hotfix", urgent(job()))]
+  jobs: List<(Text, Job)> = [("benchmark", benchmark(9)), ("hotfix", urgent(job()))]
   expect chosen(rare(), lab(), jobs) is none and chosen(common(), lab(), jobs) == "hotfix"
   expect chosen(rare(), lab(), jobs + [("at-14", benchmark(14))]) == "hotfix"
 }
 
 test "a needed phone takes an urgent job once that's five minutes old" {
-  bench = ("bench", benchmark(9))
-  expect chosen(rare(), lab(), [bench, ("hotfix", urgent(job(age: 299s)))]) is none
-  expect chosen(rare(), lab(), [bench, ("hotfix", urgent(job(age: 300s)))]) == "hotfix"
+  too_warm = ("benchmark", benchmark(9))
+  expect chosen(rare(), lab(), [too_warm, ("hotfix", urgent(job(age: 299s)))]) is none
+  expect chosen(rare(), lab(), [too_warm, ("hotfix", urgent(job(age: 300s)))]) == "hotfix"
 }

@@ -1,5 +1,5 @@
 // These tests run the real server on a simulated network, disk and clock.
-import json
+import json { Json }
 import tasks
 import server/access_test { Customer }
 import server/request_search
@@ -100,9 +100,9 @@ test "a phone's report is shown, and it's offline after 15 silent minutes" {
     expect listed.json_at("phones.0.reading.temperature") == "31.5"
     expect listed.json_at("phones.0.offered_versions") == `["15","16"]`
     move_clock(14m)
-    expect developer().get("/phones/a").json_at("is_online") == "true"
+    expect phone_of("a").json_at("is_online") == "true"
     move_clock(1m)
-    expect developer().get("/phones/a").json_at("is_online") == "false"
+    expect phone_of("a").json_at("is_online") == "false"
   })
 }
 
@@ -111,8 +111,8 @@ test "a phone may report a newer version, but not an older one" {
     phone = add_phone("a")
     expect phone.at("15").report().status() == 200
     expect is_refusal(phone.at("14.9").report(), 409, "cannot_go_back")
-    expect developer().get("/phones/a").text_at("version") == "15"
-    expect developer().get("/phones/a").json_at("offered_versions") == `["16"]`
+    expect phone_of("a").text_at("version") == "15"
+    expect phone_of("a").json_at("offered_versions") == `["16"]`
   })
 }
 
@@ -173,25 +173,69 @@ test "a report that's under way when its key is replaced is refused" {
       manager().post("/phones/a/key", "").status()
     })
 
-    expect statuses == [401, 201] and developer().get("/phones/a").text_at("version") == "14"
+    expect statuses == [401, 201] and phone_of("a").text_at("version") == "14"
   })
 }
 
 // ## Jobs
 
-fn job_json(needs: Str = `{}`) -> Text { "\{\"test\":\"smoke\",\"needs\":{needs}}" }
-
-// Submits a job, and returns its id. No two are submitted at the same moment.
-fn submit(needs: Str = `{}`) -> Text {
-  wait(1ms)
-  developer().post("/jobs", job_json(needs)).text_at("id")
+// A field that's none is left out, so the server's default applies.
+data JobBody is Json {
+  test: Text,
+  needs: json.RawJson?,
+  min_battery: Int?,
+  max_temperature: Int?,
+  time_limit_minutes: Int?,
+  rerun_failure: Bool?,
+  urgent: Bool?,
 }
 
-fn status_of(id: Str) -> Text { developer().get("/jobs/{id}").text_at("status") }
+// Sends a job, which may be refused. `needs` is JSON.
+fn send_job(
+  needs: Str? = none,
+  min_battery: Int? = none,
+  max_temperature: Int? = none,
+  time_limit_minutes: Int? = none,
+  rerun_failure: Bool? = none,
+  urgent: Bool? = none,
+  by: TestClient = developer(),
+  test: Str = "smoke",
+) -> Reply {
+  body = JobBody {
+    test,
+    needs: needs.map(text => json.try_decode<json.RawJson>(text) else panic("`needs` is JSON")),
+    min_battery,
+    max_temperature,
+    time_limit_minutes,
+    rerun_failure,
+    urgent,
+  }
+
+  by.post("/jobs", json.encode(body))
+}
+
+// Sends a job that has to be accepted, and returns its id. No two are submitted at the same moment.
+fn submit(
+  needs: Str? = none,
+  min_battery: Int? = none,
+  max_temperature: Int? = none,
+  time_limit_minutes: Int? = none,
+  rerun_failure: Bool? = none,
+  urgent: Bool? = none,
+  by: TestClient = developer(),
+) -> Text {
+  wait(1ms)
+  added =
+    send_job(needs, min_battery, max_temperature, time_limit_minutes, rerun_failure, urgent, by)
+  expect added.status() == 201
+  added.text_at("id")
+}
+
+fn status_of(id: Str) -> Text { job_of(id).text_at("status") }
 
 test "jobs are listed in pages, oldest first" {
   with_server(() => {
-    ids = [submit(), submit(`{"max_version":"14"}`), submit()]
+    ids = [submit(), submit(`{"max_version":"14"}`), submit(`{}`)]
     first = developer().get("/jobs?limit=2")
     expect first.text_at("jobs.0.id") == ids[0] and first.text_at("jobs.1.id") == ids[1]
     expect first.text_at("jobs.1.needs.max_version") == "14"
@@ -225,11 +269,11 @@ test "the history is listed in pages, latest first, and an unknown `from` gives 
 
 test "a backward range or a misspelled condition is refused" {
   with_server(() => {
-    versions = developer().post("/jobs", job_json(`{"min_version":"15","max_version":"14"}`))
+    versions = send_job(`{"min_version":"15","max_version":"14"}`)
     expect versions.status() == 400 and versions.contains("min_version above its max_version")
-    screens = developer().post("/jobs", job_json(`{"min_screen":7,"max_screen":6}`))
+    screens = send_job(`{"min_screen":7,"max_screen":6}`)
     expect screens.status() == 400 and screens.contains("min_screen above its max_screen")
-    expect developer().post("/jobs", job_json(`{"model":"pixel-8"}`)).status() == 400
+    expect send_job(`{"model":"pixel-8"}`).status() == 400
   })
 }
 
@@ -249,7 +293,7 @@ test "a job's owner or a manager cancels it, and it's remembered for 30 days" {
     expect status_of(first) == "canceled"
     move_clock(day)
     wait(5s)
-    expect developer().get("/jobs/{first}").status() == 404
+    expect job_of(first).status() == 404
   })
 }
 
@@ -258,7 +302,7 @@ fn cancel(id: Str, by: TestClient = developer()) {
 }
 
 fn is_cut_off(client: TestClient) -> Bool {
-  is_refusal(client.post("/jobs", job_json()), 409, "too_many_canceled")
+  is_refusal(send_job(by: client), 409, "too_many_canceled")
 }
 
 test "someone with too many canceled jobs can't submit another until those are forgotten" {
@@ -266,14 +310,14 @@ test "someone with too many canceled jobs can't submit another until those are f
     start(["MAX_CANCELED_JOBS=2"])
     ids = List.filled_by(4, _ => submit())
     cancel(ids[0])
-    expect developer().post("/jobs", job_json()).status() == 201
+    expect send_job().status() == 201
 
     cancel(ids[1], by: manager())
     expect is_cut_off(developer())
     kill()
     start([])
     expect is_cut_off(developer()) and developer().get("/jobs").int_at("jobs.size") == 3
-    expect person("dot").post("/jobs", job_json()).status() == 201
+    expect send_job(by: person("dot")).status() == 201
     cancel(ids[2])
 
     move_clock(day * 29)
@@ -281,7 +325,7 @@ test "someone with too many canceled jobs can't submit another until those are f
     expect is_cut_off(developer())
     move_clock(day)
     wait(5s)
-    expect developer().post("/jobs", job_json()).status() == 201
+    expect send_job().status() == 201
   })
 }
 
@@ -289,9 +333,9 @@ test "the limit on canceled jobs holds for a manager too, and a repeat still get
   with_server(() => {
     start(["MAX_CANCELED_JOBS=1"])
     repeating = manager().with_header("idempotency-key", "k")
-    id = repeating.post("/jobs", job_json()).text_at("id")
+    id = send_job(by: repeating).text_at("id")
     cancel(id, by: manager())
-    expect is_cut_off(manager()) and repeating.post("/jobs", job_json()).text_at("id") == id
+    expect is_cut_off(manager()) and send_job(by: repeating).text_at("id") == id
     expect developer().get("/jobs").int_at("jobs.size") == 0
   })
 }
@@ -301,7 +345,7 @@ test "a job that's sent along with the last cancel allowed is either queued or r
     start(["MAX_CANCELED_JOBS=1"])
     id = submit()
     replies = simulate(only: [], () => tasks.map_index(3, i => {
-      if i > 0 { return developer().post("/jobs", job_json()) }
+      if i > 0 { return send_job() }
       developer().post("/jobs/{id}/cancel", "")
     }))
 
@@ -326,11 +370,11 @@ test "a job that no phone could run is told which conditions clash, until one co
     pixel = add_phone("a", "pixel-8", "14")
     _ = add_phone("b", "galaxy", "15")
     needs = `{"system":"android","models":["pixel-8"],"min_version":"15"}`
-    job = developer().post("/jobs", job_json(needs))
+    job = send_job(needs)
     expect job.status() == 201 and job.json_at("clashes") == `[["model","version"]]`
 
     _ = pixel.at("15").report(battery: 5)
-    shown = developer().get("/jobs/{job.text_at("id")}")
+    shown = job_of(job.text_at("id"))
     expect not shown.contains("clashes") and shown.json_at("phones") == `{"matching":1,"ready":0}`
   })
 }
@@ -376,7 +420,7 @@ test "a phone runs the jobs that it meets, oldest first, and their results are k
     power_loss()
     start([])
     expect [too_new, first, second].map(id => status_of(id)) == ["waiting", "passed", "failed"]
-    ended = developer().get("/jobs/{first}")
+    ended = job_of(first)
     expect ended.text_at("summary") == "3 tests" and ended.text_at("run.version") == "14"
   })
 }
@@ -385,11 +429,11 @@ test "a job's test has up to 1,000 bytes, and a result's summary up to 2,000" {
   with_server(() => {
     phone = add_phone("a")
     for too_long in ["x".repeat(1001), "é".repeat(501)] {
-      refused = developer().post("/jobs", json.object().put("test", too_long).finish())
+      refused = send_job(test: too_long)
       expect refused.status() == 400 and refused.text_at("field") == "test"
     }
 
-    added = developer().post("/jobs", json.object().put("test", "é".repeat(500)).finish())
+    added = send_job(test: "é".repeat(500))
     id = added.text_at("id")
     expect added.status() == 201 and phone.ask() == id
 
@@ -417,9 +461,7 @@ test "a claim with too exact a temperature, or over 20 offers, is refused and ch
 test "a job waits for a phone to charge and cool, and is taken back from one that hasn't" {
   with_server(() => {
     phone = add_phone("a")
-    id = developer()
-      .post("/jobs", `{"test":"t","min_battery":80,"max_temperature":30}`)
-      .text_at("id")
+    id = submit(min_battery: 80, max_temperature: 30)
     expect phone.ask(79, "30") == "wait" and phone.ask(80, "30.1") == "wait"
     expect phone.ask(80, "30") == id and phone.ask(80, "30") == id
     expect phone.report(battery: 60).text_at("job") == id
@@ -441,7 +483,7 @@ test "a phone loses its job if that's canceled, or if the phone changes version 
   with_server(() => {
     (phone, canceled, id) = (add_phone("a"), submit(), submit())
     expect phone.ask() == canceled
-    _ = developer().post("/jobs/{canceled}/cancel", "")
+    cancel(canceled)
     expect phone.report().body == "\{}" and phone.finish(canceled).status() == 409
 
     expect phone.ask() == id
@@ -465,7 +507,7 @@ test "phones that claim at the same time never share a job" {
 test "a job that overruns goes back in the queue, and is given up the third time" {
   with_server(() => {
     phone = add_phone("a")
-    id = developer().post("/jobs", `{"test":"t","time_limit_minutes":1}`).text_at("id")
+    id = submit(time_limit_minutes: 1)
     for afterward in ["waiting", "waiting", "timed_out"] {
       expect phone.ask() == id
       wait(55s)
@@ -498,9 +540,7 @@ test "a job that a claim gives up for heat or charge has timed out, and the thir
 test "a job's own limits and its deadline count toward the same three timeouts" {
   with_server(() => {
     phone = add_phone("a")
-    id = developer()
-      .post("/jobs", `{"test":"t","max_temperature":30,"time_limit_minutes":1}`)
-      .text_at("id")
+    id = submit(max_temperature: 30, time_limit_minutes: 1)
     other = submit()
     expect phone.ask() == id
     wait(65s)
@@ -547,7 +587,7 @@ test "jobs that passed, failed or timed out don't count as canceled, and no resu
     }
 
     for _ in 0..2 {
-      id = developer().post("/jobs", `{"test":"t","time_limit_minutes":1}`).text_at("id")
+      id = submit(time_limit_minutes: 1)
       for _ in 0..3 {
         expect phone.ask() == id
         wait(65s)
@@ -579,8 +619,6 @@ test "a rare phone is saved for the job that needs it" {
 
 // ## Letting a needed phone recover
 
-const cool_bench = `{"test":"bench","needs":{"max_version":"9"},"max_temperature":30}`
-
 fn add_old_phone() -> Handset { add_phone("old", "moto", "9") }
 
 // No two are of the same model, so none leaves a new job to another for being commoner.
@@ -588,38 +626,37 @@ fn add_new_phones() -> List<Handset> {
   ["pixel", "galaxy", "xperia", "nord"].map(model => add_phone(model, model))
 }
 
-// Queues a benchmark and then a job that any phone could run, and returns their ids.
-fn submit_bench_and_smoke(bench: Str = cool_bench) -> (Text, Text) {
-  (developer().post("/jobs", bench).text_at("id"), submit())
-}
+const up_to_9 = `{"max_version":"9"}`
+
+// Queues a job that needs the old phone to be cool, and then one that any phone could run.
+fn submit_benchmark_and_smoke() -> (Text, Text) { (submit(up_to_9, max_temperature: 30), submit()) }
 
 test "a rare phone is left to cool for the job that needs it, however long others have waited" {
   with_server(() => {
     (old_phone, _) = (add_old_phone(), add_new_phones())
-    (bench, _) = submit_bench_and_smoke()
+    (benchmark, _) = submit_benchmark_and_smoke()
     expect old_phone.ask(temperature: "30.1") == "wait"
     wait(6m)
     expect old_phone.ask(temperature: "30.1") == "wait"
-    expect old_phone.ask(temperature: "30") == bench
+    expect old_phone.ask(temperature: "30") == benchmark
   })
 }
 
 test "a rare phone is left to charge for the job that needs it" {
   with_server(() => {
     (old_phone, others) = (add_old_phone(), add_new_phones())
-    (bench, smoke) =
-      submit_bench_and_smoke(`{"test":"bench","needs":{"max_version":"9"},"min_battery":80}`)
+    (benchmark, smoke) = (submit(up_to_9, min_battery: 80), submit())
     expect old_phone.ask(battery: 79) == "wait"
     expect others[0].ask() == smoke
-    expect old_phone.ask(battery: 80) == bench
+    expect old_phone.ask(battery: 80) == benchmark
   })
 }
 
 test "a needed phone still takes a job that only it could run" {
   with_server(() => {
     (old_phone, _) = (add_old_phone(), add_new_phones())
-    _ = submit_bench_and_smoke()
-    legacy = submit(`{"max_version":"9"}`)
+    _ = submit_benchmark_and_smoke()
+    legacy = submit(up_to_9)
     expect old_phone.ask(temperature: "36") == legacy
   })
 }
@@ -627,7 +664,7 @@ test "a needed phone still takes a job that only it could run" {
 test "a needed phone takes a job that the others are too flat for" {
   with_server(() => {
     (old_phone, others) = (add_old_phone(), add_new_phones())
-    (_, smoke) = submit_bench_and_smoke()
+    (_, smoke) = submit_benchmark_and_smoke()
     for other in others { _ = other.report(battery: 10) }
     expect old_phone.ask(temperature: "36") == smoke
   })
@@ -636,9 +673,9 @@ test "a needed phone takes a job that the others are too flat for" {
 test "a needed phone goes back to work when the job that needs it is canceled" {
   with_server(() => {
     (old_phone, _) = (add_old_phone(), add_new_phones())
-    (bench, smoke) = submit_bench_and_smoke()
+    (benchmark, smoke) = submit_benchmark_and_smoke()
     expect old_phone.ask(temperature: "36") == "wait"
-    _ = developer().post("/jobs/{bench}/cancel", "")
+    cancel(benchmark)
     expect old_phone.ask(temperature: "36") == smoke
   })
 }
@@ -652,7 +689,7 @@ test "a phone isn't needed for a job that another is ready for, or that four pho
       _ = add_phone("old-{i}", "model-{i}", "9").report(90, temperature)
     }
 
-    (_, smoke) = submit_bench_and_smoke()
+    (_, smoke) = submit_benchmark_and_smoke()
     expect old_phone.ask(temperature: "36") == if is_needed { "wait" } else { smoke }
   })
 }
@@ -660,9 +697,8 @@ test "a phone isn't needed for a job that another is ready for, or that four pho
 test "a needed phone doesn't leave a job to another that's needed" {
   with_server(() => {
     (old_phone, pixel) = (add_old_phone(), add_phone("pixel", "pixel"))
-    (_, smoke) = submit_bench_and_smoke()
-    for_pixel = `{"test":"bench","needs":{"models":["pixel"]},"max_temperature":30}`
-    expect developer().post("/jobs", for_pixel).status() == 201
+    (_, smoke) = submit_benchmark_and_smoke()
+    _ = submit(`{"models":["pixel"]}`, max_temperature: 30)
     _ = pixel.report(temperature: "36")
     expect old_phone.ask(temperature: "36") == smoke
   })
@@ -671,7 +707,7 @@ test "a needed phone doesn't leave a job to another that's needed" {
 test "a needed phone doesn't leave a job to one that has an approved upgrade" {
   with_server(() => {
     (old_phone, pixel) = (add_old_phone(), add_phone("pixel", "pixel"))
-    (_, smoke) = submit_bench_and_smoke()
+    (_, smoke) = submit_benchmark_and_smoke()
     expect old_phone.ask(temperature: "36") == "wait"
     _ = pixel.report(battery: 30)
     expect approve("pixel").status() == 201
@@ -821,7 +857,7 @@ test "a resting phone goes on resting while a phone with no upgrade, busy or fre
   with_server(() => {
     (phone, other) = (add_resting_phone("a"), add_phone("b"))
     if each(false, true) {
-      long = developer().post("/jobs", `{"test":"t","time_limit_minutes":60}`).text_at("id")
+      long = submit(time_limit_minutes: 60)
       expect other.ask() == long
     }
 
@@ -848,8 +884,7 @@ test "a job that its phone is too warm for holds the upgrade until its third tim
   with_server(() => {
     phone = add_phone("a")
     expect approve("a").status() == 201
-    cool = `{"test":"t","needs":{"max_version":"14"},"max_temperature":30}`
-    id = developer().post("/jobs", cool).text_at("id")
+    id = submit(`{"max_version":"14"}`, max_temperature: 30)
     for order in ["wait", "wait", "upgrade"] {
       expect phone.ask() == id and phone.ask(temperature: "35") == order
     }
@@ -895,7 +930,7 @@ test "an order that the phone missed is sent again only if it's still safe" {
     expect approve("a").status() == 201
     expect phone.ask() == "upgrade" and phone.ask() == "upgrade"
     id = submit(`{"max_version":"14"}`)
-    expect developer().get("/jobs/{id}").json_at("clashes") == `[["version"]]`
+    expect job_of(id).json_at("clashes") == `[["version"]]`
     expect phone.ask() == id and upgrade_of("a").text_at("status") == "held"
   })
 }
@@ -911,7 +946,7 @@ test "a failed upgrade isn't tried again without a new approval" {
     expect phone.fail_to_install("16").status() == 409
     for _ in 0..2 { expect phone.fail_to_install("15").status() == 204 }
 
-    expect phone.ask() == "wait" and developer().get("/phones/a").text_at("failed_upgrade") == "15"
+    expect phone.ask() == "wait" and phone_of("a").text_at("failed_upgrade") == "15"
     expect approve("a").status() == 201 and phone.ask() == "upgrade"
   })
 }
@@ -994,7 +1029,7 @@ test "a manager is shown what an upgrade would gain and lose" {
     phone = add_phone("a")
     (ran, canceled) = (submit(`{"max_version":"14"}`), submit(`{"max_version":"14"}`))
     expect phone.ask() == ran and phone.finish(ran, passed: false).status() == 204
-    _ = developer().post("/jobs/{canceled}/cancel", "")
+    cancel(canceled)
     waiting = submit(`{"min_version":"15"}`)
 
     shown = manager().get("/phones/a/what-if?version=15")
@@ -1029,13 +1064,13 @@ test "demand for a missing version leads to a proposal, an upgrade and a run" {
 
     _ = submit(`{"min_version":"15"}`)
     expect developer().get("/proposals").status() == 403
-    shown = manager().get("/proposals")
+    shown = plan_now()
     expect shown.int_at("proposals.size") == 1 and shown.int_at("proposals.0.gained_jobs.size") == 3
     expect shown.text_at("proposals.0.phone") == "pixel-a"
       and shown.text_at("proposals.0.to") == "15"
 
     expect approve("pixel-a").status() == 201
-    expect manager().get("/proposals").int_at("proposals.size") == 0
+    expect plan_now().int_at("proposals.size") == 0
     expect pixel.ask() == "upgrade" and pixel.at("15").ask() == first
   })
 }
@@ -1054,7 +1089,7 @@ test "an approval that's going nowhere doesn't hide the demand that it was meant
     }
 
     _ = pixel.report()
-    shown = manager().get("/proposals")
+    shown = plan_now()
     expect shown.int_at("proposals.size") == 1 and shown.text_at("proposals.0.phone") == "pixel"
     expect shown.json_at("stalled") == `["moto"]`
     expect manager().get("/phones/pixel/what-if?version=15").text_at("verdict") == "worthwhile"
@@ -1203,7 +1238,7 @@ test "a benched phone gives its job back, and waits until a manager returns it" 
     expect benched.status() == 200 and benched.text_at("name") == "a"
     expect benched.text_at("bench.by") == "mia" and benched.text_at("bench.reason") == "cracked"
 
-    expect status_of(id) == "waiting" and job_of(id).int_at("timeouts") == 0
+    expect status_of(id) == "waiting" and timeouts_of(id) == 0
     expect job_of(id).json_at("phones") == `{"matching":2,"ready":1}`
     expect a.finish(id).status() == 409 and a.ask() == "wait"
     kill()
@@ -1292,12 +1327,6 @@ test "a phone that claims just as it's benched is left with no job" {
 
 // ## Second runs
 
-// Submits a job that asks for a second run. `fields` has any more of its JSON, after a comma.
-fn submit_rerun(fields: Str = "") -> Text {
-  wait(1ms)
-  developer().post("/jobs", "\{\"test\":\"t\",\"rerun_failure\":true{fields}}").text_at("id")
-}
-
 // Claims work, which has to be this job, and gives its result.
 fn Handset.run(self, id: Str, passed: Bool = true, summary: Str = "3 tests") {
   expect @ask() == id and @finish(id, passed, summary).status() == 204
@@ -1305,7 +1334,7 @@ fn Handset.run(self, id: Str, passed: Bool = true, summary: Str = "3 tests") {
 
 test "a job that asks for a second run gets it on another phone, and that one ends it" {
   with_server(() => {
-    ((a, b), id) = (two_pixels(), submit_rerun())
+    ((a, b), id) = (two_pixels(), submit(rerun_failure: true))
     a.run(id, passed: false, summary: "disk full")
     open = job_of(id)
     expect open.text_at("status") == "waiting" and open.json_at("rerun_failure") == "true"
@@ -1334,7 +1363,7 @@ test "a job that asks for a second run gets it on another phone, and that one en
 test "a job has no second run unless it asks, and never a third" {
   with_server(() => {
     ((a, b), _) = (two_pixels(), add_phone("c", "pixel"))
-    (plain, twice) = (submit(), submit_rerun())
+    (plain, twice) = (submit(), submit(rerun_failure: true))
     a.run(plain, passed: false)
     expect status_of(plain) == "failed" and job_of(plain).json_at("rerun_failure") == "false"
     for phone in [a, b] { phone.run(twice, passed: false) }
@@ -1356,7 +1385,7 @@ test "a failed job stays open only if another phone of its kind is there to wait
       :approved => expect approve("b").status() == 201
     }
 
-    id = submit_rerun(`,"needs":{"max_version":"15"}`)
+    id = submit(`{"max_version":"15"}`, rerun_failure: true)
     a.run(id, passed: false)
     stays_open = other is :flat | :approved
     expect status_of(id) == if stays_open { "waiting" } else { "failed" }
@@ -1367,12 +1396,12 @@ test "a failed job stays open only if another phone of its kind is there to wait
 test "a failed job keeps its place and its timeouts, and its failure can be repeated once it ends" {
   with_server(() => {
     (a, b) = two_pixels()
-    id = submit_rerun(`,"time_limit_minutes":1`)
-    later = submit_rerun()
+    id = submit(time_limit_minutes: 1, rerun_failure: true)
+    later = submit(rerun_failure: true)
     expect a.ask() == id
     wait(65s)
     for failed in [id, later] { a.run(failed, passed: false) }
-    expect job_of(id).int_at("timeouts") == 1
+    expect timeouts_of(id) == 1
     for _ in 0..2 {
       expect b.ask() == id
       wait(65s)
@@ -1387,7 +1416,7 @@ test "a failed job keeps its place and its timeouts, and its failure can be repe
 test "no upgrade takes a second run's last phone, and its clashes are among the other phones" {
   with_server(() => {
     ((a, _), _) = (two_pixels(), add_phone("moto", "moto"))
-    id = submit_rerun(`,"needs":{"models":["pixel"],"max_version":"14"}`)
+    id = submit(`{"models":["pixel"],"max_version":"14"}`, rerun_failure: true)
     a.run(id, passed: false)
     expect strands(approve("b"), id)
     expect manager().get("/phones/a/what-if?version=15").json_at("obstacles.stranded_jobs") == "[]"
@@ -1400,7 +1429,7 @@ test "no upgrade takes a second run's last phone, and its clashes are among the 
 
 test "an upgrade that relied on a phone is held once that phone fails the job" {
   with_server(() => {
-    ((a, b), id) = (two_pixels(), submit_rerun(`,"needs":{"max_version":"14"}`))
+    ((a, b), id) = (two_pixels(), submit(`{"max_version":"14"}`, rerun_failure: true))
     expect approve("b").status() == 201
     a.run(id, passed: false)
     expect upgrade_of("b").text_at("obstacles.stranded_jobs.0") == id
@@ -1411,7 +1440,7 @@ test "an upgrade that relied on a phone is held once that phone fails the job" {
 
 test "a phone doesn't get a job that it failed, at a new version or when it's registered again" {
   with_server(() => {
-    ((a, _), id) = (two_pixels(), submit_rerun())
+    ((a, _), id) = (two_pixels(), submit(rerun_failure: true))
     a.run(id, passed: false)
     move_clock(1h)
     expect a.at("15").ask() == "wait" and manager().delete("/phones/a").status() == 204
@@ -1421,7 +1450,7 @@ test "a phone doesn't get a job that it failed, at a new version or when it's re
 
 test "the only other phone for a second run is left to cool for it" {
   with_server(() => {
-    ((a, b), id) = (two_pixels(), submit_rerun(`,"max_temperature":30`))
+    ((a, b), id) = (two_pixels(), submit(max_temperature: 30, rerun_failure: true))
     a.run(id, passed: false)
     smoke = submit()
     expect b.ask(temperature: "36") == "wait" and a.ask() == smoke and b.ask() == id
@@ -1430,7 +1459,7 @@ test "the only other phone for a second run is left to cool for it" {
 
 test "a failure that comes just as the other phone claims its upgrade never strands the job" {
   with_server(() => {
-    ((a, b), id) = (two_pixels(), submit_rerun(`,"needs":{"max_version":"14"}`))
+    ((a, b), id) = (two_pixels(), submit(`{"max_version":"14"}`, rerun_failure: true))
     expect a.ask() == id and approve("b").status() == 201
     replies = simulate(only: [], () => tasks.map_index(2, i => {
       if i == 0 { b.ask() } else { "{a.finish(id, passed: false).status()}" }
@@ -1447,7 +1476,7 @@ fn strikes_of(name: Str) -> Int { phone_of(name).int_at("strikes") }
 
 // Has the phone fail this many new jobs that ask for a second run, and returns their ids.
 fn Handset.fail_reruns(self, count: Size) -> List<Text> {
-  ids = List.filled_by(count, _ => submit_rerun())
+  ids = List.filled_by(count, _ => submit(rerun_failure: true))
   for id in ids { @run(id, passed: false) }
   ids
 }
@@ -1483,7 +1512,7 @@ test "strikes bench even the last phone of a protected kind, which still lists i
     pixels = `{"models":["pixel"]}`
     protect("pixels", pixels)
     for _ in 0..5 {
-      id = submit_rerun()
+      id = submit(rerun_failure: true)
       a.run(id, passed: false)
       b.run(id)
     }
@@ -1559,16 +1588,6 @@ test "second runs that pass at the same time give five strikes and no more" {
 
 // ## Urgent jobs
 
-// Sends an urgent job. `fields` has any more of its JSON, after a comma.
-fn send_urgent(fields: Str = "", by: TestClient = developer()) -> Reply {
-  wait(1ms)
-  by.post("/jobs", "\{\"test\":\"t\",\"urgent\":true{fields}}")
-}
-
-fn submit_urgent(fields: Str = "", by: TestClient = developer()) -> Text {
-  send_urgent(fields, by).text_at("id")
-}
-
 // Whether each job that's listed at this path shows that it's urgent.
 fn urgency_in(path: Str) -> List<Text> {
   listed = developer().get(path)
@@ -1578,7 +1597,7 @@ fn urgency_in(path: Str) -> List<Text> {
 test "every job shows whether it's urgent, and an urgent one keeps its place in the list" {
   with_server(() => {
     ordinary = List.filled_by(3, _ => submit())
-    added = send_urgent(by: person("dot"))
+    added = send_job(urgent: true, by: person("dot"))
     id = added.text_at("id")
     expect added.json_at("urgent") == "true" and job_of(id).json_at("urgent") == "true"
     expect developer().post("/jobs", `{"test":"t","urgent":"yes"}`).status() == 400
@@ -1596,7 +1615,7 @@ test "an urgent job goes ahead of another person's batch" {
   with_server(() => {
     (a, b) = two_pixels()
     batch = List.filled_by(3, _ => submit())
-    id = submit_urgent(by: person("dot"))
+    id = submit(urgent: true, by: person("dot"))
     expect a.ask() == id and b.ask() == batch[0]
   })
 }
@@ -1604,7 +1623,7 @@ test "an urgent job goes ahead of another person's batch" {
 test "urgent jobs go first after a restart, oldest first" {
   with_server(() => {
     (a, _) = two_pixels()
-    (ordinary, older, newer) = (submit(), submit_urgent(), submit_urgent())
+    (ordinary, older, newer) = (submit(), submit(urgent: true), submit(urgent: true))
     kill()
     start([])
     for id in [older, newer, ordinary] {
@@ -1621,7 +1640,7 @@ test "an urgent job interrupts no running job" {
     ((a, _), first, _) = (two_pixels(), submit(), submit())
     order = a.client.post("/phone/claim", a.report_json())
     expect order.text_at("job") == first
-    id = submit_urgent()
+    id = submit(urgent: true)
     wait(1m)
     expect a.client.post("/phone/claim", a.report_json()).body == order.body
     expect a.finish(first).status() == 204 and a.ask() == id
@@ -1632,7 +1651,7 @@ test "an urgent job isn't left to commoner phones" {
   with_server(() => {
     (_, moto, _) = (two_pixels(), add_phone("moto", "moto"), submit())
     expect moto.ask() == "wait"
-    id = submit_urgent()
+    id = submit(urgent: true)
     expect moto.ask() == id
   })
 }
@@ -1640,13 +1659,13 @@ test "an urgent job isn't left to commoner phones" {
 test "an urgent job that no phone could run holds nothing up, and is one job in proposals" {
   with_server(() => {
     ((a, _), ordinary) = (two_pixels(), submit())
-    id = submit_urgent(`,"needs":{"min_version":"15"}`)
+    id = submit(`{"min_version":"15"}`, urgent: true)
     expect job_of(id).json_at("clashes") == `[["version"]]`
     expect plan_now().body == empty_plan
     expect a.ask() == ordinary
 
     for _ in 0..2 { _ = submit(`{"min_version":"15"}`) }
-    expect manager().get("/proposals").int_at("proposals.0.gained_jobs.size") == 3
+    expect plan_now().int_at("proposals.0.gained_jobs.size") == 3
   })
 }
 
@@ -1655,7 +1674,7 @@ type Setback = benched | timed_out | failed
 test "an urgent job still goes first when it's back in the queue" {
   with_server(() => {
     ((a, b), _) = (two_pixels(), submit())
-    id = submit_urgent(`,"rerun_failure":true,"time_limit_minutes":1`)
+    id = submit(time_limit_minutes: 1, rerun_failure: true, urgent: true)
     expect a.ask() == id
     match each(Setback.all) {
       :benched => expect bench("a").status() == 200
@@ -1672,14 +1691,14 @@ test "an upgrade, and the rest before it, come ahead of an urgent job" {
   with_server(() => {
     (a, b) = two_pixels()
     expect approve("a").status() == 201
-    id = submit_urgent()
+    id = submit(urgent: true)
     expect a.ask(battery: 45) == "wait" and a.ask() == "upgrade" and b.ask() == id
   })
 }
 
 test "a resting phone takes an urgent job only once it has waited 30 minutes, and then first" {
   with_server(() => {
-    (phone, _, id) = (add_resting_phone("a"), submit(), submit_urgent())
+    (phone, _, id) = (add_resting_phone("a"), submit(), submit(urgent: true))
     move_clock(29m)
     expect phone.ask(battery: 45) == "wait"
     move_clock(1m)
@@ -1690,7 +1709,7 @@ test "a resting phone takes an urgent job only once it has waited 30 minutes, an
 test "a rare phone is saved from a new urgent job that others could run" {
   with_server(() => {
     (old_phone, others) = (add_old_phone(), add_new_phones())
-    (cool, id) = (developer().post("/jobs", cool_bench).text_at("id"), submit_urgent())
+    (cool, id) = (submit(up_to_9, max_temperature: 30), submit(urgent: true))
     expect old_phone.ask(temperature: "36") == "wait" and old_phone.ask() == cool
     expect others[0].ask() == id
   })
@@ -1706,9 +1725,8 @@ test "after five minutes, an urgent job goes to a phone that's needed or has a b
     (pixel, moto) = (add_phone("pixel", "pixel"), add_phone("moto", "moto"))
     expect moto.report(battery: 70).status() == 200
     batch = submit_batch("pixel", 300)
-    charged = `{"test":"t","needs":{"models":["moto"]},"min_battery":80}`
-    expect developer().post("/jobs", charged).status() == 201
-    id = submit_urgent()
+    _ = submit(`{"models":["moto"]}`, min_battery: 80)
+    id = submit(urgent: true)
 
     move_clock(4m)
     expect moto.ask(battery: 70) == "wait" and pixel.ask() == batch[0]
@@ -1723,30 +1741,30 @@ test "an urgent job that's five minutes old goes ahead of a new one that has onl
   with_server(() => {
     (_, moto) = (add_phone("pixel", "pixel"), add_phone("moto", "moto"))
     (_, batch) = (submit_batch("pixel", 150), submit_batch("moto", 150))
-    older = submit_urgent()
+    older = submit(urgent: true)
     move_clock(5m)
-    newer = submit_urgent(`,"needs":{"models":["moto"]}`)
+    newer = submit(`{"models":["moto"]}`, urgent: true)
     for id in [older, newer, batch[0]] { moto.run(id) }
   })
 }
 
 fn is_out_of_urgent_jobs(client: TestClient = developer()) -> Bool {
-  is_refusal(send_urgent(by: client), 409, "too_many_urgent")
+  is_refusal(send_job(urgent: true, by: client), 409, "too_many_urgent")
 }
 
 test "a person may have five open urgent jobs, waiting or running" {
   with_server(() => {
     (a, _) = two_pixels()
-    ids = List.filled_by(5, _ => submit_urgent())
+    ids = List.filled_by(5, _ => submit(urgent: true))
     expect a.ask() == ids[0]
     expect is_out_of_urgent_jobs() and developer().get("/jobs").int_at("jobs.size") == 5
-    expect developer().post("/jobs", job_json()).status() == 201
-    expect send_urgent(by: person("dot")).status() == 201
+    expect send_job().status() == 201
+    expect send_job(urgent: true, by: person("dot")).status() == 201
 
     expect a.finish(ids[0]).status() == 204
-    expect send_urgent().status() == 201 and is_out_of_urgent_jobs()
+    expect send_job(urgent: true).status() == 201 and is_out_of_urgent_jobs()
     cancel(ids[1])
-    expect send_urgent().status() == 201
+    expect send_job(urgent: true).status() == 201
     kill()
     start([])
     expect is_out_of_urgent_jobs()
@@ -1756,9 +1774,9 @@ test "a person may have five open urgent jobs, waiting or running" {
 test "the limit on urgent jobs holds for a manager too, and a repeat still gets its first reply" {
   with_server(() => {
     repeating = manager().with_header("idempotency-key", "k")
-    for _ in 0..4 { _ = submit_urgent(by: manager()) }
-    fifth = submit_urgent(by: repeating)
-    expect is_out_of_urgent_jobs(manager()) and submit_urgent(by: repeating) == fifth
+    for _ in 0..4 { _ = submit(urgent: true, by: manager()) }
+    fifth = submit(urgent: true, by: repeating)
+    expect is_out_of_urgent_jobs(manager()) and submit(urgent: true, by: repeating) == fifth
     expect developer().get("/jobs").int_at("jobs.size") == 5
   })
 }
@@ -1766,17 +1784,17 @@ test "the limit on urgent jobs holds for a manager too, and a repeat still gets 
 test "someone who is at both limits is told of the one on canceled jobs" {
   with_server(() => {
     start(["MAX_CANCELED_JOBS=1"])
-    for _ in 0..5 { _ = submit_urgent() }
+    for _ in 0..5 { _ = submit(urgent: true) }
     expect is_out_of_urgent_jobs()
     cancel(submit())
-    expect is_refusal(send_urgent(), 409, "too_many_canceled")
+    expect is_refusal(send_job(urgent: true), 409, "too_many_canceled")
   })
 }
 
 test "of urgent jobs that are sent at the same time, just one becomes the fifth" {
   with_server(() => {
-    for _ in 0..4 { _ = submit_urgent() }
-    statuses = simulate(only: [], () => tasks.map_index(3, _ => send_urgent().status()))
+    for _ in 0..4 { _ = submit(urgent: true) }
+    statuses = simulate(only: [], () => tasks.map_index(3, _ => send_job(urgent: true).status()))
     expect statuses.sorted() == [201, 409, 409]
     expect developer().get("/jobs").int_at("jobs.size") == 5
   })
@@ -1787,9 +1805,9 @@ test "of urgent jobs that are sent at the same time, just one becomes the fifth"
 test "whatever fails, an acknowledged job is kept and a retry doesn't queue it twice" {
   with_server(() => {
     client = developer().with_header("idempotency-key", "k")
-    first = simulate(() => client.post("/jobs", job_json()))
+    first = simulate(() => send_job(by: client))
     if first.end is :status(201) { expect status_of(first.text_at("id")) == "waiting" }
-    expect client.post("/jobs", job_json()).status() == 201
+    expect send_job(by: client).status() == 201
     expect developer().get("/jobs").int_at("jobs.size") == 1
   })
 }
@@ -1803,7 +1821,7 @@ test "whatever fails, an upgrade never strands a job that arrives just as it's i
         return phone.client.post("/phone/claim", phone.report_json())
       }
 
-      developer().post("/jobs", job_json(`{"max_version":"14"}`))
+      send_job(`{"max_version":"14"}`)
     }))
 
     // If the phone got its order, that's on record, and the job was told that it came too late.
@@ -1818,7 +1836,7 @@ test "a token that's both a manager's and a developer's is taken as the manager'
   with_server(() => {
     start(["DEVELOPER_TOKENS=dev:token-of-mia-for-tests"])
     expect plan_now().status() == 200
-    expect manager().post("/jobs", job_json()).text_at("owner") == "mia"
+    expect send_job(by: manager()).text_at("owner") == "mia"
   })
 }
 
@@ -1842,7 +1860,7 @@ fn set_up_lab(name: Str) -> Customer {
   expect bench("{name}-c").status() == 200
 
   // A result only saves anything while its job is running, so one is left for the search to end.
-  running = submit_rerun(",\"needs\":\{{for_model}}")
+  running = submit("\{{for_model}}", rerun_failure: true)
   expect runner.ask() == running
   Customer {
     people: [manager(), developer(), runner.client, upgraded.client],
