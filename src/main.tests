@@ -1,10 +1,16 @@
 // These tests run the real server on a simulated network, disk and clock.
-import json { Json }
+import json
 import tasks
 import server/access_test { Customer }
 import server/request_search
 import server/scenarios {
-  Reply, TestClient, anonymous, as_user, day, kill, move_clock, power_loss, start, wait,
+  Reply, TestClient, anonymous, day, kill, move_clock, power_loss, start, wait,
+}
+import ./scenes/steps {
+  Handset, add_new_phones, add_old_phone, add_phone, add_resting_phone, approve, bench, cancel,
+  developer, empty_plan, is_cut_off, is_refusal, job_of, manager, only_15, person, phone_json,
+  phone_of, plan_now, protect, send_job, status_of, strands, strikes_of, submit, timeouts_of,
+  two_pixels, unbench, up_to_9, upgrade_of, with_key,
 }
 
 with scenarios
@@ -15,58 +21,6 @@ fn with_server(scene: fn()) {
     "DEVELOPER_TOKENS=dev:token-of-dev-for-tests,dot:token-of-dot-for-tests",
   ]
   scenarios.run(main, settings: settings, scene)
-}
-
-fn person(name: Str) -> TestClient {
-  as_user(name).with_header("authorization", "Bearer token-of-{name}-for-tests")
-}
-
-fn manager() -> TestClient { person("mia") }
-fn developer() -> TestClient { person("dev") }
-
-fn phone_json(name: Str, model: Str = "pixel-8", version: Str = "14") -> Text {
-  """
-    \{"name":"{name}","system":"android","model":"{model}","screen":6.2,"version":"{version}"}
-    """
-}
-
-// A phone's own client. It remembers the version to report, and the JSON list of those to offer.
-data Handset { client: TestClient, version: Text, offers: Text = `["15","16"]` }
-
-fn with_key(name: Str, reply: Reply) -> TestClient {
-  as_user(name).with_login(reply, token_at: "key")
-}
-
-// Registers a phone, which then reports that it's charged and cool.
-fn add_phone(name: Str, model: Str = "pixel-8", version: Str = "14") -> Handset {
-  added = manager().post("/phones", phone_json(name, model, version))
-  phone = Handset { client: with_key(name, added), version }
-  expect phone.report().status() == 200
-  phone
-}
-
-fn Handset.report_json(self, battery: Int = 90, temperature: Str = "25") -> Text {
-  """
-    \{"version":"{@version}","battery":{battery},"temperature":{temperature},
-      "offered_versions":{@offers}}
-    """
-}
-
-fn Handset.report(self, battery: Int = 90, temperature: Str = "25") -> Reply {
-  @client.post("/phone/report", @report_json(battery, temperature))
-}
-
-// Reports that the phone could install just these versions, and returns one that goes on saying so.
-fn Handset.offer(self, offers: Str) -> Handset {
-  phone = Handset { ..self, offers }
-  expect phone.report().status() == 200
-  phone
-}
-
-fn Handset.at(self, version: Str) -> Handset { Handset { ..self, version } }
-
-fn is_refusal(reply: Reply, status: Int, code: Str) -> Bool {
-  reply.status() == status and reply.text_at("error") == code
 }
 
 // ## Phones
@@ -179,59 +133,9 @@ test "a report that's under way when its key is replaced is refused" {
 
 // ## Jobs
 
-// A field that's none is left out, so the server's default applies.
-data JobBody is Json {
-  test: Text,
-  needs: json.RawJson?,
-  min_battery: Int?,
-  max_temperature: Int?,
-  time_limit_minutes: Int?,
-  rerun_failure: Bool?,
-  urgent: Bool?,
+fn ids_in(page: Reply) -> List<Text> {
+  List.filled_by(page.int_at("jobs.size"), i => page.text_at("jobs.{i}.id"))
 }
-
-// Sends a job, which may be refused. `needs` is JSON.
-fn send_job(
-  needs: Str? = none,
-  min_battery: Int? = none,
-  max_temperature: Int? = none,
-  time_limit_minutes: Int? = none,
-  rerun_failure: Bool? = none,
-  urgent: Bool? = none,
-  by: TestClient = developer(),
-  test: Str = "smoke",
-) -> Reply {
-  body = JobBody {
-    test,
-    needs: needs.map(text => json.try_decode<json.RawJson>(text) else panic("`needs` is JSON")),
-    min_battery,
-    max_temperature,
-    time_limit_minutes,
-    rerun_failure,
-    urgent,
-  }
-
-  by.post("/jobs", json.encode(body))
-}
-
-// Sends a job that has to be accepted, and returns its id. No two are submitted at the same moment.
-fn submit(
-  needs: Str? = none,
-  min_battery: Int? = none,
-  max_temperature: Int? = none,
-  time_limit_minutes: Int? = none,
-  rerun_failure: Bool? = none,
-  urgent: Bool? = none,
-  by: TestClient = developer(),
-) -> Text {
-  wait(1ms)
-  added =
-    send_job(needs, min_battery, max_temperature, time_limit_minutes, rerun_failure, urgent, by)
-  expect added.status() == 201
-  added.text_at("id")
-}
-
-fn status_of(id: Str) -> Text { job_of(id).text_at("status") }
 
 test "jobs are listed in pages, oldest first" {
   with_server(() => {
@@ -242,10 +146,6 @@ test "jobs are listed in pages, oldest first" {
     second = developer().get("/jobs?from={first.text_at("next")}")
     expect second.int_at("jobs.size") == 1 and second.text_at("jobs.0.id") == ids[2]
   })
-}
-
-fn ids_in(page: Reply) -> List<Text> {
-  List.filled_by(page.int_at("jobs.size"), i => page.text_at("jobs.{i}.id"))
 }
 
 test "the history is listed in pages, latest first, and an unknown `from` gives the first page" {
@@ -295,14 +195,6 @@ test "a job's owner or a manager cancels it, and it's remembered for 30 days" {
     wait(5s)
     expect job_of(first).status() == 404
   })
-}
-
-fn cancel(id: Str, by: TestClient = developer()) {
-  expect by.post("/jobs/{id}/cancel", "").status() == 200
-}
-
-fn is_cut_off(client: TestClient) -> Bool {
-  is_refusal(send_job(by: client), 409, "too_many_canceled")
 }
 
 test "someone with too many canceled jobs can't submit another until those are forgotten" {
@@ -396,16 +288,7 @@ test "an offline phone counts against a clash, and one counts as upgraded once i
 
 // ## Running jobs
 
-// Claims work, and returns the job's id, or else the action.
-fn Handset.ask(self, battery: Int = 90, temperature: Str = "25") -> Text {
-  order = @client.post("/phone/claim", @report_json(battery, temperature))
-  action = order.text_at("action")
-  if action == "run_job" { order.text_at("job") } else { action }
-}
-
-fn Handset.finish(self, id: Str, passed: Bool = true, summary: Str = "3 tests") -> Reply {
-  @client.post("/phone/jobs/{id}/result", "\{\"passed\":{passed},\"summary\":\"{summary}\"}")
-}
+type Excuse = benched | retired | updated
 
 test "a phone runs the jobs that it meets, oldest first, and their results are kept" {
   with_server(() => {
@@ -520,8 +403,6 @@ test "a job that overruns goes back in the queue, and is given up the third time
   })
 }
 
-fn timeouts_of(id: Str) -> Int { job_of(id).int_at("timeouts") }
-
 test "a job that a claim gives up for heat or charge has timed out, and the third time ends it" {
   with_server(() => {
     (phone, first, second) = (add_phone("a"), submit(), submit())
@@ -560,8 +441,6 @@ test "a claim that's sent several times at once gives up its job with one timeou
     expect orders == ["wait", "wait", "wait"] and timeouts_of(id) == 1
   })
 }
-
-type Excuse = benched | retired | updated
 
 test "a hot phone's job has no timeout if the phone is benched, retired or at a new version" {
   with_server(() => {
@@ -603,6 +482,11 @@ test "jobs that passed, failed or timed out don't count as canceled, and no resu
   })
 }
 
+// ## Letting a needed phone recover
+
+// Queues a job that needs the old phone to be cool, and then one that any phone could run.
+fn submit_benchmark_and_smoke() -> (Text, Text) { (submit(up_to_9, max_temperature: 30), submit()) }
+
 test "a rare phone is saved for the job that needs it" {
   with_server(() => {
     rare = add_phone("rare", version: "9")
@@ -616,20 +500,6 @@ test "a rare phone is saved for the job that needs it" {
     expect rare.ask() == for_any
   })
 }
-
-// ## Letting a needed phone recover
-
-fn add_old_phone() -> Handset { add_phone("old", "moto", "9") }
-
-// No two are of the same model, so none leaves a new job to another for being commoner.
-fn add_new_phones() -> List<Handset> {
-  ["pixel", "galaxy", "xperia", "nord"].map(model => add_phone(model, model))
-}
-
-const up_to_9 = `{"max_version":"9"}`
-
-// Queues a job that needs the old phone to be cool, and then one that any phone could run.
-fn submit_benchmark_and_smoke() -> (Text, Text) { (submit(up_to_9, max_temperature: 30), submit()) }
 
 test "a rare phone is left to cool for the job that needs it, however long others have waited" {
   with_server(() => {
@@ -717,9 +587,7 @@ test "a needed phone doesn't leave a job to one that has an approved upgrade" {
 
 // ## Upgrades
 
-fn protect(name: Str, kind: Str) {
-  expect manager().put("/protected-kinds/{name}", kind).status() == 200
-}
+type Loss = retired | silent | updated_itself
 
 test "a manager protects a kind, which is listed with its phones" {
   with_server(() => {
@@ -746,12 +614,6 @@ test "a kind that's protected too late lists its phone until that has the new ve
     expect developer().get("/protected-kinds").json_at("kinds.0.phones") == "[]"
   })
 }
-
-fn approve(name: Str, version: Str = "15") -> Reply {
-  manager().post("/phones/{name}/upgrade", "\{\"version\":\"{version}\"}")
-}
-
-fn upgrade_of(name: Str) -> Reply { developer().get("/phones/{name}/upgrade") }
 
 test "an approval is refused, with the reasons, until the upgrade is safe" {
   with_server(() => {
@@ -806,13 +668,6 @@ test "an approved upgrade is issued once the phone is free, charged and cool" {
     expect is_refusal(manager().delete("/phones/a/upgrade"), 409, "upgrade_issued")
     expect phone.at("15").ask() == second and upgrade_of("a").status() == 404
   })
-}
-
-// Registers a phone that's approved for 15, and too low to install it.
-fn add_resting_phone(name: Str, model: Str = "pixel") -> Handset {
-  phone = add_phone(name, model)
-  expect phone.report(battery: 30).status() == 200 and approve(name).status() == 201
-  phone
 }
 
 test "a job's only working phone takes it first, however many resting phones fit it" {
@@ -893,8 +748,6 @@ test "a job that its phone is too warm for holds the upgrade until its third tim
   })
 }
 
-type Loss = retired | silent | updated_itself
-
 test "an upgrade is held if the phone that it relied on is lost after the approval" {
   with_server(() => {
     (phone, spare) = (add_phone("a"), add_phone("b"))
@@ -935,10 +788,6 @@ test "an order that the phone missed is sent again only if it's still safe" {
   })
 }
 
-fn Handset.fail_to_install(self, version: Str) -> Reply {
-  @client.post("/phone/upgrade-failure", "\{\"version\":\"{version}\"}")
-}
-
 test "a failed upgrade isn't tried again without a new approval" {
   with_server(() => {
     phone = add_phone("a")
@@ -961,14 +810,6 @@ test "a failure that's reported twice doesn't drop an approval that came in betw
     // Now it has been told again, so this failure is a new one.
     expect phone.fail_to_install("15").status() == 204 and upgrade_of("a").status() == 404
   })
-}
-
-const only_15 = `{"min_version":"15","max_version":"15"}`
-
-fn strands(reply: Reply, id: Str) -> Bool {
-  is_refusal(reply, 409, "upgrade_blocked")
-    and reply.json_at("obstacles.stranded_jobs") == "[\"{id}\"]"
-    and reply.json_at("obstacles.protected_kinds") == "[]"
 }
 
 test "an upgrade stays held for a job's version when the phone stops offering that version" {
@@ -1024,6 +865,38 @@ test "a job's version isn't skipped on the strength of a phone that has failed t
   })
 }
 
+// ## Proposals
+
+type Stall = protected | no_longer_offered | silent
+
+// Phones a and b offer 15, three jobs wait for it, and a has just been approved.
+fn approve_one_of_two() -> (Handset, Handset, List<Text>) {
+  (a, b) = (add_phone("a").offer(`["15"]`), add_phone("b").offer(`["15"]`))
+  ids = List.filled_by(3, _ => submit(`{"min_version":"15"}`))
+  expect approve("a").status() == 201
+  (a, b, ids)
+}
+
+// Phone a keeps claiming while it's too warm to install, and b keeps reporting.
+fn stay_too_warm_for_119_minutes(a: Handset, b: Handset) {
+  for _ in 0..17 {
+    move_clock(7m)
+    expect a.ask(temperature: "42") == "wait" and b.report().status() == 200
+  }
+}
+
+fn expect_b_in_place_of_a(ids: [Text]) {
+  shown = plan_now()
+  expect shown.contains("stalled") and shown.json_at("stalled") == `["a"]`
+  expect shown.int_at("proposals.size") == 1
+  expect shown.text_at("proposals.0.phone") == "b" and shown.text_at("proposals.0.to") == "15"
+  expect shown.json_at("proposals.0.gained_jobs") == json.encode(ids)
+  expect manager().get("/phones/b/what-if?version=15").body == shown.json_at("proposals.0")
+  expect shown.text_at("proposals.0.verdict") == "worthwhile"
+}
+
+const only_a_stalled = `{"proposals":[],"blocked":[],"stalled":["a"]}`
+
 test "a manager is shown what an upgrade would gain and lose" {
   with_server(() => {
     phone = add_phone("a")
@@ -1075,8 +948,6 @@ test "demand for a missing version leads to a proposal, an upgrade and a run" {
   })
 }
 
-type Stall = protected | no_longer_offered | silent
-
 test "an approval that's going nowhere doesn't hide the demand that it was meant for" {
   with_server(() => {
     (moto, pixel) = (add_phone("moto", "moto"), add_phone("pixel"))
@@ -1094,36 +965,6 @@ test "an approval that's going nowhere doesn't hide the demand that it was meant
     expect shown.json_at("stalled") == `["moto"]`
     expect manager().get("/phones/pixel/what-if?version=15").text_at("verdict") == "worthwhile"
   })
-}
-
-const empty_plan = `{"proposals":[],"blocked":[]}`
-
-fn plan_now() -> Reply { manager().get("/proposals") }
-
-// Phones a and b offer 15, three jobs wait for it, and a has just been approved.
-fn approve_one_of_two() -> (Handset, Handset, List<Text>) {
-  (a, b) = (add_phone("a").offer(`["15"]`), add_phone("b").offer(`["15"]`))
-  ids = List.filled_by(3, _ => submit(`{"min_version":"15"}`))
-  expect approve("a").status() == 201
-  (a, b, ids)
-}
-
-// Phone a keeps claiming while it's too warm to install, and b keeps reporting.
-fn stay_too_warm_for_119_minutes(a: Handset, b: Handset) {
-  for _ in 0..17 {
-    move_clock(7m)
-    expect a.ask(temperature: "42") == "wait" and b.report().status() == 200
-  }
-}
-
-fn expect_b_in_place_of_a(ids: [Text]) {
-  shown = plan_now()
-  expect shown.contains("stalled") and shown.json_at("stalled") == `["a"]`
-  expect shown.int_at("proposals.size") == 1
-  expect shown.text_at("proposals.0.phone") == "b" and shown.text_at("proposals.0.to") == "15"
-  expect shown.json_at("proposals.0.gained_jobs") == json.encode(ids)
-  expect manager().get("/phones/b/what-if?version=15").body == shown.json_at("proposals.0")
-  expect shown.text_at("proposals.0.verdict") == "worthwhile"
 }
 
 test "a phone that dies while installing is stalled two hours after its approval, and may finish" {
@@ -1185,8 +1026,6 @@ test "an approval that's withdrawn and made again is waited for another two hour
   })
 }
 
-const only_a_stalled = `{"proposals":[],"blocked":[],"stalled":["a"]}`
-
 test "a phone is stalled once three jobs that hold its upgrade want another version that it offers" {
   with_server(() => {
     _ = add_phone("a")
@@ -1214,19 +1053,6 @@ test "a phone is stalled if a pile wants the version that it offers in place of 
 }
 
 // ## The bench
-
-fn two_pixels() -> (Handset, Handset) { (add_phone("a", "pixel"), add_phone("b", "pixel")) }
-
-fn bench(name: Str, reason: Str = "cracked", by: TestClient = manager()) -> Reply {
-  by.put("/phones/{name}/bench", "\{\"reason\":\"{reason}\"}")
-}
-
-fn unbench(name: Str) {
-  expect manager().delete("/phones/{name}/bench").status() == 204
-}
-
-fn phone_of(name: Str) -> Reply { developer().get("/phones/{name}") }
-fn job_of(id: Str) -> Reply { developer().get("/jobs/{id}") }
 
 test "a benched phone gives its job back, and waits until a manager returns it" {
   with_server(() => {
@@ -1327,10 +1153,7 @@ test "a phone that claims just as it's benched is left with no job" {
 
 // ## Second runs
 
-// Claims work, which has to be this job, and gives its result.
-fn Handset.run(self, id: Str, passed: Bool = true, summary: Str = "3 tests") {
-  expect @ask() == id and @finish(id, passed, summary).status() == 204
-}
+type Other = benched | silent | told | unfit | flat | approved
 
 test "a job that asks for a second run gets it on another phone, and that one ends it" {
   with_server(() => {
@@ -1370,8 +1193,6 @@ test "a job has no second run unless it asks, and never a third" {
     expect status_of(twice) == "failed"
   })
 }
-
-type Other = benched | silent | told | unfit | flat | approved
 
 test "a failed job stays open only if another phone of its kind is there to wait for" {
   with_server(() => {
@@ -1471,15 +1292,6 @@ test "a failure that comes just as the other phone claims its upgrade never stra
 }
 
 // ## Strikes
-
-fn strikes_of(name: Str) -> Int { phone_of(name).int_at("strikes") }
-
-// Has the phone fail this many new jobs that ask for a second run, and returns their ids.
-fn Handset.fail_reruns(self, count: Size) -> List<Text> {
-  ids = List.filled_by(count, _ => submit(rerun_failure: true))
-  for id in ids { @run(id, passed: false) }
-  ids
-}
 
 test "a phone is benched when five of its failures pass elsewhere, until a manager returns it" {
   with_server(() => {
@@ -1594,6 +1406,16 @@ fn urgency_in(path: Str) -> List<Text> {
   List.filled_by(listed.int_at("jobs.size"), i => listed.json_at("jobs.{i}.urgent"))
 }
 
+type Setback = benched | timed_out | failed
+
+fn submit_batch(model: Str, count: Size) -> List<Text> {
+  List.filled_by(count, _ => submit("\{\"models\":[\"{model}\"]}"))
+}
+
+fn is_out_of_urgent_jobs(client: TestClient = developer()) -> Bool {
+  is_refusal(send_job(urgent: true, by: client), 409, "too_many_urgent")
+}
+
 test "every job shows whether it's urgent, and an urgent one keeps its place in the list" {
   with_server(() => {
     ordinary = List.filled_by(3, _ => submit())
@@ -1669,8 +1491,6 @@ test "an urgent job that no phone could run holds nothing up, and is one job in 
   })
 }
 
-type Setback = benched | timed_out | failed
-
 test "an urgent job still goes first when it's back in the queue" {
   with_server(() => {
     ((a, b), _) = (two_pixels(), submit())
@@ -1715,10 +1535,6 @@ test "a rare phone is saved from a new urgent job that others could run" {
   })
 }
 
-fn submit_batch(model: Str, count: Size) -> List<Text> {
-  List.filled_by(count, _ => submit("\{\"models\":[\"{model}\"]}"))
-}
-
 test "after five minutes, an urgent job goes to a phone that's needed or has a batch of its own" {
   set_time_limit(120s)
   with_server(() => {
@@ -1746,10 +1562,6 @@ test "an urgent job that's five minutes old goes ahead of a new one that has onl
     newer = submit(`{"models":["moto"]}`, urgent: true)
     for id in [older, newer, batch[0]] { moto.run(id) }
   })
-}
-
-fn is_out_of_urgent_jobs(client: TestClient = developer()) -> Bool {
-  is_refusal(send_job(urgent: true, by: client), 409, "too_many_urgent")
 }
 
 test "a person may have five open urgent jobs, waiting or running" {
@@ -1802,6 +1614,37 @@ test "of urgent jobs that are sent at the same time, just one becomes the fifth"
 
 // ## Faults, access and generated requests
 
+// Everyone works in one lab, so this only gives the two tests below rows and callers to start from.
+fn set_up_lab(name: Str) -> Customer {
+  (runner, upgraded) = (add_phone("{name}-a", name), add_phone("{name}-b", name))
+  for_model = "\"models\":[\"{name}\"]"
+  protect(name, "\{{for_model},\"max_version\":\"14\"}")
+  for passed in [true, false] {
+    done = submit("\{{for_model}}")
+    expect runner.ask() == done and runner.finish(done, passed).status() == 204
+  }
+
+  for _ in 0..3 { _ = submit("\{{for_model},\"min_version\":\"16\"}") }
+  expect manager().get("/phones/{name}-b/what-if?version=16").status() == 200
+  expect approve("{name}-b").status() == 201 and upgraded.ask() == "upgrade"
+  expect upgraded.fail_to_install("15").status() == 204
+  expect approve("{name}-b").status() == 201
+
+  _ = add_phone("{name}-c", name)
+  expect bench("{name}-c").status() == 200
+
+  // A result only saves anything while its job is running, so one is left for the search to end.
+  running = submit("\{{for_model}}", rerun_failure: true)
+  expect runner.ask() == running
+  Customer {
+    people: [manager(), developer(), runner.client, upgraded.client],
+    refused: [
+      (developer(), "POST PUT DELETE /* except /jobs /jobs/:id/cancel"),
+      (runner.client, "/* except /phone/* /healthz"),
+    ],
+  }
+}
+
 test "whatever fails, an acknowledged job is kept and a retry doesn't queue it twice" {
   with_server(() => {
     client = developer().with_header("idempotency-key", "k")
@@ -1838,37 +1681,6 @@ test "a token that's both a manager's and a developer's is taken as the manager'
     expect plan_now().status() == 200
     expect send_job(by: manager()).text_at("owner") == "mia"
   })
-}
-
-// Everyone works in one lab, so this only gives the two tests below rows and callers to start from.
-fn set_up_lab(name: Str) -> Customer {
-  (runner, upgraded) = (add_phone("{name}-a", name), add_phone("{name}-b", name))
-  for_model = "\"models\":[\"{name}\"]"
-  protect(name, "\{{for_model},\"max_version\":\"14\"}")
-  for passed in [true, false] {
-    done = submit("\{{for_model}}")
-    expect runner.ask() == done and runner.finish(done, passed).status() == 204
-  }
-
-  for _ in 0..3 { _ = submit("\{{for_model},\"min_version\":\"16\"}") }
-  expect manager().get("/phones/{name}-b/what-if?version=16").status() == 200
-  expect approve("{name}-b").status() == 201 and upgraded.ask() == "upgrade"
-  expect upgraded.fail_to_install("15").status() == 204
-  expect approve("{name}-b").status() == 201
-
-  _ = add_phone("{name}-c", name)
-  expect bench("{name}-c").status() == 200
-
-  // A result only saves anything while its job is running, so one is left for the search to end.
-  running = submit("\{{for_model}}", rerun_failure: true)
-  expect runner.ask() == running
-  Customer {
-    people: [manager(), developer(), runner.client, upgraded.client],
-    refused: [
-      (developer(), "POST PUT DELETE /* except /jobs /jobs/:id/cancel"),
-      (runner.client, "/* except /phone/* /healthz"),
-    ],
-  }
 }
 
 test "strangers are kept out, and developers and phones keep to their own routes" {
