@@ -3,586 +3,22 @@ import json
 import tasks
 import server/access_test { Customer }
 import server/request_search
-import server/scenarios {
-  Reply, TestClient, anonymous, day, kill, move_clock, power_loss, start, wait,
-}
+import server/scenarios { TestClient, kill, move_clock, start, wait }
 import ./scenes/steps {
   Handset, add_new_phones, add_old_phone, add_phone, add_resting_phone, approve, bench, cancel,
-  developer, empty_plan, is_cut_off, is_refusal, job_of, manager, only_15, person, phone_json,
-  phone_of, plan_now, protect, send_job, status_of, strands, strikes_of, submit, timeouts_of,
-  two_pixels, unbench, up_to_9, upgrade_of, with_key,
+  developer, empty_plan, is_refusal, job_of, manager, only_15, person, phone_of, plan_now, protect,
+  send_job, status_of, strands, strikes_of, submit, timeouts_of, two_pixels, unbench, up_to_9,
+  upgrade_of,
 }
 
 with scenarios
 
-fn with_server(scene: fn()) {
+pub fn with_server(scene: fn()) {
   settings = [
     "MANAGER_TOKENS=mia:token-of-mia-for-tests",
     "DEVELOPER_TOKENS=dev:token-of-dev-for-tests,dot:token-of-dot-for-tests",
   ]
   scenarios.run(main, settings: settings, scene)
-}
-
-// ## Phones
-
-test "only a manager registers a phone, and its name stays taken after a crash" {
-  with_server(() => {
-    expect anonymous().post("/phones", phone_json("a")).status() == 401
-    expect developer().post("/phones", phone_json("a")).status() == 403
-    added = manager().post("/phones", phone_json("a", version: "14.1.0"))
-    expect added.status() == 201 and added.text_at("version") == "14.1"
-
-    kill()
-    start([])
-    expect is_refusal(manager().post("/phones", phone_json("a")), 409, "name_taken")
-  })
-}
-
-test "a phone with a bad name, version or screen is refused" {
-  with_server(() => {
-    expect manager().post("/phones", phone_json("a", model: "Pixel 8")).text_at("field") == "model"
-    expect manager().post("/phones", phone_json("a", version: "new")).text_at("field") == "version"
-    expect manager().post("/phones", phone_json("a").replace("6.2", "0")).status() == 400
-  })
-}
-
-test "a phone's report is shown, and it's offline after 15 silent minutes" {
-  with_server(() => {
-    expect add_phone("a").report(55, "31.5").status() == 200
-    listed = developer().get("/phones")
-    expect listed.int_at("phones.0.reading.battery") == 55
-    expect listed.json_at("phones.0.reading.temperature") == "31.5"
-    expect listed.json_at("phones.0.offered_versions") == `["15","16"]`
-    move_clock(14m)
-    expect phone_of("a").json_at("is_online") == "true"
-    move_clock(1m)
-    expect phone_of("a").json_at("is_online") == "false"
-  })
-}
-
-test "a phone may report a newer version, but not an older one" {
-  with_server(() => {
-    phone = add_phone("a")
-    expect phone.at("15").report().status() == 200
-    expect is_refusal(phone.at("14.9").report(), 409, "cannot_go_back")
-    expect phone_of("a").text_at("version") == "15"
-    expect phone_of("a").json_at("offered_versions") == `["16"]`
-  })
-}
-
-test "a key works only for a phone's own routes, until it's replaced or the phone is retired" {
-  with_server(() => {
-    phone = add_phone("a")
-    expect phone.client.get("/phones").status() == 401
-    expect manager().post("/phone/report", phone.report_json()).status() == 401
-
-    renewed = Handset { ..phone, client: with_key("a", manager().post("/phones/a/key", "")) }
-    expect phone.report().status() == 401 and renewed.report().status() == 200
-
-    expect developer().delete("/phones/a").status() == 403
-    expect manager().delete("/phones/a").status() == 204
-    expect manager().get("/phones/a").status() == 404
-    _ = add_phone("a")
-    expect renewed.report().status() == 401
-  })
-}
-
-test "a phone's key is shown once, and is neither saved nor logged" {
-  with_server(() => {
-    since = scenarios.checkpoint()
-    repeating = manager().with_header("idempotency-key", "k")
-    added = repeating.post("/phones", phone_json("shelf-1"))
-    key = added.text_at("key")
-    phone = Handset { client: with_key("shelf-1", added), version: "14" }
-    [stored] = scenarios.stored_rows("keys") else panic("there's one phone")
-    hash = stored.value.trim_chars("\"")
-    expect hash.size == 64
-
-    later = [
-      repeating.post("/phones", phone_json("shelf-1")),
-      manager().post("/phones", phone_json("shelf-1")),
-      manager().get("/phones"),
-      manager().get("/phones/shelf-1"),
-      phone.report(),
-      phone.at("13").report(),
-      phone.client.get("/phones"),
-      approve("shelf-1"),  // This logs the name, which shows that the log is being searched.
-    ]
-    expect later.all(reply => not reply.contains(key) and not reply.contains(hash))
-
-    wait(5s)
-    expect since.was_logged("shelf-1") and since.places_reached(key) == []
-    expect scenarios.count_writes_containing(hash) > 0
-    expect scenarios.count_writes_containing(key) == 0
-  })
-}
-
-test "a report that's under way when its key is replaced is refused" {
-  with_server(() => {
-    phone = add_phone("a")
-    slow = Handset { ..phone, client: phone.client.with_slow_body(2s) }
-    statuses = tasks.map_index(2, i => {
-      if i == 0 { return slow.at("15").report().status() }
-      wait(1s)
-      manager().post("/phones/a/key", "").status()
-    })
-
-    expect statuses == [401, 201] and phone_of("a").text_at("version") == "14"
-  })
-}
-
-// ## Jobs
-
-fn ids_in(page: Reply) -> List<Text> {
-  List.filled_by(page.int_at("jobs.size"), i => page.text_at("jobs.{i}.id"))
-}
-
-test "jobs are listed in pages, oldest first" {
-  with_server(() => {
-    ids = [submit(), submit(`{"max_version":"14"}`), submit(`{}`)]
-    first = developer().get("/jobs?limit=2")
-    expect first.text_at("jobs.0.id") == ids[0] and first.text_at("jobs.1.id") == ids[1]
-    expect first.text_at("jobs.1.needs.max_version") == "14"
-    second = developer().get("/jobs?from={first.text_at("next")}")
-    expect second.int_at("jobs.size") == 1 and second.text_at("jobs.0.id") == ids[2]
-  })
-}
-
-test "the history is listed in pages, latest first, and an unknown `from` gives the first page" {
-  with_server(() => {
-    ids = [submit(), submit(), submit()]
-    for id in ids {
-      wait(1s)
-      cancel(id)
-    }
-
-    first = developer().get("/history?limit=2")
-    expect ids_in(first) == [ids[2], ids[1]]
-    second = developer().get("/history?limit=2&from={first.text_at("next")}")
-    expect ids_in(second) == [ids[0]] and not second.contains(`"next"`)
-    expect ids_in(developer().get("/history?limit=2&from=zzz")) == [ids[2], ids[1]]
-    for limit in [0, 201] {
-      expect developer().get("/history?limit={limit}").status() == 400
-    }
-  })
-}
-
-test "a backward range or a misspelled condition is refused" {
-  with_server(() => {
-    versions = send_job(`{"min_version":"15","max_version":"14"}`)
-    expect versions.status() == 400 and versions.contains("min_version above its max_version")
-    screens = send_job(`{"min_screen":7,"max_screen":6}`)
-    expect screens.status() == 400 and screens.contains("min_screen above its max_screen")
-    expect send_job(`{"model":"pixel-8"}`).status() == 400
-  })
-}
-
-test "a job's owner or a manager cancels it, and it's remembered for 30 days" {
-  with_server(() => {
-    (first, second) = (submit(), submit())
-    expect is_refusal(person("dot").post("/jobs/{first}/cancel", ""), 403, "not_your_job")
-    expect manager().post("/jobs/{second}/cancel", "").status() == 200
-    wait(1s)
-    expect developer().post("/jobs/{first}/cancel", "").status() == 200
-    expect is_refusal(developer().post("/jobs/{first}/cancel", ""), 409, "job_ended")
-    expect developer().get("/jobs").int_at("jobs.size") == 0
-    expect developer().get("/history").text_at("jobs.0.id") == first
-
-    move_clock(day * 29)
-    wait(5s)
-    expect status_of(first) == "canceled"
-    move_clock(day)
-    wait(5s)
-    expect job_of(first).status() == 404
-  })
-}
-
-test "someone with too many canceled jobs can't submit another until those are forgotten" {
-  with_server(() => {
-    start(["MAX_CANCELED_JOBS=2"])
-    ids = List.filled_by(4, _ => submit())
-    cancel(ids[0])
-    expect send_job().status() == 201
-
-    cancel(ids[1], by: manager())
-    expect is_cut_off(developer())
-    kill()
-    start([])
-    expect is_cut_off(developer()) and developer().get("/jobs").int_at("jobs.size") == 3
-    expect send_job(by: person("dot")).status() == 201
-    cancel(ids[2])
-
-    move_clock(day * 29)
-    wait(5s)
-    expect is_cut_off(developer())
-    move_clock(day)
-    wait(5s)
-    expect send_job().status() == 201
-  })
-}
-
-test "the limit on canceled jobs holds for a manager too, and a repeat still gets its first reply" {
-  with_server(() => {
-    start(["MAX_CANCELED_JOBS=1"])
-    repeating = manager().with_header("idempotency-key", "k")
-    id = send_job(by: repeating).text_at("id")
-    cancel(id, by: manager())
-    expect is_cut_off(manager()) and send_job(by: repeating).text_at("id") == id
-    expect developer().get("/jobs").int_at("jobs.size") == 0
-  })
-}
-
-test "a job that's sent along with the last cancel allowed is either queued or refused whole" {
-  with_server(() => {
-    start(["MAX_CANCELED_JOBS=1"])
-    id = submit()
-    replies = simulate(only: [], () => tasks.map_index(3, i => {
-      if i > 0 { return send_job() }
-      developer().post("/jobs/{id}/cancel", "")
-    }))
-
-    refused = replies.count(reply => is_refusal(reply, 409, "too_many_canceled"))
-    queued = replies.count(reply => reply.status() == 201)
-    expect replies[0].status() == 200 and queued + refused == 2
-    expect developer().get("/jobs").int_at("jobs.size") == queued and is_cut_off(developer())
-  })
-}
-
-test "the server doesn't start unless the limit on canceled jobs is a positive whole number" {
-  with_server(() => {
-    kill()
-    since = scenarios.checkpoint()
-    start(["MAX_CANCELED_JOBS={each("0", "-1", "2.5", "many", " ")}"])
-    expect since.exit_codes() == [2] and since.was_logged("MAX_CANCELED_JOBS")
-  })
-}
-
-test "a job that no phone could run is told which conditions clash, until one could" {
-  with_server(() => {
-    pixel = add_phone("a", "pixel-8", "14")
-    _ = add_phone("b", "galaxy", "15")
-    needs = `{"system":"android","models":["pixel-8"],"min_version":"15"}`
-    job = send_job(needs)
-    expect job.status() == 201 and job.json_at("clashes") == `[["model","version"]]`
-
-    _ = pixel.at("15").report(battery: 5)
-    shown = job_of(job.text_at("id"))
-    expect not shown.contains("clashes") and shown.json_at("phones") == `{"matching":1,"ready":0}`
-  })
-}
-
-test "an offline phone counts against a clash, and one counts as upgraded once it's told to" {
-  with_server(() => {
-    phone = add_phone("a")
-    id = submit(`{"min_version":"15"}`)
-    expect approve("a").status() == 201
-    expect developer().get("/jobs").json_at("jobs.0.clashes") == `[["version"]]`
-
-    expect phone.ask() == "upgrade"
-    move_clock(each(0s, 1h))
-    listed = developer().get("/jobs")
-    expect listed.text_at("jobs.0.id") == id and not listed.contains("clashes")
-    expect listed.json_at("jobs.0.phones") == `{"matching":1,"ready":0}`
-  })
-}
-
-// ## Running jobs
-
-type Excuse = benched | retired | updated
-
-test "a phone runs the jobs that it meets, oldest first, and their results are kept" {
-  with_server(() => {
-    phone = add_phone("a")
-    (too_new, first, second) = (submit(`{"min_version":"15"}`), submit(), submit())
-    expect phone.ask() == first and status_of(first) == "running"
-    expect phone.finish(first).status() == 204
-    expect phone.ask() == second
-    expect phone.finish(second, passed: false).status() == 204
-    expect phone.ask() == "wait"
-
-    power_loss()
-    start([])
-    expect [too_new, first, second].map(id => status_of(id)) == ["waiting", "passed", "failed"]
-    ended = job_of(first)
-    expect ended.text_at("summary") == "3 tests" and ended.text_at("run.version") == "14"
-  })
-}
-
-test "a job's test has up to 1,000 bytes, and a result's summary up to 2,000" {
-  with_server(() => {
-    phone = add_phone("a")
-    for too_long in ["x".repeat(1001), "é".repeat(501)] {
-      refused = send_job(test: too_long)
-      expect refused.status() == 400 and refused.text_at("field") == "test"
-    }
-
-    added = send_job(test: "é".repeat(500))
-    id = added.text_at("id")
-    expect added.status() == 201 and phone.ask() == id
-
-    wordy = phone.finish(id, summary: "x".repeat(2001))
-    expect wordy.status() == 400 and wordy.text_at("field") == "summary"
-    expect status_of(id) == "running"
-    expect phone.finish(id, summary: "x".repeat(2000)).status() == 204 and status_of(id) == "passed"
-  })
-}
-
-test "a claim with too exact a temperature, or over 20 offers, is refused and changes nothing" {
-  with_server(() => {
-    (phone, id) = (add_phone("a"), submit())
-    offering_21 = Handset { ..phone, offers: json.encode(List.filled_by(21, i => "{15 + i}")) }
-    for report in [phone.report_json(80, "25.55"), offering_21.report_json(80, "25")] {
-      expect phone.client.post("/phone/claim", report).status() == 400
-    }
-
-    expect phone_of("a").int_at("reading.battery") == 90 and status_of(id) == "waiting"
-    offering_20 = Handset { ..phone, offers: json.encode(List.filled_by(20, i => "{15 + i}")) }
-    expect offering_20.ask(80, "25.5") == id
-  })
-}
-
-test "a job waits for a phone to charge and cool, and is taken back from one that hasn't" {
-  with_server(() => {
-    phone = add_phone("a")
-    id = submit(min_battery: 80, max_temperature: 30)
-    expect phone.ask(79, "30") == "wait" and phone.ask(80, "30.1") == "wait"
-    expect phone.ask(80, "30") == id and phone.ask(80, "30") == id
-    expect phone.report(battery: 60).text_at("job") == id
-    expect phone.ask(battery: 60) == "wait" and status_of(id) == "waiting"
-  })
-}
-
-test "only the phone that holds a job can end it, and it can't change its answer" {
-  with_server(() => {
-    (holder, other, id) = (add_phone("a"), add_phone("b"), submit())
-    expect holder.ask() == id
-    expect is_refusal(other.finish(id), 409, "not_your_job")
-    expect holder.finish(id).status() == 204 and holder.finish(id).status() == 204
-    expect holder.finish(id, passed: false).status() == 409 and other.finish(id).status() == 409
-  })
-}
-
-test "a phone loses its job if that's canceled, or if the phone changes version or is retired" {
-  with_server(() => {
-    (phone, canceled, id) = (add_phone("a"), submit(), submit())
-    expect phone.ask() == canceled
-    cancel(canceled)
-    expect phone.report().body == "\{}" and phone.finish(canceled).status() == 409
-
-    expect phone.ask() == id
-    expect phone.at("14.1").report().body == "\{}" and status_of(id) == "waiting"
-
-    expect phone.at("14.1").ask() == id
-    _ = manager().delete("/phones/a")
-    expect status_of(id) == "waiting"
-  })
-}
-
-test "phones that claim at the same time never share a job" {
-  with_server(() => {
-    phones = ["a", "b", "c"].map(name => add_phone(name))
-    ids = [submit(), submit()]
-    orders = simulate(only: [], () => tasks.map_index(3, i => phones[i].ask()))
-    expect orders.sorted() == [ids[0], ids[1], "wait"].sorted()
-  })
-}
-
-test "a job that overruns goes back in the queue, and is given up the third time" {
-  with_server(() => {
-    phone = add_phone("a")
-    id = submit(time_limit_minutes: 1)
-    for afterward in ["waiting", "waiting", "timed_out"] {
-      expect phone.ask() == id
-      wait(55s)
-      expect phone.ask() == id  // Asking again doesn't move the deadline.
-      kill()
-      start([])
-      wait(10s)
-      expect status_of(id) == afterward and phone.finish(id).status() == 409
-    }
-  })
-}
-
-test "a job that a claim gives up for heat or charge has timed out, and the third time ends it" {
-  with_server(() => {
-    (phone, first, second) = (add_phone("a"), submit(), submit())
-    expect phone.ask() == first and phone.report(temperature: "46").text_at("job") == first
-    expect timeouts_of(first) == 0
-    for _ in 0..2 { expect phone.ask(temperature: "46") == "wait" }
-    expect status_of(first) == "waiting" and timeouts_of(first) == 1
-
-    expect phone.ask() == first and phone.ask(battery: 10) == "wait" and timeouts_of(first) == 2
-    expect phone.ask() == first and phone.ask(temperature: "46") == "wait"
-    expect status_of(first) == "timed_out" and timeouts_of(first) == 3
-    expect strikes_of("a") == 0 and phone.finish(first).status() == 409 and phone.ask() == second
-  })
-}
-
-test "a job's own limits and its deadline count toward the same three timeouts" {
-  with_server(() => {
-    phone = add_phone("a")
-    id = submit(max_temperature: 30, time_limit_minutes: 1)
-    other = submit()
-    expect phone.ask() == id
-    wait(65s)
-    expect phone.ask() == id and phone.ask(temperature: "31") == other
-    wait(65s)  // The deadline of the run that was given up counts for nothing.
-    expect timeouts_of(id) == 2 and phone.finish(other).status() == 204
-    expect phone.ask() == id and phone.ask(temperature: "31") == "wait"
-    expect status_of(id) == "timed_out"
-  })
-}
-
-test "a claim that's sent several times at once gives up its job with one timeout" {
-  with_server(() => {
-    (phone, id) = (add_phone("a"), submit())
-    expect phone.ask() == id
-    orders = simulate(only: [], () => tasks.map_index(3, _ => phone.ask(temperature: "46")))
-    expect orders == ["wait", "wait", "wait"] and timeouts_of(id) == 1
-  })
-}
-
-test "a hot phone's job has no timeout if the phone is benched, retired or at a new version" {
-  with_server(() => {
-    (phone, id) = (add_phone("a"), submit())
-    expect phone.ask() == id and phone.report(temperature: "46").status() == 200
-    match each(Excuse.all) {
-      :benched => expect bench("a").status() == 200 and phone.ask(temperature: "46") == "wait"
-      :retired => expect manager().delete("/phones/a").status() == 204
-      :updated => expect phone.at("15").ask(temperature: "46") == "wait"
-    }
-
-    expect status_of(id) == "waiting" and timeouts_of(id) == 0
-  })
-}
-
-test "jobs that passed, failed or timed out don't count as canceled, and no result is refused" {
-  with_server(() => {
-    start(["MAX_CANCELED_JOBS=2"])
-    phone = add_phone("a")
-    for passed in [true, true, false, false] {
-      id = submit()
-      expect phone.ask() == id and phone.finish(id, passed).status() == 204
-    }
-
-    for _ in 0..2 {
-      id = submit(time_limit_minutes: 1)
-      for _ in 0..3 {
-        expect phone.ask() == id
-        wait(65s)
-      }
-
-      expect status_of(id) == "timed_out"
-    }
-
-    ids = [submit(), submit(), submit()]
-    for id in ids[1..] { cancel(id) }
-    expect is_cut_off(developer())
-    expect phone.ask() == ids[0] and phone.finish(ids[0]).status() == 204
-  })
-}
-
-// ## Letting a needed phone recover
-
-// Queues a job that needs the old phone to be cool, and then one that any phone could run.
-fn submit_benchmark_and_smoke() -> (Text, Text) { (submit(up_to_9, max_temperature: 30), submit()) }
-
-test "a rare phone is saved for the job that needs it" {
-  with_server(() => {
-    rare = add_phone("rare", version: "9")
-    _ = ["a", "b"].map(name => add_phone(name))
-    for_any = submit()
-    expect rare.ask() == "wait"
-
-    wait(5m)
-    for_rare = submit(`{"max_version":"9"}`)
-    expect rare.ask() == for_rare and rare.finish(for_rare).status() == 204
-    expect rare.ask() == for_any
-  })
-}
-
-test "a rare phone is left to cool for the job that needs it, however long others have waited" {
-  with_server(() => {
-    (old_phone, _) = (add_old_phone(), add_new_phones())
-    (benchmark, _) = submit_benchmark_and_smoke()
-    expect old_phone.ask(temperature: "30.1") == "wait"
-    wait(6m)
-    expect old_phone.ask(temperature: "30.1") == "wait"
-    expect old_phone.ask(temperature: "30") == benchmark
-  })
-}
-
-test "a rare phone is left to charge for the job that needs it" {
-  with_server(() => {
-    (old_phone, others) = (add_old_phone(), add_new_phones())
-    (benchmark, smoke) = (submit(up_to_9, min_battery: 80), submit())
-    expect old_phone.ask(battery: 79) == "wait"
-    expect others[0].ask() == smoke
-    expect old_phone.ask(battery: 80) == benchmark
-  })
-}
-
-test "a needed phone still takes a job that only it could run" {
-  with_server(() => {
-    (old_phone, _) = (add_old_phone(), add_new_phones())
-    _ = submit_benchmark_and_smoke()
-    legacy = submit(up_to_9)
-    expect old_phone.ask(temperature: "36") == legacy
-  })
-}
-
-test "a needed phone takes a job that the others are too flat for" {
-  with_server(() => {
-    (old_phone, others) = (add_old_phone(), add_new_phones())
-    (_, smoke) = submit_benchmark_and_smoke()
-    for other in others { _ = other.report(battery: 10) }
-    expect old_phone.ask(temperature: "36") == smoke
-  })
-}
-
-test "a needed phone goes back to work when the job that needs it is canceled" {
-  with_server(() => {
-    (old_phone, _) = (add_old_phone(), add_new_phones())
-    (benchmark, smoke) = submit_benchmark_and_smoke()
-    expect old_phone.ask(temperature: "36") == "wait"
-    cancel(benchmark)
-    expect old_phone.ask(temperature: "36") == smoke
-  })
-}
-
-test "a phone isn't needed for a job that another is ready for, or that four phones fit" {
-  with_server(() => {
-    (more_at_9, temperature, is_needed) =
-      each((1, "25", false), (1, "36", true), (2, "36", true), (3, "36", false))
-    (old_phone, _) = (add_old_phone(), add_new_phones())
-    for i in 0..more_at_9 {
-      _ = add_phone("old-{i}", "model-{i}", "9").report(90, temperature)
-    }
-
-    (_, smoke) = submit_benchmark_and_smoke()
-    expect old_phone.ask(temperature: "36") == if is_needed { "wait" } else { smoke }
-  })
-}
-
-test "a needed phone doesn't leave a job to another that's needed" {
-  with_server(() => {
-    (old_phone, pixel) = (add_old_phone(), add_phone("pixel", "pixel"))
-    (_, smoke) = submit_benchmark_and_smoke()
-    _ = submit(`{"models":["pixel"]}`, max_temperature: 30)
-    _ = pixel.report(temperature: "36")
-    expect old_phone.ask(temperature: "36") == smoke
-  })
-}
-
-test "a needed phone doesn't leave a job to one that has an approved upgrade" {
-  with_server(() => {
-    (old_phone, pixel) = (add_old_phone(), add_phone("pixel", "pixel"))
-    (_, smoke) = submit_benchmark_and_smoke()
-    expect old_phone.ask(temperature: "36") == "wait"
-    _ = pixel.report(battery: 30)
-    expect approve("pixel").status() == 201
-    expect old_phone.ask(temperature: "36") == smoke
-  })
 }
 
 // ## Upgrades
