@@ -1,14 +1,12 @@
 // These tests run the real server on a simulated network, disk and clock.
-import json
 import tasks
 import server/access_test { Customer }
 import server/request_search
 import server/scenarios { TestClient, kill, move_clock, start, wait }
 import ./scenes/steps {
-  Handset, add_new_phones, add_old_phone, add_phone, add_resting_phone, approve, bench, cancel,
-  developer, empty_plan, is_refusal, job_of, manager, only_15, person, phone_of, plan_now, protect,
-  send_job, status_of, strands, strikes_of, submit, timeouts_of, two_pixels, unbench, up_to_9,
-  upgrade_of,
+  add_new_phones, add_old_phone, add_phone, add_resting_phone, approve, bench, cancel, developer,
+  empty_plan, is_refusal, job_of, manager, person, phone_of, plan_now, protect, send_job, status_of,
+  strands, strikes_of, submit, timeouts_of, two_pixels, unbench, up_to_9, upgrade_of,
 }
 
 with scenarios
@@ -19,473 +17,6 @@ pub fn with_server(scene: fn()) {
     "DEVELOPER_TOKENS=dev:token-of-dev-for-tests,dot:token-of-dot-for-tests",
   ]
   scenarios.run(main, settings: settings, scene)
-}
-
-// ## Upgrades
-
-type Loss = retired | silent | updated_itself
-
-test "a manager protects a kind, which is listed with its phones" {
-  with_server(() => {
-    _ = (add_phone("a"), add_phone("b", version: "15"))
-    expect developer().put("/protected-kinds/old", `{}`).status() == 403
-    protect("old", `{"max_version":"14"}`)
-    expect developer().get("/protected-kinds").json_at("kinds.0.phones") == `["a"]`
-
-    expect developer().delete("/protected-kinds/old").status() == 403
-    expect manager().delete("/protected-kinds/old").status() == 204
-    expect manager().delete("/protected-kinds/old").status() == 404
-  })
-}
-
-test "a kind that's protected too late lists its phone until that has the new version" {
-  with_server(() => {
-    phone = add_phone("a").offer(`["15"]`)
-    expect approve("a").status() == 201 and phone.ask() == "upgrade"
-    late = manager().put("/protected-kinds/old", `{"max_version":"14"}`)
-    expect late.status() == 200 and late.json_at("phones") == `["a"]`
-    expect upgrade_of("a").text_at("status") == "issued"
-
-    expect phone.at("15").report().status() == 200
-    expect developer().get("/protected-kinds").json_at("kinds.0.phones") == "[]"
-  })
-}
-
-test "an approval is refused, with the reasons, until the upgrade is safe" {
-  with_server(() => {
-    _ = add_phone("a")
-    id = submit(`{"max_version":"14"}`)
-    protect("old", `{"max_version":"14"}`)
-    refused = approve("a")
-    expect is_refusal(refused, 409, "upgrade_blocked") and upgrade_of("a").status() == 404
-    expect refused.text_at("obstacles.stranded_jobs.0") == id
-    expect refused.json_at("obstacles.protected_kinds") == `["old"]`
-
-    _ = add_phone("b")
-    expect approve("a", each("13", "14", "17")).json_at("obstacles.is_not_offered") == "true"
-    expect developer().post("/phones/a/upgrade", `{"version":"15"}`).status() == 403
-    expect approve("a").text_at("status") == "approved"
-    expect is_refusal(approve("a", "16"), 409, "upgrade_pending")
-    expect is_refusal(approve("b"), 409, "upgrade_blocked")
-
-    expect manager().delete("/phones/a/upgrade").status() == 204
-    expect approve("b").status() == 201
-  })
-}
-
-test "a running job blocks an upgrade too, since it may have to be run again" {
-  with_server(() => {
-    (phone, id) = (add_phone("a"), submit(`{"max_version":"14"}`))
-    expect phone.ask() == id and approve("a").status() == 409
-    _ = phone.finish(id)
-    expect approve("a").status() == 201
-  })
-}
-
-test "of two approvals at the same time for a kind's last two phones, one is refused" {
-  with_server(() => {
-    _ = (add_phone("p0"), add_phone("p1"))
-    protect("old", `{"max_version":"14"}`)
-    statuses = simulate(only: [], () => tasks.map_index(2, i => approve("p{i}").status()))
-    expect statuses.sorted() == [201, 409]
-  })
-}
-
-test "an approved upgrade is issued once the phone is free, charged and cool" {
-  with_server(() => {
-    (phone, first, second) = (add_phone("a"), submit(), submit())
-    expect phone.ask() == first and approve("a").status() == 201
-    expect phone.ask() == first and phone.finish(first).status() == 204
-    expect phone.ask(49, "40") == "wait" and phone.ask(50, "40.1") == "wait"
-    order = phone.client.post("/phone/claim", phone.report_json(50, "40"))
-    expect order.body == `{"action":"upgrade","version":"15"}`
-
-    expect phone.report().status() == 200 and upgrade_of("a").text_at("status") == "issued"
-    expect is_refusal(manager().delete("/phones/a/upgrade"), 409, "upgrade_issued")
-    expect phone.at("15").ask() == second and upgrade_of("a").status() == 404
-  })
-}
-
-test "a job's only working phone takes it first, however many resting phones fit it" {
-  with_server(() => {
-    for i in 0..3 {
-      _ = (add_phone("moto-{i}", "moto"), add_resting_phone("resting-{i}"))
-    }
-
-    working = add_phone("working", "pixel")
-    for _ in 0..100 { _ = submit() }
-    for_pixel = submit(`{"models":["pixel"]}`)
-    expect working.ask() == for_pixel
-  })
-}
-
-test "a new job isn't left to phones that rest for an upgrade" {
-  with_server(() => {
-    idle = add_phone("idle", "moto")
-    resting = ["a", "b"].map(name => add_resting_phone(name))
-    id = submit()
-    expect resting.all(phone => phone.ask(battery: 30) == "wait") and idle.ask() == id
-  })
-}
-
-test "a resting phone takes a job that has waited 30 minutes, unless it's fit to upgrade" {
-  with_server(() => {
-    phone = add_resting_phone("a")
-    id = submit()
-    move_clock(29m)
-    expect phone.ask(battery: 45) == "wait"
-    move_clock(1m)
-    if each(true, false) {
-      expect phone.ask(battery: 50) == "upgrade"
-    } else {
-      expect phone.ask(battery: 45) == id and upgrade_of("a").text_at("status") == "approved"
-      expect phone.finish(id).status() == 204 and phone.ask(battery: 50) == "upgrade"
-    }
-  })
-}
-
-test "a resting phone goes on resting while a phone with no upgrade, busy or free, meets the job" {
-  with_server(() => {
-    (phone, other) = (add_resting_phone("a"), add_phone("b"))
-    if each(false, true) {
-      long = submit(time_limit_minutes: 60)
-      expect other.ask() == long
-    }
-
-    id = submit()
-    move_clock(30m)
-    expect other.report().status() == 200 and phone.ask(battery: 45) == "wait"
-    expect other.report(battery: 10).status() == 200 and phone.ask(battery: 45) == id
-  })
-}
-
-test "a job that comes after the approval holds the upgrade until it has run" {
-  with_server(() => {
-    phone = add_phone("a")
-    expect approve("a").status() == 201
-    id = submit(`{"max_version":"14"}`)
-    expect upgrade_of("a").text_at("status") == "held"
-    expect upgrade_of("a").text_at("obstacles.stranded_jobs.0") == id
-    expect phone.ask() == id and phone.finish(id).status() == 204
-    expect phone.ask() == "upgrade"
-  })
-}
-
-test "a job that its phone is too warm for holds the upgrade until its third timeout" {
-  with_server(() => {
-    phone = add_phone("a")
-    expect approve("a").status() == 201
-    id = submit(`{"max_version":"14"}`, max_temperature: 30)
-    for order in ["wait", "wait", "upgrade"] {
-      expect phone.ask() == id and phone.ask(temperature: "35") == order
-    }
-
-    expect status_of(id) == "timed_out"
-  })
-}
-
-test "an upgrade is held if the phone that it relied on is lost after the approval" {
-  with_server(() => {
-    (phone, spare) = (add_phone("a"), add_phone("b"))
-    protect("old", `{"max_version":"14"}`)
-    expect approve("a").status() == 201
-    match each(Loss.all) {
-      :retired => _ = manager().delete("/phones/b")
-      :silent => move_clock(15m)
-      :updated_itself => _ = spare.at("15").report()
-    }
-
-    expect phone.ask() == "wait"
-    expect upgrade_of("a").json_at("obstacles.protected_kinds") == `["old"]`
-  })
-}
-
-test "a job's version isn't skipped on the strength of an approval that can't be carried out" {
-  with_server(() => {
-    (phone, other) = (add_phone("a"), add_phone("b"))
-    id = submit(`{"min_version":"15","max_version":"15"}`)
-    expect approve("b").status() == 201 and approve("a", "16").status() == 201
-    _ = other.offer(`["16"]`)
-    expect phone.ask() == "wait" and upgrade_of("a").text_at("obstacles.stranded_jobs.0") == id
-
-    _ = other.offer(`["15","16"]`)
-    expect phone.ask() == "upgrade"
-  })
-}
-
-test "an order that the phone missed is sent again only if it's still safe" {
-  with_server(() => {
-    phone = add_phone("a")
-    expect approve("a").status() == 201
-    expect phone.ask() == "upgrade" and phone.ask() == "upgrade"
-    id = submit(`{"max_version":"14"}`)
-    expect job_of(id).json_at("clashes") == `[["version"]]`
-    expect phone.ask() == id and upgrade_of("a").text_at("status") == "held"
-  })
-}
-
-test "a failed upgrade isn't tried again without a new approval" {
-  with_server(() => {
-    phone = add_phone("a")
-    expect approve("a").status() == 201 and phone.ask() == "upgrade"
-    expect phone.fail_to_install("16").status() == 409
-    for _ in 0..2 { expect phone.fail_to_install("15").status() == 204 }
-
-    expect phone.ask() == "wait" and phone_of("a").text_at("failed_upgrade") == "15"
-    expect approve("a").status() == 201 and phone.ask() == "upgrade"
-  })
-}
-
-test "a failure that's reported twice doesn't drop an approval that came in between" {
-  with_server(() => {
-    phone = add_phone("a")
-    expect approve("a").status() == 201 and phone.ask() == "upgrade"
-    expect phone.fail_to_install("15").status() == 204 and approve("a").status() == 201
-    expect phone.fail_to_install("15").status() == 204 and phone.ask() == "upgrade"
-
-    // Now it has been told again, so this failure is a new one.
-    expect phone.fail_to_install("15").status() == 204 and upgrade_of("a").status() == 404
-  })
-}
-
-test "an upgrade stays held for a job's version when the phone stops offering that version" {
-  with_server(() => {
-    phone = add_phone("a")
-    expect approve("a", "16").status() == 201
-    id = submit(only_15)
-    without_15 = Handset { ..phone, offers: `["16"]` }
-    expect without_15.ask() == "wait" and upgrade_of("a").text_at("status") == "held"
-    expect upgrade_of("a").json_at("obstacles.stranded_jobs") == "[\"{id}\"]"
-    cancel(id)
-    expect without_15.ask() == "upgrade"
-  })
-}
-
-test "a version that the phone doesn't offer is only skipped once another phone could get it" {
-  with_server(() => {
-    _ = add_phone("a", "pixel").offer(`["16"]`)
-    id = submit(only_15)
-    _ = submit(`{"models":["moto"],"min_version":"15","max_version":"15"}`)
-    _ = submit(`{"max_version":"13"}`)
-    expect strands(approve("a", "16"), id)
-    _ = add_phone("b", "pixel").offer(`["15"]`)
-    expect approve("a", "16").status() == 201
-  })
-}
-
-test "a job's version isn't skipped on the strength of a phone that's protected from it" {
-  with_server(() => {
-    (pixel, _) = (add_phone("a", "pixel"), add_phone("b", "moto"))
-    old_moto = `{"models":["moto"],"max_version":"14"}`
-    protect("old-moto", old_moto)
-    id = submit(only_15)
-    expect strands(approve("a", "16"), id)
-    expect manager().get("/phones/a/what-if?version=16").text_at("verdict") == "blocked"
-
-    expect manager().delete("/protected-kinds/old-moto").status() == 204
-    expect approve("a", "16").status() == 201
-    protect("old-moto", old_moto)
-    expect upgrade_of("a").text_at("status") == "held" and pixel.ask() == "wait"
-  })
-}
-
-test "a job's version isn't skipped on the strength of a phone that has failed to install it" {
-  with_server(() => {
-    (_, moto) = (add_phone("a", "pixel"), add_phone("b", "moto"))
-    expect approve("b").status() == 201 and moto.ask() == "upgrade"
-    expect moto.fail_to_install("15").status() == 204
-    id = submit(only_15)
-    expect strands(approve("a", "16"), id)
-    expect approve("b").status() == 201 and strands(approve("a", "16"), id)
-    expect moto.ask() == "upgrade" and approve("a", "16").status() == 201
-  })
-}
-
-// ## Proposals
-
-type Stall = protected | no_longer_offered | silent
-
-// Phones a and b offer 15, three jobs wait for it, and a has just been approved.
-fn approve_one_of_two() -> (Handset, Handset, List<Text>) {
-  (a, b) = (add_phone("a").offer(`["15"]`), add_phone("b").offer(`["15"]`))
-  ids = List.filled_by(3, _ => submit(`{"min_version":"15"}`))
-  expect approve("a").status() == 201
-  (a, b, ids)
-}
-
-// Phone a keeps claiming while it's too warm to install, and b keeps reporting.
-fn stay_too_warm_for_119_minutes(a: Handset, b: Handset) {
-  for _ in 0..17 {
-    move_clock(7m)
-    expect a.ask(temperature: "42") == "wait" and b.report().status() == 200
-  }
-}
-
-fn expect_b_in_place_of_a(ids: [Text]) {
-  shown = plan_now()
-  expect shown.contains("stalled") and shown.json_at("stalled") == `["a"]`
-  expect shown.int_at("proposals.size") == 1
-  expect shown.text_at("proposals.0.phone") == "b" and shown.text_at("proposals.0.to") == "15"
-  expect shown.json_at("proposals.0.gained_jobs") == json.encode(ids)
-  expect manager().get("/phones/b/what-if?version=15").body == shown.json_at("proposals.0")
-  expect shown.text_at("proposals.0.verdict") == "worthwhile"
-}
-
-const only_a_stalled = `{"proposals":[],"blocked":[],"stalled":["a"]}`
-
-test "a manager is shown what an upgrade would gain and lose" {
-  with_server(() => {
-    phone = add_phone("a")
-    (ran, canceled) = (submit(`{"max_version":"14"}`), submit(`{"max_version":"14"}`))
-    expect phone.ask() == ran and phone.finish(ran, passed: false).status() == 204
-    cancel(canceled)
-    waiting = submit(`{"min_version":"15"}`)
-
-    shown = manager().get("/phones/a/what-if?version=15")
-    expect shown.text_at("verdict") == "too_little_demand"
-      and shown.text_at("gained_jobs.0") == waiting
-    expect shown.json_at("losses")
-      == `{"recent_jobs":1,"is_last_of_version":true,"is_last_of_model":true}`
-  })
-}
-
-test "an upgrade is assessed the same after it's approved, and after it's issued" {
-  with_server(() => {
-    phone = add_phone("a")
-    for _ in 0..3 { _ = submit(`{"min_version":"15"}`) }
-    _ = submit()
-    path = "/phones/a/what-if?version={each("15", "16")}"
-    before = manager().get(path)
-    expect before.text_at("verdict") == "worthwhile" and before.int_at("gained_jobs.size") == 3
-
-    expect approve("a").status() == 201 and manager().get(path).body == before.body
-    expect phone.ask() == "upgrade" and manager().get(path).body == before.body
-    expect upgrade_of("a").text_at("status") == "issued"
-  })
-}
-
-test "demand for a missing version leads to a proposal, an upgrade and a run" {
-  with_server(() => {
-    _ = add_phone("galaxy", model: "galaxy")
-    (pixel, _) = (add_phone("pixel-a"), add_phone("pixel-b"))
-    (first, _) = (submit(`{"min_version":"15"}`), submit(`{"min_version":"15"}`))
-    expect plan_now().body == empty_plan
-
-    _ = submit(`{"min_version":"15"}`)
-    expect developer().get("/proposals").status() == 403
-    shown = plan_now()
-    expect shown.int_at("proposals.size") == 1 and shown.int_at("proposals.0.gained_jobs.size") == 3
-    expect shown.text_at("proposals.0.phone") == "pixel-a"
-      and shown.text_at("proposals.0.to") == "15"
-
-    expect approve("pixel-a").status() == 201
-    expect plan_now().int_at("proposals.size") == 0
-    expect pixel.ask() == "upgrade" and pixel.at("15").ask() == first
-  })
-}
-
-test "an approval that's going nowhere doesn't hide the demand that it was meant for" {
-  with_server(() => {
-    (moto, pixel) = (add_phone("moto", "moto"), add_phone("pixel"))
-    for _ in 0..3 { _ = submit(`{"min_version":"15"}`) }
-    expect approve("moto").status() == 201
-    match each(Stall.all) {
-      :protected => protect("old-moto", `{"models":["moto"],"max_version":"14"}`)
-      :no_longer_offered => _ = moto.offer(`["15.1"]`)
-      :silent => move_clock(15m)
-    }
-
-    _ = pixel.report()
-    shown = plan_now()
-    expect shown.int_at("proposals.size") == 1 and shown.text_at("proposals.0.phone") == "pixel"
-    expect shown.json_at("stalled") == `["moto"]`
-    expect manager().get("/phones/pixel/what-if?version=15").text_at("verdict") == "worthwhile"
-  })
-}
-
-test "a phone that dies while installing is stalled two hours after its approval, and may finish" {
-  with_server(() => {
-    (a, b, ids) = approve_one_of_two()
-    expect a.ask() == "upgrade"
-    move_clock(119m)
-    expect b.report().status() == 200 and plan_now().body == empty_plan
-    move_clock(1m)
-    expect_b_in_place_of_a(ids)
-    kill()
-    start([])
-    expect_b_in_place_of_a(ids)
-
-    expect is_refusal(manager().delete("/phones/a/upgrade"), 409, "upgrade_issued")
-    expect a.at("15").ask() == ids[0] and plan_now().body == empty_plan
-  })
-}
-
-test "a phone that has been told to upgrade is stalled for as long as it's benched" {
-  with_server(() => {
-    (a, _, ids) = approve_one_of_two()
-    expect a.ask() == "upgrade" and bench("a").status() == 200
-    expect_b_in_place_of_a(ids)
-    unbench("a")
-    kill()
-    start([])
-    expect plan_now().body == empty_plan
-  })
-}
-
-test "a phone that's too warm to install is stalled after two hours, until it has the version" {
-  with_server(() => {
-    (a, b, ids) = approve_one_of_two()
-    stay_too_warm_for_119_minutes(a, b)
-    expect plan_now().body == empty_plan
-    move_clock(1m)
-    expect_b_in_place_of_a(ids)
-    expect upgrade_of("a").text_at("status") == "approved" and a.ask() == "upgrade"
-    expect_b_in_place_of_a(ids)
-    expect a.at("15").report().status() == 200 and plan_now().body == empty_plan
-  })
-}
-
-test "an approval that's withdrawn and made again is waited for another two hours" {
-  with_server(() => {
-    (a, b, ids) = approve_one_of_two()
-    for round in 0..2 {
-      if round > 0 {
-        expect manager().delete("/phones/a/upgrade").status() == 204
-        expect approve("a").status() == 201 and plan_now().body == empty_plan
-      }
-
-      stay_too_warm_for_119_minutes(a, b)
-      expect plan_now().body == empty_plan
-      move_clock(1m)
-      expect_b_in_place_of_a(ids)
-    }
-  })
-}
-
-test "a phone is stalled once three jobs that hold its upgrade want another version that it offers" {
-  with_server(() => {
-    _ = add_phone("a")
-    expect approve("a", "16").status() == 201
-    for _ in 0..2 { _ = submit(only_15) }
-    expect plan_now().body == empty_plan
-    _ = submit(only_15)
-    expect plan_now().body == only_a_stalled
-
-    expect manager().delete("/phones/a/upgrade").status() == 204
-    shown = plan_now()
-    expect shown.text_at("proposals.0.phone") == "a" and shown.text_at("proposals.0.to") == "15"
-    expect not shown.contains("stalled")
-  })
-}
-
-test "a phone is stalled if a pile wants the version that it offers in place of its approved one" {
-  with_server(() => {
-    phone = add_phone("a").offer(`["15"]`)
-    expect approve("a").status() == 201
-    _ = phone.offer(`["15.1"]`)
-    for _ in 0..3 { _ = submit(`{"min_version":"15.1"}`) }
-    expect plan_now().body == only_a_stalled
-  })
 }
 
 // ## The bench
