@@ -19,7 +19,7 @@ pub fn with_server(scene: fn()) {
   scenarios.run(main, settings: settings, scene)
 }
 
-// Everyone works in one lab, so this only gives the two tests below rows and callers to start from.
+// Everyone works in one lab, so this only gives the last two tests rows and callers to start from.
 fn set_up_lab(name: Str) -> Customer {
   (runner, upgraded) = (add_phone("{name}-a", name), add_phone("{name}-b", name))
   for_model = "\"models\":[\"{name}\"]"

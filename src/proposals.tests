@@ -3,12 +3,10 @@ import ./drawn_labs {
   without_a_phone, would_fit,
 }
 import ./queue { Job }
-import ./samples { benched, between, failed_on, job, lab_of, now, phone, upgrading }
-import ./versions { Ceiling, Part, Version }
-
-fn jobs_for(major: Part, count: Size = 3) -> List<Job> {
-  List.filled(count, job(between(major, major)))
+import ./samples {
+  at_14, benched, between, failed_on, job, jobs_for, lab_of, now, phone, upgrading,
 }
+import ./versions { Ceiling, Part, Version }
 
 fn summary(assessments: [Assessment]) -> Text {
   assessments.map(one => "{one.phone} to {one.to} is {one.verdict}").join(", ")
@@ -17,8 +15,6 @@ fn summary(assessments: [Assessment]) -> Text {
 fn proposed(phones: List<Phone>, jobs: List<Job>, recent: List<Kind> = []) -> Text {
   summary(plan(lab_of(phones, jobs), recent, now()).proposals)
 }
-
-fn at_14() -> Phone { phone("pixel", 14) }
 
 expect proposed([], []) == ""
 expect proposed([at_14()], jobs_for(15, 2)) == ""

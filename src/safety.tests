@@ -1,5 +1,5 @@
 import ./matching { Conditions }
-import ./samples { benched, between, failed_on, job, lab_of, now, phone, upgrading }
+import ./samples { at_14, benched, between, failed_on, job, lab_of, now, phone, upgrading }
 
 // The obstacles to moving the first phone to this version.
 fn against(
@@ -11,8 +11,6 @@ fn against(
   move = Move { name: "p0", phone: phones[0], to: Version { major } }
   obstacles(move, lab_of(phones, jobs, kinds), now())
 }
-
-fn at_14() -> Phone { phone("pixel", 14) }
 
 test "only a newer version that the phone offers can be installed" {
   expect against(15, [at_14()], []).are_none()

@@ -20,6 +20,8 @@ pub fn phone(model: Name, major: Part, battery: Percent = 90, temperature: Celsi
   }
 }
 
+pub fn at_14() -> Phone { phone("pixel", 14) }
+
 pub fn upgrading(
   take from: Phone,
   major: Part,
@@ -53,6 +55,11 @@ pub fn job(kind: Kind = Kind {}, age: Duration = 0s) -> Job {
     submitted_at: now() - age,
     time_limit_minutes: 30,
   }
+}
+
+// A pile of jobs that need just this major version.
+pub fn jobs_for(major: Part, count: Size = 3) -> List<Job> {
+  List.filled(count, job(between(major, major)))
 }
 
 pub fn urgent(take open: Job) -> Job { Job { ..open, urgent: true } }

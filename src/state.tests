@@ -16,7 +16,13 @@ fn small_lab() -> State {
   state
 }
 
-// Returns whether the rules allow this edit.
+// mia is the only manager.
+fn role_of(caller: Str) -> Int {
+  if caller == "mia" { access.manager_role } else { access.developer_role }
+}
+
+// Returns whether the rules allow this edit. Whoever makes it has a manager's role unless the test
+// says otherwise, so that a rule isn't hidden behind one about roles.
 fn is_allowed(
   role: Int = access.manager_role,
   by: Str = "dev",
@@ -190,15 +196,14 @@ test "a job is only ended by its phone, its owner, a manager or a third timeout"
   var busy = small_lab()
   busy.jobs.put("j", running)
 
-  role = if by == "mia" { access.manager_role } else { access.developer_role }
   ended = EndedJob { job: running, outcome, ended_at: now() }
-  expect is_allowed(role, by, busy, state => state.end_job("j", ended)) == match outcome {
+  expect is_allowed(role_of(by), by, busy, state => state.end_job("j", ended)) == match outcome {
     :passed | :failed => by == "phone:a"
     :canceled => by == "mia" or by == "dev"
     :timed_out => timeouts == 2
   }
 
-  expect not is_allowed(role, by, busy, state => state.history.put("never-queued", ended))
+  expect not is_allowed(role_of(by), by, busy, state => state.history.put("never-queued", ended))
 }
 
 test "only a manager changes what's protected, up to 200 kinds" {
@@ -348,12 +353,11 @@ fn bench_phone(edit state: State) { state.phones.put("a", benched(state.phone("a
 
 test "without a strike, only a manager benches a phone or returns it" {
   by = each("mia", "dev", "phone:a", "phone:b")
-  role = if by == "mia" { access.manager_role } else { access.developer_role }
-  expect is_allowed(role, by, state => bench_phone(edit state)) == (by == "mia")
+  expect is_allowed(role_of(by), by, state => bench_phone(edit state)) == (by == "mia")
 
   var lab = small_lab()
   bench_phone(edit lab)
-  expect is_allowed(role, by, lab, state => state.phones.put("a", phone("pixel", 14)))
+  expect is_allowed(role_of(by), by, lab, state => state.phones.put("a", phone("pixel", 14)))
     == (by == "mia")
 }
 
@@ -393,9 +397,8 @@ test "only the fifth strike benches a phone" {
 
 test "only a phone itself or a manager clears its strikes" {
   (by, lab) = (each("mia", "dev", "phone:a", "phone:b"), lab_with_strikes(3))
-  role = if by == "mia" { access.manager_role } else { access.developer_role }
   cleared = each(Phone { ..lab.phone("a"), strikes: 0 }, Phone { ..lab.phone("a"), streak: none })
-  expect is_allowed(role, by, lab, state => state.phones.put("a", cleared))
+  expect is_allowed(role_of(by), by, lab, state => state.phones.put("a", cleared))
     == (by == "mia" or by == "phone:a")
 }
 

@@ -9,8 +9,6 @@ import ./steps {
 
 with scenarios
 
-type Stall = protected | no_longer_offered | silent
-
 // Phones a and b offer 15, three jobs wait for it, and a has just been approved.
 fn approve_one_of_two() -> (Handset, Handset, List<Text>) {
   (a, b) = (add_phone("a").offer(`["15"]`), add_phone("b").offer(`["15"]`))
@@ -89,6 +87,8 @@ test "demand for a missing version leads to a proposal, an upgrade and a run" {
     expect pixel.ask() == "upgrade" and pixel.at("15").ask() == first
   })
 }
+
+type Stall = protected | no_longer_offered | silent
 
 test "an approval that's going nowhere doesn't hide the demand that it was meant for" {
   with_server(() => {

@@ -10,8 +10,6 @@ import ./steps {
 
 with scenarios
 
-type Excuse = benched | retired | updated
-
 test "a phone runs the jobs that it meets, oldest first, and their results are kept" {
   with_server(() => {
     phone = add_phone("a")
@@ -163,6 +161,8 @@ test "a claim that's sent several times at once gives up its job with one timeou
     expect orders == ["wait", "wait", "wait"] and timeouts_of(id) == 1
   })
 }
+
+type Excuse = benched | retired | updated
 
 test "a hot phone's job has no timeout if the phone is benched, retired or at a new version" {
   with_server(() => {

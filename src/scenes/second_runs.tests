@@ -9,8 +9,6 @@ import ./steps {
 
 with scenarios
 
-type Other = benched | silent | told | unfit | flat | approved
-
 test "a job that asks for a second run gets it on another phone, and that one ends it" {
   with_server(() => {
     ((a, b), id) = (two_pixels(), submit(rerun_failure: true))
@@ -49,6 +47,8 @@ test "a job has no second run unless it asks, and never a third" {
     expect status_of(twice) == "failed"
   })
 }
+
+type Other = benched | silent | told | unfit | flat | approved
 
 test "a failed job stays open only if another phone of its kind is there to wait for" {
   with_server(() => {

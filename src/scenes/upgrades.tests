@@ -9,8 +9,6 @@ import ./steps {
 
 with scenarios
 
-type Loss = retired | silent | updated_itself
-
 test "a manager protects a kind, which is listed with its phones" {
   with_server(() => {
     _ = (add_phone("a"), add_phone("b", version: "15"))
@@ -169,6 +167,8 @@ test "a job that its phone is too warm for holds the upgrade until its third tim
     expect status_of(id) == "timed_out"
   })
 }
+
+type Loss = retired | silent | updated_itself
 
 test "an upgrade is held if the phone that it relied on is lost after the approval" {
   with_server(() => {

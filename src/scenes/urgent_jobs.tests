@@ -16,8 +16,6 @@ fn urgency_in(path: Str) -> List<Text> {
   List.filled_by(listed.int_at("jobs.size"), i => listed.json_at("jobs.{i}.urgent"))
 }
 
-type Setback = benched | timed_out | failed
-
 fn submit_batch(model: Str, count: Size) -> List<Text> {
   List.filled_by(count, _ => submit("\{\"models\":[\"{model}\"]}"))
 }
@@ -100,6 +98,8 @@ test "an urgent job that no phone could run holds nothing up, and is one job in 
     expect plan_now().int_at("proposals.0.gained_jobs.size") == 3
   })
 }
+
+type Setback = benched | timed_out | failed
 
 test "an urgent job still goes first when it's back in the queue" {
   with_server(() => {
