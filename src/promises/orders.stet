@@ -91,7 +91,7 @@ pub proof fn urgent_job_is_not_passed_over(
 
 // Which other phones count: those that haven't been told to upgrade, or just the working ones. A
 // phone that has an upgrade isn't a working one, since it may be resting.
-type Among = fleet | working
+spec type Among = fleet | working
 
 spec fn is_among(phone: Phone, among: Among) -> Bool {
   match among {
