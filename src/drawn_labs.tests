@@ -55,7 +55,7 @@ pub fn drawn_lab(phones: Phones, jobs: List<Job>, protected: Kinds) -> Lab {
   lab_of(phones.map(one => one.build()), jobs, protected.map(kind => kind.build()))
 }
 
-// ## A plain reading of NOTES.md
+// ## A plain reading of the rules in README.md and NOTES.md
 
 pub fn would_fit(name: Str, specs: Specs, one: Job) -> Bool {
   one.conditions.kind.includes(specs) and one.first_failure?.phone != name

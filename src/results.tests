@@ -1,5 +1,5 @@
 // This draws what happens in a lab, all at one moment, and compares each phone's strikes with a
-// plain reading of NOTES.md that keeps a list of failures in place of a streak.
+// plain reading of README.md and NOTES.md that keeps a list of failures in place of a streak.
 import ./samples { job, now, phone }
 
 type Place = Int where 0 <= it <= 2

@@ -1,5 +1,5 @@
-// These tests draw whole labs, and compare each order with a plain reading of NOTES.md that's
-// written apart from the claims.
+// These tests draw whole labs, and compare each order with a plain reading of README.md and
+// NOTES.md that's written apart from the claims.
 import ./matching { Conditions, Kind }
 import ./queue { Run }
 import ./samples { benched, between, failed_on, job, now, phone }

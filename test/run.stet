@@ -1,6 +1,6 @@
 // Fills the built server to its limits, kills it, stalls all of its phones but one, and takes one
 // pile of jobs from a proposal to a run. Then the urgent jobs go first, and one phone fails jobs
-// until it's benched. Behavior, races and faults are tested in src/main.tests.
+// until it's benched. Behavior, races and faults are tested in src/scenes/ and src/main.tests.
 import exec
 import json { Json }
 import settings
