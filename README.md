@@ -338,3 +338,13 @@ These are only tested:
   jobs, what-ifs and proposals show what the proved functions return.
 - That timeouts and expiry happen on time, requests that overlap, and recovery from crashes and disk
   faults.
+
+## Timing `/proposals`
+
+test/full_labs.stet checks what's proposed in four labs, three of them full. Given a second build,
+it also asks the two by turns, 30 times in each lab, and prints their quickest times. That takes
+about two minutes, and needs ports 8080 and 8081.
+
+    stet build -o tmp/old    # before your change
+    stet build               # after it
+    BASELINE=$PWD/tmp/old PROGRAM=$PWD/tmp/main URL=http://127.0.0.1:8080 stet run test/full_labs.stet
