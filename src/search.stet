@@ -4,6 +4,9 @@
 // depends on its phone just when it passes that kind's newest version, so those are found once for
 // each phone. That repeats the rules of safety.stet, and search.tests checks that the two agree. A
 // slip here can't make a proposal unsafe, since the plan assesses each move that it takes.
+//
+// Each job is tried on all of the phones before the next is read. A full lab's phones fit in the
+// processor's cache, but its jobs may not, so going through those once for each phone is slow.
 import ./matching { Kind, Pool, Requirement }
 import ./phones { Phone }
 import ./safety { Lab, Move, Prospects }
@@ -19,37 +22,91 @@ pub fn ranked_moves(lab: Lab, unmet: [Pool], recent: [Kind], now: Moment) -> Lis
 
   if unmet.size < worth.pile { return [] }
 
+  var candidates = find_candidates(lab, unmet, now)
   prospects = lab.prospects()
-  jobs = lab.jobs.filter_map((_, job) => risk_to(job.requirement(), lab, prospects, now))
-  protected =
-    lab.protected.filter_map((_, kind) => risk_to(kind.requirement(), lab, prospects, now))
-  past = recent.filter_map(kind => risk_to(kind.requirement(), lab, prospects, now))
+  for _, kind in lab.protected {
+    risk = risk_to(kind.requirement(), lab, prospects, now) else continue
+    for edit one in candidates {
+      if risk.is_lost_if_left_by(one.name, one.phone) { one.forbid_past(risk.newest) }
+    }
+  }
+
+  for _, job in lab.jobs {
+    risk = risk_to(job.requirement(), lab, prospects, now) else continue
+    for edit one in candidates {
+      if risk.is_lost_if_left_by(one.name, one.phone)
+          or risk.is_lost_if_skipped_by(one.name, one.phone) {
+        one.forbid_past(risk.newest)
+      }
+    }
+  }
+
+  for kind in recent {
+    risk = risk_to(kind.requirement(), lab, prospects, now) else continue
+    for edit one in candidates {
+      if risk.is_lost_if_left_by(one.name, one.phone) { one.count_loss_past(risk.newest) }
+    }
+  }
 
   var options = List<(Move, Rank)>()
-  for name, phone in lab.phones {
-    if phone.upgrade is not none or not phone.is_available(now) { continue }
-
-    within_reach = unmet.filter(pool => pool.includes_hardware(name, phone.specs))
-
-    // A move past any of `limits` is unsafe, and one past any of `missed` loses that recent job.
-    limits = newest_versions(protected, risk => risk.is_lost_if_left_by(name, phone))
-      + newest_versions(jobs, risk => {
-        risk.is_lost_if_left_by(name, phone) or risk.is_lost_if_skipped_by(name, phone)
-      })
-
-    missed = newest_versions(past, risk => risk.is_lost_if_left_by(name, phone))
-    for to in phone.offered {
-      gained = within_reach.count(pool => pool.kind.includes_version(to))
-      if gained < worth.pile or phone.failed_upgrade == to { continue }
-
-      move = Move { name, phone, to }
-      lost = worth.losses(move, missed.count(newest => to > newest), lab.phones, now)
-      options.push((move, rank(move, limits.all(newest => to <= newest), gained, lost)))
+  for one in candidates {
+    for target in one.targets {
+      move = Move { name: one.name, phone: one.phone, to: target.to }
+      lost = worth.losses(move, target.lost, lab.phones, now)
+      options.push((move, rank(move, one.may_go_to(move.to), target.gained, lost)))
     }
   }
 
   options
 }
+
+// A phone that could be proposed. A move past `limit` is unsafe.
+data Candidate { name: Str, phone: read Phone, targets: List<Target>, limit: Version? = none }
+
+// A version that the phone offers. Moving to it would gain waiting jobs, and lose recent ones.
+data Target { to: Version, gained: Int = 0, lost: Int = 0 }
+
+// The phones that could serve a pile of `unmet`, each with just the versions at which it would.
+fn find_candidates(lab: Lab, unmet: [Pool], now: Moment) -> List<Candidate> {
+  claim every one in result {
+    lab.phones.get(one.name) == one.phone and one.phone.upgrade is none
+  }
+
+  var candidates = List<Candidate>()
+  for name, phone in lab.phones {
+    if phone.upgrade is not none or not phone.is_available(now) { continue }
+    versions = phone.offered.filter(to => phone.failed_upgrade != to)
+    candidates.push(Candidate { name, phone, targets: versions.map(to => Target { to }) })
+  }
+
+  for pool in unmet {
+    for edit one in candidates {
+      if pool.includes_hardware(one.name, one.phone.specs) { one.count_gain(pool.kind) }
+    }
+  }
+
+  for edit one in candidates { one.targets.retain(target => target.gained >= worth.pile) }
+  candidates.retain(one => not one.targets.is_empty())
+  candidates
+}
+
+fn Candidate.count_gain(edit self, kind: Kind) {
+  for edit target in @targets {
+    if kind.includes_version(target.to) { target.gained += 1 }
+  }
+}
+
+fn Candidate.count_loss_past(edit self, newest: Version) {
+  for edit target in @targets {
+    if target.to > newest { target.lost += 1 }
+  }
+}
+
+fn Candidate.forbid_past(edit self, newest: Version) {
+  if @may_go_to(newest) { @limit = newest }
+}
+
+fn Candidate.may_go_to(self, version: Version) -> Bool { version <= (@limit else version) }
 
 // The fields are compared in order, and lower is better.
 pub data Rank {
@@ -117,7 +174,3 @@ fn Risk.is_lost_if_skipped_by(self, name: Str, phone: Phone) -> Bool {
 
 // The list is empty, or has just this name.
 fn has_no_other(names: [Text], name: Str) -> Bool { names.all(other => other == name) }
-
-fn newest_versions(risks: [Risk], is_wanted: fn(Risk) -> Bool) -> List<Version> {
-  risks.filter_map(risk => if is_wanted(risk) { risk.newest } else { none })
-}
