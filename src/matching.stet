@@ -40,7 +40,8 @@ pub spec fn is_of_kind(specs: Specs, kind: Kind) -> Bool {
     and satisfies(specs, kind, :screen)
 }
 
-pub fn Kind.allows(self, specs: Specs, condition: Condition) -> Bool {
+// This is inline so that a caller which names the condition gets just that arm.
+pub inline fn Kind.allows(self, specs: Specs, condition: Condition) -> Bool {
   claim result == satisfies(specs, self, condition)
 
   Specs { system, model, screen, .. } = specs

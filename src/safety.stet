@@ -146,7 +146,7 @@ pub fn Lab.prospects(self) -> Prospects {
 }
 
 // Whether the phone, which has this name, is in the pool or could come to be.
-pub fn Prospect.could_join(self, name: Str, pool: Pool, now: Moment) -> Bool {
+pub inline fn Prospect.could_join(self, name: Str, pool: Pool, now: Moment) -> Bool {
   claim every protected: Map<Text, Kind> {
     if @describes(@phone, protected) {
       result == (is_a_hope(@phone, pool.kind, protected, now) and pool.barred != name)
@@ -154,6 +154,7 @@ pub fn Prospect.could_join(self, name: Str, pool: Pool, now: Moment) -> Bool {
   }
 
   // This may be asked of every phone and job for each approval, so the quickest test goes first.
+  // Without `inline`, the call would cost more than that test.
   (kind, planned) = (pool.kind, @phone.planned_version())
   if kind.max_version is some(ceiling) and planned > ceiling.newest { return false }
 
