@@ -343,7 +343,7 @@ These are only tested:
 
 test/full_labs.stet checks what's proposed in four labs, three of them full. Given a second build,
 it also asks the two by turns, 30 times in each lab, and prints their quickest times. That takes
-about two minutes, and needs ports 8080 and 8081.
+a minute or two, and needs ports 8080 and 8081.
 
     stet build -o tmp/old    # before your change
     stet build               # after it

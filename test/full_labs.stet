@@ -6,6 +6,7 @@ import exec
 import io
 import json { Json }
 import settings
+import tasks
 import web
 
 const manager_token: Literal = "the-manager-token-for-this-script"
@@ -123,7 +124,7 @@ fn Lab.fill(self, server: Server) {
         server.add_phone(n, model: n % 10, version: 14, newest_offer: 34)
       }
 
-      for n in 0..5000 { server.add_job(n, models: [], version: 14 + n % 2) }
+      ten_at_a_time(5000, n => server.add_job(n, models: [], version: 14 + n % 2))
       for n in 0..199 {
         _ = server.client().post("/phones/p{n}/upgrade", :json(`{"version":"34"}`))
       }
@@ -133,7 +134,12 @@ fn Lab.fill(self, server: Server) {
 
 fn add_models(server: Server, phones: Int, jobs: Int, models: Int, newest_offer: Int) {
   for n in 0..phones { server.add_phone(n, n % models, 10 + n % 5, newest_offer) }
-  for n in 0..jobs { server.add_job(n, ["m{n % models}"], 10 + n / models % 12) }
+  ten_at_a_time(jobs, n => server.add_job(n, ["m{n % models}"], 10 + n / models % 12))
+}
+
+// Jobs that arrive together share a write to the disk. Their exact order changes no plan here.
+fn ten_at_a_time<E>(count: Int, add: concurrent fn(Int) fails E) {
+  _ = tasks.map_index(10, first => for n in first..count by 10 { add(n) })
 }
 
 fn Lab.expected_plan(self) -> Text {
